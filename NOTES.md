@@ -1,0 +1,35 @@
+# Notes
+
+## Open questions
+- **Is a service one task, or a team with several?** The brief uses both words. Here a service, such as Parking, has staff and any number of tasks, such as "Renew a parking permit". To give a task staff of its own, give it a service of its own.
+- **Is an option working before anyone has reported on it?** Here it isn't. It's "not confirmed", and no route uses it, since a wasted trip is worse than a missed shortcut.
+- **Should "today" take opening hours into account?** Here hours are shown beside a step, and don't change the route. Staff report an unplanned closure as an outage.
+- **May an editor report on any option?** Here they may not. Like anyone else, they have to be on the service's staff, though they can put themselves there.
+
+## Rules that always hold
+An *option* is one way to do one step: online, by phone or at a counter. Those three are the *channels*. A *switch* is two steps in a row that are done by different channels.
+
+### Who may see and do what
+| Person | Sees | Does |
+|-|-|-|
+| A visitor, who needs no account | Published tasks, their routes and their outages | Picks a task, and rules out channels |
+| Service staff | That, and their own services' drafts and history of reports | Report on their own services' options |
+| An editor | Every task, which of them have no working route, and every account | Edits services, tasks and steps. Invites people, and chooses each service's staff |
+
+### Routes
+- My route covers every step, in order, and uses only options that are listed and reported as working.
+- My route never uses a channel that I ruled out.
+- No other such route has fewer switches than mine.
+- I'm only told that there's no route when there is none.
+- An editor sees every published task that has no working route left.
+
+### Reports
+- Only a service's own staff can report on its options.
+- An old screen can't overwrite a newer report, even if the option has since changed back.
+- An outage lasts until staff end it. No edit of a task clears it, short of removing the step.
+- Visitors can't find out who made a report.
+
+### The catalog
+- Only an editor changes services, their staff, tasks or steps.
+- A published task has at least one step, and every step has at least one option.
+- Visitors can't see a draft.
