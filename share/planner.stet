@@ -1,0 +1,106 @@
+// Finds a route with the fewest switches. A route has one channel for each step, and `usable` lists
+// the channels that each step could be done by.
+import ./channels { Channel }
+
+pub spec fn is_route(route: [Channel], usable: [List<Channel>]) -> Bool {
+  route.size == usable.size and every i in 0..route.size { usable[i].has(route[i]) }
+}
+
+// How many times a route changes channel in its first `count` steps.
+pub spec fn switches_in(route: [Channel], count: Int) -> Int {
+  if count < 2 or count > route.size { return 0 }
+  switches_in(route, count - 1) + (if route[count - 1] == route[count - 2] { 0 } else { 1 })
+}
+
+// This stays on one channel for as long as any channel allows, and only then switches. Every other
+// route has to switch somewhere in each of those stretches too, so none can do better.
+pub fn best_route(usable: [List<Channel>]) -> List<Channel>? {
+  claim (result is none) == usable.any(channels => channels.is_empty())
+  claim if result is some(best) { is_route(best, usable) }
+  claim every other: List<Channel> {
+    if is_route(other, usable) {
+      result is some(best) and switches_in(best, best.size) <= switches_in(other, other.size)
+    }
+  }
+
+  var route = List<Channel>()
+  while route.size < usable.size {
+    invariant route.size <= usable.size and every i in 0..route.size { usable[i].has(route[i]) }
+    invariant every other: List<Channel> {
+      if is_route(other, usable) { is_ahead(route, other) }
+    }
+
+    spec shorter = route
+    start = route.size
+    channel = try usable[start].max_by(it => reach(usable, start, it))
+    route.grow_by(reach(usable, start, channel) - start, channel)
+    prove every other: List<Channel> {
+      if is_route(other, usable) { is_ahead(route, other) }
+    } by {
+      if is_route(other, usable) {
+        prove reach(usable, start, other[start]) <= route.size
+        stays_ahead(shorter, route, other)
+      }
+    }
+  }
+
+  route
+}
+
+// The first step from `start` on that can't be done by `channel`, or else the number of steps.
+fn reach(usable: [List<Channel>], start: Size, channel: Channel) -> Size {
+  require start <= usable.size
+  claim start <= result <= usable.size
+  claim every i in start..result { usable[i].has(channel) }
+  claim result == usable.size or not usable[result].has(channel)
+
+  var end = start
+  while end < usable.size and usable[end].has(channel) { end += 1 }
+  end
+}
+
+// ## Why no route has fewer switches
+
+// `begun` has switched no more often than `other` has in the same steps, and by the next step
+// `other` has switched more. So `begun` can afford to switch there.
+spec fn is_ahead(begun: [Channel], other: [Channel]) -> Bool {
+  (done, switches) = (begun.size, switches_in(begun, begun.size))
+  switches <= switches_in(other, done)
+    and (done == 0 or done == other.size or switches < switches_in(other, done + 1))
+}
+
+// A route stays ahead when it adds a stretch on one channel that `other` can't outlast.
+proof fn stays_ahead(shorter: [Channel], longer: [Channel], other: [Channel]) {
+  require shorter.size < longer.size <= other.size and is_ahead(shorter, other)
+  require every i in 0..shorter.size { longer[i] == shorter[i] }
+  require is_one_channel(longer, shorter.size, longer.size)
+  require longer.size == other.size or not is_one_channel(other, shorter.size, longer.size + 1)
+  claim is_ahead(longer, other)
+
+  same_start(shorter, longer, shorter.size)
+  switches_grow(longer, shorter.size, longer.size)
+  switches_grow(other, shorter.size, longer.size)
+  if longer.size < other.size { switches_grow(other, shorter.size, longer.size + 1) }
+}
+
+spec fn is_one_channel(route: [Channel], start: Int, end: Int) -> Bool {
+  0 <= start and end <= route.size and every i in start..end { route[i] == route[start] }
+}
+
+// The count never falls, and it stands still just while a route keeps to one channel.
+proof fn switches_grow(route: [Channel], start: Int, end: Int) {
+  require 0 <= start < end <= route.size
+  claim switches_in(route, start + 1) <= switches_in(route, end)
+  claim (switches_in(route, start + 1) == switches_in(route, end))
+    == is_one_channel(route, start, end)
+
+  if start + 1 < end { switches_grow(route, start, end - 1) }
+}
+
+proof fn same_start(first: [Channel], second: [Channel], count: Int) {
+  require 0 <= count <= min(first.size, second.size)
+  require every i in 0..count { first[i] == second[i] }
+  claim switches_in(first, count) == switches_in(second, count)
+
+  if count > 0 { same_start(first, second, count - 1) }
+}

@@ -1,0 +1,44 @@
+expect best_route([]) == some([])
+expect best_route([[:online], [], [:online]]) is none
+
+test "a route passes over a preferred channel that would cost a switch" {
+  route = best_route([[:online, :counter], [:online, :counter], [:phone, :counter]])
+  expect route == some([:counter, :counter, :counter])
+}
+
+test "a route may come back to a channel" {
+  expect best_route([[:online], [:phone], [:online]]) == some([:online, :phone, :online])
+}
+
+test "of equal routes, the one that switches later wins, and then the earlier channel" {
+  expect best_route([[:phone], [:online, :phone], [:online]]) == some([:phone, :phone, :online])
+  expect best_route([[:online, :phone, :counter]]) == some([:online])
+}
+
+// This counts switches in its own way, so it would notice a mistake in the claims' `switches_in`.
+test "every task of four steps gets as few switches as trying all routes finds" {
+  for bits in 0..8.pow(4) {
+    usable =
+      List.filled_by(4, step => Channel.all.filter(it => (bits >> (3 * step + Int(it))) & 1 == 1))
+    expect best_route(usable).map(it => changes(it))
+      == all_routes(usable).map(it => changes(it)).min()
+  }
+}
+
+fn changes(route: [Channel]) -> Int {
+  var count = 0
+  for i in 1..route.size {
+    if route[i] != route[i - 1] { count += 1 }
+  }
+
+  count
+}
+
+fn all_routes(usable: [List<Channel>]) -> List<List<Channel>> {
+  var routes: List<List<Channel>> = [[]]
+  for channels in usable {
+    routes = routes.flat_map(route => channels.map(it => route + [it]))
+  }
+
+  routes
+}
