@@ -12,6 +12,7 @@ import ./account { Name }
 import ./account_mail
 import ./roles
 import ./roles { Role }
+import ./services
 import ./state { database, State }
 
 // If the role went to whoever joined first, a stranger could take over a new server. If no editor
@@ -70,6 +71,7 @@ Invitation is backend.Change {
 export mutation withdraw(editor: Editor, edit db: State, edit tx: Tx, id: Text) {
   members.withdraw_invitation(edit tx, id, members.as_staff(editor), database)
   db.names.remove(id)
+  services.remove_from_all(edit db, id)
 }
 
 export mutation set_role(editor: Editor, edit _db: State, edit tx: Tx, id: Text, role: Role) {

@@ -1,15 +1,19 @@
-// The editor's list of services.
-import calls
+// The editor's list of services, and who works for each.
+import calls { Edit, Seen }
 import unicode
 import server/backend { Tx }
 import ./access { Editor }
 import ./state { Name, Service, State }
 
-pub data ListedService { key id: Text, name: Name }
+pub data ListedService { key id: Text, name: Name, staff_ids: List<Text> }
+
+fn ListedService.new(id: Str, service: Service) -> ListedService {
+  ListedService { id, name: service.name, staff_ids: service.staff_ids }
+}
 
 export query list(editor: Editor, db: State) -> List<ListedService> {
   access.all_services(db, editor)
-    .map(((id, service)) => ListedService { id, name: service.name })
+    .map(((id, service)) => ListedService(id, service))
     .sorted_by(service => unicode.lower(service.name))
 }
 
@@ -20,8 +24,46 @@ export mutation add(_: Editor, edit db: State, edit tx: Tx, name: Name) -> Text 
   id
 }
 
+export mutation rename(editor: Editor, edit db: State, id: Text, name: Edit<Name>) -> Name {
+  var service = access.service_to_edit(db, editor, id)
+  service.name = name.over(service.name)
+  check_name_is_free(db, id, service.name)
+  db.services.put(id, service)
+  service.name
+}
+
+export mutation delete(editor: Editor, edit db: State, seen: Seen<ListedService>) {
+  id = seen.value.id
+  seen.check_unchanged(ListedService(id, access.service_to_edit(db, editor, id)))
+  db.services.remove(id)
+}
+
+export mutation set_staff(
+  editor: Editor,
+  edit db: State,
+  edit tx: Tx,
+  id: Text,
+  user_id: Text,
+  is_staff: Bool,
+) {
+  var service = access.service_to_edit(db, editor, id)
+  service.staff_ids.retain(it => it != user_id)
+  if is_staff {
+    if tx.members.get(user_id) is none { fail calls.not_found("That person has no account here.") }
+    service.staff_ids.push(user_id)
+  }
+
+  db.services.put(id, service)
+}
+
+pub fn remove_from_all(edit db: State, user_id: Str) {
+  for id in db.services.all().keys() {
+    _ = db.services.update(id, service => service.staff_ids.retain(it => it != user_id))
+  }
+}
+
 fn check_name_is_free(db: State, id: Str, name: Str) {
   if db.services.find(it => it.name, unicode.name_key(name)) is some((holder, _)) and holder != id {
-    fail calls.invalid("There's already a service with that name.", field: "name")
+    fail calls.invalid("There's already a service with that name.")
   }
 }

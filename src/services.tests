@@ -2,7 +2,7 @@ import test_tabs { css }
 import server/scenarios
 import ./account { signed_in }
 import ./main { play }
-import ./people { invited }
+import ./people { id_of, invited }
 
 with scenarios
 
@@ -19,9 +19,47 @@ test "an editor adds services, which are listed by name and can't share one" wit
   })
 }
 
-test "staff can't add a service" {
+test "an editor chooses a service's staff, renames it and deletes it" with test_tabs {
   play(() => {
-    (ann, _) = invited("ann")
-    expect ann.send(Server.services.add("Parking")) fails e and e.kind is :forbidden
+    (editor, (_, ann_id)) = (signed_in("editor"), invited("ann"))
+    _ = editor.send(Server.services.add("Parking"))
+    tab = editor.open_tab("/services")
+    expect tab.is_visible("Nobody can report for this service.")
+    tab.type("Staff of Parking", "an")
+    tab.click("ann (ann@example.com)")
+    expect editor.send(Server.services.list())[0].staff_ids == [ann_id]
+    expect not tab.is_visible("Nobody can report for this service.")
+    tab.click(css(".chip-remove"))
+    expect editor.send(Server.services.list())[0].staff_ids.is_empty()
+
+    tab.click("Rename Parking")
+    tab.type("Name", "Roads")
+    tab.click("Save")
+    tab.click("Delete Roads")
+    tab.click("Delete")
+    expect editor.send(Server.services.list()).is_empty()
+  })
+}
+
+test "someone whose invitation is withdrawn leaves the staff, and can't be put back" {
+  play(() => {
+    editor = signed_in("editor")
+    editor.send(Server.people.invite("ann", "ann@example.com", :staff))
+    (parking, ann_id) = (editor.send(Server.services.add("Parking")), id_of(editor, "ann"))
+    adding = Server.services.set_staff(parking, ann_id, true)
+    editor.send(adding)
+    editor.send(Server.people.withdraw(ann_id))
+    expect editor.send(adding) fails e and e.message == "That person has no account here."
+    expect editor.send(Server.services.list())[0].staff_ids.is_empty()
+  })
+}
+
+test "staff can't add a service, or put themselves on one" {
+  play(() => {
+    (ann, ann_id) = invited("ann")
+    parking = signed_in("editor").send(Server.services.add("Parking"))
+    expect ann.send(Server.services.add("Roads")) fails e and e.kind is :forbidden
+    expect ann.send(Server.services.set_staff(parking, ann_id, true)) fails e
+      and e.kind is :forbidden
   })
 }

@@ -11,7 +11,7 @@ pub type Name = Text
   where not it.is_blank() and it.char_count() <= 100, "Enter a name of up to 100 characters."
 
 // A part of government that has tasks of its own, such as Parking.
-pub data Service { name: Name }
+pub data Service { name: Name, staff_ids: List<Text> = [] }
 
 pub data ServiceIndexes { name: store.Index<Text> }
 

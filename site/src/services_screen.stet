@@ -1,9 +1,16 @@
-// Where an editor adds services.
-import ../../src/services
+// Where an editor adds services, and chooses each one's staff.
+import calls
+import editing { Draft }
+import text_search
+import widgets/combobox { MultiSelect, Option }
+import widgets/dialog
+import ../../src/people { Person }
+import ../../src/services { ListedService }
 import ./layout { Layout }
 
 view ServicesScreen() at "/services" in Layout {
   live all_services = await Server.services.list()
+  live everyone = await Server.people.list()
 
   <title>"Services"</title>
   <header>
@@ -16,7 +23,9 @@ view ServicesScreen() at "/services" in Layout {
   if @all_services.is_empty() {
     <p class="empty">"There are no services yet. Add one, such as Parking or Housing."</p>
   }
-  for service in @all_services { <h2>{service.name}</h2> }
+  <div class="tiles">
+    for service in @all_services { <ServiceCard service={service} everyone={@everyone}/> }
+  </div>
 }
 
 view NewServiceForm() {
@@ -31,3 +40,96 @@ view NewServiceForm() {
     <button class="primary">"Add service"</button>
   </form>
 }
+
+view ServiceCard(service: ListedService, everyone: [Person]) {
+  live decision = calls.deciding_on(service)
+  var is_renaming = false
+
+  <article class="card stack">
+    if @is_renaming {
+      <RenameForm service={service} on.close={@is_renaming = false}/>
+    } else {
+      <div class="row">
+        <h2>{service.name}</h2>
+        <button
+          class="ghost small end"
+          aria-label="Rename {service.name}"
+          on.click={@is_renaming = true}
+        >
+          "Rename"
+        </button>
+        <button
+          class="ghost small"
+          aria-label="Delete {service.name}"
+          on.click={
+            if await dialog.confirm(
+              "Delete {service.name}?",
+              accept: "Delete",
+              is_destructive: true,
+            ) {
+              await Server.services.delete(@decision.seen)
+            }
+          }
+        >
+          "Delete"
+        </button>
+      </div>
+    }
+    <StaffPicker service={service} everyone={everyone}/>
+  </article>
+}
+
+view RenameForm(service: ListedService, on.close) {
+  var draft = Draft.of(service.name)
+
+  <form
+    class="row"
+    edits={edit @draft}
+    key={service.id}
+    on.submit={
+      await Server.services.rename(service.id, form)
+      on.close()
+    }
+  >
+    <div><input aria-label="Name" value={edit @draft} required autofocus/></div>
+    <button class="primary">"Save"</button>
+    <button type="button" on.click={on.close()}>"Cancel"</button>
+  </form>
+}
+
+view StaffPicker(service: ListedService, everyone: [Person]) {
+  var typed = ""
+  live staff = everyone.filter(person => service.staff_ids.has(person.id))
+  live matches = everyone.filter(person => {
+    not person.is_disabled and text_search.contains("{person.name} {person.email}", @typed)
+  })
+
+  // This sends only who was added or removed, so it can't undo another editor's change.
+  fn choose(chosen: [Option]) {
+    for person in everyone {
+      is_chosen = chosen.any(option => option.value == person.id)
+      if is_chosen != service.staff_ids.has(person.id) {
+        Server.services.set_staff(service.id, person.id, is_chosen)
+      }
+    }
+  }
+
+  <MultiSelect
+    aria-label="Staff of {service.name}"
+    placeholder="Add staff"
+    chosen={@staff.map(as_option)}
+    options={@matches.map(as_option)}
+    on.search={@typed = value}
+    on.change={choose(value)}
+  >
+    view row(option) {
+      email = everyone.first_where(person => person.id == option.value)?.email else ""
+      "{option.label} ({email})"
+    }
+  </MultiSelect>
+  if @staff.all(person => person.is_disabled) {
+    <p class="status warning">"Nobody can report for this service."</p>
+  }
+}
+
+fn as_option(person: Person) -> Option { Option { value: person.id, label: person.name } }
