@@ -2,7 +2,7 @@
 // test the caller themselves.
 import calls
 import server/backend
-import ./state { Service, State }
+import ./state { Service, State, Task }
 
 // An export that takes this refuses anyone but an editor. Stet's name for those in charge would be
 // confusing here, where "staff" are the people who work for a service.
@@ -13,3 +13,7 @@ pub fn service_to_edit(db: State, _: Editor, id: Str) -> Service {
 }
 
 pub fn all_services(db: State, _: Editor) -> List<(Text, Service)> { db.services.all().to_list() }
+
+pub fn task_to_edit(db: State, _: Editor, id: Str) -> Task {
+  db.tasks.get(id) else fail calls.not_found("That task has been deleted.")
+}

@@ -35,6 +35,10 @@ export mutation rename(editor: Editor, edit db: State, id: Text, name: Edit<Name
 export mutation delete(editor: Editor, edit db: State, seen: Seen<ListedService>) {
   id = seen.value.id
   seen.check_unchanged(ListedService(id, access.service_to_edit(db, editor, id)))
+  if db.tasks.count_by(it => it.service, id) > 0 {
+    fail calls.invalid("Delete this service's tasks first.")
+  }
+
   db.services.remove(id)
 }
 

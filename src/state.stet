@@ -4,6 +4,7 @@ import unicode
 import server/members
 import server/saved_state
 import server/store
+import ../share/catalog { Step, TaskDetails }
 import ./roles { Role }
 
 // A form shows the message that follows each `where`.
@@ -21,9 +22,23 @@ pub ServiceIndexes is store.Indexes<Text, Service> {
   }
 }
 
+pub data Task {
+  service_id: Text,
+  details: TaskDetails,
+  steps: List<Step> = [],
+  is_published: Bool = false,
+} where not is_published or not steps.is_empty()
+
+pub data TaskIndexes { service: store.Index<Text> }
+
+pub TaskIndexes is store.Indexes<Text, Task> {
+  fn add_keys(edit self, _id: Text, task: Task) { @service.add(task.service_id) }
+}
+
 pub type State {
   pub names: store.Table<Text, Name> = store.Table(),  // by user id
   pub services: store.Table<Text, Service, store.InMemory, ServiceIndexes> = store.Table(),
+  pub tasks: store.Table<Text, Task, store.InMemory, TaskIndexes> = store.Table(),
 }
 
 pub State is store.Tables
@@ -49,14 +64,25 @@ pub State is saved_state.Stored {
   // saved.
   fn rules(before: State, after: State, edit tx: saved_state.Tx) {
     // A new table won't compile until it's listed here.
-    State { names, services } = after
+    State { names, services, tasks } = after
     is_editor = tx.role >= Role.editor.rank
 
     only_own_name = names.all_changes(before.names, (user_id, _, _) => user_id == tx.user_id)
     tx.guard_rule("only an editor can set someone else's name", is_editor or only_own_name)
 
     is_same_catalog = services.all_changes(before.services, (_, _, _) => false)
+      and tasks.all_changes(before.tasks, (_, _, _) => false)
     kept_catalog = tx.keeps_rule("only an editor changes the catalog", is_editor or is_same_catalog)
     proved require kept_catalog
+  }
+
+  fn invariants(before: State, after: State, edit checks: saved_state.Checks) {
+    State { services, tasks, .. } = after
+    service_exists = tasks.all_new_values(before.tasks, it => it.service_id, id => services.has(id))
+    no_tasks_left = services.all_changes(before.services, (id, _, _) => {
+      services.has(id) or tasks.count_by(it => it.service, id) == 0
+    })
+
+    checks.guard_rule("every task belongs to a service", service_exists and no_tasks_left)
   }
 }

@@ -1,10 +1,17 @@
 // These tests break each rule in `State.rules` on purpose. The mutations never do, so nothing else
 // would notice if a rule were weakened or removed.
+import ./tasks { step }
 
 fn sample_state() -> State {
   var sample = State {}
   sample.services.insert("parking", Service { name: "Parking" })
+  sample.tasks.insert("permit", task_of("parking"))
   sample
+}
+
+fn task_of(service_id: Str) -> Task {
+  steps: List<Step> = [Step { id: "pay", details: step("Pay", [:online]) }]
+  Task { service_id, details: TaskDetails { title: "Renew a permit" }, steps }
 }
 
 // Eve is an editor, and everyone else is staff.
@@ -26,4 +33,15 @@ test "only an editor changes services" {
   user = each("ann", "eve", "")
   expect is_allowed(user, db => db.services.put(each("parking", "new"), Service { name: "Roads" }))
     == (user == "eve")
+}
+
+test "only an editor changes tasks" {
+  user = each("ann", "eve", "")
+  expect is_allowed(user, db => db.tasks.put("new", task_of("parking"))) == (user == "eve")
+  expect is_allowed(user, db => db.tasks.remove("permit")) == (user == "eve")
+}
+
+test "every task belongs to a service" {
+  expect not is_allowed("eve", db => db.tasks.put("new", task_of("nowhere")))
+  expect not is_allowed("eve", db => db.services.remove("parking"))
 }

@@ -1,0 +1,37 @@
+// What an editor writes about a task and its steps. A form shows the message after each `where`.
+import ./channels { Channel }
+
+pub type Title = Text
+  where not it.is_blank() and it.char_count() <= 100, "Enter a title of up to 100 characters."
+
+pub type Paragraph = Text where it.char_count() <= 500, "Keep this to 500 characters."
+
+pub type Contact = Text
+  where not it.is_blank() and it.char_count() <= 500, "Fill this in, with up to 500 characters."
+
+pub data TaskDetails { title: Title, summary: Paragraph = "" }
+
+// How to reach one option. `contact` is a web address, a phone number or a street address.
+pub data Offer { contact: Contact, hours: Paragraph = "" }
+
+// A channel is none if the step can't be done that way.
+pub data StepDetails {
+  title: Title,
+  guidance: Paragraph = "",
+  online: Offer? = none,
+  phone: Offer? = none,
+  counter: Offer? = none,
+}
+  where online is not none or phone is not none or counter is not none,
+    "Choose at least one way to do this step.",
+    online?.contact.starts_with("https://") != false, "Start the web address with https://."
+
+pub data Step { key id: Text, details: StepDetails }
+
+pub fn StepDetails.offer(self, channel: Channel) -> Offer? {
+  match channel {
+    :online => @online
+    :phone => @phone
+    :counter => @counter
+  }
+}

@@ -1,0 +1,121 @@
+// How an editor writes a task and breaks it into steps.
+import calls { Edit, Seen }
+import server/backend { Tx }
+import ../share/catalog { Step, StepDetails, TaskDetails }
+import ./access { Editor }
+import ./state { State, Task }
+
+pub data Outline { id: Text, details: TaskDetails, steps: List<Step>, is_published: Bool }
+
+fn Outline.new(id: Str, task: Task) -> Outline {
+  Outline { id, details: task.details, steps: task.steps, is_published: task.is_published }
+}
+
+export query outline(editor: Editor, db: State, id: Text) -> Outline {
+  Outline(id, access.task_to_edit(db, editor, id))
+}
+
+// ## Tasks
+
+export mutation add(
+  editor: Editor,
+  edit db: State,
+  edit tx: Tx,
+  service_id: Text,
+  details: TaskDetails,
+) -> Text {
+  _ = access.service_to_edit(db, editor, service_id)
+  id = tx.new_id()
+  db.tasks.insert(id, Task { service_id, details })
+  id
+}
+
+export mutation update(
+  editor: Editor,
+  edit db: State,
+  id: Text,
+  change: Edit<TaskDetails>,
+) -> TaskDetails {
+  var task = access.task_to_edit(db, editor, id)
+  task.details = change.over(task.details)
+  db.tasks.put(id, task)
+  task.details
+}
+
+export mutation set_published(
+  editor: Editor,
+  edit db: State,
+  seen: Seen<Outline>,
+  is_published: Bool,
+) {
+  id = seen.value.id
+  task = access.task_to_edit(db, editor, id)
+  seen.check_unchanged(Outline(id, task))
+  if is_published and task.steps.is_empty() {
+    fail calls.invalid("Add a step before you publish this task.")
+  }
+
+  db.tasks.put(id, Task { ..task, is_published })
+}
+
+export mutation delete(editor: Editor, edit db: State, seen: Seen<Outline>) {
+  id = seen.value.id
+  task = access.task_to_edit(db, editor, id)
+  seen.check_unchanged(Outline(id, task))
+  db.tasks.remove(id)
+}
+
+// ## Steps
+
+export mutation add_step(
+  editor: Editor,
+  edit db: State,
+  edit tx: Tx,
+  id: Text,
+  details: StepDetails,
+) {
+  var task = access.task_to_edit(db, editor, id)
+  task.steps.push(Step { id: tx.new_id(), details })
+  db.tasks.put(id, task)
+}
+
+export mutation update_step(
+  editor: Editor,
+  edit db: State,
+  id: Text,
+  step_id: Text,
+  change: Edit<StepDetails>,
+) -> StepDetails {
+  var task = access.task_to_edit(db, editor, id)
+  position = position_of(task.steps, step_id)
+  details = change.over(task.steps[position].details)
+  task.steps[position].details = details
+  db.tasks.put(id, task)
+  details
+}
+
+// Puts a step just before another, or else last.
+export mutation move_step(editor: Editor, edit db: State, id: Text, step_id: Text, before: Text?) {
+  task = access.task_to_edit(db, editor, id)
+  var steps = copy task.steps
+  step = steps.remove(position_of(steps, step_id))
+  steps.insert(if before is some(next_id) { position_of(steps, next_id) } else { steps.size }, step)
+  db.tasks.put(id, Task { ..task, steps })
+}
+
+export mutation remove_step(editor: Editor, edit db: State, id: Text, seen: Seen<Step>) {
+  var task = access.task_to_edit(db, editor, id)
+  position = position_of(task.steps, seen.value.id)
+  seen.check_unchanged(task.steps[position])
+  if task.is_published and task.steps.size == 1 {
+    fail calls.invalid("A published task needs a step. Add another, or unpublish it first.")
+  }
+
+  _ = task.steps.remove(position)
+  db.tasks.put(id, task)
+}
+
+fn position_of(steps: [Step], step_id: Str) -> Size {
+  steps.find_where(step => step.id == step_id)
+    else fail calls.invalid("That step has been removed.")
+}

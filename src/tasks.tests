@@ -1,0 +1,102 @@
+import server/scenarios { TestClient }
+import ../share/catalog { Offer }
+import ../share/channels { Channel }
+import ./account { signed_in }
+import ./main { play }
+import ./services
+
+with scenarios
+
+// A step that can be done by these channels.
+pub fn step(title: Str, channels: [Channel]) -> StepDetails {
+  StepDetails {
+    title,
+    online: if channels.has(:online) {
+      Offer { contact: "https://town.example/apply" }
+    } else {
+      none
+    },
+    phone: if channels.has(:phone) { Offer { contact: "555 0100", hours: "9 to 5" } } else { none },
+    counter: if channels.has(:counter) { Offer { contact: "Town Hall" } } else { none },
+  }
+}
+
+// Returns the draft's id.
+pub fn add_draft(editor: TestClient, service_id: Str, title: Str, steps: [StepDetails]) -> Text {
+  id = editor.send(Server.tasks.add(service_id, TaskDetails { title }))
+  for details in steps { editor.send(Server.tasks.add_step(id, details)) }
+  id
+}
+
+pub fn outline_of(editor: TestClient, id: Str) -> Outline { editor.send(Server.tasks.outline(id)) }
+
+pub fn publish(editor: TestClient, id: Str, is_published: Bool = true) {
+  editor.send(Server.tasks.set_published(Seen.of(outline_of(editor, id)), is_published))
+}
+
+// Returns the editor, and the id of a draft that has these steps, all online.
+fn draft_with(titles: [Str]) -> (TestClient, Text) {
+  editor = signed_in("editor")
+  parking = editor.send(Server.services.add("Parking"))
+  id = add_draft(editor, parking, "Renew a permit", titles.map(title => step(title, [:online])))
+  (editor, id)
+}
+
+fn step_titles(editor: TestClient, id: Str) -> List<Text> {
+  outline_of(editor, id).steps.map(it => Text(it.details.title))
+}
+
+test "a published task always has a step" {
+  play(() => {
+    (editor, id) = draft_with([])
+    expect publish(editor, id) fails e and e.message == "Add a step before you publish this task."
+    editor.send(Server.tasks.add_step(id, step("Pay", [:phone])))
+    publish(editor, id)
+    removal = Server.tasks.remove_step(id, Seen.of(outline_of(editor, id).steps[0]))
+    expect editor.send(removal) fails e and e.message.contains("A published task needs a step.")
+    publish(editor, id, false)
+    editor.send(removal)
+    expect step_titles(editor, id).is_empty()
+  })
+}
+
+test "a step moves before another or to the end, but not before one that has gone" {
+  play(() => {
+    (editor, id) = draft_with(["Apply", "Pay", "Collect"])
+    [apply, _, collect] = outline_of(editor, id).steps else panic("it has three steps")
+    editor.send(Server.tasks.move_step(id, apply.id, collect.id))
+    expect step_titles(editor, id) == ["Pay", "Apply", "Collect"]
+    editor.send(Server.tasks.move_step(id, apply.id, none))
+    expect editor.send(Server.tasks.move_step(id, apply.id, "gone")) fails e
+      and e.message == "That step has been removed."
+    expect step_titles(editor, id) == ["Pay", "Collect", "Apply"]
+  })
+}
+
+test "an editor's old screen can't edit, remove or publish what another has changed" {
+  play(() => {
+    (editor, id) = draft_with(["Apply"])
+    seen = outline_of(editor, id)
+    first = seen.steps[0]
+    change = Server.tasks.update_step(id, first.id, Edit.of(first.details, step("Apply", [:phone])))
+    _ = editor.send(change)
+    expect editor.send(change) fails e and e.code == "changed_elsewhere"
+    for call in [
+      Server.tasks.remove_step(id, Seen.of(first)),
+      Server.tasks.set_published(Seen.of(seen), true),
+      Server.tasks.delete(Seen.of(seen)),
+    ] {
+      expect editor.send(call) fails e and e.code == "changed_elsewhere"
+    }
+  })
+}
+
+test "a service can only be deleted once its tasks have been" {
+  play(() => {
+    (editor, id) = draft_with([])
+    deletion = Server.services.delete(Seen.of(editor.send(Server.services.list())[0]))
+    expect editor.send(deletion) fails e and e.message == "Delete this service's tasks first."
+    editor.send(Server.tasks.delete(Seen.of(outline_of(editor, id))))
+    editor.send(deletion)
+  })
+}
