@@ -17,3 +17,15 @@ pub fn all_services(db: State, _: Editor) -> List<(Text, Service)> { db.services
 pub fn task_to_edit(db: State, _: Editor, id: Str) -> Task {
   db.tasks.get(id) else fail calls.not_found("That task has been deleted.")
 }
+
+pub fn task_to_report_on(db: State, user_id: Str, id: Str) -> Task {
+  task = db.tasks.get(id) else fail calls.not_found("That task has been deleted.")
+  check_works_for(db, user_id, task.service_id)
+  task
+}
+
+fn check_works_for(db: State, user_id: Str, service_id: Str) {
+  if not db.works_for(user_id, service_id) {
+    fail calls.forbidden("You don't work for that service.")
+  }
+}

@@ -1,9 +1,13 @@
 import server/access_test { Customer }
 import server/scenarios { anonymous }
 import server/two_worlds
+import ../share/findings { SeenOption }
 import ./account { signed_in }
 import ./main { play }
 import ./people { invited }
+import ./tasks { add_draft, outline_of, step }
+import ./services
+import ./reports
 
 // This finds each export by itself, and fails if someone can see or change what's another's, or use
 // what's only for editors.
@@ -29,9 +33,23 @@ test "only an editor can tell what someone's email address is" with scenarios {
 
 // This is called for each of two users, on one server.
 fn set_up_users(name: Str) -> Customer {
-  ((user, _), (signed_out, _), editor) = (invited(name), invited("old-{name}"), signed_in("editor"))
+  ((user, user_id), (signed_out, _), editor) =
+    (invited(name), invited("old-{name}"), signed_in("editor"))
   expect signed_out.post("/_calls/sign_out", "").status() == 204
   (leaver, leaver_id) = invited("left-{name}", :editor)
+
+  // Each user works for a service of their own.
+  service_id = editor.send(Server.services.add("{name} service"))
+  for id in [user_id, copy leaver_id] {
+    editor.send(Server.services.set_staff(service_id, id, true))
+  }
+
+  task_id = add_draft(editor, service_id, "{name} task", [step("{name} step", [:online, :phone])])
+  step_id = outline_of(editor, task_id).steps[0].id
+  user.send(
+    Server.reports.send([SeenOption { task_id, step_id, channel: :online, revision: 0 }], :working)
+  )
+
   Customer {
     people: [user],
     staff: [copy editor],

@@ -5,6 +5,8 @@ import server/members
 import server/saved_state
 import server/store
 import ../share/catalog { Step, TaskDetails }
+import ../share/channels { Channel }
+import ../share/findings { Report }
 import ./roles { Role }
 
 // A form shows the message that follows each `where`.
@@ -35,10 +37,21 @@ pub TaskIndexes is store.Indexes<Text, Task> {
   fn add_keys(edit self, _id: Text, task: Task) { @service.add(task.service_id) }
 }
 
+// A task's id, a step's id and a channel's name.
+pub type OptionKey = (Text, Text, Text)
+
+pub fn option_key(task_id: Str, step_id: Str, channel: Channel) -> OptionKey {
+  (task_id, step_id, channel.name)
+}
+
 pub type State {
   pub names: store.Table<Text, Name> = store.Table(),  // by user id
   pub services: store.Table<Text, Service, store.InMemory, ServiceIndexes> = store.Table(),
   pub tasks: store.Table<Text, Task, store.InMemory, TaskIndexes> = store.Table(),
+
+  // Each option's latest report. These are apart from the tasks, so that saving an edit of a task
+  // can't put back an old one.
+  pub reports: store.Table<OptionKey, Report> = store.Table(),
 }
 
 pub State is store.Tables
@@ -64,7 +77,7 @@ pub State is saved_state.Stored {
   // saved.
   fn rules(before: State, after: State, edit tx: saved_state.Tx) {
     // A new table won't compile until it's listed here.
-    State { names, services, tasks } = after
+    State { names, services, tasks, reports } = after
     is_editor = tx.role >= Role.editor.rank
 
     only_own_name = names.all_changes(before.names, (user_id, _, _) => user_id == tx.user_id)
@@ -74,6 +87,29 @@ pub State is saved_state.Stored {
       and tasks.all_changes(before.tasks, (_, _, _) => false)
     kept_catalog = tx.keeps_rule("only an editor changes the catalog", is_editor or is_same_catalog)
     proved require kept_catalog
+
+    only_own_options = reports.all_changes(before.reports, (key, _, report) => {
+      report is none
+        or (tasks.get(key.0) is some(task) and after.works_for(tx.user_id, task.service_id))
+    })
+
+    kept_own_options = tx.keeps_rule("only a service's own staff report on it", only_own_options)
+    proved require kept_own_options
+
+    // A new report's revision is one more than its sender saw, so this refuses an old screen.
+    follows_latest = reports.all_changes(before.reports, (_, latest, report) => {
+      report is none or report?.revision == (latest?.revision else 0) + 1
+    })
+
+    kept_order = tx.keeps_rule("a report follows the latest one", follows_latest)
+    proved require kept_order
+
+    goes_with_step = reports.all_changes(before.reports, (key, _, report) => {
+      report is not none or not after.has_step(key.0, key.1)
+    })
+
+    kept_reports = tx.keeps_rule("a report is only removed along with its step", goes_with_step)
+    proved require kept_reports
   }
 
   fn invariants(before: State, after: State, edit checks: saved_state.Checks) {
@@ -85,4 +121,16 @@ pub State is saved_state.Stored {
 
     checks.guard_rule("every task belongs to a service", service_exists and no_tasks_left)
   }
+}
+
+pub fn State.works_for(self, user_id: Str, service_id: Str) -> Bool {
+  // The rules and the code both call this, so only this claim would notice a mistake in it.
+  claim result
+    == (@services.row(service_id) is some(it) and any id in it.staff_ids { id == user_id })
+
+  @services.get(service_id) is some(service) and service.staff_ids.has(user_id)
+}
+
+fn State.has_step(self, task_id: Str, step_id: Str) -> Bool {
+  @tasks.get(task_id) is some(task) and task.steps.any(step => step.id == step_id)
 }

@@ -1,12 +1,22 @@
 // These tests break each rule in `State.rules` on purpose. The mutations never do, so nothing else
 // would notice if a rule were weakened or removed.
 import ./tasks { step }
+import ./town { broken }
 
+// Ann works for Parking, whose one option is broken. Bo works for Housing.
 fn sample_state() -> State {
   var sample = State {}
-  sample.services.insert("parking", Service { name: "Parking" })
+  sample.services.insert("parking", Service { name: "Parking", staff_ids: ["ann"] })
+  sample.services.insert("housing", Service { name: "Housing", staff_ids: ["bo"] })
   sample.tasks.insert("permit", task_of("parking"))
+  sample.reports.insert(pay_online, Report { finding: broken, at: Moment.epoch(), revision: 2 })
   sample
+}
+
+const pay_online = option_key("permit", "pay", :online)
+
+fn end_outage(edit db: State, revision: Int) {
+  db.reports.put(pay_online, Report { finding: :working, at: Moment.epoch(), revision })
 }
 
 fn task_of(service_id: Str) -> Task {
@@ -44,4 +54,22 @@ test "only an editor changes tasks" {
 test "every task belongs to a service" {
   expect not is_allowed("eve", db => db.tasks.put("new", task_of("nowhere")))
   expect not is_allowed("eve", db => db.services.remove("parking"))
+}
+
+test "only a service's own staff report on it" {
+  user = each("ann", "bo", "eve", "")
+  expect is_allowed(user, db => end_outage(edit db, 3)) == (user == "ann")
+}
+
+test "a report follows the latest one" {
+  revision = each(1..5)
+  expect is_allowed("ann", db => end_outage(edit db, revision)) == (revision == 3)
+}
+
+test "a report is only removed along with its step" {
+  expect not is_allowed(each("ann", "eve"), db => db.reports.remove(pay_online))
+  expect is_allowed("eve", db => {
+    db.reports.remove(pay_online)
+    db.tasks.put("permit", Task { ..task_of("parking"), steps: [] })
+  })
 }

@@ -2,8 +2,9 @@
 import calls { Edit, Seen }
 import server/backend { Tx }
 import ../share/catalog { Step, StepDetails, TaskDetails }
+import ../share/channels { Channel }
 import ./access { Editor }
-import ./state { State, Task }
+import ./state { State, Task, option_key }
 
 pub data Outline { id: Text, details: TaskDetails, steps: List<Step>, is_published: Bool }
 
@@ -63,6 +64,7 @@ export mutation delete(editor: Editor, edit db: State, seen: Seen<Outline>) {
   task = access.task_to_edit(db, editor, id)
   seen.check_unchanged(Outline(id, task))
   db.tasks.remove(id)
+  for step in task.steps { remove_reports(edit db, id, step.id) }
 }
 
 // ## Steps
@@ -111,8 +113,13 @@ export mutation remove_step(editor: Editor, edit db: State, id: Text, seen: Seen
     fail calls.invalid("A published task needs a step. Add another, or unpublish it first.")
   }
 
-  _ = task.steps.remove(position)
+  task.steps.retain(step => step.id != seen.value.id)
   db.tasks.put(id, task)
+  remove_reports(edit db, id, seen.value.id)
+}
+
+fn remove_reports(edit db: State, task_id: Str, step_id: Str) {
+  for channel in Channel.all { db.reports.remove(option_key(task_id, step_id, channel)) }
 }
 
 fn position_of(steps: [Step], step_id: Str) -> Size {

@@ -1,0 +1,14 @@
+// What staff report about an option.
+import ./catalog { Paragraph }
+import ./channels { Channel }
+
+// `back_by` is only an estimate. The option stays broken after that, until staff say otherwise.
+pub data Outage { note: Paragraph = "", back_by: Moment? = none }
+
+pub type Finding = working | broken(Outage)
+
+// `revision` counts an option's reports, starting from 1.
+pub data Report { finding: Finding, at: Moment, revision: Int }
+
+// An option as a screen showed it. Its revision is 0 if nobody had reported on it.
+pub data SeenOption { task_id: Text, step_id: Text, channel: Channel, revision: Int }

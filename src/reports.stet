@@ -1,0 +1,52 @@
+// How staff report that options are working or broken.
+import calls
+import server/backend { Tx }
+import ../share/findings { Finding, Report, SeenOption }
+import ./access
+import ./state { OptionKey, State, option_key }
+
+// Reports the same finding for each of the options. If any of them is refused, none is saved.
+export mutation send(edit db: State, edit tx: Tx, options: List<SeenOption>, finding: Finding) {
+  claim replaces_only_seen(old db, db, options)
+  claim if succeeds {
+    every seen in options { db.reports.row(key_of(seen))?.finding == finding }
+  }
+
+  if options.is_empty() { fail calls.invalid("Select at least one option.") }
+  if finding is :broken(outage) and outage.back_by is some(back_by) and back_by <= tx.now {
+    fail calls.invalid("That time has already passed.", field: "back_by")
+  }
+
+  for seen in options { check_option(db, tx.user_id, seen) }
+  for seen in options {
+    invariant replaces_only_seen(old db, db, options)
+
+    db.reports.put(key_of(seen), Report { finding, at: tx.now, revision: seen.revision + 1 })
+  }
+}
+
+// A report is only ever replaced by someone whose screen showed that very report.
+spec fn replaces_only_seen(before: State, after: State, options: [SeenOption]) -> Bool {
+  every key: OptionKey {
+    latest = before.reports.row(key)
+    after.reports.row(key) == latest or any seen in options {
+      key_of(seen) == key and seen.revision == (latest?.revision else 0)
+    }
+  }
+}
+
+fn check_option(db: State, user_id: Str, seen: SeenOption) {
+  task = access.task_to_report_on(db, user_id, seen.task_id)
+  step = task.steps.first_where(
+    it => it.id == seen.step_id and it.details.offer(seen.channel) is not none
+  ) else fail calls.invalid("An editor has removed one of those options, so nothing was saved.")
+
+  if seen.revision != (db.reports.get(key_of(seen))?.revision else 0) {
+    option: Text = "“{step.details.title}” {seen.channel.phrase}"
+    fail calls.invalid(
+      "Nothing was saved, because there's a newer report on {option}. Read that first."
+    ).with_code("newer_report")
+  }
+}
+
+fn key_of(seen: SeenOption) -> OptionKey { option_key(seen.task_id, seen.step_id, seen.channel) }

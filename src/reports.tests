@@ -1,0 +1,72 @@
+import tasks
+import server/scenarios { anonymous, wait }
+import ../share/findings { Outage }
+import ./main { play }
+import ./town { broken, new_town }
+import ./services
+
+with scenarios
+
+test "only a service's own staff can report on it" {
+  play(() => {
+    town = new_town()
+    bo = town.hire("bo", town.editor.send(Server.services.add("Housing")))
+    report = Server.reports.send([town.seen("Pay", :online, 0)], broken)
+    expect anonymous().send(report) fails e and e.kind is :signed_out
+    for outsider in [bo, copy town.editor] {
+      expect outsider.send(report) fails e and e.message == "You don't work for that service."
+    }
+
+    town.ann.send(report)
+  })
+}
+
+test "someone who has left a service can't report on it" {
+  play(() => {
+    town = new_town()
+    town.editor.send(Server.services.set_staff(town.parking, town.ann_id, false))
+    report = Server.reports.send([town.seen("Pay", :online, 0)], :working)
+    expect town.ann.send(report) fails e and e.kind is :forbidden
+  })
+}
+
+test "a screen that showed one outage can't end a later one that reads the same" {
+  play(() => {
+    town = new_town()
+    for revision, finding in [broken, :working, broken] {
+      town.ann.send(Server.reports.send([town.seen("Pay", :online, revision)], finding))
+    }
+
+    late =
+      Server.reports.send([town.seen("Pay", :online, each(0, 1, 2, 4, Int.max_value()))], :working)
+    expect town.ann.send(late) fails e and e.code == "newer_report"
+  })
+}
+
+test "of four people who report on the same option at once, exactly one succeeds" {
+  play(() => {
+    town = new_town()
+    staff = ["bo", "cy", "di", "ed"].map(name => town.hire(name, town.parking))
+    report = Server.reports.send([town.seen("Pay", :online, 0)], broken)
+    simulate(only: [], () => {
+      replies = tasks.map_index(staff.size, i => staff[i].post_call(report))
+      expect replies.count(reply => reply.status() == 200) == 1
+    })
+  })
+}
+
+test "a report needs options that exist, and an estimate that's still to come" {
+  play(() => {
+    town = new_town()
+    expect town.ann.send(Server.reports.send([], broken)) fails e
+      and e.message == "Select at least one option."
+    expect town.ann.send(Server.reports.send([town.seen("Pay", :counter, 0)], :working)) fails e
+      and e.message.contains("removed one of those options")
+
+    outage = Outage { back_by: Clock.now() + 1h }
+    wait(2h)
+    expect town.ann.send(
+      Server.reports.send([town.seen("Pay", :online, 0)], :broken(outage))
+    ) fails e and e.message == "That time has already passed."
+  })
+}
