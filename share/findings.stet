@@ -1,4 +1,5 @@
 // What staff report about an option.
+import json { Json }
 import ./catalog { Paragraph }
 import ./channels { Channel }
 
@@ -9,6 +10,9 @@ pub type Finding = working | broken(Outage)
 
 // `revision` counts an option's reports, starting from 1.
 pub data Report { finding: Finding, at: Moment, revision: Int }
+
+// Visitors are sent all of a report, so it mustn't say who made it.
+pub Report is Json
 
 // An option as a screen showed it. Its revision is 0 if nobody had reported on it.
 pub data SeenOption { task_id: Text, step_id: Text, channel: Channel, revision: Int }

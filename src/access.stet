@@ -4,6 +4,19 @@ import calls
 import server/backend
 import ./state { Service, State, Task }
 
+// ## Visitors
+
+pub fn published_task(db: State, id: Str) -> Task {
+  if db.tasks.get(id) is some(task) and task.is_published { return task }
+  fail calls.not_found("We can't find that task. It may have been withdrawn.")
+}
+
+pub fn published_tasks(db: State) -> List<(Text, Task)> {
+  db.tasks.all().to_list().filter(((_, task)) => task.is_published)
+}
+
+// ## Editors
+
 // An export that takes this refuses anyone but an editor. Stet's name for those in charge would be
 // confusing here, where "staff" are the people who work for a service.
 pub type Editor = backend.Staff
@@ -17,6 +30,8 @@ pub fn all_services(db: State, _: Editor) -> List<(Text, Service)> { db.services
 pub fn task_to_edit(db: State, _: Editor, id: Str) -> Task {
   db.tasks.get(id) else fail calls.not_found("That task has been deleted.")
 }
+
+// ## Service staff
 
 pub fn task_to_report_on(db: State, user_id: Str, id: Str) -> Task {
   task = db.tasks.get(id) else fail calls.not_found("That task has been deleted.")

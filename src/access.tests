@@ -13,7 +13,7 @@ import ./reports
 // what's only for editors.
 test "each route keeps users apart" with scenarios {
   set_time_limit(5m)
-  access_test.run(play, set_up_users, [:shared("/_calls/reset/*")])
+  access_test.run(play, set_up_users, [:shared("/_calls/reset/* /_calls/visitors/*")])
 }
 
 // This plays a scene twice, changing only a secret, and fails if any route then sends an outsider

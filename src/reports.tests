@@ -1,8 +1,9 @@
-import tasks
-import server/scenarios { anonymous, wait }
+import tasks as at_once
+import server/scenarios { anonymous, kill, start, wait }
 import ../share/findings { Outage }
 import ./main { play }
-import ./town { broken, new_town }
+import ./tasks { add_draft, outline_of, step }
+import ./town { broken, new_town, working_town }
 import ./services
 
 with scenarios
@@ -49,7 +50,7 @@ test "of four people who report on the same option at once, exactly one succeeds
     staff = ["bo", "cy", "di", "ed"].map(name => town.hire(name, town.parking))
     report = Server.reports.send([town.seen("Pay", :online, 0)], broken)
     simulate(only: [], () => {
-      replies = tasks.map_index(staff.size, i => staff[i].post_call(report))
+      replies = at_once.map_index(staff.size, i => staff[i].post_call(report))
       expect replies.count(reply => reply.status() == 200) == 1
     })
   })
@@ -68,5 +69,43 @@ test "a report needs options that exist, and an estimate that's still to come" {
     expect town.ann.send(
       Server.reports.send([town.seen("Pay", :online, 0)], :broken(outage))
     ) fails e and e.message == "That time has already passed."
+  })
+}
+
+test "a report on several options saves nothing if one is out of date or another service's" {
+  play(() => {
+    town = working_town()
+    housing = town.editor.send(Server.services.add("Housing"))
+    repair = add_draft(town.editor, housing, "Ask for a repair", [step("Ask", [:online])])
+    step_id = outline_of(town.editor, repair).steps[0].id
+    foreign = SeenOption { task_id: repair, step_id, channel: :online, revision: 0 }
+    for refused in [town.seen("Pay", :online, 0), foreign] {
+      expect town.ann.send(
+        Server.reports.send([town.seen("Apply", :online, 1), refused], broken)
+      ) fails _
+      expect town.route([]) == "online online online"
+    }
+  })
+}
+
+test "an outage outlasts its estimate and a restart" {
+  play(() => {
+    town = working_town()
+    town.report("Pay", :online, :broken(Outage { back_by: Clock.now() + 1h }))
+    wait(2h)
+    kill()
+    start([])
+    expect town.route([]) == "phone phone online"
+  })
+}
+
+test "a report is saved once, even if the server crashes or its disk fails" {
+  play(() => {
+    town = working_town()
+    same_call = town.ann.with_header("idempotency-key", "the-outage")
+    report = Server.reports.send([town.seen("Pay", :online, 1)], broken)
+    _ = simulate(() => same_call.post_call(report))
+    same_call.send(report)
+    expect town.latest_report("Pay", :online)?.revision == 2
   })
 }

@@ -1,10 +1,12 @@
 // The small town that most scenes start from.
-import server/scenarios { TestClient }
+import server/scenarios { TestClient, anonymous }
 import ../share/channels { Channel }
-import ../share/findings { Finding, Outage, SeenOption }
+import ../share/findings { Finding, Outage, Report, SeenOption }
 import ./account { signed_in }
 import ./people { invited }
 import ./tasks { add_draft, outline_of, publish, step }
+import ./reports
+import ./visitors
 import ./services
 
 // Ann works for Parking, which has one published task, "Renew a permit":
@@ -31,6 +33,22 @@ pub fn new_town() -> Town {
   Town { editor, ann, ann_id, parking, permit }
 }
 
+// Ann has reported that every option works.
+pub fn working_town() -> Town {
+  town = new_town()
+  confirm_all(town.ann, town.permit)
+  town
+}
+
+pub fn confirm_all(staff: TestClient, task_id: Str) {
+  steps = anonymous().send(Server.visitors.route(task_id, [])).task.steps
+  options = steps.flat_map(it => it.options.map(option => {
+    SeenOption { task_id, step_id: it.id, channel: option.channel, revision: 0 }
+  }))
+
+  staff.send(Server.reports.send(options, :working))
+}
+
 pub fn Town.hire(self, name: Str, service_id: Str) -> TestClient {
   (person, id) = invited(name)
   @editor.send(Server.services.set_staff(service_id, id, true))
@@ -42,4 +60,21 @@ pub fn Town.seen(self, title: Str, channel: Channel, revision: Int) -> SeenOptio
   steps = outline_of(@editor, @permit).steps
   found = steps.first_where(it => it.details.title == title) else panic("there's no such step")
   SeenOption { task_id: @permit, step_id: found.id, channel, revision }
+}
+
+// Ann reports from a screen that's up to date.
+pub fn Town.report(self, title: Str, channel: Channel, finding: Finding) {
+  revision = @latest_report(title, channel)?.revision else 0
+  @ann.send(Server.reports.send([@seen(title, channel, revision)], finding))
+}
+
+pub fn Town.latest_report(self, title: Str, channel: Channel) -> Report? {
+  steps = anonymous().send(Server.visitors.route(@permit, [])).task.steps
+  steps.first_where(it => it.title == title)?.option(channel)?.report
+}
+
+// What a visitor is told, as in "phone phone online".
+pub fn Town.route(self, ruled_out: [Channel]) -> Text {
+  route = anonymous().send(Server.visitors.route(@permit, ruled_out)).route else return "no route"
+  route.map(channel => channel.name).join(" ")
 }

@@ -1,0 +1,86 @@
+// Joins a task to its reports, and works out the route to suggest.
+import ../share/catalog { Step }
+import ../share/channels { Channel }
+import ../share/planner
+import ../share/planner { switches_in }
+import ../share/status { OptionStatus, StepStatus, TaskStatus }
+import ./state { State, Task, option_key }
+
+// `route` has a channel for each of the task's steps, or is none if there's no way through.
+pub data Advice { task: TaskStatus, route: List<Channel>? }
+
+// ## What a visitor is promised, in terms of the saved rows
+
+pub spec fn is_sound(advice: Advice, db: State, ruled_out: [Channel]) -> Bool {
+  id = advice.task.id
+  saved = db.tasks.row(id) else return false
+  advice.task.steps.map(step => step.id) == saved.steps.map(step => step.id)
+    and (if advice.route is some(route) {
+      works(route, db, id, saved.steps, ruled_out)
+    } else {
+      true
+    })
+    and every other: List<Channel> {
+      if works(other, db, id, saved.steps, ruled_out) {
+        advice.route is some(best)
+          and switches_in(best, best.size) <= switches_in(other, other.size)
+      }
+    }
+}
+
+spec fn works(
+  route: [Channel],
+  db: State,
+  task_id: Str,
+  steps: [Step],
+  ruled_out: [Channel],
+) -> Bool {
+  route.size == steps.size and every i in 0..route.size {
+    steps[i].details.offer(route[i]) is not none
+      and db.reports.row(option_key(task_id, steps[i].id, route[i]))?.finding == :working
+      and not ruled_out.has(route[i])
+  }
+}
+
+// ## Working it out
+
+pub fn advise(db: State, id: Str, task: Task, ruled_out: [Channel]) -> Advice {
+  claim result.task.id == id and result.task.is_published == task.is_published
+  claim if db.tasks.row(id) == task { is_sound(result, db, ruled_out) }
+
+  usable = task.steps.map(step => usable_channels(db, id, step, ruled_out))
+  Advice { task: status_of(db, id, task), route: planner.best_route(usable) }
+}
+
+fn usable_channels(db: State, task_id: Str, step: Step, ruled_out: [Channel]) -> List<Channel> {
+  Channel.all.filter(channel => {
+    report = db.reports.get(option_key(task_id, step.id, channel))
+    step.details.offer(channel) is not none
+      and report?.finding == :working
+      and not ruled_out.has(channel)
+  })
+}
+
+pub fn status_of(db: State, id: Str, task: Task) -> TaskStatus {
+  TaskStatus {
+    id,
+    title: task.details.title,
+    summary: task.details.summary,
+    service_name: db.services.get(task.service_id)?.name else panic("every task has a service"),
+    is_published: task.is_published,
+    steps: task.steps.map(step => step_status(db, id, step)),
+  }
+}
+
+fn step_status(db: State, task_id: Str, step: Step) -> StepStatus {
+  options = Channel.all.filter_map(channel => {
+    offer = try step.details.offer(channel)
+    some(OptionStatus {
+      channel,
+      offer,
+      report: db.reports.get(option_key(task_id, step.id, channel)),
+    })
+  })
+
+  StepStatus { id: step.id, title: step.details.title, guidance: step.details.guidance, options }
+}

@@ -1,0 +1,21 @@
+// What anyone can ask, with no account.
+import ../share/channels { Channel }
+import ./access
+import ./advice { Advice, advise, is_sound }
+import ./state { State }
+
+export query route(db: State, id: Text, ruled_out: List<Channel>) -> Advice by anyone {
+  claim succeeds == (db.tasks.row(id)?.is_published == true)
+  claim if succeeds { result.task.id == id and is_sound(result, db, ruled_out) }
+
+  advise(db, id, access.published_task(db, id), ruled_out)
+}
+
+export query all_routes(db: State, ruled_out: List<Channel>) -> List<Advice> by anyone {
+  claim succeeds and every advice in result { is_sound(advice, db, ruled_out) }
+  claim succeeds and every id: Text {
+    (db.tasks.row(id)?.is_published == true) == result.any(advice => advice.task.id == id)
+  }
+
+  access.published_tasks(db).map(((id, task)) => advise(db, id, task, ruled_out))
+}
