@@ -9,6 +9,14 @@ pub table Condition | label: Str      | tone: Literal {
   unconfirmed       | "Not confirmed" | "warning"
 }
 
+// How a task is doing for someone who can use any channel, with the worst first.
+pub table Standing | label: Str         | tone: Literal {
+  blocked          | "No working route" | "danger"
+  disrupted        | "Some outages"     | "warning"
+  clear            | "No outages"       | "success"
+  draft            | "Draft"            | "muted"
+}
+
 pub data OptionStatus { key channel: Channel, offer: Offer, report: Report? }
 pub data StepStatus { key id: Text, title: Text, guidance: Text, options: List<OptionStatus> }
 
@@ -48,4 +56,10 @@ pub fn TaskStatus.count(self, condition: Condition) -> Int {
 // The steps that someone who has ruled out these channels can't do.
 pub fn TaskStatus.blocked_steps(self, ruled_out: [Channel]) -> List<StepStatus> {
   @steps.filter(step => step.working_channels().all(channel => ruled_out.has(channel)))
+}
+
+pub fn TaskStatus.standing(self) -> Standing {
+  if not @is_published { return :draft }
+  if not @blocked_steps([]).is_empty() { return :blocked }
+  if @count(:broken) > 0 { :disrupted } else { :clear }
 }

@@ -1,7 +1,34 @@
 @import "stet/look";
 
-/* The build works out the page's colors from this one. `stet doc PAGE-PARTS.look` has the other settings, and the classes. */
 @palette { color: #1d4f91 }
+
+/* Each channel has a color of its own. Red, amber and green are kept for whether things work. */
+.via-online { --channel: light-dark(#1d5fc2, #8ab8ff) }
+.via-phone { --channel: light-dark(#8a3ab9, #d5a6f5) }
+.via-counter { --channel: light-dark(#0b6e78, #63d2dc) }
+
+.channel-tag {
+  display: inline-flex;
+  align-items: center;
+  gap: 0.35em;
+  color: var(--channel);
+  font-weight: 600;
+  white-space: nowrap;
+}
+
+.option-state { display: grid; justify-items: start; gap: 0.15rem; font-weight: 400 }
+.option-state small { color: var(--muted-foreground) }
+
+.option-list {
+  display: grid;
+  grid-template-columns: repeat(auto-fit, minmax(min(13rem, 100%), 1fr));
+  gap: 0.5rem;
+  padding: 0;
+  list-style: none;
+}
+
+.option-list li { padding: 0.75rem 1rem; border-radius: var(--radius); background: var(--muted) }
+.blocked { --gap: 0.75rem; border-inline-start: 4px solid var(--destructive) }
 
 .tiles {
   display: grid;

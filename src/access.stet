@@ -27,6 +27,8 @@ pub fn service_to_edit(db: State, _: Editor, id: Str) -> Service {
 
 pub fn all_services(db: State, _: Editor) -> List<(Text, Service)> { db.services.all().to_list() }
 
+pub fn all_tasks(db: State, _: Editor) -> List<(Text, Task)> { db.tasks.all().to_list() }
+
 pub fn task_to_edit(db: State, _: Editor, id: Str) -> Task {
   db.tasks.get(id) else fail calls.not_found("That task has been deleted.")
 }

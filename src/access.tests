@@ -53,7 +53,7 @@ fn set_up_users(name: Str) -> Customer {
   Customer {
     people: [user],
     staff: [copy editor],
-    staff_only: ["/_calls/people/* /_calls/services/* /_calls/tasks/*"],
+    staff_only: ["/_calls/overview/* /_calls/people/* /_calls/services/* /_calls/tasks/*"],
     refused: [(signed_out, "/_calls/account/my_name")],
     leavers: [(leaver, editor.new_call(Server.people.set_disabled(leaver_id, true)))],
   }

@@ -28,6 +28,11 @@ pub spec fn is_sound(advice: Advice, db: State, ruled_out: [Channel]) -> Bool {
     }
 }
 
+pub spec fn has_route(db: State, id: Str) -> Bool {
+  db.tasks.row(id) is some(saved)
+    and any route: List<Channel> { works(route, db, id, saved.steps, []) }
+}
+
 spec fn works(
   route: [Channel],
   db: State,
@@ -66,7 +71,7 @@ pub fn status_of(db: State, id: Str, task: Task) -> TaskStatus {
     id,
     title: task.details.title,
     summary: task.details.summary,
-    service_name: db.services.get(task.service_id)?.name else panic("every task has a service"),
+    service_name: db.service_of(task).name,
     is_published: task.is_published,
     steps: task.steps.map(step => step_status(db, id, step)),
   }

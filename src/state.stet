@@ -131,6 +131,10 @@ pub fn State.works_for(self, user_id: Str, service_id: Str) -> Bool {
   @services.get(service_id) is some(service) and service.staff_ids.has(user_id)
 }
 
+pub fn State.service_of(self, task: Task) -> Service {
+  @services.get(task.service_id) else panic("every task belongs to a service")
+}
+
 fn State.has_step(self, task_id: Str, step_id: Str) -> Bool {
   @tasks.get(task_id) is some(task) and task.steps.any(step => step.id == step_id)
 }

@@ -4,6 +4,7 @@ import router
 import widgets/dialog
 import widgets/toasts
 import ../../src/account { Me }
+import ../../src/overview
 import ./sign_in { SignInAgain }
 
 pub view Layout(children: view()) {
@@ -33,18 +34,34 @@ pub view Layout(children: view()) {
 }
 
 view Navigation(me: Me?) {
-  live section = router.segments().first() else ""
-
   <nav aria-label="Main">
     if me?.is_editor == true {
-      <a href="/services" aria-current={if @section == "services" { "page" }}>
-        <Icon name={icons.landmark}/>"Services"
-      </a>
-      <a href="/people" aria-current={if @section == "people" { "page" }}>
-        <Icon name={icons.users}/>"People"
-      </a>
+      <NavLink href="/editor" sections={["editor"]}>
+        <Icon name={icons.gauge}/>"Overview"<BlockedCount/>
+      </NavLink>
+      <NavLink href="/services" sections={["services"]}>
+        <Icon name={icons.building_2}/>"Services"
+      </NavLink>
+      <NavLink href="/people" sections={["people"]}><Icon name={icons.users}/>"People"</NavLink>
     }
   </nav>
+}
+
+// The link is marked as current while the address begins with one of `sections`.
+view NavLink(sections: List<Text>, children: view(), ...a) {
+  live is_current = sections.has(router.segments().first() else "")
+
+  <a aria-current={if @is_current { "page" }} ...>
+    children()
+  </a>
+}
+
+view BlockedCount() {
+  live blocked = Server.overview.blocked()
+
+  if @blocked is some(blocked) and not blocked.is_empty() {
+    <span class="badge danger">"{blocked.size}"<span class="sr-only">" with no route"</span></span>
+  }
 }
 
 // An input and its label. If what's typed is refused, Stet puts the reason after the label, inside

@@ -1,0 +1,113 @@
+// The editor's first screen: the tasks that nobody can finish, and then all of them.
+import fields
+import locale
+import extra/data_table { DataTable }
+import ../../share/status { Standing, TaskStatus }
+import ../../src/overview { BlockedTask }
+import ./layout { Layout }
+import ./status_parts { OptionList, StandingBadge }
+
+view OverviewScreen() at "/editor" in Layout {
+  live all_tasks = await Server.overview.all_tasks()
+  live blocked = await Server.overview.blocked()
+
+  <title>"Overview"</title>
+  <header>
+    <hgroup><h1>"Overview"</h1><p>"What people can and can't get done right now."</p></hgroup>
+  </header>
+  if @all_tasks.is_empty() {
+    <p class="empty">"There are no tasks yet."</p>
+  } else {
+    <Figures published={@all_tasks.filter(task => task.is_published)} blocked={@blocked.size}/>
+    <section>
+      <h2>"No working route"</h2>
+      if @blocked.is_empty() {
+        <p class="alert success">"Every published task has a working route."</p>
+      }
+      for entry in @blocked key entry.task.id { <BlockedCard blocked={entry}/> }
+    </section>
+    <section>
+      <h2>"All tasks"</h2>
+      <TaskTable all_tasks={@all_tasks}/>
+    </section>
+  }
+}
+
+view Figures(published: [TaskStatus], blocked: Int) {
+  <dl class="stats">
+    <div><dt>"Published tasks"</dt><dd>"{published.size}"</dd></div>
+    <div><dt>"With no route"</dt><dd class.danger={blocked > 0}>"{blocked}"</dd></div>
+    <div><dt>"Options not working"</dt><dd>"{published.sum(it => it.count(:broken))}"</dd></div>
+    <div>
+      <dt>"Options not confirmed"</dt><dd>"{published.sum(it => it.count(:unconfirmed))}"</dd>
+    </div>
+  </dl>
+}
+
+view BlockedCard(blocked: BlockedTask) {
+  <article class="card stack blocked">
+    <hgroup>
+      <h3>{blocked.task.title}</h3>
+      <p>
+        "{blocked.task.service_name} · "
+        if blocked.staff.is_empty() {
+          <a href="/services">"Give this service some staff"</a>
+        } else {
+          "Ask {locale.list(blocked.staff, :disjunction)}"
+        }
+      </p>
+    </hgroup>
+    for step in blocked.task.blocked_steps([]) {
+      <h4>"Stuck at “{step.title}”"</h4>
+      <OptionList options={step.options}/>
+    }
+  </article>
+}
+
+data TaskRow {
+  id: Text,
+  title: Text,
+  service: Text,
+  standing: Standing,
+  working: Int,
+  broken: Int,
+  unconfirmed: Int,
+}
+
+TaskRow is fields.Fields
+
+fn TaskRow.new(shown: TaskStatus) -> TaskRow {
+  TaskRow {
+    id: shown.id,
+    title: shown.title,
+    service: shown.service_name,
+    standing: shown.standing(),
+    working: shown.count(:working),
+    broken: shown.count(:broken),
+    unconfirmed: shown.count(:unconfirmed),
+  }
+}
+
+view TaskTable(all_tasks: [TaskStatus]) {
+  live standings =
+    Standing.all.map(it => data_table.FilterOption { value: it.name, label: it.label })
+  live columns = [
+    data_table.column("title", "Task", cell_class: "wrap"),
+    data_table.column("service", "Service", filter: true),
+    data_table.column("standing", "Status", options: @standings),
+    data_table.column("working", "Working"),
+    data_table.column("broken", "Not working"),
+    data_table.column("unconfirmed", "Not confirmed"),
+  ]
+  live rows = all_tasks.map(it => TaskRow(it))
+  live table = data_table.table(@rows, row => row.id, @columns, default_sort: "standing,title")
+
+  <DataTable table={@table} label="All tasks">
+    view cell(row, field) {
+      match field {
+        "standing" => <StandingBadge standing={row.standing}/>
+        else => "{@table.cell_text(row, field)}"
+      }
+    }
+  </DataTable>
+}

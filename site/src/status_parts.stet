@@ -1,0 +1,66 @@
+// The small pieces that show channels and their state in the same way on every screen.
+import icons { Icon }
+import locale
+import widgets/relative_time { RelativeTime }
+import ../../share/channels { Channel }
+import ../../share/status { OptionStatus, Standing }
+
+pub view ChannelIcon(channel: Channel) {
+  match channel {
+    :online => <Icon name={icons.laptop}/>
+    :phone => <Icon name={icons.phone}/>
+    :counter => <Icon name={icons.landmark}/>
+  }
+}
+
+pub view ChannelTag(channel: Channel) {
+  <span class="channel-tag via-{channel.name}">
+    <ChannelIcon channel={channel}/>{channel.label}
+  </span>
+}
+
+pub view StandingBadge(standing: Standing) {
+  <span class="badge {standing.tone}">{standing.label}</span>
+}
+
+// Whether an option works, with what staff said about it and when.
+pub view OptionState(option: OptionStatus) {
+  live condition = option.condition()
+
+  <span class="option-state">
+    <span class="status {@condition.tone}">{@condition.label}</span>
+    if option.outage() is some(outage) {
+      if not outage.note.is_blank() { <span class="outage-note">{outage.note}</span> }
+      if outage.back_by is some(back_by) { <Estimate back_by={back_by}/> }
+    }
+    if option.report is some(report) {
+      <small>"Reported " <RelativeTime at={report.at} is_past={true}/></small>
+    }
+  </span>
+}
+
+view Estimate(back_by: Moment) {
+  var now = Clock.now()
+
+  task keep_time {
+    loop {
+      await sleep(30s)
+      @now = Clock.now()
+    }
+  }
+
+  if @now < back_by {
+    <small class="estimate">"Expected back {locale.date_time(back_by)}"</small>
+  } else {
+    <small class="estimate">"Taking longer than expected"</small>
+  }
+}
+
+// Each of a step's options, side by side.
+pub view OptionList(options: [OptionStatus]) {
+  <ul class="option-list">
+    for option in options {
+      <li><ChannelTag channel={option.channel}/><OptionState option={option}/></li>
+    }
+  </ul>
+}

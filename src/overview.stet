@@ -1,0 +1,32 @@
+// What an editor sees of every task at once.
+import ../share/status { TaskStatus }
+import ./access { Editor }
+import ./account
+import ./advice { advise, has_route, status_of }
+import ./state { State, Task }
+
+// `staff` has the names of the people to ask about it.
+pub data BlockedTask { task: TaskStatus, staff: List<Text> }
+
+export query all_tasks(editor: Editor, db: State) -> List<TaskStatus> {
+  access.all_tasks(db, editor).map(((id, task)) => status_of(db, id, task))
+}
+
+// The published tasks that have no working route left.
+export query blocked(_: Editor, db: State) -> List<BlockedTask> {
+  claim succeeds and every id: Text {
+    result.any(it => it.task.id == id)
+      == (db.tasks.row(id)?.is_published == true and not has_route(db, id))
+  }
+
+  access.published_tasks(db)
+    .filter(((id, task)) => advise(db, id, task, []).route is none)
+    .map(((id, task)) => BlockedTask {
+      task: status_of(db, id, task),
+      staff: staff_names(db, task),
+    })
+}
+
+fn staff_names(db: State, task: Task) -> List<Text> {
+  db.service_of(task).staff_ids.map(id => account.name_of(db, id))
+}
