@@ -13,7 +13,10 @@ import ./reports
 // what's only for editors.
 test "each route keeps users apart" with scenarios {
   set_time_limit(5m)
-  access_test.run(play, set_up_users, [:shared("/_calls/reset/* /_calls/visitors/*")])
+  access_test.run(play, set_up_users, [
+    :shared("/_calls/reset/* /_calls/visitors/*"),
+    :untested("/_calls/sample/load"),  // This needs an empty portal, so sample.tests tries it.
+  ])
 }
 
 // This plays a scene twice, changing only a secret, and fails if any route then sends an outsider
@@ -53,7 +56,10 @@ fn set_up_users(name: Str) -> Customer {
   Customer {
     people: [user],
     staff: [copy editor],
-    staff_only: ["/_calls/overview/* /_calls/people/* /_calls/services/* /_calls/tasks/*"],
+    staff_only: [
+      "/_calls/overview/* /_calls/people/* /_calls/sample/*",
+      "/_calls/services/* /_calls/tasks/*",
+    ],
     refused: [(signed_out, "/_calls/account/my_name")],
     leavers: [(leaver, editor.new_call(Server.people.set_disabled(leaver_id, true)))],
   }

@@ -19,12 +19,23 @@ export query blocked(_: Editor, db: State) -> List<BlockedTask> {
       == (db.tasks.row(id)?.is_published == true and not has_route(db, id))
   }
 
-  access.published_tasks(db)
-    .filter(((id, task)) => advise(db, id, task, []).route is none)
-    .map(((id, task)) => BlockedTask {
-      task: status_of(db, id, task),
-      staff: staff_names(db, task),
-    })
+  found = access.published_tasks(db).filter(((id, task)) => is_blocked(db, id, task))
+  prove every id: Text {
+    if db.tasks.row(id) is some(task) and task.is_published and not has_route(db, id) {
+      is_blocked(db, id, task) and found.any(it => it.0 == id)
+    }
+  }
+
+  found.map(((id, task)) => BlockedTask {
+    task: status_of(db, id, task),
+    staff: staff_names(db, task),
+  })
+}
+
+fn is_blocked(db: State, id: Str, task: Task) -> Bool {
+  claim if db.tasks.row(id) == task { result != has_route(db, id) }
+
+  advise(db, id, task, []).route is none
 }
 
 fn staff_names(db: State, task: Task) -> List<Text> {

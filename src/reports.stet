@@ -7,7 +7,18 @@ import ./state { OptionKey, State, option_key }
 
 // Reports the same finding for each of the options. If any of them is refused, none is saved.
 export mutation send(edit db: State, edit tx: Tx, options: List<SeenOption>, finding: Finding) {
-  claim replaces_only_seen(old db, db, options)
+  // If the sender's screen missed a report on any of the options, no report changes.
+  spec is_up_to_date = every seen in options {
+    seen.revision == ((old db).reports.row(key_of(seen))?.revision else 0)
+  }
+
+  claim is_up_to_date or (fails and identical(db.reports, (old db).reports))
+
+  // Otherwise those options get the finding, and the rest are left alone.
+  claim every key: OptionKey {
+    if options.all(seen => key_of(seen) != key) { db.reports.row(key) == (old db).reports.row(key) }
+  }
+
   claim if succeeds {
     every seen in options { db.reports.row(key_of(seen))?.finding == finding }
   }
@@ -17,21 +28,19 @@ export mutation send(edit db: State, edit tx: Tx, options: List<SeenOption>, fin
     fail calls.invalid("That time has already passed.", field: "back_by")
   }
 
-  for seen in options { check_option(db, tx.user_id, seen) }
-  for seen in options {
-    invariant replaces_only_seen(old db, db, options)
-
-    db.reports.put(key_of(seen), Report { finding, at: tx.now, revision: seen.revision + 1 })
-  }
+  save(edit db, edit tx, options, _ => copy finding)
 }
 
-// A report is only ever replaced by someone whose screen showed that very report.
-spec fn replaces_only_seen(before: State, after: State, options: [SeenOption]) -> Bool {
-  every key: OptionKey {
-    latest = before.reports.row(key)
-    after.reports.row(key) == latest or any seen in options {
-      key_of(seen) == key and seen.revision == (latest?.revision else 0)
-    }
+pub fn save(
+  edit db: State,
+  edit tx: Tx,
+  options: [SeenOption],
+  finding_for: fn(SeenOption) -> Finding,
+) {
+  for seen in options { check_option(db, tx.user_id, seen) }
+  for seen in options {
+    report = Report { finding: finding_for(seen), at: tx.now, revision: seen.revision + 1 }
+    db.reports.put(key_of(seen), report)
   }
 }
 

@@ -7,6 +7,7 @@ import ./overview
 import ./people
 import ./reports
 import ./reset
+import ./sample
 import ./services
 import ./state { database }
 import ./tasks
@@ -26,6 +27,7 @@ pub fn add(edit router: backend.Router) {
   people.add_routes(edit router)
   reports.add_routes(edit router)
   reset.add_routes(edit router)
+  sample.add_routes(edit router)
   services.add_routes(edit router)
   tasks.add_routes(edit router)
   visitors.add_routes(edit router)

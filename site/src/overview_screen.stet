@@ -4,19 +4,22 @@ import locale
 import extra/data_table { DataTable }
 import ../../share/status { Standing, TaskStatus }
 import ../../src/overview { BlockedTask }
+import ../../src/sample
+import ../../src/services
 import ./layout { Layout }
 import ./status_parts { OptionList, StandingBadge }
 
 view OverviewScreen() at "/editor" in Layout {
   live all_tasks = await Server.overview.all_tasks()
   live blocked = await Server.overview.blocked()
+  live all_services = await Server.services.list()
 
   <title>"Overview"</title>
   <header>
     <hgroup><h1>"Overview"</h1><p>"What people can and can't get done right now."</p></hgroup>
   </header>
   if @all_tasks.is_empty() {
-    <p class="empty">"There are no tasks yet."</p>
+    <GettingStarted has_services={not @all_services.is_empty()}/>
   } else {
     <Figures published={@all_tasks.filter(task => task.is_published)} blocked={@blocked.size}/>
     <section>
@@ -31,6 +34,21 @@ view OverviewScreen() at "/editor" in Layout {
       <TaskTable all_tasks={@all_tasks}/>
     </section>
   }
+}
+
+view GettingStarted(has_services: Bool) {
+  <div class="empty">
+    <h2>"There are no tasks yet"</h2>
+    if has_services {
+      <p>"Add one, break it into steps, and publish it."</p>
+    } else {
+      <p>"Each task belongs to a service, so start with one of those. Or try a made-up town."</p>
+      <div class="row">
+        <a class="button primary" href="/services">"Add a service"</a>
+        <button on.click={await Server.sample.load()}>"Load sample tasks"</button>
+      </div>
+    }
+  </div>
 }
 
 view Figures(published: [TaskStatus], blocked: Int) {

@@ -1,0 +1,54 @@
+// Loads the sample tasks into an empty portal.
+import calls
+import server/backend { Tx }
+import ../share/catalog { Step }
+import ../share/channels { Channel }
+import ../share/findings { Finding, Outage, SeenOption }
+import ./access { Editor }
+import ./reports
+import ./sample_tasks
+import ./sample_tasks { SampleStep, SampleTask }
+import ./state { Service, State, Task }
+
+// The editor joins each service's staff, and makes its first reports as any of them would.
+export mutation load(_: Editor, edit db: State, edit tx: Tx) {
+  if db.services.size() > 0 {
+    fail calls.invalid("The sample can only be loaded while there are no services.")
+  }
+
+  var findings = Map<SeenOption, Finding>()
+  for service in sample_tasks.services() {
+    service_id = tx.new_id()
+    db.services.insert(service_id, Service { name: service.name, staff_ids: [tx.user_id] })
+    for task in service.tasks { add_task(edit db, edit tx, service_id, task, edit findings) }
+  }
+
+  reports.save(edit db, edit tx, findings.keys(), option => copy findings[option])
+}
+
+// This also adds what to report on each of the task's options to `findings`.
+fn add_task(
+  edit db: State,
+  edit tx: Tx,
+  service_id: Str,
+  task: SampleTask,
+  edit findings: Map<SeenOption, Finding>,
+) {
+  task_id = tx.new_id()
+  var steps = List<Step>()
+  for step in task.steps {
+    step_id = tx.new_id()
+    steps.push(Step { id: step_id, details: step.details })
+    for channel in Channel.all.filter(it => step.details.offer(it) is not none) {
+      option = SeenOption { task_id, step_id, channel, revision: 0 }
+      findings[option] = finding_for(step, channel, tx.now)
+    }
+  }
+
+  db.tasks.insert(task_id, Task { service_id, details: task.details, steps, is_published: true })
+}
+
+fn finding_for(step: SampleStep, channel: Channel, now: Moment) -> Finding {
+  (_, note) = step.outages.first_where(outage => outage.0 == channel) else return :working
+  :broken(Outage { note, back_by: if channel is :online { now + 4h } else { none } })
+}
