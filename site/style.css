@@ -2,6 +2,8 @@
 
 @palette { color: #1d4f91 }
 
+:root { --font-size: 1rem }
+
 /* Each channel has a color of its own. Red, amber and green are kept for whether things work. */
 .via-online { --channel: light-dark(#1d5fc2, #8ab8ff) }
 .via-phone { --channel: light-dark(#8a3ab9, #d5a6f5) }
@@ -29,6 +31,16 @@
 
 .option-list li { padding: 0.75rem 1rem; border-radius: var(--radius); background: var(--muted) }
 .blocked { --gap: 0.75rem; border-inline-start: 4px solid var(--destructive) }
+
+.back-link { display: inline-flex; align-items: center; gap: 0.35em; width: fit-content }
+.eyebrow { font-size: 0.8125rem; font-weight: 600; letter-spacing: 0.06em; text-transform: uppercase }
+.roomy { --gap: 1.75rem }
+.with-sidebar { display: grid; grid-template-columns: minmax(0, 1fr); align-items: start; gap: 1.5rem 2.5rem }
+
+@media (min-width: 60rem) {
+  .with-sidebar { grid-template-columns: minmax(0, 1fr) 19rem }
+  .with-sidebar > aside { position: sticky; top: 5rem; order: 1 }
+}
 
 .tiles {
   display: grid;

@@ -7,7 +7,7 @@ import ../share/status { OptionStatus, StepStatus, TaskStatus }
 import ./state { State, Task, option_key }
 
 // `route` has a channel for each of the task's steps, or is none if there's no way through.
-pub data Advice { task: TaskStatus, route: List<Channel>? }
+pub data Advice { task: TaskStatus, ruled_out: List<Channel>, route: List<Channel>? }
 
 // ## What a visitor is promised, in terms of the saved rows
 
@@ -54,7 +54,7 @@ pub fn advise(db: State, id: Str, task: Task, ruled_out: [Channel]) -> Advice {
   claim if db.tasks.row(id) == task { is_sound(result, db, ruled_out) }
 
   usable = task.steps.map(step => usable_channels(db, id, step, ruled_out))
-  Advice { task: status_of(db, id, task), route: planner.best_route(usable) }
+  Advice { task: status_of(db, id, task), ruled_out, route: planner.best_route(usable) }
 }
 
 fn usable_channels(db: State, task_id: Str, step: Step, ruled_out: [Channel]) -> List<Channel> {

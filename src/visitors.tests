@@ -1,5 +1,7 @@
 import calls { Edit, Seen }
-import server/scenarios { anonymous }
+import test_tabs { css, open_tab }
+import server/scenarios { anonymous, becomes_true, wait }
+import ../share/findings { Outage }
 import ./main { play }
 import ./tasks { outline_of, publish, step }
 import ./town { broken, new_town, working_town }
@@ -62,5 +64,70 @@ test "visitors can't see a draft" {
     publish(town.editor, town.permit, false)
     expect anonymous().send(Server.visitors.all_routes([])).is_empty()
     expect town.route([]) fails e and e.kind is :not_found
+  })
+}
+
+// ## A task's screen
+
+test "the directions and the map follow an outage as it's reported" with test_tabs {
+  play(() => {
+    town = working_town()
+    tab = open_tab("/tasks/{town.permit}")
+    expect tab.texts(css(".verdict > *")) == ["Do it all online", "3 steps, no switches"]
+
+    town.report("Pay", :online, broken)
+    expect becomes_true(5s, () => tab.is_visible("Start by phone and finish online"))
+    expect tab.is_visible("3 steps, 1 switch") and tab.is_visible("Out of order.")
+    expect tab.texts(css("h3")) == ["1. Apply", "2. Pay", "3. Collect"]
+    expect tab.texts(css(".way-in .contact"))
+      == ["555 0100", "555 0100", "https://town.example/apply"]
+    expect tab.attribute(css("li:nth-child(1) .way-in a"), "href") == "tel:5550100"
+
+    expect tab.count(css(".taken.via-phone")) == 2 and tab.count(css(".taken")) == 3
+    expect tab.count(css("li:nth-child(2) .via-online .is-broken")) == 1
+    expect tab.texts(css("li:nth-child(3) .switch")) == ["Switch, and continue online"]
+    expect tab.attribute(css(".bend path"), "d") == "M 3 0 C 3 1.4 1 0.6 1 2"
+  })
+}
+
+test "a visitor who rules out too much is told which step is in the way" with test_tabs {
+  play(() => {
+    tab = open_tab("/tasks/{working_town().permit}")
+    tab.click("I can't go online")
+    tab.reload()
+    expect tab.is_visible("Start by phone and finish at a counter")
+    tab.click("I can't use the phone")
+    expect tab.is_visible("You've ruled out every working way to do “Pay”.")
+    expect tab.count(css(".way-in, .taken")) == 0
+
+    tab.click("I can't get to a counter")
+    expect tab.texts(css(".verdict button")) == ["Allow steps online"]
+    tab.click("Allow steps online")
+    expect tab.is_visible("Do it all online") and not tab.is_checked("I can't go online")
+  })
+}
+
+test "a channel that's ruled out isn't suggested while the server is out of reach" with test_tabs {
+  play(() => {
+    tab = open_tab("/tasks/{working_town().permit}")
+    tab.set_network(:offline)
+    tab.click("I can't go online")
+    expect not tab.is_visible("Do it all online") and tab.count(css(".way-in")) == 0
+    tab.set_network(:ok)
+    expect becomes_true(30s, () => tab.is_visible("Start by phone and finish at a counter"))
+  })
+}
+
+test "a task with no route says why, and stops quoting an estimate that has passed" with test_tabs {
+  play(() => {
+    town = working_town()
+    town.report("Pay", :online, :broken(Outage { back_by: Clock.now() + 10m }))
+    town.report("Pay", :phone, broken)
+    tab = open_tab("/tasks/{town.permit}")
+    expect tab.is_visible("There's no working way to do “Pay”.")
+    expect tab.has_text(css(".estimate"), "Expected back Mar 1, 2027, 9:10")
+    wait(11m)
+    expect tab.texts(css(".estimate")) == ["Taking longer than expected"]
+    expect tab.is_visible("You can't finish this right now")
   })
 }

@@ -1,0 +1,38 @@
+// Puts a route into words. A leg is a run of steps that are done by the same channel.
+import ./channels { Channel }
+
+// The channel of each leg, in order.
+pub fn of(route: [Channel]) -> List<Channel> {
+  var legs = List<Channel>()
+  for channel in route {
+    if legs.last() != channel { legs.push(channel) }
+  }
+
+  legs
+}
+
+pub fn headline(route: [Channel]) -> Text {
+  legs = of(route)
+  if legs is [only] { return "Do it all {only.phrase}" }
+  var sentence = ""
+  for i, channel in legs {
+    verb = if i == 0 { "Start" } else if i == legs.size - 1 { " and finish" } else { ", continue" }
+    sentence += "{verb} {channel.phrase}"
+  }
+
+  sentence
+}
+
+pub fn summary(route: [Channel]) -> Text {
+  switches = of(route).size - 1
+  ending: Text = if switches > 0 { switches.with_noun("switch", "switches") } else { "no switches" }
+  "{route.size.with_noun("step", "steps")}, {ending}"
+}
+
+expect headline([:phone, :phone]) == "Do it all by phone"
+
+expect headline([:online, :online, :counter, :online])
+  == "Start online, continue at a counter and finish online"
+
+expect summary([:phone]) == "1 step, no switches"
+expect summary([:online, :online, :counter, :online]) == "4 steps, 2 switches"

@@ -1,0 +1,27 @@
+.channel-picker {
+  display: grid;
+  grid-template-columns: repeat(auto-fit, minmax(min(15rem, 100%), 1fr));
+  gap: 0.5rem;
+  padding: 0;
+  border: 0;
+}
+
+legend { margin-bottom: 0.5rem; padding: 0; font-weight: 600 }
+
+label {
+  display: flex;
+  align-items: center;
+  gap: 0.6rem;
+  padding: 0.7rem 0.9rem;
+  border: 1px solid var(--border);
+  border-radius: var(--radius);
+  background: var(--card);
+  cursor: pointer;
+}
+
+label:hover { border-color: var(--input) }
+label:has(:checked) { border-color: var(--primary); box-shadow: 0 0 0 1px var(--primary) }
+label :global(svg) { margin-inline-start: auto; color: var(--channel) }
+input { margin: 0 }
+
+@media print { .channel-picker { display: none } }

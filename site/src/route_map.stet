@@ -1,0 +1,98 @@
+// A task drawn as a metro map. Each channel has a lane, each option is a stop, and the route is a
+// line through the stops that it uses. What to do at each step is written beside its stops.
+import icons { Icon }
+import widgets/relative_time { RelativeTime }
+import ../../share/channels { Channel }
+import ../../share/status { OptionStatus, StepStatus }
+import ./status_parts { ChannelIcon, ChannelTag, OptionState }
+
+// `route` is empty if there's none.
+pub view RouteMap(steps: [StepStatus], route: [Channel], ruled_out: [Channel]) {
+  <ol class="route-map">
+    for i, step in steps {
+      previous = if i > 0 { route.get(i - 1) } else { none }
+      <li>
+        if previous is some(from) and route.get(i) is some(to) and from != to {
+          <Switch from={from} to={to}/>
+        }
+        <div class="lanes" aria-hidden="true">
+          for channel in Channel.all {
+            <div class="lane via-{channel.name}" class.taken={route.get(i) == channel}>
+              if step.option(channel) is some(option) {
+                <Stop option={option} is_ruled_out={ruled_out.has(channel)}/>
+              }
+            </div>
+          }
+        </div>
+        <Directions number={i + 1} step={step} chosen={route.get(i)} ruled_out={ruled_out}/>
+      </li>
+    }
+  </ol>
+}
+
+view Switch(from: Channel, to: Channel) {
+  // Each lane is 2 units wide, and the line runs down its middle.
+  live start = 2 * Int(from) + 1
+  live end = 2 * Int(to) + 1
+
+  <svg class="bend" viewBox="0 0 6 2" preserveAspectRatio="none" aria-hidden="true">
+    <path d="M {@start} 0 C {@start} 1.4 {@end} 0.6 {@end} 2"/>
+  </svg>
+  <p class="switch"><Icon name={icons.shuffle}/>"Switch, and continue {to.phrase}"</p>
+}
+
+view Stop(option: OptionStatus, is_ruled_out: Bool) {
+  <span class="stop is-{option.condition().name}" class.ruled-out={is_ruled_out}>
+    <ChannelIcon channel={option.channel}/>
+  </span>
+}
+
+view Directions(number: Int, step: StepStatus, chosen: Channel?, ruled_out: [Channel]) {
+  <div class="directions">
+    <h3>"{number}. {step.title}"</h3>
+    if not step.guidance.is_blank() { <p class="muted">{step.guidance}</p> }
+    for option in step.options if option.channel == chosen { <WayIn option={option}/> }
+    for option in step.options if option.channel != chosen {
+      <p class="other-option">
+        <ChannelTag channel={option.channel}/>
+        if ruled_out.has(option.channel) {
+          <span class="muted">"You ruled this out"</span>
+        } else if option.condition() is :working {
+          <span class="status success">"Working"</span>
+          <Contact option={option}/>
+        } else {
+          <OptionState option={option}/>
+        }
+      </p>
+    }
+  </div>
+}
+
+view WayIn(option: OptionStatus) {
+  <div class="way-in via-{option.channel.name}">
+    <strong>"Do this {option.channel.phrase}"</strong>
+    <Contact option={option}/>
+    <small>
+      if not option.offer.hours.is_blank() { "{option.offer.hours} · " }
+      if option.report is some(report) {
+        "Confirmed working " <RelativeTime at={report.at} is_past={true}/>
+      }
+    </small>
+  </div>
+}
+
+view Contact(option: OptionStatus) {
+  if link_to(option) is some(href) {
+    <a class="contact" href={href} rel="external noreferrer">{option.offer.contact}</a>
+  } else {
+    <span class="contact">{option.offer.contact}</span>
+  }
+}
+
+fn link_to(option: OptionStatus) -> Href? {
+  match option.channel {
+    :online => safe_href(option.offer.contact)
+    :phone => Href.tel(option.offer.contact)
+    :counter => none
+  }
+}
