@@ -32,6 +32,7 @@
 .option-list li { padding: 0.75rem 1rem; border-radius: var(--radius); background: var(--muted) }
 .blocked { --gap: 0.75rem; border-inline-start: 4px solid var(--destructive) }
 
+nav .badge.danger { background: var(--destructive-fill); color: var(--destructive-foreground) }
 .back-link { display: inline-flex; align-items: center; gap: 0.35em; width: fit-content }
 .eyebrow { font-size: 0.8125rem; font-weight: 600; letter-spacing: 0.06em; text-transform: uppercase }
 .roomy { --gap: 1.75rem }

@@ -3,6 +3,7 @@ import test_tabs { css, open_tab }
 import server/scenarios { anonymous, becomes_true, wait }
 import ../share/findings { Outage }
 import ./main { play }
+import ./sample { load_sample }
 import ./tasks { outline_of, publish, step }
 import ./town { broken, new_town, working_town }
 
@@ -129,5 +130,47 @@ test "a task with no route says why, and stops quoting an estimate that has pass
     wait(11m)
     expect tab.texts(css(".estimate")) == ["Taking longer than expected"]
     expect tab.is_visible("You can't finish this right now")
+  })
+}
+
+// ## The first screen
+
+test "each task's card has its route for this visitor" with test_tabs {
+  play(() => {
+    tab = open_tab("/")
+    expect tab.is_visible("No tasks have been published yet. Please check back soon.")
+    _ = load_sample()
+    wait(5s)
+    expect tab.is_visible("You can finish 5 of 6 tasks")
+    tab.click("I can't get to a counter")
+    expect tab.is_visible("You can finish 4 of 6 tasks")
+    cards = List.filled_by(
+      6,
+      i => tab.texts(css("li:nth-child({i + 1}) :is(h3, .preview > span, small)")).join(" / "),
+    )
+    expect cards == [
+      "Apply for help with rent / Needs a way that you've ruled out",
+      "Change your address / Online / 2 steps, no switches",
+      "Order a birth certificate / Stuck at “Prove who you are”",
+      "Pay a parking ticket / Phone / 2 steps, no switches",
+      "Renew a parking permit / Online / Phone / 4 steps, 1 switch",
+      "Request a repair / Online / 2 steps, no switches",
+    ]
+  })
+}
+
+test "a visitor searches, and what they've ruled out follows them there and back" with test_tabs {
+  play(() => {
+    _ = load_sample()
+    tab = open_tab("/")
+    tab.click("I can't use the phone")
+    tab.type("Search tasks", "passport")
+    expect tab.is_visible("No task matches “passport”. Try fewer words.")
+    tab.type("Search tasks", "TICKET parking")
+    expect tab.texts(css("h3")) == ["Pay a parking ticket"]
+    tab.click("Pay a parking ticket")
+    expect tab.is_visible("Do it all at a counter")
+    tab.click("All tasks")
+    expect tab.is_checked("I can't use the phone")
   })
 }

@@ -12,6 +12,15 @@ pub fn toggled(without: Str, channel: Channel) -> Text {
   Channel.all.filter(it => ruled_out.has(it) != (it == channel)).map(it => it.name).join("-")
 }
 
+// These links carry the visitor's choice to the next screen.
+pub fn home_link(without: Str) -> Href {
+  if without.is_empty() { "/" } else { "/?without={without}" }
+}
+
+pub fn task_link(id: Str, without: Str) -> Href {
+  if without.is_empty() { "/tasks/{id}" } else { "/tasks/{id}?without={without}" }
+}
+
 table refusal(channel: Channel) -> Str {
   :online  => "I can't go online"
   :phone   => "I can't use the phone"

@@ -19,7 +19,7 @@ pub view Layout(children: view()) {
   <div class="shell" class.signed-out={Server.session_ended}>
     <header>
       <a class="brand" href="/"><Icon name={icons.signpost}/>"Another Way to Apply"</a>
-      <Navigation me={@me}/>
+      if @me is some(me) { <Navigation me={me}/> }
       <div class="row">
         <a class="account-link" href="/account">{@me?.name else "Staff sign-in"}</a>
       </div>
@@ -33,9 +33,10 @@ pub view Layout(children: view()) {
   if Server.session_ended { <title>"Sign in again"</title> }
 }
 
-view Navigation(me: Me?) {
+view Navigation(me: Me) {
   <nav aria-label="Main">
-    if me?.is_editor == true {
+    <NavLink href="/" sections={["", "tasks"]}><Icon name={icons.route}/>"Tasks"</NavLink>
+    if me.is_editor {
       <NavLink href="/editor" sections={["editor"]}>
         <Icon name={icons.gauge}/>"Overview"<BlockedCount/>
       </NavLink>

@@ -77,6 +77,12 @@ h3 { font-size: 1.125rem }
 .other-option :global(.channel-tag) { min-width: 5.25rem }
 .other-option :global(.option-state) { display: contents }
 
+/* Lines that wrap stay clear of the channel's name. */
+@media (min-width: 40rem) {
+  .other-option { padding-inline-start: 6rem }
+  .other-option :global(.channel-tag) { margin-inline-start: -6rem }
+}
+
 @media (max-width: 40rem) {
   .route-map { --lane: 1.8rem; --stop: 1.6rem; --line: 4px }
   .directions { padding-top: 0 }

@@ -5,7 +5,7 @@ import ../../share/channels { Channel }
 import ../../share/legs
 import ../../share/status { StepStatus, TaskStatus }
 import ../../src/visitors
-import ./channel_picker { ChannelPicker, ruled_out_by, toggled }
+import ./channel_picker { ChannelPicker, home_link, ruled_out_by, toggled }
 import ./layout { Layout }
 import ./route_map { RouteMap }
 
@@ -15,7 +15,7 @@ view TaskScreen(id: Text, edit without: Text = "") at "/tasks/{id}" in Layout {
   live shown = @advice.task
 
   <title>{@shown.title}</title>
-  <a class="back-link" href="/?without={@without}"><Icon name={icons.arrow_left}/>"All tasks"</a>
+  <a class="back-link" href={home_link(@without)}><Icon name={icons.arrow_left}/>"All tasks"</a>
   <hgroup>
     <p class="eyebrow">{@shown.service_name}</p>
     <h1>{@shown.title}</h1>

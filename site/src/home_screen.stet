@@ -1,0 +1,83 @@
+// The first screen, where a visitor finds their task.
+import icons { Icon }
+import locale
+import text_search
+import ../../share/legs
+import ../../share/status { TaskStatus }
+import ../../src/advice { Advice }
+import ../../src/visitors
+import ./channel_picker { ChannelPicker, ruled_out_by, task_link }
+import ./layout { Layout }
+import ./status_parts { ChannelTag, StandingBadge }
+
+view HomeScreen(edit search: Text = "", edit without: Text = "") at "/" in Layout {
+  live all_routes = await Server.visitors.all_routes(ruled_out_by(@without))
+  live found = matching(@all_routes, @search)
+
+  <div class="hero stack">
+    <hgroup>
+      <h1>"What do you need to get done today?"</h1>
+      <p>
+        "When a website, phone line or counter is down, there's often another way. Pick a task, and we'll join up the steps that are working."
+      </p>
+    </hgroup>
+    <ChannelPicker without={edit @without}/>
+  </div>
+  if @all_routes.is_empty() {
+    <p class="empty">"No tasks have been published yet. Please check back soon."</p>
+    return
+  }
+  <div class="finder">
+    <h2 aria-live="polite">
+      possible = @all_routes.count(advice => advice.route is not none)
+      "You can finish {possible} of {@all_routes.size.with_noun("task", "tasks")}"
+    </h2>
+    <input type="search" aria-label="Search tasks" placeholder="Search tasks" value={edit @search}/>
+  </div>
+  if @found.is_empty() {
+    <p class="empty">"No task matches “{@search}”. Try fewer words."</p>
+  }
+  <ul class="tiles">
+    for advice in @found key advice.task.id { <TaskCard advice={advice} without={@without}/> }
+  </ul>
+}
+
+// The tasks that have every word of the search, by title.
+fn matching(all_routes: [Advice], search: Str) -> List<Advice> {
+  words = search.words().list()
+  var found = all_routes.filter(advice => words.all(word => mentions(advice.task, word)))
+  locale.sort_by(edit found, advice => advice.task.title)
+  found
+}
+
+fn mentions(shown: TaskStatus, word: Str) -> Bool {
+  text_search.contains("{shown.title} {shown.summary} {shown.service_name}", word)
+}
+
+view TaskCard(advice: Advice, without: Str) {
+  live shown = advice.task
+
+  <li class="card task-card">
+    <div class="row">
+      <span class="eyebrow muted">{@shown.service_name}</span>
+      <span class="end"><StandingBadge standing={@shown.standing()}/></span>
+    </div>
+    <h3><a href={task_link(@shown.id, without)}>{@shown.title}</a></h3>
+    <p class="muted">{@shown.summary}</p>
+    <div class="preview">
+      if advice.ruled_out != ruled_out_by(without) {
+        <span class="muted">"Finding your route…"</span>
+      } else if advice.route is some(route) {
+        for i, channel in legs.of(route) key i {
+          if i > 0 { <Icon name={icons.arrow_right}/> }
+          <ChannelTag channel={channel}/>
+        }
+        <small class="muted">{legs.summary(route)}</small>
+      } else if @shown.blocked_steps([]).first() is some(step) {
+        <span class="danger">"Stuck at “{step.title}”"</span>
+      } else {
+        <span class="danger">"Needs a way that you've ruled out"</span>
+      }
+    </div>
+  </li>
+}
