@@ -1,5 +1,6 @@
 // Puts a route into words. A leg is a run of steps that are done by the same channel.
 import ./channels { Channel }
+import ./planner
 
 // The channel of each leg, in order.
 pub fn of(route: [Channel]) -> List<Channel> {
@@ -24,7 +25,7 @@ pub fn headline(route: [Channel]) -> Text {
 }
 
 pub fn summary(route: [Channel]) -> Text {
-  switches = of(route).size - 1
+  switches = planner.switch_count(route)
   ending: Text = if switches > 0 { switches.with_noun("switch", "switches") } else { "no switches" }
   "{route.size.with_noun("step", "steps")}, {ending}"
 }

@@ -12,16 +12,45 @@ pub spec fn switches_in(route: [Channel], count: Int) -> Int {
   switches_in(route, count - 1) + (if route[count - 1] == route[count - 2] { 0 } else { 1 })
 }
 
-// This stays on one channel for as long as any channel allows, and only then switches. Every other
-// route has to switch somewhere in each of those stretches too, so none can do better.
-pub fn best_route(usable: [List<Channel>]) -> List<Channel>? {
-  claim (result is none) == usable.any(channels => channels.is_empty())
-  claim if result is some(best) { is_route(best, usable) }
-  claim every other: List<Channel> {
+// `found` is a route with the fewest switches, and is only none if there's no route at all.
+pub spec fn is_best(found: List<Channel>?, usable: [List<Channel>]) -> Bool {
+  (if found is some(best) { is_route(best, usable) } else { true }) and every other: List<Channel> {
     if is_route(other, usable) {
-      result is some(best) and switches_in(best, best.size) <= switches_in(other, other.size)
+      found is some(best) and switches_in(best, best.size) <= switches_in(other, other.size)
     }
   }
+}
+
+pub fn best_route(usable: [List<Channel>]) -> List<Channel>? {
+  claim (result is none) == usable.any(channels => channels.is_empty())
+  claim is_best(result, usable)
+
+  best = try longest_stretches(usable)
+
+  // Nobody is sent to a counter if they can do as well from home.
+  remote = usable.map(channels => channels.filter(channel => channel is not :counter))
+  from_home = longest_stretches(remote) else return best
+  if switch_count(from_home) <= switch_count(best) { from_home } else { best }
+}
+
+pub fn switch_count(route: [Channel]) -> Int {
+  claim result == switches_in(route, route.size)
+
+  var count = 0
+  for i, channel in route {
+    invariant count == switches_in(route, i)
+
+    if i > 0 and channel != route[i - 1] { count += 1 }
+  }
+
+  count
+}
+
+// This stays on one channel for as long as any channel allows, and only then switches. Every other
+// route has to switch somewhere in each of those stretches too, so none can do better.
+fn longest_stretches(usable: [List<Channel>]) -> List<Channel>? {
+  claim (result is none) == usable.any(channels => channels.is_empty())
+  claim is_best(result, usable)
 
   var route = List<Channel>()
   while route.size < usable.size {

@@ -10,7 +10,12 @@ test "a route may come back to a channel" {
   expect best_route([[:online], [:phone], [:online]]) == some([:online, :phone, :online])
 }
 
-test "of equal routes, the one that switches later wins, and then the earlier channel" {
+test "a trip to a counter is only suggested if it saves a switch" {
+  route = best_route([[:online, :counter], [:phone, :counter], [:phone]])
+  expect route == some([:online, :phone, :phone])
+}
+
+test "of other equal routes, the one that switches later wins, and then the earlier channel" {
   expect best_route([[:phone], [:online, :phone], [:online]]) == some([:phone, :phone, :online])
   expect best_route([[:online, :phone, :counter]]) == some([:online])
 }
