@@ -35,6 +35,7 @@
 nav .badge.danger { background: var(--destructive-fill); color: var(--destructive-foreground) }
 .back-link { display: inline-flex; align-items: center; gap: 0.35em; width: fit-content }
 .eyebrow { font-size: 0.8125rem; font-weight: 600; letter-spacing: 0.06em; text-transform: uppercase }
+.affected { max-height: 9rem; overflow: auto; font-size: 0.875rem }
 .roomy { --gap: 1.75rem }
 .with-sidebar { display: grid; grid-template-columns: minmax(0, 1fr); align-items: start; gap: 1.5rem 2.5rem }
 

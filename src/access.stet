@@ -1,7 +1,7 @@
 // Who may see and do what. Queries and mutations get their rows from these functions, and don't
 // test the caller themselves.
 import calls
-import server/backend
+import server/backend { User }
 import ./state { Service, State, Task }
 
 // ## Visitors
@@ -34,6 +34,15 @@ pub fn task_to_edit(db: State, _: Editor, id: Str) -> Task {
 }
 
 // ## Service staff
+
+pub fn own_services(db: State, user: User) -> List<(Text, Service)> {
+  db.services.all().to_list().filter(((id, _)) => db.works_for(user.id, id))
+}
+
+pub fn own_tasks(db: State, user: User, service_id: Str) -> List<(Text, Task)> {
+  check_works_for(db, user.id, service_id)
+  db.tasks.all_with_key(it => it.service, service_id).to_list()
+}
 
 pub fn task_to_report_on(db: State, user_id: Str, id: Str) -> Task {
   task = db.tasks.get(id) else fail calls.not_found("That task has been deleted.")

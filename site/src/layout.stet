@@ -21,7 +21,11 @@ pub view Layout(children: view()) {
       <a class="brand" href="/"><Icon name={icons.signpost}/>"Another Way to Apply"</a>
       if @me is some(me) { <Navigation me={me}/> }
       <div class="row">
-        <a class="account-link" href="/account">{@me?.name else "Staff sign-in"}</a>
+        if @me is some(me) {
+          <a href="/account">{me.name}</a>
+        } else {
+          <a href="/desk">"Staff sign-in"</a>
+        }
       </div>
     </header>
     <main class="flow">children()</main>
@@ -36,6 +40,7 @@ pub view Layout(children: view()) {
 view Navigation(me: Me) {
   <nav aria-label="Main">
     <NavLink href="/" sections={["", "tasks"]}><Icon name={icons.route}/>"Tasks"</NavLink>
+    <NavLink href="/desk" sections={["desk"]}><Icon name={icons.clipboard_check}/>"Desk"</NavLink>
     if me.is_editor {
       <NavLink href="/editor" sections={["editor"]}>
         <Icon name={icons.gauge}/>"Overview"<BlockedCount/>

@@ -1,0 +1,133 @@
+// A service's options as tiles to select, and the buttons that report on them.
+import widgets/toasts
+import ../../share/channels { Channel }
+import ../../share/findings { Finding, SeenOption }
+import ../../share/status { OptionStatus, StepStatus, TaskStatus }
+import ../../src/reports
+import ./outage_dialog { OutageDialog }
+import ./status_parts { ChannelTag, OptionState, StandingBadge }
+
+// A selected tile is kept as it was when it was selected, so the server can tell if a colleague has
+// reported on it since.
+pub data Tile { label: Text, seen: SeenOption, status: OptionStatus }
+
+fn Tile.new(shown: TaskStatus, step: StepStatus, status: OptionStatus) -> Tile {
+  (channel, revision) = (status.channel, status.report?.revision else 0)
+  seen = SeenOption { task_id: shown.id, step_id: step.id, channel, revision }
+  Tile { label: "{shown.title}: {step.title} {channel.phrase}", seen, status }
+}
+
+fn tiles_of(shown: TaskStatus) -> List<Tile> {
+  shown.steps.flat_map(step => step.options.map(option => Tile(shown, step, option)))
+}
+
+pub view Board(all_tasks: [TaskStatus]) {
+  var selected: List<Tile> = []
+  live tiles = all_tasks.flat_map(tiles_of)
+  live unconfirmed = @tiles.filter(tile => tile.status.condition() is :unconfirmed)
+
+  <div class="stack">
+    <div class="row" role="group" aria-label="Select">
+      <span class="muted">"Select"</span>
+      for channel in Channel.all {
+        <button
+          class="small"
+          on.click={@selected = @tiles.filter(it => it.seen.channel == channel)}
+        >
+          "All {channel.name}"
+        </button>
+      }
+      if not @unconfirmed.is_empty() {
+        <button class="small" on.click={@selected = @unconfirmed}>
+          "{@unconfirmed.size} not confirmed"
+        </button>
+      }
+    </div>
+    for shown in all_tasks { <TaskTiles shown={shown} selected={edit @selected}/> }
+    <ReportBar tiles={@tiles} selected={edit @selected}/>
+  </div>
+}
+
+view TaskTiles(shown: TaskStatus, edit selected: List<Tile>) {
+  <article class="card task">
+    <div class="row"><h2>{shown.title}</h2><StandingBadge standing={shown.standing()}/></div>
+    if shown.steps.is_empty() { <p class="muted">"This task has no steps yet."</p> }
+    for i, step in shown.steps {
+      <div class="step">
+        <h3>"{i + 1}. {step.title}"</h3>
+        for option in step.options {
+          <OptionTile tile={Tile(shown, step, option)} selected={edit @selected}/>
+        }
+      </div>
+    }
+  </article>
+}
+
+view OptionTile(tile: Tile, edit selected: List<Tile>) {
+  live channel = tile.seen.channel
+  live position =
+    @selected.find_where(it => it.seen.step_id == tile.seen.step_id and it.seen.channel == @channel)
+
+  <label class="tile for-{@channel.name} is-{tile.status.condition().name}">
+    <ChannelTag channel={@channel}/>
+    <input
+      type="checkbox"
+      aria-label={tile.label}
+      aria-description={tile.status.condition().label}
+      checked={@position is not none}
+      on.change={
+        if @position is some(at) { _ = @selected.remove(at) } else { @selected.push(tile) }
+      }
+    />
+    <OptionState option={tile.status}/>
+  </label>
+}
+
+view ReportBar(tiles: [Tile], edit selected: List<Tile>) {
+  var is_describing = false
+  var refused: List<SeenOption> = []
+  live current = tiles.map(tile => tile.seen)
+  live how_many = @selected.size.with_noun("option", "options")
+
+  // After a refusal, whatever has changed has to be read and selected again. The news of what that
+  // is may come later than the refusal.
+  task deselect_changed {
+    restart on @refused, @current
+
+    @selected.retain(tile => @current.has(tile.seen) or not @refused.has(tile.seen))
+  }
+
+  fn report(finding: Finding) {
+    sent = @selected.map(tile => tile.seen)
+    await Server.reports.send(sent, finding) catch refusal {
+      @refused = sent
+      fail refusal
+    }
+
+    toasts.show("Reported on {sent.size.with_noun("option", "options")}.", kind: :success)
+    @selected.retain(tile => not sent.has(tile.seen))
+    @is_describing = false
+  }
+
+  <div class="row report-bar" class.in-use={not @selected.is_empty()}>
+    outages = @selected.count(tile => tile.status.condition() is :broken)
+    <p role="status">
+      "{@how_many} selected"
+      if outages > 0 { ", with {outages.with_noun("outage", "outages")}" }
+    </p>
+    if not @selected.is_empty() {
+      <button class="link" on.click={@selected = []}>"Clear"</button>
+    }
+    <fieldset class="row end" disabled={@selected.is_empty()}>
+      <button class="danger" on.click={@is_describing = true}>"Report outage"</button>
+      <button class="primary" on.click={await report(:working)}>"Report working"</button>
+    </fieldset>
+  </div>
+  if @is_describing {
+    <OutageDialog
+      selected={@selected}
+      on.send={await report(:broken(value))}
+      on.close={@is_describing = false}
+    />
+  }
+}

@@ -1,0 +1,40 @@
+// Where staff report what's working.
+import widgets/tabs
+import ../../src/desk { OwnService }
+import ./board { Board }
+import ./layout { Layout }
+
+view DeskScreen(edit service: Text = "") at "/desk" in Layout {
+  live mine = await Server.desk.my_services()
+  live open = @mine.get(@mine.find_where(it => it.id == @service) else 0)
+
+  <title>"Service desk"</title>
+  <hgroup>
+    <h1>"{@open?.name else "Service"} desk"</h1>
+    <p>"Select the options that have changed, and report them. Visitors' routes change at once."</p>
+  </hgroup>
+  match @open {
+    none => <p class="empty">"You aren't on any service's staff yet. An editor can add you."</p>
+    some(open) if @mine.size == 1 => <Desk service={open}/>
+    some(open) => {
+      <tabs.Tabs
+        id="services"
+        aria-label="Your services"
+        items={@mine.map(it => it.id)}
+        selected={open.id}
+        on.select={@service = value}
+      >
+        view label(id) { {@mine.first_where(it => it.id == id)?.name else ""} }
+      </tabs.Tabs>
+      <tabs.Panel id="services"><Desk service={open}/></tabs.Panel>
+    }
+  }
+}
+
+view Desk(service: OwnService) {
+  if service.tasks.is_empty() {
+    <p class="empty">"{service.name} has no tasks yet. An editor can add them."</p>
+  } else {
+    <Board key={service.id} all_tasks={service.tasks}/>
+  }
+}

@@ -1,0 +1,106 @@
+import test_tabs { css }
+import server/scenarios { becomes_true, wait }
+import ./main { play }
+import ./tasks { add_draft, step }
+import ./town { broken, new_town, working_town }
+import ./services
+
+with scenarios, test_tabs
+
+const pay_online = "Renew a permit: Pay online"
+
+test "staff confirm new options, report a whole channel down, and bring one option back" {
+  play(() => {
+    town = new_town()
+    tab = town.ann.open_tab("/desk")
+    tab.click("7 not confirmed")
+    tab.click("Report working")
+    expect town.route([]) == "online online online"
+
+    tab.click("All online")
+    tab.click("Report outage")
+    tab.type(css("textarea"), "The website is down.")
+    tab.type(css("[name=back_by]"), "2027-03-01T08:00")
+    tab.click("Send report")
+    expect tab.is_visible("That time has already passed.")
+    tab.type(css("[name=back_by]"), "2027-03-01T15:00")
+    tab.click("Send report")
+    expect tab.count(css(".is-broken .outage-note", text: "The website is down.")) == 3
+    expect town.route([]) == "phone phone counter"
+
+    tab.click(pay_online)
+    expect tab.is_visible("1 option selected, with 1 outage")
+    tab.click("Report outage")
+    expect tab.value(css("textarea")) == "The website is down."
+    expect tab.value(css("[name=back_by]")) == "2027-03-01T15:00"
+    tab.click("Cancel")
+    tab.click("Report working")
+    expect town.route([:phone]) == "counter online counter"
+  })
+}
+
+test "an outage that's reported after an option was selected isn't overwritten unread" {
+  play(() => {
+    town = working_town()
+    tab = town.hire("bo", town.parking).open_tab("/desk")
+    tab.click("All online")
+    tab.set_network(each(:ok, :offline))
+    town.report("Pay", :online, broken)
+    wait(2s)
+    tab.click("Report working")
+    tab.set_network(:ok)
+    wait(10s)
+    expect tab.has_text(css("body"), "there's a newer report on “Pay” online")
+    expect tab.is_visible("Out of order.") and not tab.is_checked(pay_online)
+    expect town.latest_report("Pay", :online)?.finding == broken
+
+    wait(1s)
+    tab.click(pay_online)
+    tab.click("Report working")
+    expect town.latest_report("Pay", :online)?.finding == :working
+  })
+}
+
+test "a report that's overtaken on its way to the server is refused" {
+  play(() => {
+    town = working_town()
+    tab = town.hire("bo", town.parking).open_tab("/desk")
+    tab.click(pay_online)
+    tab.set_network(:late_request(1s))
+    tab.click("Report working")
+    town.report("Pay", :online, broken)
+    expect becomes_true(5s, () => tab.has_text(css("body"), "there's a newer report"))
+    expect town.latest_report("Pay", :online)?.finding == broken
+  })
+}
+
+test "a report that's sent again doesn't undo an outage that came in between" {
+  play(() => {
+    town = working_town()
+    tab = town.hire("bo", town.parking).open_tab("/desk")
+    tab.click(pay_online)
+    tab.set_network(each(:lost_reply(1), :repeat(5s)))
+    tab.click("Report working")
+    town.report("Pay", :online, broken)
+    wait(45s)
+    expect town.latest_report("Pay", :online)?.finding == broken
+    expect tab.is_visible("0 options selected") and tab.is_visible("Out of order.")
+  })
+}
+
+test "the desk has just the services that someone works for, with their drafts" {
+  play(() => {
+    town = new_town()
+    housing = town.editor.send(Server.services.add("Housing"))
+    _ = add_draft(town.editor, housing, "Ask for a repair", [step("Ask", [:phone])])
+    expect town.editor.send(Server.desk.my_services()).is_empty()
+    expect town.ann.send(Server.desk.my_services()).map(it => it.name) == ["Parking"]
+
+    town.editor.send(Server.services.set_staff(housing, town.ann_id, true))
+    tab = town.ann.open_tab("/desk")
+    expect tab.texts(css(".task :is(h2, .badge)")) == ["Ask for a repair", "Draft"]
+    tab.click("All phone")
+    tab.click("Parking")
+    expect tab.texts(css(".task h2")) == ["Renew a permit"] and tab.is_visible("0 options selected")
+  })
+}
