@@ -36,6 +36,8 @@ nav .badge.danger { background: var(--destructive-fill); color: var(--destructiv
 .back-link { display: inline-flex; align-items: center; gap: 0.35em; width: fit-content }
 .eyebrow { font-size: 0.8125rem; font-weight: 600; letter-spacing: 0.06em; text-transform: uppercase }
 .affected { max-height: 9rem; overflow: auto; font-size: 0.875rem }
+.step-row { --gap: 0.5rem; flex: 1; min-width: 0; padding-block: 0.5rem }
+.offer-fields { --column-width: 11rem; --gap: 0.75rem; padding-inline-start: 1.75rem }
 .roomy { --gap: 1.75rem }
 .with-sidebar { display: grid; grid-template-columns: minmax(0, 1fr); align-items: start; gap: 1.5rem 2.5rem }
 

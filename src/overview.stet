@@ -12,6 +12,10 @@ export query all_tasks(editor: Editor, db: State) -> List<TaskStatus> {
   access.all_tasks(db, editor).map(((id, task)) => status_of(db, id, task))
 }
 
+export query one_task(editor: Editor, db: State, id: Text) -> TaskStatus {
+  status_of(db, id, access.task_to_edit(db, editor, id))
+}
+
 // The published tasks that have no working route left.
 export query blocked(_: Editor, db: State) -> List<BlockedTask> {
   claim succeeds and every id: Text {

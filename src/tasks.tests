@@ -1,3 +1,4 @@
+import test_tabs { css }
 import server/scenarios { TestClient }
 import ../share/catalog { Offer }
 import ../share/channels { Channel }
@@ -98,5 +99,62 @@ test "a service can only be deleted once its tasks have been" {
     expect editor.send(deletion) fails e and e.message == "Delete this service's tasks first."
     editor.send(Server.tasks.delete(Seen.of(outline_of(editor, id))))
     editor.send(deletion)
+  })
+}
+
+// ## Through the page
+
+test "an editor adds a task and a step, is told of each mistake, and publishes it" with test_tabs {
+  play(() => {
+    editor = signed_in("editor")
+    _ = editor.send(Server.services.add("Parking"))
+    tab = editor.open_tab("/editor")
+    tab.click("Add task")
+    tab.type("Which service is it for?", "Parking")
+    tab.type("Title", "Renew a permit")
+    tab.click("Save task")
+
+    tab.click("Add step")
+    tab.type("Title", "Pay")
+    tab.click("Save step")
+    expect tab.is_visible("Choose at least one way to do this step.")
+    tab.click("Online")
+    tab.type("Web address", "javascript:alert(1)")
+    tab.click("Save step")
+    expect tab.is_visible("Start the web address with https://.")
+    tab.type("Web address", "https://town.example/pay")
+    tab.click("Counter")
+    tab.type("Street address", "Town Hall")
+    tab.click("Save step")
+    expect tab.texts(css(".option-list .channel-tag")) == ["Online", "Counter"]
+
+    tab.click("Publish")
+    tab.click("See it as a visitor")
+    expect tab.is_visible("There's no working way to do “Pay”.")
+  })
+}
+
+test "an editor reorders, edits and removes steps, and then deletes the task" with test_tabs {
+  play(() => {
+    (editor, id) = draft_with(["Apply", "Pay", "Collect"])
+    tab = editor.open_tab("/editor/{id}")
+    tab.press_in("Move Apply", "space")
+    tab.press("arrowdown")
+    tab.press("space")
+    tab.click("Edit Pay")
+    tab.type("Title", "Pay the fee")
+    tab.click("Save step")
+    tab.click("Remove Collect")
+    tab.click("Remove step")
+    expect tab.texts(css("h3")) == ["Pay the fee", "Apply"]
+    expect step_titles(editor, id) == ["Pay the fee", "Apply"]
+
+    tab.click("Edit details")
+    tab.type("Title", "Get a permit")
+    tab.click("Save task")
+    expect tab.texts(css("h1")) == ["Get a permit"]
+    tab.click("Delete")
+    tab.click("Delete task")
+    expect tab.address() == "/editor" and tab.is_visible("There are no tasks yet")
   })
 }

@@ -6,6 +6,7 @@ import ./layout { Layout }
 import ./account_screen
 import ./desk_screen
 import ./home_screen
+import ./outline_screen
 import ./overview_screen
 import ./people_screen
 import ./reset_screens

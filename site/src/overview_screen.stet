@@ -8,16 +8,24 @@ import ../../src/sample
 import ../../src/services
 import ./layout { Layout }
 import ./status_parts { OptionList, StandingBadge }
+import ./task_forms { NewTaskDialog }
 
 view OverviewScreen() at "/editor" in Layout {
   live all_tasks = await Server.overview.all_tasks()
   live blocked = await Server.overview.blocked()
   live all_services = await Server.services.list()
+  var is_adding = false
 
   <title>"Overview"</title>
   <header>
     <hgroup><h1>"Overview"</h1><p>"What people can and can't get done right now."</p></hgroup>
+    if not @all_services.is_empty() {
+      <button class="primary" on.click={@is_adding = true}>"Add task"</button>
+    }
   </header>
+  if @is_adding {
+    <NewTaskDialog all_services={@all_services} on.close={@is_adding = false}/>
+  }
   if @all_tasks.is_empty() {
     <GettingStarted has_services={not @all_services.is_empty()}/>
   } else {
@@ -65,7 +73,7 @@ view Figures(published: [TaskStatus], blocked: Int) {
 view BlockedCard(blocked: BlockedTask) {
   <article class="card stack blocked">
     <hgroup>
-      <h3>{blocked.task.title}</h3>
+      <h3><a href="/editor/{blocked.task.id}">{blocked.task.title}</a></h3>
       <p>
         "{blocked.task.service_name} · "
         if blocked.staff.is_empty() {
@@ -123,6 +131,7 @@ view TaskTable(all_tasks: [TaskStatus]) {
   <DataTable table={@table} label="All tasks">
     view cell(row, field) {
       match field {
+        "title" => <a class="row-link" href="/editor/{row.id}">{row.title}</a>
         "standing" => <StandingBadge standing={row.standing}/>
         else => "{@table.cell_text(row, field)}"
       }
