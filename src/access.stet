@@ -2,7 +2,8 @@
 // test the caller themselves.
 import calls
 import server/backend { User }
-import ./state { Service, State, Task }
+import server/private_rows
+import ./state { HistoryEntry, Service, State, Task }
 
 // ## Visitors
 
@@ -48,6 +49,24 @@ pub fn task_to_report_on(db: State, user_id: Str, id: Str) -> Task {
   task = db.tasks.get(id) else fail calls.not_found("That task has been deleted.")
   check_works_for(db, user_id, task.service_id)
   task
+}
+
+// The newest entries, with their ids.
+pub fn own_history(
+  db: State,
+  user: User,
+  service_id: Str,
+  limit: Size,
+) -> List<(Text, HistoryEntry)> {
+  claim succeeds == db.works_for(user.id, service_id)
+
+  check_works_for(db, user.id, service_id)
+  reader = private_rows.read_as(service_id)
+  db.history.all().under(service_id).reversed().limit(limit).map(row => {
+    stored = row.value()
+    entry = stored.read(reader) else panic("an entry is filed under its owner")
+    (row.key().1, copy entry)
+  })
 }
 
 fn check_works_for(db: State, user_id: Str, service_id: Str) {

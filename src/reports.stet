@@ -3,6 +3,7 @@ import calls
 import server/backend { Tx }
 import ../share/findings { Finding, Report, SeenOption }
 import ./access
+import ./history
 import ./state { OptionKey, State, option_key }
 
 // Reports the same finding for each of the options. If any of them is refused, none is saved.
@@ -42,6 +43,8 @@ pub fn save(
     report = Report { finding: finding_for(seen), at: tx.now, revision: seen.revision + 1 }
     db.reports.put(key_of(seen), report)
   }
+
+  for seen in Set.of(options) { history.record(edit db, edit tx, seen, finding_for(seen)) }
 }
 
 fn check_option(db: State, user_id: Str, seen: SeenOption) {

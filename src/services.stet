@@ -40,6 +40,7 @@ export mutation delete(editor: Editor, edit db: State, seen: Seen<ListedService>
   }
 
   db.services.remove(id)
+  for key in db.history.all().under(id).keys() { db.history.remove(key) }
 }
 
 export mutation set_staff(

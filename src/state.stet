@@ -2,11 +2,12 @@
 // synced to a log on disk before the reply is sent.
 import unicode
 import server/members
+import server/private_rows { Private }
 import server/saved_state
 import server/store
 import ../share/catalog { Step, TaskDetails }
 import ../share/channels { Channel }
-import ../share/findings { Report }
+import ../share/findings { Finding, Report }
 import ./roles { Role }
 
 // A form shows the message that follows each `where`.
@@ -44,6 +45,16 @@ pub fn option_key(task_id: Str, step_id: Str, channel: Channel) -> OptionKey {
   (task_id, step_id, channel.name)
 }
 
+// This keeps the titles, so that it still makes sense once its step is renamed or removed.
+pub data HistoryEntry {
+  at: Moment,
+  author_id: Text,
+  task_title: Text,
+  step_title: Text,
+  channel: Channel,
+  finding: Finding,
+}
+
 pub type State {
   pub names: store.Table<Text, Name> = store.Table(),  // by user id
   pub services: store.Table<Text, Service, store.InMemory, ServiceIndexes> = store.Table(),
@@ -52,6 +63,9 @@ pub type State {
   // Each option's latest report. These are apart from the tasks, so that saving an edit of a task
   // can't put back an old one.
   pub reports: store.Table<OptionKey, Report> = store.Table(),
+
+  // Every report, by its service's id and its own. A row's owner is its service.
+  pub history: store.Table<(Text, Text), Private<HistoryEntry>> = store.Table(),
 }
 
 pub State is store.Tables
@@ -77,7 +91,7 @@ pub State is saved_state.Stored {
   // saved.
   fn rules(before: State, after: State, edit tx: saved_state.Tx) {
     // A new table won't compile until it's listed here.
-    State { names, services, tasks, reports } = after
+    State { names, services, tasks, reports, history } = after
     is_editor = tx.role >= Role.editor.rank
 
     only_own_name = names.all_changes(before.names, (user_id, _, _) => user_id == tx.user_id)
@@ -110,6 +124,9 @@ pub State is saved_state.Stored {
 
     kept_reports = tx.keeps_rule("a report is only removed along with its step", goes_with_step)
     proved require kept_reports
+
+    is_history_kept = history.all_old_rows(before.history, row => not services.has(row.owner))
+    tx.guard_rule("a service's history stays as it is until the service goes", is_history_kept)
   }
 
   fn invariants(before: State, after: State, edit checks: saved_state.Checks) {

@@ -10,7 +10,19 @@ fn sample_state() -> State {
   sample.services.insert("housing", Service { name: "Housing", staff_ids: ["bo"] })
   sample.tasks.insert("permit", task_of("parking"))
   sample.reports.insert(pay_online, Report { finding: broken, at: Moment.epoch(), revision: 2 })
+  sample.history.insert(("parking", "1"), entry_by("ann"))
   sample
+}
+
+fn entry_by(author_id: Str) -> Private<HistoryEntry> {
+  Private("parking", HistoryEntry {
+    at: Moment.epoch(),
+    author_id,
+    task_title: "Renew a permit",
+    step_title: "Pay",
+    channel: :online,
+    finding: broken,
+  })
 }
 
 const pay_online = option_key("permit", "pay", :online)
@@ -72,4 +84,11 @@ test "a report is only removed along with its step" {
     db.reports.remove(pay_online)
     db.tasks.put("permit", Task { ..task_of("parking"), steps: [] })
   })
+}
+
+test "a service's history stays as it is until the service goes" {
+  user = each("ann", "eve")
+  expect is_allowed(user, db => db.history.put(("parking", "2"), entry_by(user)))
+  expect not is_allowed(user, db => db.history.put(("parking", "1"), entry_by("bo")))
+  expect not is_allowed(user, db => db.history.remove(("parking", "1")))
 }

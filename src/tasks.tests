@@ -4,6 +4,7 @@ import ../share/catalog { Offer }
 import ../share/channels { Channel }
 import ./account { signed_in }
 import ./main { play }
+import ./town { Town, working_town }
 import ./services
 
 with scenarios
@@ -94,7 +95,7 @@ test "an editor's old screen can't edit, remove or publish what another has chan
 
 test "a service can only be deleted once its tasks have been" {
   play(() => {
-    (editor, id) = draft_with([])
+    Town { editor, permit: id, .. } = working_town()
     deletion = Server.services.delete(Seen.of(editor.send(Server.services.list())[0]))
     expect editor.send(deletion) fails e and e.message == "Delete this service's tasks first."
     editor.send(Server.tasks.delete(Seen.of(outline_of(editor, id))))

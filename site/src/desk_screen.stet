@@ -2,6 +2,7 @@
 import widgets/tabs
 import ../../src/desk { OwnService }
 import ./board { Board }
+import ./history_table { HistoryTable }
 import ./layout { Layout }
 
 view DeskScreen(edit service: Text = "") at "/desk" in Layout {
@@ -35,6 +36,12 @@ view Desk(service: OwnService) {
   if service.tasks.is_empty() {
     <p class="empty">"{service.name} has no tasks yet. An editor can add them."</p>
   } else {
-    <Board key={service.id} all_tasks={service.tasks}/>
+    <div class="stack roomy">
+      <Board key={service.id} all_tasks={service.tasks}/>
+      <div class="stack">
+        <h2>"Recent reports"</h2>
+        <HistoryTable key={service.id} service_id={service.id}/>
+      </div>
+    </div>
   }
 }

@@ -1,0 +1,62 @@
+// A service's latest reports, and who made each.
+import fields
+import locale
+import extra/data_table { DataTable }
+import ../../share/channels { Channel }
+import ../../share/status { Condition }
+import ../../src/history { PastReport }
+import ./status_parts { ChannelTag }
+
+data Row {
+  id: Text,
+  at: Moment,
+  step: Text,
+  channel: Channel,
+  condition: Condition,
+  note: Text,
+  author: Text,
+}
+
+Row is fields.Fields
+
+fn Row.new(report: PastReport) -> Row {
+  Row {
+    id: report.id,
+    at: report.at,
+    step: "{report.task_title}: {report.step_title}",
+    channel: report.channel,
+    condition: if report.finding is :working { :working } else { :broken },
+    note: if report.finding is :broken(outage) { outage.note } else { "" },
+    author: report.author,
+  }
+}
+
+pub view HistoryTable(service_id: Str) {
+  live past_reports = Server.history.recent(service_id)
+  live rows = @past_reports.map(all => all.map(report => Row(report)))
+  live columns = [
+    data_table.column("step", "Step", cell_class: "wrap"),
+    data_table.column("channel", "Channel"),
+    data_table.column("condition", "Report", cell_class: "wrap", also_shows: ["note"]),
+    data_table.column("author", "By"),
+    data_table.column("at", "When"),
+  ]
+  var query = data_table.Query { page_size: 10 }
+  live table = data_table.table(@rows, row => row.id, @columns, @query, on.query: @query = value)
+
+  <DataTable table={@table} label="Recent reports" empty="Nobody has reported yet.">
+    view cell(row, field) {
+      match field {
+        "channel" => <ChannelTag channel={row.channel}/>
+        "condition" => {
+          <span class="option-state">
+            <span class="status {row.condition.tone}">{row.condition.label}</span>
+            if not row.note.is_blank() { <small>{row.note}</small> }
+          </span>
+        }
+        "at" => "{locale.date_time(row.at)}"
+        else => "{@table.cell_text(row, field)}"
+      }
+    }
+  </DataTable>
+}

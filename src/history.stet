@@ -1,0 +1,49 @@
+// Who reported what, which only a service's own staff may see.
+import server/backend { Tx, User }
+import server/private_rows { Private }
+import ../share/channels { Channel }
+import ../share/findings { Finding, SeenOption }
+import ./access
+import ./account
+import ./state { HistoryEntry, State }
+
+const most_shown = 200
+
+pub data PastReport {
+  key id: Text,
+  at: Moment,
+  author: Text,
+  task_title: Text,
+  step_title: Text,
+  channel: Channel,
+  finding: Finding,
+}
+
+// The newest comes first.
+export query recent(user: User, db: State, service_id: Text) -> List<PastReport> {
+  access.own_history(db, user, service_id, most_shown).map(((id, entry)) => PastReport {
+    id,
+    at: entry.at,
+    author: account.name_of(db, entry.author_id),
+    task_title: entry.task_title,
+    step_title: entry.step_title,
+    channel: entry.channel,
+    finding: entry.finding,
+  })
+}
+
+// The caller has checked that the option exists.
+pub fn record(edit db: State, edit tx: Tx, option: SeenOption, finding: Finding) {
+  task = db.tasks.get(option.task_id) else panic("the task exists")
+  step = task.steps.first_where(it => it.id == option.step_id) else panic("the step exists")
+  entry = HistoryEntry {
+    at: tx.now,
+    author_id: tx.user_id,
+    task_title: task.details.title,
+    step_title: step.details.title,
+    channel: option.channel,
+    finding,
+  }
+
+  db.history.insert((task.service_id, tx.new_id()), Private(task.service_id, entry))
+}

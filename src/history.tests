@@ -1,0 +1,47 @@
+import calls { Seen }
+import test_tabs { css }
+import server/scenarios { anonymous, wait }
+import server/two_worlds
+import ./main { play }
+import ./tasks { outline_of }
+import ./town { broken, new_town }
+import ./reports
+import ./services
+
+with scenarios
+
+test "staff see who reported what, newest first, even once a step has gone" with test_tabs {
+  play(() => {
+    town = new_town()
+    town.report("Apply", :phone, :working)
+    wait(1h)
+    bo = town.hire("bo", town.parking)
+    bo.send(Server.reports.send([town.seen("Pay", :online, 0)], broken))
+    pay = copy outline_of(town.editor, town.permit).steps[1]
+    town.editor.send(Server.tasks.remove_step(town.permit, Seen.of(pay)))
+
+    cells = town.ann.open_tab("/desk").texts(css("tbody td"))
+    expect cells.chunks(5).map(row => row[..4].join(" / ")) == [
+      "Renew a permit: Pay / Online / Not working Out of order. / bo",
+      "Renew a permit: Apply / Phone / Working / ann",
+    ]
+    expect cells[4].starts_with("Mar 1, 2027, 10:00")
+  })
+}
+
+test "neither a visitor nor another service's staff can tell who made a report" {
+  set_time_limit(5m)
+  two_worlds.run(play, worlds => {
+    town = new_town()
+    bo = town.hire("bo", town.parking)
+    cy = town.hire("cy", town.editor.send(Server.services.add("Housing")))
+    report = Server.reports.send([town.seen("Pay", :online, 0)], broken)
+    _ = worlds.secretly_either(
+      owner: town.ann,
+      outsiders: [cy, anonymous()],
+      () => town.ann.post_call(report),
+      () => bo.post_call(report),
+    )
+    expect cy.send(Server.history.recent(town.parking)) fails e and e.kind is :forbidden
+  })
+}
