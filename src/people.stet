@@ -78,16 +78,18 @@ export mutation set_role(editor: Editor, edit _db: State, edit tx: Tx, id: Text,
   members.set_role(edit tx, id, role.rank, members.as_staff(editor), database)
 }
 
-// For someone who has left. They're signed out and can't sign in, and their rows stay.
+// For someone who has left. They're signed out, can't sign in, and are taken off their services,
+// so that an editor isn't told to ask them about an outage.
 export mutation set_disabled(
   editor: Editor,
-  edit _db: State,
+  edit db: State,
   edit tx: Tx,
   id: Text,
   is_disabled: Bool,
 ) {
   if is_disabled {
     members.disable(edit tx, id, members.as_staff(editor), database)
+    services.remove_from_all(edit db, id)
   } else {
     members.enable(edit tx, id, members.as_staff(editor), database)
   }

@@ -1,10 +1,11 @@
-import test_tabs { open_tab }
+import test_tabs { css }
 import server/scenarios { TestClient, anonymous, checkpoint }
 import ./account { mailed_code, signed_in }
 import ./main { play }
 import ./people
 import ./reset
 import ./roles { Role }
+import ./town { new_town }
 
 // Returns someone whom the editor has invited, and their account's id.
 pub fn invited(name: Str, role: Role = :staff) -> (TestClient, Text) {
@@ -22,6 +23,7 @@ pub fn id_of(editor: TestClient, name: Str) -> Text {
 test "an editor invites another, demotes them, and disables them" with scenarios, test_tabs {
   play(() => {
     (office, since) = (signed_in("editor").open_tab("/people"), checkpoint())
+    office.click("Invite someone")
     office.type("Their name", "ann")
     office.type("Their email", "ann@example.com")
     office.type("Their role", "Editor")
@@ -30,9 +32,11 @@ test "an editor invites another, demotes them, and disables them" with scenarios
 
     ann = signed_in("ann")
     expect ann.send(Server.people.list()).size == 2
-    office.click("Make ann@example.com staff")
+    office.click("Change ann@example.com")
+    office.click("Make staff")
     expect ann.send(Server.people.list()) fails e and e.kind is :forbidden
-    office.click("Disable ann@example.com")
+    office.click("Change ann@example.com")
+    office.click("Disable")
     expect ann.send(Server.people.list()) fails e and e.kind is :signed_out
   })
 }
@@ -55,5 +59,17 @@ test "an editor can disable another, even the first, but not themselves" with sc
     ann.send(Server.people.set_disabled(id_of(ann, "editor"), true))
     expect first.send(Server.people.list()) fails e and e.kind is :signed_out
     expect ann.send(Server.people.set_disabled(ann_id, true)) fails e and e.kind is :forbidden
+  })
+}
+
+test "someone who is disabled is taken off their services" with scenarios, test_tabs {
+  play(() => {
+    tab = new_town().editor.open_tab("/people")
+    expect tab.texts(css("tbody td"))[..4] == ["ann", "ann@example.com", "Service staff", "Parking"]
+    tab.click("Change ann@example.com")
+    tab.click("Disable")
+    expect tab.texts(css("tbody td"))[2..4] == ["Service staff Disabled", "Choose a service"]
+    tab.visit("/editor")
+    expect tab.is_visible("Give this service some staff")
   })
 }

@@ -1,72 +1,105 @@
-// The editor's list of accounts. For anyone else the query is refused, and they get the error page.
+// The editor's list of accounts.
+import fields
+import icons { Icon }
+import extra/data_table { DataTable }
+import widgets/dialog
+import widgets/menus { Menu, MenuItem }
+import widgets/toasts
 import ../../src/people { Person }
 import ../../src/roles { Role }
+import ../../src/services { ListedService }
 import ./layout { Field, Layout }
+
+data Row { person: Person, services: Text }
+
+Row is fields.Fields
+
+fn Row.new(person: Person, all_services: [ListedService]) -> Row {
+  theirs = all_services.filter(service => service.staff_ids.has(person.id))
+  Row { person, services: theirs.map(service => service.name).join(", ") }
+}
 
 view PeopleScreen() at "/people" in Layout {
   live everyone = await Server.people.list()
+  live all_services = await Server.services.list()
+  live rows = @everyone.map(person => Row(person, @all_services))
+  live columns = [
+    data_table.column("person.name", "Name"),
+    data_table.column("person.email", "Email"),
+    data_table.column("person.role", "Role"),
+    data_table.column("services", "Reports for", cell_class: "wrap"),
+    data_table.actions_column("Actions"),
+  ]
+  live table = data_table.table(@rows, row => row.person.id, @columns, default_sort: "person.name")
+  var is_inviting = false
 
   <title>"People"</title>
-  <h1>"People"</h1>
-  <ul class="list">
-    for person in @everyone { <PersonRow person={person}/> }
-  </ul>
-  <h2>"Invite someone"</h2>
-  <form
-    class="card"
-    on.submit={
-      await Server.people.invite(form)
-      form.reset()
+  <header>
+    <hgroup><h1>"People"</h1><p>"Staff and editors sign in. Visitors don't need to."</p></hgroup>
+    <button class="primary" on.click={@is_inviting = true}>"Invite someone"</button>
+  </header>
+  <DataTable table={@table} label="People">
+    view cell(row, field) {
+      match field {
+        "person.role" => <RoleCell person={row.person}/>
+        "services" if row.services.is_empty() => <a href="/services">"Choose a service"</a>
+        "actions" => if row.person.may_change { <PersonMenu person={row.person}/> }
+        else => "{@table.cell_text(row, field)}"
+      }
     }
-  >
-    <Field label="Their name" name="name" required autocomplete="off"/>
-    <Field label="Their email" name="email" type="email" required autocomplete="off"/>
-    <label>
-      "Their role"
-      <select name="role">
-        for role in Role.all key role {
-          <option value={role}>{role.label}</option>
-        }
-      </select>
-    </label>
-    <p class="muted">"An editor can demote or disable any other editor, including you."</p>
-    <button class="primary">"Invite"</button>
-  </form>
+  </DataTable>
+  if @is_inviting { <InviteDialog on.close={@is_inviting = false}/> }
 }
 
-view PersonRow(person: Person) {
-  <li tabindex="-1">
-    <div>
-      "{person.name} ({person.email})"
-      <small>
-        {person.role.label}
-        if person.is_invited { ", invited" }
-      </small>
-    </div>
-    if person.may_change {
-      for role in Role.all.filter(it => it != person.role) key role {
-        <button
-          aria-label="Make {person.email} {role.name}"
-          on.click={await Server.people.set_role(person.id, role)}
-        >
-          "Make {role.name}"
-        </button>
-      }
-      verb = if person.is_disabled { "Enable" } else { "Disable" }
-      <button
-        aria-label="{verb} {person.email}"
-        on.click={await Server.people.set_disabled(person.id, not person.is_disabled)}
-      >
-        {verb}
-      </button>
-      if person.is_invited {
-        <button
-          aria-label="Delete {person.email}"
-          on.click={await Server.people.withdraw(person.id)}
-        >
-          "Delete"
-        </button>
-      }
+view RoleCell(person: Person) {
+  "{person.role.label} "
+  if person.is_disabled {
+    <span class="badge danger">"Disabled"</span>
+  } else if person.is_invited {
+    <span class="badge">"Invited"</span>
+  }
+}
+
+view PersonMenu(person: Person) {
+  <Menu class="ghost icon" aria-label="Change {person.email}">
+    view label() { <Icon name={icons.ellipsis}/> }
+    for role in Role.all if role != person.role {
+      <MenuItem on.click={await Server.people.set_role(person.id, role)}>
+        "Make {role.name}"
+      </MenuItem>
     }
-  </li>
+    <MenuItem on.click={await Server.people.set_disabled(person.id, not person.is_disabled)}>
+      if person.is_disabled { "Enable" } else { "Disable" }
+    </MenuItem>
+    if person.is_invited {
+      <MenuItem on.click={await Server.people.withdraw(person.id)}>"Withdraw invitation"</MenuItem>
+    }
+  </Menu>
+}
+
+view InviteDialog(on.close) {
+  <dialog.Dialog aria-label="Invite someone" on.close={on.close()}>
+    <form
+      on.submit={
+        await Server.people.invite(form)
+        toasts.show("They'll get a link by email. Add them to a service next.", kind: :success)
+        on.close()
+      }
+    >
+      <h2>"Invite someone"</h2>
+      <Field label="Their name" name="name" required autocomplete="off"/>
+      <Field label="Their email" name="email" type="email" required autocomplete="off"/>
+      <label>
+        "Their role"
+        <select name="role">
+          for role in Role.all { <option value={role}>{role.label}</option> }
+        </select>
+      </label>
+      <p class="muted">"An editor can demote or disable any other editor, including you."</p>
+      <footer>
+        <button type="button" on.click={on.close()}>"Cancel"</button>
+        <button class="primary">"Invite"</button>
+      </footer>
+    </form>
+  </dialog.Dialog>
 }
