@@ -19,27 +19,52 @@
 }
 
 .option-state { display: grid; justify-items: start; gap: 0.15rem; font-weight: 400 }
-.option-state small { color: var(--muted-foreground) }
+.option-state small { font-size: 0.875rem; color: var(--muted-foreground) }
 
 .option-list {
   display: grid;
-  grid-template-columns: repeat(auto-fit, minmax(min(13rem, 100%), 1fr));
+  grid-template-columns: repeat(auto-fill, minmax(min(18rem, 100%), 1fr));
   gap: 0.5rem;
   padding: 0;
   list-style: none;
 }
 
-.option-list li { padding: 0.75rem 1rem; border-radius: var(--radius); background: var(--muted) }
+.option-list .is-broken { background: var(--destructive-soft) }
+.option-list .is-unconfirmed { background: var(--warning-soft) }
+
+.option-list li {
+  font-size: 0.875rem;
+  overflow-wrap: anywhere;
+  padding: 0.75rem 1rem;
+  border-radius: var(--radius);
+  background: var(--muted);
+}
+
 .blocked { --gap: 0.75rem; border-inline-start: 4px solid var(--destructive) }
 
 nav .badge.danger { background: var(--destructive-fill); color: var(--destructive-foreground) }
 .back-link { display: inline-flex; align-items: center; gap: 0.35em; width: fit-content }
-.eyebrow { font-size: 0.8125rem; font-weight: 600; letter-spacing: 0.06em; text-transform: uppercase }
+
+.eyebrow {
+  font-size: 0.8125rem;
+  font-weight: 600;
+  letter-spacing: 0.06em;
+  text-transform: uppercase;
+}
+
 .affected { max-height: 9rem; overflow: auto; font-size: 0.875rem }
 .step-row { --gap: 0.5rem; flex: 1; min-width: 0; padding-block: 0.5rem }
+.step-dialog { width: 44rem }
 .offer-fields { --column-width: 11rem; --gap: 0.75rem; padding-inline-start: 1.75rem }
+.empty .row { margin-top: 1rem }
 .roomy { --gap: 1.75rem }
-.with-sidebar { display: grid; grid-template-columns: minmax(0, 1fr); align-items: start; gap: 1.5rem 2.5rem }
+
+.with-sidebar {
+  display: grid;
+  grid-template-columns: minmax(0, 1fr);
+  align-items: start;
+  gap: 1.5rem 2.5rem;
+}
 
 @media (min-width: 60rem) {
   .with-sidebar { grid-template-columns: minmax(0, 1fr) 19rem }
@@ -51,6 +76,11 @@ nav .badge.danger { background: var(--destructive-fill); color: var(--destructiv
   grid-template-columns: repeat(auto-fill, minmax(min(21rem, 100%), 1fr));
   gap: 1rem;
 }
+
+.tiles.large { grid-template-columns: repeat(auto-fill, minmax(min(28rem, 100%), 1fr)) }
+
+/* Toasts stay clear of the desk's report bar. */
+.toasts { --toasts-inset: 4rem 1rem auto auto }
 
 .short-form { max-width: 28rem }
 .sign-in { width: 100%; max-width: 24rem; margin-inline: auto }

@@ -3,6 +3,7 @@ import server/scenarios
 import ./account { signed_in }
 import ./main { play }
 import ./people { id_of, invited }
+import ./sample { load_sample }
 
 with scenarios
 
@@ -61,5 +62,13 @@ test "staff can't add a service, or put themselves on one" {
     expect ann.send(Server.services.add("Roads")) fails e and e.kind is :forbidden
     expect ann.send(Server.services.set_staff(parking, ann_id, true)) fails e
       and e.kind is :forbidden
+  })
+}
+
+test "each service lists its own tasks, and how they stand" with test_tabs {
+  play(() => {
+    tab = load_sample().open_tab("/services")
+    expect tab.texts(css("article:last-child :is(h2, li a, li .badge)")).join(" / ")
+      == "Records / Order a birth certificate / No working route / Change your address / No outages"
   })
 }

@@ -69,7 +69,6 @@ view OptionTile(tile: Tile, edit selected: List<Tile>) {
     @selected.find_where(it => it.seen.step_id == tile.seen.step_id and it.seen.channel == @channel)
 
   <label class="tile for-{@channel.name} is-{tile.status.condition().name}">
-    <ChannelTag channel={@channel}/>
     <input
       type="checkbox"
       aria-label={tile.label}
@@ -79,7 +78,7 @@ view OptionTile(tile: Tile, edit selected: List<Tile>) {
         if @position is some(at) { _ = @selected.remove(at) } else { @selected.push(tile) }
       }
     />
-    <OptionState option={tile.status}/>
+    <span><ChannelTag channel={@channel}/><OptionState option={tile.status}/></span>
   </label>
 }
 

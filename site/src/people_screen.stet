@@ -52,12 +52,14 @@ view PeopleScreen() at "/people" in Layout {
 }
 
 view RoleCell(person: Person) {
-  "{person.role.label} "
-  if person.is_disabled {
-    <span class="badge danger">"Disabled"</span>
-  } else if person.is_invited {
-    <span class="badge">"Invited"</span>
-  }
+  <span>
+    "{person.role.label} "
+    if person.is_disabled {
+      <span class="badge danger">"Disabled"</span>
+    } else if person.is_invited {
+      <span class="badge">"Invited"</span>
+    }
+  </span>
 }
 
 view PersonMenu(person: Person) {

@@ -11,7 +11,15 @@ li {
 
 .lanes { display: grid; grid-template-columns: repeat(3, 1fr); direction: ltr }
 .lane { position: relative; display: flex; justify-content: center }
-.lane::before { content: ""; position: absolute; inset-block: 0; width: 2px; background: var(--border) }
+
+.lane::before {
+  content: "";
+  position: absolute;
+  inset-block: 0;
+  width: 2px;
+  background: var(--border);
+}
+
 .lane.taken::before { width: var(--line); background: var(--channel) }
 li:last-child .lane::before { display: none }
 
@@ -42,7 +50,13 @@ li:last-child .lane::before { display: none }
 }
 
 .bend { width: 100%; height: 3.5rem; overflow: visible }
-.bend path { fill: none; stroke: var(--input); stroke-width: var(--line); vector-effect: non-scaling-stroke }
+
+.bend path {
+  fill: none;
+  stroke: var(--input);
+  stroke-width: var(--line);
+  vector-effect: non-scaling-stroke;
+}
 
 .switch {
   display: flex;
@@ -73,7 +87,15 @@ h3 { font-size: 1.125rem }
 .way-in strong { color: var(--channel) }
 .way-in .contact { font-size: 1.0625rem }
 .way-in small { color: var(--muted-foreground) }
-.other-option { display: flex; flex-wrap: wrap; align-items: center; gap: 0 0.75rem; font-size: 0.875rem }
+
+.other-option {
+  display: flex;
+  flex-wrap: wrap;
+  align-items: center;
+  gap: 0 0.75rem;
+  font-size: 0.875rem;
+}
+
 .other-option :global(.channel-tag) { min-width: 5.25rem }
 .other-option :global(.option-state) { display: contents }
 

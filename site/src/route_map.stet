@@ -60,6 +60,7 @@ view Directions(number: Int, step: StepStatus, chosen: Channel?, ruled_out: [Cha
         } else if option.condition() is :working {
           <span class="status success">"Working"</span>
           <Contact option={option}/>
+          if not option.offer.hours.is_blank() { <span class="muted">{option.offer.hours}</span> }
         } else {
           <OptionState option={option}/>
         }

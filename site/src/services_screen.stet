@@ -4,13 +4,17 @@ import editing { Draft }
 import text_search
 import widgets/combobox { MultiSelect, Option }
 import widgets/dialog
+import ../../share/status { TaskStatus }
+import ../../src/overview
 import ../../src/people { Person }
 import ../../src/services { ListedService }
 import ./layout { Layout }
+import ./status_parts { StandingBadge }
 
 view ServicesScreen() at "/services" in Layout {
   live all_services = await Server.services.list()
   live everyone = await Server.people.list()
+  live all_tasks = await Server.overview.all_tasks()
 
   <title>"Services"</title>
   <header>
@@ -23,8 +27,11 @@ view ServicesScreen() at "/services" in Layout {
   if @all_services.is_empty() {
     <p class="empty">"There are no services yet. Add one, such as Parking or Housing."</p>
   }
-  <div class="tiles">
-    for service in @all_services { <ServiceCard service={service} everyone={@everyone}/> }
+  <div class="tiles large">
+    for service in @all_services {
+      own_tasks = @all_tasks.filter(it => it.service_name == service.name)
+      <ServiceCard service={service} own_tasks={own_tasks} everyone={@everyone}/>
+    }
   </div>
 }
 
@@ -41,7 +48,7 @@ view NewServiceForm() {
   </form>
 }
 
-view ServiceCard(service: ListedService, everyone: [Person]) {
+view ServiceCard(service: ListedService, own_tasks: [TaskStatus], everyone: [Person]) {
   live decision = calls.deciding_on(service)
   var is_renaming = false
 
@@ -76,6 +83,15 @@ view ServiceCard(service: ListedService, everyone: [Person]) {
       </div>
     }
     <StaffPicker service={service} everyone={everyone}/>
+    <ul class="list">
+      for shown in own_tasks {
+        <li>
+          <div><a href="/editor/{shown.id}">{shown.title}</a></div>
+          <StandingBadge standing={shown.standing()}/>
+        </li>
+      }
+    </ul>
+    if own_tasks.is_empty() { <a href="/editor">"Add its first task from the overview"</a> }
   </article>
 }
 

@@ -60,7 +60,11 @@ view Estimate(back_by: Moment) {
 pub view OptionList(options: [OptionStatus]) {
   <ul class="option-list">
     for option in options {
-      <li><ChannelTag channel={option.channel}/><OptionState option={option}/></li>
+      <li class="is-{option.condition().name}">
+        <ChannelTag channel={option.channel}/>
+        <div>{option.offer.contact}</div>
+        <OptionState option={option}/>
+      </li>
     }
   </ul>
 }

@@ -10,7 +10,7 @@ import ./status_parts { ChannelTag }
 pub view NewStepDialog(task_id: Str, is_published: Bool, on.close) {
   var draft = Draft<StepDetails>.blank()
 
-  <dialog.Dialog aria-label="Add a step" on.close={on.close()}>
+  <dialog.Dialog class="step-dialog" aria-label="Add a step" on.close={on.close()}>
     <form
       edits={edit @draft}
       key={task_id}
@@ -33,7 +33,7 @@ pub view NewStepDialog(task_id: Str, is_published: Bool, on.close) {
 pub view EditStepDialog(task_id: Str, step: Step, on.close) {
   var draft = Draft.of(step.details)
 
-  <dialog.Dialog aria-label="Edit a step" on.close={on.close()}>
+  <dialog.Dialog class="step-dialog" aria-label="Edit a step" on.close={on.close()}>
     <form
       edits={edit @draft}
       key={step.id}

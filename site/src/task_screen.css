@@ -1,4 +1,11 @@
-.verdict { display: grid; gap: 0.25rem; padding: 1rem 1.25rem; border-radius: var(--radius); background: var(--muted) }
+.verdict {
+  display: grid;
+  gap: 0.25rem;
+  padding: 1rem 1.25rem;
+  border-radius: var(--radius);
+  background: var(--muted);
+}
+
 .verdict > * { margin: 0 }
 .verdict h2 { font-size: 1.375rem }
 .verdict button { margin-top: 0.5rem }
