@@ -13,7 +13,8 @@ pub fn load_sample() -> TestClient {
 
 test "an editor loads the sample into an empty portal, and only once" with scenarios, test_tabs {
   play(() => {
-    tab = signed_in("editor").open_tab("/editor")
+    tab = signed_in("editor").open_tab("/desk")
+    tab.click("Go to the overview")
     tab.click("Load sample tasks")
     expect tab.texts(css(".stats dd")) == ["6", "1", "7", "0"]
     expect tab.texts(css(".blocked h4")) == ["Stuck at “Prove who you are”"]

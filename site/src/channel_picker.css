@@ -23,5 +23,3 @@ label:hover { border-color: var(--input) }
 label:has(:checked) { border-color: var(--primary); box-shadow: 0 0 0 1px var(--primary) }
 label :global(svg) { margin-inline-start: auto; color: var(--channel) }
 input { margin: 0 }
-
-@media print { .channel-picker { display: none } }

@@ -1,11 +1,13 @@
 // Where staff report what's working.
 import widgets/tabs
+import ../../src/account
 import ../../src/desk { OwnService }
 import ./board { Board }
 import ./history_table { HistoryTable }
 import ./layout { Layout }
 
 view DeskScreen(edit service: Text = "") at "/desk" in Layout {
+  live me = await Server.account.me()
   live mine = await Server.desk.my_services()
   live open = @mine.get(@mine.find_where(it => it.id == @service) else 0)
 
@@ -15,6 +17,12 @@ view DeskScreen(edit service: Text = "") at "/desk" in Layout {
     <p>"Select the options that have changed, and report them. Visitors' routes change at once."</p>
   </hgroup>
   match @open {
+    none if @me?.is_editor == true => {
+      <div class="empty">
+        <p>"You don't report for any service. You can add yourself to one under Services."</p>
+        <div class="row"><a class="button primary" href="/editor">"Go to the overview"</a></div>
+      </div>
+    }
     none => <p class="empty">"You aren't on any service's staff yet. An editor can add you."</p>
     some(open) if @mine.size == 1 => <Desk service={open}/>
     some(open) => {

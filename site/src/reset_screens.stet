@@ -23,7 +23,7 @@ view ForgotPassword() at "/forgot-password" in Layout {
         "If that address has an account, a link is on its way. We send at most one every ten minutes. If your invitation has expired, ask to be invited again."
       }
     </p>
-    <a href="/">"Back"</a>
+    <a href="/desk">"Back"</a>
   </form>
 }
 
@@ -36,9 +36,7 @@ view ChoosePassword() at "/reset" in Layout {
   if @is_set and router.fragment().is_empty() {
     <p role="status">"Your password has been set."</p>
     // Someone else may be signed in on this browser.
-    <button class="primary" autofocus on.click={Server.sign_out("/account")}>
-      "Sign in with it"
-    </button>
+    <button class="primary" autofocus on.click={Server.sign_out("/desk")}>"Sign in with it"</button>
   } else {
     <form
       class="card short-form"

@@ -13,3 +13,5 @@
 .has-route h2 { color: var(--success) }
 .no-route { background: var(--destructive-soft) }
 .no-route h2 { color: var(--destructive) }
+
+@media print { aside { display: none } }

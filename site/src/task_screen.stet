@@ -27,6 +27,9 @@ view TaskScreen(id: Text, edit without: Text = "") at "/tasks/{id}" in Layout {
       <small class="muted">
         "This page updates as staff report what's working. Check the opening hours before you call or set out."
       </small>
+      <button class="wide-only" on.click={Window.print()}>
+        <Icon name={icons.printer}/>"Print these steps"
+      </button>
     </aside>
     <div class="stack roomy">
       // The last answer stays until the next arrives, and may use what's just been ruled out.
