@@ -4,14 +4,17 @@ import ./access
 import ./advice { Advice, advise, is_sound }
 import ./state { State }
 
-export query route(db: State, id: Text, ruled_out: List<Channel>) -> Advice by anyone {
+// Each task's answer repeats this list, so without a limit a stranger could ask for a huge reply.
+pub type RuledOut = List<Channel> where it.size <= Channel.all.size, "Name each channel only once."
+
+export query route(db: State, id: Text, ruled_out: RuledOut) -> Advice by anyone {
   claim succeeds == (db.tasks.row(id)?.is_published == true)
   claim if succeeds { result.task.id == id and is_sound(result, db, ruled_out) }
 
   advise(db, id, access.published_task(db, id), ruled_out)
 }
 
-export query all_routes(db: State, ruled_out: List<Channel>) -> List<Advice> by anyone {
+export query all_routes(db: State, ruled_out: RuledOut) -> List<Advice> by anyone {
   claim succeeds and every advice in result { is_sound(advice, db, ruled_out) }
   claim succeeds and every id: Text {
     (db.tasks.row(id)?.is_published == true) == result.any(advice => advice.task.id == id)

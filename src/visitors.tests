@@ -68,6 +68,14 @@ test "visitors can't see a draft" {
   })
 }
 
+test "a stranger can't rule out more channels than there are" {
+  play(() => {
+    reply = anonymous()
+      .post("/_calls/visitors/all_routes", `{"ruled_out":["phone","phone","phone","phone"]}`)
+    expect reply.contains("Name each channel only once.")
+  })
+}
+
 // ## A task's screen
 
 test "the directions and the map follow an outage as it's reported" with test_tabs {
