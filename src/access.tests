@@ -1,3 +1,4 @@
+import calls { Edit, Seen }
 import server/access_test { Customer }
 import server/scenarios { anonymous }
 import server/two_worlds
@@ -6,6 +7,7 @@ import ./account { signed_in }
 import ./main { play }
 import ./people { invited }
 import ./tasks { add_draft, outline_of, step }
+import ./town { Town, new_town }
 import ./services
 import ./reports
 
@@ -31,6 +33,40 @@ test "only an editor can tell what someone's email address is" with scenarios {
       () => editor.post_call(Server.people.invite("Ann", "ann@example.com", :staff)),
       () => editor.post_call(Server.people.invite("Ann", "amy@example.com", :staff)),
     )
+  })
+}
+
+test "neither a visitor nor another service's staff can tell what's in a draft" with scenarios {
+  set_time_limit(5m)
+  two_worlds.run(play, worlds => {
+    town = new_town()
+    bo = town.hire("bo", town.editor.send(Server.services.add("Housing")))
+    draft = add_draft(town.editor, town.parking, "Appeal", [])
+    _ = worlds.secretly_either(
+      owner: town.editor,
+      outsiders: [bo, anonymous()],
+      () => town.editor.post_call(Server.tasks.add_step(draft, step("Write", [:online]))),
+      () => town.editor.post_call(Server.tasks.add_step(draft, step("Call", [:phone]))),
+    )
+  })
+}
+
+test "staff can't edit even their own service's tasks" with scenarios {
+  play(() => {
+    Town { editor, ann, permit, .. } = new_town()
+    outline = outline_of(editor, permit)
+    first = outline.steps[0]
+    change = Edit.of(first.details, step("Wait", [:counter]))
+    expect ann.send(Server.tasks.update_step(permit, first.id, change)) fails e
+      and e.kind is :forbidden
+    for call in [
+      Server.tasks.move_step(permit, first.id, outline.steps[2].id),
+      Server.tasks.remove_step(permit, Seen.of(first)),
+      Server.tasks.set_published(Seen.of(outline), false),
+      Server.tasks.delete(Seen.of(outline)),
+    ] {
+      expect ann.send(call) fails e and e.kind is :forbidden
+    }
   })
 }
 

@@ -1,7 +1,8 @@
+import calls { Seen }
 import test_tabs { css }
 import server/scenarios { becomes_true, wait }
 import ./main { play }
-import ./tasks { add_draft, step }
+import ./tasks { add_draft, outline_of, step }
 import ./town { broken, new_town, working_town }
 import ./services
 
@@ -58,6 +59,25 @@ test "an outage that's reported after an option was selected isn't overwritten u
     tab.click(pay_online)
     tab.click("Report working")
     expect town.latest_report("Pay", :online)?.finding == :working
+  })
+}
+
+test "if an option is removed while an outage is being written, the rest can still be sent" {
+  play(() => {
+    town = working_town()
+    tab = town.ann.open_tab("/desk")
+    tab.click("All online")
+    tab.click("Report outage")
+    tab.type(css("textarea"), "Out of order.")
+    pay = copy outline_of(town.editor, town.permit).steps[1]
+    town.editor.send(Server.tasks.remove_step(town.permit, Seen.of(pay)))
+    wait(2s)
+
+    tab.click("Send report")
+    expect tab.is_visible("An editor has removed one of those options, so nothing was saved.")
+    expect tab.count(css(".affected li")) == 2
+    tab.click("Send report")
+    expect town.latest_report("Collect", :online)?.finding == broken
   })
 }
 
