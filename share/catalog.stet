@@ -29,6 +29,11 @@ pub data StepDetails {
 pub data Step { key id: Text, details: StepDetails }
 
 pub fn StepDetails.offer(self, channel: Channel) -> Offer? {
+  // The claims about routes rest on this, and wouldn't notice a mistake in it.
+  claim if channel is :online { result == @online }
+  claim if channel is :phone { result == @phone }
+  claim if channel is :counter { result == @counter }
+
   match channel {
     :online => @online
     :phone => @phone

@@ -7,6 +7,7 @@ import ../share/status { OptionStatus, StepStatus, TaskStatus }
 import ./state { State, Task, option_key }
 
 // `route` has a channel for each of the task's steps, or is none if there's no way through.
+// `ruled_out` lets a screen tell whether this answers the visitor's latest choice.
 pub data Advice { task: TaskStatus, ruled_out: List<Channel>, route: List<Channel>? }
 
 // ## What a visitor is promised, in terms of the saved rows

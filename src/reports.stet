@@ -32,6 +32,7 @@ export mutation send(edit db: State, edit tx: Tx, options: List<SeenOption>, fin
   save(edit db, edit tx, options, _ => copy finding)
 }
 
+// Every option is checked before any is saved, so naming one twice can't skip over a revision.
 pub fn save(
   edit db: State,
   edit tx: Tx,
@@ -54,10 +55,9 @@ fn check_option(db: State, user_id: Str, seen: SeenOption) {
   ) else fail calls.invalid("An editor has removed one of those options, so nothing was saved.")
 
   if seen.revision != (db.reports.get(key_of(seen))?.revision else 0) {
-    option: Text = "“{step.details.title}” {seen.channel.phrase}"
-    fail calls.invalid(
-      "Nothing was saved, because there's a newer report on {option}. Read that first."
-    ).with_code("newer_report")
+    reason: Text = "there's a newer report on “{step.details.title}” {seen.channel.phrase}"
+    refusal = calls.invalid("Nothing was saved, because {reason}. Read that first.")
+    fail refusal.with_code("newer_report")
   }
 }
 

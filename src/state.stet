@@ -45,6 +45,11 @@ pub fn option_key(task_id: Str, step_id: Str, channel: Channel) -> OptionKey {
   (task_id, step_id, channel.name)
 }
 
+// No two options share a key, so one's report is never taken for another's.
+pub proof fn keys_differ(a: (Text, Text, Channel), b: (Text, Text, Channel)) {
+  claim (option_key(a.0, a.1, a.2) == option_key(b.0, b.1, b.2)) == (a == b)
+}
+
 // This keeps the titles, so that it still makes sense once its step is renamed or removed.
 pub data HistoryEntry {
   at: Moment,
@@ -102,6 +107,8 @@ pub State is saved_state.Stored {
     kept_catalog = tx.keeps_rule("only an editor changes the catalog", is_editor or is_same_catalog)
     proved require kept_catalog
 
+    // This goes by the staff as they are afterward, so that the sample can load in one change. Only
+    // an editor can have altered them.
     only_own_options = reports.all_changes(before.reports, (key, _, report) => {
       report is none
         or (tasks.get(key.0) is some(task) and after.works_for(tx.user_id, task.service_id))

@@ -8,6 +8,7 @@ pub view OutageDialog(selected: [Tile], on.send: Outage, on.close) {
   var earlier = shared_outage(selected)
 
   <dialog.Dialog aria-label="Report an outage" on.close={on.close()}>
+    // allow(unchecked-edit): Each option is sent with its revision, which the server checks.
     <form on.submit={await on.send(form)}>
       <h2>"Report an outage"</h2>
       <ul class="affected">
