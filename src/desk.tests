@@ -124,3 +124,18 @@ test "the desk has just the services that someone works for, with their drafts" 
     expect tab.texts(css(".task h2")) == ["Renew a permit"] and tab.is_visible("0 options selected")
   })
 }
+
+test "an outage isn't swept up with unconfirmed options, or its note copied to others" {
+  play(() => {
+    town = new_town()
+    town.report("Apply", :online, broken)
+    tab = town.ann.open_tab("/desk")
+    tab.click("6 not confirmed")
+    tab.click("Report working")
+    expect town.latest_report("Apply", :online)?.finding == broken
+
+    tab.click("All online")
+    tab.click("Report outage")
+    expect tab.value(css("textarea")) == ""
+  })
+}

@@ -105,6 +105,10 @@ test "a visitor who rules out too much is told which step is in the way" with te
     tab.click("I can't go online")
     tab.reload()
     expect tab.is_visible("Start by phone and finish at a counter")
+    expect tab.texts(css("li:first-child .other-option"))
+      == ["Online You ruled this out", "Counter Working Town Hall"]
+    expect tab.count(css(".via-online .ruled-out")) == 3 and tab.count(css(".ruled-out")) == 3
+
     tab.click("I can't use the phone")
     expect tab.is_visible("You've ruled out every working way to do “Pay”.")
     expect tab.count(css(".way-in, .taken")) == 0
@@ -180,5 +184,15 @@ test "a visitor searches, and what they've ruled out follows them there and back
     expect tab.is_visible("Do it all at a counter")
     tab.click("All tasks")
     expect tab.is_checked("I can't use the phone")
+  })
+}
+
+test "no card keeps a route that was worked out before a channel was ruled out" with test_tabs {
+  play(() => {
+    _ = working_town()
+    tab = open_tab("/")
+    tab.set_network(:offline)
+    tab.click("I can't go online")
+    expect tab.texts(css(".preview")) == ["Finding your route…"]
   })
 }
