@@ -27,9 +27,22 @@ An *option* is one way to do one step: online, by phone or at a counter. Those t
 - Only a service's own staff can report on its options.
 - An old screen can't overwrite a newer report, even if the option has since changed back.
 - An outage lasts until staff end it. No edit of a task clears it, short of removing the step.
-- Visitors can't find out who made a report.
+- Only a service's own staff can find out who made a report.
 
 ### The catalog
 - Only an editor changes services, their staff, tasks or steps.
 - A published task has at least one step, and every step has at least one option.
 - Visitors can't see a draft.
+
+## Other rules
+- Of routes with equally few switches, one with no trip to a counter wins. After that, each leg is as long as it can be, and online comes before phone, and phone before counter.
+- The channels that a visitor rules out are kept in the page's address, so a link carries them.
+- An outage's note and estimate are public. The estimate has to be in the future. Once it has passed, the page says "Taking longer than expected", and the option stays broken.
+- A report on several options is saved for all of them or for none. After a refusal, the ones that have changed are deselected.
+- An option that's taken off a step and put back has the report that it had before. So does one whose address or number is edited.
+- A step that's added to a published task leaves it with no route until staff confirm one of its options. They can confirm a draft's options before it's published.
+- A task stays with the service that it was added to. A service can only be deleted once it has no tasks, and its history goes with it.
+- No two services have the same name, whatever its case.
+- The desk shows a service's latest 200 reports.
+- People join only by an editor's invitation, and may work for several services. Disabling someone takes them off their services, and enabling them doesn't put them back.
+- The sample can only be loaded while there are no services. It's published at once, and the editor who loads it joins each of its services.
