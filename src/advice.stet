@@ -15,7 +15,8 @@ pub data Advice { task: TaskStatus, ruled_out: List<Channel>, route: List<Channe
 pub spec fn is_sound(advice: Advice, db: State, ruled_out: [Channel]) -> Bool {
   id = advice.task.id
   saved = db.tasks.row(id) else return false
-  advice.task.steps.map(step => step.id) == saved.steps.map(step => step.id)
+  is_as_saved(advice.task, db)
+    and advice.ruled_out == ruled_out
     and (if advice.route is some(route) {
       works(route, db, id, saved.steps, ruled_out)
     } else {
@@ -48,6 +49,33 @@ spec fn works(
   }
 }
 
+// A visitor acts on the addresses and numbers that are sent with a route, and the desk takes its
+// revisions from the reports. So all of it has to be what's saved.
+pub spec fn is_as_saved(shown: TaskStatus, db: State) -> Bool {
+  // A new field won't compile until it's listed here.
+  TaskStatus { id, title, summary, service_name, is_published, steps } = shown
+  saved = db.tasks.row(id) else return false
+  title == saved.details.title
+    and summary == saved.details.summary
+    and db.services.row(saved.service_id)?.name == service_name
+    and is_published == saved.is_published
+    and steps.size == saved.steps.size
+    and every i in 0..steps.size { is_step_as_saved(steps[i], db, id, saved.steps[i]) }
+}
+
+spec fn is_step_as_saved(shown: StepStatus, db: State, task_id: Str, saved: Step) -> Bool {
+  StepStatus { id, title, guidance, options } = shown
+  id == saved.id
+    and title == saved.details.title
+    and guidance == saved.details.guidance
+    and options.map(it => it.channel)
+      == Channel.all.filter(it => saved.details.offer(it) is not none)
+    and every option in options {
+      saved.details.offer(option.channel) == option.offer
+        and option.report == db.reports.row(option_key(task_id, id, option.channel))
+    }
+}
+
 // ## Working it out
 
 pub fn advise(db: State, id: Str, task: Task, ruled_out: [Channel]) -> Advice {
@@ -68,6 +96,9 @@ fn usable_channels(db: State, task_id: Str, step: Step, ruled_out: [Channel]) ->
 }
 
 pub fn status_of(db: State, id: Str, task: Task) -> TaskStatus {
+  claim result.id == id
+  claim if db.tasks.row(id) == task { is_as_saved(result, db) }
+
   TaskStatus {
     id,
     title: task.details.title,
@@ -79,6 +110,8 @@ pub fn status_of(db: State, id: Str, task: Task) -> TaskStatus {
 }
 
 fn step_status(db: State, task_id: Str, step: Step) -> StepStatus {
+  claim is_step_as_saved(result, db, task_id, step)
+
   options = Channel.all.filter_map(channel => {
     offer = try step.details.offer(channel)
     some(OptionStatus {

@@ -3,18 +3,32 @@ import unicode
 import server/backend { User }
 import ../share/status { TaskStatus }
 import ./access
-import ./advice { status_of }
+import ./advice { is_as_saved, status_of }
 import ./state { State }
 
 // This has drafts too, so that their options can be confirmed before they're published.
 pub data OwnService { key id: Text, name: Text, tasks: List<TaskStatus> }
 
 export query my_services(user: User, db: State) -> List<OwnService> {
-  var mine = List<OwnService>()
-  for (id, service) in access.own_services(db, user) {
-    tasks = access.own_tasks(db, user, id).map(((task_id, task)) => status_of(db, task_id, task))
-    mine.push(OwnService { id, name: service.name, tasks })
-  }
+  claim succeeds and every id: Text { result.any(it => it.id == id) == db.works_for(user.id, id) }
+  claim succeeds and every service in result { has_its_tasks(service, db) }
 
-  mine.sorted_by(service => unicode.lower(service.name))
+  access.own_services(db, user)
+    .map(((id, service)) => own_service(db, user, id, service.name))
+    .sorted_by(service => unicode.lower(service.name))
+}
+
+fn own_service(db: State, user: User, id: Str, name: Str) -> OwnService {
+  claim succeeds == db.works_for(user.id, id)
+  claim if succeeds { result.id == id and has_its_tasks(result, db) }
+
+  tasks = access.own_tasks(db, user, id).map(((task_id, task)) => status_of(db, task_id, task))
+  OwnService { id, name, tasks }
+}
+
+// It has all of that service's tasks, as they're saved, and nobody else's.
+spec fn has_its_tasks(service: OwnService, db: State) -> Bool {
+  every shown in service.tasks { is_as_saved(shown, db) } and every id: Text {
+    service.tasks.any(it => it.id == id) == (db.tasks.row(id)?.service_id == service.id)
+  }
 }

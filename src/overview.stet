@@ -2,22 +2,31 @@
 import ../share/status { TaskStatus }
 import ./access { Editor }
 import ./account
-import ./advice { advise, has_route, status_of }
+import ./advice { advise, has_route, is_as_saved, status_of }
 import ./state { State, Task }
 
 // `staff` has the names of the people to ask about it.
 pub data BlockedTask { task: TaskStatus, staff: List<Text> }
 
 export query all_tasks(editor: Editor, db: State) -> List<TaskStatus> {
+  claim succeeds and every shown in result { is_as_saved(shown, db) }
+  claim succeeds and every id: Text {
+    result.any(it => it.id == id) == (db.tasks.row(id) is not none)
+  }
+
   access.all_tasks(db, editor).map(((id, task)) => status_of(db, id, task))
 }
 
 export query one_task(editor: Editor, db: State, id: Text) -> TaskStatus {
+  claim succeeds == (db.tasks.row(id) is not none)
+  claim if succeeds { result.id == id and is_as_saved(result, db) }
+
   status_of(db, id, access.task_to_edit(db, editor, id))
 }
 
 // The published tasks that have no working route left.
 export query blocked(_: Editor, db: State) -> List<BlockedTask> {
+  claim succeeds and every entry in result { is_as_saved(entry.task, db) }
   claim succeeds and every id: Text {
     result.any(it => it.task.id == id)
       == (db.tasks.row(id)?.is_published == true and not has_route(db, id))
