@@ -30,6 +30,9 @@ pub data TaskStatus {
 }
 
 pub fn OptionStatus.condition(self) -> Condition {
+  claim (result is :working) == (@report?.finding == :working)
+  claim (result is :unconfirmed) == (@report is none)
+
   match @report?.finding {
     some(:working) => :working
     some(:broken(_)) => :broken
@@ -46,6 +49,11 @@ pub fn StepStatus.option(self, channel: Channel) -> OptionStatus? {
 }
 
 pub fn StepStatus.working_channels(self) -> List<Channel> {
+  claim every channel: Channel {
+    result.has(channel)
+      == any it in @options { it.channel == channel and it.report?.finding == :working }
+  }
+
   @options.filter(option => option.condition() is :working).map(option => option.channel)
 }
 
@@ -55,10 +63,26 @@ pub fn TaskStatus.count(self, condition: Condition) -> Int {
 
 // The steps that someone who has ruled out these channels can't do.
 pub fn TaskStatus.blocked_steps(self, ruled_out: [Channel]) -> List<StepStatus> {
+  claim result == @steps.filter(step => is_stuck(step, ruled_out))
+
   @steps.filter(step => step.working_channels().all(channel => ruled_out.has(channel)))
 }
 
+pub spec fn is_stuck(step: StepStatus, ruled_out: [Channel]) -> Bool {
+  every option in step.options {
+    option.report?.finding != :working or ruled_out.has(option.channel)
+  }
+}
+
 pub fn TaskStatus.standing(self) -> Standing {
+  claim (result is :draft) != @is_published
+  claim (result is :blocked) == (@is_published and any step in @steps { is_stuck(step, []) })
+  claim if result is :disrupted | :clear {
+    (result is :disrupted) == any step in @steps {
+      any option in step.options { option.report?.finding is some(:broken(_)) }
+    }
+  }
+
   if not @is_published { return :draft }
   if not @blocked_steps([]).is_empty() { return :blocked }
   if @count(:broken) > 0 { :disrupted } else { :clear }

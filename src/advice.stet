@@ -30,23 +30,32 @@ pub spec fn is_sound(advice: Advice, db: State, ruled_out: [Channel]) -> Bool {
     }
 }
 
-pub spec fn has_route(db: State, id: Str) -> Bool {
+pub spec fn has_route(db: State, id: Str, ruled_out: [Channel]) -> Bool {
   db.tasks.row(id) is some(saved)
-    and any route: List<Channel> { works(route, db, id, saved.steps, []) }
+    and any route: List<Channel> { works(route, db, id, saved.steps, ruled_out) }
 }
 
-spec fn works(
+pub spec fn works(
   route: [Channel],
   db: State,
   task_id: Str,
   steps: [Step],
   ruled_out: [Channel],
 ) -> Bool {
-  route.size == steps.size and every i in 0..route.size {
-    steps[i].details.offer(route[i]) is not none
-      and db.reports.row(option_key(task_id, steps[i].id, route[i]))?.finding == :working
-      and not ruled_out.has(route[i])
-  }
+  route.size == steps.size
+    and every i in 0..route.size { can_do(db, task_id, steps[i], route[i], ruled_out) }
+}
+
+pub spec fn can_do(
+  db: State,
+  task_id: Str,
+  step: Step,
+  channel: Channel,
+  ruled_out: [Channel],
+) -> Bool {
+  step.details.offer(channel) is not none
+    and db.reports.row(option_key(task_id, step.id, channel))?.finding == :working
+    and not ruled_out.has(channel)
 }
 
 // A visitor acts on the addresses and numbers that are sent with a route, and the desk takes its

@@ -16,6 +16,7 @@ import ./access
 import ./people
 import ./routes
 import ./state { database }
+import ./verdicts  // so that its lemmas are proved
 
 // Nothing else can read who made a report.
 claim never uses private_rows.read_as except [access.own_history]

@@ -29,12 +29,12 @@ export query blocked(_: Editor, db: State) -> List<BlockedTask> {
   claim succeeds and every entry in result { is_as_saved(entry.task, db) }
   claim succeeds and every id: Text {
     result.any(it => it.task.id == id)
-      == (db.tasks.row(id)?.is_published == true and not has_route(db, id))
+      == (db.tasks.row(id)?.is_published == true and not has_route(db, id, []))
   }
 
   found = access.published_tasks(db).filter(((id, task)) => is_blocked(db, id, task))
   prove every id: Text {
-    if db.tasks.row(id) is some(task) and task.is_published and not has_route(db, id) {
+    if db.tasks.row(id) is some(task) and task.is_published and not has_route(db, id, []) {
       is_blocked(db, id, task) and found.any(it => it.0 == id)
     }
   }
@@ -46,7 +46,7 @@ export query blocked(_: Editor, db: State) -> List<BlockedTask> {
 }
 
 fn is_blocked(db: State, id: Str, task: Task) -> Bool {
-  claim if db.tasks.row(id) == task { result != has_route(db, id) }
+  claim if db.tasks.row(id) == task { result != has_route(db, id, []) }
 
   advise(db, id, task, []).route is none
 }

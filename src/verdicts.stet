@@ -1,0 +1,55 @@
+// The page works out its badges, and its reasons for having no route, from the task that it was
+// sent. These lemmas prove that they agree with the server's answers. Nothing calls them.
+import ../share/channels { Channel }
+import ../share/status { TaskStatus, is_stuck }
+import ./advice { Advice, can_do, has_route, is_as_saved, is_sound, works }
+import ./state { State }
+
+// "Stuck at" names a step just if the saved reports leave no way to do it.
+pub proof fn stuck_steps_agree(shown: TaskStatus, db: State, ruled_out: [Channel]) {
+  require is_as_saved(shown, db)
+  claim db.tasks.row(shown.id) is some(saved) and every i in 0..shown.steps.size {
+    is_stuck(shown.steps[i], ruled_out)
+      != any channel: Channel { can_do(db, shown.id, saved.steps[i], channel, ruled_out) }
+  }
+}
+
+// So a button such as "Allow steps online" is offered just if it would lead to a route.
+pub proof fn blocked_steps_agree(shown: TaskStatus, db: State, ruled_out: [Channel]) {
+  require is_as_saved(shown, db)
+  claim shown.blocked_steps(ruled_out).is_empty() == has_route(db, shown.id, ruled_out)
+
+  stuck_steps_agree(shown, db, ruled_out)
+  saved = db.tasks.row(shown.id) else return
+  if shown.steps.find_where(step => is_stuck(step, ruled_out)) is some(stuck) {
+    prove every channel: Channel {
+      not can_do(db, shown.id, saved.steps[stuck], channel, ruled_out)
+    }
+  } else {
+    // Any working option of each step makes a route.
+    route = saved.steps.map(step => {
+      Channel.all.first_where(it => can_do(db, shown.id, step, it, ruled_out)) else :online
+    })
+
+    prove works(route, db, shown.id, saved.steps, ruled_out)
+  }
+}
+
+// The "No working route" badge and "You can't finish this right now" are for just the tasks that
+// overview.blocked lists.
+pub proof fn badge_agrees(shown: TaskStatus, db: State) {
+  require is_as_saved(shown, db)
+  claim (shown.standing() is :blocked)
+    == (db.tasks.row(shown.id)?.is_published == true and not has_route(db, shown.id, []))
+
+  blocked_steps_agree(shown, db, [])
+}
+
+// A visitor who has a route is never told to give up, and one who has none is always told why.
+pub proof fn route_agrees(advice: Advice, db: State, ruled_out: [Channel]) {
+  require is_sound(advice, db, ruled_out)
+  claim advice.route is none or advice.task.standing() is not :blocked
+  claim (advice.route is none) != advice.task.blocked_steps(ruled_out).is_empty()
+
+  blocked_steps_agree(advice.task, db, ruled_out)
+}
