@@ -15,13 +15,29 @@ export mutation send(edit db: State, edit tx: Tx, options: List<SeenOption>, fin
 
   claim is_up_to_date or (fails and identical(db.reports, (old db).reports))
 
-  // Otherwise those options get the finding, and the rest are left alone.
+  // Any other report is accepted, if it's for the sender's own options and its estimate is to come.
+  claim succeeds
+    == (is_up_to_date
+      and not options.is_empty()
+      and (if finding is :broken(outage) and outage.back_by is some(back_by) {
+        back_by > (old tx).now
+      })
+      and every seen in options { is_own_option(old db, (old tx).user_id, seen) })
+
+  claim if fails { identical(db.reports, (old db).reports) }
+
+  // Those options get the finding, and the rest are left alone.
   claim every key: OptionKey {
     if options.all(seen => key_of(seen) != key) { db.reports.row(key) == (old db).reports.row(key) }
   }
 
   claim if succeeds {
-    every seen in options { db.reports.row(key_of(seen))?.finding == finding }
+    every seen in options {
+      db.reports.row(key_of(seen)) is some(report)
+        and report.finding == finding
+        and report.at == (old tx).now
+        and report.revision == seen.revision + 1
+    }
   }
 
   if options.is_empty() { fail calls.invalid("Select at least one option.") }
@@ -30,6 +46,15 @@ export mutation send(edit db: State, edit tx: Tx, options: List<SeenOption>, fin
   }
 
   save(edit db, edit tx, options, _ => copy finding)
+}
+
+// The option is listed, on a task of a service that this user works for.
+spec fn is_own_option(db: State, user_id: Str, seen: SeenOption) -> Bool {
+  db.tasks.row(seen.task_id) is some(task)
+    and db.works_for(user_id, task.service_id)
+    and any step in task.steps {
+      step.id == seen.step_id and step.details.offer(seen.channel) is not none
+    }
 }
 
 // Every option is checked before any is saved, so naming one twice can't skip over a revision.
@@ -49,6 +74,10 @@ pub fn save(
 }
 
 fn check_option(db: State, user_id: Str, seen: SeenOption) {
+  claim succeeds
+    == (is_own_option(db, user_id, seen)
+      and seen.revision == (db.reports.row(key_of(seen))?.revision else 0))
+
   task = access.task_to_report_on(db, user_id, seen.task_id)
   step = task.steps.first_where(
     it => it.id == seen.step_id and it.details.offer(seen.channel) is not none
@@ -61,4 +90,9 @@ fn check_option(db: State, user_id: Str, seen: SeenOption) {
   }
 }
 
-fn key_of(seen: SeenOption) -> OptionKey { option_key(seen.task_id, seen.step_id, seen.channel) }
+fn key_of(seen: SeenOption) -> OptionKey {
+  // The claims above call this too, and wouldn't notice a mistake in it.
+  claim result.0 == seen.task_id and result.1 == seen.step_id and result.2 == seen.channel.name
+
+  option_key(seen.task_id, seen.step_id, seen.channel)
+}

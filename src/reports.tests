@@ -88,6 +88,18 @@ test "a report on several options saves nothing if one is out of date or another
   })
 }
 
+test "an option that's named twice gets one report" {
+  play(() => {
+    town = new_town()
+    pay = town.seen("Pay", :online, 0)
+    skipping = Server.reports.send([pay, town.seen("Pay", :online, 1)], :working)
+    expect town.ann.send(skipping) fails e and e.code == "newer_report"
+    town.ann.send(Server.reports.send([pay, pay], broken))
+    expect town.latest_report("Pay", :online)?.revision == 1
+    expect town.ann.send(Server.history.recent(town.parking)).size == 1
+  })
+}
+
 test "an outage outlasts its estimate and a restart" {
   play(() => {
     town = working_town()
