@@ -9,9 +9,7 @@ import ./state { OptionKey, State, option_key }
 // Reports the same finding for each of the options. If any of them is refused, none is saved.
 export mutation send(edit db: State, edit tx: Tx, options: List<SeenOption>, finding: Finding) {
   // If the sender's screen missed a report on any of the options, no report changes.
-  spec is_up_to_date = every seen in options {
-    seen.revision == ((old db).reports.row(key_of(seen))?.revision else 0)
-  }
+  spec is_up_to_date = every seen in options { is_latest(old db, seen) }
 
   claim is_up_to_date or (fails and identical(db.reports, (old db).reports))
 
@@ -48,6 +46,10 @@ export mutation send(edit db: State, edit tx: Tx, options: List<SeenOption>, fin
   save(edit db, edit tx, options, _ => copy finding)
 }
 
+spec fn is_latest(db: State, seen: SeenOption) -> Bool {
+  seen.revision == (db.reports.row(key_of(seen))?.revision else 0)
+}
+
 // The option is listed, on a task of a service that this user works for.
 spec fn is_own_option(db: State, user_id: Str, seen: SeenOption) -> Bool {
   db.tasks.row(seen.task_id) is some(task)
@@ -64,7 +66,14 @@ pub fn save(
   options: [SeenOption],
   finding_for: fn(SeenOption) -> Finding,
 ) {
-  for seen in options { check_option(db, tx.user_id, seen) }
+  for checked, seen in options {
+    invariant every i in 0..checked {
+      is_own_option(db, tx.user_id, options[i]) and is_latest(db, options[i])
+    }
+
+    check_option(db, tx.user_id, seen)
+  }
+
   for seen in options {
     report = Report { finding: finding_for(seen), at: tx.now, revision: seen.revision + 1 }
     db.reports.put(key_of(seen), report)
@@ -74,9 +83,7 @@ pub fn save(
 }
 
 fn check_option(db: State, user_id: Str, seen: SeenOption) {
-  claim succeeds
-    == (is_own_option(db, user_id, seen)
-      and seen.revision == (db.reports.row(key_of(seen))?.revision else 0))
+  claim succeeds == (is_own_option(db, user_id, seen) and is_latest(db, seen))
 
   task = access.task_to_report_on(db, user_id, seen.task_id)
   step = task.steps.first_where(

@@ -18,12 +18,24 @@ export mutation load(_: Editor, edit db: State, edit tx: Tx) {
 
   var findings = Map<SeenOption, Finding>()
   for service in sample_tasks.services() {
+    invariant keeps_tasks(old db, db)
+
     service_id = tx.new_id()
     db.services.insert(service_id, Service { name: service.name, staff_ids: [tx.user_id] })
-    for task in service.tasks { add_task(edit db, edit tx, service_id, task, edit findings) }
+    for task in service.tasks {
+      invariant keeps_tasks(old db, db)
+
+      add_task(edit db, edit tx, service_id, task, edit findings)
+    }
   }
 
   reports.save(edit db, edit tx, findings.keys(), option => copy findings[option])
+}
+
+spec fn keeps_tasks(before: State, after: State) -> Bool {
+  every id: Text {
+    before.tasks.row(id) is none or after.tasks.row(id) == before.tasks.row(id)
+  }
 }
 
 // This also adds what to report on each of the task's options to `findings`.

@@ -107,6 +107,14 @@ pub State is saved_state.Stored {
     kept_catalog = tx.keeps_rule("only an editor changes the catalog", is_editor or is_same_catalog)
     proved require kept_catalog
 
+    // Who may report on a task, and see it as a draft, depends on its service.
+    stays_with_service = tasks.all_changes(before.tasks, (_, old_task, task) => {
+      old_task is none or task is none or task?.service_id == old_task?.service_id
+    })
+
+    kept_service = tx.keeps_rule("a task stays with its service", stays_with_service)
+    proved require kept_service
+
     // This goes by the staff as they are afterward, so that the sample can load in one change. Only
     // an editor can have altered them.
     only_own_options = reports.all_changes(before.reports, (key, _, report) => {

@@ -68,6 +68,12 @@ test "every task belongs to a service" {
   expect not is_allowed("eve", db => db.services.remove("parking"))
 }
 
+test "a task stays with its service" {
+  service_id = each("parking", "housing")
+  published = Task { ..task_of(service_id), is_published: true }
+  expect is_allowed("eve", db => db.tasks.put("permit", published)) == (service_id == "parking")
+}
+
 test "only a service's own staff report on it" {
   user = each("ann", "bo", "eve", "")
   expect is_allowed(user, db => end_outage(edit db, 3)) == (user == "ann")
