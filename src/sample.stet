@@ -18,12 +18,12 @@ export mutation load(_: Editor, edit db: State, edit tx: Tx) {
 
   var findings = Map<SeenOption, Finding>()
   for service in sample_tasks.services() {
-    invariant keeps_tasks(old db, db)
+    invariant only_adds(old db, db, findings)
 
     service_id = tx.new_id()
     db.services.insert(service_id, Service { name: service.name, staff_ids: [tx.user_id] })
     for task in service.tasks {
-      invariant keeps_tasks(old db, db)
+      invariant only_adds(old db, db, findings)
 
       add_task(edit db, edit tx, service_id, task, edit findings)
     }
@@ -32,10 +32,11 @@ export mutation load(_: Editor, edit db: State, edit tx: Tx) {
   reports.save(edit db, edit tx, findings.keys(), option => copy findings[option])
 }
 
-spec fn keeps_tasks(before: State, after: State) -> Bool {
+// The tasks that were there before are unchanged, and none of the findings is for one of them.
+spec fn only_adds(before: State, after: State, findings: Map<SeenOption, Finding>) -> Bool {
   every id: Text {
     before.tasks.row(id) is none or after.tasks.row(id) == before.tasks.row(id)
-  }
+  } and every option, _ in findings { before.tasks.row(option.task_id) is none }
 }
 
 // This also adds what to report on each of the task's options to `findings`.
@@ -46,12 +47,28 @@ fn add_task(
   task: SampleTask,
   edit findings: Map<SeenOption, Finding>,
 ) {
+  claim every id: Text {
+    (old db).tasks.row(id) is none or db.tasks.row(id) == (old db).tasks.row(id)
+  }
+
+  claim every option, _ in findings {
+    (old findings).has(option) or (old db).tasks.row(option.task_id) is none
+  }
+
   task_id = tx.new_id()
   var steps = List<Step>()
   for step in task.steps {
+    invariant every option, _ in findings {
+      (old findings).has(option) or option.task_id == task_id
+    }
+
     step_id = tx.new_id()
     steps.push(Step { id: step_id, details: step.details })
     for channel in Channel.all.filter(it => step.details.offer(it) is not none) {
+      invariant every option, _ in findings {
+        (old findings).has(option) or option.task_id == task_id
+      }
+
       option = SeenOption { task_id, step_id, channel, revision: 0 }
       findings[option] = finding_for(step, channel, tx.now)
     }

@@ -115,8 +115,8 @@ pub State is saved_state.Stored {
     kept_service = tx.keeps_rule("a task stays with its service", stays_with_service)
     proved require kept_service
 
-    // This goes by the staff as they are afterward, so that the sample can load in one change. Only
-    // an editor can have altered them.
+    // This goes by the staff as they are afterward, so that the sample can load in one change. For
+    // a task that was there already, a rule below makes sure that they're the same as before.
     only_own_options = reports.all_changes(before.reports, (key, _, report) => {
       report is none
         or (tasks.get(key.0) is some(task) and after.works_for(tx.user_id, task.service_id))
@@ -132,6 +132,15 @@ pub State is saved_state.Stored {
 
     kept_order = tx.keeps_rule("a report follows the latest one", follows_latest)
     proved require kept_order
+
+    // An editor may be on the staff too, so the rules above would let an edit end an outage. The
+    // sample only reports on the tasks that it adds.
+    is_only_an_edit = is_same_catalog or reports.all_changes(before.reports, (key, _, report) => {
+      report is none or not before.tasks.has(key.0)
+    })
+
+    kept_apart = tx.keeps_rule("an edit doesn't report on an existing task", is_only_an_edit)
+    proved require kept_apart
 
     goes_with_step = reports.all_changes(before.reports, (key, _, report) => {
       report is not none or not after.has_step(key.0, key.1)
@@ -168,5 +177,8 @@ pub fn State.service_of(self, task: Task) -> Service {
 }
 
 fn State.has_step(self, task_id: Str, step_id: Str) -> Bool {
+  // If this missed a step, the rule above would let its outages be removed.
+  claim result == (@tasks.row(task_id) is some(it) and any step in it.steps { step.id == step_id })
+
   @tasks.get(task_id) is some(task) and task.steps.any(step => step.id == step_id)
 }

@@ -3,10 +3,10 @@
 import ./tasks { step }
 import ./town { broken }
 
-// Ann works for Parking, whose one option is broken. Bo works for Housing.
+// Ann and Fay work for Parking, whose one option is broken. Bo works for Housing.
 fn sample_state() -> State {
   var sample = State {}
-  sample.services.insert("parking", Service { name: "Parking", staff_ids: ["ann"] })
+  sample.services.insert("parking", Service { name: "Parking", staff_ids: ["ann", "fay"] })
   sample.services.insert("housing", Service { name: "Housing", staff_ids: ["bo"] })
   sample.tasks.insert("permit", task_of("parking"))
   sample.reports.insert(pay_online, Report { finding: broken, at: Moment.epoch(), revision: 2 })
@@ -36,9 +36,9 @@ fn task_of(service_id: Str) -> Task {
   Task { service_id, details: TaskDetails { title: "Renew a permit" }, steps }
 }
 
-// Eve is an editor, and everyone else is staff.
+// Eve and Fay are editors, and everyone else is staff.
 fn is_allowed(user_id: Str, make_edit: fn(edit State)) -> Bool {
-  role: Role = if user_id == "eve" { :editor } else { :staff }
+  role: Role = if user_id is "eve" | "fay" { :editor } else { :staff }
   before = sample_state()
   var after = copy before, tx = saved_state.fake_tx(user_id, Moment.epoch(), role.rank)
   make_edit(edit after)
@@ -82,6 +82,43 @@ test "only a service's own staff report on it" {
 test "a report follows the latest one" {
   revision = each(1..5)
   expect is_allowed("ann", db => end_outage(edit db, revision)) == (revision == 3)
+}
+
+test "an editor who is on the staff can report, but not as part of an edit" {
+  published = Task { ..task_of("parking"), is_published: true }
+  expect is_allowed("fay", db => end_outage(edit db, 3))
+  expect is_allowed("fay", db => db.tasks.put("permit", published))
+  expect not is_allowed("fay", db => {
+    db.tasks.put(each("permit", "new"), published)
+    end_outage(edit db, 3)
+  })
+}
+
+test "an editor can't join a service and report on it in one change" {
+  expect not is_allowed("eve", db => {
+    db.services.put("parking", Service { name: "Parking", staff_ids: ["eve"] })
+    end_outage(edit db, 3)
+  })
+}
+
+test "an edit can only confirm an option of a task that it adds" {
+  task_id = each("permit", "new")
+  first = Report { finding: :working, at: Moment.epoch(), revision: 1 }
+  steps: List<Step> = [Step { id: "pay", details: step("Pay", [:online, :phone]) }]
+  is_saved = is_allowed("fay", db => {
+    db.tasks.put(task_id, Task { ..task_of("parking"), steps })
+    db.reports.put(option_key(task_id, "pay", :phone), first)
+  })
+
+  expect is_saved == (task_id == "new")
+}
+
+test "a report stays when its option is taken off the step" {
+  steps: List<Step> = [Step { id: "pay", details: step("Pay", [:phone]) }]
+  expect not is_allowed("fay", db => {
+    db.tasks.put("permit", Task { ..task_of("parking"), steps })
+    db.reports.remove(pay_online)
+  })
 }
 
 test "a report is only removed along with its step" {
