@@ -16,6 +16,11 @@ export query outline(editor: Editor, db: State, id: Text) -> Outline {
   Outline(id, access.task_to_edit(db, editor, id))
 }
 
+// A report belongs to its step's id, so an edit that dropped a step, or gave it another id, would
+// lose an outage without breaking the store's rules. Each edit therefore claims which steps it
+// keeps.
+spec fn steps_of(db: State, id: Str) -> [Step] { db.tasks.row(id)?.steps else [] }
+
 // ## Tasks
 
 export mutation add(
@@ -37,6 +42,9 @@ export mutation update(
   id: Text,
   change: Edit<TaskDetails>,
 ) -> TaskDetails {
+  claim db.tasks.differs_only_at((old db).tasks, id)
+  claim steps_of(db, id) == steps_of(old db, id)
+
   var task = access.task_to_edit(db, editor, id)
   task.details = change.over(task.details)
   db.tasks.put(id, task)
@@ -49,6 +57,10 @@ export mutation set_published(
   seen: Seen<Outline>,
   is_published: Bool,
 ) {
+  claim db.tasks.differs_only_at((old db).tasks, seen.value.id)
+  claim steps_of(db, seen.value.id) == steps_of(old db, seen.value.id)
+  claim if succeeds { db.tasks.row(seen.value.id)?.is_published == is_published }
+
   id = seen.value.id
   task = access.task_to_edit(db, editor, id)
   seen.check_unchanged(Outline(id, task))
@@ -60,6 +72,9 @@ export mutation set_published(
 }
 
 export mutation delete(editor: Editor, edit db: State, seen: Seen<Outline>) {
+  claim db.tasks.differs_only_at((old db).tasks, seen.value.id)
+  claim if succeeds { db.tasks.row(seen.value.id) is none }
+
   id = seen.value.id
   task = access.task_to_edit(db, editor, id)
   seen.check_unchanged(Outline(id, task))
@@ -76,6 +91,13 @@ export mutation add_step(
   id: Text,
   details: StepDetails,
 ) {
+  claim db.tasks.differs_only_at((old db).tasks, id)
+  claim if succeeds {
+    steps_of(db, id).last() is some(added)
+      and added.details == details
+      and steps_of(db, id) == steps_of(old db, id) + [added]
+  }
+
   var task = access.task_to_edit(db, editor, id)
   task.steps.push(Step { id: tx.new_id(), details })
   db.tasks.put(id, task)
@@ -88,6 +110,12 @@ export mutation update_step(
   step_id: Text,
   change: Edit<StepDetails>,
 ) -> StepDetails {
+  claim db.tasks.differs_only_at((old db).tasks, id)
+  claim steps_of(db, id).size == steps_of(old db, id).size and every i in 0..steps_of(db, id).size {
+    (was, now) = (steps_of(old db, id)[i], steps_of(db, id)[i])
+    now.id == was.id and (now == was or was.id == step_id)
+  }
+
   var task = access.task_to_edit(db, editor, id)
   position = position_of(task.steps, step_id)
   details = change.over(task.steps[position].details)
@@ -98,6 +126,9 @@ export mutation update_step(
 
 // Puts a step just before another, or else last.
 export mutation move_step(editor: Editor, edit db: State, id: Text, step_id: Text, before: Text?) {
+  claim db.tasks.differs_only_at((old db).tasks, id)
+  claim is_permutation(steps_of(db, id), steps_of(old db, id))
+
   task = access.task_to_edit(db, editor, id)
   var steps = copy task.steps
   step = steps.remove(position_of(steps, step_id))
@@ -106,6 +137,11 @@ export mutation move_step(editor: Editor, edit db: State, id: Text, step_id: Tex
 }
 
 export mutation remove_step(editor: Editor, edit db: State, id: Text, seen: Seen<Step>) {
+  claim db.tasks.differs_only_at((old db).tasks, id)
+  claim if succeeds {
+    steps_of(db, id) == steps_of(old db, id).filter(it => it.id != seen.value.id)
+  }
+
   var task = access.task_to_edit(db, editor, id)
   position = position_of(task.steps, seen.value.id)
   seen.check_unchanged(task.steps[position])
