@@ -14,12 +14,20 @@ import server/private_rows
 import server/saved_state
 import ./access
 import ./people
+import ./reports
 import ./routes
+import ./sample
 import ./state { database }
 import ./verdicts  // so that its lemmas are proved
 
 // Nothing else can read who made a report.
 claim never uses private_rows.read_as except [access.own_history]
+
+// Every report goes through the checks in reports.save. A mutation that looked up the latest
+// revision for itself would pass the store's rules, and could still end an outage from an old
+// screen.
+claim never uses state.State.put_report except [reports.save]
+claim never uses reports.save except [reports.send, sample.load]
 
 fn main() {
   system.private_file_modes()  // so that this machine's other users can't read what it saves

@@ -76,7 +76,7 @@ pub fn save(
 
   for seen in options {
     report = Report { finding: finding_for(seen), at: tx.now, revision: seen.revision + 1 }
-    db.reports.put(key_of(seen), report)
+    db.put_report(key_of(seen), report)
   }
 
   for seen in Set.of(options) { history.record(edit db, edit tx, seen, finding_for(seen)) }

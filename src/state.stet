@@ -66,8 +66,9 @@ pub type State {
   pub tasks: store.Table<Text, Task, store.InMemory, TaskIndexes> = store.Table(),
 
   // Each option's latest report. These are apart from the tasks, so that saving an edit of a task
-  // can't put back an old one.
-  pub reports: store.Table<OptionKey, Report> = store.Table(),
+  // can't put back an old one. Other files write them by `put_report`, whose callers main.stet
+  // lists.
+  pub readonly reports: store.Table<OptionKey, Report> = store.Table(),
 
   // Every report, by its service's id and its own. A row's owner is its service.
   pub history: store.Table<(Text, Text), Private<HistoryEntry>> = store.Table(),
@@ -162,6 +163,12 @@ pub State is saved_state.Stored {
 
     checks.guard_rule("every task belongs to a service", service_exists and no_tasks_left)
   }
+}
+
+pub fn State.put_report(edit self, key: OptionKey, report: Report) { @reports.put(key, report) }
+
+pub fn State.remove_reports(edit self, task_id: Str, step_id: Str) {
+  for channel in Channel.all { @reports.remove(option_key(task_id, step_id, channel)) }
 }
 
 pub fn State.works_for(self, user_id: Str, service_id: Str) -> Bool {

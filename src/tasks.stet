@@ -2,9 +2,8 @@
 import calls { Edit, Seen }
 import server/backend { Tx }
 import ../share/catalog { Step, StepDetails, TaskDetails }
-import ../share/channels { Channel }
 import ./access { Editor }
-import ./state { State, Task, option_key }
+import ./state { State, Task }
 
 pub data Outline { id: Text, details: TaskDetails, steps: List<Step>, is_published: Bool }
 
@@ -79,7 +78,7 @@ export mutation delete(editor: Editor, edit db: State, seen: Seen<Outline>) {
   task = access.task_to_edit(db, editor, id)
   seen.check_unchanged(Outline(id, task))
   db.tasks.remove(id)
-  for step in task.steps { remove_reports(edit db, id, step.id) }
+  for step in task.steps { db.remove_reports(id, step.id) }
 }
 
 // ## Steps
@@ -151,11 +150,7 @@ export mutation remove_step(editor: Editor, edit db: State, id: Text, seen: Seen
 
   task.steps.retain(step => step.id != seen.value.id)
   db.tasks.put(id, task)
-  remove_reports(edit db, id, seen.value.id)
-}
-
-fn remove_reports(edit db: State, task_id: Str, step_id: Str) {
-  for channel in Channel.all { db.reports.remove(option_key(task_id, step_id, channel)) }
+  db.remove_reports(id, seen.value.id)
 }
 
 fn position_of(steps: [Step], step_id: Str) -> Size {
