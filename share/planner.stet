@@ -21,15 +21,52 @@ pub spec fn is_best(found: List<Channel>?, usable: [List<Channel>]) -> Bool {
   }
 }
 
+// Of the routes with the fewest switches, one with no trip to a counter wins. After that, each leg
+// is as long as it can be, and online comes before phone, and phone before counter.
+pub spec fn wins_ties(route: [Channel], usable: [List<Channel>]) -> Bool {
+  has_best_legs(route, usable, :online)
+    and has_best_legs(route, usable, :phone)
+    and if route.has(:counter) {
+      has_best_legs(route, usable, :counter) and every other: List<Channel> {
+        if is_route(other, usable) and not other.has(:counter) {
+          switches_in(route, route.size) < switches_in(other, other.size)
+        }
+      }
+    } else {
+      true
+    }
+}
+
+// Each leg goes at least as far as `rival` could have, and further if `rival` is the earlier
+// channel.
+spec fn has_best_legs(route: [Channel], usable: [List<Channel>], rival: Channel) -> Bool {
+  route.size <= usable.size and every start in 0..route.size {
+    if start == 0 or route[start] != route[start - 1] {
+      comes_first = route[start] == rival or route[start] is :online or rival is :counter
+      every end in start..=usable.size {
+        if every i in start..end { usable[i].has(rival) } {
+          is_one_channel(route, start, if comes_first { end } else { end + 1 })
+        }
+      }
+    }
+  }
+}
+
 pub fn best_route(usable: [List<Channel>]) -> List<Channel>? {
   claim (result is none) == usable.any(channels => channels.is_empty())
   claim is_best(result, usable)
+  claim if result is some(route) { wins_ties(route, usable) }
 
   best = try longest_stretches(usable)
 
   // Nobody is sent to a counter if they can do as well from home.
   remote = usable.map(channels => channels.filter(channel => channel is not :counter))
   from_home = longest_stretches(remote) else return best
+  prove every start in 0..usable.size {
+    reach(remote, start, :online) == reach(usable, start, :online)
+      and reach(remote, start, :phone) == reach(usable, start, :phone)
+  }
+
   if switch_count(from_home) <= switch_count(best) { from_home } else { best }
 }
 
@@ -51,17 +88,21 @@ pub fn switch_count(route: [Channel]) -> Int {
 fn longest_stretches(usable: [List<Channel>]) -> List<Channel>? {
   claim (result is none) == usable.any(channels => channels.is_empty())
   claim is_best(result, usable)
+  claim if result is some(found) {
+    every rival: Channel { has_best_legs(found, usable, rival) }
+  }
 
   var route = List<Channel>()
   while route.size < usable.size {
     invariant route.size <= usable.size and every i in 0..route.size { usable[i].has(route[i]) }
+    invariant every rival: Channel { has_best_legs(route, usable, rival) }
     invariant every other: List<Channel> {
       if is_route(other, usable) { is_ahead(route, other) }
     }
 
     spec shorter = route
     start = route.size
-    channel = try usable[start].max_by(it => reach(usable, start, it))
+    channel = try usable[start].max_by(it => (reach(usable, start, it), -Int(it)))
     route.grow_by(reach(usable, start, channel) - start, channel)
     prove every other: List<Channel> {
       if is_route(other, usable) { is_ahead(route, other) }

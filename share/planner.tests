@@ -30,6 +30,44 @@ test "every task of four steps gets as few switches as trying all routes finds" 
   }
 }
 
+test "the earlier channel wins, in whatever order a step lists them" {
+  expect best_route([[:counter, :phone, :online]]) == some([:online])
+}
+
+test "every task of four steps gets the route that ranks first" {
+  for bits in 0..8.pow(4) {
+    usable =
+      List.filled_by(4, step => Channel.all.filter(it => (bits >> (3 * step + Int(it))) & 1 == 1))
+    expect best_route(usable) == all_routes(usable).min_by(it => rank(it))
+  }
+}
+
+// Every step has a channel, since few long tasks would have a route otherwise.
+type Choices = List<Channel> where 1 <= it.size <= 3
+type LongerTask = List<Choices> where 5 <= it.size <= 7
+
+test "a longer task gets the route that ranks first" (steps: LongerTask) {
+  usable: List<List<Channel>> = steps.map(choices => choices.map(it => it))
+  expect best_route(usable) == all_routes(usable).min_by(it => rank(it))
+}
+
+// The order in NOTES.md, as a key to sort whole routes by.
+fn rank(route: [Channel]) -> (Int, Bool, List<Int>, List<Int>) {
+  var negated_lengths = List<Int>()
+  for i, channel in route {
+    if i == 0 or channel != route[i - 1] { negated_lengths.push(0) }
+    negated_lengths[negated_lengths.size - 1] -= 1
+  }
+
+  (changes(route), route.has(:counter), negated_lengths, route.map(it => preference(it)))
+}
+
+table preference(channel: Channel) -> Int {
+  :online  => 1
+  :phone   => 2
+  :counter => 3
+}
+
 fn changes(route: [Channel]) -> Int {
   var count = 0
   for i in 1..route.size {

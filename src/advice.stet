@@ -19,6 +19,7 @@ pub spec fn is_sound(advice: Advice, db: State, ruled_out: [Channel]) -> Bool {
     and advice.ruled_out == ruled_out
     and (if advice.route is some(route) {
       works(route, db, id, saved.steps, ruled_out)
+        and planner.wins_ties(route, saved.steps.map(step => ways(db, id, step, ruled_out)))
     } else {
       true
     })
@@ -44,6 +45,10 @@ pub spec fn works(
 ) -> Bool {
   route.size == steps.size
     and every i in 0..route.size { can_do(db, task_id, steps[i], route[i], ruled_out) }
+}
+
+spec fn ways(db: State, task_id: Str, step: Step, ruled_out: [Channel]) -> List<Channel> {
+  Channel.all.filter(channel => can_do(db, task_id, step, channel, ruled_out))
 }
 
 pub spec fn can_do(
@@ -96,6 +101,8 @@ pub fn advise(db: State, id: Str, task: Task, ruled_out: [Channel]) -> Advice {
 }
 
 fn usable_channels(db: State, task_id: Str, step: Step, ruled_out: [Channel]) -> List<Channel> {
+  claim result == ways(db, task_id, step, ruled_out)
+
   Channel.all.filter(channel => {
     report = db.reports.get(option_key(task_id, step.id, channel))
     step.details.offer(channel) is not none
