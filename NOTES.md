@@ -32,7 +32,7 @@ An *option* is one way to do one step: online, by phone or at a counter. Those t
 ### The catalog
 - Only an editor changes services, their staff, tasks or steps.
 - A published task has at least one step, and every step has at least one option.
-- Visitors can't see a draft.
+- Neither a visitor nor another service's staff can see a draft, or tell it from a task that's been deleted.
 
 ## Other rules
 - Of routes with equally few switches, one with no trip to a counter wins. After that, each leg is as long as it can be, and online comes before phone, and phone before counter.

@@ -45,10 +45,14 @@ pub fn own_tasks(db: State, user: User, service_id: Str) -> List<(Text, Task)> {
   db.tasks.all_with_key(it => it.service, service_id).to_list()
 }
 
+// Another service's draft gets the same refusal as a task that doesn't exist.
 pub fn task_to_report_on(db: State, user_id: Str, id: Str) -> Task {
-  task = db.tasks.get(id) else fail calls.not_found("That task has been deleted.")
-  check_works_for(db, user_id, task.service_id)
-  task
+  if db.tasks.get(id) is some(task) {
+    if task.is_published { check_works_for(db, user_id, task.service_id) }
+    if db.works_for(user_id, task.service_id) { return task }
+  }
+
+  fail calls.not_found("That task has been deleted, or you don't work for its service.")
 }
 
 // The newest entries, with their ids.

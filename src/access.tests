@@ -1,24 +1,22 @@
 import calls { Edit, Seen }
 import server/access_test { Customer }
-import server/scenarios { anonymous }
+import server/scenarios { TestClient, anonymous }
 import server/two_worlds
 import ../share/findings { SeenOption }
 import ./account { signed_in }
 import ./main { play }
 import ./people { invited }
-import ./tasks { add_draft, outline_of, step }
+import ./tasks { Outline, add_draft, outline_of, step }
 import ./town { Town, new_town }
 import ./services
 import ./reports
+import ./sample
 
 // This finds each export by itself, and fails if someone can see or change what's another's, or use
 // what's only for editors.
 test "each route keeps users apart" with scenarios {
   set_time_limit(5m)
-  access_test.run(play, set_up_users, [
-    :shared("/_calls/reset/* /_calls/visitors/*"),
-    :untested("/_calls/sample/load"),  // This needs an empty portal, so sample.tests tries it.
-  ])
+  access_test.run(play, set_up_users, [:shared("/_calls/reset/* /_calls/visitors/*")])
 }
 
 // This plays a scene twice, changing only a secret, and fails if any route then sends an outsider
@@ -26,13 +24,19 @@ test "each route keeps users apart" with scenarios {
 test "only an editor can tell what someone's email address is" with scenarios {
   set_time_limit(5m)
   two_worlds.run(play, worlds => {
-    (editor, (bo, _)) = (signed_in("editor"), invited("bo"))
+    town = new_town()
+    (editor, bo) = (town.editor, town.hire("bo", town.parking))
     _ = worlds.secretly_either(
       owner: editor,
       outsiders: [bo, anonymous()],
-      () => editor.post_call(Server.people.invite("Ann", "ann@example.com", :staff)),
-      () => editor.post_call(Server.people.invite("Ann", "amy@example.com", :staff)),
+      () => editor.post_call(Server.people.invite("Cy", "cy@example.com", :staff)),
+      () => editor.post_call(Server.people.invite("Cy", "di@example.com", :staff)),
     )
+
+    try_to_edit([bo, anonymous()], outline_of(editor, town.permit))
+    deletion = Server.services.delete(Seen.of(editor.send(Server.services.list())[0]))
+    for outsider in [copy bo, anonymous()] { _ = outsider.post_call(deletion) }
+    bo.send(Server.reports.send([town.seen("Pay", :online, 0)], :working))
   })
 }
 
@@ -41,14 +45,48 @@ test "neither a visitor nor another service's staff can tell what's in a draft" 
   two_worlds.run(play, worlds => {
     town = new_town()
     bo = town.hire("bo", town.editor.send(Server.services.add("Housing")))
-    draft = add_draft(town.editor, town.parking, "Appeal", [])
+    draft = add_draft(town.editor, town.parking, "Appeal", [step("Ask", [:online])])
+    guess = outline_of(town.editor, draft)
     _ = worlds.secretly_either(
       owner: town.editor,
       outsiders: [bo, anonymous()],
       () => town.editor.post_call(Server.tasks.add_step(draft, step("Write", [:online]))),
       () => town.editor.post_call(Server.tasks.add_step(draft, step("Call", [:phone]))),
     )
+
+    try_to_edit([bo, anonymous()], guess)
   })
+}
+
+// Everyone knows this task's id and steps, since it was published.
+test "no outsider can tell whether a withdrawn task was kept as a draft" with scenarios {
+  set_time_limit(5m)
+  two_worlds.run(play, worlds => {
+    town = new_town()
+    bo = town.hire("bo", town.editor.send(Server.services.add("Housing")))
+    (outline, pay) = (outline_of(town.editor, town.permit), town.seen("Pay", :online, 0))
+    _ = worlds.secretly_either(
+      owner: town.ann,
+      outsiders: [bo, anonymous()],
+      () => town.editor.post_call(Server.tasks.set_published(Seen.of(outline), false)),
+      () => town.editor.post_call(Server.tasks.delete(Seen.of(outline))),
+    )
+
+    try_to_edit([bo, anonymous()], outline)
+    _ = bo.post_call(Server.reports.send([pay], :working))
+  })
+}
+
+// two_worlds can't make up these calls, since their arguments have to agree with what's saved.
+fn try_to_edit(outsiders: [TestClient], outline: Outline) {
+  first = outline.steps[0]
+  change = Edit.of(first.details, step("Wait", [:counter]))
+  for outsider in outsiders {
+    _ = outsider.post_call(Server.tasks.update_step(outline.id, first.id, change))
+    _ = outsider.post_call(Server.tasks.remove_step(outline.id, Seen.of(first)))
+    _ = outsider.post_call(Server.tasks.set_published(Seen.of(outline), not outline.is_published))
+    _ = outsider.post_call(Server.sample.load())
+  }
 }
 
 test "staff can't edit even their own service's tasks" with scenarios {
@@ -83,8 +121,13 @@ fn set_up_users(name: Str) -> Customer {
     editor.send(Server.services.set_staff(service_id, id, true))
   }
 
-  task_id = add_draft(editor, service_id, "{name} task", [step("{name} step", [:online, :phone])])
-  step_id = outline_of(editor, task_id).steps[0].id
+  task_id = add_draft(editor, service_id, "{name} task", [
+    step("{name} step", [:online, :phone]),
+    step("{name} other step", [:counter]),
+  ])
+  steps = outline_of(editor, task_id).steps
+  step_id = steps[0].id
+  editor.send(Server.tasks.move_step(task_id, step_id, steps[1].id))
   user.send(
     Server.reports.send([SeenOption { task_id, step_id, channel: :online, revision: 0 }], :working)
   )
