@@ -1,0 +1,46 @@
+// Proves that a draft makes no difference to what an outsider is told. Each function makes a call,
+// deletes a draft, and makes the call again. So any two drafts look alike, since both look like
+// none. Nothing calls these.
+import ./access
+import ./state { State }
+import ./visitors
+import ./visitors { RuledOut }
+
+pub fn draft_changes_no_route(
+  edit db: State,
+  draft_id: Str,
+  asked_id: Text,
+  ruled_out: RuledOut,
+) -> ProofOnly<Bool> fails nothing {
+  claim result
+
+  if db.tasks.get(draft_id)?.is_published != false { return proof_only(true) }
+  before = outcome(() => visitors.route(db, asked_id, ruled_out))
+  db.tasks.remove(draft_id)
+  after = outcome(() => visitors.route(db, asked_id, ruled_out))
+  proof_only(identical(before, after))
+}
+
+// This is all that a report reads of a task, and the only way for staff to ask about one by its id.
+pub fn draft_changes_no_refusal(
+  edit db: State,
+  draft_id: Str,
+  user_id: Str,
+  asked_id: Str,
+) -> ProofOnly<Bool> fails nothing {
+  claim result
+
+  draft = db.tasks.get(draft_id) else return proof_only(true)
+  if draft.is_published or db.works_for(user_id, draft.service_id) { return proof_only(true) }
+  before = outcome(() => access.task_to_report_on(db, user_id, asked_id))
+  db.tasks.remove(draft_id)
+  after = outcome(() => access.task_to_report_on(db, user_id, asked_id))
+  proof_only(identical(before, after))
+}
+
+// A refusal can give a secret away too.
+type Outcome<T, E> = replied(T) | refused(E)
+
+fn outcome<T, E>(call: fn() -> T fails E) -> Outcome<T, E> {
+  :replied(call() catch refusal { return :refused(refusal) })
+}
