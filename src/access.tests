@@ -78,7 +78,7 @@ test "no outsider can tell whether a withdrawn task was kept as a draft" with sc
 }
 
 // two_worlds can't make up these calls, since their arguments have to agree with what's saved.
-fn try_to_edit(outsiders: [TestClient], outline: Outline) {
+pub fn try_to_edit(outsiders: [TestClient], outline: Outline) {
   first = outline.steps[0]
   change = Edit.of(first.details, step("Wait", [:counter]))
   for outsider in outsiders {

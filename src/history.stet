@@ -21,6 +21,8 @@ pub data PastReport {
 
 // The newest comes first.
 export query recent(user: User, db: State, service_id: Text) -> List<PastReport> {
+  claim succeeds == db.works_for(user.id, service_id)
+
   access.own_history(db, user, service_id, most_shown).map(((id, entry)) => PastReport {
     id,
     at: entry.at,

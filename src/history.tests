@@ -2,6 +2,8 @@ import calls { Seen }
 import test_tabs { css }
 import server/scenarios { anonymous, wait }
 import server/two_worlds
+import ../share/findings { Outage }
+import ./access { try_to_edit }
 import ./main { play }
 import ./tasks { outline_of }
 import ./town { broken, new_town }
@@ -29,7 +31,21 @@ test "staff see who reported what, newest first, even once a step has gone" with
   })
 }
 
-test "neither a visitor nor another service's staff can tell who made a report" {
+test "the desk shows a service's latest 200 reports" {
+  play(() => {
+    town = new_town()
+    pay = town.seen("Pay", :online, 0)
+    for revision in 0..201 {
+      outage = Outage { note: "{revision}" }
+      town.ann.send(Server.reports.send([SeenOption { ..pay, revision }], :broken(outage)))
+    }
+
+    expect town.ann.send(Server.history.recent(town.parking)).map(it => it.finding)
+      == List.filled_by(200, i => Finding.broken(Outage { note: "{200 - i}" }))
+  })
+}
+
+test "no visitor, editor or other service's staff can tell who made a report" {
   set_time_limit(5m)
   two_worlds.run(play, worlds => {
     town = new_town()
@@ -38,10 +54,11 @@ test "neither a visitor nor another service's staff can tell who made a report" 
     report = Server.reports.send([town.seen("Pay", :online, 0)], broken)
     _ = worlds.secretly_either(
       owner: town.ann,
-      outsiders: [cy, anonymous()],
+      outsiders: [cy, town.editor, anonymous()],
       () => town.ann.post_call(report),
       () => bo.post_call(report),
     )
     expect cy.send(Server.history.recent(town.parking)) fails e and e.kind is :forbidden
+    try_to_edit([cy, town.editor, anonymous()], outline_of(town.editor, town.permit))
   })
 }

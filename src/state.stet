@@ -150,6 +150,20 @@ pub State is saved_state.Stored {
     kept_reports = tx.keeps_rule("a report is only removed along with its step", goes_with_step)
     proved require kept_reports
 
+    is_recorded = reports.all_changes(before.reports, (key, _, report) => {
+      report is none
+        or (tasks.get(key.0) is some(task)
+          and history.count_under(task.service_id) > before.history.count_under(task.service_id))
+    })
+
+    tx.guard_rule("a change that reports adds to the service's history", is_recorded)
+
+    is_own_history = history.all_changes(before.history, (key, _, row) => {
+      row is none or (row?.owner == key.0 and after.works_for(tx.user_id, key.0))
+    })
+
+    tx.guard_rule("only a service's own staff add to its history", is_own_history)
+
     is_history_kept = history.all_old_rows(before.history, row => not services.has(row.owner))
     tx.guard_rule("a service's history stays as it is until the service goes", is_history_kept)
   }

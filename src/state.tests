@@ -29,6 +29,7 @@ const pay_online = option_key("permit", "pay", :online)
 
 fn end_outage(edit db: State, revision: Int) {
   db.reports.put(pay_online, Report { finding: :working, at: Moment.epoch(), revision })
+  db.history.put(("parking", "2"), entry_by("ann"))
 }
 
 fn task_of(service_id: Str) -> Task {
@@ -37,13 +38,17 @@ fn task_of(service_id: Str) -> Task {
 }
 
 // Eve and Fay are editors, and everyone else is staff.
-fn is_allowed(user_id: Str, make_edit: fn(edit State)) -> Bool {
+fn broken_rule(user_id: Str, make_edit: fn(edit State)) -> Text? {
   role: Role = if user_id is "eve" | "fay" { :editor } else { :staff }
   before = sample_state()
   var after = copy before, tx = saved_state.fake_tx(user_id, Moment.epoch(), role.rank)
   make_edit(edit after)
   saved_state.run_rules(before, after, edit tx)
-  tx.broken_rule is none
+  tx.broken_rule.map(rule => Text(rule.text()))
+}
+
+fn is_allowed(user_id: Str, make_edit: fn(edit State)) -> Bool {
+  broken_rule(user_id, make_edit) is none
 }
 
 test "only an editor can set someone else's name" {
@@ -75,8 +80,11 @@ test "a task stays with its service" {
 }
 
 test "only a service's own staff report on it" {
-  user = each("ann", "bo", "eve", "")
-  expect is_allowed(user, db => end_outage(edit db, 3)) == (user == "ann")
+  expect is_allowed("ann", db => end_outage(edit db, 3))
+
+  // The rule on the history would refuse them too.
+  expect broken_rule(each("bo", "eve", ""), db => end_outage(edit db, 3))
+    == "only a service's own staff report on it"
 }
 
 test "a report follows the latest one" {
@@ -108,6 +116,7 @@ test "an edit can only confirm an option of a task that it adds" {
   is_saved = is_allowed("fay", db => {
     db.tasks.put(task_id, Task { ..task_of("parking"), steps })
     db.reports.put(option_key(task_id, "pay", :phone), first)
+    db.history.put(("parking", "2"), entry_by("fay"))
   })
 
   expect is_saved == (task_id == "new")
@@ -129,9 +138,21 @@ test "a report is only removed along with its step" {
   })
 }
 
+test "a change that reports adds to the service's history" {
+  expect not is_allowed("ann", db => {
+    end_outage(edit db, 3)
+    db.history.remove(("parking", "2"))
+  })
+}
+
+test "only a service's own staff add to its history" {
+  user = each("ann", "bo", "eve")
+  expect is_allowed(user, db => db.history.put(("parking", "2"), entry_by(user))) == (user == "ann")
+  expect not is_allowed(user, db => db.history.put(("housing", "2"), entry_by(user)))
+}
+
 test "a service's history stays as it is until the service goes" {
   user = each("ann", "eve")
-  expect is_allowed(user, db => db.history.put(("parking", "2"), entry_by(user)))
   expect not is_allowed(user, db => db.history.put(("parking", "1"), entry_by("bo")))
   expect not is_allowed(user, db => db.history.remove(("parking", "1")))
 }
