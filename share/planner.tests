@@ -38,7 +38,7 @@ test "every task of four steps gets the route that ranks first" {
   for bits in 0..8.pow(4) {
     usable =
       List.filled_by(4, step => Channel.all.filter(it => (bits >> (3 * step + Int(it))) & 1 == 1))
-    expect best_route(usable) == all_routes(usable).min_by(it => rank(it))
+    expect best_route(usable) == first_ranked(usable)
   }
 }
 
@@ -48,7 +48,11 @@ type LongerTask = List<Choices> where 5 <= it.size <= 7
 
 test "a longer task gets the route that ranks first" (steps: LongerTask) {
   usable: List<List<Channel>> = steps.map(choices => choices.map(it => it))
-  expect best_route(usable) == all_routes(usable).min_by(it => rank(it))
+  expect best_route(usable) == first_ranked(usable)
+}
+
+pub fn first_ranked(usable: [List<Channel>]) -> List<Channel>? {
+  all_routes(usable).min_by(it => rank(it))
 }
 
 // The order in NOTES.md, as a key to sort whole routes by.

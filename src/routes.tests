@@ -1,0 +1,186 @@
+// Runs generated actions on the server and on a plain model of NOTES.md, and compares the two after
+// each. The model keeps each report inside its step, and shares no code with the server.
+import calls { Edit, Seen }
+import server/scenarios { anonymous, kill, start }
+import ../share/channels { Channel }
+import ../share/findings { Finding, SeenOption }
+import ../share/planner { first_ranked }
+import ./main { play }
+import ./people { id_of }
+import ./tasks { outline_of, step }
+import ./town { Town, broken, working_town }
+
+type Person = ann | editor
+type Position = Int where 0 <= it <= 3
+type Channels = List<Channel> where 1 <= it.size <= 3
+
+type StepAction =
+  | report(by: Person, channel: Channel, is_working: Bool)
+  | report_from_old_screen(Channel)
+  | set_channels(Channels)
+  | move_last
+  | remove
+
+type Action =
+  | on_step(Position, StepAction)
+  | outage(Position, Channel)
+  | add_step(Channels)
+  | set_published(Bool)
+  | set_staff(Person, Bool)
+  | restart
+
+type Actions = List<Action> where it.size <= 20
+
+// `findings` has every report on the step, oldest first.
+data ModelStep { id: Text, channels: List<Channel>, findings: List<(Channel, Finding)> }
+data Model { steps: List<ModelStep>, is_published: Bool, staff: Set<Person>, history_size: Int }
+
+test "the server agrees with a plain model" (actions: Actions) with scenarios {
+  set_time_limit(5m)
+  play(() => {
+    town = working_town()
+    var model = Model(town)
+    for action in actions {
+      model.act(town, action)
+      model.compare(town)
+    }
+  })
+}
+
+fn Model.new(town: Town) -> Model {
+  listed: List<List<Channel>> = [
+    [:online, :phone, :counter],
+    [:online, :phone],
+    [:online, :counter],
+  ]
+  saved = outline_of(town.editor, town.permit).steps
+  steps = List.filled_by(3, i => ModelStep {
+    id: saved[i].id,
+    channels: listed[i],
+    findings: listed[i].map(channel => (channel, Finding.working)),
+  })
+
+  Model { steps, is_published: true, staff: Set.of([Person.ann]), history_size: 7 }
+}
+
+fn ModelStep.findings_on(self, channel: Channel) -> List<Finding> {
+  @findings.filter(it => it.0 == channel).map(it => it.1)
+}
+
+fn Model.act(edit self, town: Town, action: Action) {
+  Town { editor, permit, .. } = town
+  match action {
+    :on_step(at, step_action) => @act_on_step(town, at, step_action)
+    :outage(at, channel) => @act_on_step(town, at, :report(:ann, channel, false))
+    :add_step(channels) => {
+      editor.send(Server.tasks.add_step(permit, step("Sign", channels)))
+      id = outline_of(editor, permit).steps[@steps.size].id
+      @steps.push(ModelStep { id, channels, findings: [] })
+    }
+    :set_published(is_published) => {
+      call = Server.tasks.set_published(Seen.of(outline_of(editor, permit)), is_published)
+      if is_published and @steps.is_empty() {
+        expect editor.send(call) fails e and e.kind is :invalid
+      } else {
+        editor.send(call)
+        @is_published = is_published
+      }
+    }
+    :set_staff(person, is_staff) => {
+      id = if person is :ann { town.ann_id } else { id_of(editor, "editor") }
+      editor.send(Server.services.set_staff(town.parking, id, is_staff))
+      if is_staff { _ = @staff.add(person) } else { _ = @staff.swap_remove(person) }
+    }
+    :restart => {
+      kill()
+      start([])
+    }
+  }
+}
+
+fn Model.act_on_step(edit self, town: Town, position: Position, action: StepAction) {
+  if @steps.is_empty() { return }
+  Town { editor, ann, permit, .. } = town
+  at = position % @steps.size
+  saved = copy outline_of(editor, permit).steps[at]
+  match action {
+    :report(person, channel, is_working) => {
+      finding: Finding = if is_working { :working } else { broken }
+      revision = @steps[at].findings_on(channel).size
+      call = Server.reports.send(
+        [SeenOption { task_id: permit, step_id: saved.id, channel, revision }],
+        finding,
+      )
+      sender = if person is :ann { ann } else { editor }
+      if not @staff.has(person) {
+        expect sender.send(call) fails e
+          and e.kind == (if @is_published { :forbidden } else { :not_found })
+      } else if not @steps[at].channels.has(channel) {
+        expect sender.send(call) fails e and e.kind is :invalid
+      } else {
+        sender.send(call)
+        @steps[at].findings.push((channel, finding))
+        @history_size += 1
+      }
+    }
+    :report_from_old_screen(channel) => {
+      revision = @steps[at].findings_on(channel).size - 1
+      seen = SeenOption { task_id: permit, step_id: saved.id, channel, revision }
+      could_report = @staff.has(:ann) and @steps[at].channels.has(channel)
+      expect ann.send(Server.reports.send([seen], :working)) fails e
+        and (e.code == "newer_report") == could_report
+    }
+    :set_channels(channels) => {
+      change = Edit.of(saved.details, step("Renamed", channels))
+      _ = editor.send(Server.tasks.update_step(permit, saved.id, change))
+      @steps[at].channels = channels
+    }
+    :move_last => {
+      editor.send(Server.tasks.move_step(permit, saved.id, none))
+      moved = @steps.remove(at)
+      @steps.push(moved)
+    }
+    :remove => {
+      call = Server.tasks.remove_step(permit, Seen.of(saved))
+      if @is_published and @steps.size == 1 {
+        expect editor.send(call) fails e and e.kind is :invalid
+      } else {
+        editor.send(call)
+        _ = @steps.remove(at)
+      }
+    }
+  }
+}
+
+fn Model.route(self, ruled_out: [Channel]) -> List<Channel>? {
+  first_ranked(@steps.map(it => it.channels.filter(channel => {
+    it.findings_on(channel).last() == :working and not ruled_out.has(channel)
+  })))
+}
+
+fn Model.compare(self, town: Town) {
+  choices: List<List<Channel>> = [[], [:online], [:phone, :counter]]
+  for ruled_out in choices {
+    routes = anonymous().send(Server.visitors.all_routes(ruled_out)).map(it => it.route)
+    expect if @is_published { routes == [@route(ruled_out)] } else { routes.is_empty() }
+  }
+
+  is_blocked = @is_published and @route([]) is none
+  expect town.editor.send(Server.overview.blocked()).size == if is_blocked { 1 } else { 0 }
+
+  shown = town.editor.send(Server.overview.one_task(town.permit))
+  expect shown.steps.map(it => it.id) == @steps.map(it => it.id)
+  for i, expected in @steps {
+    options = shown.steps[i].options
+    expect options.map(it => it.channel) == Channel.all.filter(it => expected.channels.has(it))
+    expect options.all(it => it.report?.finding == expected.findings_on(it.channel).last())
+  }
+
+  at_desk = town.ann.send(Server.desk.my_services()).flat_map(it => it.tasks)
+  if @staff.has(:ann) {
+    expect at_desk == [shown]
+    expect town.ann.send(Server.history.recent(town.parking)).size == @history_size
+  } else {
+    expect at_desk.is_empty()
+  }
+}
