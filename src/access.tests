@@ -1,12 +1,13 @@
 import calls { Edit, Seen }
 import server/access_test { Customer }
+import server/request_search
 import server/scenarios { TestClient, anonymous }
 import server/two_worlds
 import ../share/findings { SeenOption }
 import ./account { signed_in }
 import ./main { play }
-import ./people { invited }
-import ./tasks { Outline, add_draft, outline_of, step }
+import ./people { id_of, invited }
+import ./tasks { Outline, add_draft, outline_of, publish, step }
 import ./town { Town, new_town }
 import ./services
 import ./reports
@@ -17,6 +18,21 @@ import ./sample
 test "each route keeps users apart" with scenarios {
   set_time_limit(5m)
   access_test.run(play, set_up_users, [:shared("/_calls/reset/* /_calls/visitors/*")])
+}
+
+// The proofs are about calls that return, so this looks for a request that panics, or breaks one of
+// the rules that are only guarded.
+test "no request gets a 500" (seed: request_search.Seed) with scenarios {
+  set_time_limit(10m)
+
+  // The search can't get these to save anything, so sample.tests, people.tests and services.tests
+  // do.
+  out_of_reach = [
+    "POST /_calls/sample/load",
+    "POST /_calls/reset/set_password",
+    "POST /_calls/people/withdraw",
+  ]
+  request_search.run(play, seed, set_up_and_edit, except: out_of_reach, requests: 300)
 }
 
 // This plays a scene twice, changing only a secret, and fails if any route then sends an outsider
@@ -142,4 +158,23 @@ fn set_up_users(name: Str) -> Customer {
     refused: [(signed_out, "/_calls/account/my_name")],
     leavers: [(leaver, editor.new_call(Server.people.set_disabled(leaver_id, true)))],
   }
+}
+
+// The search varies these calls, which it couldn't make up by itself.
+fn set_up_and_edit(name: Str) -> Customer {
+  (customer, editor) = (set_up_users(name), signed_in("editor"))
+  editor.send(Server.people.set_role(id_of(editor, "old-{name}"), :editor))
+
+  service_id = editor.send(Server.services.add("{name} spare service"))
+  task_id = add_draft(editor, service_id, "{name} spare task", [step("Ask", [:online])])
+  ask = copy outline_of(editor, task_id).steps[0]
+  _ = editor.send(Server.tasks.update_step(task_id, ask.id, Edit.of(ask.details, step("Ask", [
+    :phone,
+  ]))))
+  publish(editor, task_id)
+  editor.send(Server.tasks.delete(Seen.of(outline_of(editor, task_id))))
+  spare = editor.send(Server.services.list()).first_where(it => it.id == service_id)
+    else panic("it was just added")
+  editor.send(Server.services.delete(Seen.of(spare)))
+  customer
 }

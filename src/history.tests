@@ -47,7 +47,9 @@ test "the desk shows a service's latest 200 reports" {
 
 test "no visitor, editor or other service's staff can tell who made a report" {
   set_time_limit(5m)
-  two_worlds.run(play, worlds => {
+
+  // The sample can't be loaded once there's a report. try_to_edit has its refusals compared.
+  two_worlds.run(play, except: ["POST /_calls/sample/load"], worlds => {
     town = new_town()
     bo = town.hire("bo", town.parking)
     cy = town.hire("cy", town.editor.send(Server.services.add("Housing")))

@@ -1,3 +1,4 @@
+import calls { Edit, Seen }
 import tasks as at_once
 import server/scenarios { anonymous, kill, start, wait }
 import ../share/findings { Outage }
@@ -52,6 +53,28 @@ test "of four people who report on the same option at once, exactly one succeeds
     simulate(only: [], () => {
       replies = at_once.map_index(staff.size, i => staff[i].post_call(report))
       expect replies.count(reply => reply.status() == 200) == 1
+    })
+  })
+}
+
+test "if an outage, its end and an edit are sent at once, the report that's accepted stands" {
+  play(() => {
+    town = working_town()
+    (bo, seen) = (town.hire("bo", town.parking), town.seen("Pay", :online, 1))
+    pay = copy outline_of(town.editor, town.permit).steps[1]
+    change = Edit.of(pay.details, step("Pay", [:online, :counter]))
+    simulate(only: [], () => {
+      statuses = at_once.map_index(3, i => match i {
+        0 => town.ann.post_call(Server.reports.send([seen], broken)).status()
+        1 => bo.post_call(Server.reports.send([seen], :working)).status()
+        else =>
+          town.editor.post_call(Server.tasks.update_step(town.permit, pay.id, change)).status()
+      })
+
+      expect statuses is [200, 400, 200] | [400, 200, 200]
+      expect town.latest_report("Pay", :online) is some(report)
+        and report.revision == 2
+        and report.finding == (if statuses[0] == 200 { broken } else { :working })
     })
   })
 }
