@@ -4,8 +4,14 @@ import ./planner
 
 // The channel of each leg, in order.
 pub fn of(route: [Channel]) -> List<Channel> {
+  claim every channel: Channel { result.has(channel) == route.has(channel) }
+  claim route.is_empty() or result.size == planner.switches_in(route, route.size) + 1
+
   var legs = List<Channel>()
-  for channel in route {
+  for i, channel in route {
+    invariant every it: Channel { legs.has(it) == route[..i].has(it) }
+    invariant if i == 0 { legs.is_empty() } else { legs.last() == route[i - 1] and legs.size == planner.switches_in(route, i) + 1 }
+
     if legs.last() != channel { legs.push(channel) }
   }
 

@@ -6,6 +6,7 @@ import ./people
 import ./reset
 import ./roles { Role }
 import ./town { new_town }
+import ./desk
 
 // Returns someone whom the editor has invited, and their account's id.
 pub fn invited(name: Str, role: Role = :staff) -> (TestClient, Text) {
@@ -71,5 +72,16 @@ test "someone who is disabled is taken off their services" with scenarios, test_
     expect tab.texts(css("tbody td"))[2..4] == ["Service staff Disabled", "Choose a service"]
     tab.visit("/editor")
     expect tab.is_visible("Give this service some staff")
+  })
+}
+
+test "someone who is enabled again isn't put back on their services" with scenarios {
+  play(() => {
+    town = new_town()
+    for is_disabled in [true, false] {
+      town.editor.send(Server.people.set_disabled(town.ann_id, is_disabled))
+    }
+
+    expect signed_in("ann").send(Server.desk.my_services()).is_empty()
   })
 }

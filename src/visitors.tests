@@ -1,11 +1,13 @@
 import calls { Edit, Seen }
 import test_tabs { css, open_tab }
 import server/scenarios { anonymous, becomes_true, wait }
+import ../share/catalog { Offer, StepDetails }
 import ../share/findings { Outage }
 import ./main { play }
 import ./sample { load_sample }
-import ./tasks { outline_of, publish, step }
-import ./town { broken, new_town, working_town }
+import ./tasks { add_draft, outline_of, publish, step }
+import ./town { broken, confirm_all, new_town, working_town }
+import ./people
 
 with scenarios
 
@@ -44,6 +46,19 @@ test "an option that's taken off a step isn't suggested, and comes back as it wa
     expect town.route([]) == "no route"
     _ = town.editor.send(Server.tasks.update_step(town.permit, pay.id, Edit.of(moved, pay.details)))
     expect town.route([]) == "phone phone online"
+  })
+}
+
+test "an option keeps its report when its address is edited, even by one of the staff" {
+  play(() => {
+    town = working_town()
+    town.report("Pay", :online, broken)
+    town.editor.send(Server.people.set_role(town.ann_id, :editor))
+    (pay, report) =
+      (copy outline_of(town.editor, town.permit).steps[1], town.latest_report("Pay", :online))
+    moved = StepDetails { ..pay.details, online: Offer { contact: "https://pay.example" } }
+    _ = town.ann.send(Server.tasks.update_step(town.permit, pay.id, Edit.of(pay.details, moved)))
+    expect town.latest_report("Pay", :online) == report
   })
 }
 
@@ -96,6 +111,43 @@ test "the directions and the map follow an outage as it's reported" with test_ta
     expect tab.count(css("li:nth-child(2) .via-online .is-broken")) == 1
     expect tab.texts(css("li:nth-child(3) .switch")) == ["Switch, and continue online"]
     expect tab.attribute(css(".bend path"), "d") == "M 3 0 C 3 1.4 1 0.6 1 2"
+  })
+}
+
+test "each step's directions have its own number, address and hours" with test_tabs {
+  play(() => {
+    town = new_town()
+    steps = [1, 2].map(n => StepDetails {
+      title: "Step {n}",
+      phone: Offer { contact: "555 010{n}", hours: "Until {n}" },
+      counter: Offer { contact: "{n} High Street", hours: "From {n}" },
+    })
+
+    id = add_draft(town.editor, town.parking, "Appeal", steps)
+    publish(town.editor, id)
+    confirm_all(town.ann, id)
+    tab = open_tab("/tasks/{id}")
+    expect tab.texts(css(".way-in .contact")) == ["555 0101", "555 0102"]
+    expect tab.has_text(css("li:nth-child(2) .way-in"), "Until 2")
+    expect tab.texts(css(".other-option"))
+      == ["Counter Working 1 High Street From 1", "Counter Working 2 High Street From 2"]
+    tab.click("I can't use the phone")
+    expect tab.texts(css(".contact")) == ["1 High Street", "2 High Street"]
+  })
+}
+
+test "an option that's broken or not confirmed has no number or link to try" with test_tabs {
+  play(() => {
+    town = new_town()
+    town.report("Apply", :online, broken)
+    town.report("Apply", :counter, :working)
+    tab = open_tab("/tasks/{town.permit}")
+    expect tab.texts(css(".contact")) == ["Town Hall"]
+
+    // What's ruled out isn't blamed, or offered back, when there would be no route anyway.
+    tab.click("I can't get to a counter")
+    expect tab.texts(css(".verdict > *"))
+      == ["You can't finish this right now", "There's no working way to do “Pay” and “Collect”."]
   })
 }
 
@@ -168,6 +220,10 @@ test "each task's card has its route for this visitor" with test_tabs {
       "Renew a parking permit / Online / Phone / 4 steps, 1 switch",
       "Request a repair / Online / 2 steps, no switches",
     ]
+
+    // The badge is the same for everyone, so the first card doesn't get this one.
+    expect tab.texts(css(".task-card .badge")).map(it => it == "No working route")
+      == [false, false, true, false, false, false]
   })
 }
 
@@ -194,5 +250,6 @@ test "no card keeps a route that was worked out before a channel was ruled out" 
     tab.set_network(:offline)
     tab.click("I can't go online")
     expect tab.texts(css(".preview")) == ["Finding your route…"]
+    expect tab.texts(css(".finder h2")) == ["Finding your routes…"]
   })
 }

@@ -12,6 +12,8 @@ import ./status_parts { ChannelTag, OptionState, StandingBadge }
 pub data Tile { label: Text, seen: SeenOption, status: OptionStatus }
 
 fn Tile.new(shown: TaskStatus, step: StepStatus, status: OptionStatus) -> Tile {
+  claim result.seen.revision == (result.status.report?.revision else 0) and result.status == status
+
   (channel, revision) = (status.channel, status.report?.revision else 0)
   seen = SeenOption { task_id: shown.id, step_id: step.id, channel, revision }
   Tile { label: "{shown.title}: {step.title} {channel.phrase}", seen, status }

@@ -29,8 +29,12 @@ view HomeScreen(edit search: Text = "", edit without: Text = "") at "/" in Layou
   }
   <div class="finder">
     <h2 aria-live="polite">
-      possible = @all_routes.count(advice => advice.route is not none)
-      "You can finish {possible} of {@all_routes.size.with_noun("task", "tasks")}"
+      if @all_routes.any(advice => advice.ruled_out != ruled_out_by(@without)) {
+        "Finding your routes…"
+      } else {
+        possible = @all_routes.count(advice => advice.route is not none)
+        "You can finish {possible} of {@all_routes.size.with_noun("task", "tasks")}"
+      }
     </h2>
     <input type="search" aria-label="Search tasks" placeholder="Search tasks" value={edit @search}/>
   </div>
