@@ -166,8 +166,12 @@ fn set_up_and_edit(name: Str) -> Customer {
   editor.send(Server.people.set_role(id_of(editor, "old-{name}"), :editor))
 
   service_id = editor.send(Server.services.add("{name} spare service"))
-  task_id = add_draft(editor, service_id, "{name} spare task", [step("Ask", [:online])])
-  ask = copy outline_of(editor, task_id).steps[0]
+  task_id = add_draft(editor, service_id, "{name} spare task", [
+    step("Ask", [:online]),
+    step("Pay", [:online]),
+  ])
+  [ask, pay] = outline_of(editor, task_id).steps else panic("it has two steps")
+  editor.send(Server.tasks.remove_step(task_id, Seen.of(pay)))
   _ = editor.send(Server.tasks.update_step(task_id, ask.id, Edit.of(ask.details, step("Ask", [
     :phone,
   ]))))
