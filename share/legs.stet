@@ -9,8 +9,11 @@ pub fn of(route: [Channel]) -> List<Channel> {
 
   var legs = List<Channel>()
   for i, channel in route {
-    invariant every it: Channel { legs.has(it) == route[..i].has(it) }
-    invariant if i == 0 { legs.is_empty() } else { legs.last() == route[i - 1] and legs.size == planner.switches_in(route, i) + 1 }
+    invariant if i == 0 {
+      legs.is_empty()
+    } else {
+      legs.last() == route[i - 1] and legs.size == planner.switches_in(route, i) + 1
+    }
 
     if legs.last() != channel { legs.push(channel) }
   }

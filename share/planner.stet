@@ -75,8 +75,6 @@ pub fn switch_count(route: [Channel]) -> Int {
 
   var count = 0
   for i, channel in route {
-    invariant count == switches_in(route, i)
-
     if i > 0 and channel != route[i - 1] { count += 1 }
   }
 
@@ -95,7 +93,6 @@ fn longest_stretches(usable: [List<Channel>]) -> List<Channel>? {
   var route = List<Channel>()
   while route.size < usable.size {
     invariant route.size <= usable.size and every i in 0..route.size { usable[i].has(route[i]) }
-    invariant every rival: Channel { has_best_legs(route, usable, rival) }
     invariant every other: List<Channel> {
       if is_route(other, usable) { is_ahead(route, other) }
     }
@@ -107,10 +104,7 @@ fn longest_stretches(usable: [List<Channel>]) -> List<Channel>? {
     prove every other: List<Channel> {
       if is_route(other, usable) { is_ahead(route, other) }
     } by {
-      if is_route(other, usable) {
-        prove reach(usable, start, other[start]) <= route.size
-        stays_ahead(shorter, route, other)
-      }
+      if is_route(other, usable) { stays_ahead(shorter, route, other) }
     }
   }
 
@@ -147,9 +141,10 @@ proof fn stays_ahead(shorter: [Channel], longer: [Channel], other: [Channel]) {
   require longer.size == other.size or not is_one_channel(other, shorter.size, longer.size + 1)
   claim is_ahead(longer, other)
 
-  same_start(shorter, longer, shorter.size)
   switches_grow(longer, shorter.size, longer.size)
   switches_grow(other, shorter.size, longer.size)
+
+  // `other` can't stay on one channel for a step more than the stretch, so it has switched by then.
   if longer.size < other.size { switches_grow(other, shorter.size, longer.size + 1) }
 }
 
@@ -165,12 +160,4 @@ proof fn switches_grow(route: [Channel], start: Int, end: Int) {
     == is_one_channel(route, start, end)
 
   if start + 1 < end { switches_grow(route, start, end - 1) }
-}
-
-proof fn same_start(first: [Channel], second: [Channel], count: Int) {
-  require 0 <= count <= min(first.size, second.size)
-  require every i in 0..count { first[i] == second[i] }
-  claim switches_in(first, count) == switches_in(second, count)
-
-  if count > 0 { same_start(first, second, count - 1) }
 }

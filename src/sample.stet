@@ -65,10 +65,6 @@ fn add_task(
     step_id = tx.new_id()
     steps.push(Step { id: step_id, details: step.details })
     for channel in Channel.all.filter(it => step.details.offer(it) is not none) {
-      invariant every option, _ in findings {
-        (old findings).has(option) or option.task_id == task_id
-      }
-
       option = SeenOption { task_id, step_id, channel, revision: 0 }
       findings[option] = finding_for(step, channel, tx.now)
     }

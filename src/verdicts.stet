@@ -21,11 +21,7 @@ pub proof fn blocked_steps_agree(shown: TaskStatus, db: State, ruled_out: [Chann
 
   stuck_steps_agree(shown, db, ruled_out)
   saved = db.tasks.row(shown.id) else return
-  if shown.steps.find_where(step => is_stuck(step, ruled_out)) is some(stuck) {
-    prove every channel: Channel {
-      not can_do(db, shown.id, saved.steps[stuck], channel, ruled_out)
-    }
-  } else {
+  if shown.steps.all(step => not is_stuck(step, ruled_out)) {
     // Any working option of each step makes a route.
     route = saved.steps.map(step => {
       Channel.all.first_where(it => can_do(db, shown.id, step, it, ruled_out)) else :online
