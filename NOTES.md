@@ -5,6 +5,7 @@
 - **Is an option working before anyone has reported on it?** Here it isn't. It's "not confirmed", and no route uses it, since a wasted trip is worse than a missed shortcut.
 - **Should "today" take opening hours into account?** Here hours are shown beside a step, and don't change the route. Staff report an unplanned closure as an outage.
 - **May an editor report on any option?** Here they may not. Like anyone else, they have to be on the service's staff, though they can put themselves there.
+- **If a counter can't be avoided, should fewer trips to one win a tie?** Here they don't, since the longer leg wins. So a visitor can be told "counter, counter, phone, counter" when "online, phone, phone, counter" has as few switches, and saves a trip.
 
 ## Rules that always hold
 An *option* is one way to do one step: online, by phone or at a counter. Those three are the *channels*. A *switch* is two steps in a row that are done by different channels.
@@ -26,22 +27,23 @@ An *option* is one way to do one step: online, by phone or at a counter. Those t
 ### Reports
 - Only a service's own staff can report on its options.
 - An old screen can't overwrite a newer report, even if the option has since changed back.
-- An outage lasts until staff end it. No edit of a task clears it, short of removing the step.
+- An outage lasts until staff end it. No edit of a task clears it, short of removing the step, even if the editor is on the staff.
 - Only a service's own staff can find out who made a report.
 
 ### The catalog
 - Only an editor changes services, their staff, tasks or steps.
+- A task stays with the service that it was added to.
 - A published task has at least one step, and every step has at least one option.
 - Neither a visitor nor another service's staff can see a draft, or tell it from a task that's been deleted.
 
 ## Other rules
 - Of routes with equally few switches, one with no trip to a counter wins. After that, each leg is as long as it can be, and online comes before phone, and phone before counter.
-- The channels that a visitor rules out are kept in the page's address, so a link carries them.
+- The channels that a visitor rules out are kept in the page's address, so a link carries them. Until the server has answered a new choice, the page shows no route, and no count of the tasks that can be finished.
 - An outage's note and estimate are public. The estimate has to be in the future. Once it has passed, the page says "Taking longer than expected", and the option stays broken.
 - A report on several options is saved for all of them or for none. After a refusal, the ones that have changed are deselected.
 - An option that's taken off a step and put back has the report that it had before. So does one whose address or number is edited.
 - A step that's added to a published task leaves it with no route until staff confirm one of its options. They can confirm a draft's options before it's published.
-- A task stays with the service that it was added to. A service can only be deleted once it has no tasks, and its history goes with it.
+- A service can only be deleted once it has no tasks, and its history goes with it.
 - No two services have the same name, whatever its case.
 - The desk shows a service's latest 200 reports.
 - People join only by an editor's invitation, and may work for several services. Disabling someone takes them off their services, and enabling them doesn't put them back.
