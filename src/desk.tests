@@ -139,3 +139,33 @@ test "an outage isn't swept up with unconfirmed options, or its note copied to o
     expect tab.value(css("textarea")) == ""
   })
 }
+
+test "the desk stays with its service when its user joins another" {
+  play(() => {
+    town = working_town()
+    other = town.editor.send(Server.services.add(each("Housing", "Roads")))
+    tab = town.ann.open_tab("/desk")
+    tab.click("All online")
+    town.editor.send(Server.services.set_staff(other, town.ann_id, true))
+    wait(2s)
+    expect tab.texts(css("h1")) == ["Parking desk"] and tab.is_visible("3 options selected")
+    tab.reload()
+    expect tab.texts(css("h1")) == ["Parking desk"]
+  })
+}
+
+test "someone who is taken off the open service is told, and isn't given another's options" {
+  play(() => {
+    town = working_town()
+    roads = town.editor.send(Server.services.add("Roads"))
+    _ = add_draft(town.editor, roads, "Report a pothole", [step("Ask", [:online])])
+    town.editor.send(Server.services.set_staff(roads, town.ann_id, true))
+    tab = town.ann.open_tab("/desk")
+    town.editor.send(Server.services.set_staff(town.parking, town.ann_id, false))
+    wait(2s)
+    expect tab.count(css(".tile")) == 0
+    expect tab.is_visible("You aren't on this service's staff. Choose one of your own.")
+    tab.click("Roads")
+    expect tab.texts(css("h1, .task h2")) == ["Roads desk", "Report a pothole"]
+  })
+}
