@@ -1,0 +1,101 @@
+// Ann begins an outage report, and other things happen before she sends it. Whatever they are, her
+// note has to reach the options that she chose, and no others, without being typed again.
+import calls { Edit }
+import test_tabs { css }
+import server/scenarios { kill, start, wait }
+import ../share/channels { Channel }
+import ../share/findings { Finding, Outage }
+import ./main { play }
+import ./tasks { add_draft, outline_of, publish, step }
+import ./town { Town, broken, working_town }
+import ./overview
+import ./reports
+import ./services
+
+// The desk lists services by name, so one of these comes before Parking, and one after.
+type OtherService = housing | roads
+
+type Interruption =
+  | set_staff(OtherService, Bool)
+  | rename_parking(is_first: Bool)
+  | add_task
+  | move_step
+  | set_published(Bool)
+  | report_on_another_option
+  | restart
+
+type Interruptions = List<Interruption> where it.size <= 6
+
+test "an outage report survives what happens while it's written" (
+  before: Interruptions,
+  meanwhile: Interruptions,
+) with scenarios, test_tabs {
+  set_time_limit(2m)
+  play(() => {
+    town = working_town()
+    others = OtherService.all.map(it => add_service(town, it.name))
+    tab = town.ann.open_tab("/desk")
+    for interruption in before { interruption.happen(town, others) }
+    tab.click("Renew a permit: Pay online")
+    tab.click("Report outage")
+    tab.type(css("textarea"), "Cards are refused.")
+    for interruption in meanwhile { interruption.happen(town, others) }
+    tab.click("Send report")
+
+    expect options_with(town, :broken(Outage { note: "Cards are refused." }))
+      == ["Renew a permit: Pay online"]
+  })
+}
+
+fn add_service(town: Town, name: Str) -> Text {
+  id = town.editor.send(Server.services.add(name))
+  _ = add_draft(town.editor, id, "Ask {name}", [step("Pay", [:online])])
+  id
+}
+
+fn Interruption.happen(self, town: Town, others: [Text]) {
+  Town { editor, parking, permit, .. } = town
+  match self {
+    :set_staff(service, is_staff) =>
+      editor.send(Server.services.set_staff(others[Int(service)], town.ann_id, is_staff))
+    :rename_parking(is_first) => {
+      listed = editor.send(Server.services.list()).first_where(it => it.id == parking)
+        else panic("Parking is never deleted")
+      name = Edit.of(listed.name, if is_first { "Cars" } else { "Vehicles" })
+      _ = editor.send(Server.services.rename(parking, name))
+    }
+    :add_task => _ = add_draft(editor, parking, "Appeal", [step("Pay", [:online])])
+    :move_step =>
+      editor.send(Server.tasks.move_step(permit, outline_of(editor, permit).steps[0].id, none))
+    :set_published(is_published) => publish(editor, permit, is_published)
+    :report_on_another_option => report_on_pay(town, :phone, broken)
+    :restart => {
+      kill()
+      start([])
+    }
+  }
+
+  wait(10s)
+}
+
+// This comes from another of Ann's screens. Unlike `Town.report`, it works on a draft too.
+fn report_on_pay(town: Town, channel: Channel, finding: Finding) {
+  steps = town.editor.send(Server.overview.one_task(town.permit)).steps
+  revision = steps.first_where(it => it.title == "Pay")?.option(channel)?.report?.revision else 0
+  town.ann.send(Server.reports.send([town.seen("Pay", channel, revision)], finding))
+}
+
+fn options_with(town: Town, finding: Finding) -> List<Text> {
+  var found = List<Text>()
+  for shown in town.editor.send(Server.overview.all_tasks()) {
+    for listed in shown.steps {
+      for option in listed.options {
+        if option.report?.finding == finding {
+          found.push("{shown.title}: {listed.title} {option.channel.phrase}")
+        }
+      }
+    }
+  }
+
+  found
+}
