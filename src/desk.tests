@@ -169,3 +169,20 @@ test "someone who is taken off the open service is told, and isn't given another
     expect tab.texts(css("h1, .task h2")) == ["Roads desk", "Report a pothole"]
   })
 }
+
+test "the desk's address adds no step to Back, and its link leads to the first service" {
+  play(() => {
+    town = working_town()
+    tab = town.ann.open_tab("/")
+    for _ in 0..2 {
+      tab.click("Desk")
+      expect tab.address() == "/desk?service={town.parking}"
+    }
+
+    expect not tab.is_visible(css("[role=tab]"))
+    tab.click("Tasks")
+    tab.click("Desk")
+    tab.back()
+    expect tab.address() == "/"
+  })
+}

@@ -9,7 +9,15 @@ import ./layout { Layout }
 view DeskScreen(edit service: Text = "") at "/desk" in Layout {
   live me = await Server.account.me()
   live mine = await Server.desk.my_services()
-  live open = @mine.get(@mine.find_where(it => it.id == @service) else 0)
+  live open = @mine.first_where(it => it.id == @service or @service.is_empty())
+
+  // An editor can change which service comes first at any time. So the address names the one that
+  // was opened, or a report could go to another.
+  task stay_with_service {
+    restart on @service, @open?.id
+
+    if @open is some(open) { @service = open.id }
+  }
 
   <title>"Service desk"</title>
   <hgroup>
@@ -17,18 +25,11 @@ view DeskScreen(edit service: Text = "") at "/desk" in Layout {
     <p>"Select the options that have changed, and report them. Visitors' routes change at once."</p>
   </hgroup>
   match @open {
-    none if @me?.is_editor == true => {
-      <div class="empty">
-        <p>"You don't report for any service. You can add yourself to one under Services."</p>
-        <div class="row"><a class="button primary" href="/editor">"Go to the overview"</a></div>
-      </div>
-    }
-    none => <p class="empty">"You aren't on any service's staff yet. An editor can add you."</p>
-    some(open) if @mine.size == 1 => <Desk service={open}/>
     some(open) => {
       <tabs.Tabs
         id="services"
         aria-label="Your services"
+        hidden={@mine.size == 1}
         items={@mine.map(it => it.id)}
         selected={open.id}
         on.select={@service = value}
@@ -37,6 +38,21 @@ view DeskScreen(edit service: Text = "") at "/desk" in Layout {
       </tabs.Tabs>
       <tabs.Panel id="services"><Desk service={open}/></tabs.Panel>
     }
+    none if not @mine.is_empty() => {
+      <div class="empty">
+        <p>"You aren't on this service's staff. Choose one of your own."</p>
+        <div class="row">
+          for own in @mine { <a class="button" href="/desk?service={own.id}">{own.name}</a> }
+        </div>
+      </div>
+    }
+    none if @me?.is_editor == true => {
+      <div class="empty">
+        <p>"You don't report for any service. You can add yourself to one under Services."</p>
+        <div class="row"><a class="button primary" href="/editor">"Go to the overview"</a></div>
+      </div>
+    }
+    none => <p class="empty">"You aren't on any service's staff yet. An editor can add you."</p>
   }
 }
 
