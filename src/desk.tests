@@ -1,6 +1,7 @@
 import calls { Seen }
 import test_tabs { css }
 import server/scenarios { becomes_true, wait }
+import ../share/findings { Outage }
 import ./main { play }
 import ./tasks { add_draft, outline_of, step }
 import ./town { broken, new_town, working_town }
@@ -184,5 +185,29 @@ test "the desk's address adds no step to Back, and its link leads to the first s
     tab.click("Desk")
     tab.back()
     expect tab.address() == "/"
+  })
+}
+
+test "an outage that was overtaken can be sent, once the newer report is read in its dialog" {
+  play(() => {
+    town = working_town()
+    tab = town.hire("bo", town.parking).open_tab("/desk")
+    tab.click(pay_online)
+    tab.click("Report outage")
+    tab.type(css("textarea"), "Cards are refused.")
+    town.report("Pay", :online, broken)
+
+    // Pressing again isn't enough to replace it.
+    for _ in 0..2 {
+      tab.click("Send report")
+      wait(2s)
+      expect town.latest_report("Pay", :online)?.finding == broken
+    }
+
+    expect tab.texts(css("dialog .outage-note")) == ["Out of order."]
+    tab.click(css("dialog [type=checkbox]"))
+    tab.click("Send report")
+    expect town.latest_report("Pay", :online)?.finding
+      == :broken(Outage { note: "Cards are refused." })
   })
 }
