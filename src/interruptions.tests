@@ -22,6 +22,7 @@ type Interruption =
   | move_step
   | set_published(Bool)
   | report_on_another_option
+  | report_on_her_option(is_working: Bool)
   | restart
 
 type Interruptions = List<Interruption> where it.size <= 6
@@ -42,8 +43,18 @@ test "an outage report survives what happens while it's written" (
     for interruption in meanwhile { interruption.happen(town, others) }
     tab.click("Send report")
 
-    expect options_with(town, :broken(Outage { note: "Cards are refused." }))
-      == ["Renew a permit: Pay online"]
+    // She has to be shown a newer report, and choose to replace it.
+    hers = Finding.broken(Outage { note: "Cards are refused." })
+    if meanwhile.last_where(it => it is :report_on_her_option(_))
+        is some(:report_on_her_option(is_working)) {
+      expect options_with(town, hers).is_empty()
+      expect tab.texts(css("dialog .option-state .status"))
+        == [if is_working { "Working" } else { "Not working" }]
+      tab.click(css("dialog [type=checkbox]"))
+      tab.click("Send report")
+    }
+
+    expect options_with(town, hers) == ["Renew a permit: Pay online"]
   })
 }
 
@@ -69,6 +80,8 @@ fn Interruption.happen(self, town: Town, others: [Text]) {
       editor.send(Server.tasks.move_step(permit, outline_of(editor, permit).steps[0].id, none))
     :set_published(is_published) => publish(editor, permit, is_published)
     :report_on_another_option => report_on_pay(town, :phone, broken)
+    :report_on_her_option(is_working) =>
+      report_on_pay(town, :online, if is_working { :working } else { broken })
     :restart => {
       kill()
       start([])
