@@ -40,7 +40,7 @@ An *option* is one way to do one step: online, by phone or at a counter. Those t
 - Of routes with equally few switches, one with no trip to a counter wins. After that, each leg is as long as it can be, and online comes before phone, and phone before counter.
 - The channels that a visitor rules out are kept in the page's address, so a link carries them. Until the server has answered a new choice, the page shows no route, and no count of the tasks that can be finished.
 - An outage's note and estimate are public. The estimate has to be in the future. Once it has passed, the page says "Taking longer than expected", and the option stays broken.
-- A report on several options is saved for all of them or for none. After a refusal, the ones that have changed are deselected.
+- A report on several options is saved for all of them or for none. After a refusal, the ones that have changed are deselected. An outage's dialog then shows their newer reports, and keeps what was typed, so that they can be selected again.
 - An option that's taken off a step and put back has the report that it had before. So does one whose address or number is edited.
 - A step that's added to a published task leaves it with no route until staff confirm one of its options. They can confirm a draft's options before it's published.
 - A service can only be deleted once it has no tasks, and its history goes with it.

@@ -19,6 +19,10 @@ fn Tile.new(shown: TaskStatus, step: StepStatus, status: OptionStatus) -> Tile {
   Tile { label: "{shown.title}: {step.title} {channel.phrase}", seen, status }
 }
 
+pub fn Tile.is_same_option(self, other: Tile) -> Bool {
+  @seen.step_id == other.seen.step_id and @seen.channel == other.seen.channel
+}
+
 fn tiles_of(shown: TaskStatus) -> List<Tile> {
   shown.steps.flat_map(step => step.options.map(option => Tile(shown, step, option)))
 }
@@ -65,10 +69,9 @@ view TaskTiles(shown: TaskStatus, edit selected: List<Tile>) {
   </article>
 }
 
-view OptionTile(tile: Tile, edit selected: List<Tile>) {
+pub view OptionTile(tile: Tile, edit selected: List<Tile>) {
   live channel = tile.seen.channel
-  live position =
-    @selected.find_where(it => it.seen.step_id == tile.seen.step_id and it.seen.channel == @channel)
+  live position = @selected.find_where(it => it.is_same_option(tile))
 
   <label class="tile for-{@channel.name} is-{tile.status.condition().name}">
     <input
@@ -126,7 +129,8 @@ view ReportBar(tiles: [Tile], edit selected: List<Tile>) {
   </div>
   if @is_describing {
     <OutageDialog
-      selected={@selected}
+      tiles={tiles}
+      selected={edit @selected}
       on.send={await report(:broken(value))}
       on.close={@is_describing = false}
     />
