@@ -211,3 +211,22 @@ test "an outage that was overtaken can be sent, once the newer report is read in
       == :broken(Outage { note: "Cards are refused." })
   })
 }
+
+test "a slow report doesn't close the dialog of the next one" {
+  play(() => {
+    town = working_town()
+    tab = town.ann.open_tab("/desk")
+    tab.click("All phone")
+    tab.set_network(:late_request(5s))
+    tab.click("Report working")
+    tab.set_network(:ok)
+    tab.click("All counter")
+    tab.click("Report outage")
+    tab.type(css("textarea"), "Out of order.")
+    wait(10s)
+    expect tab.count(css("dialog .affected li")) == 2
+    tab.click("Send report")
+    expect town.latest_report("Collect", :counter)?.finding == broken
+    expect tab.count(css("dialog .affected")) == 0
+  })
+}
