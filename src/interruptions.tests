@@ -27,8 +27,12 @@ type Interruption =
 
 type Interruptions = List<Interruption> where it.size <= 6
 
+// What became of the report that Ann sent just before.
+type LastReport = answered | late | reply_lost
+
 test "an outage report survives what happens while it's written" (
   before: Interruptions,
+  last_report: LastReport,
   meanwhile: Interruptions,
 ) with scenarios, test_tabs {
   set_time_limit(2m)
@@ -37,9 +41,20 @@ test "an outage report survives what happens while it's written" (
     others = OtherService.all.map(it => add_service(town, it.name))
     tab = town.ann.open_tab("/desk")
     for interruption in before { interruption.happen(town, others) }
+    tab.click("All counter")
+    tab.set_network(match last_report {
+      :answered => :ok
+      :late => :late_request(5s)
+      :reply_lost => :lost_reply(3)
+    })
+
+    tab.click("Report working")
+    if last_report is not :answered { tab.click("Clear") }
     tab.click("Renew a permit: Pay online")
     tab.click("Report outage")
     tab.type(css("textarea"), "Cards are refused.")
+    tab.set_network(:ok)
+    wait(10s)
     for interruption in meanwhile { interruption.happen(town, others) }
     tab.click("Send report")
 
