@@ -110,7 +110,6 @@ view ReportBar(tiles: [Tile], edit selected: List<Tile>) {
 
     toasts.show("Reported on {sent.size.with_noun("option", "options")}.", kind: :success)
     @selected.retain(tile => not sent.has(tile.seen))
-    @is_describing = false
   }
 
   <div class="row report-bar" class.in-use={not @selected.is_empty()}>

@@ -15,7 +15,12 @@ pub view OutageDialog(tiles: [Tile], edit selected: List<Tile>, on.send: Outage,
 
   <dialog.Dialog aria-label="Report an outage" on.close={on.close()}>
     // allow(unchecked-edit): Each option is sent with its revision, which the server checks.
-    <form on.submit={await on.send(form)}>
+    <form
+      on.submit={
+        await on.send(form)
+        on.close()
+      }
+    >
       <h2>"Report an outage"</h2>
       <ul class="affected">
         for i, tile in @selected key i { <li>{tile.label}</li> }
