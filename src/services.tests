@@ -1,5 +1,5 @@
 import test_tabs { css }
-import server/scenarios
+import server/scenarios { wait }
 import ./account { signed_in }
 import ./main { play }
 import ./people { id_of, invited }
@@ -70,5 +70,20 @@ test "each service lists its own tasks, and how they stand" with test_tabs {
     tab = load_sample().open_tab("/services")
     expect tab.texts(css("article:last-child :is(h2, li a, li .badge)")).join(" / ")
       == "Records / Order a birth certificate / No working route / Change your address / No outages"
+  })
+}
+
+test "someone who is disabled while they're being added doesn't join the staff" with test_tabs {
+  play(() => {
+    (editor, (_, ann_id)) = (signed_in("editor"), invited("ann"))
+    _ = editor.send(Server.services.add("Parking"))
+    tab = editor.open_tab("/services")
+    tab.type("Staff of Parking", "an")
+    tab.set_network(:late_request(3s))
+    tab.click("ann (ann@example.com)")
+    editor.send(Server.people.set_disabled(ann_id, true))
+    wait(10s)
+    expect editor.send(Server.services.list())[0].staff_ids.is_empty()
+    expect tab.has_text(css("body"), "That person's account is disabled.")
   })
 }
