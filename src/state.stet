@@ -166,6 +166,14 @@ pub State is saved_state.Stored {
 
     is_history_kept = history.all_old_rows(before.history, row => not services.has(row.owner))
     tx.guard_rule("a service's history stays as it is until the service goes", is_history_kept)
+
+    only_enabled_join = services.all_changes(before.services, (id, _, service) => {
+      (service?.staff_ids else []).all(user_id => {
+        tx.members.get(user_id)?.disabled == false or before.works_for(user_id, id)
+      })
+    })
+
+    tx.guard_rule("only someone with an enabled account joins a service", only_enabled_join)
   }
 
   fn invariants(before: State, after: State, edit checks: saved_state.Checks) {

@@ -103,10 +103,13 @@ test "an editor who is on the staff can report, but not as part of an edit" {
 }
 
 test "an editor can't join a service and report on it in one change" {
-  expect not is_allowed("eve", db => {
+  rule = broken_rule("eve", db => {
     db.services.put("parking", Service { name: "Parking", staff_ids: ["eve"] })
     end_outage(edit db, 3)
   })
+
+  // Eve has no account in these tests, so the rule on joining would refuse her too.
+  expect rule == "an edit doesn't report on an existing task"
 }
 
 test "an edit can only confirm an option of a task that it adds" {
@@ -155,4 +158,26 @@ test "a service's history stays as it is until the service goes" {
   user = each("ann", "eve")
   expect not is_allowed(user, db => db.history.put(("parking", "1"), entry_by("bo")))
   expect not is_allowed(user, db => db.history.remove(("parking", "1")))
+}
+
+type Account = enabled | disabled | missing
+
+test "only someone with an enabled account joins a service" {
+  account: Account = each(:enabled, :disabled, :missing)
+  before = sample_state()
+  var after = copy before, tx = saved_state.fake_tx("eve", Moment.epoch(), Role.editor.rank)
+  gus = members.add_account(edit tx, "gus@example.com", members.no_password(), database)
+  if account is :disabled {
+    members.disable(edit tx, gus.id, members.allowed_by_app(), database)
+  }
+
+  id = if account is :missing { "nobody" } else { gus.id }
+  after.services.put(each("parking", "new"), Service { name: "Roads", staff_ids: [id] })
+  saved_state.run_rules(before, after, edit tx)
+  expect (tx.broken_rule is none) == (account is :enabled)
+}
+
+test "the rule on joining doesn't hold up an edit that keeps a service's staff" {
+  renamed = Service { name: "Roads", staff_ids: ["ann"] }
+  expect is_allowed("eve", db => db.services.put("parking", renamed))
 }
