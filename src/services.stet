@@ -54,7 +54,8 @@ export mutation set_staff(
   var service = access.service_to_edit(db, editor, id)
   service.staff_ids.retain(it => it != user_id)
   if is_staff {
-    if tx.members.get(user_id) is none { fail calls.not_found("That person has no account here.") }
+    member = tx.members.get(user_id) else fail calls.not_found("That person has no account here.")
+    if member.disabled { fail calls.invalid("That person's account is disabled.") }
     service.staff_ids.push(user_id)
   }
 
