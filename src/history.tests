@@ -31,6 +31,15 @@ test "staff see who reported what, newest first, even once a step has gone" with
   })
 }
 
+test "staff still see who reported what once the service's last task has gone" with test_tabs {
+  play(() => {
+    town = new_town()
+    town.report("Pay", :online, broken)
+    town.editor.send(Server.tasks.delete(Seen.of(outline_of(town.editor, town.permit))))
+    expect town.ann.open_tab("/desk").texts(css("tbody td:first-child")) == ["Renew a permit: Pay"]
+  })
+}
+
 test "the desk shows a service's latest 200 reports" {
   play(() => {
     town = new_town()
