@@ -1,12 +1,12 @@
-import calls { Seen }
+import calls { Edit, Seen }
 import test_tabs { css }
 import server/scenarios { anonymous, wait }
 import server/two_worlds
 import ../share/findings { Outage }
 import ./access { try_to_edit }
 import ./main { play }
-import ./tasks { outline_of }
-import ./town { broken, new_town }
+import ./tasks { outline_of, publish, step }
+import ./town { Town, broken, new_town, working_town }
 import ./reports
 import ./services
 
@@ -37,6 +37,38 @@ test "staff still see who reported what once the service's last task has gone" w
     town.report("Pay", :online, broken)
     town.editor.send(Server.tasks.delete(Seen.of(outline_of(town.editor, town.permit))))
     expect town.ann.open_tab("/desk").texts(css("tbody td:first-child")) == ["Renew a permit: Pay"]
+  })
+}
+
+type TaskEdit = remove_step | rename_step | publish | delete
+type TaskEdits = List<TaskEdit> where it.size <= 5
+
+test "no edit of a task changes the history at the desk" (edits: TaskEdits) with test_tabs {
+  set_time_limit(2m)
+  play(() => {
+    town = working_town()
+    Town { editor, permit, .. } = town
+    publish(editor, permit, false)
+    tab = town.ann.open_tab("/desk")
+    history = tab.texts(css("tbody tr"))
+    expect history.size == 7
+    for task_edit in edits {
+      outline = outline_of(editor, permit)
+      first = outline.steps.first() else break
+      change = Edit.of(first.details, step("Renamed", [:phone]))
+
+      // Some are refused, such as removing a published task's only step.
+      _ = match task_edit {
+        :remove_step => editor.post_call(Server.tasks.remove_step(permit, Seen.of(first)))
+        :rename_step => editor.post_call(Server.tasks.update_step(permit, first.id, change))
+        :publish => editor.post_call(Server.tasks.set_published(Seen.of(outline), true))
+        :delete => editor.post_call(Server.tasks.delete(Seen.of(outline)))
+      }
+
+      wait(2s)
+      expect tab.texts(css("tbody tr")) == history
+      if task_edit is :delete { break }
+    }
   })
 }
 
