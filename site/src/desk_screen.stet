@@ -57,15 +57,15 @@ view DeskScreen(edit service: Text = "") at "/desk" in Layout {
 }
 
 view Desk(service: OwnService) {
-  if service.tasks.is_empty() {
-    <p class="empty">"{service.name} has no tasks yet. An editor can add them."</p>
-  } else {
-    <div class="stack roomy">
+  <div class="stack roomy">
+    if service.tasks.is_empty() {
+      <p class="empty">"{service.name} has no tasks yet. An editor can add them."</p>
+    } else {
       <Board key={service.id} all_tasks={service.tasks}/>
-      <div class="stack">
-        <h2>"Recent reports"</h2>
-        <HistoryTable key={service.id} service_id={service.id}/>
-      </div>
+    }
+    <div class="stack">
+      <h2>"Recent reports"</h2>
+      <HistoryTable key={service.id} service_id={service.id}/>
     </div>
-  }
+  </div>
 }
