@@ -64,6 +64,9 @@ pub fn own_history(
 ) -> List<(Text, HistoryEntry)> {
   claim succeeds == db.works_for(user.id, service_id)
 
+  // Working for one service doesn't open another's entries.
+  claim before private_rows.read_as(owner) { owner == service_id }
+
   check_works_for(db, user.id, service_id)
   reader = private_rows.read_as(service_id)
   db.history.all().under(service_id).reversed().limit(limit).map(row => {
