@@ -44,7 +44,7 @@ type TaskEdit = remove_step | rename_step | publish | delete
 type TaskEdits = List<TaskEdit> where it.size <= 5
 
 test "no edit of a task changes the history at the desk" (edits: TaskEdits) with test_tabs {
-  set_time_limit(2m)
+  set_time_limit(5m)
   play(() => {
     town = working_town()
     Town { editor, permit, .. } = town

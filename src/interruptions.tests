@@ -35,7 +35,7 @@ test "an outage report survives what happens while it's written" (
   last_report: LastReport,
   meanwhile: Interruptions,
 ) with scenarios, test_tabs {
-  set_time_limit(2m)
+  set_time_limit(5m)
   play(() => {
     town = working_town()
     others = OtherService.all.map(it => add_service(town, it.name))

@@ -42,7 +42,9 @@ view DeskScreen(edit service: Text = "") at "/desk" in Layout {
       <div class="empty">
         <p>"You aren't on this service's staff. Choose one of your own."</p>
         <div class="row">
-          for own in @mine { <a class="button" href="/desk?service={own.id}">{own.name}</a> }
+          for own in @mine {
+            <a class="button" href="/desk?service={own.id}">{own.name}</a>
+          }
         </div>
       </div>
     }
