@@ -1,5 +1,7 @@
 // The small town that most scenes start from.
+import calls { Edit }
 import server/scenarios { TestClient, anonymous }
+import ../share/catalog { Offer, Step }
 import ../share/channels { Channel }
 import ../share/findings { Finding, Outage, Report, SeenOption }
 import ./account { signed_in }
@@ -55,11 +57,27 @@ pub fn Town.hire(self, name: Str, service_id: Str) -> TestClient {
   person
 }
 
+fn Town.step(self, title: Str) -> Step {
+  outline_of(@editor, @permit).steps.first_where(it => it.details.title == title)
+    else panic("there's no such step")
+}
+
+// The editor changes one of the permit's options.
+pub fn Town.set_offer(self, title: Str, channel: Channel, offer: Offer) {
+  saved = @step(title)
+  var details = copy saved.details
+  match channel {
+    :online => details.online = offer
+    :phone => details.phone = offer
+    :counter => details.counter = offer
+  }
+
+  _ = @editor.send(Server.tasks.update_step(@permit, saved.id, Edit.of(saved.details, details)))
+}
+
 // One of the permit's options, as a screen would have shown it at that revision.
 pub fn Town.seen(self, title: Str, channel: Channel, revision: Int) -> SeenOption {
-  steps = outline_of(@editor, @permit).steps
-  found = steps.first_where(it => it.details.title == title) else panic("there's no such step")
-  SeenOption { task_id: @permit, step_id: found.id, channel, revision }
+  SeenOption { task_id: @permit, step_id: @step(title).id, channel, revision }
 }
 
 // Ann reports from a screen that's up to date.

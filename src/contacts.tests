@@ -1,0 +1,66 @@
+// What becomes of an option's report when its address or number is edited.
+import test_tabs { css, open_tab }
+import server/scenarios { wait }
+import ../share/catalog { Offer }
+import ./main { play }
+import ./town { broken, working_town }
+import ./history
+
+with scenarios, test_tabs
+
+const pay_online = "Renew a permit: Pay online"
+
+test "an option only counts as working at the address that was confirmed" {
+  play(() => {
+    town = working_town()
+    town.report("Pay", :phone, broken)
+    town.set_offer("Pay", :online, Offer { contact: "https://a.example" })
+    town.report("Pay", :online, :working)
+    confirmed_at = town.latest_report("Pay", :online)?.at
+    wait(3h)
+
+    town.set_offer("Pay", :online, Offer { contact: "https://b.example" })
+    expect town.route([]) == "no route"
+    visitor = open_tab("/tasks/{town.permit}")
+    expect visitor.texts(css("li:nth-child(2) .other-option"))[0] == "Online Not confirmed"
+    expect town.ann.open_tab("/desk").is_visible("1 not confirmed")
+    overview = town.editor.open_tab("/editor")
+    expect overview.texts(css(".blocked h3")) == ["Renew a permit"]
+    expect overview.texts(css(".stats dd")) == ["1", "1", "1", "1"]
+
+    for hours in ["", "Until noon"] {
+      town.set_offer("Pay", :online, Offer { contact: "https://a.example", hours })
+      expect town.route([]) == "online online online"
+      expect town.latest_report("Pay", :online)?.at == confirmed_at
+    }
+  })
+}
+
+test "staff can only confirm the address that they were shown, and an outage outlasts an edit" {
+  play(() => {
+    town = working_town()
+    town.set_offer("Pay", :online, Offer { contact: "https://a.example" })
+    tab = town.ann.open_tab("/desk")
+    tab.click("All online")
+    town.set_offer("Pay", :online, Offer { contact: "https://b.example" })
+    wait(2s)
+    tab.click("Report working")
+    expect town.ann.send(Server.history.recent(town.parking)).size == 7
+    expect tab.has_text(css("body"), "an editor has changed the address for “Pay” online")
+    expect tab.texts(css(".for-online .contact"))[1] == "https://b.example"
+
+    wait(1s)
+    tab.click(pay_online)
+    tab.click("Report working")
+    expect town.route([]) == "online online online"
+
+    tab.click(pay_online)
+    tab.click("Report outage")
+    tab.type(css("textarea"), "Out of order.")
+    tab.click("Send report")
+    town.set_offer("Pay", :online, Offer { contact: "https://c.example" })
+    wait(2s)
+    expect tab.texts(css(".is-broken :is(.contact, .status, .outage-note)"))
+      == ["https://c.example", "Not working", "Out of order."]
+  })
+}
