@@ -2,28 +2,36 @@
 // each. The model keeps each report inside its step, and shares no code with the server.
 import calls { Edit, Seen }
 import server/scenarios { anonymous, kill, start }
+import ../share/catalog { Offer }
 import ../share/channels { Channel }
 import ../share/findings { Finding, SeenOption }
 import ../share/planner { first_ranked }
+import ../share/status { Condition }
 import ./main { play }
 import ./people { id_of }
 import ./tasks { outline_of, step }
-import ./town { Town, broken, working_town }
+import ./town { Town, broken, with_offer, working_town }
 
 type Person = ann | editor
 type Position = Int where 0 <= it <= 3
 type Channels = List<Channel> where 1 <= it.size <= 3
 
+// There are few of these, so that an earlier one often comes back.
+type Spelling = original | other | capitals
+
 type StepAction =
   | report(by: Person, channel: Channel, is_working: Bool)
   | report_from_old_screen(Channel)
   | set_channels(Channels)
+  | set_offer(Channel, Spelling, has_hours: Bool)
   | move_last
   | remove
 
 type Action =
   | on_step(Position, StepAction)
   | outage(Position, Channel)
+  | confirm(Position, Channel)
+  | set_contact(Position, Channel, Spelling)
   | add_step(Channels)
   | set_published(Bool)
   | set_staff(Person, Bool)
@@ -31,8 +39,11 @@ type Action =
 
 type Actions = List<Action> where it.size <= 20
 
-// `findings` has every report on the step, oldest first.
-data ModelStep { id: Text, channels: List<Channel>, findings: List<(Channel, Finding)> }
+data ModelReport { channel: Channel, finding: Finding, contact: Text }
+
+// `contacts` has each listed option's address or number, and `reports` has every report on the
+// step, oldest first.
+data ModelStep { id: Text, contacts: Map<Channel, Text>, reports: List<ModelReport> }
 data Model { steps: List<ModelStep>, is_published: Bool, staff: Set<Person>, history_size: Int }
 
 test "the server agrees with a plain model" (actions: Actions) with scenarios {
@@ -56,15 +67,38 @@ fn Model.new(town: Town) -> Model {
   saved = outline_of(town.editor, town.permit).steps
   steps = List.filled_by(3, i => ModelStep {
     id: saved[i].id,
-    channels: listed[i],
-    findings: listed[i].map(channel => (channel, Finding.working)),
+    contacts: original_contacts(listed[i]),
+    reports: listed[i].map(channel => {
+      ModelReport { channel, finding: :working, contact: spelled(channel, :original) }
+    }),
   })
 
   Model { steps, is_published: true, staff: Set.of([Person.ann]), history_size: 7 }
 }
 
-fn ModelStep.findings_on(self, channel: Channel) -> List<Finding> {
-  @findings.filter(it => it.0 == channel).map(it => it.1)
+table spelled(channel: Channel, spelling: Spelling) -> Str {
+  :online  | :original => "https://town.example/apply"
+  :online  | :other    => "https://typo.example"
+  :online  | :capitals => "https://town.example/APPLY"
+  :phone   | :original => "555 0100"
+  :phone   | _         => "555 0101"
+  :counter | :original => "Town Hall"
+  :counter | :other    => "The Annex"
+  :counter | :capitals => "TOWN HALL"
+}
+
+fn original_contacts(channels: [Channel]) -> Map<Channel, Text> {
+  Map.of(channels, channel => (channel, Text(spelled(channel, :original))))
+}
+
+fn ModelStep.reports_on(self, channel: Channel) -> List<ModelReport> {
+  @reports.filter(it => it.channel == channel)
+}
+
+fn ModelStep.condition(self, channel: Channel) -> Condition {
+  latest = @reports_on(channel).last() else return :unconfirmed
+  if latest.finding is not :working { return :broken }
+  if @contacts.get(channel) == latest.contact { :working } else { :unconfirmed }
 }
 
 fn Model.act(edit self, town: Town, action: Action) {
@@ -72,10 +106,13 @@ fn Model.act(edit self, town: Town, action: Action) {
   match action {
     :on_step(at, step_action) => @act_on_step(town, at, step_action)
     :outage(at, channel) => @act_on_step(town, at, :report(:ann, channel, false))
+    :confirm(at, channel) => @act_on_step(town, at, :report(:ann, channel, true))
+    :set_contact(at, channel, spelling) =>
+      @act_on_step(town, at, :set_offer(channel, spelling, false))
     :add_step(channels) => {
       editor.send(Server.tasks.add_step(permit, step("Sign", channels)))
       id = outline_of(editor, permit).steps[@steps.size].id
-      @steps.push(ModelStep { id, channels, findings: [] })
+      @steps.push(ModelStep { id, contacts: original_contacts(channels), reports: [] })
     }
     :set_published(is_published) => {
       call = Server.tasks.set_published(Seen.of(outline_of(editor, permit)), is_published)
@@ -106,7 +143,8 @@ fn Model.act_on_step(edit self, town: Town, position: Position, action: StepActi
   match action {
     :report(person, channel, is_working) => {
       finding: Finding = if is_working { :working } else { broken }
-      revision = @steps[at].findings_on(channel).size
+      revision = @steps[at].reports_on(channel).size
+      contact: Text = @steps[at].contacts.get(channel) else "None"
       call = Server.reports.send(
         [SeenOption { task_id: permit, step_id: saved.id, channel, revision }],
         finding,
@@ -115,25 +153,35 @@ fn Model.act_on_step(edit self, town: Town, position: Position, action: StepActi
       if not @staff.has(person) {
         expect sender.send(call) fails e
           and e.kind == (if @is_published { :forbidden } else { :not_found })
-      } else if not @steps[at].channels.has(channel) {
+      } else if not @steps[at].contacts.has(channel) {
         expect sender.send(call) fails e and e.kind is :invalid
       } else {
         sender.send(call)
-        @steps[at].findings.push((channel, finding))
+        @steps[at].reports.push(ModelReport { channel, finding, contact })
         @history_size += 1
       }
     }
     :report_from_old_screen(channel) => {
-      revision = @steps[at].findings_on(channel).size - 1
+      revision = @steps[at].reports_on(channel).size - 1
       seen = SeenOption { task_id: permit, step_id: saved.id, channel, revision }
-      could_report = @staff.has(:ann) and @steps[at].channels.has(channel)
+      could_report = @staff.has(:ann) and @steps[at].contacts.has(channel)
       expect ann.send(Server.reports.send([seen], :working)) fails e
         and (e.code == "newer_report") == could_report
     }
     :set_channels(channels) => {
       change = Edit.of(saved.details, step("Renamed", channels))
       _ = editor.send(Server.tasks.update_step(permit, saved.id, change))
-      @steps[at].channels = channels
+      @steps[at].contacts = original_contacts(channels)
+    }
+    :set_offer(channel, spelling, has_hours) => {
+      offer = Offer {
+        contact: spelled(channel, spelling),
+        hours: if has_hours { "Noon" } else { "" },
+      }
+
+      change = Edit.of(saved.details, with_offer(saved.details, channel, offer))
+      _ = editor.send(Server.tasks.update_step(permit, saved.id, change))
+      @steps[at].contacts[channel] = offer.contact
     }
     :move_last => {
       editor.send(Server.tasks.move_step(permit, saved.id, none))
@@ -153,8 +201,8 @@ fn Model.act_on_step(edit self, town: Town, position: Position, action: StepActi
 }
 
 fn Model.route(self, ruled_out: [Channel]) -> List<Channel>? {
-  first_ranked(@steps.map(it => it.channels.filter(channel => {
-    it.findings_on(channel).last() == :working and not ruled_out.has(channel)
+  first_ranked(@steps.map(it => Channel.all.filter(channel => {
+    it.condition(channel) is :working and not ruled_out.has(channel)
   })))
 }
 
@@ -172,8 +220,14 @@ fn Model.compare(self, town: Town) {
   expect shown.steps.map(it => it.id) == @steps.map(it => it.id)
   for i, expected in @steps {
     options = shown.steps[i].options
-    expect options.map(it => it.channel) == Channel.all.filter(it => expected.channels.has(it))
-    expect options.all(it => it.report?.finding == expected.findings_on(it.channel).last())
+    expect options.map(it => it.channel) == Channel.all.filter(it => expected.contacts.has(it))
+    for option in options {
+      (condition, latest) =
+        (expected.condition(option.channel), expected.reports_on(option.channel).last()?.finding)
+      expect option.offer.contact == expected.contacts[option.channel]
+      expect option.condition() == condition
+      expect option.report?.finding == (if condition is :unconfirmed { none } else { latest })
+    }
   }
 
   at_desk = town.ann.send(Server.desk.my_services()).flat_map(it => it.tasks)

@@ -1,7 +1,7 @@
 // The small town that most scenes start from.
 import calls { Edit }
 import server/scenarios { TestClient, anonymous }
-import ../share/catalog { Offer, Step }
+import ../share/catalog { Offer, Step, StepDetails }
 import ../share/channels { Channel }
 import ../share/findings { Finding, Outage, Report, SeenOption }
 import ./account { signed_in }
@@ -65,14 +65,18 @@ fn Town.step(self, title: Str) -> Step {
 // The editor changes one of the permit's options.
 pub fn Town.set_offer(self, title: Str, channel: Channel, offer: Offer) {
   saved = @step(title)
-  var details = copy saved.details
+  change = Edit.of(saved.details, with_offer(saved.details, channel, offer))
+  _ = @editor.send(Server.tasks.update_step(@permit, saved.id, change))
+}
+
+pub fn with_offer(take details: StepDetails, channel: Channel, offer: Offer) -> StepDetails {
   match channel {
     :online => details.online = offer
     :phone => details.phone = offer
     :counter => details.counter = offer
   }
 
-  _ = @editor.send(Server.tasks.update_step(@permit, saved.id, Edit.of(saved.details, details)))
+  details
 }
 
 // One of the permit's options, as a screen would have shown it at that revision.
