@@ -1,6 +1,6 @@
 // What staff report about an option.
 import json { Json }
-import ./catalog { Paragraph }
+import ./catalog { Contact, Paragraph }
 import ./channels { Channel }
 
 // `back_by` is only an estimate. The option stays broken after that, until staff say otherwise.
@@ -8,11 +8,16 @@ pub data Outage { note: Paragraph = "", back_by: Moment? = none }
 
 pub type Finding = working | broken(Outage)
 
-// `revision` counts an option's reports, starting from 1.
-pub data Report { finding: Finding, at: Moment, revision: Int }
+pub data Report { finding: Finding, at: Moment }
 
 // Visitors are sent all of a report, so it mustn't say who made it.
 pub Report is Json
 
 // An option as a screen showed it. Its revision is 0 if nobody had reported on it.
-pub data SeenOption { task_id: Text, step_id: Text, channel: Channel, revision: Int }
+pub data SeenOption {
+  task_id: Text,
+  step_id: Text,
+  channel: Channel,
+  contact: Contact,
+  revision: Int,
+}

@@ -17,7 +17,9 @@ pub table Standing | label: Str         | tone: Literal {
   draft            | "Draft"            | "muted"
 }
 
-pub data OptionStatus { key channel: Channel, offer: Offer, report: Report? }
+// `revision` is how many reports the option has had.
+pub data OptionStatus { key channel: Channel, offer: Offer, report: Report?, revision: Int }
+
 pub data StepStatus { key id: Text, title: Text, guidance: Text, options: List<OptionStatus> }
 
 pub data TaskStatus {

@@ -144,9 +144,9 @@ fn set_up_users(name: Str) -> Customer {
   steps = outline_of(editor, task_id).steps
   step_id = steps[0].id
   editor.send(Server.tasks.move_step(task_id, step_id, steps[1].id))
-  user.send(
-    Server.reports.send([SeenOption { task_id, step_id, channel: :online, revision: 0 }], :working)
-  )
+  contact = "https://town.example/apply"
+  seen = SeenOption { task_id, step_id, channel: :online, contact, revision: 0 }
+  user.send(Server.reports.send([seen], :working))
 
   Customer {
     people: [user],

@@ -1,6 +1,7 @@
 // Joins a task to its reports, and works out the route to suggest.
 import ../share/catalog { Step }
 import ../share/channels { Channel }
+import ../share/findings { Report }
 import ../share/planner
 import ../share/planner { switches_in }
 import ../share/status { OptionStatus, StepStatus, TaskStatus }
@@ -85,8 +86,11 @@ spec fn is_step_as_saved(shown: StepStatus, db: State, task_id: Str, saved: Step
     and options.map(it => it.channel)
       == Channel.all.filter(it => saved.details.offer(it) is not none)
     and every option in options {
+      latest = db.reports.row(option_key(task_id, id, option.channel))
       saved.details.offer(option.channel) == option.offer
-        and option.report == db.reports.row(option_key(task_id, id, option.channel))
+        and option.revision == (latest?.revision else 0)
+        and option.report?.finding == latest?.finding
+        and option.report?.at == latest?.at
     }
 }
 
@@ -130,11 +134,9 @@ fn step_status(db: State, task_id: Str, step: Step) -> StepStatus {
 
   options = Channel.all.filter_map(channel => {
     offer = try step.details.offer(channel)
-    some(OptionStatus {
-      channel,
-      offer,
-      report: db.reports.get(option_key(task_id, step.id, channel)),
-    })
+    latest = db.reports.get(option_key(task_id, step.id, channel))
+    report = latest.map(it => Report { finding: it.finding, at: it.at })
+    some(OptionStatus { channel, offer, report, revision: latest?.revision else 0 })
   })
 
   StepStatus { id: step.id, title: step.details.title, guidance: step.details.guidance, options }

@@ -64,3 +64,20 @@ test "staff can only confirm the address that they were shown, and an outage out
       == ["https://c.example", "Not working", "Out of order."]
   })
 }
+
+test "a new address doesn't deselect an outage's option, even after another refusal" {
+  play(() => {
+    town = working_town()
+    tab = town.ann.open_tab("/desk")
+    tab.click(pay_online)
+    tab.click("Report outage")
+    tab.type(css("textarea"), "Out of order.")
+    town.set_offer("Pay", :online, Offer { contact: "https://b.example" })
+    tab.type(css("[name=back_by]"), "2027-03-01T08:00")
+    tab.click("Send report")
+    expect tab.is_visible("That time has already passed.")
+    tab.type(css("[name=back_by]"), "")
+    tab.click("Send report")
+    expect town.latest_report("Pay", :online)?.finding == broken
+  })
+}

@@ -3,6 +3,7 @@
 import calls { Edit }
 import test_tabs { css }
 import server/scenarios { kill, start, wait }
+import ../share/catalog { Offer }
 import ../share/channels { Channel }
 import ../share/findings { Finding, Outage }
 import ./main { play }
@@ -20,6 +21,7 @@ type Interruption =
   | rename_parking(is_first: Bool)
   | add_task
   | move_step
+  | change_her_address(is_original: Bool)
   | set_published(Bool)
   | report_on_another_option
   | report_on_her_option(is_working: Bool)
@@ -93,6 +95,10 @@ fn Interruption.happen(self, town: Town, others: [Text]) {
     :add_task => _ = add_draft(editor, parking, "Appeal", [step("Pay", [:online])])
     :move_step =>
       editor.send(Server.tasks.move_step(permit, outline_of(editor, permit).steps[0].id, none))
+    :change_her_address(is_original) => {
+      contact = if is_original { "https://town.example/apply" } else { "https://pay.example" }
+      town.set_offer("Pay", :online, Offer { contact })
+    }
     :set_published(is_published) => publish(editor, permit, is_published)
     :report_on_another_option => report_on_pay(town, :phone, broken)
     :report_on_her_option(is_working) =>
@@ -109,7 +115,7 @@ fn Interruption.happen(self, town: Town, others: [Text]) {
 // This comes from another of Ann's screens. Unlike `Town.report`, it works on a draft too.
 fn report_on_pay(town: Town, channel: Channel, finding: Finding) {
   steps = town.editor.send(Server.overview.one_task(town.permit)).steps
-  revision = steps.first_where(it => it.title == "Pay")?.option(channel)?.report?.revision else 0
+  revision = steps.first_where(it => it.title == "Pay")?.option(channel)?.revision else 0
   town.ann.send(Server.reports.send([town.seen("Pay", channel, revision)], finding))
 }
 

@@ -1,10 +1,10 @@
 // How staff report that options are working or broken.
 import calls
 import server/backend { Tx }
-import ../share/findings { Finding, Report, SeenOption }
+import ../share/findings { Finding, SeenOption }
 import ./access
 import ./history
-import ./state { OptionKey, State, option_key }
+import ./state { OptionKey, SavedReport, State, option_key }
 
 // Reports the same finding for each of the options. If any of them is refused, none is saved.
 export mutation send(edit db: State, edit tx: Tx, options: List<SeenOption>, finding: Finding) {
@@ -13,14 +13,15 @@ export mutation send(edit db: State, edit tx: Tx, options: List<SeenOption>, fin
 
   claim is_up_to_date or (fails and identical(db.reports, (old db).reports))
 
-  // Any other report is accepted, if it's for the sender's own options and its estimate is to come.
+  // Any other report is accepted, if it's for the sender's own options, its estimate is to come,
+  // and it only confirms addresses and numbers that the sender was shown.
   claim succeeds
     == (is_up_to_date
       and not options.is_empty()
       and (if finding is :broken(outage) and outage.back_by is some(back_by) {
         back_by > (old tx).now
       })
-      and every seen in options { is_own_option(old db, (old tx).user_id, seen) })
+      and every seen in options { can_report(old db, (old tx).user_id, seen, finding) })
 
   claim if fails { identical(db.reports, (old db).reports) }
 
@@ -35,6 +36,7 @@ export mutation send(edit db: State, edit tx: Tx, options: List<SeenOption>, fin
         and report.finding == finding
         and report.at == (old tx).now
         and report.revision == seen.revision + 1
+        and (finding is not :working or report.contact == seen.contact)
     }
   }
 
@@ -50,13 +52,13 @@ spec fn is_latest(db: State, seen: SeenOption) -> Bool {
   seen.revision == (db.reports.row(key_of(seen))?.revision else 0)
 }
 
-// The option is listed, on a task of a service that this user works for.
-spec fn is_own_option(db: State, user_id: Str, seen: SeenOption) -> Bool {
+// The option is listed, on a task of a service that this user works for. Unless the finding is an
+// outage, it still has the address or number that they saw.
+spec fn can_report(db: State, user_id: Str, seen: SeenOption, finding: Finding) -> Bool {
   db.tasks.row(seen.task_id) is some(task)
     and db.works_for(user_id, task.service_id)
-    and any step in task.steps {
-      step.id == seen.step_id and step.details.offer(seen.channel) is not none
-    }
+    and task.offer(seen.step_id, seen.channel) is some(offer)
+    and (finding is not :working or offer.contact == seen.contact)
 }
 
 // Every option is checked before any is saved, so naming one twice can't skip over a revision.
@@ -68,32 +70,46 @@ pub fn save(
 ) {
   for checked, seen in options {
     invariant every i in 0..checked {
-      is_own_option(db, tx.user_id, options[i]) and is_latest(db, options[i])
+      can_report(db, tx.user_id, options[i], finding_for(options[i])) and is_latest(db, options[i])
     }
 
-    check_option(db, tx.user_id, seen)
+    check_option(db, tx.user_id, seen, finding_for(seen))
   }
 
   for seen in options {
-    report = Report { finding: finding_for(seen), at: tx.now, revision: seen.revision + 1 }
+    report = SavedReport {
+      finding: finding_for(seen),
+      at: tx.now,
+      revision: seen.revision + 1,
+      contact: seen.contact,
+    }
+
     db.put_report(key_of(seen), report)
   }
 
-  for seen in Set.of(options) { history.record(edit db, edit tx, seen, finding_for(seen)) }
+  for _, seen in Map.of(options, it => (key_of(it), it)) {
+    history.record(edit db, edit tx, seen, finding_for(seen))
+  }
 }
 
-fn check_option(db: State, user_id: Str, seen: SeenOption) {
-  claim succeeds == (is_own_option(db, user_id, seen) and is_latest(db, seen))
+fn check_option(db: State, user_id: Str, seen: SeenOption, finding: Finding) {
+  claim succeeds == (can_report(db, user_id, seen, finding) and is_latest(db, seen))
 
   task = access.task_to_report_on(db, user_id, seen.task_id)
-  step = task.steps.first_where(
-    it => it.id == seen.step_id and it.details.offer(seen.channel) is not none
-  ) else fail calls.invalid("An editor has removed one of those options, so nothing was saved.")
+  (some(step), some(offer)) = (task.step(seen.step_id), task.offer(seen.step_id, seen.channel))
+    else fail calls.invalid("An editor has removed one of those options, so nothing was saved.")
 
+  option: Text = "“{step.details.title}” {seen.channel.phrase}"
   if seen.revision != (db.reports.get(key_of(seen))?.revision else 0) {
-    reason: Text = "there's a newer report on “{step.details.title}” {seen.channel.phrase}"
+    reason: Text = "there's a newer report on {option}"
     refusal = calls.invalid("Nothing was saved, because {reason}. Read that first.")
     fail refusal.with_code("newer_report")
+  }
+
+  if finding is :working and offer.contact != seen.contact {
+    what = if seen.channel is :phone { "number" } else { "address" }
+    reason: Text = "an editor has changed the {what} for {option}"
+    fail calls.invalid("Nothing was saved, because {reason}. Check the new one first.")
   }
 }
 

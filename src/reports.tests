@@ -72,9 +72,9 @@ test "if an outage, its end and an edit are sent at once, the report that's acce
       })
 
       expect statuses is [200, 400, 200] | [400, 200, 200]
-      expect town.latest_report("Pay", :online) is some(report)
-        and report.revision == 2
-        and report.finding == (if statuses[0] == 200 { broken } else { :working })
+      expect town.option("Pay", :online) is some(option)
+        and option.revision == 2
+        and option.report?.finding == (if statuses[0] == 200 { broken } else { :working })
     })
   })
 }
@@ -101,7 +101,7 @@ test "a report on several options saves nothing if one is out of date or another
     housing = town.editor.send(Server.services.add("Housing"))
     repair = add_draft(town.editor, housing, "Ask for a repair", [step("Ask", [:online])])
     step_id = outline_of(town.editor, repair).steps[0].id
-    foreign = SeenOption { task_id: repair, step_id, channel: :online, revision: 0 }
+    foreign = SeenOption { ..town.seen("Pay", :online, 0), task_id: repair, step_id }
     for refused in [town.seen("Pay", :online, 0), foreign] {
       expect town.ann.send(
         Server.reports.send([town.seen("Apply", :online, 1), refused], broken)
@@ -117,8 +117,10 @@ test "an option that's named twice gets one report" {
     pay = town.seen("Pay", :online, 0)
     skipping = Server.reports.send([pay, town.seen("Pay", :online, 1)], :working)
     expect town.ann.send(skipping) fails e and e.code == "newer_report"
-    town.ann.send(Server.reports.send([pay, pay], broken))
-    expect town.latest_report("Pay", :online)?.revision == 1
+    town.ann.send(
+      Server.reports.send([pay, pay, SeenOption { ..pay, contact: "Elsewhere" }], broken)
+    )
+    expect town.option("Pay", :online)?.revision == 1
     expect town.ann.send(Server.history.recent(town.parking)).size == 1
   })
 }
@@ -141,6 +143,6 @@ test "a report is saved once, even if the server crashes or its disk fails" {
     report = Server.reports.send([town.seen("Pay", :online, 1)], broken)
     _ = simulate(() => same_call.post_call(report))
     same_call.send(report)
-    expect town.latest_report("Pay", :online)?.revision == 2
+    expect town.option("Pay", :online)?.revision == 2
   })
 }

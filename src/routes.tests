@@ -19,8 +19,9 @@ type Channels = List<Channel> where 1 <= it.size <= 3
 // There are few of these, so that an earlier one often comes back.
 type Spelling = original | other | capitals
 
+// A report's `shown` is none if its screen had the current address or number.
 type StepAction =
-  | report(by: Person, channel: Channel, is_working: Bool)
+  | report(by: Person, channel: Channel, is_working: Bool, shown: Spelling?)
   | report_from_old_screen(Channel)
   | set_channels(Channels)
   | set_offer(Channel, Spelling, has_hours: Bool)
@@ -105,8 +106,8 @@ fn Model.act(edit self, town: Town, action: Action) {
   Town { editor, permit, .. } = town
   match action {
     :on_step(at, step_action) => @act_on_step(town, at, step_action)
-    :outage(at, channel) => @act_on_step(town, at, :report(:ann, channel, false))
-    :confirm(at, channel) => @act_on_step(town, at, :report(:ann, channel, true))
+    :outage(at, channel) => @act_on_step(town, at, :report(:ann, channel, false, none))
+    :confirm(at, channel) => @act_on_step(town, at, :report(:ann, channel, true, none))
     :set_contact(at, channel, spelling) =>
       @act_on_step(town, at, :set_offer(channel, spelling, false))
     :add_step(channels) => {
@@ -141,12 +142,13 @@ fn Model.act_on_step(edit self, town: Town, position: Position, action: StepActi
   at = position % @steps.size
   saved = copy outline_of(editor, permit).steps[at]
   match action {
-    :report(person, channel, is_working) => {
+    :report(person, channel, is_working, shown) => {
       finding: Finding = if is_working { :working } else { broken }
       revision = @steps[at].reports_on(channel).size
-      contact: Text = @steps[at].contacts.get(channel) else "None"
+      current: Text = @steps[at].contacts.get(channel) else "None"
+      contact: Text = if shown is some(spelling) { spelled(channel, spelling) } else { current }
       call = Server.reports.send(
-        [SeenOption { task_id: permit, step_id: saved.id, channel, revision }],
+        [SeenOption { task_id: permit, step_id: saved.id, channel, contact, revision }],
         finding,
       )
       sender = if person is :ann { ann } else { editor }
@@ -155,6 +157,8 @@ fn Model.act_on_step(edit self, town: Town, position: Position, action: StepActi
           and e.kind == (if @is_published { :forbidden } else { :not_found })
       } else if not @steps[at].contacts.has(channel) {
         expect sender.send(call) fails e and e.kind is :invalid
+      } else if is_working and contact != current {
+        expect sender.send(call) fails e and e.message.contains("an editor has changed the")
       } else {
         sender.send(call)
         @steps[at].reports.push(ModelReport { channel, finding, contact })
@@ -163,7 +167,8 @@ fn Model.act_on_step(edit self, town: Town, position: Position, action: StepActi
     }
     :report_from_old_screen(channel) => {
       revision = @steps[at].reports_on(channel).size - 1
-      seen = SeenOption { task_id: permit, step_id: saved.id, channel, revision }
+      contact = spelled(channel, :original)
+      seen = SeenOption { task_id: permit, step_id: saved.id, channel, contact, revision }
       could_report = @staff.has(:ann) and @steps[at].contacts.has(channel)
       expect ann.send(Server.reports.send([seen], :working)) fails e
         and (e.code == "newer_report") == could_report
@@ -225,6 +230,7 @@ fn Model.compare(self, town: Town) {
       (condition, latest) =
         (expected.condition(option.channel), expected.reports_on(option.channel).last()?.finding)
       expect option.offer.contact == expected.contacts[option.channel]
+      expect option.revision == expected.reports_on(option.channel).size
       expect option.condition() == condition
       expect option.report?.finding == (if condition is :unconfirmed { none } else { latest })
     }

@@ -64,8 +64,9 @@ fn add_task(
 
     step_id = tx.new_id()
     steps.push(Step { id: step_id, details: step.details })
-    for channel in Channel.all.filter(it => step.details.offer(it) is not none) {
-      option = SeenOption { task_id, step_id, channel, revision: 0 }
+    for channel in Channel.all {
+      offer = step.details.offer(channel) else continue
+      option = SeenOption { task_id, step_id, channel, contact: offer.contact, revision: 0 }
       findings[option] = finding_for(step, channel, tx.now)
     }
   }

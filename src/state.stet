@@ -5,9 +5,9 @@ import server/members
 import server/private_rows { Private }
 import server/saved_state
 import server/store
-import ../share/catalog { Step, TaskDetails }
+import ../share/catalog { Offer, Step, TaskDetails }
 import ../share/channels { Channel }
-import ../share/findings { Finding, Report }
+import ../share/findings { Finding }
 import ./roles { Role }
 
 // A form shows the message that follows each `where`.
@@ -32,6 +32,15 @@ pub data Task {
   is_published: Bool = false,
 } where not is_published or not steps.is_empty()
 
+pub fn Task.step(self, id: Str) -> Step? { @steps.first_where(step => step.id == id) }
+
+pub fn Task.offer(self, step_id: Str, channel: Channel) -> Offer? {
+  // The claims about reports call this too, and wouldn't notice a mistake in it.
+  claim result == @steps.first_where(step => step.id == step_id)?.details.offer(channel)
+
+  @step(step_id)?.details.offer(channel)
+}
+
 pub data TaskIndexes { service: store.Index<Text> }
 
 pub TaskIndexes is store.Indexes<Text, Task> {
@@ -49,6 +58,10 @@ pub fn option_key(task_id: Str, step_id: Str, channel: Channel) -> OptionKey {
 pub proof fn keys_differ(a: (Text, Text, Channel), b: (Text, Text, Channel)) {
   claim (option_key(a.0, a.1, a.2) == option_key(b.0, b.1, b.2)) == (a == b)
 }
+
+// `revision` counts an option's reports, starting from 1. `contact` is the address or number that
+// the sender was shown.
+pub data SavedReport { finding: Finding, at: Moment, revision: Int, contact: Text? = none }
 
 // This keeps the titles, so that it still makes sense once its step is renamed or removed.
 pub data HistoryEntry {
@@ -68,7 +81,7 @@ pub type State {
   // Each option's latest report. These are apart from the tasks, so that saving an edit of a task
   // can't put back an old one. Other files write them by `put_report`, whose callers main.stet
   // lists.
-  pub readonly reports: store.Table<OptionKey, Report> = store.Table(),
+  pub readonly reports: store.Table<OptionKey, SavedReport> = store.Table(),
 
   // Every report, by its service's id and its own. A row's owner is its service.
   pub history: store.Table<(Text, Text), Private<HistoryEntry>> = store.Table(),
@@ -187,7 +200,9 @@ pub State is saved_state.Stored {
   }
 }
 
-pub fn State.put_report(edit self, key: OptionKey, report: Report) { @reports.put(key, report) }
+pub fn State.put_report(edit self, key: OptionKey, report: SavedReport) {
+  @reports.put(key, report)
+}
 
 pub fn State.remove_reports(edit self, task_id: Str, step_id: Str) {
   for channel in Channel.all { @reports.remove(option_key(task_id, step_id, channel)) }

@@ -9,7 +9,12 @@ fn sample_state() -> State {
   sample.services.insert("parking", Service { name: "Parking", staff_ids: ["ann", "fay"] })
   sample.services.insert("housing", Service { name: "Housing", staff_ids: ["bo"] })
   sample.tasks.insert("permit", task_of("parking"))
-  sample.reports.insert(pay_online, Report { finding: broken, at: Moment.epoch(), revision: 2 })
+  sample.reports.insert(pay_online, SavedReport {
+    finding: broken,
+    at: Moment.epoch(),
+    revision: 2,
+  })
+
   sample.history.insert(("parking", "1"), entry_by("ann"))
   sample
 }
@@ -28,7 +33,7 @@ fn entry_by(author_id: Str) -> Private<HistoryEntry> {
 const pay_online = option_key("permit", "pay", :online)
 
 fn end_outage(edit db: State, revision: Int) {
-  db.reports.put(pay_online, Report { finding: :working, at: Moment.epoch(), revision })
+  db.reports.put(pay_online, SavedReport { finding: :working, at: Moment.epoch(), revision })
   db.history.put(("parking", "2"), entry_by("ann"))
 }
 
@@ -114,7 +119,7 @@ test "an editor can't join a service and report on it in one change" {
 
 test "an edit can only confirm an option of a task that it adds" {
   task_id = each("permit", "new")
-  first = Report { finding: :working, at: Moment.epoch(), revision: 1 }
+  first = SavedReport { finding: :working, at: Moment.epoch(), revision: 1 }
   steps: List<Step> = [Step { id: "pay", details: step("Pay", [:online, :phone]) }]
   is_saved = is_allowed("fay", db => {
     db.tasks.put(task_id, Task { ..task_of("parking"), steps })

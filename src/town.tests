@@ -4,6 +4,7 @@ import server/scenarios { TestClient, anonymous }
 import ../share/catalog { Offer, Step, StepDetails }
 import ../share/channels { Channel }
 import ../share/findings { Finding, Outage, Report, SeenOption }
+import ../share/status { OptionStatus }
 import ./account { signed_in }
 import ./people { invited }
 import ./tasks { add_draft, outline_of, publish, step }
@@ -45,7 +46,13 @@ pub fn working_town() -> Town {
 pub fn confirm_all(staff: TestClient, task_id: Str) {
   steps = anonymous().send(Server.visitors.route(task_id, [])).task.steps
   options = steps.flat_map(it => it.options.map(option => {
-    SeenOption { task_id, step_id: it.id, channel: option.channel, revision: 0 }
+    SeenOption {
+      task_id,
+      step_id: it.id,
+      channel: option.channel,
+      contact: option.offer.contact,
+      revision: 0,
+    }
   }))
 
   staff.send(Server.reports.send(options, :working))
@@ -81,18 +88,24 @@ pub fn with_offer(take details: StepDetails, channel: Channel, offer: Offer) -> 
 
 // One of the permit's options, as a screen would have shown it at that revision.
 pub fn Town.seen(self, title: Str, channel: Channel, revision: Int) -> SeenOption {
-  SeenOption { task_id: @permit, step_id: @step(title).id, channel, revision }
+  saved = @step(title)
+  contact = saved.details.offer(channel)?.contact else "Nowhere"
+  SeenOption { task_id: @permit, step_id: saved.id, channel, contact, revision }
 }
 
 // Ann reports from a screen that's up to date.
 pub fn Town.report(self, title: Str, channel: Channel, finding: Finding) {
-  revision = @latest_report(title, channel)?.revision else 0
+  revision = @option(title, channel)?.revision else 0
   @ann.send(Server.reports.send([@seen(title, channel, revision)], finding))
 }
 
-pub fn Town.latest_report(self, title: Str, channel: Channel) -> Report? {
+pub fn Town.option(self, title: Str, channel: Channel) -> OptionStatus? {
   steps = anonymous().send(Server.visitors.route(@permit, [])).task.steps
-  steps.first_where(it => it.title == title)?.option(channel)?.report
+  steps.first_where(it => it.title == title)?.option(channel)
+}
+
+pub fn Town.latest_report(self, title: Str, channel: Channel) -> Report? {
+  @option(title, channel)?.report
 }
 
 // What a visitor is told, as in "phone phone online".

@@ -15,6 +15,7 @@
   cursor: pointer;
 }
 
+.tile .contact { display: block; overflow-wrap: anywhere }
 .tile:hover { border-color: var(--input) }
 .tile:has(:checked) { border-color: var(--ring); box-shadow: 0 0 0 2px var(--ring) }
 .tile.is-broken { background: var(--destructive-soft) }

@@ -8,14 +8,22 @@ import ./outage_dialog { OutageDialog }
 import ./status_parts { ChannelTag, OptionState, StandingBadge }
 
 // A selected tile is kept as it was when it was selected, so the server can tell if a colleague has
-// reported on it since.
+// reported on it since, or an editor has changed its address or number.
 pub data Tile { label: Text, seen: SeenOption, status: OptionStatus }
 
 fn Tile.new(shown: TaskStatus, step: StepStatus, status: OptionStatus) -> Tile {
-  claim result.seen.revision == (result.status.report?.revision else 0) and result.status == status
+  claim result.status == status
+  claim result.seen.revision == status.revision and result.seen.contact == status.offer.contact
 
-  (channel, revision) = (status.channel, status.report?.revision else 0)
-  seen = SeenOption { task_id: shown.id, step_id: step.id, channel, revision }
+  OptionStatus { channel, offer, revision, .. } = status
+  seen = SeenOption {
+    task_id: shown.id,
+    step_id: step.id,
+    channel,
+    contact: offer.contact,
+    revision,
+  }
+
   Tile { label: "{shown.title}: {step.title} {channel.phrase}", seen, status }
 }
 
@@ -77,13 +85,17 @@ pub view OptionTile(tile: Tile, edit selected: List<Tile>) {
     <input
       type="checkbox"
       aria-label={tile.label}
-      aria-description={tile.status.condition().label}
+      aria-description="{tile.seen.contact}, {tile.status.condition().label}"
       checked={@position is not none}
       on.change={
         if @position is some(at) { _ = @selected.remove(at) } else { @selected.push(tile) }
       }
     />
-    <span><ChannelTag channel={@channel}/><OptionState option={tile.status}/></span>
+    <span>
+      <ChannelTag channel={@channel}/>
+      <span class="contact">{tile.seen.contact}</span>
+      <OptionState option={tile.status}/>
+    </span>
   </label>
 }
 
@@ -94,11 +106,17 @@ view ReportBar(tiles: [Tile], edit selected: List<Tile>) {
   live how_many = @selected.size.with_noun("option", "options")
 
   // After a refusal, whatever has changed has to be read and selected again. The news of what that
-  // is may come later than the refusal.
+  // is may come later than the refusal. A new address doesn't hold up an outage that's being
+  // written.
   task deselect_changed {
     restart on @refused, @current
 
-    @selected.retain(tile => @current.has(tile.seen) or not @refused.has(tile.seen))
+    @selected.retain(
+      tile => not @refused.has(tile.seen) or @current.any(it => {
+        it == tile.seen
+          or (@is_describing and SeenOption { ..it, contact: tile.seen.contact } == tile.seen)
+      })
+    )
   }
 
   fn report(finding: Finding) {
