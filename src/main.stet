@@ -19,6 +19,7 @@ import ./reports
 import ./routes
 import ./sample
 import ./state { database }
+import ./upgrade
 import ./verdicts  // so that its lemmas are proved
 
 // Nothing else can read who made a report.
@@ -39,6 +40,7 @@ fn main() {
   with saved_state.Store = database.open(state.store_options) {
     // After a deploy, a returning visitor then downloads only what has changed in the scripts.
     earlier_pages.remember(edit page, database.upload_folder().path)
+    upgrade.run()
     people.add_first_editor()
 
     // Up to four cores serve requests. They share what's provided above, and each has its own

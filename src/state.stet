@@ -60,7 +60,8 @@ pub proof fn keys_differ(a: (Text, Text, Channel), b: (Text, Text, Channel)) {
 }
 
 // `revision` counts an option's reports, starting from 1. `contact` is the address or number that
-// the sender was shown.
+// the sender was shown. It's only none until `fill_in_contacts` has run on an earlier release's
+// row.
 pub data SavedReport { finding: Finding, at: Moment, revision: Int, contact: Text? = none }
 
 // This keeps the titles, so that it still makes sense once its step is renamed or removed.
@@ -129,9 +130,14 @@ pub State is saved_state.Stored {
     kept_service = tx.keeps_rule("a task stays with its service", stays_with_service)
     proved require kept_service
 
+    // Nobody reports anything in this change, so three of the rules below let it through.
+    is_upgrade = reports.all_changes(before.reports, (key, latest, report) => {
+      latest is some(it) and it.contact is none and report == before.with_contact(key, it)
+    })
+
     // This goes by the staff as they are afterward, so that the sample can load in one change. For
     // a task that was there already, a rule below makes sure that they're the same as before.
-    only_own_options = reports.all_changes(before.reports, (key, _, report) => {
+    only_own_options = is_upgrade or reports.all_changes(before.reports, (key, _, report) => {
       report is none
         or (tasks.get(key.0) is some(task) and after.works_for(tx.user_id, task.service_id))
     })
@@ -140,7 +146,7 @@ pub State is saved_state.Stored {
     proved require kept_own_options
 
     // A new report's revision is one more than its sender saw, so this refuses an old screen.
-    follows_latest = reports.all_changes(before.reports, (_, latest, report) => {
+    follows_latest = is_upgrade or reports.all_changes(before.reports, (_, latest, report) => {
       report is none or report?.revision == (latest?.revision else 0) + 1
     })
 
@@ -163,7 +169,7 @@ pub State is saved_state.Stored {
     kept_reports = tx.keeps_rule("a report is only removed along with its step", goes_with_step)
     proved require kept_reports
 
-    is_recorded = reports.all_changes(before.reports, (key, _, report) => {
+    is_recorded = is_upgrade or reports.all_changes(before.reports, (key, _, report) => {
       report is none
         or (tasks.get(key.0) is some(task)
           and history.count_under(task.service_id) > before.history.count_under(task.service_id))
@@ -202,6 +208,22 @@ pub State is saved_state.Stored {
 
 pub fn State.put_report(edit self, key: OptionKey, report: SavedReport) {
   @reports.put(key, report)
+}
+
+// An earlier release's report counts for the address or number that its option has now.
+pub fn State.fill_in_contacts(edit self) {
+  for (key, report) in @reports.all().to_list() {
+    if report.contact is none { @reports.put(key, @with_contact(key, report)) }
+  }
+}
+
+// An option that's been taken off its step gets "", which no address or number can match.
+fn State.with_contact(self, key: OptionKey, report: SavedReport) -> SavedReport {
+  SavedReport { ..report, contact: @offer_at(key)?.contact else "" }
+}
+
+fn State.offer_at(self, key: OptionKey) -> Offer? {
+  @tasks.get(key.0)?.offer(key.1, try Channel.from_name(key.2))
 }
 
 pub fn State.remove_reports(edit self, task_id: Str, step_id: Str) {

@@ -186,3 +186,15 @@ test "the rule on joining doesn't hold up an edit that keeps a service's staff" 
   renamed = Service { name: "Roads", staff_ids: ["ann"] }
   expect is_allowed("eve", db => db.services.put("parking", renamed))
 }
+
+test "an upgrade only gives a report that has no address the one that its option has" {
+  (had, given) = (each(none, some("https://a.example")), each("https://town.example/apply", ""))
+  finding = each(broken, Finding.working)
+  var before = sample_state(), tx = saved_state.fake_tx("", Moment.epoch(), 0)
+  latest = SavedReport { finding: broken, at: Moment.epoch(), revision: 2, contact: had }
+  before.reports.put(pay_online, latest)
+  var after = copy before
+  after.reports.put(pay_online, SavedReport { ..latest, finding, contact: given })
+  saved_state.run_rules(before, after, edit tx)
+  expect (tx.broken_rule is none) == (had is none and given != "" and finding == broken)
+}
