@@ -1,16 +1,11 @@
 # Notes
 
 ## Open questions
-- **Should a changed address or number have to be confirmed again?** Here it keeps its report, as does an option that's taken off a step and put back. So an editor's typo is shown to visitors as "Confirmed working", though no staff have tried it. Asking again would take the option off every route until they did.
 - **Should a report on a whole channel leave an option's own outage alone?** Here it doesn't. If card payments are down, and then the whole website goes down and comes back, "All online" and "Report working" end the payment outage too. The desk only says how many of the selected options have outages.
-- **Should "working" expire?** Here it doesn't, so today's route can rest on "Confirmed working 10 months ago".
 - **Should ruled-out channels last for a whole visit?** Here they're only in the address. The site's name and "See all tasks" lead to a list with nothing ruled out, and Back forgets a choice that was made on a task's screen. The boxes always show what's in force.
 - **How closely should addresses and numbers be checked?** Here a web address only has to begin with https://, and a number can be any text. So a bare "https://" is saved, and the link for "555 0100 (9-5)" dials 555010095.
 - **Should the sample be published as it's loaded?** Here it is, with no question asked, so one press on a new live site shows the public made-up numbers and outages.
-- **Is a service one task, or a team with several?** The brief uses both words. Here a service, such as Parking, has staff and any number of tasks, such as "Renew a parking permit". To give a task staff of its own, give it a service of its own.
-- **Is an option working before anyone has reported on it?** Here it isn't. It's "not confirmed", and no route uses it, since a wasted trip is worse than a missed shortcut.
 - **Should "today" take opening hours into account?** Here hours are shown beside a step, and don't change the route. Staff report an unplanned closure as an outage.
-- **May an editor report on any option?** Here they may not. Like anyone else, they have to be on the service's staff, though they can put themselves there. They can then read who made each report, and leave again, and the service's history doesn't show it.
 - **If a counter can't be avoided, should fewer trips to one win a tie?** Here they don't, since the longer leg wins. So a visitor can be told "counter, counter, phone, counter" when "online, phone, phone, counter" has as few switches, and saves a trip.
 
 ## Rules that always hold
@@ -25,6 +20,7 @@ An *option* is one way to do one step: online, by phone or at a counter. Those t
 
 ### Routes
 - My route covers every step, in order, and uses only options that are listed and reported as working.
+- My route never sends me to an address or number that staff haven't confirmed.
 - My route never uses a channel that I ruled out.
 - No other such route has fewer switches than mine.
 - I'm only told that there's no route when there is none.
@@ -47,7 +43,12 @@ An *option* is one way to do one step: online, by phone or at a counter. Those t
 - The channels that a visitor rules out are kept in the page's address, so a link carries them. Until the server has answered a new choice, the page shows no route, and no count of the tasks that can be finished.
 - An outage's note and estimate are public. The estimate has to be in the future. Once it has passed, the page says "Taking longer than expected", and the option stays broken.
 - A report on several options is saved for all of them or for none. After a refusal, the ones that have changed are deselected. An outage's dialog then shows their newer reports, and keeps what was typed, so that they can be selected again.
-- An option that's taken off a step and put back has the report that it had before. So does one whose address or number is edited.
+- An option that nobody has reported on is "Not confirmed", and no route uses it. "Working" doesn't expire.
+- "Working" counts only for the exact address or number in the option's latest report. With any other, the option is "Not confirmed", until that text is put back or staff confirm the new one. The step's edit dialog warns of this.
+- "Report working" is refused whole if the screen showed another address or number. An outage is accepted whichever it showed.
+- A report from before addresses were saved with them counts for the one that its option had at the upgrade. If the option was off its step then, its "working" counts for none.
+- An option that's taken off a step and put back has the report that it had before.
+- A service is a team with any number of tasks. An editor has to join its staff to report, and joining isn't recorded.
 - A step that's added to a published task leaves it with no route until staff confirm one of its options. They can confirm a draft's options before it's published.
 - A service can only be deleted once it has no tasks, and its history goes with it.
 - No two services have the same name, whatever its case.

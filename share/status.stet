@@ -17,7 +17,8 @@ pub table Standing | label: Str         | tone: Literal {
   draft            | "Draft"            | "muted"
 }
 
-// `revision` is how many reports the option has had.
+// `report` is none if there's been none, or if the latest confirmed another address or number.
+// `revision` is how many the option has had.
 pub data OptionStatus { key channel: Channel, offer: Offer, report: Report?, revision: Int }
 
 pub data StepStatus { key id: Text, title: Text, guidance: Text, options: List<OptionStatus> }

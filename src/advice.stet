@@ -1,11 +1,11 @@
 // Joins a task to its reports, and works out the route to suggest.
-import ../share/catalog { Step }
+import ../share/catalog { Offer, Step }
 import ../share/channels { Channel }
 import ../share/findings { Report }
 import ../share/planner
 import ../share/planner { switches_in }
 import ../share/status { OptionStatus, StepStatus, TaskStatus }
-import ./state { State, Task, option_key }
+import ./state { SavedReport, State, Task, option_key }
 
 // `route` has a channel for each of the task's steps, or is none if there's no way through.
 // `ruled_out` lets a screen tell whether this answers the visitor's latest choice.
@@ -59,13 +59,15 @@ pub spec fn can_do(
   channel: Channel,
   ruled_out: [Channel],
 ) -> Bool {
-  step.details.offer(channel) is not none
-    and db.reports.row(option_key(task_id, step.id, channel))?.finding == :working
+  step.details.offer(channel) is some(offer)
+    and db.reports.row(option_key(task_id, step.id, channel)) is some(latest)
+    and latest.finding == :working
+    and latest.contact == offer.contact
     and not ruled_out.has(channel)
 }
 
-// A visitor acts on the addresses and numbers that are sent with a route, and the desk takes its
-// revisions from the reports. So all of it has to be what's saved.
+// A visitor acts on the addresses and numbers that are sent with a route, and the desk sends back
+// the revisions. So all of it has to be what's saved.
 pub spec fn is_as_saved(shown: TaskStatus, db: State) -> Bool {
   // A new field won't compile until it's listed here.
   TaskStatus { id, title, summary, service_name, is_published, steps } = shown
@@ -89,8 +91,11 @@ spec fn is_step_as_saved(shown: StepStatus, db: State, task_id: Str, saved: Step
       latest = db.reports.row(option_key(task_id, id, option.channel))
       saved.details.offer(option.channel) == option.offer
         and option.revision == (latest?.revision else 0)
-        and option.report?.finding == latest?.finding
-        and option.report?.at == latest?.at
+        and if latest?.finding == :working and latest?.contact != option.offer.contact {
+          option.report is none
+        } else {
+          option.report?.finding == latest?.finding and option.report?.at == latest?.at
+        }
     }
 }
 
@@ -108,9 +113,9 @@ fn usable_channels(db: State, task_id: Str, step: Step, ruled_out: [Channel]) ->
   claim result == ways(db, task_id, step, ruled_out)
 
   Channel.all.filter(channel => {
-    report = db.reports.get(option_key(task_id, step.id, channel))
-    step.details.offer(channel) is not none
-      and report?.finding == :working
+    latest = db.reports.get(option_key(task_id, step.id, channel))
+    step.details.offer(channel) is some(offer)
+      and report_on(offer, latest)?.finding == :working
       and not ruled_out.has(channel)
   })
 }
@@ -135,9 +140,16 @@ fn step_status(db: State, task_id: Str, step: Step) -> StepStatus {
   options = Channel.all.filter_map(channel => {
     offer = try step.details.offer(channel)
     latest = db.reports.get(option_key(task_id, step.id, channel))
-    report = latest.map(it => Report { finding: it.finding, at: it.at })
+    report = report_on(offer, latest)
     some(OptionStatus { channel, offer, report, revision: latest?.revision else 0 })
   })
 
   StepStatus { id: step.id, title: step.details.title, guidance: step.details.guidance, options }
+}
+
+// An outage counts for any address or number, and "working" only for the one that was confirmed.
+fn report_on(offer: Offer, latest: SavedReport?) -> Report? {
+  saved = try latest
+  if saved.finding is :working and saved.contact != offer.contact { return none }
+  Report { finding: saved.finding, at: saved.at }
 }

@@ -81,3 +81,16 @@ test "a new address doesn't deselect an outage's option, even after another refu
     expect town.latest_report("Pay", :online)?.finding == broken
   })
 }
+
+test "an editor is warned before they change an address" {
+  play(() => {
+    town = working_town()
+    tab = town.editor.open_tab("/editor/{town.permit}")
+    tab.click("Edit Pay")
+    tab.type("Web address", "https://typo.example")
+    expect tab.has_text(css("dialog .warning"), "no route will use it until staff confirm it")
+    tab.click("Save step")
+    expect tab.texts(css(".option-list .is-unconfirmed"))
+      == ["Online https://typo.example Not confirmed"]
+  })
+}

@@ -5,7 +5,7 @@ import test_tabs { css }
 import server/scenarios { kill, start, wait }
 import ../share/catalog { Offer }
 import ../share/channels { Channel }
-import ../share/findings { Finding, Outage }
+import ../share/findings { Finding, Outage, SeenOption }
 import ./main { play }
 import ./tasks { add_draft, outline_of, publish, step }
 import ./town { Town, broken, working_town }
@@ -57,7 +57,13 @@ test "an outage report survives what happens while it's written" (
     tab.type(css("textarea"), "Cards are refused.")
     tab.set_network(:ok)
     wait(10s)
-    for interruption in meanwhile { interruption.happen(town, others) }
+    var reported: SeenOption? = none
+    for interruption in meanwhile {
+      interruption.happen(town, others)
+      if interruption is :report_on_her_option(_) { reported = town.seen("Pay", :online, 0) }
+    }
+
+    is_moved = reported?.contact != town.seen("Pay", :online, 0).contact
     tab.click("Send report")
 
     // She has to be shown a newer report, and choose to replace it.
@@ -65,8 +71,9 @@ test "an outage report survives what happens while it's written" (
     if meanwhile.last_where(it => it is :report_on_her_option(_))
         is some(:report_on_her_option(is_working)) {
       expect options_with(town, hers).is_empty()
-      expect tab.texts(css("dialog .option-state .status"))
-        == [if is_working { "Working" } else { "Not working" }]
+      expect tab.texts(css("dialog .option-state .status")) == [
+        if not is_working { "Not working" } else if is_moved { "Not confirmed" } else { "Working" },
+      ]
       tab.click(css("dialog [type=checkbox]"))
       tab.click("Send report")
     }

@@ -1,5 +1,5 @@
 import server/saved_state
-import server/scenarios { anonymous, kill, start, wait }
+import server/scenarios { anonymous, kill, start }
 import server/store
 import ../share/catalog { Offer, Step, TaskDetails }
 import ../share/channels { Channel }
@@ -64,5 +64,16 @@ test "an earlier release's reports count for the addresses that there were at th
     expect town.route([]) == "online"
     expect town.latest_report("Pay", :phone)?.finding == broken
     expect town.option("Pay", :online)?.revision == 3
+
+    // A later start doesn't take these for confirmed.
+    town.set_offer("Pay", :online, Offer { contact: "https://typo.example" })
+    town.set_offer("Pay", :counter, Offer { contact: "Town Hall" })
+    kill()
+    start(["RELEASE=current"])
+    expect town.route([]) == "no route"
+
+    town.set_offer("Pay", :online, Offer { contact: "https://town.example/apply" })
+    expect town.route([]) == "online"
+    expect town.latest_report("Pay", :online)?.at == Moment.epoch()
   })
 }

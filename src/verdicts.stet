@@ -3,7 +3,7 @@
 import ../share/channels { Channel }
 import ../share/status { TaskStatus, is_stuck }
 import ./advice { Advice, can_do, has_route, is_as_saved, is_sound, works }
-import ./state { State }
+import ./state { State, option_key }
 
 // "Stuck at" names a step just if the saved reports leave no way to do it.
 pub proof fn stuck_steps_agree(shown: TaskStatus, db: State, ruled_out: [Channel]) {
@@ -48,4 +48,20 @@ pub proof fn route_agrees(advice: Advice, db: State, ruled_out: [Channel]) {
   claim (advice.route is none) != advice.task.blocked_steps(ruled_out).is_empty()
 
   blocked_steps_agree(advice.task, db, ruled_out)
+}
+
+// Each address or number that's drawn on a route is the very one that staff last said was working.
+pub proof fn route_is_confirmed(advice: Advice, db: State, ruled_out: [Channel]) {
+  require is_sound(advice, db, ruled_out)
+  claim if advice.route is some(route) {
+    every i in 0..route.size {
+      step = advice.task.steps[i]
+      every option in step.options {
+        if option.channel == route[i] {
+          latest = db.reports.row(option_key(advice.task.id, step.id, option.channel))
+          latest?.finding == :working and latest?.contact == option.offer.contact
+        }
+      }
+    }
+  }
 }

@@ -49,7 +49,7 @@ test "an option that's taken off a step isn't suggested, and comes back as it wa
   })
 }
 
-test "an option keeps its report when its address is edited, even by one of the staff" {
+test "an option keeps its outage when its address is edited, even by one of the staff" {
   play(() => {
     town = working_town()
     town.report("Pay", :online, broken)

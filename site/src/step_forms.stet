@@ -43,6 +43,9 @@ pub view EditStepDialog(task_id: Str, step: Step, on.close) {
       }
     >
       <h2>"Edit a step"</h2>
+      <p class="alert warning">
+        "If you change a working option's address or number, it becomes “Not confirmed”, and no route will use it until staff confirm it again."
+      </p>
       <StepFields step={edit @draft} on.cancel={on.close()}/>
     </form>
   </dialog.Dialog>
