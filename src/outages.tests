@@ -1,9 +1,12 @@
 // Reports on a selection whose options don't all have the same outage.
 import test_tabs { css, open_tab }
 import server/scenarios { anonymous, wait }
+import ../share/channels { Channel }
+import ../share/findings { Finding, Outage }
 import ../share/status { OptionStatus }
 import ./main { play }
 import ./sample { load_sample }
+import ./town { Town, new_town }
 import ./history
 import ./services
 import ./visitors
@@ -52,4 +55,131 @@ test "ending the website's outage leaves the payments down" {
 fn online_payments() -> List<OptionStatus> {
   steps = anonymous().send(Server.visitors.all_routes([])).flat_map(it => it.task.steps)
   steps.filter(it => it.title.starts_with("Pay the")).filter_map(it => it.option(:online))
+}
+
+// ## Any selection
+
+table Place     | title: Str | channel: Channel {
+  apply_online  | "Apply"    | :online
+  apply_phone   | "Apply"    | :phone
+  pay_online    | "Pay"      | :online
+  collect_there | "Collect"  | :counter
+}
+
+type Trouble = cards | cards_with_estimate | no_note
+type Before = unconfirmed | working | down(Trouble)
+
+data Drawn { before: Before, is_left_out: Bool }
+
+// A colleague reports this while the dialog is open, and Ann may then choose to replace it.
+data Overtaking { place: Place, trouble: Trouble, is_replaced: Bool }
+
+test "a report only ends or replaces the outages that were chosen" (
+  options: [Drawn; 4],
+  ticks: [Bool; 3],
+  is_outage: Bool,
+  overtaking: Overtaking?,
+) with scenarios, test_tabs {
+  set_time_limit(5m)
+  play(() => {
+    town = new_town()
+    for place in Place.all {
+      match options[Int(place)].before {
+        :unconfirmed => {}
+        :working => town.report(place.title, place.channel, :working)
+        :down(trouble) => town.report(place.title, place.channel, trouble.finding())
+      }
+    }
+
+    selected = Place.all.filter(it => not options[Int(it)].is_left_out)
+    if selected.is_empty() { return }
+    troubles = Set.of(selected.map(it => options[Int(it)].trouble()))
+    is_asked = troubles.size > 1
+    var chosen = selected.filter(place => {
+      trouble = options[Int(place)].trouble() else return true
+      not is_asked or ticks[Int(trouble)]
+    })
+
+    tab = town.ann.open_tab("/desk")
+    for place in selected { tab.click(place.label()) }
+    var expected = Place.all.map(it => it.saved(town))
+    tab.click(if is_outage { "Report outage" } else { "Report working" })
+    if is_outage { tab.type(css("textarea"), "Hers.") }
+
+    var listed = List<Trouble>()
+    for found in troubles {
+      if is_asked and found is some(trouble) { listed.push(trouble) }
+    }
+
+    expect tab.count(css(".outage")) == listed.size and tab.count(css("dialog :checked")) == 0
+    for i, trouble in listed {
+      outage: Text = ".outage:nth-of-type({i + 1})"
+      expect tab.texts(css("{outage} li"))
+        == selected.filter(it => options[Int(it)].trouble() == trouble).map(it => it.label())
+      expect tab.has_text(css(outage), "Expected back") == (trouble is :cards_with_estimate)
+      if ticks[Int(trouble)] { tab.click(css("{outage} input")) }
+    }
+
+    if is_outage or is_asked {
+      if overtaking is some(newer) {
+        place = newer.place
+        town.report(place.title, place.channel, newer.trouble.finding())
+        expected[Int(place)] = place.saved(town)
+        wait(2s)
+        if chosen.has(place) {
+          tab.click("Send report")
+          wait(2s)
+          if newer.is_replaced {
+            tab.click(css("dialog .tile input"))
+          } else {
+            chosen.retain(it => it != place)
+          }
+        }
+      }
+
+      if not chosen.is_empty() {
+        tab.click("Send report")
+      } else if is_asked {
+        expect tab.is_disabled("Send report")
+      }
+    }
+
+    hers: Finding = if is_outage {
+      :broken(Outage { note: "Hers.", back_by: shared_estimate(troubles) })
+    } else {
+      :working
+    }
+
+    for place in chosen { expected[Int(place)] = (expected[Int(place)].0 + 1, hers) }
+    expect Place.all.map(it => it.saved(town)) == expected
+    expect town.ann.send(Server.history.recent(town.parking)).size == expected.sum(it => it.0)
+    expect chosen.is_empty() or tab.is_visible("0 options selected")
+  })
+}
+
+fn Drawn.trouble(self) -> Trouble? {
+  if @before is :down(trouble) { trouble } else { none }
+}
+
+const estimate = Moment.epoch() + 600_000h
+
+fn Trouble.finding(self) -> Finding {
+  :broken(match self {
+    :cards => Outage { note: "Cards." }
+    :cards_with_estimate => Outage { note: "Cards.", back_by: estimate }
+    :no_note => Outage {}
+  })
+}
+
+// An update to one outage starts from its estimate.
+fn shared_estimate(troubles: Set<Trouble?>) -> Moment? {
+  if troubles.size == 1 and troubles.has(:cards_with_estimate) { estimate } else { none }
+}
+
+fn Place.label(self) -> Text { "Renew a permit: {@title} {@channel.phrase}" }
+
+// How many reports it has had, and the latest.
+fn Place.saved(self, town: Town) -> (Int, Finding?) {
+  option = town.option(@title, @channel) else panic("it's listed")
+  (option.revision, option.report?.finding)
 }
