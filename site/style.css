@@ -52,7 +52,9 @@ nav .badge.danger { background: var(--destructive-fill); color: var(--destructiv
   text-transform: uppercase;
 }
 
-.affected { max-height: 9rem; overflow: auto; font-size: 0.875rem }
+.affected { max-height: 9rem; margin-block: 0; overflow: auto; font-size: 0.875rem }
+.outage .estimate { padding-inline-start: 1.75rem; font-size: 0.875rem }
+.outage ul { max-height: 9rem; margin: 0; padding-inline-start: 2.75rem; overflow: auto; font-size: 0.875rem }
 .step-row { --gap: 0.5rem; flex: 1; min-width: 0; padding-block: 0.5rem }
 .step-dialog { width: 44rem }
 .offer-fields { --column-width: 11rem; --gap: 0.75rem; padding-inline-start: 1.75rem }

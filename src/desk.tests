@@ -59,6 +59,8 @@ test "an outage that's reported after an option was selected isn't overwritten u
     wait(1s)
     tab.click(pay_online)
     tab.click("Report working")
+    tab.click(css(".outage input"))
+    tab.click("Send report")
     expect town.latest_report("Pay", :online)?.finding == :working
   })
 }

@@ -1,12 +1,13 @@
 // Reports on a selection whose options don't all have the same outage.
 import test_tabs { css, open_tab }
 import server/scenarios { anonymous, wait }
+import ../share/catalog { Offer }
 import ../share/channels { Channel }
 import ../share/findings { Finding, Outage }
 import ../share/status { OptionStatus }
 import ./main { play }
 import ./sample { load_sample }
-import ./town { Town, new_town }
+import ./town { Town, broken, new_town }
 import ./history
 import ./services
 import ./visitors
@@ -26,6 +27,8 @@ test "ending the website's outage leaves the payments down" {
 
     tab.click("All online")
     tab.click("Report outage")
+    expect tab.texts(css(".outage label")) == [card_outage] and not tab.is_checked(card_outage)
+    expect tab.count(css(".outage li")) == 2 and tab.count(css(".affected li")) == 4
     tab.type(css("textarea"), "The website is down.")
     tab.click("Send report")
     expect tab.count(css(".tile .outage-note", text: card_outage)) == 2
@@ -49,6 +52,28 @@ test "ending the website's outage leaves the payments down" {
     tab.click("Pay a parking ticket: Pay the fine online")
     tab.click("Report working")
     expect tab.count(css(".for-online.is-working")) == 6
+  })
+}
+
+test "a refusal that leaves only an outage that wasn't ticked doesn't choose it" {
+  play(() => {
+    town = new_town()
+    town.report("Pay", :online, broken)
+    tab = town.ann.open_tab("/desk")
+    tab.click("All online")
+    tab.click("Report working")
+    town.set_offer("Apply", :online, Offer { contact: "https://b.example" })
+    town.report("Collect", :online, broken)
+    wait(2s)
+    tab.click("Send report")
+    wait(2s)
+    expect tab.count(css("dialog .tile")) == 2 and tab.is_disabled("Send report")
+
+    // This one has the same outage as Pay, which still isn't ticked.
+    tab.click(css("dialog .is-broken input"))
+    tab.click("Send report")
+    expect ["Apply", "Pay", "Collect"].map(title => town.latest_report(title, :online)?.finding)
+      == [none, broken, :working]
   })
 }
 

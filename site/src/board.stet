@@ -4,7 +4,7 @@ import ../../share/channels { Channel }
 import ../../share/findings { Finding, SeenOption }
 import ../../share/status { OptionStatus, StepStatus, TaskStatus }
 import ../../src/reports
-import ./outage_dialog { OutageDialog }
+import ./report_dialog { ReportDialog, ReportKind, is_mixed }
 import ./status_parts { ChannelTag, OptionState, StandingBadge }
 
 // A selected tile is kept as it was when it was selected, so the server can tell if a colleague has
@@ -100,7 +100,7 @@ pub view OptionTile(tile: Tile, edit selected: List<Tile>) {
 }
 
 view ReportBar(tiles: [Tile], edit selected: List<Tile>) {
-  var is_describing = false
+  var dialog_kind: ReportKind? = none
   var refused: List<SeenOption> = []
   live current = tiles.map(tile => tile.seen)
   live how_many = @selected.size.with_noun("option", "options")
@@ -114,20 +114,22 @@ view ReportBar(tiles: [Tile], edit selected: List<Tile>) {
     @selected.retain(
       tile => not @refused.has(tile.seen) or @current.any(it => {
         it == tile.seen
-          or (@is_describing and SeenOption { ..it, contact: tile.seen.contact } == tile.seen)
+          or (@dialog_kind == :outage and SeenOption { ..it, contact: tile.seen.contact } == tile.seen)
       })
     )
   }
 
-  fn report(finding: Finding) {
-    sent = @selected.map(tile => tile.seen)
+  fn report(recipients: [Tile], finding: Finding) {
+    (sent, was_selected) = (recipients.map(tile => tile.seen), @selected.map(tile => tile.seen))
     await Server.reports.send(sent, finding) catch refusal {
       @refused = sent
       fail refusal
     }
 
     toasts.show("Reported on {sent.size.with_noun("option", "options")}.", kind: :success)
-    @selected.retain(tile => not sent.has(tile.seen))
+
+    // If an outage that wasn't ticked stayed selected, the next press would end it unasked.
+    @selected.retain(tile => not was_selected.has(tile.seen))
   }
 
   <div class="row report-bar" class.in-use={not @selected.is_empty()}>
@@ -140,16 +142,17 @@ view ReportBar(tiles: [Tile], edit selected: List<Tile>) {
       <button class="link" on.click={@selected = []}>"Clear"</button>
     }
     <fieldset class="row end" disabled={@selected.is_empty()}>
-      <button class="danger" on.click={@is_describing = true}>"Report outage"</button>
-      <button class="primary" on.click={await report(:working)}>"Report working"</button>
+      <button class="danger" on.click={@dialog_kind = :outage}>"Report outage"</button>
+      <button class="primary" on.click={if is_mixed(@selected) { @dialog_kind = :working } else { await report(@selected, :working) }}>"Report working"</button>
     </fieldset>
   </div>
-  if @is_describing {
-    <OutageDialog
+  if @dialog_kind is some(kind) {
+    <ReportDialog
+      kind={kind}
       tiles={tiles}
       selected={edit @selected}
-      on.send={await report(:broken(value))}
-      on.close={@is_describing = false}
+      on.send={await report(value.0, value.1)}
+      on.close={@dialog_kind = none}
     />
   }
 }

@@ -39,7 +39,7 @@ pub view OptionState(option: OptionStatus) {
   </span>
 }
 
-view Estimate(back_by: Moment) {
+pub view Estimate(back_by: Moment) {
   var now = Clock.now()
 
   task keep_time {

@@ -1,0 +1,133 @@
+// Asks staff which outages a report is for, and what to tell visitors about a new one.
+import widgets/dialog
+import ../../share/findings { Finding, Outage }
+import ./board { OptionTile, Tile }
+import ./status_parts { Estimate }
+
+pub table ReportKind | title: Str         | reselect: Str {
+  outage             | "Report an outage" | "Select any newer report that yours should replace"
+  working            | "Report working"   | "These have changed. Select any that are working"
+}
+
+pub view ReportDialog(
+  kind: ReportKind,
+  tiles: [Tile],
+  edit selected: List<Tile>,
+  on.send: (List<Tile>, Finding),
+  on.close,
+) {
+  // An update to an outage starts from what was said before.
+  var earlier = shared_outage(@selected)
+
+  // A refusal deselects the options that have changed. The dialog covers the board, so they're read
+  // and selected again here, and what's been typed is kept.
+  var first_selected = @selected
+  live deselected = @first_selected.filter(tile => not @selected.has(tile))
+  live overtaken = tiles.filter(tile => @deselected.any(it => it.is_same_option(tile)))
+
+  var ticked: List<Outage> = []
+  live is_asking = is_mixed(@first_selected)
+  live affected = recipients(@selected, @first_selected, @ticked)
+
+  fn send_outage(outage: Outage) { await on.send((@affected, :broken(outage))) }
+
+  <dialog.Dialog aria-label={kind.title} on.close={on.close()}>
+    // allow(unchecked-edit): Each option is sent with its revision, which the server checks.
+    <form
+      on.submit={
+        if kind is :outage { await send_outage(form) } else { await on.send((@affected, :working)) }
+        on.close()
+      }
+    >
+      <h2>{kind.title}</h2>
+      if @is_asking {
+        <OutageChoices tiles={@first_selected.filter(it => @selected.has(it))} ticked={edit @ticked}/>
+        <p>"This report is for {@affected.size.with_noun("option", "options")}."</p>
+      }
+      <ul class="affected">
+        for i, tile in @affected key i { <li>{tile.label}</li> }
+      </ul>
+      if not @overtaken.is_empty() {
+        <fieldset>
+          <legend>{kind.reselect}</legend>
+          for tile in @overtaken key "{tile.seen.step_id} {tile.seen.channel.name}" {
+            <div>
+              <small>{tile.label}</small>
+              <OptionTile tile={tile} selected={edit @selected}/>
+            </div>
+          }
+        </fieldset>
+      }
+      if kind is :outage {
+        <label>
+          "What's wrong? (optional)"
+          <textarea name="note" value={@earlier?.note else ""} autofocus={not @is_asking}></textarea>
+          <small>"Visitors will see this."</small>
+        </label>
+        <label>
+          "Expected back (optional)"
+          <input name="back_by" type="datetime-local" value={@earlier?.back_by}/>
+          <small>"The outage lasts until someone reports that it's over."</small>
+        </label>
+      }
+      <footer>
+        <button type="button" on.click={on.close()}>"Cancel"</button>
+        <button class="primary" disabled={@is_asking and @affected.is_empty()}>"Send report"</button>
+      </footer>
+    </form>
+  </dialog.Dialog>
+}
+
+view OutageChoices(tiles: [Tile], edit ticked: List<Outage>) {
+  <fieldset>
+    <legend>"Tick any outage that this report should end or replace. The others stay as they are."</legend>
+    for outage in Set.of(tiles.filter_map(tile => tile.status.outage())) key outage {
+      <div class="outage">
+        <label>
+          <input
+            type="checkbox"
+            checked={@ticked.has(outage)}
+            on.change={if checked { @ticked.push(outage) } else { @ticked.retain(it => it != outage) }}
+          />
+          if outage.note.is_blank() { "An outage with no note" } else { {outage.note} }
+        </label>
+        if outage.back_by is some(back_by) { <Estimate back_by={back_by}/> }
+        <ul>
+          for i, tile in tiles key i {
+            if tile.status.outage() == outage { <li>{tile.label}</li> }
+          }
+        </ul>
+      </div>
+    }
+  </fieldset>
+}
+
+// Whether some of them have an outage that others don't share.
+pub fn is_mixed(tiles: [Tile]) -> Bool {
+  claim result == any a in tiles { any b in tiles { a.status.outage() != b.status.outage() } }
+
+  tiles.any(tile => tile.status.outage() != tiles[0].status.outage())
+}
+
+// This goes by `first_selected`, as it was when the button was pressed, since a refusal may leave
+// only an outage that wasn't ticked. Any other tile has been chosen by itself in the dialog.
+fn recipients(selected: [Tile], first_selected: [Tile], ticked: [Outage]) -> List<Tile> {
+  claim every tile in result { selected.has(tile) }
+  claim every tile in selected {
+    is_unchosen = tile.status.outage() is some(outage)
+      and not ticked.has(outage)
+      and first_selected.has(tile)
+      and any other in first_selected { other.status.outage() != outage }
+    result.has(tile) != is_unchosen
+  }
+
+  if not is_mixed(first_selected) { return selected }
+  selected.filter(tile => {
+    outage = tile.status.outage() else return true
+    ticked.has(outage) or not first_selected.has(tile)
+  })
+}
+
+fn shared_outage(tiles: [Tile]) -> Outage? {
+  if is_mixed(tiles) { none } else { tiles.first()?.status.outage() }
+}
