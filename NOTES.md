@@ -1,7 +1,6 @@
 # Notes
 
 ## Open questions
-- **Should ruled-out channels last for a whole visit?** Here they're only in the address. The site's name and "See all tasks" lead to a list with nothing ruled out, and Back forgets a choice that was made on a task's screen. The boxes always show what's in force.
 - **How closely should addresses and numbers be checked?** Here a web address only has to begin with https://, and a number can be any text. So a bare "https://" is saved, and the link for "555 0100 (9-5)" dials 555010095.
 - **Should the sample be published as it's loaded?** Here it is, with no question asked, so one press on a new live site shows the public made-up numbers and outages.
 - **Should "today" take opening hours into account?** Here hours are shown beside a step, and don't change the route. Staff report an unplanned closure as an outage.
@@ -40,7 +39,8 @@ An *option* is one way to do one step: online, by phone or at a counter. Those t
 
 ## Other rules
 - Of routes with equally few switches, one with no trip to a counter wins. After that, each leg is as long as it can be, and online comes before phone, and phone before counter.
-- The channels that a visitor rules out are kept in the page's address, so a link carries them. Until the server has answered a new choice, the page shows no route, and no count of the tasks that can be finished.
+- A visitor's latest choice of channels to rule out lasts as long as their tab, through every link, Back, a reload and signing in or out. The list and a task's screen show it in their address. Opening one of those addresses sets its own choice, even if that's to rule out nothing.
+- Until the server has answered a new choice, the page shows no route, and no count of the tasks that can be finished.
 - An outage's note and estimate are public. The estimate has to be in the future. Once it has passed, the page says "Taking longer than expected", and the option stays broken.
 - A report on several options is saved for all of them or for none. After a refusal, the ones that have changed are deselected. The report's dialog then shows them as they are now, and keeps what was typed, so that they can be selected again.
 - Two options share an outage if their notes and estimates are the same. Unless all the selected options share one, or none has any, both buttons first list each outage, unticked. The report goes to the options with no outage and those of the ticked ones, and can't be sent if there are none. The others are untouched, get no history entry, and are deselected with the rest.

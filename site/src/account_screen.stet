@@ -1,5 +1,6 @@
 // A user's own account.
 import ../../src/account
+import ./channel_picker { home_link }
 import ./layout { Field, Layout }
 
 view AccountScreen() at "/account" in Layout {
@@ -9,7 +10,7 @@ view AccountScreen() at "/account" in Layout {
   <title>"Your account"</title>
   <header>
     <hgroup><h1>"Your account"</h1><p>"You're signed in as {@name}."</p></hgroup>
-    <button on.click={Server.sign_out("/")}>"Sign out"</button>
+    <button on.click={Server.sign_out(home_link())}>"Sign out"</button>
   </header>
   <form
     class="card short-form"

@@ -1,9 +1,11 @@
 // The page. Each screen is a view with an address. To add one, write it in a file of its own and
 // import that file here.
 import calls { CallError }
+import router
 import site
 import ./layout { Layout }
 import ./account_screen
+import ./channel_picker { home_link, task_link }
 import ./desk_screen
 import ./home_screen
 import ./outline_screen
@@ -20,11 +22,18 @@ const config = site.Config {}
 // This takes a screen's place if there's no such address, or if a query that the screen awaits is
 // refused.
 view ErrorPage(error: CallError) at else in Layout {
+  // A withdrawn task's address has to follow the visitor's choice too, or a reload would undo that.
+  task show_choice {
+    restart on router.url, channel_picker.ruled_out
+
+    if router.segments() is ["tasks", id] and not channel_picker.is_in_address() { router.replace(task_link(id)) }
+  }
+
   // If a session has just ended, the layout is already offering a sign-in.
   if error.kind is :signed_out and not Server.session_ended {
     <SignInForm/>
   } else {
     <h1>{error.message}</h1>
-    <a href="/">"See all tasks"</a>
+    <a href={home_link()}>"See all tasks"</a>
   }
 }

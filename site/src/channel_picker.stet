@@ -1,24 +1,69 @@
-// Where a visitor rules channels out. The choice is kept in the address, as in
-// ?without=online-phone, so that a helper can send someone a route that suits them.
+// Where a visitor rules channels out. The choice lasts as long as their tab. It's shown in the
+// address, as in ?without=online-phone, so that a helper can send someone a route that suits them.
+import browser
+import router
 import ../../share/channels { Channel }
 import ./status_parts { ChannelIcon }
+
+const storage_key = "without"
+
+var choice = first_choice()
+pub live ruled_out = ruled_out_by(@choice)
+
+// A visitor's address sets the choice. Other screens can load afresh too, as at a sign-in.
+fn first_choice() -> Text {
+  if router.segments() is [] | ["tasks", _] { return choice_in_address() }
+  stored_choice() else ""
+}
+
+// Back can load an older address afresh, or wake a page that the browser had set aside.
+task catch_up {
+  if stored_choice() is some(stored) and stored != @choice and was_loaded_by_back() {
+    @choice = stored
+  }
+
+  store_choice()
+  loop {
+    await Window.wait_for(["pageshow"])
+    if stored_choice() is some(stored) { @choice = stored }
+  }
+}
+
+// Forward counts too. `router.arrival` takes either for a pasted address.
+fn was_loaded_by_back() -> Bool {
+  loading = window.performance.get_entries_by_type("navigation").first()
+  loading?.as<PerformanceNavigationTiming>()?.type == :back_forward
+}
+
+fn choice_in_address() -> Text { router.query("without") else "" }
+
+pub fn is_in_address() -> Bool { choice_in_address() == @choice }
+
+fn stored_choice() -> Text? { Storage.get(:tab, storage_key) }
+
+fn store_choice() { _ = Storage.set(:tab, storage_key, @choice) }
+
+pub fn toggle(channel: Channel) {
+  @choice = toggled(@choice, channel)
+  store_choice()
+}
 
 pub fn ruled_out_by(without: Str) -> List<Channel> {
   Channel.all.filter(channel => without.split('-').list().has(channel.name))
 }
 
-pub fn toggled(without: Str, channel: Channel) -> Text {
-  ruled_out = ruled_out_by(without)
-  Channel.all.filter(it => ruled_out.has(it) != (it == channel)).map(it => it.name).join("-")
+fn toggled(without: Str, channel: Channel) -> Text {
+  before = ruled_out_by(without)
+  Channel.all.filter(it => before.has(it) != (it == channel)).map(it => it.name).join("-")
 }
 
-// These links carry the visitor's choice to the next screen.
-pub fn home_link(without: Str) -> Href {
-  if without.is_empty() { "/" } else { "/?without={without}" }
+// Link to a visitor's screen by these, so that the choice also reaches a new tab.
+pub fn home_link() -> Href {
+  if @choice.is_empty() { "/" } else { "/?without={@choice}" }
 }
 
-pub fn task_link(id: Str, without: Str) -> Href {
-  if without.is_empty() { "/tasks/{id}" } else { "/tasks/{id}?without={without}" }
+pub fn task_link(id: Str) -> Href {
+  if @choice.is_empty() { "/tasks/{id}" } else { "/tasks/{id}?without={@choice}" }
 }
 
 table refusal(channel: Channel) -> Str {
@@ -27,16 +72,19 @@ table refusal(channel: Channel) -> Str {
   :counter => "I can't get to a counter"
 }
 
+// `without` is the screen's own parameter, which this keeps up to date.
 pub view ChannelPicker(edit without: Text) {
+  task show_in_address {
+    restart on @choice, @without
+
+    @without = @choice
+  }
+
   <fieldset class="channel-picker">
     <legend>"Is there a way that you can't use?"</legend>
     for channel in Channel.all {
       <label class="via-{channel.name}">
-        <input
-          type="checkbox"
-          checked={ruled_out_by(@without).has(channel)}
-          on.change={@without = toggled(@without, channel)}
-        />
+        <input type="checkbox" checked={@ruled_out.has(channel)} on.change={toggle(channel)}/>
         {refusal(channel)}
         <ChannelIcon channel={channel}/>
       </label>

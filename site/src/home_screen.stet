@@ -29,7 +29,7 @@ view HomeScreen(edit search: Text = "", edit without: Text = "") at "/" in Layou
   }
   <div class="finder">
     <h2 aria-live="polite">
-      if @all_routes.any(advice => advice.ruled_out != ruled_out_by(@without)) {
+      if @all_routes.any(advice => advice.ruled_out != channel_picker.ruled_out) {
         "Finding your routes…"
       } else {
         possible = @all_routes.count(advice => advice.route is not none)
@@ -42,7 +42,7 @@ view HomeScreen(edit search: Text = "", edit without: Text = "") at "/" in Layou
     <p class="empty">"No task matches “{@search}”. Try fewer words."</p>
   }
   <ul class="tiles">
-    for advice in @found key advice.task.id { <TaskCard advice={advice} without={@without}/> }
+    for advice in @found key advice.task.id { <TaskCard advice={advice}/> }
   </ul>
 }
 
@@ -58,7 +58,7 @@ fn mentions(shown: TaskStatus, word: Str) -> Bool {
   text_search.contains("{shown.title} {shown.summary} {shown.service_name}", word)
 }
 
-view TaskCard(advice: Advice, without: Str) {
+view TaskCard(advice: Advice) {
   live shown = advice.task
 
   <li class="card task-card">
@@ -66,10 +66,10 @@ view TaskCard(advice: Advice, without: Str) {
       <span class="eyebrow muted">{@shown.service_name}</span>
       <span class="end"><StandingBadge standing={@shown.standing()}/></span>
     </div>
-    <h3><a href={task_link(@shown.id, without)}>{@shown.title}</a></h3>
+    <h3><a href={task_link(@shown.id)}>{@shown.title}</a></h3>
     <p class="muted">{@shown.summary}</p>
     <div class="preview">
-      if advice.ruled_out != ruled_out_by(without) {
+      if advice.ruled_out != channel_picker.ruled_out {
         <span class="muted">"Finding your route…"</span>
       } else if advice.route is some(route) {
         for i, channel in legs.of(route) key i {

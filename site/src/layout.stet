@@ -5,6 +5,7 @@ import widgets/dialog
 import widgets/toasts
 import ../../src/account { Me }
 import ../../src/overview
+import ./channel_picker { home_link }
 import ./sign_in { SignInAgain }
 
 pub view Layout(children: view()) {
@@ -18,7 +19,7 @@ pub view Layout(children: view()) {
   // An invisible screen keeps its typing and its scroll position.
   <div class="shell" class.signed-out={Server.session_ended}>
     <header>
-      <a class="brand" href="/"><Icon name={icons.signpost}/>"Another Way to Apply"</a>
+      <a class="brand" href={home_link()}><Icon name={icons.signpost}/>"Another Way to Apply"</a>
       if @me is some(me) { <Navigation me={me}/> }
       <div class="row">
         if @me is some(me) {
@@ -39,7 +40,7 @@ pub view Layout(children: view()) {
 
 view Navigation(me: Me) {
   <nav aria-label="Main">
-    <NavLink href="/" sections={["", "tasks"]}><Icon name={icons.route}/>"Tasks"</NavLink>
+    <NavLink href={home_link()} sections={["", "tasks"]}><Icon name={icons.route}/>"Tasks"</NavLink>
     <NavLink href="/desk" sections={["desk"]}><Icon name={icons.clipboard_check}/>"Desk"</NavLink>
     if me.is_editor {
       <NavLink href="/editor" sections={["editor"]}>

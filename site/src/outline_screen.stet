@@ -8,6 +8,7 @@ import ../../share/catalog { Step }
 import ../../share/status { OptionStatus, TaskStatus }
 import ../../src/overview
 import ../../src/tasks { Outline }
+import ./channel_picker { task_link }
 import ./layout { Layout }
 import ./status_parts { OptionList, StandingBadge }
 import ./step_forms { EditStepDialog, NewStepDialog }
@@ -31,7 +32,7 @@ view OutlineScreen(id: Text) at "/editor/{id}" in Layout {
   <p class="row">
     <StandingBadge standing={@shown.standing()}/>
     if @shown.is_published {
-      <a href="/tasks/{id}">"See it as a visitor"</a>
+      <a href={task_link(id)}>"See it as a visitor"</a>
     } else {
       <span class="muted">
         "Visitors can't see this yet, but its staff can confirm its options."

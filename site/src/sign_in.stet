@@ -1,12 +1,13 @@
 // Signing in, which loads the page afresh at the same address.
 import ../../src/account
+import ./channel_picker { home_link }
 import ./layout { Field }
 
 pub view SignInForm() {
   <div class="card stack sign-in">
     <hgroup>
       <h1>"Staff sign-in"</h1>
-      <p>"You don't need an account to " <a href="/">"find a way to apply"</a> "."</p>
+      <p>"You don't need an account to " <a href={home_link()}>"find a way to apply"</a> "."</p>
     </hgroup>
     <form on.submit={await Server.account.sign_in(form)}>
       <Field label="Email" name="email" type="email" required autocomplete="username"/>

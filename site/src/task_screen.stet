@@ -5,17 +5,17 @@ import ../../share/channels { Channel }
 import ../../share/legs
 import ../../share/status { StepStatus, TaskStatus }
 import ../../src/visitors
-import ./channel_picker { ChannelPicker, home_link, ruled_out_by, toggled }
+import ./channel_picker { ChannelPicker, home_link, ruled_out_by, toggle }
 import ./layout { Layout }
 import ./route_map { RouteMap }
 
 view TaskScreen(id: Text, edit without: Text = "") at "/tasks/{id}" in Layout {
   live advice = await Server.visitors.route(id, ruled_out_by(@without))
-  live ruled_out = ruled_out_by(@without)
+  live ruled_out = channel_picker.ruled_out
   live shown = @advice.task
 
   <title>{@shown.title}</title>
-  <a class="back-link" href={home_link(@without)}><Icon name={icons.arrow_left}/>"All tasks"</a>
+  <a class="back-link" href={home_link()}><Icon name={icons.arrow_left}/>"All tasks"</a>
   <hgroup>
     <p class="eyebrow">{@shown.service_name}</p>
     <h1>{@shown.title}</h1>
@@ -48,7 +48,7 @@ view TaskScreen(id: Text, edit without: Text = "") at "/tasks/{id}" in Layout {
           <NoRoute
             shown={@shown}
             ruled_out={@ruled_out}
-            on.allow={@without = toggled(@without, value)}
+            on.allow={toggle(value)}
           />
         }
       </div>
