@@ -15,6 +15,15 @@ test "a trip to a counter is only suggested if it saves a switch" {
   expect route == some([:online, :phone, :phone])
 }
 
+test "of the routes with the fewest switches, the one with the fewest trips wins" {
+  expect best_route([[:online, :counter], [:phone, :counter], [:phone], [:counter]])
+    == some([:online, :phone, :phone, :counter])
+  expect best_route([[:counter], [:phone, :counter], [:phone], [:counter]])
+    == some([:counter, :counter, :phone, :counter])
+  expect best_route([[:online, :counter], [:counter], [:phone, :counter]])
+    == some([:counter, :counter, :counter])
+}
+
 test "of other equal routes, the one that switches later wins, and then the earlier channel" {
   expect best_route([[:phone], [:online, :phone], [:online]]) == some([:phone, :phone, :online])
   expect best_route([[:online, :phone, :counter]]) == some([:online])
