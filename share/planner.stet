@@ -21,20 +21,41 @@ pub spec fn is_best(found: List<Channel>?, usable: [List<Channel>]) -> Bool {
   }
 }
 
-// Of the routes with the fewest switches, one with no trip to a counter wins. After that, each leg
-// is as long as it can be, and online comes before phone, and phone before counter.
+// How many unbroken runs of counter steps a route has, from step `start` on.
+pub spec fn trips_from(route: [Channel], start: Int) -> Int {
+  if start < 0 or start >= route.size { return 0 }
+  ends_trip =
+    route[start] is :counter and (start + 1 == route.size or route[start + 1] is not :counter)
+  trips_from(route, start + 1) + (if ends_trip { 1 } else { 0 })
+}
+
+// How many steps in a row are done by the same channel, from step `start` on.
+spec fn leg_from(route: [Channel], start: Int) -> Int {
+  claim result >= 1
+
+  if start < 0 or start + 1 >= route.size or route[start + 1] != route[start] { return 1 }
+  leg_from(route, start + 1) + 1
+}
+
+// Of the routes with as many switches, the one with the fewest trips wins, and then it goes by
+// legs.
 pub spec fn wins_ties(route: [Channel], usable: [List<Channel>]) -> Bool {
-  has_best_legs(route, usable, :online)
-    and has_best_legs(route, usable, :phone)
-    and if route.has(:counter) {
-      has_best_legs(route, usable, :counter) and every other: List<Channel> {
-        if is_route(other, usable) and not other.has(:counter) {
-          switches_in(route, route.size) < switches_in(other, other.size)
-        }
-      }
-    } else {
-      true
+  every other: List<Channel> {
+    if is_route(other, usable)
+        and switches_in(other, other.size) == switches_in(route, route.size) {
+      trips_from(route, 0) < trips_from(other, 0)
+        or (trips_from(route, 0) == trips_from(other, 0) and wins_on_legs(route, other, 0))
     }
+  }
+}
+
+// At the first leg that differs, if any does, `route` has the longer, or else the earlier channel.
+spec fn wins_on_legs(route: [Channel], other: [Channel], start: Int) -> Bool {
+  if start < 0 or start >= route.size or start >= other.size { return true }
+  leg = leg_from(route, start)
+  if leg != leg_from(other, start) { return leg > leg_from(other, start) }
+  if route[start] != other[start] { return Int(route[start]) < Int(other[start]) }
+  wins_on_legs(route, other, start + leg)
 }
 
 // Each leg goes at least as far as `rival` could have, and further if `rival` is the earlier

@@ -65,14 +65,15 @@ pub fn first_ranked(usable: [List<Channel>]) -> List<Channel>? {
 }
 
 // The order in NOTES.md, as a key to sort whole routes by.
-fn rank(route: [Channel]) -> (Int, Bool, List<Int>, List<Int>) {
-  var negated_lengths = List<Int>()
+fn rank(route: [Channel]) -> (Int, Int, List<(Int, Int)>) {
+  var legs = List<(Int, Channel)>()
   for i, channel in route {
-    if i == 0 or channel != route[i - 1] { negated_lengths.push(0) }
-    negated_lengths[negated_lengths.size - 1] -= 1
+    if i == 0 or channel != route[i - 1] { legs.push((0, channel)) }
+    legs[legs.size - 1].0 += 1
   }
 
-  (changes(route), route.has(:counter), negated_lengths, route.map(it => preference(it)))
+  trips = legs.count(leg => leg.1 is :counter)
+  (changes(route), trips, legs.map(((length, channel)) => (-length, preference(channel))))
 }
 
 table preference(channel: Channel) -> Int {
