@@ -4,10 +4,9 @@
 - **How closely should addresses and numbers be checked?** Here a web address only has to begin with https://, and a number can be any text. So a bare "https://" is saved, and the link for "555 0100 (9-5)" dials 555010095.
 - **Should the sample be published as it's loaded?** Here it is, with no question asked, so one press on a new live site shows the public made-up numbers and outages.
 - **Should "today" take opening hours into account?** Here hours are shown beside a step, and don't change the route. Staff report an unplanned closure as an outage.
-- **If a counter can't be avoided, should fewer trips to one win a tie?** Here they don't, since the longer leg wins. So a visitor can be told "counter, counter, phone, counter" when "online, phone, phone, counter" has as few switches, and saves a trip.
 
 ## Rules that always hold
-An *option* is one way to do one step: online, by phone or at a counter. Those three are the *channels*. A *switch* is two steps in a row that are done by different channels.
+An *option* is one way to do one step: online, by phone or at a counter. Those three are the *channels*. A *switch* is two steps in a row that are done by different channels. A *leg* is an unbroken run of steps on one channel, and a *trip* is a leg at a counter.
 
 ### Who may see and do what
 | Person | Sees | Does |
@@ -20,7 +19,7 @@ An *option* is one way to do one step: online, by phone or at a counter. Those t
 - My route covers every step, in order, and uses only options that are listed and reported as working.
 - My route never sends me to an address or number that staff haven't confirmed.
 - My route never uses a channel that I ruled out.
-- No other such route has fewer switches than mine.
+- No other such route has fewer switches than mine, and none with as few has fewer trips.
 - I'm only told that there's no route when there is none.
 - An editor sees every published task that has no working route left.
 
@@ -38,7 +37,7 @@ An *option* is one way to do one step: online, by phone or at a counter. Those t
 - Neither a visitor nor another service's staff can see a draft, or tell it from a task that's been deleted.
 
 ## Other rules
-- Of routes with equally few switches, one with no trip to a counter wins. After that, each leg is as long as it can be, and online comes before phone, and phone before counter.
+- Routes with equally few switches and trips are compared leg by leg from the start. The longer leg wins, and then online before phone before counter.
 - A visitor's latest choice of channels to rule out lasts as long as their tab, through every link, Back, a reload and signing in or out. The list and a task's screen show it in their address. Opening one of those addresses sets its own choice, even if that's to rule out nothing.
 - Until the server has answered a new choice, the page shows no route, and no count of the tasks that can be finished.
 - An outage's note and estimate are public. The estimate has to be in the future. Once it has passed, the page says "Taking longer than expected", and the option stays broken.

@@ -1,5 +1,5 @@
-// Finds a route with the fewest switches. A route has one channel for each step, and `usable` lists
-// the channels that each step could be done by.
+// Finds a route with the fewest switches, and then the fewest trips to a counter. A route has one
+// channel for each step, and `usable` lists the channels that each step could be done by.
 import ./channels { Channel }
 
 pub spec fn is_route(route: [Channel], usable: [List<Channel>]) -> Bool {
@@ -58,37 +58,27 @@ spec fn wins_on_legs(route: [Channel], other: [Channel], start: Int) -> Bool {
   wins_on_legs(route, other, start + leg)
 }
 
-// Each leg goes at least as far as `rival` could have, and further if `rival` is the earlier
-// channel.
-spec fn has_best_legs(route: [Channel], usable: [List<Channel>], rival: Channel) -> Bool {
-  route.size <= usable.size and every start in 0..route.size {
-    if start == 0 or route[start] != route[start - 1] {
-      comes_first = route[start] == rival or route[start] is :online or rival is :counter
-      every end in start..=usable.size {
-        if every i in start..end { usable[i].has(rival) } {
-          is_one_channel(route, start, if comes_first { end } else { end + 1 })
-        }
-      }
-    }
-  }
-}
-
 pub fn best_route(usable: [List<Channel>]) -> List<Channel>? {
   claim (result is none) == usable.any(channels => channels.is_empty())
   claim is_best(result, usable)
   claim if result is some(route) { wins_ties(route, usable) }
 
-  best = try longest_stretches(usable)
+  plans = plans_for(usable)
+  var route = List<Channel>()
+  for i in 0..usable.size {
+    invariant route.size == i and follows(route, plans, usable)
 
-  // Nobody is sent to a counter if they can do as well from home.
-  remote = usable.map(channels => channels.filter(channel => channel is not :counter))
-  from_home = longest_stretches(remote) else return best
-  prove every start in 0..usable.size {
-    reach(remote, start, :online) == reach(usable, start, :online)
-      and reach(remote, start, :phone) == reach(usable, start, :phone)
+    next = try best_after(route.last(), plans[i])
+    route.push(next.channel)
   }
 
-  if switch_count(from_home) <= switch_count(best) { from_home } else { best }
+  prove every other: List<Channel> {
+    if is_route(other, usable) { beats(route, other) }
+  } by {
+    if is_route(other, usable) { beats_any(route, other, plans, usable) }
+  }
+
+  route
 }
 
 pub fn switch_count(route: [Channel]) -> Int {
@@ -102,83 +92,202 @@ pub fn switch_count(route: [Channel]) -> Int {
   count
 }
 
-// This stays on one channel for as long as any channel allows, and only then switches. Every other
-// route has to switch somewhere in each of those stretches too, so none can do better.
-fn longest_stretches(usable: [List<Channel>]) -> List<Channel>? {
-  claim (result is none) == usable.any(channels => channels.is_empty())
-  claim is_best(result, usable)
-  claim if result is some(found) {
-    every rival: Channel { has_best_legs(found, usable, rival) }
+// The best way to finish a task from some step on, if that step is done by `channel`. `leg` is how
+// many steps it stays on that.
+data Plan { channel: Channel, switches: Size, trips: Size, leg: Size }
+
+// Each step has a plan for each of its channels. These are worked out from the last step back, and
+// there's an empty list after that one.
+fn plans_for(usable: [List<Channel>]) -> List<List<Plan>> {
+  claim are_plans(result, usable, 0)
+
+  var plans = List.filled(usable.size + 1, List<Plan>())
+  for i in reverse 0..usable.size {
+    invariant are_plans(plans, usable, i + 1)
+
+    plans[i] = usable[i].map(channel => Plan(channel, plans[i + 1]))
   }
 
-  var route = List<Channel>()
-  while route.size < usable.size {
-    invariant route.size <= usable.size and every i in 0..route.size { usable[i].has(route[i]) }
-    invariant every other: List<Channel> {
-      if is_route(other, usable) { is_ahead(route, other) }
-    }
+  plans
+}
 
-    spec shorter = route
-    start = route.size
-    channel = try usable[start].max_by(it => (reach(usable, start, it), -Int(it)))
-    route.grow_by(reach(usable, start, channel) - start, channel)
-    prove every other: List<Channel> {
-      if is_route(other, usable) { is_ahead(route, other) }
-    } by {
-      if is_route(other, usable) { stays_ahead(shorter, route, other) }
-    }
+fn Plan.new(channel: Channel, later: [Plan]) -> Plan {
+  claim result.channel == channel and is_least(result, later)
+
+  trip = if channel is :counter { 1 } else { 0 }
+  next = best_after(channel, later) else return Plan { channel, switches: 0, trips: trip, leg: 1 }
+  if next.channel == channel { return Plan { ..next, leg: next.leg + 1 } }
+  Plan { channel, switches: next.switches + 1, trips: next.trips + trip, leg: 1 }
+}
+
+// Which of a step's plans to go on with. `previous` is the channel of the step before, if any.
+fn best_after(previous: Channel?, plans: [Plan]) -> Plan? {
+  claim (result is none) == plans.is_empty()
+  claim if result is some(best) { plans.has(best) and ranks_first(best, previous, plans) }
+
+  plans.min_by(plan => plan.rank_after(previous))
+}
+
+// Leaving a counter completes one more trip, and staying on a channel makes its leg longer.
+fn Plan.rank_after(self, previous: Channel?) -> (Int, Int, Int, Int, Int) {
+  switch = if previous == @channel { 0 } else { 1 }
+  trip = if previous == :counter { switch } else { 0 }
+  (@switches + switch, @trips + trip, switch, -@leg, Int(@channel))
+}
+
+// ## Why no route is better
+
+// A cost is the switches, the trips and the negated length of the first leg, so less is better.
+spec fn cost_from(route: [Channel], start: Int) -> (Int, Int, Int) {
+  switches = switches_in(route, route.size) - switches_in(route, start + 1)
+  (switches, trips_from(route, start), -leg_from(route, start))
+}
+
+spec fn Plan.cost(self) -> (Int, Int, Int) { (@switches, @trips, -@leg) }
+
+// What it costs to do one step by `channel`, and then this plan.
+spec fn Plan.cost_after(self, channel: Channel) -> (Int, Int, Int) {
+  if channel == @channel { return (@switches, @trips, -@leg - 1) }
+  (@switches + 1, @trips + (if channel is :counter { 1 } else { 0 }), -1)
+}
+
+// A plan costs as much as the cheapest way on to one of the next step's.
+spec fn is_least(plan: Plan, later: [Plan]) -> Bool {
+  if later.is_empty() {
+    return plan.cost() == (0, if plan.channel is :counter { 1 } else { 0 }, -1)
   }
 
-  route
+  plan.leg >= 1
+    and (any next in later { plan.cost() == next.cost_after(plan.channel) })
+    and every next in later { plan.cost() <= next.cost_after(plan.channel) }
 }
 
-// The first step from `start` on that can't be done by `channel`, or else the number of steps.
-fn reach(usable: [List<Channel>], start: Size, channel: Channel) -> Size {
-  require start <= usable.size
-  claim start <= result <= usable.size
-  claim every i in start..result { usable[i].has(channel) }
-  claim result == usable.size or not usable[result].has(channel)
-
-  var end = start
-  while end < usable.size and usable[end].has(channel) { end += 1 }
-  end
+spec fn are_plans(plans: [List<Plan>], usable: [List<Channel>], start: Int) -> Bool {
+  plans.size == usable.size + 1
+    and plans[usable.size].is_empty()
+    and every i in max(start, 0)..usable.size {
+      (every channel in usable[i] {
+        any plan in plans[i] { plan.channel == channel }
+      }) and every plan in plans[i] { usable[i].has(plan.channel) and is_least(plan, plans[i + 1]) }
+    }
 }
 
-// ## Why no route has fewer switches
-
-// `begun` has switched no more often than `other` has in the same steps, and by the next step
-// `other` has switched more. So `begun` can afford to switch there.
-spec fn is_ahead(begun: [Channel], other: [Channel]) -> Bool {
-  (done, switches) = (begun.size, switches_in(begun, begun.size))
-  switches <= switches_in(other, done)
-    and (done == 0 or done == other.size or switches < switches_in(other, done + 1))
+spec fn ranks_first(best: Plan, previous: Channel?, plans: [Plan]) -> Bool {
+  every plan in plans { best.rank_after(previous) <= plan.rank_after(previous) }
 }
 
-// A route stays ahead when it adds a stretch on one channel that `other` can't outlast.
-proof fn stays_ahead(shorter: [Channel], longer: [Channel], other: [Channel]) {
-  require shorter.size < longer.size <= other.size and is_ahead(shorter, other)
-  require every i in 0..shorter.size { longer[i] == shorter[i] }
-  require is_one_channel(longer, shorter.size, longer.size)
-  require longer.size == other.size or not is_one_channel(other, shorter.size, longer.size + 1)
-  claim is_ahead(longer, other)
-
-  switches_grow(longer, shorter.size, longer.size)
-  switches_grow(other, shorter.size, longer.size)
-
-  // `other` can't stay on one channel for a step more than the stretch, so it has switched by then.
-  if longer.size < other.size { switches_grow(other, shorter.size, longer.size + 1) }
+// So far, `route` has gone on with the best plan at each step.
+spec fn follows(route: [Channel], plans: [List<Plan>], usable: [List<Channel>]) -> Bool {
+  route.size <= usable.size < plans.size and every i in 0..route.size {
+    usable[i].has(route[i]) and any plan in plans[i] {
+      plan.channel == route[i] and ranks_first(plan, route.get(i - 1), plans[i])
+    }
+  }
 }
 
-spec fn is_one_channel(route: [Channel], start: Int, end: Int) -> Bool {
-  0 <= start and end <= route.size and every i in start..end { route[i] == route[start] }
+spec fn beats(route: [Channel], other: [Channel]) -> Bool {
+  mine = (switches_in(route, route.size), trips_from(route, 0))
+  theirs = (switches_in(other, other.size), trips_from(other, 0))
+  mine < theirs or (mine == theirs and wins_on_legs(route, other, 0))
 }
 
-// The count never falls, and it stands still just while a route keeps to one channel.
-proof fn switches_grow(route: [Channel], start: Int, end: Int) {
-  require 0 <= start < end <= route.size
-  claim switches_in(route, start + 1) <= switches_in(route, end)
-  claim (switches_in(route, start + 1) == switches_in(route, end))
-    == is_one_channel(route, start, end)
+// No route does better from a step on than the plan for its channel there.
+proof fn plan_is_least(other: [Channel], plans: [List<Plan>], usable: [List<Channel>], at: Int) {
+  require are_plans(plans, usable, 0) and is_route(other, usable) and 0 <= at < usable.size
+  claim every plan in plans[at] {
+    if plan.channel == other[at] { plan.cost() <= cost_from(other, at) }
+  }
 
-  if start + 1 < end { switches_grow(route, start, end - 1) }
+  if at + 1 < usable.size {
+    plan_is_least(other, plans, usable, at + 1)
+    prove any next in plans[at + 1] {
+      next.channel == other[at + 1] and next.cost_after(other[at]) <= cost_from(other, at)
+    }
+  }
+}
+
+// A route that follows the plans costs what they say.
+proof fn plan_is_met(route: [Channel], plans: [List<Plan>], usable: [List<Channel>], at: Int) {
+  require are_plans(plans, usable, 0) and follows(route, plans, usable)
+  require 0 <= at < route.size == usable.size
+  claim every plan in plans[at] {
+    if plan.channel == route[at] { plan.cost() == cost_from(route, at) }
+  }
+
+  if at + 1 < usable.size {
+    plan_is_met(route, plans, usable, at + 1)
+    prove any next in plans[at + 1] {
+      next.cost_after(route[at]) == cost_from(route, at)
+        and ranks_first(next, route[at], plans[at + 1])
+    }
+
+    prove every next in plans[at + 1] { cost_from(route, at) <= next.cost_after(route[at]) }
+  }
+}
+
+// Where a route's steps from `start` on would rank, if they were a plan.
+spec fn rank_from(route: [Channel], previous: Channel?, start: Int) -> (Int, Int, Int, Int, Int) {
+  channel = route.get(start) else return (0, 0, 0, 0, 0)
+  (switches, trips, leg) = cost_from(route, start)
+  switch = if previous == channel { 0 } else { 1 }
+  trip = if previous == :counter { switch } else { 0 }
+  (switches + switch, trips + trip, switch, leg, Int(channel))
+}
+
+// So nothing that another route does from a step on would rank before what it does.
+proof fn goes_on_best(
+  route: [Channel],
+  other: [Channel],
+  plans: [List<Plan>],
+  usable: [List<Channel>],
+  at: Int,
+) {
+  require are_plans(plans, usable, 0) and follows(route, plans, usable) and is_route(other, usable)
+  require 0 <= at < route.size == usable.size
+  claim rank_from(route, route.get(at - 1), at) <= rank_from(other, route.get(at - 1), at)
+
+  plan_is_met(route, plans, usable, at)
+  plan_is_least(other, plans, usable, at)
+  previous = route.get(at - 1)
+  prove any plan in plans[at] { plan.rank_after(previous) <= rank_from(other, previous, at) }
+  prove every plan in plans[at] { rank_from(route, previous, at) <= plan.rank_after(previous) }
+}
+
+// If another route is level with it from a step on, and has the same channel there, it wins on
+// legs.
+proof fn legs_win(
+  route: [Channel],
+  other: [Channel],
+  plans: [List<Plan>],
+  usable: [List<Channel>],
+  at: Int,
+) {
+  require are_plans(plans, usable, 0) and follows(route, plans, usable) and is_route(other, usable)
+  require 0 <= at < route.size == usable.size
+  claim if route[at] == other[at]
+      and cost_from(route, at).0 == cost_from(other, at).0
+      and trips_from(route, at) == trips_from(other, at) {
+    wins_on_legs(route, other, at)
+  }
+
+  if at + 1 < usable.size {
+    goes_on_best(route, other, plans, usable, at + 1)
+    legs_win(route, other, plans, usable, at + 1)
+  }
+}
+
+proof fn beats_any(
+  route: [Channel],
+  other: [Channel],
+  plans: [List<Plan>],
+  usable: [List<Channel>],
+) {
+  require are_plans(plans, usable, 0) and follows(route, plans, usable) and is_route(other, usable)
+  require route.size == usable.size
+  claim beats(route, other)
+
+  if not usable.is_empty() {
+    goes_on_best(route, other, plans, usable, 0)
+    legs_win(route, other, plans, usable, 0)
+  }
 }

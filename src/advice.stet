@@ -3,7 +3,7 @@ import ../share/catalog { Offer, Step }
 import ../share/channels { Channel }
 import ../share/findings { Report }
 import ../share/planner
-import ../share/planner { switches_in }
+import ../share/planner { switches_in, trips_from }
 import ../share/status { OptionStatus, StepStatus, TaskStatus }
 import ./state { SavedReport, State, Task, option_key }
 
@@ -27,7 +27,8 @@ pub spec fn is_sound(advice: Advice, db: State, ruled_out: [Channel]) -> Bool {
     and every other: List<Channel> {
       if works(other, db, id, saved.steps, ruled_out) {
         advice.route is some(best)
-          and switches_in(best, best.size) <= switches_in(other, other.size)
+          and (switches_in(best, best.size), trips_from(best, 0))
+            <= (switches_in(other, other.size), trips_from(other, 0))
       }
     }
 }
