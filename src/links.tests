@@ -3,7 +3,8 @@ import test_tabs { css, open_tab }
 import server/scenarios
 import ../share/catalog { Offer }
 import ./main { play }
-import ./town { working_town }
+import ./tasks { outline_of }
+import ./town { new_town, working_town }
 
 with scenarios, test_tabs
 
@@ -45,5 +46,74 @@ test "a number that ends in a bracket isn't dialed" {
     expect tab.texts(css(".via-phone .contact")) == ["(202) 555-0141", "555 0100 (9-5)"]
     expect tab.texts(css("a.contact")) == ["(202) 555-0141"]
     expect tab.attribute(css("a.contact"), "href") == "tel:2025550141"
+  })
+}
+
+// ## Any address or number
+
+table Scheme | text: Str   | is_good: Bool {
+  lower      | "https://"  | true
+  upper      | "HTTPS://"  | true
+  mixed      | "hTtPs://"  | true
+  plain      | "http://"   | false
+  short      | "https:/"   | false
+  indented   | " https://" | false
+}
+
+table Piece | text: Str   | can_begin: Bool | is_space: Bool {
+  name      | "a.example" | true            | false
+  digit     | "1"         | true            | false
+  accented  | "é"         | true            | false
+  slash     | "/"         | false           | false
+  dot       | "."         | false           | false
+  space     | " "         | false           | true
+  no_break  | "\u{a0}"    | false           | true
+}
+
+type Pieces = List<Piece> where it.size <= 4
+
+test "a new or changed address is saved just if it could work" (
+  scheme: Scheme,
+  pieces: Pieces,
+  is_new_step: Bool,
+) {
+  set_time_limit(5m)
+  play(() => {
+    town = new_town()
+    address = "{scheme.text}{pieces.map(it => it.text).join("")}"
+    tab = town.editor.open_tab("/editor/{town.permit}")
+    tab.click(if is_new_step { "Add step" } else { "Edit Pay" })
+    if is_new_step {
+      tab.type("Title", "Sign")
+      tab.click("Online")
+    }
+
+    tab.type("Web address", address)
+    tab.click("Save step")
+    is_good =
+      scheme.is_good and pieces.first()?.can_begin == true and not pieces.any(it => it.is_space)
+    expect outline_of(town.editor, town.permit).steps
+        .any(it => it.details.online?.contact == address)
+      == is_good
+    expect tab.count(css("dialog :is(.field-error, .form-error)")) == (if is_good { 0 } else { 1 })
+  })
+}
+
+test "a number's link dials just that number, and a bracketed remark gets none" {
+  play(() => {
+    town = working_town()
+    (number, digits) = each(("555 0100", "5550100"), ("+1 (202) 555-0141", "+12025550141"))
+    remark = each("", " (9-5)", "(24)")
+
+    // A number that's copied from an address book can end in an unseen mark.
+    padding = each("", " ", "\u{202c}")
+    town.set_offer("Pay", :phone, Offer { contact: "{number}{remark}{padding}" })
+    town.report("Pay", :phone, :working)
+    tab = open_tab("/tasks/{town.permit}?without=online")
+    expect tab.count(css("li:nth-child(2) .contact")) == 1
+    expect tab.count(css("li:nth-child(2) a")) == (if remark.is_empty() { 1 } else { 0 })
+    if remark.is_empty() {
+      expect tab.attribute(css("li:nth-child(2) a"), "href") == "tel:{digits}"
+    }
   })
 }
