@@ -1,7 +1,6 @@
 # Notes
 
 ## Open questions
-- **How closely should addresses and numbers be checked?** Here a web address only has to begin with https://, and a number can be any text. So a bare "https://" is saved, and the link for "555 0100 (9-5)" dials 555010095.
 - **Should the sample be published as it's loaded?** Here it is, with no question asked, so one press on a new live site shows the public made-up numbers and outages.
 - **Should "today" take opening hours into account?** Here hours are shown beside a step, and don't change the route. Staff report an unplanned closure as an outage.
 
@@ -49,6 +48,7 @@ An *option* is one way to do one step: online, by phone or at a counter. Those t
 - A report from before addresses were saved with them counts for the one that its option had at the upgrade. If the option was off its step then, its "working" counts for none.
 - An option that's taken off a step and put back has the report that it had before.
 - A service is a team with any number of tasks. An editor has to join its staff to report, and joining isn't recorded.
+- A web address that's added or changed needs "https://" in any case, then a letter or digit, and no spaces. One that's saved already still opens, and doesn't hold up other edits of its step.
 - A step that's added to a published task leaves it with no route until staff confirm one of its options. They can confirm a draft's options before it's published.
 - A service can only be deleted once it has no tasks, and its history goes with it.
 - No two services have the same name, whatever its case.

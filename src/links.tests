@@ -56,7 +56,7 @@ table Scheme | text: Str   | is_good: Bool {
   upper      | "HTTPS://"  | true
   mixed      | "hTtPs://"  | true
   plain      | "http://"   | false
-  short      | "https:/"   | false
+  no_colon   | "https//"   | false
   indented   | " https://" | false
 }
 

@@ -1,5 +1,6 @@
 // How an editor writes a task and breaks it into steps.
 import calls { Edit, Seen }
+import unicode
 import server/backend { Tx }
 import ../share/catalog { Step, StepDetails, TaskDetails }
 import ./access { Editor }
@@ -98,6 +99,7 @@ export mutation add_step(
   }
 
   var task = access.task_to_edit(db, editor, id)
+  check_web_address(details)
   task.steps.push(Step { id: tx.new_id(), details })
   db.tasks.put(id, task)
 }
@@ -117,7 +119,9 @@ export mutation update_step(
 
   var task = access.task_to_edit(db, editor, id)
   position = position_of(task.steps, step_id)
-  details = change.over(task.steps[position].details)
+  saved = task.steps[position].details
+  details = change.over(saved)
+  if details.online?.contact != saved.online?.contact { check_web_address(details) }
   task.steps[position].details = details
   db.tasks.put(id, task)
   details
@@ -151,6 +155,18 @@ export mutation remove_step(editor: Editor, edit db: State, id: Text, seen: Seen
   task.steps.retain(step => step.id != seen.value.id)
   db.tasks.put(id, task)
   db.remove_reports(id, seen.value.id)
+}
+
+// StepDetails has already made sure that it starts with https://.
+fn check_web_address(details: StepDetails) {
+  offer = details.online else return
+  (_, rest) = offer.contact.cut_text("://")
+  (start, _) =
+    unicode.split_prefix_where(rest else "", c => unicode.is_letter(c) or unicode.is_digit(c))
+  if start.is_empty() or unicode.words(offer.contact) != [offer.contact] {
+    message = "After https://, a web address needs a letter or a digit, and no spaces."
+    fail calls.invalid(message, field: "online.contact")
+  }
 }
 
 fn position_of(steps: [Step], step_id: Str) -> Size {

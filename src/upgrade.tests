@@ -1,7 +1,8 @@
+import test_tabs { css }
 import server/saved_state
 import server/scenarios { anonymous, kill, start }
 import server/store
-import ../share/catalog { Offer, Step, TaskDetails }
+import ../share/catalog { Offer, Step, StepDetails, TaskDetails }
 import ../share/channels { Channel }
 import ../share/findings { Finding }
 import ./account { signed_in }
@@ -39,6 +40,16 @@ fn first_release() {
         is_published: true,
       })
 
+      spaced = StepDetails { title: "Ask", online: Offer { contact: "https://a.example/ask now" } }
+      db.tasks.insert("appeal", Task {
+        service_id: "parking",
+        details: TaskDetails { title: "Appeal" },
+        steps: [Step { id: "ask", details: spaced }],
+        is_published: true,
+      })
+
+      confirmed = FirstReport { finding: :working, at: Moment.epoch(), revision: 1 }
+      db.reports.insert(option_key("appeal", "ask", :online), confirmed)
       for channel in Channel.all {
         finding = if channel is :phone { broken } else { :working }
         report = FirstReport { finding, at: Moment.epoch(), revision: 3 }
@@ -75,5 +86,18 @@ test "an earlier release's reports count for the addresses that there were at th
     town.set_offer("Pay", :online, Offer { contact: "https://town.example/apply" })
     expect town.route([]) == "online"
     expect town.latest_report("Pay", :online)?.at == Moment.epoch()
+  })
+}
+
+test "a saved address that would now be refused still opens, and its step can be edited"
+    with scenarios, test_tabs {
+  scenarios.run(either_release, settings: ["RELEASE=first"] + main.test_settings(), () => {
+    tab = signed_in("editor").open_tab("/editor/appeal")
+    tab.click("Edit Ask")
+    tab.type("Online hours (optional)", "All day")
+    tab.click("Save step")
+    tab.click("See it as a visitor")
+    expect tab.has_text(css(".way-in"), "All day")
+    expect tab.attribute(css(".way-in a"), "href") == "https://a.example/ask%20now"
   })
 }

@@ -1,6 +1,7 @@
 // A task drawn as a metro map. Each channel has a lane, each option is a stop, and the route is a
 // line through the stops that it uses. What to do at each step is written beside its stops.
 import icons { Icon }
+import unicode
 import widgets/relative_time { RelativeTime }
 import ../../share/channels { Channel }
 import ../../share/status { OptionStatus, StepStatus }
@@ -93,7 +94,15 @@ view Contact(option: OptionStatus) {
 fn link_to(option: OptionStatus) -> Href? {
   match option.channel {
     :online => safe_href(option.offer.contact)
+    :phone if ends_in_remark(option.offer.contact) => none
     :phone => Href.tel(option.offer.contact)
     :counter => none
   }
 }
+
+// A link would dial its digits too, as in "555 0100 (9-5)". A copied number may end in unseen marks.
+fn ends_in_remark(number: Str) -> Bool {
+  number.chars.list().last_where(c => not is_unseen(c)) == ')'
+}
+
+fn is_unseen(c: Char) -> Bool { unicode.is_default_ignorable(c) or unicode.trim("{c}").is_empty() }
