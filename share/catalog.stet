@@ -14,8 +14,8 @@ pub data TaskDetails { title: Title, summary: Paragraph = "" }
 // How to reach one option. `contact` is a web address, a phone number or a street address.
 pub data Offer { contact: Contact, hours: Paragraph = "" }
 
-// A channel is none if the step can't be done that way. Saved steps have to pass the `where` too, so
-// the rest of the test for a new web address is in src/tasks.stet.
+// A channel is none if the step can't be done that way. Saved steps have to pass the `where` too,
+// so the rest of the test for a new web address is in src/tasks.stet.
 pub data StepDetails {
   title: Title,
   guidance: Paragraph = "",
@@ -25,7 +25,8 @@ pub data StepDetails {
 }
   where online is not none or phone is not none or counter is not none,
     "Choose at least one way to do this step.",
-    online?.contact.lower_ascii().starts_with("https://") != false, "Start the web address with https://."
+    online?.contact.lower_ascii().starts_with("https://") != false,
+    "Start the web address with https://."
 
 pub data Step { key id: Text, details: StepDetails }
 

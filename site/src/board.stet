@@ -114,7 +114,8 @@ view ReportBar(tiles: [Tile], edit selected: List<Tile>) {
     @selected.retain(
       tile => not @refused.has(tile.seen) or @current.any(it => {
         it == tile.seen
-          or (@dialog_kind == :outage and SeenOption { ..it, contact: tile.seen.contact } == tile.seen)
+          or (@dialog_kind == :outage
+            and SeenOption { ..it, contact: tile.seen.contact } == tile.seen)
       })
     )
   }
@@ -143,7 +144,18 @@ view ReportBar(tiles: [Tile], edit selected: List<Tile>) {
     }
     <fieldset class="row end" disabled={@selected.is_empty()}>
       <button class="danger" on.click={@dialog_kind = :outage}>"Report outage"</button>
-      <button class="primary" on.click={if is_mixed(@selected) { @dialog_kind = :working } else { await report(@selected, :working) }}>"Report working"</button>
+      <button
+        class="primary"
+        on.click={
+          if is_mixed(@selected) {
+            @dialog_kind = :working
+          } else {
+            await report(@selected, :working)
+          }
+        }
+      >
+        "Report working"
+      </button>
     </fieldset>
   </div>
   if @dialog_kind is some(kind) {

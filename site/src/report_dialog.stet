@@ -41,7 +41,10 @@ pub view ReportDialog(
     >
       <h2>{kind.title}</h2>
       if @is_asking {
-        <OutageChoices tiles={@first_selected.filter(it => @selected.has(it))} ticked={edit @ticked}/>
+        <OutageChoices
+          tiles={@first_selected.filter(it => @selected.has(it))}
+          ticked={edit @ticked}
+        />
         <p>"This report is for {@affected.size.with_noun("option", "options")}."</p>
       }
       <ul class="affected">
@@ -61,7 +64,11 @@ pub view ReportDialog(
       if kind is :outage {
         <label>
           "What's wrong? (optional)"
-          <textarea name="note" value={@earlier?.note else ""} autofocus={not @is_asking}></textarea>
+          <textarea
+            name="note"
+            value={@earlier?.note else ""}
+            autofocus={not @is_asking}
+          ></textarea>
           <small>"Visitors will see this."</small>
         </label>
         <label>
@@ -72,7 +79,9 @@ pub view ReportDialog(
       }
       <footer>
         <button type="button" on.click={on.close()}>"Cancel"</button>
-        <button class="primary" disabled={@is_asking and @affected.is_empty()}>"Send report"</button>
+        <button class="primary" disabled={@is_asking and @affected.is_empty()}>
+          "Send report"
+        </button>
       </footer>
     </form>
   </dialog.Dialog>
@@ -80,14 +89,18 @@ pub view ReportDialog(
 
 view OutageChoices(tiles: [Tile], edit ticked: List<Outage>) {
   <fieldset>
-    <legend>"Tick any outage that this report should end or replace. The others stay as they are."</legend>
+    <legend>
+      "Tick any outage that this report should end or replace. The others stay as they are."
+    </legend>
     for outage in Set.of(tiles.filter_map(tile => tile.status.outage())) key outage {
       <div class="outage">
         <label>
           <input
             type="checkbox"
             checked={@ticked.has(outage)}
-            on.change={if checked { @ticked.push(outage) } else { @ticked.retain(it => it != outage) }}
+            on.change={
+              if checked { @ticked.push(outage) } else { @ticked.retain(it => it != outage) }
+            }
           />
           if outage.note.is_blank() { "An outage with no note" } else { {outage.note} }
         </label>
@@ -104,7 +117,9 @@ view OutageChoices(tiles: [Tile], edit ticked: List<Outage>) {
 
 // Whether some of them have an outage that others don't share.
 pub fn is_mixed(tiles: [Tile]) -> Bool {
-  claim result == any a in tiles { any b in tiles { a.status.outage() != b.status.outage() } }
+  claim result == any a in tiles {
+    any b in tiles { a.status.outage() != b.status.outage() }
+  }
 
   tiles.any(tile => tile.status.outage() != tiles[0].status.outage())
 }

@@ -100,9 +100,12 @@ fn link_to(option: OptionStatus) -> Href? {
   }
 }
 
-// A link would dial its digits too, as in "555 0100 (9-5)". A copied number may end in unseen marks.
+// A link would dial its digits too, as in "555 0100 (9-5)". A copied number may end in unseen
+// marks.
 fn ends_in_remark(number: Str) -> Bool {
   number.chars.list().last_where(c => not is_unseen(c)) == ')'
 }
 
-fn is_unseen(c: Char) -> Bool { unicode.is_default_ignorable(c) or unicode.trim("{c}").is_empty() }
+fn is_unseen(c: Char) -> Bool {
+  unicode.is_default_ignorable(c) or unicode.trim("{c}").is_empty()
+}

@@ -45,11 +45,7 @@ view TaskScreen(id: Text, edit without: Text = "") at "/tasks/{id}" in Layout {
             <p>"{legs.summary(route)}"</p>
           </div>
         } else {
-          <NoRoute
-            shown={@shown}
-            ruled_out={@ruled_out}
-            on.allow={toggle(value)}
-          />
+          <NoRoute shown={@shown} ruled_out={@ruled_out} on.allow={toggle(value)}/>
         }
       </div>
       <RouteMap
