@@ -3,6 +3,8 @@
 import calls { CallError }
 import router
 import site
+import widgets/dialog
+import ../../src/sample
 import ./layout { Layout }
 import ./account_screen
 import ./channel_picker { home_link, task_link }
@@ -16,6 +18,9 @@ import ./services_screen
 import ./sign_in { SignInForm }
 import ./task_screen
 
+// The sample is public as soon as it's loaded, so no screen loads it without asking.
+claim before Server.sample.load() { dialog.confirm returned true }
+
 // The page's settings, which an ordinary app leaves as they are.
 const config = site.Config {}
 
@@ -26,7 +31,9 @@ view ErrorPage(error: CallError) at else in Layout {
   task show_choice {
     restart on router.url, channel_picker.ruled_out
 
-    if router.segments() is ["tasks", id] and not channel_picker.is_in_address() { router.replace(task_link(id)) }
+    if router.segments() is ["tasks", id] and not channel_picker.is_in_address() {
+      router.replace(task_link(id))
+    }
   }
 
   // If a session has just ended, the layout is already offering a sign-in.
