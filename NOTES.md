@@ -1,7 +1,6 @@
 # Notes
 
 ## Open questions
-- **Should the sample be published as it's loaded?** Here it is, with no question asked, so one press on a new live site shows the public made-up numbers and outages.
 - **Should "today" take opening hours into account?** Here hours are shown beside a step, and don't change the route. Staff report an unplanned closure as an outage.
 
 ## Rules that always hold
@@ -55,4 +54,4 @@ An *option* is one way to do one step: online, by phone or at a counter. Those t
 - The desk stays with the service that was opened, and its address names that. Someone who isn't on its staff, or no longer is, is told so and offered their own.
 - The desk shows a service's latest 200 reports.
 - People join only by an editor's invitation, and may work for several services. Disabling someone takes them off their services, and they can't be added to one until they're enabled. Enabling them doesn't put them back.
-- The sample can only be loaded while there are no services. It's published at once, and the editor who loads it joins each of its services.
+- The sample can only be loaded while there are no services. The editor is asked first, since it's published at once, and joins each of its services.

@@ -2,6 +2,7 @@
 import fields
 import locale
 import extra/data_table { DataTable }
+import widgets/dialog
 import ../../share/status { Standing, TaskStatus }
 import ../../src/overview { BlockedTask }
 import ../../src/sample
@@ -45,6 +46,17 @@ view OverviewScreen() at "/editor" in Layout {
 }
 
 view GettingStarted(has_services: Bool) {
+  fn load_sample() {
+    detail = "The public will see made-up numbers and outages as soon as it's loaded."
+    if await dialog.confirm(
+      "Publish the sample tasks?",
+      detail: detail,
+      accept: "Publish the sample",
+    ) {
+      await Server.sample.load()
+    }
+  }
+
   <div class="empty">
     <h2>"There are no tasks yet"</h2>
     if has_services {
@@ -53,7 +65,7 @@ view GettingStarted(has_services: Bool) {
       <p>"Each task belongs to a service, so start with one of those. Or try a made-up town."</p>
       <div class="row">
         <a class="button primary" href="/services">"Add a service"</a>
-        <button on.click={await Server.sample.load()}>"Load sample tasks"</button>
+        <button on.click={await load_sample()}>"Load sample tasks"</button>
       </div>
     }
   </div>
