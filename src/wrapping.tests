@@ -1,10 +1,13 @@
 // How long text is laid out on a phone. These need Chromium.
 import test_tabs { css, open_tab }
 import server/scenarios
-import ../share/catalog { StepDetails }
+import ../share/catalog { Offer, StepDetails, TaskDetails }
+import ../share/findings { Outage }
 import ./main { play }
+import ./people { id_of }
 import ./tasks { add_draft, publish, step }
-import ./town { confirm_all, new_town }
+import ./town { Town, confirm_all, new_town }
+import ./services
 
 with scenarios, test_tabs
 
@@ -27,4 +30,68 @@ test "guidance keeps its lines, and a long title wraps" {
     expect (three_lines.height / one_line.height).round() == 3.0
     expect not tab.overflows_horizontally(css("html"))
   })
+}
+
+test "every screen fits a phone when each text is one word, as long as it may be" {
+  set_time_limit(5m)
+  play(() => {
+    town = long_worded_town()
+    id = town.permit
+    tab = town.editor.open_tab("/")
+    tab.resize(390, 800)
+    var too_wide = List<Text>()
+    screens: List<Text> = [
+      "/",
+      "/tasks/{id}",
+      "/desk",
+      "/editor",
+      "/editor/{id}",
+      "/services",
+      "/people",
+    ]
+    for address in screens {
+      tab.visit(address)
+      if tab.overflows_horizontally(css("html")) { too_wide.push(address.replace(id, "ID")) }
+    }
+
+    tab.visit("/editor/{id}")
+    tab.click(css(".step-row .ghost"))
+    if tab.overflows_horizontally(css("dialog[open]")) { too_wide.push("removing a step") }
+    tab.visit("/desk")
+    for channel in ["online", "phone"] { tab.click(css(".for-{channel} input")) }
+    tab.click("Report outage")
+    if tab.overflows_horizontally(css("dialog[open]")) { too_wide.push("reporting") }
+    expect too_wide == []
+  })
+}
+
+test "guidance has as many lines as were typed, for visitors and for editors" {
+  set_time_limit(5m)
+  play(() => {
+    town = new_town()
+    texts: List<Text> = ["ID", "ID\nA bill", "ID\r\nA bill\r\nA pen", "ID\n\nA bill\nA pen"]
+    steps = texts.map(guidance => StepDetails { ..step("Apply", [:online]), guidance })
+    id = add_draft(town.editor, town.parking, "Appeal", steps)
+    publish(town.editor, id)
+    tab = town.editor.open_tab(each("/tasks/{id}", "/editor/{id}"))
+    boxes = tab.bounding_boxes(css("h3 + p"))
+    expect boxes.map(box => (box.height / boxes[0].height).round()) == [1.0, 2.0, 3.0, 4.0]
+  })
+}
+
+// The editor works for its service. Its task's one step is down online and unconfirmed by phone.
+fn long_worded_town() -> Town {
+  (title, paragraph) = ("W".repeat(100), "W".repeat(500))
+  town = new_town()
+  editor = town.editor
+  service = editor.send(Server.services.add("A" + title[1..]))
+  editor.send(Server.services.set_staff(service, id_of(editor, "editor"), true))
+  id = editor.send(Server.tasks.add(service, TaskDetails { title, summary: paragraph }))
+  online = Offer { contact: "https://{paragraph[8..]}", hours: paragraph }
+  phone = Offer { contact: paragraph, hours: paragraph }
+  editor.send(Server.tasks.add_step(id, StepDetails { title, guidance: paragraph, online, phone }))
+  publish(editor, id)
+  long = Town { ..town, ann: editor, parking: service, permit: id }
+  long.report(title, :online, :broken(Outage { note: paragraph }))
+  long
 }
