@@ -48,6 +48,7 @@ An *option* is one way to do one step: online, by phone or at a counter. Those t
 - An option that's taken off a step and put back has the report that it had before.
 - A service is a team with any number of tasks. An editor has to join its staff to report, and joining isn't recorded.
 - A web address that's added or changed needs "https://" in any case, then a letter or digit, and no spaces. One that's saved already still opens, and doesn't hold up other edits of its step.
+- A step's guidance keeps its line breaks, and a long word wraps to fit the screen.
 - A step that's added to a published task leaves it with no route until staff confirm one of its options. They can confirm a draft's options before it's published.
 - A service can only be deleted once it has no tasks, and its history goes with it.
 - No two services have the same name, whatever its case.

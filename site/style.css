@@ -18,6 +18,10 @@
   white-space: nowrap;
 }
 
+/* Anything that an editor or staff wrote may be one long word. */
+h1, h2, h3, h4, p, li, .outage label, dialog small { overflow-wrap: anywhere }
+.guidance { white-space: pre-line }
+
 .option-state { display: grid; justify-items: start; gap: 0.15rem; font-weight: 400 }
 .option-state small { font-size: 0.875rem; color: var(--muted-foreground) }
 

@@ -132,7 +132,7 @@ view StepRow(task_id: Str, step: Step, options: [OptionStatus]) {
 
   <div class="stack step-row">
     <div class="row">
-      <hgroup><h3>{@title}</h3><p>{step.details.guidance}</p></hgroup>
+      <hgroup><h3>{@title}</h3><p class="guidance">{step.details.guidance}</p></hgroup>
       <button class="small end" aria-label="Edit {@title}" on.click={@is_editing = true}>
         "Edit"
       </button>

@@ -51,7 +51,7 @@ view Stop(option: OptionStatus, is_ruled_out: Bool) {
 view Directions(number: Int, step: StepStatus, chosen: Channel?, ruled_out: [Channel]) {
   <div class="directions">
     <h3>"{number}. {step.title}"</h3>
-    if not step.guidance.is_blank() { <p class="muted">{step.guidance}</p> }
+    if not step.guidance.is_blank() { <p class="muted guidance">{step.guidance}</p> }
     for option in step.options if option.channel == chosen { <WayIn option={option}/> }
     for option in step.options if option.channel != chosen {
       <p class="other-option">
