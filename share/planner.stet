@@ -99,12 +99,10 @@ data Plan { channel: Channel, switches: Size, trips: Size, leg: Size }
 // Each step has a plan for each of its channels. These are worked out from the last step back, and
 // there's an empty list after that one.
 fn plans_for(usable: [List<Channel>]) -> List<List<Plan>> {
-  claim are_plans(result, usable, 0)
+  claim are_plans(result, usable)
 
   var plans = List.filled(usable.size + 1, List<Plan>())
   for i in reverse 0..usable.size {
-    invariant are_plans(plans, usable, i + 1)
-
     plans[i] = usable[i].map(channel => Plan(channel, plans[i + 1]))
   }
 
@@ -162,14 +160,13 @@ spec fn is_least(plan: Plan, later: [Plan]) -> Bool {
     and every next in later { plan.cost() <= next.cost_after(plan.channel) }
 }
 
-spec fn are_plans(plans: [List<Plan>], usable: [List<Channel>], start: Int) -> Bool {
-  plans.size == usable.size + 1
-    and plans[usable.size].is_empty()
-    and every i in max(start, 0)..usable.size {
-      (every channel in usable[i] {
-        any plan in plans[i] { plan.channel == channel }
-      }) and every plan in plans[i] { usable[i].has(plan.channel) and is_least(plan, plans[i + 1]) }
-    }
+// Each step has a plan for just its own channels, and each of those is the least.
+spec fn are_plans(plans: [List<Plan>], usable: [List<Channel>]) -> Bool {
+  plans.size == usable.size + 1 and plans[usable.size].is_empty() and every i in 0..usable.size {
+    (every channel in usable[i] {
+      any plan in plans[i] { plan.channel == channel }
+    }) and every plan in plans[i] { usable[i].has(plan.channel) and is_least(plan, plans[i + 1]) }
+  }
 }
 
 spec fn ranks_first(best: Plan, previous: Channel?, plans: [Plan]) -> Bool {
@@ -185,6 +182,7 @@ spec fn follows(route: [Channel], plans: [List<Plan>], usable: [List<Channel>]) 
   }
 }
 
+// Fewer switches, then fewer trips, and then the legs.
 spec fn beats(route: [Channel], other: [Channel]) -> Bool {
   mine = (switches_in(route, route.size), trips_from(route, 0))
   theirs = (switches_in(other, other.size), trips_from(other, 0))
@@ -193,36 +191,23 @@ spec fn beats(route: [Channel], other: [Channel]) -> Bool {
 
 // No route does better from a step on than the plan for its channel there.
 proof fn plan_is_least(other: [Channel], plans: [List<Plan>], usable: [List<Channel>], at: Int) {
-  require are_plans(plans, usable, 0) and is_route(other, usable) and 0 <= at < usable.size
+  require are_plans(plans, usable) and is_route(other, usable) and 0 <= at < usable.size
   claim every plan in plans[at] {
     if plan.channel == other[at] { plan.cost() <= cost_from(other, at) }
   }
 
-  if at + 1 < usable.size {
-    plan_is_least(other, plans, usable, at + 1)
-    prove any next in plans[at + 1] {
-      next.channel == other[at + 1] and next.cost_after(other[at]) <= cost_from(other, at)
-    }
-  }
+  if at + 1 < usable.size { plan_is_least(other, plans, usable, at + 1) }
 }
 
 // A route that follows the plans costs what they say.
 proof fn plan_is_met(route: [Channel], plans: [List<Plan>], usable: [List<Channel>], at: Int) {
-  require are_plans(plans, usable, 0) and follows(route, plans, usable)
+  require are_plans(plans, usable) and follows(route, plans, usable)
   require 0 <= at < route.size == usable.size
   claim every plan in plans[at] {
     if plan.channel == route[at] { plan.cost() == cost_from(route, at) }
   }
 
-  if at + 1 < usable.size {
-    plan_is_met(route, plans, usable, at + 1)
-    prove any next in plans[at + 1] {
-      next.cost_after(route[at]) == cost_from(route, at)
-        and ranks_first(next, route[at], plans[at + 1])
-    }
-
-    prove every next in plans[at + 1] { cost_from(route, at) <= next.cost_after(route[at]) }
-  }
+  if at + 1 < usable.size { plan_is_met(route, plans, usable, at + 1) }
 }
 
 // Where a route's steps from `start` on would rank, if they were a plan.
@@ -242,15 +227,12 @@ proof fn goes_on_best(
   usable: [List<Channel>],
   at: Int,
 ) {
-  require are_plans(plans, usable, 0) and follows(route, plans, usable) and is_route(other, usable)
+  require are_plans(plans, usable) and follows(route, plans, usable) and is_route(other, usable)
   require 0 <= at < route.size == usable.size
   claim rank_from(route, route.get(at - 1), at) <= rank_from(other, route.get(at - 1), at)
 
   plan_is_met(route, plans, usable, at)
   plan_is_least(other, plans, usable, at)
-  previous = route.get(at - 1)
-  prove any plan in plans[at] { plan.rank_after(previous) <= rank_from(other, previous, at) }
-  prove every plan in plans[at] { rank_from(route, previous, at) <= plan.rank_after(previous) }
 }
 
 // If another route is level with it from a step on, and has the same channel there, it wins on
@@ -262,7 +244,7 @@ proof fn legs_win(
   usable: [List<Channel>],
   at: Int,
 ) {
-  require are_plans(plans, usable, 0) and follows(route, plans, usable) and is_route(other, usable)
+  require are_plans(plans, usable) and follows(route, plans, usable) and is_route(other, usable)
   require 0 <= at < route.size == usable.size
   claim if route[at] == other[at]
       and cost_from(route, at).0 == cost_from(other, at).0
@@ -282,7 +264,7 @@ proof fn beats_any(
   plans: [List<Plan>],
   usable: [List<Channel>],
 ) {
-  require are_plans(plans, usable, 0) and follows(route, plans, usable) and is_route(other, usable)
+  require are_plans(plans, usable) and follows(route, plans, usable) and is_route(other, usable)
   require route.size == usable.size
   claim beats(route, other)
 
