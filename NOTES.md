@@ -55,4 +55,4 @@ An *option* is one way to do one step: online, by phone or at a counter. Those t
 - The desk stays with the service that was opened, and its address names that. Someone who isn't on its staff, or no longer is, is told so and offered their own.
 - The desk shows a service's latest 200 reports.
 - People join only by an editor's invitation, and may work for several services. Disabling someone takes them off their services, and they can't be added to one until they're enabled. Enabling them doesn't put them back.
-- The sample can only be loaded while there are no services. The editor is asked first, since it's published at once, and joins each of its services.
+- The sample can only be loaded while there are no services. It's published at once, so the editor is asked first. They join each of its services.
