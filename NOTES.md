@@ -1,7 +1,7 @@
 # Notes
 
 ## Open questions
-- **Should "today" take opening hours into account?** Here hours are shown beside a step, and don't change the route. Staff report an unplanned closure as an outage.
+- **Should an outage's estimate and a report's time go by the site's time zone too?** They aren't opening hours, so here they're still typed and shown in the device's zone.
 
 ## Rules that always hold
 An *option* is one way to do one step: online, by phone or at a counter. Those three are the *channels*. A *switch* is two steps in a row that are done by different channels. A *leg* is an unbroken run of steps on one channel, and a *trip* is a leg at a counter.
@@ -9,15 +9,17 @@ An *option* is one way to do one step: online, by phone or at a counter. Those t
 ### Who may see and do what
 | Person | Sees | Does |
 |-|-|-|
-| A visitor, who needs no account | Published tasks, their routes and their outages | Picks a task, and rules out channels |
+| A visitor, who needs no account | Published tasks, their routes, their outages and their options' timetables | Picks a task, and rules out channels |
 | Service staff | That, and their own services' drafts and history of reports | Report on their own services' options |
-| An editor | Every task, which of them have no working route, and every account | Edits services, tasks and steps. Invites people, and chooses each service's staff |
+| An editor | Every task, which of them have no working route, and every account | Edits services, timetables, tasks and steps. Invites people, and chooses each service's staff |
 
 ### Routes
 - My route covers every step, in order, and uses only options that are listed and reported as working.
 - My route never sends me to an address or number that staff haven't confirmed.
 - My route never uses a channel that I ruled out.
-- No other such route has fewer switches than mine, and none with as few has fewer trips.
+- My route never sends me to an option at a time when it's closed.
+- No other such route finishes on an earlier day than mine. None that finishes on the same day has fewer switches, and none of those with as few has fewer trips.
+- Hours can delay a route, but never take away the last one, or change a report or the editor's "No working route" list.
 - I'm only told that there's no route when there is none.
 - An editor sees every published task that has no working route left.
 
@@ -29,13 +31,27 @@ An *option* is one way to do one step: online, by phone or at a counter. Those t
 - Only a service's own staff can find out who made a report.
 
 ### The catalog
-- Only an editor changes services, their staff, tasks or steps.
+- Only an editor changes services, their staff, timetables, tasks or steps.
+- An option's timetable is one of its own service's, and one that's in use can't be deleted, even if only a draft uses it.
+- An editor's old screen can't undo a colleague's change to a timetable.
 - A task stays with the service that it was added to.
 - A published task has at least one step, and every step has at least one option.
 - Neither a visitor nor another service's staff can see a draft, or tell it from a task that's been deleted.
 
 ## Other rules
-- Routes with equally few switches and trips are compared leg by leg from the start. The longer leg wins, and then online before phone before counter.
+- Of routes that finish on the same day with equally few switches and trips, the earliest finish wins. Then they're compared leg by leg from the start. The longer leg wins, and then online before phone before counter.
+- Each step's time is the first minute when its option is open, no earlier than now or than the step before. A wait adds no switch or trip. An outage's estimate never brings its option into a route, on any day.
+- A timetable has a name, at least one period, and any closed dates, which have no periods. Two timetables may share a name.
+- A period is on one day of the week, to the minute, and includes its start but not its end. It has to end after it starts, and an end of 12 am is the midnight that ends its day. Periods may touch, but not overlap.
+- An option with no timetable is always open. Its hours text is a note, which is never interpreted. An option that's taken off its step loses both.
+- One press gives a timetable to all of its service's options on one channel that have none, including those of drafts.
+- "Now", "today" and all hours go by the server's clock in the site's time zone, which screens that show hours name. An option is open whenever that zone's clocks show a time in one of its periods. So a time that they skip never comes, and one that they repeat comes twice.
+- A step says "now", or the day and time from which to do it, and when that period ends, even if the next begins right then. The map marks each wait, including one before the first step.
+- A route that finishes on a later day is shown under "You can't finish this today", with that day. The list counts only the tasks that can be finished today, and a card whose route has a wait gives the day and time of its last step.
+- A working option that's closed now says "Closed", and when it next opens. A visitor can read the week and the coming closed dates of any option that has a timetable, even one that's broken or ruled out.
+- An open page follows the clock within a minute, and a timetable's edit at once.
+- Closed isn't an outage. Staff can report on a closed option, and report an unplanned closure as an outage. A change of timetable needs no new confirmation, and adds no history.
+- The desk's tiles and a task's edit screen show each option's timetable, its note, and whether it's closed now.
 - A visitor's latest choice of channels to rule out lasts as long as their tab, through every link, Back, a reload and signing in or out. The list and a task's screen show it in their address. Opening one of those addresses sets its own choice, even if that's to rule out nothing.
 - Until the server has answered a new choice, the page shows no route, and no count of the tasks that can be finished.
 - An outage's note and estimate are public. The estimate has to be in the future. Once it has passed, the page says "Taking longer than expected", and the option stays broken.
@@ -50,7 +66,7 @@ An *option* is one way to do one step: online, by phone or at a counter. Those t
 - A web address that's added or changed needs "https://" in any case, then a letter or digit, and no spaces. One that's saved already still opens, and doesn't hold up other edits of its step.
 - A step's guidance keeps its line breaks, and a long word wraps to fit the screen.
 - A step that's added to a published task leaves it with no route until staff confirm one of its options. They can confirm a draft's options before it's published.
-- A service can only be deleted once it has no tasks, and its history goes with it.
+- A service can only be deleted once it has no tasks, and its history and timetables go with it.
 - No two services have the same name, whatever its case.
 - The desk stays with the service that was opened, and its address names that. Someone who isn't on its staff, or no longer is, is told so and offered their own.
 - The desk shows a service's latest 200 reports.
