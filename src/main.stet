@@ -1,8 +1,9 @@
 // Starts the server, which embeds the built page. Its settings are HOST, PORT, HOSTS, DATA,
-// STET_BEHIND_PROXY, ADMIN_EMAIL, ADMIN_PASSWORD and those in mail_settings.stet.
+// STET_BEHIND_PROXY, TIME_ZONE, ADMIN_EMAIL, ADMIN_PASSWORD and those in mail_settings.stet.
 
 import cores
 import settings
+import settings { Given }
 import system
 import server/backend
 import server/built_page
@@ -18,6 +19,7 @@ import ./privacy  // so that its claims are proved
 import ./reports
 import ./routes
 import ./sample
+import ./site_clock
 import ./state { database }
 import ./upgrade
 import ./verdicts  // so that its lemmas are proved
@@ -36,8 +38,9 @@ fn main() {
   host = settings.host("HOST") else "127.0.0.1"
   port = settings.port("PORT") else 8080
   routes.config().validate(host)  // so that a bad setting stops it before it upgrades the data
+  zone = site_clock.zone_from_settings()
   var page = built_page.load()
-  with saved_state.Store = database.open(state.store_options) {
+  with Given = settings.give(zone), saved_state.Store = database.open(state.store_options) {
     // After a deploy, a returning visitor then downloads only what has changed in the scripts.
     earlier_pages.remember(edit page, database.upload_folder().path)
     upgrade.run()
