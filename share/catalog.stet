@@ -12,7 +12,8 @@ pub type Contact = Text
 pub data TaskDetails { title: Title, summary: Paragraph = "" }
 
 // How to reach one option. `contact` is a web address, a phone number or a street address.
-pub data Offer { contact: Contact, hours: Paragraph = "" }
+// `hours` is only a note. An option with no timetable is always open.
+pub data Offer { contact: Contact, hours: Paragraph = "", timetable_id: Text? = none }
 
 // A channel is none if the step can't be done that way. Saved steps have to pass the `where` too,
 // so the rest of the test for a new web address is in src/tasks.stet.
@@ -41,4 +42,8 @@ pub fn StepDetails.offer(self, channel: Channel) -> Offer? {
     :phone => @phone
     :counter => @counter
   }
+}
+
+pub fn StepDetails.timetable_ids(self) -> List<Text> {
+  Channel.all.filter_map(channel => @offer(channel)?.timetable_id)
 }

@@ -3,6 +3,7 @@
 import calls
 import server/backend { User }
 import server/private_rows
+import ../share/timetables { Timetable }
 import ./state { HistoryEntry, Service, State, Task }
 
 // ## Visitors
@@ -32,6 +33,15 @@ pub fn all_tasks(db: State, _: Editor) -> List<(Text, Task)> { db.tasks.all().to
 
 pub fn task_to_edit(db: State, _: Editor, id: Str) -> Task {
   db.tasks.get(id) else fail calls.not_found("That task has been deleted.")
+}
+
+pub fn timetables_to_edit(db: State, _: Editor, service_id: Str) -> List<(Text, Timetable)> {
+  db.timetables.all().under(service_id).map(row => (row.key().1, row.value().details))
+}
+
+pub fn timetable_to_edit(db: State, _: Editor, service_id: Str, id: Str) -> Timetable {
+  db.timetables.get((service_id, id))?.details
+    else fail calls.not_found("That timetable has been deleted.")
 }
 
 // ## Service staff

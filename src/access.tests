@@ -4,10 +4,12 @@ import server/request_search
 import server/scenarios { TestClient, anonymous }
 import server/two_worlds
 import ../share/findings { SeenOption }
+import ../share/timetables { weekdays }
 import ./account { signed_in }
 import ./main { play }
 import ./people { id_of, invited }
 import ./tasks { Outline, add_draft, outline_of, publish, step }
+import ./opening_hours { ListedTimetable, add_timetable }
 import ./town { Town, new_town }
 import ./services
 import ./reports
@@ -137,6 +139,7 @@ fn set_up_users(name: Str) -> Customer {
     editor.send(Server.services.set_staff(service_id, id, true))
   }
 
+  _ = add_timetable(editor, service_id, weekdays("{name} hours", ["00:00-00:00"]))
   task_id = add_draft(editor, service_id, "{name} task", [
     step("{name} step", [:online, :phone]),
     step("{name} other step", [:counter]),
@@ -153,7 +156,7 @@ fn set_up_users(name: Str) -> Customer {
     staff: [copy editor],
     staff_only: [
       "/_calls/overview/* /_calls/people/* /_calls/sample/*",
-      "/_calls/services/* /_calls/tasks/*",
+      "/_calls/services/* /_calls/tasks/* /_calls/opening_hours/*",
     ],
     refused: [(signed_out, "/_calls/account/my_name")],
     leavers: [(leaver, editor.new_call(Server.people.set_disabled(leaver_id, true)))],
@@ -175,6 +178,10 @@ fn set_up_and_edit(name: Str) -> Customer {
   _ = editor.send(Server.tasks.update_step(task_id, ask.id, Edit.of(ask.details, step("Ask", [
     :phone,
   ]))))
+  hours = add_timetable(editor, service_id, weekdays("Counter", ["09:00-12:00"]))
+  change = Edit.of(hours.timetable, weekdays("Counter", ["09:00-16:30"]))
+  timetable = editor.send(Server.opening_hours.update(service_id, hours.id, change))
+  editor.send(Server.opening_hours.delete(Seen.of(ListedTimetable { ..hours, timetable })))
   publish(editor, task_id)
   editor.send(Server.tasks.delete(Seen.of(outline_of(editor, task_id))))
   spare = editor.send(Server.services.list()).first_where(it => it.id == service_id)

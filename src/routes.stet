@@ -5,6 +5,7 @@ import ./account
 import ./account_mail
 import ./desk
 import ./history
+import ./opening_hours
 import ./overview
 import ./people
 import ./reports
@@ -27,6 +28,7 @@ pub fn add(edit router: backend.Router) {
   account.add_routes(edit router)
   desk.add_routes(edit router)
   history.add_routes(edit router)
+  opening_hours.add_routes(edit router)
   overview.add_routes(edit router)
   people.add_routes(edit router)
   reports.add_routes(edit router)

@@ -4,16 +4,34 @@ import unicode
 import server/backend { Tx }
 import ./access { Editor }
 import ./state { Name, Service, State }
+import ./opening_hours { ListedTimetable }
 
-pub data ListedService { key id: Text, name: Name, staff_ids: List<Text> }
+// A service's timetables go with it. They're here so that an old screen can't delete a new one.
+pub data ListedService {
+  key id: Text,
+  name: Name,
+  staff_ids: List<Text>,
+  timetables: List<ListedTimetable>,
+}
 
-fn ListedService.new(id: Str, service: Service) -> ListedService {
-  ListedService { id, name: service.name, staff_ids: service.staff_ids }
+fn ListedService.new(
+  db: State,
+  editor: Editor,
+  service_id: Str,
+  service: Service,
+) -> ListedService {
+  ListedService {
+    id: service_id,
+    name: service.name,
+    staff_ids: service.staff_ids,
+    timetables: access.timetables_to_edit(db, editor, service_id)
+      .map(((id, timetable)) => ListedTimetable { id, service_id, timetable }),
+  }
 }
 
 export query list(editor: Editor, db: State) -> List<ListedService> {
   access.all_services(db, editor)
-    .map(((id, service)) => ListedService(id, service))
+    .map(((id, service)) => ListedService(db, editor, id, service))
     .sorted_by(service => unicode.lower(service.name))
 }
 
@@ -34,12 +52,13 @@ export mutation rename(editor: Editor, edit db: State, id: Text, name: Edit<Name
 
 export mutation delete(editor: Editor, edit db: State, seen: Seen<ListedService>) {
   id = seen.value.id
-  seen.check_unchanged(ListedService(id, access.service_to_edit(db, editor, id)))
+  seen.check_unchanged(ListedService(db, editor, id, access.service_to_edit(db, editor, id)))
   if db.tasks.count_by(it => it.service, id) > 0 {
     fail calls.invalid("Delete this service's tasks first.")
   }
 
   db.services.remove(id)
+  for key in db.timetables.all().under(id).keys() { db.timetables.remove(key) }
   for key in db.history.all().under(id).keys() { db.history.remove(key) }
 }
 

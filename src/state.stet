@@ -8,6 +8,7 @@ import server/store
 import ../share/catalog { Offer, Step, TaskDetails }
 import ../share/channels { Channel }
 import ../share/findings { Finding }
+import ../share/timetables { Timetable }
 import ./roles { Role }
 
 // A form shows the message that follows each `where`.
@@ -41,11 +42,17 @@ pub fn Task.offer(self, step_id: Str, channel: Channel) -> Offer? {
   @step(step_id)?.details.offer(channel)
 }
 
+pub fn Task.timetable_ids(self) -> List<Text> {
+  @steps.flat_map(step => step.details.timetable_ids())
+}
+
 pub data TaskIndexes { service: store.Index<Text> }
 
 pub TaskIndexes is store.Indexes<Text, Task> {
   fn add_keys(edit self, _id: Text, task: Task) { @service.add(task.service_id) }
 }
+
+pub data SavedTimetable { details: Timetable }
 
 // A task's id, a step's id and a channel's name.
 pub type OptionKey = (Text, Text, Text)
@@ -79,6 +86,9 @@ pub type State {
   pub services: store.Table<Text, Service, store.InMemory, ServiceIndexes> = store.Table(),
   pub tasks: store.Table<Text, Task, store.InMemory, TaskIndexes> = store.Table(),
 
+  // By its service's id and its own, so an option can only find those of its own service.
+  pub timetables: store.Table<(Text, Text), SavedTimetable> = store.Table(),
+
   // Each option's latest report. These are apart from the tasks, so that saving an edit of a task
   // can't put back an old one. Other files write them by `put_report`, whose callers main.stet
   // lists.
@@ -111,7 +121,7 @@ pub State is saved_state.Stored {
   // saved.
   fn rules(before: State, after: State, edit tx: saved_state.Tx) {
     // A new table won't compile until it's listed here.
-    State { names, services, tasks, reports, history } = after
+    State { names, services, tasks, timetables, reports, history } = after
     is_editor = tx.role >= Role.editor.rank
 
     only_own_name = names.all_changes(before.names, (user_id, _, _) => user_id == tx.user_id)
@@ -119,6 +129,7 @@ pub State is saved_state.Stored {
 
     is_same_catalog = services.all_changes(before.services, (_, _, _) => false)
       and tasks.all_changes(before.tasks, (_, _, _) => false)
+      and timetables.all_changes(before.timetables, (_, _, _) => false)
     kept_catalog = tx.keeps_rule("only an editor changes the catalog", is_editor or is_same_catalog)
     proved require kept_catalog
 
@@ -196,13 +207,36 @@ pub State is saved_state.Stored {
   }
 
   fn invariants(before: State, after: State, edit checks: saved_state.Checks) {
-    State { services, tasks, .. } = after
+    State { services, tasks, timetables, .. } = after
     service_exists = tasks.all_new_values(before.tasks, it => it.service_id, id => services.has(id))
     no_tasks_left = services.all_changes(before.services, (id, _, _) => {
       services.has(id) or tasks.count_by(it => it.service, id) == 0
     })
 
     checks.guard_rule("every task belongs to a service", service_exists and no_tasks_left)
+
+    has_service = timetables.all_changes(before.timetables, (key, _, timetable) => {
+      timetable is none or services.has(key.0)
+    })
+
+    no_timetables_left = services.all_changes(before.services, (id, _, _) => {
+      services.has(id) or timetables.count_under(id) == 0
+    })
+
+    checks.guard_rule("every timetable belongs to a service", has_service and no_timetables_left)
+
+    timetables_exist = tasks.all_changes(before.tasks, (_, _, row) => {
+      task = row else return true
+      task.timetable_ids().all(id => timetables.has((task.service_id, id)))
+    })
+
+    checks.guard_rule("an option's timetable is its own service's", timetables_exist)
+
+    only_unused_go = timetables.all_changes(before.timetables, (key, _, timetable) => {
+      timetable is not none or after.task_using(key.0, key.1) is none
+    })
+
+    checks.guard_rule("a timetable that's in use isn't deleted", only_unused_go)
   }
 }
 
@@ -240,6 +274,11 @@ pub fn State.works_for(self, user_id: Str, service_id: Str) -> Bool {
 
 pub fn State.service_of(self, task: Task) -> Service {
   @services.get(task.service_id) else panic("every task belongs to a service")
+}
+
+pub fn State.task_using(self, service_id: Str, timetable_id: Str) -> Task? {
+  own_tasks = @tasks.all_with_key(it => it.service, service_id).values()
+  own_tasks.first_where(task => task.timetable_ids().has(timetable_id))
 }
 
 fn State.has_step(self, task_id: Str, step_id: Str) -> Bool {

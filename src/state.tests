@@ -1,5 +1,7 @@
 // These tests break each rule in `State.rules` on purpose. The mutations never do, so nothing else
 // would notice if a rule were weakened or removed.
+import ../share/catalog { StepDetails }
+import ../share/timetables { weekdays }
 import ./tasks { step }
 import ./town { broken }
 
@@ -9,6 +11,7 @@ fn sample_state() -> State {
   sample.services.insert("parking", Service { name: "Parking", staff_ids: ["ann", "fay"] })
   sample.services.insert("housing", Service { name: "Housing", staff_ids: ["bo"] })
   sample.tasks.insert("permit", task_of("parking"))
+  sample.timetables.insert(("parking", "helpline"), open_for("08:00-18:00"))
   sample.reports.insert(pay_online, SavedReport {
     finding: broken,
     at: Moment.epoch(),
@@ -17,6 +20,10 @@ fn sample_state() -> State {
 
   sample.history.insert(("parking", "1"), entry_by("ann"))
   sample
+}
+
+fn open_for(span: Str) -> SavedTimetable {
+  SavedTimetable { details: weekdays("Helpline", [span]) }
 }
 
 fn entry_by(author_id: Str) -> Private<HistoryEntry> {
@@ -76,6 +83,54 @@ test "only an editor changes tasks" {
 test "every task belongs to a service" {
   expect not is_allowed("eve", db => db.tasks.put("new", task_of("nowhere")))
   expect not is_allowed("eve", db => db.services.remove("parking"))
+}
+
+test "only an editor changes timetables" {
+  (user, id) = (each("ann", "eve", ""), each("helpline", "new"))
+  timetable = open_for("09:00-12:00")
+  expect is_allowed(user, db => db.timetables.put(("parking", id), timetable)) == (user == "eve")
+  expect is_allowed(user, db => db.timetables.remove(("parking", "helpline"))) == (user == "eve")
+}
+
+test "every timetable belongs to a service" {
+  timetable = open_for("09:00-12:00")
+  expect not is_allowed("eve", db => db.timetables.put(("nowhere", "new"), timetable))
+  rule = broken_rule("eve", db => {
+    db.services.remove("parking")
+    db.tasks.remove("permit")
+  })
+
+  expect rule == "every timetable belongs to a service"
+}
+
+fn task_on_helpline(service_id: Str) -> Task {
+  phone = Offer { contact: "555 0100", timetable_id: "helpline" }
+  steps: List<Step> = [Step { id: "pay", details: StepDetails { title: "Pay", phone } }]
+  Task { ..task_of(service_id), steps }
+}
+
+test "an option's timetable is its own service's" {
+  service_id = each("parking", "housing")
+  expect is_allowed("eve", db => db.tasks.put("new", task_on_helpline(service_id)))
+    == (service_id == "parking")
+}
+
+test "a timetable that's in use isn't deleted" {
+  var before = sample_state(), tx = saved_state.fake_tx("eve", Moment.epoch(), Role.editor.rank)
+  before.tasks.put("permit", task_on_helpline("parking"))
+  var after = copy before
+  after.timetables.remove(("parking", "helpline"))
+  saved_state.run_rules(before, after, edit tx)
+  expect tx.broken_rule?.text() == "a timetable that's in use isn't deleted"
+}
+
+test "a change of timetable doesn't report" {
+  rule = broken_rule("fay", db => {
+    db.timetables.put(("parking", "helpline"), open_for("09:00-12:00"))
+    end_outage(edit db, 3)
+  })
+
+  expect rule == "an edit doesn't report on an existing task"
 }
 
 test "a task stays with its service" {

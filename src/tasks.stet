@@ -100,6 +100,7 @@ export mutation add_step(
 
   var task = access.task_to_edit(db, editor, id)
   check_web_address(details)
+  check_timetables(db, task.service_id, details)
   task.steps.push(Step { id: tx.new_id(), details })
   db.tasks.put(id, task)
 }
@@ -122,6 +123,7 @@ export mutation update_step(
   saved = task.steps[position].details
   details = change.over(saved)
   if details.online?.contact != saved.online?.contact { check_web_address(details) }
+  check_timetables(db, task.service_id, details)
   task.steps[position].details = details
   db.tasks.put(id, task)
   details
@@ -166,6 +168,12 @@ fn check_web_address(details: StepDetails) {
   if start.is_empty() or unicode.words(offer.contact) != [offer.contact] {
     message = "After https://, a web address needs a letter or a digit, and no spaces."
     fail calls.invalid(message, field: "online.contact")
+  }
+}
+
+fn check_timetables(db: State, service_id: Str, details: StepDetails) {
+  if details.timetable_ids().any(id => not db.timetables.has((service_id, id))) {
+    fail calls.invalid("That timetable has been deleted, or belongs to another service.")
   }
 }
 

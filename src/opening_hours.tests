@@ -1,0 +1,155 @@
+import json
+import tasks as at_once
+import server/scenarios { TestClient, anonymous }
+import ../share/catalog { Offer, StepDetails }
+import ../share/timetables { closed_on, march, weekdays }
+import ./main { play }
+import ./tasks { add_draft, outline_of, step }
+import ./town { new_town, working_town }
+import ./services
+
+with scenarios
+
+pub fn add_timetable(editor: TestClient, service_id: Str, timetable: Timetable) -> ListedTimetable {
+  id = editor.send(Server.opening_hours.add(service_id, timetable))
+  ListedTimetable { id, service_id, timetable }
+}
+
+// Of every service, in the order of their names.
+pub fn saved_timetables(editor: TestClient) -> List<ListedTimetable> {
+  editor.send(Server.services.list()).flat_map(service => service.timetables)
+}
+
+fn helpline() -> Timetable { weekdays("Helpline", ["08:00-18:00"]) }
+
+fn phone_step(timetable_id: Str) -> StepDetails {
+  StepDetails { title: "Call", phone: Offer { contact: "555 0100", timetable_id } }
+}
+
+// A Timetable can't hold these, so they're sent as text.
+test "a timetable needs periods that end after they start, and don't overlap" {
+  (spans, refusal): (List<Text>, Text?) = each(
+    ([], "Add at least one opening period."),
+    (["09:00-09:00"], "A period has to end after it starts."),
+    (["17:00-09:00"], "A period has to end after it starts."),
+    (["09:00-13:00", "12:00-17:00"], "Periods on the same day can't overlap."),
+    (["09:00-12:00:30"], "Give the times to the minute."),
+    (["09:00-12:00", "12:00-00:00"], none),
+  )
+
+  play(() => {
+    town = new_town()
+    periods = List.filled_by(spans.size, i => {
+      `{"id":` + "{i}" + `,"weekday":"monday","start":"` + spans[i].replace("-", `","end":"`) + `"}`
+    })
+
+    timetable = `{"name":"Counter","periods":[` + periods.join(",") + "]}"
+    body = `{"service_id":"` + town.parking + `","timetable":` + timetable + "}"
+    reply = town.editor.post("/_calls/opening_hours/add", body)
+    expect if refusal is some(reason) { reply.contains(reason) } else { reply.status() == 200 }
+    expect saved_timetables(town.editor).size == (if refusal is none { 1 } else { 0 })
+  })
+}
+
+test "staff can't add, change or delete even their own service's timetable" {
+  play(() => {
+    town = new_town()
+    saved = add_timetable(town.editor, town.parking, helpline())
+    change = Edit.of(helpline(), closed_on(helpline(), [march(8)]))
+    expect town.ann.send(Server.opening_hours.add(town.parking, helpline())) fails e
+      and e.kind is :forbidden
+    expect town.ann.send(Server.opening_hours.update(town.parking, saved.id, change)) fails e
+      and e.kind is :forbidden
+    expect town.ann.send(Server.opening_hours.delete(Seen.of(saved))) fails e
+      and e.kind is :forbidden
+    expect saved_timetables(town.editor) == [saved]
+  })
+}
+
+test "Housing's option can't have Parking's timetable" {
+  play(() => {
+    town = new_town()
+    details = phone_step(add_timetable(town.editor, town.parking, helpline()).id)
+    housing = town.editor.send(Server.services.add("Housing"))
+    repair = add_draft(town.editor, housing, "Ask for a repair", [step("Ask", [:phone])])
+    ask = copy outline_of(town.editor, repair).steps[0]
+    change = Server.tasks.update_step(repair, ask.id, Edit.of(ask.details, details))
+    expect town.editor.send(change) fails e and e.message.contains("another service")
+    expect town.editor.send(Server.tasks.add_step(repair, details)) fails e
+      and e.message.contains("another service")
+    town.editor.send(Server.tasks.add_step(town.permit, details))
+  })
+}
+
+test "a timetable that only a draft uses can't be deleted" {
+  play(() => {
+    town = new_town()
+    saved = add_timetable(town.editor, town.parking, helpline())
+    appeal = add_draft(town.editor, town.parking, "Appeal", [phone_step(saved.id)])
+    deletion = Server.opening_hours.delete(Seen.of(saved))
+    expect town.editor.send(deletion) fails e
+      and e.message == "This timetable can't be deleted while “Appeal” uses it."
+    town.editor.send(Server.tasks.delete(Seen.of(outline_of(town.editor, appeal))))
+    town.editor.send(deletion)
+    expect saved_timetables(town.editor).is_empty()
+  })
+}
+
+test "an old screen can't replace or delete a timetable that has changed, or delete its service" {
+  play(() => {
+    editor = new_town().editor
+    housing = editor.send(Server.services.add("Housing"))
+    saved = add_timetable(editor, housing, helpline())
+    listed = copy editor.send(Server.services.list())[0]
+    holiday = closed_on(helpline(), [march(8)])
+    _ = editor.send(Server.opening_hours.update(housing, saved.id, Edit.of(helpline(), holiday)))
+
+    longer = Edit.of(helpline(), weekdays("Helpline", ["08:00-18:00", "19:00-20:00"]))
+    expect editor.send(Server.opening_hours.update(housing, saved.id, longer)) fails e
+      and e.code == "changed_elsewhere"
+    for call in [
+      Server.opening_hours.delete(Seen.of(saved)),
+      Server.services.delete(Seen.of(listed)),
+    ] {
+      expect editor.send(call) fails e and e.code == "changed_elsewhere"
+    }
+
+    expect saved_timetables(editor).map(it => it.timetable) == [holiday]
+    editor.send(Server.services.delete(Seen.of(editor.send(Server.services.list())[0])))
+    expect editor.send(Server.opening_hours.update(housing, saved.id, longer)) fails e
+      and e.kind is :not_found
+  })
+}
+
+test "of three edits of a timetable at once, just one is saved" {
+  play(() => {
+    town = new_town()
+    saved = add_timetable(town.editor, town.parking, helpline())
+    edits = [8, 9, 10].map(day => closed_on(helpline(), [march(day)]))
+    simulate(only: [], () => {
+      replies = at_once.map_index(
+        3,
+        i => town.editor.post_call(
+          Server.opening_hours.update(town.parking, saved.id, Edit.of(helpline(), edits[i]))
+        ),
+      )
+      expect replies.count(reply => reply.status() == 200) == 1
+      winner = replies.find_where(reply => reply.status() == 200) else panic("there's one")
+      expect saved_timetables(town.editor)[0].timetable == edits[winner]
+    })
+  })
+}
+
+test "if a timetable is used and deleted at once, just one of those happens" {
+  play(() => {
+    town = new_town()
+    saved = add_timetable(town.editor, town.parking, helpline())
+    simulate(only: [], () => {
+      (used, deleted) = at_once.all(
+        () => town.editor.post_call(Server.tasks.add_step(town.permit, phone_step(saved.id))),
+        () => town.editor.post_call(Server.opening_hours.delete(Seen.of(saved))),
+      )
+      expect [used.status(), deleted.status()].sorted() == [200, 400]
+    })
+  })
+}
