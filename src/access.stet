@@ -31,6 +31,10 @@ pub fn all_services(db: State, _: Editor) -> List<(Text, Service)> { db.services
 
 pub fn all_tasks(db: State, _: Editor) -> List<(Text, Task)> { db.tasks.all().to_list() }
 
+pub fn tasks_to_edit(db: State, _: Editor, service_id: Str) -> List<(Text, Task)> {
+  db.tasks.all_with_key(it => it.service, service_id).to_list()
+}
+
 pub fn task_to_edit(db: State, _: Editor, id: Str) -> Task {
   db.tasks.get(id) else fail calls.not_found("That task has been deleted.")
 }

@@ -43,6 +43,7 @@ test "only an editor can tell what someone's email address is" with scenarios {
   set_time_limit(5m)
   two_worlds.run(play, worlds => {
     town = new_town()
+    hours = add_timetable(town.editor, town.parking, weekdays("Helpline", ["08:00-18:00"]))
     (editor, bo) = (town.editor, town.hire("bo", town.parking))
     _ = worlds.secretly_either(
       owner: editor,
@@ -51,7 +52,7 @@ test "only an editor can tell what someone's email address is" with scenarios {
       () => editor.post_call(Server.people.invite("Cy", "di@example.com", :staff)),
     )
 
-    try_to_edit([bo, anonymous()], outline_of(editor, town.permit))
+    try_to_edit([bo, anonymous()], outline_of(editor, town.permit), hours)
     deletion = Server.services.delete(Seen.of(editor.send(Server.services.list())[0]))
     for outsider in [copy bo, anonymous()] { _ = outsider.post_call(deletion) }
     bo.send(Server.reports.send([town.seen("Pay", :online, 0)], :working))
@@ -62,6 +63,7 @@ test "neither a visitor nor another service's staff can tell what's in a draft" 
   set_time_limit(5m)
   two_worlds.run(play, worlds => {
     town = new_town()
+    hours = add_timetable(town.editor, town.parking, weekdays("Helpline", ["08:00-18:00"]))
     bo = town.hire("bo", town.editor.send(Server.services.add("Housing")))
     draft = add_draft(town.editor, town.parking, "Appeal", [step("Ask", [:online])])
     guess = outline_of(town.editor, draft)
@@ -72,7 +74,7 @@ test "neither a visitor nor another service's staff can tell what's in a draft" 
       () => town.editor.post_call(Server.tasks.add_step(draft, step("Call", [:phone]))),
     )
 
-    try_to_edit([bo, anonymous()], guess)
+    try_to_edit([bo, anonymous()], guess, hours)
   })
 }
 
@@ -81,6 +83,7 @@ test "no outsider can tell whether a withdrawn task was kept as a draft" with sc
   set_time_limit(5m)
   two_worlds.run(play, worlds => {
     town = new_town()
+    hours = add_timetable(town.editor, town.parking, weekdays("Helpline", ["08:00-18:00"]))
     bo = town.hire("bo", town.editor.send(Server.services.add("Housing")))
     (outline, pay) = (outline_of(town.editor, town.permit), town.seen("Pay", :online, 0))
     _ = worlds.secretly_either(
@@ -90,13 +93,15 @@ test "no outsider can tell whether a withdrawn task was kept as a draft" with sc
       () => town.editor.post_call(Server.tasks.delete(Seen.of(outline))),
     )
 
-    try_to_edit([bo, anonymous()], outline)
+    try_to_edit([bo, anonymous()], outline, hours)
     _ = bo.post_call(Server.reports.send([pay], :working))
   })
 }
 
 // two_worlds can't make up these calls, since their arguments have to agree with what's saved.
-pub fn try_to_edit(outsiders: [TestClient], outline: Outline) {
+pub fn try_to_edit(outsiders: [TestClient], outline: Outline, hours: ListedTimetable) {
+  longer = ListedTimetable { ..hours, timetable: weekdays("Helpline", ["08:00-20:00"]) }
+  lengthen = Edit.of(hours.timetable, longer.timetable)
   first = outline.steps[0]
   change = Edit.of(first.details, step("Wait", [:counter]))
   for outsider in outsiders {
@@ -104,6 +109,10 @@ pub fn try_to_edit(outsiders: [TestClient], outline: Outline) {
     _ = outsider.post_call(Server.tasks.remove_step(outline.id, Seen.of(first)))
     _ = outsider.post_call(Server.tasks.set_published(Seen.of(outline), not outline.is_published))
     _ = outsider.post_call(Server.sample.load())
+    _ = outsider.post_call(Server.opening_hours.add(hours.service_id, hours.timetable))
+    _ = outsider.post_call(Server.opening_hours.update(hours.service_id, hours.id, lengthen))
+    _ = outsider.post_call(Server.opening_hours.give_to_all(Seen.of(longer), :phone))
+    _ = outsider.post_call(Server.opening_hours.delete(Seen.of(longer)))
   }
 }
 
@@ -181,9 +190,14 @@ fn set_up_and_edit(name: Str) -> Customer {
   hours = add_timetable(editor, service_id, weekdays("Counter", ["09:00-12:00"]))
   change = Edit.of(hours.timetable, weekdays("Counter", ["09:00-16:30"]))
   timetable = editor.send(Server.opening_hours.update(service_id, hours.id, change))
-  editor.send(Server.opening_hours.delete(Seen.of(ListedTimetable { ..hours, timetable })))
+  changed = Seen.of(ListedTimetable { ..hours, timetable })
+  _ = editor.send(Server.opening_hours.give_to_all(changed, :phone))
   publish(editor, task_id)
   editor.send(Server.tasks.delete(Seen.of(outline_of(editor, task_id))))
+  editor.send(Server.opening_hours.delete(changed))
+  _ = editor.send(
+    Server.services.rename(service_id, Edit.of("{name} spare service", "{name} spare"))
+  )
   spare = editor.send(Server.services.list()).first_where(it => it.id == service_id)
     else panic("it was just added")
   editor.send(Server.services.delete(Seen.of(spare)))

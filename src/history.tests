@@ -3,8 +3,10 @@ import test_tabs { css }
 import server/scenarios { anonymous, wait }
 import server/two_worlds
 import ../share/findings { Outage }
+import ../share/timetables { weekdays }
 import ./access { try_to_edit }
 import ./main { play }
+import ./opening_hours { add_timetable }
 import ./tasks { outline_of, publish, step }
 import ./town { Town, broken, new_town, working_town }
 import ./reports
@@ -92,8 +94,10 @@ test "no visitor, editor or other service's staff can tell who made a report" {
   // The sample can't be loaded once there's a report. try_to_edit has its refusals compared.
   two_worlds.run(play, except: ["POST /_calls/sample/load"], worlds => {
     town = new_town()
+    housing = town.editor.send(Server.services.add("Housing"))
+    hours = add_timetable(town.editor, housing, weekdays("Helpline", ["08:00-18:00"]))
     bo = town.hire("bo", town.parking)
-    cy = town.hire("cy", town.editor.send(Server.services.add("Housing")))
+    cy = town.hire("cy", housing)
     report = Server.reports.send([town.seen("Pay", :online, 0)], broken)
     _ = worlds.secretly_either(
       owner: town.ann,
@@ -102,6 +106,6 @@ test "no visitor, editor or other service's staff can tell who made a report" {
       () => bo.post_call(report),
     )
     expect cy.send(Server.history.recent(town.parking)) fails e and e.kind is :forbidden
-    try_to_edit([cy, town.editor, anonymous()], outline_of(town.editor, town.permit))
+    try_to_edit([cy, town.editor, anonymous()], outline_of(town.editor, town.permit), hours)
   })
 }

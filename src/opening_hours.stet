@@ -1,9 +1,11 @@
 // How an editor keeps a service's timetables.
 import calls { Edit, Seen }
 import server/backend { Tx }
+import ../share/catalog { Offer, Step, StepDetails }
+import ../share/channels { Channel }
 import ../share/timetables { Timetable }
 import ./access { Editor }
-import ./state { SavedTimetable, State }
+import ./state { SavedTimetable, State, Task }
 
 pub data ListedTimetable { key id: Text, service_id: Text, timetable: Timetable }
 
@@ -33,12 +35,89 @@ export mutation update(
 }
 
 export mutation delete(editor: Editor, edit db: State, seen: Seen<ListedTimetable>) {
+  check_as_seen(db, editor, seen)
   ListedTimetable { id, service_id, .. } = seen.value
-  timetable = access.timetable_to_edit(db, editor, service_id, id)
-  seen.check_unchanged(ListedTimetable { id, service_id, timetable })
   if db.task_using(service_id, id) is some(task) {
     fail calls.invalid("This timetable can't be deleted while “{task.details.title}” uses it.")
   }
 
   db.timetables.remove((service_id, id))
+}
+
+// Gives it to each of its service's options on that channel that has none. Returns how many.
+export mutation give_to_all(
+  editor: Editor,
+  edit db: State,
+  seen: Seen<ListedTimetable>,
+  channel: Channel,
+) -> Int {
+  claim if succeeds {
+    every task_id: Text {
+      if (old db).tasks.row(task_id) is some(was) and was.service_id == seen.value.service_id {
+        db.tasks.row(task_id) is some(task) and is_given(was, task, channel, seen.value.id)
+      } else {
+        db.tasks.row(task_id) == (old db).tasks.row(task_id)
+      }
+    }
+  }
+
+  check_as_seen(db, editor, seen)
+  ListedTimetable { id, service_id, .. } = seen.value
+  var given = 0
+  for (task_id, task) in access.tasks_to_edit(db, editor, service_id) {
+    given += task.steps.count(step => lacks_timetable(step.details.offer(channel)))
+    db.tasks.put(task_id, with_timetable(task, channel, id))
+  }
+
+  given
+}
+
+// Nothing else about the task has changed, so its reports still count.
+spec fn is_given(was: Task, task: Task, channel: Channel, id: Str) -> Bool {
+  (task.service_id, task.details, task.is_published)
+      == (was.service_id, was.details, was.is_published)
+    and task.steps.size == was.steps.size
+    and every i in 0..task.steps.size {
+      (before, after) = (was.steps[i].details, task.steps[i].details)
+      task.steps[i].id == was.steps[i].id
+        and after.title == before.title
+        and after.guidance == before.guidance
+        and every it: Channel {
+          if it == channel and before.offer(it) is some(offer) and offer.timetable_id is none {
+            after.offer(it) == Offer { ..offer, timetable_id: id }
+          } else {
+            after.offer(it) == before.offer(it)
+          }
+        }
+    }
+}
+
+fn with_timetable(task: Task, channel: Channel, id: Str) -> Task {
+  claim is_given(task, result, channel, id)
+
+  Task {
+    ..task,
+    steps: task.steps.map(step => Step {
+      id: step.id,
+      details: given_to(step.details, channel, id),
+    }),
+  }
+}
+
+fn given_to(details: StepDetails, channel: Channel, id: Str) -> StepDetails {
+  had = details.offer(channel) else return details
+  offer = Offer { ..had, timetable_id: had.timetable_id else id }
+  match channel {
+    :online => StepDetails { ..details, online: offer }
+    :phone => StepDetails { ..details, phone: offer }
+    :counter => StepDetails { ..details, counter: offer }
+  }
+}
+
+fn lacks_timetable(offer: Offer?) -> Bool { offer is some(it) and it.timetable_id is none }
+
+fn check_as_seen(db: State, editor: Editor, seen: Seen<ListedTimetable>) {
+  ListedTimetable { id, service_id, .. } = seen.value
+  timetable = access.timetable_to_edit(db, editor, service_id, id)
+  seen.check_unchanged(ListedTimetable { id, service_id, timetable })
 }

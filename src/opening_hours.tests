@@ -5,7 +5,9 @@ import ../share/catalog { Offer, StepDetails }
 import ../share/timetables { closed_on, march, weekdays }
 import ./main { play }
 import ./tasks { add_draft, outline_of, step }
-import ./town { new_town, working_town }
+import ./town { Town, new_town, working_town }
+import ./history
+import ./overview
 import ./services
 
 with scenarios
@@ -62,6 +64,8 @@ test "staff can't add, change or delete even their own service's timetable" {
       and e.kind is :forbidden
     expect town.ann.send(Server.opening_hours.delete(Seen.of(saved))) fails e
       and e.kind is :forbidden
+    expect town.ann.send(Server.opening_hours.give_to_all(Seen.of(saved), :phone)) fails e
+      and e.kind is :forbidden
     expect saved_timetables(town.editor) == [saved]
   })
 }
@@ -92,6 +96,30 @@ test "a timetable that only a draft uses can't be deleted" {
     town.editor.send(Server.tasks.delete(Seen.of(outline_of(town.editor, appeal))))
     town.editor.send(deletion)
     expect saved_timetables(town.editor).is_empty()
+  })
+}
+
+test "one press gives a timetable to just its service's options on that channel that have none" {
+  play(() => {
+    Town { editor, ann, parking, permit, .. } = working_town()
+    (line, own) = (
+      add_timetable(editor, parking, helpline()),
+      add_timetable(editor, parking, weekdays("Appeals", ["09:00-12:00"])),
+    )
+    appeal = add_draft(editor, parking, "Appeal", [phone_step(own.id), step("Ask", Channel.all)])
+    housing = editor.send(Server.services.add("Housing"))
+    repair = add_draft(editor, housing, "Ask for a repair", [step("Ask", [:phone])])
+
+    press = Server.opening_hours.give_to_all(Seen.of(line), :phone)
+    expect editor.send(press) == 3 and editor.send(press) == 0
+    offers =
+      [permit, appeal, repair].flat_map(id => outline_of(editor, id).steps).map(it => it.details)
+    expect offers.map(it => it.phone?.timetable_id)
+      == [line.id, line.id, none, own.id, line.id, none]
+    expect offers.flat_map(it => it.timetable_ids()).size == 4
+    expect offers[0].phone?.hours == "9 to 5"
+    expect editor.send(Server.overview.one_task(permit)).count(:working) == 7
+    expect ann.send(Server.history.recent(parking)).size == 7
   })
 }
 
