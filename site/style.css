@@ -61,6 +61,19 @@ nav .badge.danger { background: var(--destructive-fill); color: var(--destructiv
 .outage ul { max-height: 9rem; margin: 0; padding-inline-start: 2.75rem; overflow: auto; font-size: 0.875rem }
 .step-row { --gap: 0.5rem; flex: 1; min-width: 0; padding-block: 0.5rem }
 .step-dialog { width: 44rem }
+.week { display: grid }
+.timetable { align-content: start }
+.timetable p, .zone { margin-block: 0 }
+.period { --gap: 0.5rem }
+.period :is(select, input) { width: auto }
+.period .field-error { order: 1; flex-basis: 100%; color: var(--destructive) }
+.timetable-dialog { width: 36rem }
+
+@media (max-width: 34rem) {
+  .period select { flex-basis: 100% }
+  .period input[type=time] { flex: 1 1 0; min-width: 0; padding-inline: 0.4rem }
+}
+
 .offer-fields { --column-width: 11rem; --gap: 0.75rem; padding-inline-start: 1.75rem }
 .empty .row { margin-top: 1rem }
 .roomy { --gap: 1.75rem }

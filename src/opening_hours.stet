@@ -1,13 +1,44 @@
 // How an editor keeps a service's timetables.
 import calls { Edit, Seen }
-import server/backend { Tx }
+import server/backend { Now, Tx }
 import ../share/catalog { Offer, Step, StepDetails }
 import ../share/channels { Channel }
 import ../share/timetables { Timetable }
 import ./access { Editor }
+import ./site_clock
 import ./state { SavedTimetable, State, Task }
 
 pub data ListedTimetable { key id: Text, service_id: Text, timetable: Timetable }
+
+pub data OptionHours { channel: Channel, timetable_id: Text? }
+
+// `options` has all of the service's, including those of drafts.
+pub data ServiceHours {
+  name: Text,
+  zone: Text,
+  today: Int,
+  timetables: List<ListedTimetable>,
+  options: List<OptionHours>,
+}
+
+export query of_service(editor: Editor, db: State, now: Now, service_id: Text) -> ServiceHours {
+  clock = site_clock.at(now)
+  steps = access.tasks_to_edit(db, editor, service_id).flat_map(((_, task)) => task.steps)
+  ServiceHours {
+    name: access.service_to_edit(db, editor, service_id).name,
+    zone: clock.zone.name,
+    today: clock.today(),
+    timetables: listed(db, editor, service_id),
+    options: steps.flat_map(step => Channel.all.filter_map(channel => {
+      step.details.offer(channel).map(it => OptionHours { channel, timetable_id: it.timetable_id })
+    })),
+  }
+}
+
+pub fn listed(db: State, editor: Editor, service_id: Str) -> List<ListedTimetable> {
+  access.timetables_to_edit(db, editor, service_id)
+    .map(((id, timetable)) => ListedTimetable { id, service_id, timetable })
+}
 
 export mutation add(
   editor: Editor,

@@ -1,9 +1,10 @@
-import json
 import tasks as at_once
-import server/scenarios { TestClient, anonymous }
+import test_tabs { BrowserTab, css }
+import server/scenarios { TestClient, wait }
 import ../share/catalog { Offer, StepDetails }
 import ../share/timetables { closed_on, march, weekdays }
 import ./main { play }
+import ./people { invited }
 import ./tasks { add_draft, outline_of, step }
 import ./town { Town, new_town, working_town }
 import ./history
@@ -179,5 +180,90 @@ test "if a timetable is used and deleted at once, just one of those happens" {
       )
       expect [used.status(), deleted.status()].sorted() == [200, 400]
     })
+  })
+}
+
+// ## Through the page
+
+fn type_period(tab: BrowserTab, number: Int, start: Str, end: Str) {
+  tab.type("Day of period {number}", "Monday")
+  tab.type("Start of period {number}", start)
+  tab.type("End of period {number}", end)
+}
+
+test "an editor adds a timetable, is told of each mistake, and deletes it" with test_tabs {
+  play(() => {
+    tab = new_town().editor.open_tab("/services")
+    tab.click("Timetables of Parking")
+    expect tab.is_visible("Opening hours are in the UTC time zone.")
+    tab.click("Add timetable")
+    tab.type("Name", "Counter")
+    tab.click("Save timetable")
+    expect tab.is_visible("Add at least one opening period.")
+
+    tab.click("Add a period")
+    for (start, end) in [("09:00", "09:00"), ("17:00", "09:00")] {
+      type_period(tab, 1, start, end)
+      tab.click("Save timetable")
+      expect tab.has_text(css("dialog"), "A period has to end after it starts.")
+    }
+
+    type_period(tab, 1, "09:00", "13:00")
+    tab.click("Add a period")
+    expect tab.value("Day of period 2") == "tuesday" and tab.value("End of period 2") == "13:00"
+    type_period(tab, 2, "12:00", "17:00")
+    tab.click("Save timetable")
+    expect tab.is_visible("Periods on the same day can't overlap.")
+
+    type_period(tab, 1, "09:00", "12:00")
+    type_period(tab, 2, "12:00", "00:00")
+    tab.click("Save timetable")
+    expect tab.texts(css(".timetable :is(h2, .week > *, p)"))
+      == ["Counter", "Monday: 9 am to noon, noon to midnight", "Used by 0 options."]
+
+    tab.click("Delete Counter")
+    tab.click("Delete timetable")
+    expect tab.count(css(".timetable")) == 0
+  })
+}
+
+test "an editor gives a timetable to a channel, and then can't delete it" with test_tabs {
+  play(() => {
+    town = new_town()
+    _ = add_timetable(town.editor, town.parking, helpline())
+    tab = town.editor.open_tab("/services/{town.parking}/timetables")
+    tab.click("All phone (2): give them Helpline")
+    expect tab.is_visible("Gave “Helpline” to 2 options.") and tab.is_visible("Used by 2 options.")
+    expect tab.texts(css("fieldset button"))
+      == ["All online (3)", "All phone (0)", "All counter (2)"]
+    tab.click("Delete Helpline")
+    tab.click("Delete timetable")
+    expect tab.has_text(css("body"), "can't be deleted while “Renew a permit” uses it.")
+  })
+}
+
+test "a closed date stays when a second editor then saves a new period" with test_tabs {
+  play(() => {
+    town = new_town()
+    _ = add_timetable(town.editor, town.parking, helpline())
+    address: Text = "/services/{town.parking}/timetables"
+    (first, second) = (town.editor.open_tab(address), invited("fay", :editor).0.open_tab(address))
+    for tab in [first, second] { tab.click("Edit Helpline") }
+    second.click("Add a period")
+
+    // The second screen may or may not have heard of the change.
+    second.set_network(each(:ok, :offline), optional: true)
+    first.click("Add a closed date")
+    first.type("Closed date 1", "2027-03-08")
+    first.click("Save timetable")
+    wait(2s)
+    second.click("Save timetable")
+    second.set_network(:ok)
+    wait(20s)
+    expect saved_timetables(town.editor)[0].timetable.closed_dates.map(it => it.date) == [march(8)]
+
+    second.click("Save timetable")
+    expect second.texts(css(".week > *"))
+      == ["Monday to Saturday: 8 am to 6 pm", "Closed on Monday, March 8"]
   })
 }

@@ -3,8 +3,8 @@ import calls { Edit, Seen }
 import unicode
 import server/backend { Tx }
 import ./access { Editor }
-import ./state { Name, Service, State }
 import ./opening_hours { ListedTimetable }
+import ./state { Name, Service, State }
 
 // A service's timetables go with it. They're here so that an old screen can't delete a new one.
 pub data ListedService {
@@ -24,8 +24,7 @@ fn ListedService.new(
     id: service_id,
     name: service.name,
     staff_ids: service.staff_ids,
-    timetables: access.timetables_to_edit(db, editor, service_id)
-      .map(((id, timetable)) => ListedTimetable { id, service_id, timetable }),
+    timetables: opening_hours.listed(db, editor, service_id),
   }
 }
 

@@ -3,6 +3,7 @@ import settings
 import settings { Given }
 import tzdata
 import ../share/site_zone { Era, SiteZone }
+import ../share/timetables { day_of }
 
 // `now` is the minute that's under way.
 pub data SiteClock { zone: Frozen<SiteZone>, now: Int }
@@ -11,6 +12,12 @@ pub fn at(now: Moment) -> SiteClock {
   claim 60 * result.now <= now.seconds() < 60 * (result.now + 1)
 
   SiteClock { zone: Given<SiteZone>.get(), now: minute_of(now) }
+}
+
+pub fn SiteClock.today(self) -> Int {
+  claim result == @zone.day(@now)
+
+  day_of(@zone.reading_at(@now))
 }
 
 pub fn zone_from_settings() -> SiteZone {

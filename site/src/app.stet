@@ -17,6 +17,7 @@ import ./reset_screens
 import ./services_screen
 import ./sign_in { SignInForm }
 import ./task_screen
+import ./timetables_screen
 
 // The sample is public as soon as it's loaded, so no screen loads it without asking.
 claim before Server.sample.load() { dialog.confirm returned true }

@@ -83,6 +83,9 @@ view ServiceCard(service: ListedService, own_tasks: [TaskStatus], everyone: [Per
       </div>
     }
     <StaffPicker service={service} everyone={everyone}/>
+    <a href="/services/{service.id}/timetables" aria-label="Timetables of {service.name}">
+      "Timetables ({service.timetables.size})"
+    </a>
     <ul class="list">
       for shown in own_tasks {
         <li>
