@@ -62,6 +62,9 @@ nav .badge.danger { background: var(--destructive-fill); color: var(--destructiv
 .step-row { --gap: 0.5rem; flex: 1; min-width: 0; padding-block: 0.5rem }
 .step-dialog { width: 44rem }
 .week { display: grid }
+.option-hours { display: grid; justify-items: start; color: var(--muted-foreground); font-weight: 400 }
+.option-hours:not(:empty) { margin-top: 0.35rem }
+.status.closed { color: var(--foreground); font-weight: 600 }
 .timetable { align-content: start }
 .timetable p, .zone { margin-block: 0 }
 .period { --gap: 0.5rem }

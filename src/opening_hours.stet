@@ -3,6 +3,7 @@ import calls { Edit, Seen }
 import server/backend { Now, Tx }
 import ../share/catalog { Offer, Step, StepDetails }
 import ../share/channels { Channel }
+import ../share/hours { Hours }
 import ../share/timetables { Timetable }
 import ./access { Editor }
 import ./site_clock
@@ -33,6 +34,12 @@ export query of_service(editor: Editor, db: State, now: Now, service_id: Text) -
       step.details.offer(channel).map(it => OptionHours { channel, timetable_id: it.timetable_id })
     })),
   }
+}
+
+// The timetables that a task's options could have.
+export query for_task(editor: Editor, db: State, now: Now, task_id: Text) -> Hours {
+  service_id = access.task_to_edit(db, editor, task_id).service_id
+  site_clock.at(now).hours(access.timetables_to_edit(db, editor, service_id))
 }
 
 pub fn listed(db: State, editor: Editor, service_id: Str) -> List<ListedTimetable> {

@@ -267,3 +267,42 @@ test "a closed date stays when a second editor then saves a new period" with tes
       == ["Monday to Saturday: 8 am to 6 pm", "Closed on Monday, March 8"]
   })
 }
+
+test "an editor chooses an option's timetable, sees it close, and takes it off" with test_tabs {
+  play(() => {
+    town = working_town()
+    saved = add_timetable(town.editor, town.parking, weekdays("Helpline", ["08:00-09:05"]))
+    _ = add_timetable(town.editor, town.editor.send(Server.services.add("Housing")), helpline())
+    tab = town.editor.open_tab("/editor/{town.permit}")
+    tab.click("Edit Pay")
+    expect tab.texts(css(".offer-fields:last-of-type option")) == ["None: always open", "Helpline"]
+    tab.type("Phone timetable", "Helpline")
+    tab.click("Save step")
+    expect town.option("Pay", :phone)?.offer.timetable_id == saved.id
+    expect town.option("Pay", :phone)?.condition() == :working
+    expect tab.is_visible("Opening hours are in the UTC time zone.")
+    expect tab.texts(css(".option-hours:has(strong) > *"))
+      == ["Open now", "Helpline", "Monday to Friday: 8 am to 9:05 am", "9 to 5"]
+
+    wait(5m + 30s)
+    expect tab.texts(css(".option-hours .status")) == ["Closed until Tuesday, March 2 at 8 am"]
+    tab.click("Edit Pay")
+    tab.type("Phone timetable", "None: always open")
+    tab.click("Save step")
+    expect town.option("Pay", :phone)?.offer == Offer { contact: "555 0100", hours: "9 to 5" }
+  })
+}
+
+test "a step's open dialog doesn't take away a timetable that's given meanwhile" with test_tabs {
+  play(() => {
+    town = working_town()
+    saved = add_timetable(town.editor, town.parking, helpline())
+    tab = town.editor.open_tab("/editor/{town.permit}")
+    tab.click("Edit Pay")
+    tab.type("Title", "Pay the fee")
+    _ = town.editor.send(Server.opening_hours.give_to_all(Seen.of(saved), :phone))
+    wait(2s)
+    while tab.is_visible("Save step") { tab.click("Save step") }
+    expect town.option("Pay the fee", :phone)?.offer.timetable_id == saved.id
+  })
+}

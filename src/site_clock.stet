@@ -2,8 +2,9 @@
 import settings
 import settings { Given }
 import tzdata
+import ../share/hours { Hours, TimetableStatus }
 import ../share/site_zone { Era, SiteZone }
-import ../share/timetables { day_of }
+import ../share/timetables { Timetable, day_of }
 
 // `now` is the minute that's under way.
 pub data SiteClock { zone: Frozen<SiteZone>, now: Int }
@@ -18,6 +19,40 @@ pub fn SiteClock.today(self) -> Int {
   claim result == @zone.day(@now)
 
   day_of(@zone.reading_at(@now))
+}
+
+// Each timetable comes with its id.
+pub fn SiteClock.hours(self, timetables: [(Text, Timetable)]) -> Hours {
+  claim @is_timely(result) and result.timetables.size == timetables.size
+  claim every i in 0..timetables.size {
+    result.timetables[i].id == timetables[i].0 and result.timetables[i].timetable == timetables[i].1
+  }
+
+  Hours {
+    zone: @zone.name,
+    today: @today(),
+    timetables: timetables.map(((id, timetable)) => @status_of(id, timetable)),
+  }
+}
+
+fn SiteClock.status_of(self, id: Str, timetable: Timetable) -> TimetableStatus {
+  claim result.id == id and result.timetable == timetable and @says_when_it_opens(result)
+
+  minute = @zone.first_open(timetable, @now)
+  TimetableStatus { id, timetable, opens: if minute > @now { @zone.reading_at(minute) } else { none } }
+}
+
+pub spec fn SiteClock.is_timely(self, hours: Hours) -> Bool {
+  hours.zone == @zone.name
+    and hours.today == @zone.day(@now)
+    and every status in hours.timetables { @says_when_it_opens(status) }
+}
+
+spec fn SiteClock.says_when_it_opens(self, status: TimetableStatus) -> Bool {
+  if @zone.is_open(status.timetable, @now) { return status.opens is none }
+  any minute: Int {
+    @zone.is_first_open(status.timetable, @now, minute) and status.opens == @zone.reading(minute)
+  }
 }
 
 pub fn zone_from_settings() -> SiteZone {

@@ -6,10 +6,22 @@ import ../share/catalog { Step, StepDetails, TaskDetails }
 import ./access { Editor }
 import ./state { State, Task }
 
-pub data Outline { id: Text, details: TaskDetails, steps: List<Step>, is_published: Bool }
+pub data Outline {
+  id: Text,
+  service_id: Text,
+  details: TaskDetails,
+  steps: List<Step>,
+  is_published: Bool,
+}
 
 fn Outline.new(id: Str, task: Task) -> Outline {
-  Outline { id, details: task.details, steps: task.steps, is_published: task.is_published }
+  Outline {
+    id,
+    service_id: task.service_id,
+    details: task.details,
+    steps: task.steps,
+    is_published: task.is_published,
+  }
 }
 
 export query outline(editor: Editor, db: State, id: Text) -> Outline {

@@ -1,4 +1,6 @@
 // The small pieces that show opening hours in the same way on every screen.
+import ../../share/catalog { Offer }
+import ../../share/hours { Hours }
 import ../../share/hours_text
 import ../../share/timetables { Timetable }
 
@@ -12,5 +14,26 @@ pub view Week(timetable: Timetable, today: Int) {
   <span class="week">
     for line in hours_text.week(timetable) { <span>{line}</span> }
     if not @closed_dates.is_empty() { <span>"Closed on {@closed_dates.join("; ")}"</span> }
+  </span>
+}
+
+// Closed isn't an outage, so this has none of the colors that say whether things work.
+pub view Closed(opens: Int, today: Int) {
+  <span class="status closed">"Closed until {hours_text.day_and_time(opens, "at", today)}"</span>
+}
+
+// What staff and editors see of an option's hours.
+pub view OptionHours(offer: Offer, hours: Hours) {
+  <span class="option-hours">
+    if hours.of(offer) is some(status) {
+      if status.opens is some(opens) {
+        <Closed opens={opens} today={hours.today}/>
+      } else {
+        <span class="status">"Open now"</span>
+      }
+      <strong>{status.timetable.name}</strong>
+      <Week timetable={status.timetable} today={hours.today}/>
+    }
+    if not offer.hours.is_blank() { <em>{offer.hours}</em> }
   </span>
 }

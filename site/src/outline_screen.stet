@@ -5,10 +5,13 @@ import router
 import extra/sortable { Sortable }
 import widgets/dialog
 import ../../share/catalog { Step }
+import ../../share/hours { Hours }
 import ../../share/status { OptionStatus, TaskStatus }
+import ../../src/opening_hours
 import ../../src/overview
 import ../../src/tasks { Outline }
 import ./channel_picker { task_link }
+import ./hours_parts { ZoneNote }
 import ./layout { Layout }
 import ./status_parts { OptionList, StandingBadge }
 import ./step_forms { EditStepDialog, NewStepDialog }
@@ -17,6 +20,7 @@ import ./task_forms { EditTaskDialog }
 view OutlineScreen(id: Text) at "/editor/{id}" in Layout {
   live outline = await Server.tasks.outline(id)
   live shown = await Server.overview.one_task(id)
+  live hours = await Server.opening_hours.for_task(id)
   var is_adding = false
 
   <title>"Edit “{@shown.title}”"</title>
@@ -41,17 +45,20 @@ view OutlineScreen(id: Text) at "/editor/{id}" in Layout {
   </p>
   <section>
     <header>
-      <h2>"Steps"</h2>
-      <button on.click={@is_adding = true}><Icon name={icons.plus}/>"Add step"</button>
+      <hgroup><h2>"Steps"</h2><ZoneNote zone={@hours.zone}/></hgroup>
+      <div class="row">
+        <a href="/services/{@outline.service_id}/timetables">"Timetables"</a>
+        <button on.click={@is_adding = true}><Icon name={icons.plus}/>"Add step"</button>
+      </div>
     </header>
     if @outline.steps.is_empty() {
       <p class="empty">"Begin a new step wherever someone could switch channels."</p>
     } else {
-      <StepList outline={@outline} shown={@shown}/>
+      <StepList outline={@outline} shown={@shown} hours={@hours}/>
     }
   </section>
   if @is_adding {
-    <NewStepDialog task_id={id} is_published={@outline.is_published} on.close={@is_adding = false}/>
+    <NewStepDialog task_id={id} is_published={@outline.is_published} hours={@hours} on.close={@is_adding = false}/>
   }
 }
 
@@ -90,7 +97,7 @@ view TaskButtons(outline: Outline) {
   }
 }
 
-view StepList(outline: Outline, shown: TaskStatus) {
+view StepList(outline: Outline, shown: TaskStatus, hours: Hours) {
   // A step stays where it was dropped while its move is being saved.
   var last_move: sortable.Move<Text>? = none
   live is_saving = not Server.tasks.move_step.pending.is_empty()
@@ -109,7 +116,7 @@ view StepList(outline: Outline, shown: TaskStatus) {
   >
     view row(step) {
       options = shown.steps.first_where(it => it.id == step.id)?.options else []
-      <StepRow task_id={outline.id} step={step} options={options}/>
+      <StepRow task_id={outline.id} step={step} options={options} hours={hours}/>
     }
   </Sortable>
 }
@@ -119,7 +126,7 @@ fn after_move(take steps: List<Step>, move: sortable.Move<Text>?) -> List<Step> 
   steps
 }
 
-view StepRow(task_id: Str, step: Step, options: [OptionStatus]) {
+view StepRow(task_id: Str, step: Step, options: [OptionStatus], hours: Hours) {
   live title = step.details.title
   live decision = calls.deciding_on(step)
   var is_editing = false
@@ -140,9 +147,9 @@ view StepRow(task_id: Str, step: Step, options: [OptionStatus]) {
         "Remove"
       </button>
     </div>
-    <OptionList options={options}/>
+    <OptionList options={options} hours={hours}/>
   </div>
   if @is_editing {
-    <EditStepDialog task_id={task_id} step={step} on.close={@is_editing = false}/>
+    <EditStepDialog task_id={task_id} step={step} hours={hours} on.close={@is_editing = false}/>
   }
 }

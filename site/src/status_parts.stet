@@ -3,7 +3,9 @@ import icons { Icon }
 import locale
 import widgets/relative_time { RelativeTime }
 import ../../share/channels { Channel }
+import ../../share/hours { Hours }
 import ../../share/status { OptionStatus, Standing }
+import ./hours_parts { OptionHours }
 
 pub view ChannelIcon(channel: Channel) {
   match channel {
@@ -57,13 +59,14 @@ pub view Estimate(back_by: Moment) {
 }
 
 // Each of a step's options, side by side.
-pub view OptionList(options: [OptionStatus]) {
+pub view OptionList(options: [OptionStatus], hours: Hours? = none) {
   <ul class="option-list">
     for option in options {
       <li class="is-{option.condition().name}">
         <ChannelTag channel={option.channel}/>
         <div>{option.offer.contact}</div>
         <OptionState option={option}/>
+        if hours is some(known) { <OptionHours offer={option.offer} hours={known}/> }
       </li>
     }
   </ul>
