@@ -60,7 +60,7 @@ nav .badge.danger { background: var(--destructive-fill); color: var(--destructiv
 .outage .estimate { padding-inline-start: 1.75rem; font-size: 0.875rem }
 .outage ul { max-height: 9rem; margin: 0; padding-inline-start: 2.75rem; overflow: auto; font-size: 0.875rem }
 .step-row { --gap: 0.5rem; flex: 1; min-width: 0; padding-block: 0.5rem }
-.step-dialog { width: 44rem }
+.step-dialog { width: 54rem }
 .week { display: grid }
 .option-hours { display: grid; justify-items: start; color: var(--muted-foreground); font-weight: 400 }
 .option-hours:not(:empty) { margin-top: 0.35rem }
@@ -71,6 +71,17 @@ nav .badge.danger { background: var(--destructive-fill); color: var(--destructiv
 .period :is(select, input) { width: auto }
 .period .field-error { order: 1; flex-basis: 100%; color: var(--destructive) }
 .timetable-dialog { width: 36rem }
+
+/* These dialogs scroll, and their buttons stay in view. */
+.step-dialog, .timetable-dialog { padding-bottom: 0; scroll-padding-bottom: 7rem }
+
+:is(.step-dialog, .timetable-dialog) footer {
+  position: sticky;
+  bottom: 0;
+  order: 1;
+  padding-bottom: 1.25rem;
+  background: var(--popover);
+}
 
 @media (max-width: 34rem) {
   .period select { flex-basis: 100% }

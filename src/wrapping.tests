@@ -1,9 +1,11 @@
 // How long text is laid out on a phone. These need Chromium.
-import test_tabs { css, open_tab }
+import test_tabs { BrowserTab, css, open_tab }
 import server/scenarios
 import ../share/catalog { Offer, StepDetails, TaskDetails }
 import ../share/findings { Outage }
+import ../share/timetables { weekdays }
 import ./main { play }
+import ./opening_hours { add_timetable }
 import ./people { id_of }
 import ./tasks { add_draft, publish, step }
 import ./town { Town, confirm_all, new_town }
@@ -77,6 +79,29 @@ test "guidance has as many lines as were typed, for visitors and for editors" {
     boxes = tab.bounding_boxes(css("h3 + p"))
     expect boxes.map(box => (box.height / boxes[0].height).round()) == [1.0, 2.0, 3.0, 4.0]
   })
+}
+
+test "a long dialog's Save button is in view in a window 800 pixels high" {
+  set_time_limit(5m)
+  play(() => {
+    town = new_town()
+    _ = add_timetable(town.editor, town.parking, weekdays("Helpline", [
+      "08:00-12:00", "13:00-15:00", "16:00-18:00",
+    ]))
+    tab = town.editor.open_tab("/editor/{town.permit}")
+    tab.resize(each(1280, 390), 800)
+    tab.click("Edit Apply")
+    expect is_in_dialog_frame(tab, "Save step")
+    tab.click("Cancel")
+    tab.click("Timetables")
+    tab.click("Edit Helpline")
+    expect is_in_dialog_frame(tab, "Save timetable")
+  })
+}
+
+fn is_in_dialog_frame(tab: BrowserTab, button: Str) -> Bool {
+  (box, frame) = (tab.bounding_box(button), tab.bounding_box(css("dialog[open]")))
+  box.y >= frame.y and box.y + box.height <= min(frame.y + frame.height, 800.0)
 }
 
 // The editor works for its service. Its task's one step is down online and unconfirmed by phone.
