@@ -40,7 +40,7 @@ pub fn task_to_edit(db: State, _: Editor, id: Str) -> Task {
 }
 
 pub fn timetables_to_edit(db: State, _: Editor, service_id: Str) -> List<(Text, Timetable)> {
-  db.timetables.all().under(service_id).map(row => (row.key().1, row.value().details))
+  db.timetables_of(service_id)
 }
 
 pub fn timetable_to_edit(db: State, _: Editor, service_id: Str, id: Str) -> Timetable {
@@ -57,6 +57,10 @@ pub fn own_services(db: State, user: User) -> List<(Text, Service)> {
 pub fn own_tasks(db: State, user: User, service_id: Str) -> List<(Text, Task)> {
   check_works_for(db, user.id, service_id)
   db.tasks.all_with_key(it => it.service, service_id).to_list()
+}
+
+pub fn own_timetables(db: State, user: User) -> List<(Text, Timetable)> {
+  own_services(db, user).flat_map(((id, _)) => db.timetables_of(id))
 }
 
 // Another service's draft gets the same refusal as a task that doesn't exist.

@@ -1,9 +1,11 @@
 // What staff see of the services that they work for.
 import unicode
-import server/backend { User }
+import server/backend { Now, User }
+import ../share/hours { Hours }
 import ../share/status { TaskStatus }
 import ./access
 import ./advice { is_as_saved, status_of }
+import ./site_clock
 import ./state { State }
 
 // This has drafts too, so that their options can be confirmed before they're published.
@@ -16,6 +18,11 @@ export query my_services(user: User, db: State) -> List<OwnService> {
   access.own_services(db, user)
     .map(((id, service)) => own_service(db, user, id, service.name))
     .sorted_by(service => unicode.lower(service.name))
+}
+
+// This follows the clock, so it's apart from the tasks, which are only read again after a save.
+export query my_hours(user: User, db: State, now: Now) -> Hours {
+  site_clock.at(now).hours(access.own_timetables(db, user))
 }
 
 fn own_service(db: State, user: User, id: Str, name: Str) -> OwnService {

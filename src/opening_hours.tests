@@ -306,3 +306,34 @@ test "a step's open dialog doesn't take away a timetable that's given meanwhile"
     expect town.option("Pay the fee", :phone)?.offer.timetable_id == saved.id
   })
 }
+
+test "the desk shows an option's hours, and staff can report on it while it's closed"
+    with test_tabs {
+  play(() => {
+    town = working_town()
+    saved = add_timetable(town.editor, town.parking, weekdays("Helpline", ["08:00-09:05"]))
+    town.set_offer("Pay", :phone, Offer {
+      contact: "555 0100",
+      hours: "Busy at 9",
+      timetable_id: saved.id,
+    })
+
+    tab = town.ann.open_tab("/desk")
+    expect tab.is_visible("Opening hours are in the UTC time zone.")
+    expect tab.texts(css(".option-hours:has(strong) > *"))
+      == ["Open now", "Helpline", "Monday to Friday: 8 am to 9:05 am", "Busy at 9"]
+    expect tab.texts(css(".for-phone .option-hours"))[0] == "No timetable, so always open 9 to 5"
+
+    // Its closing doesn't deselect it, and isn't an outage.
+    tab.click("Renew a permit: Pay by phone")
+    wait(5m + 30s)
+    expect tab.texts(css(".option-hours .status")) == ["Closed until Tuesday, March 2 at 8 am"]
+    expect tab.is_visible("1 option selected") and tab.is_visible("No outages")
+    tab.click("Report outage")
+    tab.click("Send report")
+    expect town.option("Pay", :phone)?.condition() == :broken
+    tab.click("Renew a permit: Pay by phone")
+    tab.click("Report working")
+    expect town.option("Pay", :phone)?.condition() == :working
+  })
+}

@@ -276,6 +276,11 @@ pub fn State.service_of(self, task: Task) -> Service {
   @services.get(task.service_id) else panic("every task belongs to a service")
 }
 
+// Each comes with its id.
+pub fn State.timetables_of(self, service_id: Str) -> List<(Text, Timetable)> {
+  @timetables.all().under(service_id).map(row => (row.key().1, row.value().details))
+}
+
 pub fn State.task_using(self, service_id: Str, timetable_id: Str) -> Task? {
   own_tasks = @tasks.all_with_key(it => it.service, service_id).values()
   own_tasks.first_where(task => task.timetable_ids().has(timetable_id))

@@ -2,8 +2,10 @@
 import widgets/toasts
 import ../../share/channels { Channel }
 import ../../share/findings { Finding, SeenOption }
+import ../../share/hours { Hours }
 import ../../share/status { OptionStatus, StepStatus, TaskStatus }
 import ../../src/reports
+import ./hours_parts { OptionHours }
 import ./report_dialog { ReportDialog, ReportKind, is_mixed }
 import ./status_parts { ChannelTag, OptionState, StandingBadge }
 
@@ -35,7 +37,7 @@ fn tiles_of(shown: TaskStatus) -> List<Tile> {
   shown.steps.flat_map(step => step.options.map(option => Tile(shown, step, option)))
 }
 
-pub view Board(all_tasks: [TaskStatus]) {
+pub view Board(all_tasks: [TaskStatus], hours: Hours) {
   var selected: List<Tile> = []
   live tiles = all_tasks.flat_map(tiles_of)
   live unconfirmed = @tiles.filter(tile => tile.status.condition() is :unconfirmed)
@@ -57,12 +59,12 @@ pub view Board(all_tasks: [TaskStatus]) {
         </button>
       }
     </div>
-    for shown in all_tasks { <TaskTiles shown={shown} selected={edit @selected}/> }
-    <ReportBar tiles={@tiles} selected={edit @selected}/>
+    for shown in all_tasks { <TaskTiles shown={shown} hours={hours} selected={edit @selected}/> }
+    <ReportBar tiles={@tiles} hours={hours} selected={edit @selected}/>
   </div>
 }
 
-view TaskTiles(shown: TaskStatus, edit selected: List<Tile>) {
+view TaskTiles(shown: TaskStatus, hours: Hours, edit selected: List<Tile>) {
   <article class="card task">
     <div class="row"><h2>{shown.title}</h2><StandingBadge standing={shown.standing()}/></div>
     if shown.steps.is_empty() { <p class="muted">"This task has no steps yet."</p> }
@@ -70,14 +72,14 @@ view TaskTiles(shown: TaskStatus, edit selected: List<Tile>) {
       <div class="step">
         <h3>"{i + 1}. {step.title}"</h3>
         for option in step.options {
-          <OptionTile tile={Tile(shown, step, option)} selected={edit @selected}/>
+          <OptionTile tile={Tile(shown, step, option)} hours={hours} selected={edit @selected}/>
         }
       </div>
     }
   </article>
 }
 
-pub view OptionTile(tile: Tile, edit selected: List<Tile>) {
+pub view OptionTile(tile: Tile, hours: Hours, edit selected: List<Tile>) {
   live channel = tile.seen.channel
   live position = @selected.find_where(it => it.is_same_option(tile))
 
@@ -95,11 +97,12 @@ pub view OptionTile(tile: Tile, edit selected: List<Tile>) {
       <ChannelTag channel={@channel}/>
       <span class="contact">{tile.seen.contact}</span>
       <OptionState option={tile.status}/>
+      <OptionHours offer={tile.status.offer} hours={hours}/>
     </span>
   </label>
 }
 
-view ReportBar(tiles: [Tile], edit selected: List<Tile>) {
+view ReportBar(tiles: [Tile], hours: Hours, edit selected: List<Tile>) {
   var dialog_kind: ReportKind? = none
   var refused: List<SeenOption> = []
   live current = tiles.map(tile => tile.seen)
@@ -162,6 +165,7 @@ view ReportBar(tiles: [Tile], edit selected: List<Tile>) {
     <ReportDialog
       kind={kind}
       tiles={tiles}
+      hours={hours}
       selected={edit @selected}
       on.send={await report(value.0, value.1)}
       on.close={@dialog_kind = none}

@@ -1,14 +1,17 @@
 // Where staff report what's working.
 import widgets/tabs
+import ../../share/hours { Hours }
 import ../../src/account
 import ../../src/desk { OwnService }
 import ./board { Board }
 import ./history_table { HistoryTable }
+import ./hours_parts { ZoneNote }
 import ./layout { Layout }
 
 view DeskScreen(edit service: Text = "") at "/desk" in Layout {
   live me = await Server.account.me()
   live mine = await Server.desk.my_services()
+  live hours = await Server.desk.my_hours()
   live open = @mine.first_where(it => it.id == @service or @service.is_empty())
 
   // An editor can change which service comes first at any time. So the address names the one that
@@ -23,6 +26,7 @@ view DeskScreen(edit service: Text = "") at "/desk" in Layout {
   <hgroup>
     <h1>"{@open?.name else "Service"} desk"</h1>
     <p>"Select the options that have changed, and report them. Visitors' routes change at once."</p>
+    <ZoneNote zone={@hours.zone}/>
   </hgroup>
   match @open {
     some(open) => {
@@ -36,7 +40,7 @@ view DeskScreen(edit service: Text = "") at "/desk" in Layout {
       >
         view label(id) { {@mine.first_where(it => it.id == id)?.name else ""} }
       </tabs.Tabs>
-      <tabs.Panel id="services"><Desk service={open}/></tabs.Panel>
+      <tabs.Panel id="services"><Desk service={open} hours={@hours}/></tabs.Panel>
     }
     none if not @mine.is_empty() => {
       <div class="empty">
@@ -58,12 +62,12 @@ view DeskScreen(edit service: Text = "") at "/desk" in Layout {
   }
 }
 
-view Desk(service: OwnService) {
+view Desk(service: OwnService, hours: Hours) {
   <div class="stack roomy">
     if service.tasks.is_empty() {
       <p class="empty">"{service.name} has no tasks yet. An editor can add them."</p>
     } else {
-      <Board key={service.id} all_tasks={service.tasks}/>
+      <Board key={service.id} all_tasks={service.tasks} hours={hours}/>
     }
     <div class="stack">
       <h2>"Recent reports"</h2>

@@ -33,6 +33,9 @@ pub view OptionHours(offer: Offer, hours: Hours) {
       }
       <strong>{status.timetable.name}</strong>
       <Week timetable={status.timetable} today={hours.today}/>
+    } else if not offer.hours.is_blank() {
+      // The note could be taken for one.
+      <span>"No timetable, so always open"</span>
     }
     if not offer.hours.is_blank() { <em>{offer.hours}</em> }
   </span>

@@ -1,6 +1,7 @@
 // Asks staff which outages a report is for, and what to tell visitors about a new one.
 import widgets/dialog
 import ../../share/findings { Finding, Outage }
+import ../../share/hours { Hours }
 import ./board { OptionTile, Tile }
 import ./status_parts { Estimate }
 
@@ -12,6 +13,7 @@ pub table ReportKind | title: Str         | reselect: Str {
 pub view ReportDialog(
   kind: ReportKind,
   tiles: [Tile],
+  hours: Hours,
   edit selected: List<Tile>,
   on.send: (List<Tile>, Finding),
   on.close,
@@ -56,7 +58,7 @@ pub view ReportDialog(
           for tile in @overtaken key "{tile.seen.step_id} {tile.seen.channel.name}" {
             <div>
               <small>{tile.label}</small>
-              <OptionTile tile={tile} selected={edit @selected}/>
+              <OptionTile tile={tile} hours={hours} selected={edit @selected}/>
             </div>
           }
         </fieldset>
