@@ -1,5 +1,6 @@
 // Puts the site's days, times and timetables into words. None of this depends on the device's zone.
 import time { Date, TimeOfDay }
+import ./hours { Slot }
 import ./timetables { Timetable, Weekday, day_of, in_order }
 
 pub fn start(at: TimeOfDay) -> Text {
@@ -24,6 +25,11 @@ pub fn date(day: Int, today: Int) -> Text {
 pub fn day_and_time(reading: Int, word: Str, today: Int) -> Text {
   day: Text = if day_of(reading) == today { "today" } else { date(day_of(reading), today) }
   "{day} {word} {start(TimeOfDay.from_ms_since_midnight(reading * 60_000))}"
+}
+
+pub fn slot(step: Slot, today: Int) -> Text {
+  from: Text = if step.from is some(at) { day_and_time(at.reading, "from", today) } else { "now" }
+  if step.until is some(until) { "{from} until {end(until)}" } else { from }
 }
 
 // A line for each run of days that have the same periods. Days that have none are left out.

@@ -1,24 +1,42 @@
-// Finds a route with the fewest switches, and then the fewest trips to a counter. A route has one
-// channel for each step, and `usable` lists the channels that each step could be done by.
+// Finds the route that finishes on the earliest day, and then has the fewest switches. A route has
+// one channel for each step, and `usable` lists the channels that each step could be done by.
 import ./channels { Channel }
+import ./site_zone { SiteZone }
+import ./timetables { Timetable, day_of }
+
+// Each step has the timetables of those of its options that have one. Times are minutes.
+pub data Openings { zone: Frozen<SiteZone>, now: Int, timetables: List<Map<Channel, Timetable>> }
+
+pub data TimedRoute { channels: List<Channel>, times: List<Int> }
 
 pub spec fn is_route(route: [Channel], usable: [List<Channel>]) -> Bool {
   route.size == usable.size and every i in 0..route.size { usable[i].has(route[i]) }
 }
 
+// Each step is at the first minute when its option is open, from now or the step before on.
+pub spec fn Openings.is_timed(self, route: TimedRoute) -> Bool {
+  route.times.size == route.channels.size and every i in 0..route.times.size {
+    @is_first_open(i, route.channels[i], @time_after(route, i), route.times[i])
+  }
+}
+
+pub spec fn Openings.is_first_open(self, step: Int, channel: Channel, from: Int, at: Int) -> Bool {
+  opaque
+
+  @zone.is_first_open(@timetables.get(step)?.get(channel), from, at)
+}
+
+// The time once `count` steps are done.
+pub spec fn Openings.time_after(self, route: TimedRoute, count: Int) -> Int {
+  route.times.get(count - 1) else @now
+}
+
+pub spec fn Openings.finish(self, route: TimedRoute) -> Int { @time_after(route, route.times.size) }
+
 // How many times a route changes channel in its first `count` steps.
 pub spec fn switches_in(route: [Channel], count: Int) -> Int {
   if count < 2 or count > route.size { return 0 }
   switches_in(route, count - 1) + (if route[count - 1] == route[count - 2] { 0 } else { 1 })
-}
-
-// `found` is a route with the fewest switches, and is only none if there's no route at all.
-pub spec fn is_best(found: List<Channel>?, usable: [List<Channel>]) -> Bool {
-  (if found is some(best) { is_route(best, usable) } else { true }) and every other: List<Channel> {
-    if is_route(other, usable) {
-      found is some(best) and switches_in(best, best.size) <= switches_in(other, other.size)
-    }
-  }
 }
 
 // How many unbroken runs of counter steps a route has, from step `start` on.
@@ -37,16 +55,18 @@ spec fn leg_from(route: [Channel], start: Int) -> Int {
   leg_from(route, start + 1) + 1
 }
 
-// Of the routes with as many switches, the one with the fewest trips wins, and then it goes by
-// legs.
-pub spec fn wins_ties(route: [Channel], usable: [List<Channel>]) -> Bool {
-  every other: List<Channel> {
-    if is_route(other, usable)
-        and switches_in(other, other.size) == switches_in(route, route.size) {
-      trips_from(route, 0) < trips_from(other, 0)
-        or (trips_from(route, 0) == trips_from(other, 0) and wins_on_legs(route, other, 0))
-    }
-  }
+// The earlier day wins, then fewer switches, fewer trips and the earlier finish, and then the legs.
+pub spec fn beats(
+  route: [Channel],
+  finish: Int,
+  other: [Channel],
+  other_finish: Int,
+  zone: SiteZone,
+) -> Bool {
+  mine = (zone.day(finish), switches_in(route, route.size), trips_from(route, 0), finish)
+  theirs =
+    (zone.day(other_finish), switches_in(other, other.size), trips_from(other, 0), other_finish)
+  mine < theirs or (mine == theirs and wins_on_legs(route, other, 0))
 }
 
 // At the first leg that differs, if any does, `route` has the longer, or else the earlier channel.
@@ -58,27 +78,48 @@ spec fn wins_on_legs(route: [Channel], other: [Channel], start: Int) -> Bool {
   wins_on_legs(route, other, start + leg)
 }
 
-pub fn best_route(usable: [List<Channel>]) -> List<Channel>? {
+pub fn best_route(usable: [List<Channel>], openings: Openings) -> TimedRoute? {
   claim (result is none) == usable.any(channels => channels.is_empty())
-  claim is_best(result, usable)
-  claim if result is some(route) { wins_ties(route, usable) }
-
-  plans = plans_for(usable)
-  var route = List<Channel>()
-  for i in 0..usable.size {
-    invariant route.size == i and follows(route, plans, usable)
-
-    next = try best_after(route.last(), plans[i])
-    route.push(next.channel)
+  claim if result is some(best) { is_possible(best, usable, openings) }
+  claim if result is some(best) {
+    every other: TimedRoute {
+      if is_possible(other, usable, openings) { wins(best, other, openings) }
+    }
   }
 
-  prove every other: List<Channel> {
-    if is_route(other, usable) { beats(route, other) }
+  if usable.any(channels => channels.is_empty()) { return none }
+  plans = plans_for(usable, openings)
+  var route = TimedRoute { channels: [], times: [] }
+  for i in 0..usable.size {
+    invariant route.channels.size == i and follows(route, plans, usable, openings)
+
+    ready = route.times.last() else openings.now
+    next = best_after(route.channels.last(), plans[i][ready]) else panic("each step has a channel")
+    route.channels.push(next.channel)
+    route.times.push(next.at)
+  }
+
+  prove every other: TimedRoute {
+    if is_possible(other, usable, openings) { wins(route, other, openings) }
   } by {
-    if is_route(other, usable) { beats_any(route, other, plans, usable) }
+    if is_possible(other, usable, openings) { beats_any(route, other, plans, usable, openings) }
   }
 
   route
+}
+
+pub spec fn is_possible(route: TimedRoute, usable: [List<Channel>], openings: Openings) -> Bool {
+  is_route(route.channels, usable) and openings.is_timed(route)
+}
+
+pub spec fn wins(route: TimedRoute, other: TimedRoute, openings: Openings) -> Bool {
+  beats(
+    route.channels,
+    openings.finish(route),
+    other.channels,
+    openings.finish(other),
+    openings.zone,
+  )
 }
 
 pub fn switch_count(route: [Channel]) -> Int {
@@ -92,30 +133,88 @@ pub fn switch_count(route: [Channel]) -> Int {
   count
 }
 
-// The best way to finish a task from some step on, if that step is done by `channel`. `leg` is how
-// many steps it stays on that.
-data Plan { channel: Channel, switches: Size, trips: Size, leg: Size }
+// The best way to finish a task from some step on, if that step is done by `channel` at `at`. It
+// ends at `finish`, which is on `day`. `leg` is how many steps it stays on that channel.
+data Plan {
+  channel: Channel,
+  at: Int,
+  day: Int,
+  switches: Size,
+  trips: Size,
+  finish: Int,
+  leg: Size,
+}
 
-// Each step has a plan for each of its channels. These are worked out from the last step back, and
-// there's an empty list after that one.
-fn plans_for(usable: [List<Channel>]) -> List<List<Plan>> {
-  claim are_plans(result, usable)
+// For each time when someone could be ready for a step, a plan for each of its channels.
+type Plans = Map<Int, List<Plan>>
 
-  var plans = List.filled(usable.size + 1, List<Plan>())
+// These are worked out from the last step back, and there are only empty lists after that one.
+fn plans_for(usable: [List<Channel>], openings: Openings) -> List<Plans> {
+  claim are_plans(result, usable, openings)
+
+  ready = ready_times(usable, openings)
+  var plans = List.filled(usable.size + 1, Plans())
+  for time in ready[usable.size] { plans[usable.size][time] = [] }
   for i in reverse 0..usable.size {
-    plans[i] = usable[i].map(channel => Plan(channel, plans[i + 1]))
+    plans[i] = plans_at(i, usable[i], ready[i], plans[i + 1], openings)
   }
 
   plans
 }
 
-fn Plan.new(channel: Channel, later: [Plan]) -> Plan {
-  claim result.channel == channel and is_least(result, later)
+// When someone could be ready for each step, and be done. Each of these is now or a time when
+// something opens, so there are far fewer of them than there are routes.
+fn ready_times(usable: [List<Channel>], openings: Openings) -> List<Set<Int>> {
+  var ready: List<Set<Int>> = [Set.of([openings.now])]
+  for i, channels in usable {
+    var next = Set<Int>()
+    for from in ready[i] {
+      for channel in channels { _ = next.add(openings.first_open(i, channel, from)) }
+    }
+
+    ready.push(next)
+  }
+
+  ready
+}
+
+fn plans_at(
+  step: Int,
+  channels: [Channel],
+  ready: Set<Int>,
+  later: Plans,
+  openings: Openings,
+) -> Plans {
+  claim are_step_plans(result, step, channels, later, openings)
+
+  var plans = Plans()
+  for from in ready {
+    plans[from] = channels.map(channel => {
+      at = openings.first_open(step, channel, from)
+      Plan(channel, at, later[at], openings.zone)
+    })
+  }
+
+  plans
+}
+
+fn Openings.first_open(self, step: Int, channel: Channel, from: Int) -> Int {
+  claim @is_first_open(step, channel, from, result)
+
+  @zone.first_open(@timetables[step].get(channel), from)
+}
+
+fn Plan.new(channel: Channel, at: Int, later: [Plan], zone: SiteZone) -> Plan {
+  claim result.channel == channel and result.at == at and is_least(result, later, zone)
 
   trip = if channel is :counter { 1 } else { 0 }
-  next = best_after(channel, later) else return Plan { channel, switches: 0, trips: trip, leg: 1 }
-  if next.channel == channel { return Plan { ..next, leg: next.leg + 1 } }
-  Plan { channel, switches: next.switches + 1, trips: next.trips + trip, leg: 1 }
+  next = best_after(channel, later) else {
+    day = day_of(zone.reading_at(at))
+    return Plan { channel, at, day, switches: 0, trips: trip, finish: at, leg: 1 }
+  }
+
+  if next.channel == channel { return Plan { ..next, at, leg: next.leg + 1 } }
+  Plan { ..next, channel, at, switches: next.switches + 1, trips: next.trips + trip, leg: 1 }
 }
 
 // Which of a step's plans to go on with. `previous` is the channel of the step before, if any.
@@ -127,32 +226,41 @@ fn best_after(previous: Channel?, plans: [Plan]) -> Plan? {
 }
 
 // Leaving a counter completes one more trip, and staying on a channel makes its leg longer.
-fn Plan.rank_after(self, previous: Channel?) -> (Int, Int, Int, Int, Int) {
+fn Plan.rank_after(self, previous: Channel?) -> (Int, Int, Int, Int, Int, Int, Int) {
   switch = if previous == @channel { 0 } else { 1 }
   trip = if previous == :counter { switch } else { 0 }
-  (@switches + switch, @trips + trip, switch, -@leg, Int(@channel))
+  (@day, @switches + switch, @trips + trip, @finish, switch, -@leg, Int(@channel))
 }
 
 // ## Why no route is better
 
-// A cost is the switches, the trips and the negated length of the first leg, so less is better.
-spec fn cost_from(route: [Channel], start: Int) -> (Int, Int, Int) {
-  switches = switches_in(route, route.size) - switches_in(route, start + 1)
-  (switches, trips_from(route, start), -leg_from(route, start))
+// A cost is the day, the switches, the trips, the finish and the negated length of the first leg,
+// so less is better.
+spec fn cost_from(route: TimedRoute, start: Int, openings: Openings) -> (Int, Int, Int, Int, Int) {
+  (channels, finish) = (route.channels, openings.finish(route))
+  switches = switches_in(channels, channels.size) - switches_in(channels, start + 1)
+  (
+    openings.zone.day(finish),
+    switches,
+    trips_from(channels, start),
+    finish,
+    -leg_from(channels, start),
+  )
 }
 
-spec fn Plan.cost(self) -> (Int, Int, Int) { (@switches, @trips, -@leg) }
+spec fn Plan.cost(self) -> (Int, Int, Int, Int, Int) { (@day, @switches, @trips, @finish, -@leg) }
 
 // What it costs to do one step by `channel`, and then this plan.
-spec fn Plan.cost_after(self, channel: Channel) -> (Int, Int, Int) {
-  if channel == @channel { return (@switches, @trips, -@leg - 1) }
-  (@switches + 1, @trips + (if channel is :counter { 1 } else { 0 }), -1)
+spec fn Plan.cost_after(self, channel: Channel) -> (Int, Int, Int, Int, Int) {
+  if channel == @channel { return (@day, @switches, @trips, @finish, -@leg - 1) }
+  (@day, @switches + 1, @trips + (if channel is :counter { 1 } else { 0 }), @finish, -1)
 }
 
 // A plan costs as much as the cheapest way on to one of the next step's.
-spec fn is_least(plan: Plan, later: [Plan]) -> Bool {
+spec fn is_least(plan: Plan, later: [Plan], zone: SiteZone) -> Bool {
   if later.is_empty() {
-    return plan.cost() == (0, if plan.channel is :counter { 1 } else { 0 }, -1)
+    trips = if plan.channel is :counter { 1 } else { 0 }
+    return plan.cost() == (zone.day(plan.at), 0, trips, plan.at, -1)
   }
 
   plan.leg >= 1
@@ -160,116 +268,224 @@ spec fn is_least(plan: Plan, later: [Plan]) -> Bool {
     and every next in later { plan.cost() <= next.cost_after(plan.channel) }
 }
 
-// Each step has a plan for just its own channels, and each of those is the least.
-spec fn are_plans(plans: [List<Plan>], usable: [List<Channel>]) -> Bool {
-  plans.size == usable.size + 1 and plans[usable.size].is_empty() and every i in 0..usable.size {
-    (every channel in usable[i] {
-      any plan in plans[i] { plan.channel == channel }
-    }) and every plan in plans[i] { usable[i].has(plan.channel) and is_least(plan, plans[i + 1]) }
-  }
+spec fn are_plans(plans: [Plans], usable: [List<Channel>], openings: Openings) -> Bool {
+  plans.size == usable.size + 1
+    and (every _, found in plans[usable.size] { found.is_empty() })
+    and every i in 0..usable.size {
+      are_step_plans(plans[i], i, usable[i], plans[i + 1], openings)
+    }
+}
+
+spec fn are_step_plans(
+  plans: Plans,
+  step: Int,
+  channels: [Channel],
+  later: Plans,
+  openings: Openings,
+) -> Bool {
+  every from, found in plans { are_plans_from(found, from, step, channels, later, openings) }
+}
+
+// There's a plan for just the step's own channels. Each is as soon as it can be, and is the least.
+spec fn are_plans_from(
+  found: [Plan],
+  from: Int,
+  step: Int,
+  channels: [Channel],
+  later: Plans,
+  openings: Openings,
+) -> Bool {
+  (every channel in channels {
+    any plan in found { plan.channel == channel }
+  })
+    and every plan in found {
+      channels.has(plan.channel)
+        and openings.is_first_open(step, plan.channel, from, plan.at)
+        and later.get(plan.at) is some(next)
+        and is_least(plan, next, openings.zone)
+    }
 }
 
 spec fn ranks_first(best: Plan, previous: Channel?, plans: [Plan]) -> Bool {
   every plan in plans { best.rank_after(previous) <= plan.rank_after(previous) }
 }
 
-// So far, `route` has gone on with the best plan at each step.
-spec fn follows(route: [Channel], plans: [List<Plan>], usable: [List<Channel>]) -> Bool {
-  route.size <= usable.size < plans.size and every i in 0..route.size {
-    usable[i].has(route[i]) and any plan in plans[i] {
-      plan.channel == route[i] and ranks_first(plan, route.get(i - 1), plans[i])
-    }
-  }
+// The plans for a step, for someone who has come to it by this route.
+spec fn plans_on(route: TimedRoute, step: Int, plans: [Plans], openings: Openings) -> [Plan] {
+  plans.get(step)?.get(openings.time_after(route, step)) else []
 }
 
-// Fewer switches, then fewer trips, and then the legs.
-spec fn beats(route: [Channel], other: [Channel]) -> Bool {
-  mine = (switches_in(route, route.size), trips_from(route, 0))
-  theirs = (switches_in(other, other.size), trips_from(other, 0))
-  mine < theirs or (mine == theirs and wins_on_legs(route, other, 0))
+// So far, `route` has gone on with the best plan at each step.
+spec fn follows(
+  route: TimedRoute,
+  plans: [Plans],
+  usable: [List<Channel>],
+  openings: Openings,
+) -> Bool {
+  route.times.size == route.channels.size <= usable.size < plans.size
+    and every i in 0..route.channels.size {
+      found = plans_on(route, i, plans, openings)
+      any plan in found {
+        plan.channel == route.channels[i]
+          and plan.at == route.times[i]
+          and ranks_first(plan, route.channels.get(i - 1), found)
+      }
+    }
+}
+
+// An option is first open at only one time.
+proof fn has_one_time(openings: Openings, step: Int, channel: Channel, from: Int, a: Int, b: Int) {
+  require openings.is_first_open(step, channel, from, a)
+  require openings.is_first_open(step, channel, from, b)
+  claim a == b
 }
 
 // No route does better from a step on than the plan for its channel there.
-proof fn plan_is_least(other: [Channel], plans: [List<Plan>], usable: [List<Channel>], at: Int) {
-  require are_plans(plans, usable) and is_route(other, usable) and 0 <= at < usable.size
-  claim every plan in plans[at] {
-    if plan.channel == other[at] { plan.cost() <= cost_from(other, at) }
+proof fn plan_is_least(
+  other: TimedRoute,
+  plans: [Plans],
+  usable: [List<Channel>],
+  openings: Openings,
+  at: Int,
+) {
+  require are_plans(plans, usable, openings) and is_possible(other, usable, openings)
+  require 0 <= at < usable.size and plans[at].has(openings.time_after(other, at))
+  claim every plan in plans_on(other, at, plans, openings) {
+    if plan.channel == other.channels[at] { plan.cost() <= cost_from(other, at, openings) }
   }
 
-  if at + 1 < usable.size { plan_is_least(other, plans, usable, at + 1) }
+  plan_has_its_time(other, plans, usable, openings, at)
+  if at + 1 < usable.size { plan_is_least(other, plans, usable, openings, at + 1) }
+}
+
+// Any route keeps to the times that there are plans for.
+proof fn plan_has_its_time(
+  other: TimedRoute,
+  plans: [Plans],
+  usable: [List<Channel>],
+  openings: Openings,
+  at: Int,
+) {
+  require are_plans(plans, usable, openings) and is_possible(other, usable, openings)
+  require 0 <= at < usable.size and plans[at].has(openings.time_after(other, at))
+  claim any plan in plans_on(other, at, plans, openings) { plan.channel == other.channels[at] }
+  claim plans[at + 1].has(other.times[at])
+  claim every plan in plans_on(other, at, plans, openings) {
+    if plan.channel == other.channels[at] {
+      plan.at == other.times[at]
+        and is_least(plan, plans_on(other, at + 1, plans, openings), openings.zone)
+    }
+  }
+
+  prove every plan in plans_on(other, at, plans, openings) {
+    if plan.channel == other.channels[at] { plan.at == other.times[at] }
+  } by {
+    has_one_time(
+      openings,
+      at,
+      plan.channel,
+      openings.time_after(other, at),
+      plan.at,
+      other.times[at],
+    )
+  }
 }
 
 // A route that follows the plans costs what they say.
-proof fn plan_is_met(route: [Channel], plans: [List<Plan>], usable: [List<Channel>], at: Int) {
-  require are_plans(plans, usable) and follows(route, plans, usable)
-  require 0 <= at < route.size == usable.size
-  claim every plan in plans[at] {
-    if plan.channel == route[at] { plan.cost() == cost_from(route, at) }
+proof fn plan_is_met(
+  route: TimedRoute,
+  plans: [Plans],
+  usable: [List<Channel>],
+  openings: Openings,
+  at: Int,
+) {
+  require are_plans(plans, usable, openings) and follows(route, plans, usable, openings)
+  require is_possible(route, usable, openings) and 0 <= at < usable.size
+  claim every plan in plans_on(route, at, plans, openings) {
+    if plan.channel == route.channels[at] { plan.cost() == cost_from(route, at, openings) }
   }
 
-  if at + 1 < usable.size { plan_is_met(route, plans, usable, at + 1) }
+  plan_has_its_time(route, plans, usable, openings, at)
+  if at + 1 < usable.size { plan_is_met(route, plans, usable, openings, at + 1) }
 }
 
 // Where a route's steps from `start` on would rank, if they were a plan.
-spec fn rank_from(route: [Channel], previous: Channel?, start: Int) -> (Int, Int, Int, Int, Int) {
-  channel = route.get(start) else return (0, 0, 0, 0, 0)
-  (switches, trips, leg) = cost_from(route, start)
+spec fn rank_from(
+  route: TimedRoute,
+  previous: Channel?,
+  start: Int,
+  openings: Openings,
+) -> (Int, Int, Int, Int, Int, Int, Int) {
+  channel = route.channels.get(start) else return (0, 0, 0, 0, 0, 0, 0)
+  (day, switches, trips, finish, leg) = cost_from(route, start, openings)
   switch = if previous == channel { 0 } else { 1 }
   trip = if previous == :counter { switch } else { 0 }
-  (switches + switch, trips + trip, switch, leg, Int(channel))
+  (day, switches + switch, trips + trip, finish, switch, leg, Int(channel))
 }
 
-// So nothing that another route does from a step on would rank before what it does.
+// So if another route comes to a step at the same time, nothing that it does from there would rank
+// before what this does.
 proof fn goes_on_best(
-  route: [Channel],
-  other: [Channel],
-  plans: [List<Plan>],
+  route: TimedRoute,
+  other: TimedRoute,
+  plans: [Plans],
   usable: [List<Channel>],
+  openings: Openings,
   at: Int,
 ) {
-  require are_plans(plans, usable) and follows(route, plans, usable) and is_route(other, usable)
-  require 0 <= at < route.size == usable.size
-  claim rank_from(route, route.get(at - 1), at) <= rank_from(other, route.get(at - 1), at)
+  require are_plans(plans, usable, openings) and follows(route, plans, usable, openings)
+  require is_possible(route, usable, openings) and is_possible(other, usable, openings)
+  require 0 <= at < usable.size and openings.time_after(route, at) == openings.time_after(other, at)
+  claim rank_from(route, route.channels.get(at - 1), at, openings)
+    <= rank_from(other, route.channels.get(at - 1), at, openings)
+  claim if route.channels[at] == other.channels[at] { route.times[at] == other.times[at] }
 
-  plan_is_met(route, plans, usable, at)
-  plan_is_least(other, plans, usable, at)
+  plan_is_met(route, plans, usable, openings, at)
+  plan_has_its_time(other, plans, usable, openings, at)
+  plan_is_least(other, plans, usable, openings, at)
 }
 
-// If another route is level with it from a step on, and has the same channel there, it wins on
-// legs.
+// If another route is level with it from a step on, and has the same channel and time there, it
+// wins on legs.
 proof fn legs_win(
-  route: [Channel],
-  other: [Channel],
-  plans: [List<Plan>],
+  route: TimedRoute,
+  other: TimedRoute,
+  plans: [Plans],
   usable: [List<Channel>],
+  openings: Openings,
   at: Int,
 ) {
-  require are_plans(plans, usable) and follows(route, plans, usable) and is_route(other, usable)
-  require 0 <= at < route.size == usable.size
-  claim if route[at] == other[at]
-      and cost_from(route, at).0 == cost_from(other, at).0
-      and trips_from(route, at) == trips_from(other, at) {
-    wins_on_legs(route, other, at)
+  require are_plans(plans, usable, openings) and follows(route, plans, usable, openings)
+  require is_possible(route, usable, openings) and is_possible(other, usable, openings)
+  require 0 <= at < usable.size and openings.finish(route) == openings.finish(other)
+  claim if route.channels[at] == other.channels[at]
+      and route.times[at] == other.times[at]
+      and cost_from(route, at, openings).1 == cost_from(other, at, openings).1
+      and trips_from(route.channels, at) == trips_from(other.channels, at) {
+    wins_on_legs(route.channels, other.channels, at)
   }
 
-  if at + 1 < usable.size {
-    goes_on_best(route, other, plans, usable, at + 1)
-    legs_win(route, other, plans, usable, at + 1)
+  if at + 1 < usable.size and route.times[at] == other.times[at] {
+    goes_on_best(route, other, plans, usable, openings, at + 1)
+    legs_win(route, other, plans, usable, openings, at + 1)
   }
 }
 
 proof fn beats_any(
-  route: [Channel],
-  other: [Channel],
-  plans: [List<Plan>],
+  route: TimedRoute,
+  other: TimedRoute,
+  plans: [Plans],
   usable: [List<Channel>],
+  openings: Openings,
 ) {
-  require are_plans(plans, usable) and follows(route, plans, usable) and is_route(other, usable)
-  require route.size == usable.size
-  claim beats(route, other)
+  require are_plans(plans, usable, openings) and follows(route, plans, usable, openings)
+  require is_possible(route, usable, openings) and is_possible(other, usable, openings)
+  claim wins(route, other, openings)
 
   if not usable.is_empty() {
-    goes_on_best(route, other, plans, usable, 0)
-    legs_win(route, other, plans, usable, 0)
+    goes_on_best(route, other, plans, usable, openings, 0)
+    if openings.finish(route) == openings.finish(other) {
+      legs_win(route, other, plans, usable, openings, 0)
+    }
   }
 }

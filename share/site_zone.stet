@@ -34,7 +34,7 @@ pub fn SiteZone.reading_at(self, minute: Int) -> Int {
   minute + (@eras.first_where(era => minute < era.until)?.offset else @last_offset)
 }
 
-pub fn SiteZone.first_open(self, timetable: Timetable?, from: Int) -> Int {
+pub fn SiteZone.first_open(self, timetable: read Timetable?, from: Int) -> Int {
   claim @is_first_open(timetable, from, result)
   claim terminates
 

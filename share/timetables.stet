@@ -127,3 +127,10 @@ fn Period.first_from(self, from: Int) -> Int {
   start = midnight + minutes_in(@start)
   if from < midnight + minutes_until(@end) { max(from, start) } else { start + 7 * minutes_a_day }
 }
+
+pub fn Timetable.period_at(self, reading: Int) -> Period? {
+  claim if result is some(period) { @periods.has(period) and period.covers(reading) }
+  claim result is not none or not @is_open(reading)
+
+  @periods.first_where(period => period.first_from(reading) == reading)
+}

@@ -2,35 +2,94 @@
 import ../share/catalog { Offer, Step }
 import ../share/channels { Channel }
 import ../share/findings { Report }
+import ../share/hours { Hours, Slot }
 import ../share/planner
-import ../share/planner { switches_in, trips_from }
+import ../share/planner { Openings, TimedRoute }
 import ../share/status { OptionStatus, StepStatus, TaskStatus }
+import ../share/timetables { Timetable }
+import ./site_clock { SiteClock }
 import ./state { SavedReport, State, Task, option_key }
 
-// `route` has a channel for each of the task's steps, or is none if there's no way through.
-// `ruled_out` lets a screen tell whether this answers the visitor's latest choice.
-pub data Advice { task: TaskStatus, ruled_out: List<Channel>, route: List<Channel>? }
+// `route` has a channel for each of the task's steps, or is none if there's no way through. `slots`
+// has a time for each of those. `ruled_out` lets a screen tell whether this answers the visitor's
+// latest choice.
+pub data Advice {
+  task: TaskStatus,
+  ruled_out: List<Channel>,
+  route: List<Channel>?,
+  slots: List<Slot>,
+  hours: Hours,
+}
 
 // ## What a visitor is promised, in terms of the saved rows
 
-pub spec fn is_sound(advice: Advice, db: State, ruled_out: [Channel]) -> Bool {
+pub spec fn is_sound(advice: Advice, db: State, ruled_out: [Channel], clock: SiteClock) -> Bool {
   id = advice.task.id
   saved = db.tasks.row(id) else return false
   is_as_saved(advice.task, db)
     and advice.ruled_out == ruled_out
-    and (if advice.route is some(route) {
+    and has_its_timetables(advice.hours, db, saved)
+    and clock.is_timely(advice.hours)
+    and (advice.route is not none) == has_route(db, id, ruled_out)
+    and if advice.route is some(route) {
       works(route, db, id, saved.steps, ruled_out)
-        and planner.wins_ties(route, saved.steps.map(step => ways(db, id, step, ruled_out)))
-    } else {
-      true
-    })
-    and every other: List<Channel> {
-      if works(other, db, id, saved.steps, ruled_out) {
-        advice.route is some(best)
-          and (switches_in(best, best.size), trips_from(best, 0))
-            <= (switches_in(other, other.size), trips_from(other, 0))
-      }
+        and are_its_slots(advice.slots, route, db, saved, clock)
+        and is_best(route, minute_in(advice.slots.last(), clock), db, id, saved, ruled_out, clock)
     }
+}
+
+pub spec fn is_best(
+  route: [Channel],
+  finish: Int,
+  db: State,
+  id: Str,
+  task: Task,
+  ruled_out: [Channel],
+  clock: SiteClock,
+) -> Bool {
+  every other: TimedRoute {
+    if works(other.channels, db, id, task.steps, ruled_out) and is_timed(other, db, task, clock) {
+      planner.beats(route, finish, other.channels, other.times.last() else clock.now, clock.zone)
+    }
+  }
+}
+
+// Each step is at the first minute when its option is open, no earlier than now or the step before.
+pub spec fn is_timed(route: TimedRoute, db: State, task: Task, clock: SiteClock) -> Bool {
+  route.channels.size == route.times.size == task.steps.size and every i in 0..task.steps.size {
+    timetable = saved_timetable(db, task, task.steps[i], route.channels[i])
+    clock.zone.is_first_open(timetable, route.times.get(i - 1) else clock.now, route.times[i])
+  }
+}
+
+// So is each of the slots that a visitor is sent.
+pub spec fn are_its_slots(
+  slots: [Slot],
+  route: [Channel],
+  db: State,
+  task: Task,
+  clock: SiteClock,
+) -> Bool {
+  slots.size == route.size == task.steps.size and every i in 0..slots.size {
+    timetable = saved_timetable(db, task, task.steps[i], route[i])
+    minute = minute_in(slots[i], clock)
+    clock.zone.is_first_open(timetable, minute_in(slots.get(i - 1), clock), minute)
+      and clock.describes(slots[i], timetable, minute)
+  }
+}
+
+pub spec fn minute_in(slot: Slot?, clock: SiteClock) -> Int { slot?.from?.minute else clock.now }
+
+pub spec fn saved_timetable(db: State, task: Task, step: Step, channel: Channel) -> Timetable? {
+  id = step.details.offer(channel)?.timetable_id else return none
+  db.timetables.row((task.service_id, id))?.details
+}
+
+// It has just the timetables of the task's own options, so it gives away nothing about a draft.
+spec fn has_its_timetables(hours: Hours, db: State, task: Task) -> Bool {
+  (every status in hours.timetables {
+    db.timetables.row((task.service_id, status.id))?.details == status.timetable
+  }) and every id: Text { hours.timetables.any(it => it.id == id) == task.uses(id) }
 }
 
 pub spec fn has_route(db: State, id: Str, ruled_out: [Channel]) -> Bool {
@@ -102,12 +161,55 @@ spec fn is_step_as_saved(shown: StepStatus, db: State, task_id: Str, saved: Step
 
 // ## Working it out
 
-pub fn advise(db: State, id: Str, task: Task, ruled_out: [Channel]) -> Advice {
+pub fn advise(db: State, id: Str, task: Task, ruled_out: [Channel], clock: SiteClock) -> Advice {
   claim result.task.id == id and result.task.is_published == task.is_published
-  claim if db.tasks.row(id) == task { is_sound(result, db, ruled_out) }
+  claim if db.tasks.row(id) == task { is_sound(result, db, ruled_out, clock) }
 
   usable = task.steps.map(step => usable_channels(db, id, step, ruled_out))
-  Advice { task: status_of(db, id, task), ruled_out, route: planner.best_route(usable) }
+  timetables = task.steps.map(step => step_timetables(db, task, step))
+  openings = Openings { zone: clock.zone, now: clock.now, timetables }
+  found = planner.best_route(usable, openings)
+  Advice {
+    task: status_of(db, id, task),
+    ruled_out,
+    route: found?.channels,
+    slots: if found is some(route) { slots_for(route, openings, clock) } else { [] },
+    hours: task_hours(db, task, clock),
+  }
+}
+
+// This doesn't look at the time, or at any timetable.
+pub fn is_blocked(db: State, id: Str, task: Task) -> Bool {
+  claim if db.tasks.row(id) == task { result != has_route(db, id, []) }
+
+  task.steps.any(step => usable_channels(db, id, step, []).is_empty())
+}
+
+fn slots_for(route: TimedRoute, openings: Openings, clock: SiteClock) -> List<Slot> {
+  List.filled_by(
+    route.times.size,
+    i => clock.slot(openings.timetables[i].get(route.channels[i]), route.times[i]),
+  )
+}
+
+fn step_timetables(db: State, task: Task, step: Step) -> Map<Channel, Timetable> {
+  claim every channel: Channel {
+    result.get(channel) == saved_timetable(db, task, step, channel)
+  }
+
+  var found = Map<Channel, Timetable>()
+  for channel in Channel.all {
+    id = step.details.offer(channel)?.timetable_id else continue
+    found[channel] = db.timetable_for(task, id)
+  }
+
+  found
+}
+
+fn task_hours(db: State, task: Task, clock: SiteClock) -> Hours {
+  claim has_its_timetables(result, db, task) and clock.is_timely(result)
+
+  clock.hours(Set.of(task.timetable_ids()).keys().map(id => (id, db.timetable_for(task, id))))
 }
 
 fn usable_channels(db: State, task_id: Str, step: Step, ruled_out: [Channel]) -> List<Channel> {

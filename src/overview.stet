@@ -2,7 +2,7 @@
 import ../share/status { TaskStatus }
 import ./access { Editor }
 import ./account
-import ./advice { advise, has_route, is_as_saved, status_of }
+import ./advice { has_route, is_as_saved, is_blocked, status_of }
 import ./state { State, Task }
 
 // `staff` has the names of the people to ask about it.
@@ -43,12 +43,6 @@ export query blocked(_: Editor, db: State) -> List<BlockedTask> {
     task: status_of(db, id, task),
     staff: staff_names(db, task),
   })
-}
-
-fn is_blocked(db: State, id: Str, task: Task) -> Bool {
-  claim if db.tasks.row(id) == task { result != has_route(db, id, []) }
-
-  advise(db, id, task, []).route is none
 }
 
 fn staff_names(db: State, task: Task) -> List<Text> {

@@ -1,6 +1,7 @@
 // Proves that a draft makes no difference to what an outsider is told. Each function makes a call,
 // deletes a draft, and makes the call again. So any two drafts look alike, since both look like
 // none. Nothing calls these.
+import server/backend { Now }
 import ./access
 import ./state { State }
 import ./visitors
@@ -8,6 +9,7 @@ import ./visitors { RuledOut }
 
 pub fn draft_changes_no_route(
   edit db: State,
+  now: Now,
   draft_id: Str,
   asked_id: Text,
   ruled_out: RuledOut,
@@ -15,9 +17,9 @@ pub fn draft_changes_no_route(
   claim result
 
   if db.tasks.get(draft_id)?.is_published != false { return proof_only(true) }
-  before = outcome(() => visitors.route(db, asked_id, ruled_out))
+  before = outcome(() => visitors.route(db, now, asked_id, ruled_out))
   db.tasks.remove(draft_id)
-  after = outcome(() => visitors.route(db, asked_id, ruled_out))
+  after = outcome(() => visitors.route(db, now, asked_id, ruled_out))
   proof_only(identical(before, after))
 }
 

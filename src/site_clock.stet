@@ -2,7 +2,7 @@
 import settings
 import settings { Given }
 import tzdata
-import ../share/hours { Hours, TimetableStatus }
+import ../share/hours { Hours, SiteTime, Slot, TimetableStatus }
 import ../share/site_zone { Era, SiteZone }
 import ../share/timetables { Timetable, day_of }
 
@@ -39,7 +39,11 @@ fn SiteClock.status_of(self, id: Str, timetable: Timetable) -> TimetableStatus {
   claim result.id == id and result.timetable == timetable and @says_when_it_opens(result)
 
   minute = @zone.first_open(timetable, @now)
-  TimetableStatus { id, timetable, opens: if minute > @now { @zone.reading_at(minute) } else { none } }
+  TimetableStatus {
+    id,
+    timetable,
+    opens: if minute > @now { @zone.reading_at(minute) } else { none },
+  }
 }
 
 pub spec fn SiteClock.is_timely(self, hours: Hours) -> Bool {
@@ -53,6 +57,32 @@ spec fn SiteClock.says_when_it_opens(self, status: TimetableStatus) -> Bool {
   any minute: Int {
     @zone.is_first_open(status.timetable, @now, minute) and status.opens == @zone.reading(minute)
   }
+}
+
+// For a step at `minute`, whose option has this timetable.
+pub fn SiteClock.slot(self, timetable: read Timetable?, minute: Int) -> Slot {
+  claim (result.from?.minute else @now) == minute
+  claim if @zone.is_open(timetable, minute) { @describes(result, timetable, minute) }
+
+  reading = @zone.reading_at(minute)
+  Slot {
+    from: if minute == @now { none } else { SiteTime { minute, reading } },
+    until: timetable?.period_at(reading)?.end,
+  }
+}
+
+pub spec fn SiteClock.describes(self, slot: Slot, timetable: Timetable?, minute: Int) -> Bool {
+  reading = @zone.reading(minute)
+  (if slot.from is some(from) {
+    minute != @now and from.reading == reading
+  } else {
+    minute == @now
+  })
+    and if timetable is some(hours) {
+      any period in hours.periods { period.covers(reading) and slot.until == period.end }
+    } else {
+      slot.until is none
+    }
 }
 
 pub fn zone_from_settings() -> SiteZone {

@@ -42,7 +42,13 @@ pub fn Task.offer(self, step_id: Str, channel: Channel) -> Offer? {
   @step(step_id)?.details.offer(channel)
 }
 
+pub spec fn Task.uses(self, timetable_id: Str) -> Bool {
+  any step in @steps { any channel: Channel { step.details.offer(channel)?.timetable_id == timetable_id } }
+}
+
 pub fn Task.timetable_ids(self) -> List<Text> {
+  claim every id: Text { result.has(id) == @uses(id) }
+
   @steps.flat_map(step => step.details.timetable_ids())
 }
 
@@ -274,6 +280,10 @@ pub fn State.works_for(self, user_id: Str, service_id: Str) -> Bool {
 
 pub fn State.service_of(self, task: Task) -> Service {
   @services.get(task.service_id) else panic("every task belongs to a service")
+}
+
+pub fn State.timetable_for(self, task: Task, id: Str) -> Timetable {
+  @timetables.get((task.service_id, id))?.details else panic("an option's timetable is its service's")
 }
 
 // Each comes with its id.

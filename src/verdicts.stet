@@ -3,6 +3,7 @@
 import ../share/channels { Channel }
 import ../share/status { TaskStatus, is_stuck }
 import ./advice { Advice, can_do, has_route, is_as_saved, is_sound, works }
+import ./site_clock { SiteClock }
 import ./state { State, option_key }
 
 // "Stuck at" names a step just if the saved reports leave no way to do it.
@@ -42,8 +43,8 @@ pub proof fn badge_agrees(shown: TaskStatus, db: State) {
 }
 
 // A visitor who has a route is never told to give up, and one who has none is always told why.
-pub proof fn route_agrees(advice: Advice, db: State, ruled_out: [Channel]) {
-  require is_sound(advice, db, ruled_out)
+pub proof fn route_agrees(advice: Advice, db: State, ruled_out: [Channel], clock: SiteClock) {
+  require is_sound(advice, db, ruled_out, clock)
   claim advice.route is none or advice.task.standing() is not :blocked
   claim (advice.route is none) != advice.task.blocked_steps(ruled_out).is_empty()
 
@@ -51,8 +52,8 @@ pub proof fn route_agrees(advice: Advice, db: State, ruled_out: [Channel]) {
 }
 
 // Each address or number that's drawn on a route is the very one that staff last said was working.
-pub proof fn route_is_confirmed(advice: Advice, db: State, ruled_out: [Channel]) {
-  require is_sound(advice, db, ruled_out)
+pub proof fn route_is_confirmed(advice: Advice, db: State, ruled_out: [Channel], clock: SiteClock) {
+  require is_sound(advice, db, ruled_out, clock)
   claim if advice.route is some(route) {
     every i in 0..route.size {
       step = advice.task.steps[i]

@@ -1,0 +1,123 @@
+// Routes that opening hours decide. Dates are in March 2027, when the 1st is a Monday.
+import server/scenarios { anonymous, move_clock }
+import ../share/catalog { StepDetails }
+import ../share/findings { Outage }
+import ../share/hours_text
+import ../share/timetables { closed_on, march, weekdays }
+import ./main { play }
+import ./opening_hours { add_timetable }
+import ./site_clock { utc }
+import ./tasks { add_draft, outline_of, publish }
+import ./town { Town, confirm_all, new_town }
+import ./overview
+import ./visitors
+
+with scenarios
+
+// `at` is a day and a time in UTC, as in "01T07:00".
+pub fn set_clock(at: Str) { move_clock(utc("2027-03-{at}") - Clock.now()) }
+
+// What a visitor is told, as in "online now, phone today from 1 pm until 5 pm".
+pub fn directions(id: Str, ruled_out: [Channel] = []) -> Text {
+  advice = anonymous().send(Server.visitors.route(id, ruled_out))
+  route = advice.route else return "no route"
+  List
+    .filled_by(
+      route.size,
+      i => "{route[i].name} {hours_text.slot(advice.slots[i], advice.hours.today)}",
+    )
+    .join(", ")
+}
+
+// An option that's open on weekdays.
+pub fn open_for(town: Town, spans: [Str]) -> Offer {
+  saved = add_timetable(town.editor, town.parking, weekdays("Hours", spans))
+  Offer { contact: "https://town.example", timetable_id: saved.id }
+}
+
+// Returns the id of a published task whose options are all confirmed.
+pub fn add_task(town: Town, steps: [StepDetails]) -> Text {
+  id = add_draft(town.editor, town.parking, "Appeal", steps)
+  publish(town.editor, id)
+  confirm_all(town.ann, id)
+  id
+}
+
+test "a step waits for the one before, even overnight" {
+  play(() => {
+    town = new_town()
+    id = add_task(town, [
+      StepDetails { title: "Sign", counter: open_for(town, ["09:00-12:00"]) },
+      StepDetails { title: "Call", phone: open_for(town, ["13:00-17:00"]) },
+    ])
+    set_clock("01T10:00")
+    expect directions(id) == "counter now until noon, phone today from 1 pm until 5 pm"
+    town.editor.send(Server.tasks.move_step(id, outline_of(town.editor, id).steps[0].id, none))
+    expect directions(id)
+      == "phone today from 1 pm until 5 pm, counter Tuesday, March 2 from 9 am until noon"
+  })
+}
+
+test "the day comes before switches, and switches before the time" {
+  play(() => {
+    town = new_town()
+    (phone, counter) = (open_for(town, ["08:00-18:00"]), open_for(town, ["09:00-16:30"]))
+    id = add_task(town, [
+      StepDetails { title: "Apply", online: Offer { contact: "https://town.example" }, counter },
+      StepDetails { title: "Pay", phone, counter },
+    ])
+    set_clock("01T07:00")
+    expect directions(id)
+      == "counter today from 9 am until 4:30 pm, counter today from 9 am until 4:30 pm"
+    set_clock("01T16:30")
+    expect directions(id) == "online now, phone now until 6 pm"
+    set_clock("01T18:00")
+    tuesday = "counter Tuesday, March 2 from 9 am until 4:30 pm"
+    expect directions(id) == "{tuesday}, {tuesday}"
+    expect directions(id, [:counter]) == "online now, phone Tuesday, March 2 from 8 am until 6 pm"
+  })
+}
+
+test "trips come before the time, and the time before the channel, for one step or forty" {
+  set_time_limit(2m)
+  count = each(1, 40)
+  play(() => {
+    town = new_town()
+    step = StepDetails {
+      title: "Apply",
+      online: open_for(town, ["14:00-16:00"]),
+      phone: open_for(town, ["10:00-12:00", "13:00-16:00"]),
+      counter: open_for(town, ["09:00-16:00"]),
+    }
+
+    id = add_task(town, List.filled(count, step))
+    for (time, expected) in [
+      ("09:00", "phone today from 10 am until noon"),
+      ("12:00", "phone today from 1 pm until 4 pm"),
+      ("14:00", "online now until 4 pm"),
+    ] {
+      set_clock("01T{time}")
+      expect directions(id) == List.filled(count, expected).join(", ")
+    }
+  })
+}
+
+test "a year of closed dates delays a route, and an outage's estimate never shortens it" {
+  play(() => {
+    town = new_town()
+    dates = List.filled_by(364, i => march(1).plus_days(i) else panic("that's a date"))
+    saved =
+      add_timetable(town.editor, town.parking, closed_on(weekdays("Shut", ["08:00-18:00"]), dates))
+    phone = Offer { contact: "555 0100", timetable_id: saved.id }
+    id = add_task(town, [
+      StepDetails { title: "Pay", online: Offer { contact: "https://a.example" }, phone },
+    ])
+    Town { ..town, permit: id }.report("Pay", :online, :broken(Outage {
+      back_by: Clock.now() + 1h,
+    }))
+
+    expect directions(id) == "phone Monday, February 28, 2028 from 8 am until 6 pm"
+    expect directions(id, [:phone]) == "no route"
+    expect town.editor.send(Server.overview.blocked()).all(it => it.task.id != id)
+  })
+}
