@@ -1,5 +1,6 @@
 // Routes that opening hours decide. Dates are in March 2027, when the 1st is a Monday.
-import server/scenarios { anonymous, move_clock }
+import test_tabs { css, open_tab }
+import server/scenarios { anonymous, move_clock, wait }
 import ../share/catalog { StepDetails }
 import ../share/findings { Outage }
 import ../share/hours_text
@@ -119,5 +120,68 @@ test "a year of closed dates delays a route, and an outage's estimate never shor
     expect directions(id) == "phone Monday, February 28, 2028 from 8 am until 6 pm"
     expect directions(id, [:phone]) == "no route"
     expect town.editor.send(Server.overview.blocked()).all(it => it.task.id != id)
+  })
+}
+
+// ## What visitors see
+
+test "each step has its time, each wait is marked, and a later day is set apart" with test_tabs {
+  play(() => {
+    town = new_town()
+    id = add_task(town, [
+      StepDetails { title: "Sign", counter: open_for(town, ["09:00-12:00"]) },
+      StepDetails { title: "Call", phone: open_for(town, ["13:00-17:00"]) },
+    ])
+    set_clock("01T10:00")
+    (tab, list) = (open_tab("/tasks/{id}"), open_tab("/?search=appeal"))
+    expect tab.texts(css(".has-route > *")) == [
+      "Start at a counter and finish by phone",
+      "You can finish it today from 1 pm.",
+      "2 steps, 1 switch",
+    ]
+    expect tab.texts(css(".wait, .way-in > strong")) == [
+      "Do this at a counter now until noon",
+      "Wait until today at 1 pm",
+      "Do this by phone today from 1 pm until 5 pm",
+    ]
+    expect tab.texts(css(".closed")) == ["Closed until today at 1 pm"]
+    expect list.texts(css(".finder h2, .finish"))
+      == ["You can finish 1 of 2 tasks today", "Last step today from 1 pm"]
+
+    town.editor.send(Server.tasks.move_step(id, outline_of(town.editor, id).steps[0].id, none))
+    wait(1s)
+    expect tab.texts(css(".later-route > *")) == [
+      "You can't finish this today",
+      "You can finish it on Tuesday, March 2 from 9 am.",
+      "Start by phone and finish at a counter: 2 steps, 1 switch",
+    ]
+    expect tab.texts(css(".wait, .when")) == [
+      "Wait until today at 1 pm",
+      "today from 1 pm until 5 pm",
+      "Wait until Tuesday, March 2 at 9 am",
+      "Tuesday, March 2 from 9 am until noon",
+    ]
+    expect list.texts(css(".finder h2, .finish"))
+      == ["You can finish 0 of 2 tasks today", "Not today. Last step Tuesday, March 2 from 9 am"]
+  })
+}
+
+test "any option's week can be read, and only a working one is called closed" with test_tabs {
+  play(() => {
+    town = new_town()
+    timetable = closed_on(weekdays("Helpline", ["10:00-18:00"]), [march(1), march(26), march(2)])
+    timetable_id = add_timetable(town.editor, town.parking, timetable).id
+    offer = Offer { contact: "https://a.example", timetable_id }
+    id = add_task(town, [StepDetails { title: "Pay", online: offer, phone: offer, counter: offer }])
+    Town { ..town, permit: id }.report("Pay", :online, :broken(Outage {}))
+    set_clock("02T11:00")
+    tab = open_tab("/tasks/{id}?without=counter")
+    expect tab.texts(css(".other-option .status"))
+      == ["Not working", "Closed until Wednesday, March 3 at 10 am"]
+    for option in [".way-in", ".other-option:has(.via-online)", ".other-option:has(.via-counter)"] {
+      tab.click(css("{option} summary"))
+      expect tab.texts(css("{option} .week > *"))
+        == ["Monday to Friday: 10 am to 6 pm", "Closed on Tuesday, March 2; Friday, March 26"]
+    }
   })
 }

@@ -18,7 +18,7 @@ test "what's ruled out survives Back and the site's name" {
     tab.click(no_counter)
     tab.back()
     expect tab.is_checked(no_counter) and tab.address() == "/?without=counter"
-    expect tab.is_visible("You can finish 4 of 6 tasks")
+    expect tab.is_visible("You can finish 4 of 6 tasks today")
 
     tab.click("Renew a parking permit")
     tab.click("Another Way to Apply")

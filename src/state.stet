@@ -43,7 +43,9 @@ pub fn Task.offer(self, step_id: Str, channel: Channel) -> Offer? {
 }
 
 pub spec fn Task.uses(self, timetable_id: Str) -> Bool {
-  any step in @steps { any channel: Channel { step.details.offer(channel)?.timetable_id == timetable_id } }
+  any step in @steps {
+    any channel: Channel { step.details.offer(channel)?.timetable_id == timetable_id }
+  }
 }
 
 pub fn Task.timetable_ids(self) -> List<Text> {
@@ -283,7 +285,8 @@ pub fn State.service_of(self, task: Task) -> Service {
 }
 
 pub fn State.timetable_for(self, task: Task, id: Str) -> Timetable {
-  @timetables.get((task.service_id, id))?.details else panic("an option's timetable is its service's")
+  @timetables.get((task.service_id, id))?.details
+    else panic("an option's timetable is its service's")
 }
 
 // Each comes with its id.

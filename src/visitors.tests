@@ -205,9 +205,9 @@ test "each task's card has its route for this visitor" with test_tabs {
     expect tab.is_visible("No tasks have been published yet. Please check back soon.")
     _ = load_sample()
     wait(5s)
-    expect tab.is_visible("You can finish 5 of 6 tasks")
+    expect tab.is_visible("You can finish 5 of 6 tasks today")
     tab.click("I can't get to a counter")
-    expect tab.is_visible("You can finish 4 of 6 tasks")
+    expect tab.is_visible("You can finish 4 of 6 tasks today")
     cards = List.filled_by(
       6,
       i => tab.texts(css("li:nth-child({i + 1}) :is(h3, .preview > span, small)")).join(" / "),

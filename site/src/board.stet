@@ -59,7 +59,9 @@ pub view Board(all_tasks: [TaskStatus], hours: Hours) {
         </button>
       }
     </div>
-    for shown in all_tasks { <TaskTiles shown={shown} hours={hours} selected={edit @selected}/> }
+    for shown in all_tasks {
+      <TaskTiles shown={shown} hours={hours} selected={edit @selected}/>
+    }
     <ReportBar tiles={@tiles} hours={hours} selected={edit @selected}/>
   </div>
 }

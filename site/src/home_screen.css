@@ -49,3 +49,5 @@
 }
 
 .preview small { margin-inline-start: auto }
+.finish { flex-basis: 100% }
+.finish.later { color: var(--warning) }

@@ -2,11 +2,14 @@
 import icons { Icon }
 import locale
 import text_search
+import ../../share/hours { finish_of, finishes_today }
+import ../../share/hours_text
 import ../../share/legs
 import ../../share/status { TaskStatus }
 import ../../src/advice { Advice }
 import ../../src/visitors
 import ./channel_picker { ChannelPicker, ruled_out_by, task_link }
+import ./hours_parts { ZoneNote }
 import ./layout { Layout }
 import ./status_parts { ChannelTag, StandingBadge }
 
@@ -32,12 +35,15 @@ view HomeScreen(edit search: Text = "", edit without: Text = "") at "/" in Layou
       if @all_routes.any(advice => advice.ruled_out != channel_picker.ruled_out) {
         "Finding your routes…"
       } else {
-        possible = @all_routes.count(advice => advice.route is not none)
-        "You can finish {possible} of {@all_routes.size.with_noun("task", "tasks")}"
+        possible = @all_routes.count(
+          advice => advice.route is not none and finishes_today(advice.slots, advice.hours.today)
+        )
+        "You can finish {possible} of {@all_routes.size.with_noun("task", "tasks")} today"
       }
     </h2>
     <input type="search" aria-label="Search tasks" placeholder="Search tasks" value={edit @search}/>
   </div>
+  <ZoneNote zone={@all_routes[0].hours.zone}/>
   if @found.is_empty() {
     <p class="empty">"No task matches “{@search}”. Try fewer words."</p>
   }
@@ -77,6 +83,13 @@ view TaskCard(advice: Advice) {
           <ChannelTag channel={channel}/>
         }
         <small class="muted">{legs.summary(route)}</small>
+        if finish_of(advice.slots) is some(finish) {
+          is_later = not finishes_today(advice.slots, advice.hours.today)
+          <span class="finish" class.later={is_later}>
+            if is_later { <strong>"Not today. "</strong> }
+            "Last step {hours_text.day_and_time(finish.reading, "from", advice.hours.today)}"
+          </span>
+        }
       } else if @shown.blocked_steps([]).first() is some(step) {
         <span class="danger">"Stuck at “{step.title}”"</span>
       } else {

@@ -58,7 +58,12 @@ view OutlineScreen(id: Text) at "/editor/{id}" in Layout {
     }
   </section>
   if @is_adding {
-    <NewStepDialog task_id={id} is_published={@outline.is_published} hours={@hours} on.close={@is_adding = false}/>
+    <NewStepDialog
+      task_id={id}
+      is_published={@outline.is_published}
+      hours={@hours}
+      on.close={@is_adding = false}
+    />
   }
 }
 

@@ -21,7 +21,12 @@ li {
 }
 
 .lane.taken::before { width: var(--line); background: var(--channel) }
-li:last-child .lane::before { display: none }
+li:last-child .lanes:has(+ .directions) .lane::before { display: none }
+
+.lane.waiting::before {
+  width: var(--line);
+  background: repeating-linear-gradient(var(--channel) 0 6px, transparent 6px 12px);
+}
 
 .stop {
   position: relative;
@@ -58,7 +63,7 @@ li:last-child .lane::before { display: none }
   vector-effect: non-scaling-stroke;
 }
 
-.switch {
+.switch, .wait {
   display: flex;
   align-items: center;
   gap: 0.5rem;
@@ -71,6 +76,9 @@ li:last-child .lane::before { display: none }
   font-size: 0.875rem;
   font-weight: 600;
 }
+
+.wait { margin-bottom: 1.5rem; background: var(--warning-soft); color: var(--foreground) }
+.wait :global(svg) { flex: none }
 
 .directions { display: grid; gap: 0.5rem; padding-block: 0.3rem 1.75rem; overflow-wrap: anywhere }
 .directions > * { margin: 0 }
@@ -87,6 +95,10 @@ h3 { font-size: 1.125rem }
 .way-in strong { color: var(--channel) }
 .way-in .contact { font-size: 1.0625rem }
 .way-in small { color: var(--muted-foreground) }
+
+.opening-hours { margin: 0; padding: 0; border: 0; font-size: 0.875rem }
+.opening-hours[open] { flex-basis: 100% }
+.opening-hours summary { padding: 0; color: var(--muted-foreground); font-weight: 400 }
 
 .other-option {
   display: flex;

@@ -4,17 +4,29 @@ import icons { Icon }
 import unicode
 import widgets/relative_time { RelativeTime }
 import ../../share/channels { Channel }
+import ../../share/hours { Hours, SiteTime, Slot }
+import ../../share/hours_text
 import ../../share/status { OptionStatus, StepStatus }
+import ./hours_parts { Closed, Week }
 import ./status_parts { ChannelIcon, ChannelTag, OptionState }
 
-// `route` is empty if there's none.
-pub view RouteMap(steps: [StepStatus], route: [Channel], ruled_out: [Channel]) {
+// `route` and `slots` are empty if there's no route.
+pub view RouteMap(
+  steps: [StepStatus],
+  route: [Channel],
+  slots: [Slot],
+  hours: Hours,
+  ruled_out: [Channel],
+) {
   <ol class="route-map">
     for i, step in steps {
       previous = if i > 0 { route.get(i - 1) } else { none }
       <li>
         if previous is some(from) and route.get(i) is some(to) and from != to {
           <Switch from={from} to={to}/>
+        }
+        if slots.get(i)?.from is some(at) and slots.get(i - 1)?.from != at {
+          <Wait until={at} channel={route[i]} today={hours.today}/>
         }
         <div class="lanes" aria-hidden="true">
           for channel in Channel.all {
@@ -25,7 +37,14 @@ pub view RouteMap(steps: [StepStatus], route: [Channel], ruled_out: [Channel]) {
             </div>
           }
         </div>
-        <Directions number={i + 1} step={step} chosen={route.get(i)} ruled_out={ruled_out}/>
+        <Directions
+          number={i + 1}
+          step={step}
+          chosen={route.get(i)}
+          slot={slots.get(i)}
+          hours={hours}
+          ruled_out={ruled_out}
+        />
       </li>
     }
   </ol>
@@ -42,45 +61,84 @@ view Switch(from: Channel, to: Channel) {
   <p class="switch"><Icon name={icons.shuffle}/>"Switch, and continue {to.phrase}"</p>
 }
 
+view Wait(until: SiteTime, channel: Channel, today: Int) {
+  <div class="lanes" aria-hidden="true">
+    for lane in Channel.all {
+      <div class="lane via-{lane.name}" class.waiting={lane == channel}></div>
+    }
+  </div>
+  <p class="wait">
+    <Icon name={icons.clock}/>"Wait until {hours_text.day_and_time(until.reading, "at", today)}"
+  </p>
+}
+
 view Stop(option: OptionStatus, is_ruled_out: Bool) {
   <span class="stop is-{option.condition().name}" class.ruled-out={is_ruled_out}>
     <ChannelIcon channel={option.channel}/>
   </span>
 }
 
-view Directions(number: Int, step: StepStatus, chosen: Channel?, ruled_out: [Channel]) {
+view Directions(
+  number: Int,
+  step: StepStatus,
+  chosen: Channel?,
+  slot: Slot?,
+  hours: Hours,
+  ruled_out: [Channel],
+) {
   <div class="directions">
     <h3>"{number}. {step.title}"</h3>
     if not step.guidance.is_blank() { <p class="muted guidance">{step.guidance}</p> }
-    for option in step.options if option.channel == chosen { <WayIn option={option}/> }
+    for option in step.options if option.channel == chosen {
+      <WayIn option={option} slot={slot} hours={hours}/>
+    }
     for option in step.options if option.channel != chosen {
-      <p class="other-option">
+      <div class="other-option">
         <ChannelTag channel={option.channel}/>
+        opens = if option.condition() is :working { hours.of(option.offer)?.opens } else { none }
+        if opens is some(at) { <Closed opens={at} today={hours.today}/> }
         if ruled_out.has(option.channel) {
           <span class="muted">"You ruled this out"</span>
         } else if option.condition() is :working {
-          <span class="status success">"Working"</span>
+          if opens is none { <span class="status success">"Working"</span> }
           <Contact option={option}/>
           if not option.offer.hours.is_blank() { <span class="muted">{option.offer.hours}</span> }
         } else {
           <OptionState option={option}/>
         }
-      </p>
+        <OpeningHours option={option} hours={hours}/>
+      </div>
     }
   </div>
 }
 
-view WayIn(option: OptionStatus) {
+view WayIn(option: OptionStatus, slot: Slot?, hours: Hours) {
   <div class="way-in via-{option.channel.name}">
-    <strong>"Do this {option.channel.phrase}"</strong>
+    <strong>
+      "Do this {option.channel.phrase}"
+      if slot is some(when) {
+        " " <span class="when">{hours_text.slot(when, hours.today)}</span>
+      }
+    </strong>
     <Contact option={option}/>
+    if hours.of(option.offer)?.opens is some(at) { <Closed opens={at} today={hours.today}/> }
     <small>
       if not option.offer.hours.is_blank() { "{option.offer.hours} · " }
       if option.report is some(report) {
         "Confirmed working " <RelativeTime at={report.at} is_past={true}/>
       }
     </small>
+    <OpeningHours option={option} hours={hours}/>
   </div>
+}
+
+view OpeningHours(option: OptionStatus, hours: Hours) {
+  if hours.of(option.offer) is some(status) {
+    <details class="opening-hours">
+      <summary>"Opening hours"</summary>
+      <Week timetable={status.timetable} today={hours.today}/>
+    </details>
+  }
 }
 
 view Contact(option: OptionStatus) {

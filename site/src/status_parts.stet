@@ -59,7 +59,7 @@ pub view Estimate(back_by: Moment) {
 }
 
 // Each of a step's options, side by side.
-pub view OptionList(options: [OptionStatus], hours: Hours? = none) {
+pub view OptionList(options: [OptionStatus], hours: read Hours? = none) {
   <ul class="option-list">
     for option in options {
       <li class="is-{option.condition().name}">

@@ -61,8 +61,15 @@ view StepFields(edit step: Draft<StepDetails>, hours: Hours, on.cancel) {
     <legend>"How can it be done?"</legend>
     <OfferFields channel={:online} label="Web address" offer={edit @step.online} hours={hours}/>
     <OfferFields channel={:phone} label="Phone number" offer={edit @step.phone} hours={hours}/>
-    <OfferFields channel={:counter} label="Street address" offer={edit @step.counter} hours={hours}/>
-    <small class="muted">"Routes go by the timetable. Hours that you type here are only shown as a note."</small>
+    <OfferFields
+      channel={:counter}
+      label="Street address"
+      offer={edit @step.counter}
+      hours={hours}
+    />
+    <small class="muted">
+      "Routes go by the timetable. Hours that you type here are only shown as a note."
+    </small>
   </fieldset>
   <footer>
     <button type="button" on.click={on.cancel()}>"Cancel"</button>
@@ -79,7 +86,9 @@ view OfferFields(channel: Channel, label: Str, edit offer: Draft<Offer?>, hours:
         "{channel.label} timetable"
         <select value={edit @offer.timetable_id}>
           <option value="">"None: always open"</option>
-          for status in hours.timetables { <option value={status.id}>{status.timetable.name}</option> }
+          for status in hours.timetables {
+            <option value={status.id}>{status.timetable.name}</option>
+          }
         </select>
       </label>
       <Field label="{channel.label} hours (optional)" value={edit @offer.hours}/>

@@ -11,6 +11,8 @@
 .verdict button { margin-top: 0.5rem }
 .has-route { background: var(--success-soft) }
 .has-route h2 { color: var(--success) }
+.later-route { background: var(--warning-soft) }
+.later-route h2 { color: var(--warning) }
 .no-route { background: var(--destructive-soft) }
 .no-route h2 { color: var(--destructive) }
 

@@ -2,10 +2,13 @@
 import icons { Icon }
 import locale
 import ../../share/channels { Channel }
+import ../../share/hours { Slot, finish_of, finishes_today }
+import ../../share/hours_text
 import ../../share/legs
 import ../../share/status { StepStatus, TaskStatus }
 import ../../src/visitors
 import ./channel_picker { ChannelPicker, home_link, ruled_out_by, toggle }
+import ./hours_parts { ZoneNote }
 import ./layout { Layout }
 import ./route_map { RouteMap }
 
@@ -25,7 +28,7 @@ view TaskScreen(id: Text, edit without: Text = "") at "/tasks/{id}" in Layout {
     <aside class="stack">
       <ChannelPicker without={edit @without}/>
       <small class="muted">
-        "This page updates as staff report what's working. Check the opening hours before you call or set out."
+        "This page updates as staff report what's working, and as lines and counters open and close. Its times don't allow for travel, or for how long each step takes."
       </small>
       <button class="wide-only" on.click={Window.print()}>
         <Icon name={icons.printer}/>"Print these steps"
@@ -34,27 +37,47 @@ view TaskScreen(id: Text, edit without: Text = "") at "/tasks/{id}" in Layout {
     <div class="stack roomy">
       // The last answer stays until the next arrives, and may use what's just been ruled out.
       is_current = @advice.ruled_out == @ruled_out
-      <div role="status">
-        if not is_current {
-          <div class="verdict">
-            <h2>"Finding your route…"</h2><p>"This should only take a moment."</p>
-          </div>
-        } else if @advice.route is some(route) {
-          <div class="verdict has-route">
-            <h2>{legs.headline(route)}</h2>
-            <p>"{legs.summary(route)}"</p>
-          </div>
-        } else {
-          <NoRoute shown={@shown} ruled_out={@ruled_out} on.allow={toggle(value)}/>
-        }
+      <div class="stack">
+        <div role="status">
+          if not is_current {
+            <div class="verdict">
+              <h2>"Finding your route…"</h2><p>"This should only take a moment."</p>
+            </div>
+          } else if @advice.route is some(route) {
+            <HasRoute route={route} slots={@advice.slots} today={@advice.hours.today}/>
+          } else {
+            <NoRoute shown={@shown} ruled_out={@ruled_out} on.allow={toggle(value)}/>
+          }
+        </div>
+        <ZoneNote zone={@advice.hours.zone}/>
       </div>
       <RouteMap
         steps={@shown.steps}
         route={if is_current { @advice.route else [] } else { [] }}
+        slots={if is_current { @advice.slots } else { [] }}
+        hours={@advice.hours}
         ruled_out={@ruled_out}
       />
     </div>
   </div>
+}
+
+view HasRoute(route: [Channel], slots: [Slot], today: Int) {
+  live finish = finish_of(slots).map(it => hours_text.day_and_time(it.reading, "from", today))
+
+  if @finish is some(when) and not finishes_today(slots, today) {
+    <div class="verdict later-route">
+      <h2>"You can't finish this today"</h2>
+      <p><strong>"You can finish it on {when}."</strong></p>
+      <p>"{legs.headline(route)}: {legs.summary(route)}"</p>
+    </div>
+  } else {
+    <div class="verdict has-route">
+      <h2>{legs.headline(route)}</h2>
+      if @finish is some(when) { <p><strong>"You can finish it {when}."</strong></p> }
+      <p>"{legs.summary(route)}"</p>
+    </div>
+  }
 }
 
 view NoRoute(shown: TaskStatus, ruled_out: [Channel], on.allow: Channel) {

@@ -75,9 +75,19 @@ view PeriodFields(edit periods: Draft<List<Period>>, zone: Str) {
         <select aria-label="Day of period {i + 1}" value={edit @periods[i].weekday}>
           for weekday in Weekday.all { <option value={weekday}>{weekday.label}</option> }
         </select>
-        <input type="time" aria-label="Start of period {i + 1}" value={edit @periods[i].start} required/>
+        <input
+          type="time"
+          aria-label="Start of period {i + 1}"
+          value={edit @periods[i].start}
+          required
+        />
         "to"
-        <input type="time" aria-label="End of period {i + 1}" value={edit @periods[i].end} required/>
+        <input
+          type="time"
+          aria-label="End of period {i + 1}"
+          value={edit @periods[i].end}
+          required
+        />
         <RemoveButton aria-label="Remove period {i + 1}" on.click={_ = @periods.remove(i)}/>
       </div>
     }
@@ -98,7 +108,9 @@ view ClosedDateFields(edit dates: Draft<List<ClosedDate>>) {
       </div>
     }
     <div class="row">
-      <button type="button" class="small" on.click={@dates.add().id.set(new_row_id())}>"Add a closed date"</button>
+      <button type="button" class="small" on.click={@dates.add().id.set(new_row_id())}>
+        "Add a closed date"
+      </button>
     </div>
   </fieldset>
 }

@@ -20,7 +20,9 @@ view TimetablesScreen(id: Text) at "/services/{id}/timetables" in Layout {
     <button class="primary" on.click={@is_adding = true}>"Add timetable"</button>
   </header>
   if @service.timetables.is_empty() {
-    <p class="empty">"There are none yet, so all of this service's options count as always open."</p>
+    <p class="empty">
+      "There are none yet, so all of this service's options count as always open."
+    </p>
   }
   <div class="tiles large">
     for listed in @service.timetables { <TimetableCard listed={listed} service={@service}/> }
@@ -49,8 +51,12 @@ view TimetableCard(listed: ListedTimetable, service: ServiceHours) {
   <article class="card stack timetable">
     <div class="row">
       <h2>{@name}</h2>
-      <button class="ghost small end" aria-label="Edit {@name}" on.click={@is_editing = true}>"Edit"</button>
-      <button class="ghost small" aria-label="Delete {@name}" on.click={await delete()}>"Delete"</button>
+      <button class="ghost small end" aria-label="Edit {@name}" on.click={@is_editing = true}>
+        "Edit"
+      </button>
+      <button class="ghost small" aria-label="Delete {@name}" on.click={await delete()}>
+        "Delete"
+      </button>
     </div>
     <Week timetable={listed.timetable} today={service.today}/>
     users = service.options.count(it => it.timetable_id == listed.id)
