@@ -130,7 +130,7 @@ spec fn is_given(was: Task, task: Task, channel: Channel, id: Str) -> Bool {
     }
 }
 
-fn with_timetable(task: Task, channel: Channel, id: Str) -> Task {
+pub fn with_timetable(task: Task, channel: Channel, id: Str) -> Task {
   claim is_given(task, result, channel, id)
 
   Task {

@@ -5,10 +5,11 @@ import ../share/catalog { Step }
 import ../share/channels { Channel }
 import ../share/findings { Finding, Outage, SeenOption }
 import ./access { Editor }
+import ./opening_hours { with_timetable }
 import ./reports
 import ./sample_tasks
 import ./sample_tasks { SampleStep, SampleTask }
-import ./state { Service, State, Task }
+import ./state { SavedTimetable, Service, State, Task }
 
 // The editor joins each service's staff, and makes its first reports as any of them would.
 export mutation load(_: Editor, edit db: State, edit tx: Tx) {
@@ -22,10 +23,11 @@ export mutation load(_: Editor, edit db: State, edit tx: Tx) {
 
     service_id = tx.new_id()
     db.services.insert(service_id, Service { name: service.name, staff_ids: [tx.user_id] })
+    timetable_ids = add_timetables(edit db, edit tx, service_id)
     for task in service.tasks {
       invariant only_adds(old db, db, findings)
 
-      add_task(edit db, edit tx, service_id, task, edit findings)
+      add_task(edit db, edit tx, service_id, timetable_ids, task, edit findings)
     }
   }
 
@@ -39,11 +41,23 @@ spec fn only_adds(before: State, after: State, findings: Map<SeenOption, Finding
   } and every option, _ in findings { before.tasks.row(option.task_id) is none }
 }
 
+// Returns each channel's timetable's id.
+fn add_timetables(edit db: State, edit tx: Tx, service_id: Str) -> Map<Channel, Text> {
+  var ids = Map<Channel, Text>()
+  for (channel, details) in sample_tasks.timetables() {
+    ids[channel] = tx.new_id()
+    db.timetables.insert((service_id, ids[channel]), SavedTimetable { details })
+  }
+
+  ids
+}
+
 // This also adds what to report on each of the task's options to `findings`.
 fn add_task(
   edit db: State,
   edit tx: Tx,
   service_id: Str,
+  timetable_ids: Map<Channel, Text>,
   task: SampleTask,
   edit findings: Map<SeenOption, Finding>,
 ) {
@@ -71,7 +85,9 @@ fn add_task(
     }
   }
 
-  db.tasks.insert(task_id, Task { service_id, details: task.details, steps, is_published: true })
+  var added = Task { service_id, details: task.details, steps, is_published: true }
+  for channel, id in timetable_ids { added = with_timetable(added, channel, id) }
+  db.tasks.insert(task_id, added)
 }
 
 fn finding_for(step: SampleStep, channel: Channel, now: Moment) -> Finding {

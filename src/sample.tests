@@ -1,9 +1,12 @@
-import test_tabs { css }
-import server/scenarios { TestClient }
+import test_tabs { BrowserTab, css, open_blank_tab, open_tab }
+import server/scenarios { TestClient, anonymous, start, wait }
 import ./account { signed_in }
+import ./advice { set_clock }
 import ./main { play }
 import ./people { invited }
+import ./overview
 import ./services
+import ./visitors
 
 // Returns the editor who loaded it.
 pub fn load_sample() -> TestClient {
@@ -39,5 +42,113 @@ test "the sample isn't loaded if the editor cancels" with scenarios, test_tabs {
 test "staff can't load the sample" with scenarios {
   play(() => {
     expect invited("ann").0.send(Server.sample.load()) fails e and e.kind is :forbidden
+  })
+}
+
+// ## Its opening hours
+
+pub fn sample_task(title: Str) -> Text {
+  all = anonymous().send(Server.visitors.all_routes([]))
+  all.first_where(it => it.task.title == title)?.task.id else panic("there's no such task")
+}
+
+fn times(tab: BrowserTab) -> List<Text> { tab.texts(css(".verdict h2, .wait, .way-in > strong")) }
+
+test "open pages follow a Monday from before the helplines open until they close"
+    with scenarios, test_tabs {
+  play(() => {
+    _ = load_sample()
+    set_clock("01T07:00")
+    (list, tab) = (open_tab("/"), open_tab("/tasks/{sample_task("Pay a parking ticket")}"))
+    at_eight = "Do this by phone today from 8 am until 6 pm"
+    expect times(tab) == ["Do it all by phone", "Wait until today at 8 am", at_eight, at_eight]
+    expect list.is_visible("You can finish 5 of 6 tasks today")
+
+    now = "Do this by phone now until 6 pm"
+    set_clock("01T07:59")
+    wait(50s)
+    expect times(tab).last() == at_eight
+    wait(20s)
+    expect times(tab) == ["Do it all by phone", now, now]
+
+    set_clock("01T17:59")
+    wait(50s)
+    expect times(tab) == ["Do it all by phone", now, now]
+    expect list.is_visible("You can finish 4 of 6 tasks today")
+
+    wait(20s)
+    tuesday = "Do this by phone Tuesday, March 2 from 8 am until 6 pm"
+    expect times(tab)
+      == ["You can't finish this today", "Wait until Tuesday, March 2 at 8 am", tuesday, tuesday]
+    expect list.is_visible("You can finish 2 of 6 tasks today")
+  })
+}
+
+test "on Saturday night, an open page follows a holiday and then a report"
+    with scenarios, test_tabs {
+  play(() => {
+    editor = load_sample()
+    set_clock("06T21:00")
+    tab = open_tab("/tasks/{sample_task("Renew a parking permit")}")
+    (online, phone) =
+      ("Do this online now", "Do this by phone Monday, March 8 from 8 am until 6 pm")
+    expect times(tab) == [
+      "You can't finish this today",
+      online,
+      online,
+      "Wait until Monday, March 8 at 8 am",
+      phone,
+      phone,
+    ]
+    expect tab.texts(css(".other-option:has(.via-counter) .status"))
+      == List.filled(3, "Closed until Monday, March 8 at 9 am")
+    expect editor.send(Server.overview.blocked()).map(it => it.task.title)
+      == ["Order a birth certificate"]
+
+    editing = editor.open_tab("/services")
+    editing.click("Timetables of Parking")
+    editing.click("Edit Helpline")
+    editing.click("Add a closed date")
+    editing.type("Closed date 1", "2027-03-08")
+    editing.click("Save timetable")
+    wait(1s)
+    counter = "Do this at a counter Monday, March 8 from 9 am until 4:30 pm"
+    expect times(tab)[1..] == [
+      "Wait until Monday, March 8 at 9 am",
+      counter,
+      counter,
+      counter,
+      "Do this online Monday, March 8 from 9 am",
+    ]
+
+    editing.visit("/desk")
+    editing.click("Parking")
+    editing.click("Renew a parking permit: Pay the fee online")
+    editing.click("Report working")
+    wait(1s)
+    expect times(tab) == ["Do it all online", online, online, online, online]
+  })
+}
+
+test "a visitor in Tokyo is told New York's hours, before and after its clocks change"
+    with scenarios, test_tabs {
+  play(() => {
+    _ = load_sample()
+    start(["TIME_ZONE=America/New_York"])
+    set_clock("08T12:00")
+    tab = open_blank_tab()
+    tab.set_time_zone("Asia/Tokyo")
+    tab.visit("/tasks/{sample_task("Pay a parking ticket")}")
+    expect tab.is_visible("Opening hours are in the America/New_York time zone.")
+    for (at, verdict, when) in [
+      ("08T12:00", "Do it all by phone", "today from 8 am until 6 pm"),
+      ("09T02:00", "You can't finish this today", "Tuesday, March 9 from 8 am until 6 pm"),
+      ("13T12:00", "You can't finish this today", "Monday, March 15 from 8 am until 6 pm"),
+      ("15T12:00", "Do it all by phone", "now until 6 pm"),
+    ] {
+      set_clock(at)
+      wait(5s)
+      expect tab.texts(css(".verdict h2, .when")) == [verdict, when, when]
+    }
   })
 }

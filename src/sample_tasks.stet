@@ -1,6 +1,8 @@
 // A made-up town on a bad day, for trying the app.
+import time { TimeOfDay }
 import ../share/catalog { Offer, StepDetails, TaskDetails }
 import ../share/channels { Channel }
+import ../share/timetables { Period, Timetable, Weekday }
 import ./state { Name }
 
 pub data SampleService { name: Name, tasks: List<SampleTask> }
@@ -10,6 +12,17 @@ pub data SampleTask { details: TaskDetails, steps: List<SampleStep> }
 pub data SampleStep { details: StepDetails, outages: List<(Channel, Text)> = [] }
 
 pub fn services() -> List<SampleService> { [parking(), records(), housing()] }
+
+// Each service has both of these, for all of its options on that channel.
+pub fn timetables() -> List<(Channel, Timetable)> {
+  [(:phone, on_weekdays("Helpline", "08:00", "18:00")), (:counter, on_weekdays("Counter", "09:00", "16:30"))]
+}
+
+fn on_weekdays(name: Str, from: Str, to: Str) -> Timetable {
+  (some(start), some(end)) = (TimeOfDay.parse(from), TimeOfDay.parse(to)) else panic("those are times")
+  periods = List.filled_by(5, id => Period { id, weekday: Weekday.all[id], start, end })
+  Timetable { name, periods }
+}
 
 fn parking() -> SampleService {
   office = Office {
@@ -105,8 +118,8 @@ data Office { path: Text, phone: Text, address: Text }
 
 fn Office.step(self, title: Str, guidance: Str, channels: [Channel]) -> SampleStep {
   website = Offer { contact: "https://city.example/{@path}" }
-  helpline = Offer { contact: @phone, hours: "Weekdays, 8 am to 6 pm" }
-  window = Offer { contact: @address, hours: "Weekdays, 9 am to 4:30 pm" }
+  helpline = Offer { contact: @phone }
+  window = Offer { contact: @address }
   details = StepDetails {
     title,
     guidance,
