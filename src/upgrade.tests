@@ -1,13 +1,20 @@
-import test_tabs { css }
+import test_tabs { css, open_tab }
 import server/saved_state
-import server/scenarios { anonymous, kill, start }
+import server/scenarios { anonymous, kill, start, wait }
 import server/store
 import ../share/catalog { Offer, Step, StepDetails, TaskDetails }
 import ../share/channels { Channel }
 import ../share/findings { Finding }
+import ../share/timetables { weekdays }
 import ./account { signed_in }
+import ./advice { directions, set_clock }
+import ./history
 import ./main
-import ./state { OptionKey, Service, Task, option_key }
+import ./opening_hours { add_timetable }
+import ./people { id_of }
+import ./sample_tasks
+import ./services
+import ./state { OptionKey, SavedReport, Service, Task, option_key }
 import ./tasks { step }
 import ./town { Town, broken }
 
@@ -99,5 +106,128 @@ test "a saved address that would now be refused still opens, and its step can be
     tab.click("See it as a visitor")
     expect tab.has_text(css(".way-in"), "All day")
     expect tab.attribute(css(".way-in a"), "href") == "https://a.example/ask%20now"
+  })
+}
+
+// ## From before there were timetables
+
+data UntimedOffer { contact: Text, hours: Text }
+
+data UntimedDetails {
+  title: Text,
+  guidance: Text,
+  online: UntimedOffer?,
+  phone: UntimedOffer?,
+  counter: UntimedOffer?,
+}
+
+data UntimedStep { id: Text, details: UntimedDetails }
+
+data UntimedTask {
+  service_id: Text,
+  details: TaskDetails,
+  steps: List<UntimedStep>,
+  is_published: Bool,
+}
+
+type UntimedState {
+  services: store.Table<Text, Service> = store.Table(),
+  tasks: store.Table<Text, UntimedTask> = store.Table(),
+  reports: store.Table<OptionKey, SavedReport> = store.Table(),
+}
+
+UntimedState is store.Tables
+
+UntimedState is saved_state.Stored {
+  fn rules(_before: UntimedState, _after: UntimedState, edit _tx: saved_state.Tx) {}
+}
+
+const untimed_database = saved_state.Database<UntimedState>.new()
+
+fn untimed(details: StepDetails) -> UntimedDetails {
+  UntimedDetails {
+    title: details.title,
+    guidance: details.guidance,
+    online: details.online.map(it => UntimedOffer { contact: it.contact, hours: "" }),
+    phone: details.phone.map(it => UntimedOffer {
+      contact: it.contact,
+      hours: "Weekdays, 8 am to 6 pm",
+    }),
+    counter: details.counter.map(it => UntimedOffer {
+      contact: it.contact,
+      hours: "Weekdays, 9 am to 4:30 pm",
+    }),
+  }
+}
+
+// A service's id is its name, and a task's is the first word of its title and its service's name.
+fn save_untimed_sample(edit db: UntimedState) {
+  for service in sample_tasks.services() {
+    db.services.insert(service.name, Service { name: service.name })
+    for task in service.tasks {
+      id: Text = "{service.name}-{task.details.title.cut(' ').0}"
+      var steps = List<UntimedStep>()
+      for i, sample in task.steps {
+        steps.push(UntimedStep { id: "{id}-{i}", details: untimed(sample.details) })
+        for channel in Channel.all {
+          contact = sample.details.offer(channel)?.contact else continue
+          finding = if sample.outages.any(it => it.0 == channel) { broken } else { :working }
+          report = SavedReport { finding, at: Moment.epoch(), revision: 1, contact }
+          db.reports.insert(option_key(id, "{id}-{i}", channel), report)
+        }
+      }
+
+      db.tasks.insert(id, UntimedTask {
+        service_id: service.name,
+        details: task.details,
+        steps,
+        is_published: true,
+      })
+    }
+  }
+}
+
+fn after_untimed_release() -> u8 {
+  {
+    with saved_state.Store = untimed_database.open(saved_state.Options {}) {
+      untimed_database.change(rules.no_caller(), (db, _) => save_untimed_sample(edit db))
+    }
+  } catch e {
+    panic("{e}")
+  }
+
+  main.main()
+}
+
+test "the sample as it was saved has the same routes, until it's given a timetable"
+    with scenarios, test_tabs {
+  scenarios.run(after_untimed_release, settings: main.test_settings(), () => {
+    set_clock("06T21:00")
+    ids = [
+      "Parking-Renew", "Parking-Pay", "Records-Order", "Records-Change", "Housing-Apply",
+      "Housing-Request",
+    ]
+    expect ids.map(id => directions(id)) == [
+      "online now, online now, phone now, phone now",
+      "phone now, phone now",
+      "no route",
+      "online now, online now",
+      "counter now, counter now, counter now, phone now",
+      "online now, online now",
+    ]
+    visitor = open_tab("/tasks/Parking-Pay")
+    expect visitor.has_text(css("li:first-child .way-in"), "Weekdays, 8 am to 6 pm")
+
+    editor = signed_in("editor")
+    editor.send(Server.services.set_staff("Parking", id_of(editor, "editor"), true))
+    _ = add_timetable(editor, "Parking", weekdays("Helpline", ["08:00-18:00"]))
+    tab = editor.open_tab("/services/Parking/timetables")
+    tab.click("All phone (5): give them Helpline")
+    expect tab.is_visible("Gave “Helpline” to 5 options.")
+    tab.visit("/desk")
+    expect tab.count(css(".for-phone.is-working .closed")) == 5
+    expect editor.send(Server.history.recent("Parking")).is_empty()
+    wait(1s)
+    expect visitor.texts(css(".way-in > strong")) == List.filled(2, "Do this at a counter now")
   })
 }
