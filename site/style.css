@@ -64,9 +64,9 @@ nav .badge.danger { background: var(--destructive-fill); color: var(--destructiv
 .week { display: grid }
 .option-hours { display: grid; justify-items: start; color: var(--muted-foreground); font-weight: 400 }
 .option-hours:not(:empty) { margin-top: 0.35rem }
-.status.closed { color: var(--foreground); font-weight: 600 }
+.status.closed { color: var(--foreground); white-space: normal }
 .timetable { align-content: start }
-.timetable p, .zone { margin-block: 0 }
+.timetable p, dialog .zone, .stack > .zone { margin-block: 0 }
 .period { --gap: 0.5rem }
 .period :is(select, input) { width: auto }
 .period .field-error { order: 1; flex-basis: 100%; color: var(--destructive) }

@@ -15,11 +15,15 @@ pub fn services() -> List<SampleService> { [parking(), records(), housing()] }
 
 // Each service has both of these, for all of its options on that channel.
 pub fn timetables() -> List<(Channel, Timetable)> {
-  [(:phone, on_weekdays("Helpline", "08:00", "18:00")), (:counter, on_weekdays("Counter", "09:00", "16:30"))]
+  [
+    (:phone, on_weekdays("Helpline", "08:00", "18:00")),
+    (:counter, on_weekdays("Counter", "09:00", "16:30")),
+  ]
 }
 
 fn on_weekdays(name: Str, from: Str, to: Str) -> Timetable {
-  (some(start), some(end)) = (TimeOfDay.parse(from), TimeOfDay.parse(to)) else panic("those are times")
+  (some(start), some(end)) =
+    (TimeOfDay.parse(from), TimeOfDay.parse(to)) else panic("those are times")
   periods = List.filled_by(5, id => Period { id, weekday: Weekday.all[id], start, end })
   Timetable { name, periods }
 }

@@ -3,7 +3,7 @@ import test_tabs { BrowserTab, css, open_tab }
 import server/scenarios
 import ../share/catalog { Offer, StepDetails, TaskDetails }
 import ../share/findings { Outage }
-import ../share/timetables { weekdays }
+import ../share/timetables { closed_on, march, weekdays }
 import ./main { play }
 import ./opening_hours { add_timetable }
 import ./people { id_of }
@@ -49,6 +49,7 @@ test "every screen fits a phone when each text is one word, as long as it may be
       "/editor",
       "/editor/{id}",
       "/services",
+      "/services/{town.parking}/timetables",
       "/people",
     ]
     for address in screens {
@@ -57,12 +58,18 @@ test "every screen fits a phone when each text is one word, as long as it may be
     }
 
     tab.visit("/editor/{id}")
+    tab.click(css(".step-row .end"))
+    if tab.overflows_horizontally(css("dialog[open]")) { too_wide.push("editing a step") }
+    tab.click("Cancel")
     tab.click(css(".step-row .ghost"))
     if tab.overflows_horizontally(css("dialog[open]")) { too_wide.push("removing a step") }
     tab.visit("/desk")
     for channel in ["online", "phone"] { tab.click(css(".for-{channel} input")) }
     tab.click("Report outage")
     if tab.overflows_horizontally(css("dialog[open]")) { too_wide.push("reporting") }
+    tab.visit("/services/{town.parking}/timetables")
+    tab.click(css(".timetable .end"))
+    if tab.overflows_horizontally(css("dialog[open]")) { too_wide.push("editing a timetable") }
     expect too_wide == []
   })
 }
@@ -104,7 +111,8 @@ fn is_in_dialog_frame(tab: BrowserTab, button: Str) -> Bool {
   box.y >= frame.y and box.y + box.height <= min(frame.y + frame.height, 800.0)
 }
 
-// The editor works for its service. Its task's one step is down online and unconfirmed by phone.
+// The editor works for its service. Its task's one step is down online and unconfirmed by phone,
+// and its counter is closed.
 fn long_worded_town() -> Town {
   (title, paragraph) = ("W".repeat(100), "W".repeat(500))
   town = new_town()
@@ -114,9 +122,13 @@ fn long_worded_town() -> Town {
   id = editor.send(Server.tasks.add(service, TaskDetails { title, summary: paragraph }))
   online = Offer { contact: "https://{paragraph[8..]}", hours: paragraph }
   phone = Offer { contact: paragraph, hours: paragraph }
-  editor.send(Server.tasks.add_step(id, StepDetails { title, guidance: paragraph, online, phone }))
+  timetable = closed_on(weekdays(title, ["10:30-11:30", "12:30-22:30"]), [march(1), march(2)])
+  counter = Offer { ..phone, timetable_id: add_timetable(editor, service, timetable).id }
+  details = StepDetails { title, guidance: paragraph, online, phone, counter }
+  editor.send(Server.tasks.add_step(id, details))
   publish(editor, id)
   long = Town { ..town, ann: editor, parking: service, permit: id }
   long.report(title, :online, :broken(Outage { note: paragraph }))
+  long.report(title, :counter, :working)
   long
 }

@@ -83,13 +83,14 @@ view TaskTiles(shown: TaskStatus, hours: Hours, edit selected: List<Tile>) {
 
 pub view OptionTile(tile: Tile, hours: Hours, edit selected: List<Tile>) {
   live channel = tile.seen.channel
+  live closed_note = if hours.of(tile.status.offer)?.opens is none { "" } else { ", closed now" }
   live position = @selected.find_where(it => it.is_same_option(tile))
 
   <label class="tile for-{@channel.name} is-{tile.status.condition().name}">
     <input
       type="checkbox"
       aria-label={tile.label}
-      aria-description="{tile.seen.contact}, {tile.status.condition().label}"
+      aria-description="{tile.seen.contact}, {tile.status.condition().label}{@closed_note}"
       checked={@position is not none}
       on.change={
         if @position is some(at) { _ = @selected.remove(at) } else { @selected.push(tile) }

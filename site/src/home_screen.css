@@ -17,7 +17,7 @@
   margin-top: 1rem;
 }
 
-.finder h2 { flex: 100 1 auto; margin: 0 }
+.finder hgroup { flex: 100 1 auto; margin: 0 }
 .finder input { flex: 1 1 21rem; width: auto }
 
 .tiles { padding: 0; list-style: none }

@@ -31,19 +31,21 @@ view HomeScreen(edit search: Text = "", edit without: Text = "") at "/" in Layou
     return
   }
   <div class="finder">
-    <h2 aria-live="polite">
-      if @all_routes.any(advice => advice.ruled_out != channel_picker.ruled_out) {
-        "Finding your routes…"
-      } else {
-        possible = @all_routes.count(
-          advice => advice.route is not none and finishes_today(advice.slots, advice.hours.today)
-        )
-        "You can finish {possible} of {@all_routes.size.with_noun("task", "tasks")} today"
-      }
-    </h2>
+    <hgroup>
+      <h2 aria-live="polite">
+        if @all_routes.any(advice => advice.ruled_out != channel_picker.ruled_out) {
+          "Finding your routes…"
+        } else {
+          possible = @all_routes.count(
+            advice => advice.route is not none and finishes_today(advice.slots, advice.hours.today)
+          )
+          "You can finish {possible} of {@all_routes.size.with_noun("task", "tasks")} today"
+        }
+      </h2>
+      <ZoneNote zone={@all_routes[0].hours.zone}/>
+    </hgroup>
     <input type="search" aria-label="Search tasks" placeholder="Search tasks" value={edit @search}/>
   </div>
-  <ZoneNote zone={@all_routes[0].hours.zone}/>
   if @found.is_empty() {
     <p class="empty">"No task matches “{@search}”. Try fewer words."</p>
   }

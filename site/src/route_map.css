@@ -98,7 +98,7 @@ h3 { font-size: 1.125rem }
 
 .opening-hours { margin: 0; padding: 0; border: 0; font-size: 0.875rem }
 .opening-hours[open] { flex-basis: 100% }
-.opening-hours summary { padding: 0; color: var(--muted-foreground); font-weight: 400 }
+.opening-hours summary { width: fit-content; padding: 0; color: var(--muted-foreground); font-weight: 400 }
 
 .other-option {
   display: flex;
