@@ -74,7 +74,7 @@ test "a longer task gets the route that ranks first" (steps: LongerTask) {
   expect untimed_route(usable) == first_ranked(usable)
 }
 
-pub fn first_ranked(usable: [List<Channel>]) -> List<Channel>? {
+fn first_ranked(usable: [List<Channel>]) -> List<Channel>? {
   all_routes(usable).min_by(it => rank(it))
 }
 

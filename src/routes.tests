@@ -5,9 +5,12 @@ import server/scenarios { anonymous, kill, start }
 import ../share/catalog { Offer }
 import ../share/channels { Channel }
 import ../share/findings { Finding, SeenOption }
-import ../share/planner { first_ranked }
+import ../share/planner { first_ranked_in_time }
 import ../share/status { Condition }
+import ../share/timetables { closed_on, march, weekdays }
+import ./advice { set_clock }
 import ./main { play }
+import ./opening_hours { ListedTimetable, add_timetable }
 import ./people { id_of }
 import ./tasks { outline_of, step }
 import ./town { Town, broken, with_offer, working_town }
@@ -19,12 +22,22 @@ type Channels = List<Channel> where 1 <= it.size <= 3
 // There are few of these, so that an earlier one often comes back.
 type Spelling = original | other | capitals
 
+table Shift  | span: Str {
+  mornings   | "09:00-12:00"
+  afternoons | "13:00-17:00"
+  all_day    | "08:00-18:00"
+}
+
+type Hour = Int where 0 <= it <= 23
+type MarchDay = Int where 1 <= it <= 9
+
 // A report's `shown` is none if its screen had the current address or number.
 type StepAction =
   | report(by: Person, channel: Channel, is_working: Bool, shown: Spelling?)
   | report_from_old_screen(Channel)
   | set_channels(Channels)
   | set_offer(Channel, Spelling, has_hours: Bool)
+  | set_timetable(Channel, Shift?)
   | move_last
   | remove
 
@@ -36,6 +49,9 @@ type Action =
   | add_step(Channels)
   | set_published(Bool)
   | set_staff(Person, Bool)
+  | give_to_all(Shift, Channel)
+  | close(Shift, MarchDay)
+  | set_clock(MarchDay, Hour)
   | restart
 
 type Actions = List<Action> where it.size <= 20
@@ -44,11 +60,27 @@ data ModelReport { channel: Channel, finding: Finding, contact: Text }
 
 // `contacts` has each listed option's address or number, and `reports` has every report on the
 // step, oldest first.
-data ModelStep { id: Text, contacts: Map<Channel, Text>, reports: List<ModelReport> }
-data Model { steps: List<ModelStep>, is_published: Bool, staff: Set<Person>, history_size: Int }
+data ModelStep {
+  id: Text,
+  contacts: Map<Channel, Text>,
+  reports: List<ModelReport>,
+  shifts: Map<Channel, Shift> = Map(),
+}
+
+data Model {
+  steps: List<ModelStep>,
+  is_published: Bool,
+  staff: Set<Person>,
+  history_size: Int,
+  timetables: Map<Shift, ListedTimetable>,
+}
 
 test "the server agrees with a plain model" (actions: Actions) with scenarios {
   set_time_limit(5m)
+  agrees_after_each(actions)
+}
+
+fn agrees_after_each(actions: [Action]) {
   play(() => {
     town = working_town()
     var model = Model(town)
@@ -57,6 +89,24 @@ test "the server agrees with a plain model" (actions: Actions) with scenarios {
       model.compare(town)
     }
   })
+}
+
+// Few drawn runs get this far with timetables.
+test "the server agrees with the model as hours close in" with scenarios {
+  actions: List<Action> = [
+    :give_to_all(:afternoons, :phone),
+    :give_to_all(:mornings, :counter),
+    :outage(1, :online),
+    :outage(2, :online),
+    :on_step(1, :set_timetable(:phone, :all_day)),
+    :set_clock(5, 12),
+    :close(:mornings, 8),
+    :add_step([:phone, :counter]),
+    :confirm(3, :counter),
+    :on_step(1, :set_channels([:phone])),
+    :restart,
+  ]
+  agrees_after_each(actions)
 }
 
 fn Model.new(town: Town) -> Model {
@@ -74,7 +124,12 @@ fn Model.new(town: Town) -> Model {
     }),
   })
 
-  Model { steps, is_published: true, staff: Set.of([Person.ann]), history_size: 7 }
+  var timetables = Map<Shift, ListedTimetable>()
+  for shift in Shift.all {
+    timetables[shift] = add_timetable(town.editor, town.parking, weekdays(shift.name, [shift.span]))
+  }
+
+  Model { steps, is_published: true, staff: Set.of([Person.ann]), history_size: 7, timetables }
 }
 
 table spelled(channel: Channel, spelling: Spelling) -> Str {
@@ -129,6 +184,28 @@ fn Model.act(edit self, town: Town, action: Action) {
       editor.send(Server.services.set_staff(town.parking, id, is_staff))
       if is_staff { _ = @staff.add(person) } else { _ = @staff.swap_remove(person) }
     }
+    :give_to_all(shift, channel) => {
+      var given = 0
+      for edit it in @steps {
+        if it.contacts.has(channel) and not it.shifts.has(channel) {
+          it.shifts[channel] = shift
+          given += 1
+        }
+      }
+
+      expect editor.send(Server.opening_hours.give_to_all(Seen.of(@timetables[shift]), channel))
+        == given
+    }
+    :close(shift, day) => {
+      edit listed = @timetables[shift]
+      closed =
+        closed_on(listed.timetable, listed.timetable.closed_dates.map(it => it.date) + [march(day)])
+      _ = editor.send(
+        Server.opening_hours.update(town.parking, listed.id, Edit.of(listed.timetable, closed))
+      )
+      listed.timetable = closed
+    }
+    :set_clock(day, hour) => set_clock("{day.zero_pad(2)}T{hour.zero_pad(2)}:00")
     :restart => {
       kill()
       start([])
@@ -177,6 +254,7 @@ fn Model.act_on_step(edit self, town: Town, position: Position, action: StepActi
       change = Edit.of(saved.details, step("Renamed", channels))
       _ = editor.send(Server.tasks.update_step(permit, saved.id, change))
       @steps[at].contacts = original_contacts(channels)
+      @steps[at].shifts = Map()
     }
     :set_offer(channel, spelling, has_hours) => {
       offer = Offer {
@@ -187,6 +265,15 @@ fn Model.act_on_step(edit self, town: Town, position: Position, action: StepActi
       change = Edit.of(saved.details, with_offer(saved.details, channel, offer))
       _ = editor.send(Server.tasks.update_step(permit, saved.id, change))
       @steps[at].contacts[channel] = offer.contact
+      _ = @steps[at].shifts.swap_remove(channel)
+    }
+    :set_timetable(channel, shift) => {
+      had = saved.details.offer(channel) else return
+      offer = Offer { ..had, timetable_id: shift.map(it => @timetables[it].id) }
+      change = Edit.of(saved.details, with_offer(saved.details, channel, offer))
+      _ = editor.send(Server.tasks.update_step(permit, saved.id, change))
+      _ = @steps[at].shifts.swap_remove(channel)
+      if shift is some(it) { @steps[at].shifts[channel] = it }
     }
     :move_last => {
       editor.send(Server.tasks.move_step(permit, saved.id, none))
@@ -205,16 +292,26 @@ fn Model.act_on_step(edit self, town: Town, position: Position, action: StepActi
   }
 }
 
-fn Model.route(self, ruled_out: [Channel]) -> List<Channel>? {
-  first_ranked(@steps.map(it => Channel.all.filter(channel => {
+fn Model.route(self, ruled_out: [Channel]) -> (List<Channel>, List<Moment>)? {
+  usable = @steps.map(it => Channel.all.filter(channel => {
     it.condition(channel) is :working and not ruled_out.has(channel)
-  })))
+  }))
+
+  timetables = @steps.map(
+    it => Map.of(it.shifts.keys(), channel => (channel, @timetables[it.shifts[channel]].timetable))
+  )
+  first_ranked_in_time(usable, timetables, Clock.now())
 }
 
 fn Model.compare(self, town: Town) {
   choices: List<List<Channel>> = [[], [:online], [:phone, :counter]]
   for ruled_out in choices {
-    routes = anonymous().send(Server.visitors.all_routes(ruled_out)).map(it => it.route)
+    routes = anonymous().send(Server.visitors.all_routes(ruled_out)).map(advice => {
+      now = Clock.now().seconds() / 60
+      times = advice.slots.map(slot => Moment.from_seconds(60 * (slot.from?.reading else now)))
+      advice.route.map(route => (route, times))
+    })
+
     expect if @is_published { routes == [@route(ruled_out)] } else { routes.is_empty() }
   }
 
