@@ -2,10 +2,16 @@
 // one channel for each step, and `usable` lists the channels that each step could be done by.
 import ./channels { Channel }
 import ./site_zone { SiteZone }
-import ./timetables { Timetable, day_of }
+import ./timetables { Timetable, day_of, minutes_a_day }
 
-// Each step has the timetables of those of its options that have one. Times are minutes.
-pub data Openings { zone: Frozen<SiteZone>, now: Int, timetables: List<Map<Channel, Timetable>> }
+// Each step has the timetables of those of its options that have one. Times are minutes. From
+// `cutoff` on, every option counts as open. Only `best_route` sets that, for its own search.
+pub data Openings {
+  zone: Frozen<SiteZone>,
+  now: Int,
+  timetables: List<Map<Channel, Timetable>>,
+  cutoff: Int? = none,
+}
 
 pub data TimedRoute { channels: List<Channel>, times: List<Int> }
 
@@ -23,7 +29,12 @@ pub spec fn Openings.is_timed(self, route: TimedRoute) -> Bool {
 pub spec fn Openings.is_first_open(self, step: Int, channel: Channel, from: Int, at: Int) -> Bool {
   opaque
 
-  @zone.is_first_open(@timetables.get(step)?.get(channel), from, at)
+  timetable = @timetables.get(step)?.get(channel)
+  if @cutoff is some(cutoff) and at >= cutoff {
+    at == max(from, cutoff) and every earlier in from..at { not @zone.is_open(timetable, earlier) }
+  } else {
+    @zone.is_first_open(timetable, from, at)
+  }
 }
 
 // The time once `count` steps are done.
@@ -79,15 +90,45 @@ spec fn wins_on_legs(route: [Channel], other: [Channel], start: Int) -> Bool {
 }
 
 pub fn best_route(usable: [List<Channel>], openings: Openings) -> TimedRoute? {
+  require openings.cutoff is none and openings.timetables.size == usable.size
   claim (result is none) == usable.any(channels => channels.is_empty())
-  claim if result is some(best) { is_possible(best, usable, openings) }
-  claim if result is some(best) {
-    every other: TimedRoute {
-      if is_possible(other, usable, openings) { wins(best, other, openings) }
-    }
-  }
+  claim if result is some(best) { is_best(best, usable, openings) }
 
   if usable.any(channels => channels.is_empty()) { return none }
+
+  // A route that's still going at the cutoff ends on a later day than this one, whatever the zone.
+  // So it loses however it's timed from there, and the search needn't follow it any further.
+  quick = quickest_route(usable, openings)
+  last_day = day_of(openings.zone.reading_at(quick.times.last() else openings.now))
+  cutoff = (last_day + 2) * minutes_a_day
+  shortened = Openings { ..openings, cutoff }
+  best = search(usable, shortened)
+  proof cutoff_keeps_best(best, quick, usable, openings, shortened, cutoff)
+  best
+}
+
+// Takes whichever option is open first at each step.
+fn quickest_route(usable: [List<Channel>], openings: Openings) -> TimedRoute {
+  claim is_possible(result, usable, openings)
+
+  var route = TimedRoute { channels: [], times: [] }
+  for i, channels in usable {
+    invariant route.channels.size == i and openings.is_timed(route)
+    invariant every done in 0..i { usable[done].has(route.channels[done]) }
+
+    ready = route.times.last() else openings.now
+    channel =
+      channels.min_by(it => openings.first_open(i, it, ready)) else panic("each step has a channel")
+    route.channels.push(channel)
+    route.times.push(openings.first_open(i, channel, ready))
+  }
+
+  route
+}
+
+fn search(usable: [List<Channel>], openings: Openings) -> TimedRoute {
+  claim is_best(result, usable, openings)
+
   plans = plans_for(usable, openings)
   var route = TimedRoute { channels: [], times: [] }
   for i in 0..usable.size {
@@ -106,6 +147,12 @@ pub fn best_route(usable: [List<Channel>], openings: Openings) -> TimedRoute? {
   }
 
   route
+}
+
+pub spec fn is_best(route: TimedRoute, usable: [List<Channel>], openings: Openings) -> Bool {
+  is_possible(route, usable, openings) and every other: TimedRoute {
+    if is_possible(other, usable, openings) { wins(route, other, openings) }
+  }
 }
 
 pub spec fn is_possible(route: TimedRoute, usable: [List<Channel>], openings: Openings) -> Bool {
@@ -162,8 +209,8 @@ fn plans_for(usable: [List<Channel>], openings: Openings) -> List<Plans> {
   plans
 }
 
-// When someone could be ready for each step, and be done. Each of these is now or a time when
-// something opens, so there are far fewer of them than there are routes.
+// When someone could be ready for each step, and be done. Each of these is now, the cutoff or
+// a time when something opens, so there are far fewer of them than there are routes.
 fn ready_times(usable: [List<Channel>], openings: Openings) -> List<Set<Int>> {
   var ready: List<Set<Int>> = [Set.of([openings.now])]
   for i, channels in usable {
@@ -201,7 +248,8 @@ fn plans_at(
 fn Openings.first_open(self, step: Int, channel: Channel, from: Int) -> Int {
   claim @is_first_open(step, channel, from, result)
 
-  @zone.first_open(@timetables[step].get(channel), from)
+  at = @zone.first_open(@timetables[step].get(channel), from)
+  if @cutoff is some(cutoff) { min(at, max(from, cutoff)) } else { at }
 }
 
 fn Plan.new(channel: Channel, at: Int, later: [Plan], zone: SiteZone) -> Plan {
@@ -486,6 +534,72 @@ proof fn beats_any(
     goes_on_best(route, other, plans, usable, openings, 0)
     if openings.finish(route) == openings.finish(other) {
       legs_win(route, other, plans, usable, openings, 0)
+    }
+  }
+}
+
+// ## Why the cutoff changes nothing
+
+proof fn times_rise(route: TimedRoute, openings: Openings, at: Int) {
+  require openings.is_timed(route) and 0 <= at <= route.times.size
+  claim every i in at..=route.times.size { openings.time_after(route, i) <= openings.finish(route) }
+  decreases route.times.size - at
+
+  if at < route.times.size {
+    prove openings.is_first_open(
+      at,
+      route.channels[at],
+      openings.time_after(route, at),
+      route.times[at],
+    )
+    times_rise(route, openings, at + 1)
+  }
+}
+
+// A route that ends before the cutoff has the same times with it as without.
+proof fn same_before_cutoff(
+  route: TimedRoute,
+  openings: Openings,
+  shortened: Openings,
+  cutoff: Int,
+) {
+  require openings.cutoff is none and identical(shortened, Openings { ..openings, cutoff })
+  claim if openings.finish(route) < cutoff { openings.is_timed(route) == shortened.is_timed(route) }
+
+  if openings.is_timed(route) { times_rise(route, openings, 0) }
+  if shortened.is_timed(route) { times_rise(route, shortened, 0) }
+  if openings.finish(route) < cutoff and (openings.is_timed(route) or shortened.is_timed(route)) {
+    prove every i in 0..route.times.size {
+      (channel, from, at) = (route.channels[i], openings.time_after(route, i), route.times[i])
+      openings.is_first_open(i, channel, from, at) == shortened.is_first_open(i, channel, from, at)
+    } by {
+      prove openings.time_after(route, i + 1) < cutoff
+    }
+  }
+}
+
+proof fn cutoff_keeps_best(
+  best: TimedRoute,
+  quick: TimedRoute,
+  usable: [List<Channel>],
+  openings: Openings,
+  shortened: Openings,
+  cutoff: Int,
+) {
+  require openings.cutoff is none and identical(shortened, Openings { ..openings, cutoff })
+  require is_possible(quick, usable, openings) and is_best(best, usable, shortened)
+  require cutoff == (openings.zone.day(openings.finish(quick)) + 2) * 1440
+  claim is_best(best, usable, openings)
+
+  same_before_cutoff(quick, openings, shortened, cutoff)
+  prove is_possible(quick, usable, shortened) and wins(best, quick, shortened)
+  same_before_cutoff(best, openings, shortened, cutoff)
+  prove every other: TimedRoute {
+    if is_possible(other, usable, openings) { wins(best, other, openings) }
+  } by {
+    same_before_cutoff(other, openings, shortened, cutoff)
+    if is_possible(other, usable, openings) and openings.finish(other) < cutoff {
+      prove is_possible(other, usable, shortened) and wins(best, other, shortened)
     }
   }
 }

@@ -214,3 +214,14 @@ test "a switch is worth making if it catches a counter before it closes" {
   expect best_route([[:online, :phone], [:phone], [:counter]], openings)?.channels
     == some([:online, :phone, :counter])
 }
+
+// Each switch here could cost a day, so following every route to its end would take gigabytes.
+test "a long task is only searched as far as the day when it can be finished" {
+  shifts = [(Channel.online, "08:00-10:00"), (:phone, "11:00-13:00"), (:counter, "14:00-16:00")]
+  own = Map.of(shifts, ((channel, span)) => (channel, weekdays("Shift", [span])))
+  openings = in_utc(reading_at(1, "10:00"), List.filled(5000, own))
+  expect best_route(List.filled(5000, Channel.all.map(it => it)), openings) == TimedRoute {
+    channels: List.filled(5000, Channel.phone),
+    times: List.filled(5000, reading_at(1, "11:00")),
+  }
+}

@@ -2,10 +2,12 @@
 // planned in those, since the clocks skip some readings and repeat others.
 import ./timetables { Timetable }
 
-// The clocks are `offset` minutes ahead of UTC from the end of the era before, up to `until`.
-pub data Era { until: Int, offset: Int }
+pub type Offset = Int where -1440 <= it <= 1440
 
-pub data SiteZone { name: Text, eras: List<Era> = [], last_offset: Int = 0 }
+// The clocks are `offset` minutes ahead of UTC from the end of the era before, up to `until`.
+pub data Era { until: Int, offset: Offset }
+
+pub data SiteZone { name: Text, eras: List<Era> = [], last_offset: Offset = 0 }
 
 // ## What it means to be open
 
