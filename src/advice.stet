@@ -165,27 +165,96 @@ pub fn advise(db: State, id: Str, task: Task, ruled_out: [Channel], clock: SiteC
   claim result.task.id == id and result.task.is_published == task.is_published
   claim if db.tasks.row(id) == task { is_sound(result, db, ruled_out, clock) }
 
-  usable = task.steps.map(step => usable_channels(db, id, step, ruled_out))
-  timetables = task.steps.map(step => step_timetables(db, task, step))
-  openings = Openings { zone: clock.zone, now: clock.now, timetables }
-  found = planner.best_route(usable, openings)
+  (route, slots) = plan(db, id, task, ruled_out, clock)
   Advice {
     task: status_of(db, id, task),
     ruled_out,
-    route: found?.channels,
-    slots: if found is some(route) { slots_for(route, openings, clock) } else { [] },
+    route,
+    slots,
     hours: task_hours(db, task, clock),
   }
+}
+
+fn plan(
+  db: State,
+  id: Str,
+  task: Task,
+  ruled_out: [Channel],
+  clock: SiteClock,
+) -> (List<Channel>?, List<Slot>) {
+  claim (result.0 is not none)
+    == any route: List<Channel> { works(route, db, id, task.steps, ruled_out) }
+  claim if result.0 is some(route) {
+    works(route, db, id, task.steps, ruled_out)
+      and are_its_slots(result.1, route, db, task, clock)
+      and is_best(route, minute_in(result.1.last(), clock), db, id, task, ruled_out, clock)
+  }
+
+  usable = usable_by_step(db, id, task, ruled_out)
+  openings = openings_of(db, task, clock)
+  best = planner.best_route(usable, openings) else return (none, [])
+  prove works(best.channels, db, id, task.steps, ruled_out) and is_timed(best, db, task, clock)
+  slots = slots_for(best, openings, clock)
+  prove minute_in(slots.last(), clock) == openings.finish(best)
+  prove every other: TimedRoute {
+    if works(other.channels, db, id, task.steps, ruled_out) and is_timed(other, db, task, clock) {
+      planner.is_possible(other, usable, openings) and planner.wins(best, other, openings)
+    }
+  }
+
+  (best.channels, slots)
 }
 
 // This doesn't look at the time, or at any timetable.
 pub fn is_blocked(db: State, id: Str, task: Task) -> Bool {
   claim if db.tasks.row(id) == task { result != has_route(db, id, []) }
 
-  task.steps.any(step => usable_channels(db, id, step, []).is_empty())
+  usable = usable_by_step(db, id, task, [])
+  if usable.any(channels => channels.is_empty()) { return true }
+  prove works(usable.map(channels => channels.first() else :online), db, id, task.steps, [])
+  false
+}
+
+fn usable_by_step(db: State, id: Str, task: Task, ruled_out: [Channel]) -> List<List<Channel>> {
+  claim result.size == task.steps.size and every i in 0..result.size {
+    every channel: Channel {
+      result[i].has(channel) == can_do(db, id, task.steps[i], channel, ruled_out)
+    }
+  }
+
+  task.steps.map(step => usable_channels(db, id, step, ruled_out))
+}
+
+fn openings_of(db: State, task: Task, clock: SiteClock) -> Openings {
+  claim identical(result.zone, clock.zone) and result.now == clock.now and result.cutoff is none
+  claim result.timetables.size == task.steps.size and every i in 0..task.steps.size {
+    every channel: Channel {
+      identical(
+        result.timetables[i].get(channel),
+        saved_timetable(db, task, task.steps[i], channel),
+      )
+    }
+  }
+
+  claim every route: TimedRoute {
+    if route.channels.size == task.steps.size {
+      result.is_timed(route) == is_timed(route, db, task, clock)
+    }
+  }
+
+  timetables = task.steps.map(step => step_timetables(db, task, step))
+  Openings { zone: clock.zone, now: clock.now, timetables }
 }
 
 fn slots_for(route: TimedRoute, openings: Openings, clock: SiteClock) -> List<Slot> {
+  claim result.size == route.times.size and every i in 0..result.size {
+    timetable = openings.timetables.get(i)?.get(route.channels[i])
+    minute_in(result[i], clock) == route.times[i]
+      and if clock.zone.is_open(timetable, route.times[i]) {
+        clock.describes(result[i], timetable, route.times[i])
+      }
+  }
+
   List.filled_by(
     route.times.size,
     i => clock.slot(openings.timetables[i].get(route.channels[i]), route.times[i]),

@@ -22,6 +22,9 @@ export query my_services(user: User, db: State) -> List<OwnService> {
 
 // This follows the clock, so it's apart from the tasks, which are only read again after a save.
 export query my_hours(user: User, db: State, now: Now) -> Hours {
+  claim succeeds
+    and any site_clock.at(asked) returned clock { asked == now and clock.is_timely(result) }
+
   site_clock.at(now).hours(access.own_timetables(db, user))
 }
 

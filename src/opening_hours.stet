@@ -38,6 +38,10 @@ export query of_service(editor: Editor, db: State, now: Now, service_id: Text) -
 
 // The timetables that a task's options could have.
 export query for_task(editor: Editor, db: State, now: Now, task_id: Text) -> Hours {
+  claim if succeeds {
+    any site_clock.at(asked) returned clock { asked == now and clock.is_timely(result) }
+  }
+
   service_id = access.task_to_edit(db, editor, task_id).service_id
   site_clock.at(now).hours(access.timetables_to_edit(db, editor, service_id))
 }
@@ -102,7 +106,17 @@ export mutation give_to_all(
   check_as_seen(db, editor, seen)
   ListedTimetable { id, service_id, .. } = seen.value
   var given = 0
-  for (task_id, task) in access.tasks_to_edit(db, editor, service_id) {
+  own_tasks = access.tasks_to_edit(db, editor, service_id)
+  for done, (task_id, task) in own_tasks {
+    invariant every i in 0..done {
+      db.tasks.row(own_tasks[i].0) is some(it) and is_given(own_tasks[i].1, it, channel, id)
+    }
+
+    invariant every other: Text {
+      (old db).tasks.row(other)?.service_id == service_id
+        or db.tasks.row(other) == (old db).tasks.row(other)
+    }
+
     given += task.steps.count(step => lacks_timetable(step.details.offer(channel)))
     db.tasks.put(task_id, with_timetable(task, channel, id))
   }

@@ -1,25 +1,26 @@
 // Proves that a draft makes no difference to what an outsider is told. Each function makes a call,
 // deletes a draft, and makes the call again. So any two drafts look alike, since both look like
 // none. Nothing calls these.
-import server/backend { Now }
 import ./access
+import ./site_clock { SiteClock }
 import ./state { State }
 import ./visitors
 import ./visitors { RuledOut }
 
+// All else that the query does is to read the clock.
 pub fn draft_changes_no_route(
   edit db: State,
-  now: Now,
   draft_id: Str,
   asked_id: Text,
   ruled_out: RuledOut,
+  clock: SiteClock,
 ) -> ProofOnly<Bool> fails nothing {
   claim result
 
   if db.tasks.get(draft_id)?.is_published != false { return proof_only(true) }
-  before = outcome(() => visitors.route(db, now, asked_id, ruled_out))
+  before = outcome(() => visitors.route_at(db, asked_id, ruled_out, clock))
   db.tasks.remove(draft_id)
-  after = outcome(() => visitors.route(db, now, asked_id, ruled_out))
+  after = outcome(() => visitors.route_at(db, asked_id, ruled_out, clock))
   proof_only(identical(before, after))
 }
 

@@ -1,8 +1,12 @@
 // The page works out its badges, and its reasons for having no route, from the task that it was
 // sent. These lemmas prove that they agree with the server's answers. Nothing calls them.
 import ../share/channels { Channel }
+import ../share/hours { finishes_today }
+import ../share/planner { TimedRoute }
 import ../share/status { TaskStatus, is_stuck }
-import ./advice { Advice, can_do, has_route, is_as_saved, is_sound, works }
+import ./advice {
+  Advice, can_do, has_route, is_as_saved, is_sound, is_timed, minute_in, saved_timetable, works,
+}
 import ./site_clock { SiteClock }
 import ./state { State, option_key }
 
@@ -64,5 +68,41 @@ pub proof fn route_is_confirmed(advice: Advice, db: State, ruled_out: [Channel],
         }
       }
     }
+  }
+}
+
+// Nobody is sent to a closed door, or into the past. This goes by the very reading that's shown.
+pub proof fn route_is_open(advice: Advice, db: State, ruled_out: [Channel], clock: SiteClock) {
+  require is_sound(advice, db, ruled_out, clock)
+  claim if advice.route is some(route) and db.tasks.row(advice.task.id) is some(task) {
+    every i in 0..route.size {
+      shown = advice.slots[i].from?.reading else clock.zone.reading(clock.now)
+      minute_in(advice.slots.get(i - 1), clock) <= minute_in(advice.slots[i], clock)
+        and if saved_timetable(db, task, task.steps[i], route[i]) is some(it) { it.is_open(shown) }
+    }
+  }
+}
+
+// A task is counted for today just if its route ends today, and always if any route could.
+pub proof fn today_agrees(
+  advice: Advice,
+  db: State,
+  ruled_out: [Channel],
+  clock: SiteClock,
+  other: TimedRoute,
+) {
+  require is_sound(advice, db, ruled_out, clock)
+
+  spec today = clock.zone.day(clock.now)
+  spec is_counted = advice.route is not none and finishes_today(advice.slots, advice.hours.today)
+  claim if is_counted {
+    clock.zone.day(minute_in(advice.slots.last(), clock)) <= today
+  }
+
+  claim if db.tasks.row(advice.task.id) is some(task)
+      and works(other.channels, db, advice.task.id, task.steps, ruled_out)
+      and is_timed(other, db, task, clock)
+      and clock.zone.day(other.times.last() else clock.now) <= today {
+    is_counted
   }
 }

@@ -3,7 +3,7 @@ import server/backend { Now }
 import ../share/channels { Channel }
 import ./access
 import ./advice { Advice, advise, is_sound }
-import ./site_clock
+import ./site_clock { SiteClock }
 import ./state { State }
 
 // Each task's answer repeats this list, so without a limit a stranger could ask for a huge reply.
@@ -12,18 +12,31 @@ pub type RuledOut = List<Channel> where it.size <= Channel.all.size, "Name each 
 export query route(db: State, now: Now, id: Text, ruled_out: RuledOut) -> Advice by anyone {
   claim succeeds == (db.tasks.row(id)?.is_published == true)
   claim if succeeds {
-    result.task.id == id and is_sound(result, db, ruled_out, site_clock.at(now))
+    any site_clock.at(asked) returned clock {
+      asked == now and result.task.id == id and is_sound(result, db, ruled_out, clock)
+    }
   }
 
-  advise(db, id, access.published_task(db, id), ruled_out, site_clock.at(now))
+  route_at(db, id, ruled_out, site_clock.at(now))
+}
+
+pub fn route_at(db: State, id: Str, ruled_out: [Channel], clock: SiteClock) -> Advice {
+  advise(db, id, access.published_task(db, id), ruled_out, clock)
 }
 
 export query all_routes(db: State, now: Now, ruled_out: RuledOut) -> List<Advice> by anyone {
-  claim succeeds and every advice in result { is_sound(advice, db, ruled_out, site_clock.at(now)) }
+  claim succeeds and any site_clock.at(asked) returned clock {
+    asked == now and every advice in result { is_sound(advice, db, ruled_out, clock) }
+  }
+
   claim succeeds and every id: Text {
     (db.tasks.row(id)?.is_published == true) == result.any(advice => advice.task.id == id)
   }
 
   clock = site_clock.at(now)
-  access.published_tasks(db).map(((id, task)) => advise(db, id, task, ruled_out, clock))
+  published = access.published_tasks(db)
+  found = published.map(((id, task)) => advise(db, id, task, ruled_out, clock))
+  prove found.size == published.size
+    and every i in 0..found.size { found[i].task.id == published[i].0 }
+  found
 }
