@@ -1,0 +1,71 @@
+#!/usr/bin/env python3
+# Times the built server on long tasks whose options have timetables.
+import http.cookiejar, json, os, subprocess, time, urllib.request, uuid
+
+URL = os.environ["URL"]
+CHANNELS = ["online", "phone", "counter"]
+WEEKDAYS = ["monday", "tuesday", "wednesday", "thursday", "friday"]
+EDITOR = {"email": "editor@example.com", "password": "a-long-password"}
+browser = urllib.request.build_opener(urllib.request.HTTPCookieProcessor(http.cookiejar.CookieJar()))
+
+
+def call(export, **arguments):
+    headers = {"content-type": "application/json", "origin": URL, "idempotency-key": str(uuid.uuid4())}
+    request = urllib.request.Request(f"{URL}/_calls/{export}", json.dumps(arguments).encode(), headers)
+    return json.loads(browser.open(request, timeout=30).read() or "null")
+
+
+def wait_for_server():
+    for _ in range(300):
+        try:
+            return browser.open(f"{URL}/healthz", timeout=5)
+        except OSError:
+            time.sleep(0.1)
+    raise SystemExit("the server didn't start")
+
+
+def offer(service_id, hours):
+    spans = [(day, start, end) for day in WEEKDAYS for start, end in hours]
+    periods = [
+        {"id": i, "weekday": day, "start": f"{start:02}:00", "end": f"{end:02}:00"}
+        for i, (day, start, end) in enumerate(spans)
+    ]
+    timetable = {"name": "Hours", "periods": periods}
+    timetable_id = call("opening_hours/add", service_id=service_id, timetable=timetable)
+    return {"contact": "https://town.example", "timetable_id": timetable_id}
+
+
+def check(service_id, step_count, hours_by_channel):
+    offers = {channel: offer(service_id, hours) for channel, hours in zip(CHANNELS, hours_by_channel)}
+    task_id = call("tasks/add", service_id=service_id, details={"title": "Apply"})
+    for _ in range(step_count):
+        call("tasks/add_step", id=task_id, details={"title": "Step", **offers})
+
+    outline = call("tasks/outline", id=task_id)
+    call("tasks/set_published", seen=outline, is_published=True)
+    seen = {"task_id": task_id, "contact": "https://town.example", "revision": 0}
+    options = [{**seen, "step_id": step["id"], "channel": it} for step in outline["steps"] for it in CHANNELS]
+    call("reports/send", options=options, finding="working")
+
+    began = time.monotonic()
+    route = call("visitors/route", id=task_id, ruled_out=[])["route"]
+    seconds = time.monotonic() - began
+    print(f"{step_count} steps: {seconds:.3f} s")
+    assert route == [route[0]] * step_count, "one channel can do every step at once"
+    assert seconds < 1
+
+
+settings = {"ADMIN_EMAIL": EDITOR["email"], "ADMIN_PASSWORD": EDITOR["password"], "TIME_ZONE": "America/New_York"}
+server = subprocess.Popen([os.environ["PROGRAM"]], env={**os.environ, **settings}, stderr=subprocess.DEVNULL)
+try:
+    wait_for_server()
+    call("account/sign_in", **EDITOR)
+    parking = call("services/add", name="Parking")
+    call("services/set_staff", id=parking, user_id=call("people/list")[0]["id"], is_staff=True)
+    check(parking, 40, [[(14, 16)], [(10, 12), (13, 16)], [(9, 16)]])
+
+    # No two of these are ever open together, so every switch leads to another time.
+    check(parking, 1000, [[(8, 10)], [(11, 13)], [(14, 16)]])
+finally:
+    server.terminate()
+    server.wait()
