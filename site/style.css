@@ -64,13 +64,16 @@ nav .badge.danger { background: var(--destructive-fill); color: var(--destructiv
 .week { display: grid }
 .option-hours { display: grid; justify-items: start; color: var(--muted-foreground); font-weight: 400 }
 .option-hours:not(:empty) { margin-top: 0.35rem }
-.status.closed { color: var(--foreground); white-space: normal }
+.status.closed { color: var(--foreground); white-space: normal; text-wrap: balance }
 .timetable { align-content: start }
 .timetable p, dialog .zone, .stack > .zone { margin-block: 0 }
 .period { --gap: 0.5rem }
 .period :is(select, input) { width: auto }
 .period .field-error { order: 1; flex-basis: 100%; color: var(--destructive) }
 .timetable-dialog { width: 36rem }
+
+/* A mistake in the periods puts the focus on the first, so its message goes there too. */
+.timetable-dialog fieldset > .field-error { order: -1 }
 
 /* These dialogs scroll, and their buttons stay in view. */
 .step-dialog, .timetable-dialog { padding-bottom: 0; scroll-padding-bottom: 7rem }

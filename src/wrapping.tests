@@ -103,11 +103,15 @@ test "a long dialog's Save button is in view in a window 800 pixels high" {
     tab.click("Timetables")
     tab.click("Edit Helpline")
     expect is_in_dialog_frame(tab, "Save timetable")
+    tab.type("End of period 15", "00:00")
+    tab.type("Start of period 15", "00:00")
+    tab.click("Save timetable")
+    expect is_in_dialog_frame(tab, css(".field-error"))
   })
 }
 
-fn is_in_dialog_frame(tab: BrowserTab, button: Str) -> Bool {
-  (box, frame) = (tab.bounding_box(button), tab.bounding_box(css("dialog[open]")))
+fn is_in_dialog_frame(tab: BrowserTab, target: Str) -> Bool {
+  (box, frame) = (tab.bounding_box(target), tab.bounding_box(css("dialog[open]")))
   box.y >= frame.y and box.y + box.height <= min(frame.y + frame.height, 800.0)
 }
 
