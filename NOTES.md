@@ -51,7 +51,7 @@ An *option* is one way to do one step: online, by phone or at a counter. Those t
 - A working option that's closed now says "Closed", and when it next opens. A visitor can read the week and the coming closed dates of any option that has a timetable, even one that's broken or ruled out.
 - An open page follows the clock within a minute, and a timetable's edit at once.
 - Closed isn't an outage. Staff can report on a closed option, and report an unplanned closure as an outage. A change of timetable needs no new confirmation, and adds no history.
-- The desk's tiles and a task's edit screen show each option's timetable, its note, and whether it's closed now.
+- The desk's tiles and a task's edit screen show each option's timetable, its note, and whether it's closed now. An option that has a note and no timetable says that it's always open.
 - A visitor's latest choice of channels to rule out lasts as long as their tab, through every link, Back, a reload and signing in or out. The list and a task's screen show it in their address. Opening one of those addresses sets its own choice, even if that's to rule out nothing.
 - Until the server has answered a new choice, the page shows no route, and no count of the tasks that can be finished.
 - An outage's note and estimate are public. The estimate has to be in the future. Once it has passed, the page says "Taking longer than expected", and the option stays broken.
@@ -66,9 +66,10 @@ An *option* is one way to do one step: online, by phone or at a counter. Those t
 - A web address that's added or changed needs "https://" in any case, then a letter or digit, and no spaces. One that's saved already still opens, and doesn't hold up other edits of its step.
 - A step's guidance keeps its line breaks, and a long word wraps to fit the screen.
 - A step that's added to a published task leaves it with no route until staff confirm one of its options. They can confirm a draft's options before it's published.
-- A service can only be deleted once it has no tasks, and its history and timetables go with it.
+- A service can only be deleted once it has no tasks, and its history and timetables go with it. That's refused if its timetables have changed since the screen showed it.
 - No two services have the same name, whatever its case.
 - The desk stays with the service that was opened, and its address names that. Someone who isn't on its staff, or no longer is, is told so and offered their own.
 - The desk shows a service's latest 200 reports.
 - People join only by an editor's invitation, and may work for several services. Disabling someone takes them off their services, and they can't be added to one until they're enabled. Enabling them doesn't put them back.
+- Each of the sample's services has a "Helpline" and a "Counter" timetable, for all of its options on those channels.
 - The sample can only be loaded while there are no services. It's published at once, so the editor is asked first. They join each of its services.
