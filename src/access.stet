@@ -51,6 +51,8 @@ pub fn timetable_to_edit(db: State, _: Editor, service_id: Str, id: Str) -> Time
 // ## Service staff
 
 pub fn own_services(db: State, user: User) -> List<(Text, Service)> {
+  claim every id: Text { result.any(it => it.0 == id) == db.works_for(user.id, id) }
+
   db.services.all().to_list().filter(((id, _)) => db.works_for(user.id, id))
 }
 

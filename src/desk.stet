@@ -15,9 +15,11 @@ export query my_services(user: User, db: State) -> List<OwnService> {
   claim succeeds and every id: Text { result.any(it => it.id == id) == db.works_for(user.id, id) }
   claim succeeds and every service in result { has_its_tasks(service, db) }
 
-  access.own_services(db, user)
-    .map(((id, service)) => own_service(db, user, id, service.name))
-    .sorted_by(service => unicode.lower(service.name))
+  saved = access.own_services(db, user)
+  found = saved.map(((id, service)) => own_service(db, user, id, service.name))
+  prove found.size == saved.size and every i in 0..found.size { found[i].id == saved[i].0 }
+  prove every id: Text { found.any(it => it.id == id) == saved.any(it => it.0 == id) }
+  found.sorted_by(service => unicode.lower(service.name))
 }
 
 // This follows the clock, so it's apart from the tasks, which are only read again after a save.

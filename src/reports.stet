@@ -68,6 +68,11 @@ pub fn save(
   options: [SeenOption],
   finding_for: fn(SeenOption) -> Finding,
 ) {
+  claim every key: OptionKey {
+    latest = (old db).reports.row(key)
+    db.reports.row(key) == latest or db.reports.row(key)?.revision == (latest?.revision else 0) + 1
+  }
+
   for checked, seen in options {
     invariant every i in 0..checked {
       can_report(db, tx.user_id, options[i], finding_for(options[i])) and is_latest(db, options[i])

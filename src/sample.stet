@@ -43,6 +43,8 @@ spec fn only_adds(before: State, after: State, findings: Map<SeenOption, Finding
 
 // Returns each channel's timetable's id.
 fn add_timetables(edit db: State, edit tx: Tx, service_id: Str) -> Map<Channel, Text> {
+  claim identical(db.tasks, (old db).tasks) and identical(db.reports, (old db).reports)
+
   var ids = Map<Channel, Text>()
   for (channel, details) in sample_tasks.timetables() {
     ids[channel] = tx.new_id()
@@ -65,6 +67,7 @@ fn add_task(
     (old db).tasks.row(id) is none or db.tasks.row(id) == (old db).tasks.row(id)
   }
 
+  claim identical(db.reports, (old db).reports)
   claim every option, _ in findings {
     (old findings).has(option) or (old db).tasks.row(option.task_id) is none
   }
