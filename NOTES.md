@@ -1,7 +1,7 @@
 # Notes
 
 ## Open questions
-- **Should an outage's estimate and a report's time go by the site's time zone too?** They aren't opening hours, so here they're still typed and shown in the device's zone.
+- **Should an undo be refused if an editor has changed the option's address or number since the report?** Here it's accepted, so that a wiped outage can still be brought back. But a "working" that's put back counts only for the address that it confirmed, so that option comes back as "Not confirmed".
 
 ## Rules that always hold
 An *option* is one way to do one step: online, by phone or at a counter. Those three are the *channels*. A *switch* is two steps in a row that are done by different channels. A *leg* is an unbroken run of steps on one channel, and a *trip* is a leg at a counter.
@@ -10,7 +10,7 @@ An *option* is one way to do one step: online, by phone or at a counter. Those t
 | Person | Sees | Does |
 |-|-|-|
 | A visitor, who needs no account | Published tasks, their routes, their outages and their options' timetables | Picks a task, and rules out channels |
-| Service staff | That, and their own services' drafts and history of reports | Report on their own services' options |
+| Service staff | That, and their own services' drafts and history of reports | Report on their own services' options, and undo their own reports |
 | An editor | Every task, which of them have no working route, and every account | Edits services, timetables, tasks and steps. Invites people, and chooses each service's staff |
 
 ### Routes
@@ -29,6 +29,10 @@ An *option* is one way to do one step: online, by phone or at a counter. Those t
 - A report on several options never ends or replaces an outage that staff didn't choose.
 - An outage lasts until staff end it. No edit of a task clears it, short of removing the step, even if the editor is on the staff.
 - Only a service's own staff can find out who made a report.
+- An undo puts back all of its report's options or none, and touches no others.
+- Only the person who sent a report can undo it, and only while they're on its service's staff.
+- An undo never overwrites a newer report, even one that has been undone itself.
+- An undo never removes or changes an entry in the history.
 
 ### The catalog
 - Only an editor changes services, their staff, timetables, tasks or steps.
@@ -48,15 +52,21 @@ An *option* is one way to do one step: online, by phone or at a counter. Those t
 - "Now", "today" and all hours go by the server's clock in the site's time zone, which screens that show hours name. An option is open whenever that zone's clocks show a time in one of its periods. So a time that they skip never comes, and one that they repeat comes twice.
 - A step says "now", or the day and time from which to do it, and when that period ends, even if the next begins right then. The map marks each wait, including one before the first step.
 - A route that finishes on a later day is shown under "You can't finish this today", with that day. The list counts only the tasks that can be finished today, and a card whose route has a wait gives the day and time of its last step.
-- A working option that's closed now says "Closed", and when it next opens. A visitor can read the week and the coming closed dates of any option that has a timetable, even one that's broken or ruled out.
+- A working option that's closed now says "Closed", and when it next opens. The route's own option says just "Closed now". After "until", a time today reads "8 am today". A visitor can read the week and the coming closed dates of any option that has a timetable, even one that's broken or ruled out.
 - An open page follows the clock within a minute, and a timetable's edit at once.
 - Closed isn't an outage. Staff can report on a closed option, and report an unplanned closure as an outage. A change of timetable needs no new confirmation, and adds no history.
 - The desk's tiles and a task's edit screen show each option's timetable, its note, and whether it's closed now. An option that has a note and no timetable says that it's always open.
 - A visitor's latest choice of channels to rule out lasts as long as their tab, through every link, Back, a reload and signing in or out. The list and a task's screen show it in their address. Opening one of those addresses sets its own choice, even if that's to rule out nothing.
 - Until the server has answered a new choice, the page shows no route, and no count of the tasks that can be finished.
 - An outage's note and estimate are public. The estimate has to be in the future. Once it has passed, the page says "Taking longer than expected", and the option stays broken.
+- Estimates and report times are in the device's zone. An estimate names that zone, both where it's typed and where it's shown.
 - A report on several options is saved for all of them or for none. After a refusal, the ones that have changed are deselected. The report's dialog then shows them as they are now, and keeps what was typed, so that they can be selected again.
 - Two options share an outage if their notes and estimates are the same. Unless all the selected options share one, or none has any, both buttons first list each outage, unticked. The report goes to the options with no outage and those of the ticked ones, and can't be sent if there are none. The others are untouched, get no history entry, and are deselected with the rest.
+- After a report, the desk says what was reported and on how many options, and offers "Undo". That stays until it's undone, or its sender sends another from that screen, changes service, or leaves or reloads the desk. A report that's refused doesn't count as another, but one whose reply never came does.
+- An undo puts each option back as it was just before the report: working, not confirmed, or in its outage with the same note and estimate, even if that has passed. Each shows its earlier report's time again. Routes and the editor's list follow at once.
+- The history keeps an undone report, and gains an entry for each option, marked as an undo, with who did it, when, and what the option went back to.
+- A report can be undone once, with no time limit, and there's no redo. The sample's first reports can't be undone.
+- An undo is refused whole if any of its options has had a newer report, or isn't listed any more. Nothing changes then, and the desk says why. To a screen that missed it, an undo counts as a newer report.
 - An option that nobody has reported on is "Not confirmed", and no route uses it. "Working" doesn't expire.
 - "Working" counts only for the exact address or number in the option's latest report. With any other, the option is "Not confirmed", until that text is put back or staff confirm the new one. The step's edit dialog warns of this.
 - "Report working" is refused whole if the screen showed another address or number. An outage is accepted whichever it showed.
