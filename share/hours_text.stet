@@ -24,12 +24,20 @@ pub fn date(day: Int, today: Int) -> Text {
 // As in "today from 8 am", where `word` is "from".
 pub fn day_and_time(reading: Int, word: Str, today: Int) -> Text {
   day: Text = if day_of(reading) == today { "today" } else { date(day_of(reading), today) }
-  "{day} {word} {start(TimeOfDay.from_ms_since_midnight(reading * 60_000))}"
+  "{day} {word} {time_at(reading)}"
 }
+
+// As in "until 8 am today", or "until Tuesday, March 2 at 8 am".
+pub fn until(reading: Int, today: Int) -> Text {
+  if day_of(reading) == today { return "until {time_at(reading)} today" }
+  "until {day_and_time(reading, "at", today)}"
+}
+
+fn time_at(reading: Int) -> Text { start(TimeOfDay.from_ms_since_midnight(reading * 60_000)) }
 
 pub fn slot(step: Slot, today: Int) -> Text {
   from: Text = if step.from is some(at) { day_and_time(at.reading, "from", today) } else { "now" }
-  if step.until is some(until) { "{from} until {end(until)}" } else { from }
+  if step.until is some(closing) { "{from} until {end(closing)}" } else { from }
 }
 
 // A line for each run of days that have the same periods. Days that have none are left out.

@@ -11,6 +11,12 @@ test "a day is named unless it's today, and its year unless it's this one" {
   expect date(today + 365, today) == "Tuesday, February 29, 2028"
 }
 
+test "after until, a time comes before today, and after any other day" {
+  today = march(1).day_number()
+  expect until(reading_at(1, "23:59"), today) == "until 11:59 pm today"
+  expect until(reading_at(2, "00:00"), today) == "until Tuesday, March 2 at 12 am"
+}
+
 test "a week joins the days in a row that have the same periods" {
   periods = periods_on([:sunday], ["00:00-00:00"])
     + periods_on([:tuesday, :monday, :thursday], ["13:00-16:00", "10:00-12:00"])

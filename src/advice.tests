@@ -141,10 +141,10 @@ test "each step has its time, each wait is marked, and a later day is set apart"
     ]
     expect tab.texts(css(".wait, .way-in > strong")) == [
       "Do this at a counter now until noon",
-      "Wait until today at 1 pm",
+      "Wait until 1 pm today",
       "Do this by phone today from 1 pm until 5 pm",
     ]
-    expect tab.texts(css(".closed")) == ["Closed until today at 1 pm"]
+    expect tab.texts(css(".closed")) == ["Closed now"]
     expect list.texts(css(".finder h2, .finish"))
       == ["You can finish 1 of 2 tasks today", "Last step today from 1 pm"]
 
@@ -156,7 +156,7 @@ test "each step has its time, each wait is marked, and a later day is set apart"
       "Start by phone and finish at a counter: 2 steps, 1 switch",
     ]
     expect tab.texts(css(".wait, .when")) == [
-      "Wait until today at 1 pm",
+      "Wait until 1 pm today",
       "today from 1 pm until 5 pm",
       "Wait until Tuesday, March 2 at 9 am",
       "Tuesday, March 2 from 9 am until noon",

@@ -61,7 +61,7 @@ test "open pages follow a Monday from before the helplines open until they close
     set_clock("01T07:00")
     (list, tab) = (open_tab("/"), open_tab("/tasks/{sample_task("Pay a parking ticket")}"))
     at_eight = "Do this by phone today from 8 am until 6 pm"
-    expect times(tab) == ["Do it all by phone", "Wait until today at 8 am", at_eight, at_eight]
+    expect times(tab) == ["Do it all by phone", "Wait until 8 am today", at_eight, at_eight]
     expect list.is_visible("You can finish 5 of 6 tasks today")
 
     now = "Do this by phone now until 6 pm"
@@ -127,6 +127,22 @@ test "on Saturday night, an open page follows a holiday and then a report"
     editing.click("Report working")
     wait(1s)
     expect times(tab) == ["Do it all online", online, online, online, online]
+  })
+}
+
+test "the route's own option is just closed now, and another says when it opens"
+    with scenarios, test_tabs {
+  play(() => {
+    _ = load_sample()
+    set_clock("02T07:00")
+    tab = open_blank_tab()
+    tab.set_time_zone("Asia/Tokyo")
+    tab.visit("/tasks/{sample_task("Apply for help with rent")}")
+    expect times(tab)[1] == "Wait until 9 am today"
+    expect tab.texts(css("li:last-child .way-in > :is(strong, .closed)"))
+      == ["Do this by phone today from 9 am until 6 pm", "Closed now"]
+    expect tab.texts(css("li:first-child .other-option:has(.via-phone) .status"))
+      == ["Closed until 8 am today"]
   })
 }
 

@@ -19,7 +19,7 @@ pub view Week(timetable: Timetable, today: Int) {
 
 // Closed isn't an outage, so this has none of the colors that say whether things work.
 pub view Closed(opens: Int, today: Int) {
-  <span class="status closed">"Closed until {hours_text.day_and_time(opens, "at", today)}"</span>
+  <span class="status closed">"Closed {hours_text.until(opens, today)}"</span>
 }
 
 // What staff and editors see of an option's hours.

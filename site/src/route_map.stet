@@ -68,7 +68,7 @@ view Wait(until: SiteTime, channel: Channel, today: Int) {
     }
   </div>
   <p class="wait">
-    <Icon name={icons.clock}/>"Wait until {hours_text.day_and_time(until.reading, "at", today)}"
+    <Icon name={icons.clock}/>"Wait {hours_text.until(until.reading, today)}"
   </p>
 }
 
@@ -121,7 +121,8 @@ view WayIn(option: OptionStatus, slot: Slot?, hours: Hours) {
       }
     </strong>
     <Contact option={option}/>
-    if hours.of(option.offer)?.opens is some(at) { <Closed opens={at} today={hours.today}/> }
+    // It may open before the step's own time, and a second time here would be confusing.
+    if hours.of(option.offer)?.opens is not none { <span class="status closed">"Closed now"</span> }
     <small>
       if not option.offer.hours.is_blank() { "{option.offer.hours} · " }
       if option.report is some(report) {
