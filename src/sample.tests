@@ -146,6 +146,35 @@ test "the route's own option is just closed now, and another says when it opens"
   })
 }
 
+test "an estimate is shown and typed in the device's zone, and names it" with scenarios, test_tabs {
+  play(() => {
+    _ = load_sample()
+    start(["TIME_ZONE=America/New_York"])
+    set_clock("01T10:00")
+    address: Text = "/tasks/{sample_task("Pay a parking ticket")}"
+    (visitor, desk) = (open_tab(address), open_blank_tab("tokyo"))
+    desk.set_time_zone("Asia/Tokyo")
+    desk.visit(address)
+    expect estimates(desk) == ["Expected back Mar 1, 2027, 10:00 PM (Asia/Tokyo time)"]
+
+    desk.visit("/desk")
+    desk.type("Email", "editor@example.com")
+    desk.type("Password", "a-password")
+    desk.click("Sign in")
+    desk.click("Parking")
+    desk.click("Pay a parking ticket: Pay the fine online")
+    desk.click("Report outage")
+    expect desk.value(css("[name=back_by]")) == "2027-03-01T22:00"
+    expect desk.has_text(css("label:has([name=back_by])"), "In Asia/Tokyo time.")
+    desk.type(css("[name=back_by]"), "2027-03-01T23:30")
+    desk.click("Send report")
+    wait(1s)
+    expect estimates(visitor) == ["Expected back Mar 1, 2027, 2:30 PM (UTC time)"]
+  })
+}
+
+fn estimates(tab: BrowserTab) -> List<Text> { tab.texts(css(".estimate")) }
+
 test "a visitor in Tokyo is told New York's hours, before and after its clocks change"
     with scenarios, test_tabs {
   play(() => {

@@ -3,7 +3,7 @@ import widgets/dialog
 import ../../share/findings { Finding, Outage }
 import ../../share/hours { Hours }
 import ./board { OptionTile, Tile }
-import ./status_parts { Estimate }
+import ./status_parts { Estimate, device_zone }
 
 pub table ReportKind | title: Str         | reselect: Str {
   outage             | "Report an outage" | "Select any newer report that yours should replace"
@@ -76,7 +76,9 @@ pub view ReportDialog(
         <label>
           "Expected back (optional)"
           <input name="back_by" type="datetime-local" value={@earlier?.back_by}/>
-          <small>"The outage lasts until someone reports that it's over."</small>
+          <small>
+            "In {device_zone()}. The outage lasts until someone reports that it's over."
+          </small>
         </label>
       }
       <footer>

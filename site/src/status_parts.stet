@@ -52,10 +52,15 @@ pub view Estimate(back_by: Moment) {
   }
 
   if @now < back_by {
-    <small class="estimate">"Expected back {locale.date_time(back_by)}"</small>
+    <small class="estimate">"Expected back {locale.date_time(back_by)} ({device_zone()})"</small>
   } else {
     <small class="estimate">"Taking longer than expected"</small>
   }
+}
+
+// Estimates go by the device's zone, which may not be the one that opening hours are in.
+pub fn device_zone() -> Text {
+  if locale.zone_name() is some(name) { "{name} time" } else { "this device's time" }
 }
 
 // Each of a step's options, side by side.
