@@ -1,27 +1,34 @@
 // Proves that a draft makes no difference to what an outsider is told. Each function makes a call,
 // deletes a draft, and makes the call again. So any two drafts look alike, since both look like
 // none. Nothing calls these.
+import settings
+import settings { Given }
+import server/backend { Now }
+import ../share/site_zone { SiteZone }
 import ./access
-import ./site_clock { SiteClock }
 import ./state { State }
 import ./visitors
 import ./visitors { RuledOut }
 
-// All else that the query does is to read the clock.
+// This calls the query itself, since a proof about a helper would miss a refusal that the query
+// adds. It gives both calls a zone, which may be any, as main does.
 pub fn draft_changes_no_route(
   edit db: State,
+  now: Now,
+  zone: SiteZone,
   draft_id: Str,
   asked_id: Text,
   ruled_out: RuledOut,
-  clock: SiteClock,
 ) -> ProofOnly<Bool> fails nothing {
   claim result
 
   if db.tasks.get(draft_id)?.is_published != false { return proof_only(true) }
-  before = outcome(() => visitors.route_at(db, asked_id, ruled_out, clock))
-  db.tasks.remove(draft_id)
-  after = outcome(() => visitors.route_at(db, asked_id, ruled_out, clock))
-  proof_only(identical(before, after))
+  with Given = settings.give(zone) {
+    before = outcome(() => visitors.route(db, now, asked_id, ruled_out))
+    db.tasks.remove(draft_id)
+    after = outcome(() => visitors.route(db, now, asked_id, ruled_out))
+    proof_only(identical(before, after))
+  }
 }
 
 // This is all that a report reads of a task, and the only way for staff to ask about one by its id.

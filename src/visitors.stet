@@ -3,7 +3,7 @@ import server/backend { Now }
 import ../share/channels { Channel }
 import ./access
 import ./advice { Advice, advise, is_sound }
-import ./site_clock { SiteClock }
+import ./site_clock
 import ./state { State }
 
 // Each task's answer repeats this list, so without a limit a stranger could ask for a huge reply.
@@ -17,10 +17,7 @@ export query route(db: State, now: Now, id: Text, ruled_out: RuledOut) -> Advice
     }
   }
 
-  route_at(db, id, ruled_out, site_clock.at(now))
-}
-
-pub fn route_at(db: State, id: Str, ruled_out: [Channel], clock: SiteClock) -> Advice {
+  clock = site_clock.at(now)
   advise(db, id, access.published_task(db, id), ruled_out, clock)
 }
 
