@@ -1,7 +1,7 @@
 // A task as the screens show it, with the latest report on each of its options.
 import ./catalog { Offer }
 import ./channels { Channel }
-import ./findings { Outage, Report }
+import ./findings { Finding, Outage, Report }
 
 pub table Condition | label: Str      | tone: Literal {
   working           | "Working"       | "success"
@@ -17,8 +17,8 @@ pub table Standing | label: Str         | tone: Literal {
   draft            | "Draft"            | "muted"
 }
 
-// `report` is none if there's been none, or if the latest confirmed another address or number.
-// `revision` is how many the option has had.
+// `report` is none if there's been none that stands, or if the latest confirmed another address or
+// number. `revision` is how many reports and undos the option has had.
 pub data OptionStatus { key channel: Channel, offer: Offer, report: Report?, revision: Int }
 
 pub data StepStatus { key id: Text, title: Text, guidance: Text, options: List<OptionStatus> }
@@ -36,7 +36,11 @@ pub fn OptionStatus.condition(self) -> Condition {
   claim (result is :working) == (@report?.finding == :working)
   claim (result is :unconfirmed) == (@report is none)
 
-  match @report?.finding {
+  Condition.of(@report?.finding)
+}
+
+pub fn Condition.of(finding: Finding?) -> Condition {
+  match finding {
     some(:working) => :working
     some(:broken(_)) => :broken
     none => :unconfirmed

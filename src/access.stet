@@ -4,7 +4,7 @@ import calls
 import server/backend { User }
 import server/private_rows
 import ../share/timetables { Timetable }
-import ./state { HistoryEntry, Service, State, Task }
+import ./state { HistoryEntry, SentReport, Service, State, Task }
 
 // ## Visitors
 
@@ -94,6 +94,17 @@ pub fn own_history(
     entry = stored.read(reader) else panic("an entry is filed under its owner")
     (row.key().1, copy entry)
   })
+}
+
+// Someone else's report gets the same refusal as one that's gone, so this can't tell who sent it.
+pub fn own_report(db: State, user_id: Str, id: Str) -> SentReport {
+  if db.sent.get(id) is some(stored)
+      and stored.read(private_rows.read_as(stored.owner)) is some(report)
+      and report.author_id == user_id {
+    return report
+  }
+
+  fail calls.not_found("That report has already been undone, or isn't one of yours.")
 }
 
 fn check_works_for(db: State, user_id: Str, service_id: Str) {

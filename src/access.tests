@@ -55,7 +55,7 @@ test "only an editor can tell what someone's email address is" with scenarios {
     try_to_edit([bo, anonymous()], outline_of(editor, town.permit), hours)
     deletion = Server.services.delete(Seen.of(editor.send(Server.services.list())[0]))
     for outsider in [copy bo, anonymous()] { _ = outsider.post_call(deletion) }
-    bo.send(Server.reports.send([town.seen("Pay", :online, 0)], :working))
+    _ = bo.send(Server.reports.send([town.seen("Pay", :online, 0)], :working))
   })
 }
 
@@ -158,7 +158,7 @@ fn set_up_users(name: Str) -> Customer {
   editor.send(Server.tasks.move_step(task_id, step_id, steps[1].id))
   contact = "https://town.example/apply"
   seen = SeenOption { task_id, step_id, channel: :online, contact, revision: 0 }
-  user.send(Server.reports.send([seen], :working))
+  _ = user.send(Server.reports.send([seen], :working))
 
   Customer {
     people: [user],

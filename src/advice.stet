@@ -149,9 +149,10 @@ spec fn is_step_as_saved(shown: StepStatus, db: State, task_id: Str, saved: Step
       == Channel.all.filter(it => saved.details.offer(it) is not none)
     and every option in options {
       latest = db.reports.row(option_key(task_id, id, option.channel))
+      is_for_another = latest?.finding == :working and latest?.contact != option.offer.contact
       saved.details.offer(option.channel) == option.offer
         and option.revision == (latest?.revision else 0)
-        and if latest?.finding == :working and latest?.contact != option.offer.contact {
+        and if latest?.finding is none or is_for_another {
           option.report is none
         } else {
           option.report?.finding == latest?.finding and option.report?.at == latest?.at
@@ -320,8 +321,8 @@ fn step_status(db: State, task_id: Str, step: Step) -> StepStatus {
 }
 
 // An outage counts for any address or number, and "working" only for the one that was confirmed.
-fn report_on(offer: Offer, latest: SavedReport?) -> Report? {
+pub fn report_on(offer: Offer, latest: SavedReport?) -> Report? {
   saved = try latest
   if saved.finding is :working and saved.contact != offer.contact { return none }
-  Report { finding: saved.finding, at: saved.at }
+  Report { finding: try saved.finding, at: saved.at }
 }

@@ -2,13 +2,14 @@
 import server/backend { Tx, User }
 import server/private_rows { Private }
 import ../share/channels { Channel }
-import ../share/findings { Finding, SeenOption }
+import ../share/findings { Finding }
 import ./access
 import ./account
 import ./state { HistoryEntry, State }
 
 const most_shown = 200
 
+// An undo's `finding` is what the option went back to, and is none for "Not confirmed".
 pub data PastReport {
   key id: Text,
   at: Moment,
@@ -16,7 +17,8 @@ pub data PastReport {
   task_title: Text,
   step_title: Text,
   channel: Channel,
-  finding: Finding,
+  finding: Finding?,
+  is_undo: Bool,
 }
 
 // The newest comes first.
@@ -31,20 +33,30 @@ export query recent(user: User, db: State, service_id: Text) -> List<PastReport>
     step_title: entry.step_title,
     channel: entry.channel,
     finding: entry.finding,
+    is_undo: entry.is_undo,
   })
 }
 
 // The caller has checked that the option exists.
-pub fn record(edit db: State, edit tx: Tx, option: SeenOption, finding: Finding) {
-  task = db.tasks.get(option.task_id) else panic("the task exists")
-  step = task.steps.first_where(it => it.id == option.step_id) else panic("the step exists")
+pub fn record(
+  edit db: State,
+  edit tx: Tx,
+  task_id: Str,
+  step_id: Str,
+  channel: Channel,
+  finding: Finding?,
+  is_undo: Bool = false,
+) {
+  task = db.tasks.get(task_id) else panic("the task exists")
+  step = task.steps.first_where(it => it.id == step_id) else panic("the step exists")
   entry = HistoryEntry {
     at: tx.now,
     author_id: tx.user_id,
     task_title: task.details.title,
     step_title: step.details.title,
-    channel: option.channel,
+    channel,
     finding,
+    is_undo,
   }
 
   db.history.insert((task.service_id, tx.new_id()), Private(task.service_id, entry))

@@ -2,7 +2,7 @@ import calls { Edit, Seen }
 import test_tabs { css }
 import server/scenarios { anonymous, wait }
 import server/two_worlds
-import ../share/findings { Outage }
+import ../share/findings { Outage, SeenOption }
 import ../share/timetables { weekdays }
 import ./access { try_to_edit }
 import ./main { play }
@@ -20,7 +20,7 @@ test "staff see who reported what, newest first, even once a step has gone" with
     town.report("Apply", :phone, :working)
     wait(1h)
     bo = town.hire("bo", town.parking)
-    bo.send(Server.reports.send([town.seen("Pay", :online, 0)], broken))
+    _ = bo.send(Server.reports.send([town.seen("Pay", :online, 0)], broken))
     pay = copy outline_of(town.editor, town.permit).steps[1]
     town.editor.send(Server.tasks.remove_step(town.permit, Seen.of(pay)))
 
@@ -80,11 +80,11 @@ test "the desk shows a service's latest 200 reports" {
     pay = town.seen("Pay", :online, 0)
     for revision in 0..201 {
       outage = Outage { note: "{revision}" }
-      town.ann.send(Server.reports.send([SeenOption { ..pay, revision }], :broken(outage)))
+      _ = town.ann.send(Server.reports.send([SeenOption { ..pay, revision }], :broken(outage)))
     }
 
     expect town.ann.send(Server.history.recent(town.parking)).map(it => it.finding)
-      == List.filled_by(200, i => Finding.broken(Outage { note: "{200 - i}" }))
+      == List.filled_by(200, i => some(Finding.broken(Outage { note: "{200 - i}" })))
   })
 }
 

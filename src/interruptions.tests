@@ -123,7 +123,7 @@ fn Interruption.happen(self, town: Town, others: [Text]) {
 fn report_on_pay(town: Town, channel: Channel, finding: Finding) {
   steps = town.editor.send(Server.overview.one_task(town.permit)).steps
   revision = steps.first_where(it => it.title == "Pay")?.option(channel)?.revision else 0
-  town.ann.send(Server.reports.send([town.seen("Pay", channel, revision)], finding))
+  _ = town.ann.send(Server.reports.send([town.seen("Pay", channel, revision)], finding))
 }
 
 fn options_with(town: Town, finding: Finding) -> List<Text> {

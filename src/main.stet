@@ -21,17 +21,21 @@ import ./routes
 import ./sample
 import ./site_clock
 import ./state { database }
+import ./undo
 import ./upgrade
 import ./verdicts  // so that its lemmas are proved
 
 // Nothing else can read who made a report.
-claim never uses private_rows.read_as except [access.own_history]
+claim never uses private_rows.read_as except [access.own_history, access.own_report]
 
-// Every report goes through the checks in reports.save. A mutation that looked up the latest
-// revision for itself would pass the store's rules, and could still end an outage from an old
-// screen.
-claim never uses state.State.put_report except [reports.save]
+// Every report goes through the checks in reports.save or undo.report. A mutation that looked up
+// the latest revision for itself would pass the store's rules, and could still end an outage from
+// an old screen.
+claim never uses state.State.put_report except [reports.save, undo.report]
 claim never uses reports.save except [reports.send, sample.load]
+
+// Nothing can make up a report to undo.
+claim never uses state.State.add_sent except [reports.send]
 
 fn main() {
   system.private_file_modes()  // so that this machine's other users can't read what it saves

@@ -4,10 +4,16 @@ import server/backend { Tx }
 import ../share/findings { Finding, SeenOption }
 import ./access
 import ./history
-import ./state { OptionKey, SavedReport, State, option_key }
+import ./state { OptionKey, ReportedOption, SavedReport, SentReport, State, option_key }
 
 // Reports the same finding for each of the options. If any of them is refused, none is saved.
-export mutation send(edit db: State, edit tx: Tx, options: List<SeenOption>, finding: Finding) {
+// Returns the id by which to undo it.
+export mutation send(
+  edit db: State,
+  edit tx: Tx,
+  options: List<SeenOption>,
+  finding: Finding,
+) -> Text {
   // If the sender's screen missed a report on any of the options, no report changes.
   spec is_up_to_date = every seen in options { is_latest(old db, seen) }
 
@@ -45,7 +51,22 @@ export mutation send(edit db: State, edit tx: Tx, options: List<SeenOption>, fin
     fail calls.invalid("That time has already passed.", field: "back_by")
   }
 
+  sent = SentReport { author_id: tx.user_id, options: as_they_are(db, options) }
   save(edit db, edit tx, options, _ => copy finding)
+
+  id = tx.new_id()
+  db.add_sent(id, access.task_to_report_on(db, tx.user_id, options[0].task_id).service_id, sent)
+  id
+}
+
+// An option that's named twice is only listed once.
+fn as_they_are(db: State, options: [SeenOption]) -> List<ReportedOption> {
+  Set.of(options.map(it => (it.task_id, it.step_id, it.channel)))
+    .keys()
+    .map(((task_id, step_id, channel)) => {
+      earlier = db.reports.get(option_key(task_id, step_id, channel))
+      ReportedOption { task_id, step_id, channel, earlier }
+    })
 }
 
 spec fn is_latest(db: State, seen: SeenOption) -> Bool {
@@ -93,7 +114,7 @@ pub fn save(
   }
 
   for _, seen in Map.of(options, it => (key_of(it), it)) {
-    history.record(edit db, edit tx, seen, finding_for(seen))
+    history.record(edit db, edit tx, seen.task_id, seen.step_id, seen.channel, finding_for(seen))
   }
 }
 

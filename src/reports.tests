@@ -19,7 +19,7 @@ test "only a service's own staff can report on it" {
       expect outsider.send(report) fails e and e.message == "You don't work for that service."
     }
 
-    town.ann.send(report)
+    _ = town.ann.send(report)
   })
 }
 
@@ -36,7 +36,7 @@ test "a screen that showed one outage can't end a later one that reads the same"
   play(() => {
     town = new_town()
     for revision, finding in [broken, :working, broken] {
-      town.ann.send(Server.reports.send([town.seen("Pay", :online, revision)], finding))
+      _ = town.ann.send(Server.reports.send([town.seen("Pay", :online, revision)], finding))
     }
 
     late =
@@ -117,7 +117,7 @@ test "an option that's named twice gets one report" {
     pay = town.seen("Pay", :online, 0)
     skipping = Server.reports.send([pay, town.seen("Pay", :online, 1)], :working)
     expect town.ann.send(skipping) fails e and e.code == "newer_report"
-    town.ann.send(
+    _ = town.ann.send(
       Server.reports.send([pay, pay, SeenOption { ..pay, contact: "Elsewhere" }], broken)
     )
     expect town.option("Pay", :online)?.revision == 1
@@ -142,7 +142,7 @@ test "a report is saved once, even if the server crashes or its disk fails" {
     same_call = town.ann.with_header("idempotency-key", "the-outage")
     report = Server.reports.send([town.seen("Pay", :online, 1)], broken)
     _ = simulate(() => same_call.post_call(report))
-    same_call.send(report)
+    _ = same_call.send(report)
     expect town.option("Pay", :online)?.revision == 2
   })
 }

@@ -14,6 +14,7 @@ import ./sample
 import ./services
 import ./state { database }
 import ./tasks
+import ./undo
 import ./visitors
 
 // To keep one user from filling the server, add `calls_per_tenant` (`stet doc OVERLOAD`).
@@ -36,6 +37,7 @@ pub fn add(edit router: backend.Router) {
   sample.add_routes(edit router)
   services.add_routes(edit router)
   tasks.add_routes(edit router)
+  undo.add_routes(edit router)
   visitors.add_routes(edit router)
   backend.add_sign_out(edit router, database)
   router.background(() => account_mail.send_links(database))

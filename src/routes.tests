@@ -237,7 +237,7 @@ fn Model.act_on_step(edit self, town: Town, position: Position, action: StepActi
       } else if is_working and contact != current {
         expect sender.send(call) fails e and e.message.contains("an editor has changed the")
       } else {
-        sender.send(call)
+        _ = sender.send(call)
         @steps[at].reports.push(ModelReport { channel, finding, contact })
         @history_size += 1
       }

@@ -74,19 +74,34 @@ pub proof fn keys_differ(a: (Text, Text, Channel), b: (Text, Text, Channel)) {
   claim (option_key(a.0, a.1, a.2) == option_key(b.0, b.1, b.2)) == (a == b)
 }
 
-// `revision` counts an option's reports, starting from 1. `contact` is the address or number that
-// the sender was shown. It's only none until `fill_in_contacts` has run on an earlier release's
-// row.
-pub data SavedReport { finding: Finding, at: Moment, revision: Int, contact: Text? = none }
+// `revision` counts an option's reports and undos, starting from 1. It never goes back, so undoing
+// an option's only report leaves a row whose `finding` is none. `contact` is the address or number
+// that the sender was shown. It's only none until `fill_in_contacts` has run on an earlier
+// release's row.
+pub data SavedReport { finding: Finding?, at: Moment, revision: Int, contact: Text? = none }
 
-// This keeps the titles, so that it still makes sense once its step is renamed or removed.
+// One of a report's options, with the row that it had just before.
+pub data ReportedOption { task_id: Text, step_id: Text, channel: Channel, earlier: SavedReport? }
+
+// What it takes to undo a report.
+pub data SentReport { author_id: Text, options: List<ReportedOption> }
+
+pub data SentIndexes { service: store.Index<Text> }
+
+pub SentIndexes is store.Indexes<Text, Private<SentReport>> {
+  fn add_keys(edit self, _id: Text, row: Private<SentReport>) { @service.add(row.owner) }
+}
+
+// This keeps the titles, so that it still makes sense once its step is renamed or removed. An
+// undo's `finding` is what the option went back to, and is none for "Not confirmed".
 pub data HistoryEntry {
   at: Moment,
   author_id: Text,
   task_title: Text,
   step_title: Text,
   channel: Channel,
-  finding: Finding,
+  finding: Finding?,
+  is_undo: Bool = false,
 }
 
 pub type State {
@@ -102,7 +117,12 @@ pub type State {
   // lists.
   pub readonly reports: store.Table<OptionKey, SavedReport> = store.Table(),
 
-  // Every report, by its service's id and its own. A row's owner is its service.
+  // The reports that haven't been undone, by id. A row's owner is its first option's service. Other
+  // files add them by `add_sent`, whose callers main.stet lists.
+  pub readonly sent: store.Table<Text, Private<SentReport>, store.InMemory, SentIndexes> =
+    store.Table(),
+
+  // Every report and undo, by its service's id and its own. A row's owner is its service.
   pub history: store.Table<(Text, Text), Private<HistoryEntry>> = store.Table(),
 }
 
@@ -129,7 +149,7 @@ pub State is saved_state.Stored {
   // saved.
   fn rules(before: State, after: State, edit tx: saved_state.Tx) {
     // A new table won't compile until it's listed here.
-    State { names, services, tasks, timetables, reports, history } = after
+    State { names, services, tasks, timetables, reports, sent, history } = after
     is_editor = tx.role >= Role.editor.rank
 
     only_own_name = names.all_changes(before.names, (user_id, _, _) => user_id == tx.user_id)
@@ -205,6 +225,13 @@ pub State is saved_state.Stored {
     is_history_kept = history.all_old_rows(before.history, row => not services.has(row.owner))
     tx.guard_rule("a service's history stays as it is until the service goes", is_history_kept)
 
+    // An undo trusts this row for who sent the report, and for what to put back.
+    is_sent_kept =
+      sent.all_changes(before.sent, (_, old_row, row) => { old_row is none or row is none })
+
+    kept_sent = tx.keeps_rule("what an undo would put back is never edited", is_sent_kept)
+    proved require kept_sent
+
     only_enabled_join = services.all_changes(before.services, (id, _, service) => {
       (service?.staff_ids else []).all(user_id => {
         tx.members.get(user_id)?.disabled == false or before.works_for(user_id, id)
@@ -215,7 +242,7 @@ pub State is saved_state.Stored {
   }
 
   fn invariants(before: State, after: State, edit checks: saved_state.Checks) {
-    State { services, tasks, timetables, .. } = after
+    State { services, tasks, timetables, sent, .. } = after
     service_exists = tasks.all_new_values(before.tasks, it => it.service_id, id => services.has(id))
     no_tasks_left = services.all_changes(before.services, (id, _, _) => {
       services.has(id) or tasks.count_by(it => it.service, id) == 0
@@ -232,6 +259,12 @@ pub State is saved_state.Stored {
     })
 
     checks.guard_rule("every timetable belongs to a service", has_service and no_timetables_left)
+
+    no_sent_left = services.all_changes(before.services, (id, _, _) => {
+      services.has(id) or sent.count_by(it => it.service, id) == 0
+    })
+
+    checks.guard_rule("a service's sent reports go with it", no_sent_left)
 
     timetables_exist = tasks.all_changes(before.tasks, (_, _, row) => {
       task = row else return true
@@ -251,6 +284,12 @@ pub State is saved_state.Stored {
 pub fn State.put_report(edit self, key: OptionKey, report: SavedReport) {
   @reports.put(key, report)
 }
+
+pub fn State.add_sent(edit self, id: Str, service_id: Str, report: SentReport) {
+  @sent.insert(id, Private(service_id, report))
+}
+
+pub fn State.remove_sent(edit self, id: Str) { @sent.remove(id) }
 
 // An earlier release's report counts for the address or number that its option has now.
 pub fn State.fill_in_contacts(edit self) {

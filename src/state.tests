@@ -19,6 +19,7 @@ fn sample_state() -> State {
   })
 
   sample.history.insert(("parking", "1"), entry_by("ann"))
+  sample.add_sent("1", "housing", SentReport { author_id: "bo", options: [] })
   sample
 }
 
@@ -218,6 +219,21 @@ test "a service's history stays as it is until the service goes" {
   user = each("ann", "eve")
   expect not is_allowed(user, db => db.history.put(("parking", "1"), entry_by("bo")))
   expect not is_allowed(user, db => db.history.remove(("parking", "1")))
+}
+
+test "what an undo would put back is never edited" {
+  stolen = Private("housing", SentReport { author_id: "ann", options: [] })
+  expect not is_allowed(each("ann", "bo", "eve"), db => db.sent.put("1", stolen))
+  expect is_allowed("bo", db => db.sent.remove("1"))
+}
+
+test "a service's sent reports go with it" {
+  expect broken_rule("eve", db => db.services.remove("housing"))
+    == "a service's sent reports go with it"
+  expect is_allowed("eve", db => {
+    db.services.remove("housing")
+    db.sent.remove("1")
+  })
 }
 
 type Account = enabled | disabled | missing

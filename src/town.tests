@@ -55,7 +55,7 @@ pub fn confirm_all(staff: TestClient, task_id: Str) {
     }
   }))
 
-  staff.send(Server.reports.send(options, :working))
+  _ = staff.send(Server.reports.send(options, :working))
 }
 
 pub fn Town.hire(self, name: Str, service_id: Str) -> TestClient {
@@ -95,8 +95,11 @@ pub fn Town.seen(self, title: Str, channel: Channel, revision: Int) -> SeenOptio
 
 // Ann reports from a screen that's up to date.
 pub fn Town.report(self, title: Str, channel: Channel, finding: Finding) {
-  revision = @option(title, channel)?.revision else 0
-  @ann.send(Server.reports.send([@seen(title, channel, revision)], finding))
+  _ = @ann.send(Server.reports.send([@latest(title, channel)], finding))
+}
+
+pub fn Town.latest(self, title: Str, channel: Channel) -> SeenOption {
+  @seen(title, channel, @option(title, channel)?.revision else 0)
 }
 
 pub fn Town.option(self, title: Str, channel: Channel) -> OptionStatus? {

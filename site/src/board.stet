@@ -128,7 +128,7 @@ view ReportBar(tiles: [Tile], hours: Hours, edit selected: List<Tile>) {
 
   fn report(recipients: [Tile], finding: Finding) {
     (sent, was_selected) = (recipients.map(tile => tile.seen), @selected.map(tile => tile.seen))
-    await Server.reports.send(sent, finding) catch refusal {
+    _ = await Server.reports.send(sent, finding) catch refusal {
       @refused = sent
       fail refusal
     }

@@ -25,8 +25,8 @@ fn Row.new(report: PastReport) -> Row {
     at: report.at,
     step: "{report.task_title}: {report.step_title}",
     channel: report.channel,
-    condition: if report.finding is :working { :working } else { :broken },
-    note: if report.finding is :broken(outage) { outage.note } else { "" },
+    condition: Condition.of(report.finding),
+    note: if report.finding is some(:broken(outage)) { outage.note } else { "" },
     author: report.author,
   }
 }
