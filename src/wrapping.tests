@@ -67,6 +67,10 @@ test "every screen fits a phone when each text is one word, as long as it may be
     for channel in ["online", "phone"] { tab.click(css(".for-{channel} input")) }
     tab.click("Report outage")
     if tab.overflows_horizontally(css("dialog[open]")) { too_wide.push("reporting") }
+    tab.type(css("textarea"), "W".repeat(500))
+    tab.click("Send report")
+    expect is_in_window(tab, "Undo")
+    if tab.overflows_horizontally(css("html")) { too_wide.push("offering to undo") }
     tab.visit("/services/{town.parking}/timetables")
     tab.click(css(".timetable .end"))
     if tab.overflows_horizontally(css("dialog[open]")) { too_wide.push("editing a timetable") }
@@ -108,6 +112,11 @@ test "a long dialog's Save button is in view in a window 800 pixels high" {
     tab.click("Save timetable")
     expect is_in_dialog_frame(tab, css(".field-error"))
   })
+}
+
+fn is_in_window(tab: BrowserTab, target: Str) -> Bool {
+  box = tab.bounding_box(target)
+  box.y >= 0.0 and box.y + box.height <= 800.0 and box.x + box.width <= 390.0
 }
 
 fn is_in_dialog_frame(tab: BrowserTab, target: Str) -> Bool {

@@ -1,11 +1,11 @@
 // A service's options as tiles to select, and the buttons that report on them.
-import widgets/toasts
 import ../../share/channels { Channel }
 import ../../share/findings { Finding, SeenOption }
 import ../../share/hours { Hours }
 import ../../share/status { OptionStatus, StepStatus, TaskStatus }
 import ../../src/reports
 import ./hours_parts { OptionHours }
+import ./last_report { LastReport, UndoOffer }
 import ./report_dialog { ReportDialog, ReportKind, is_mixed }
 import ./status_parts { ChannelTag, OptionState, StandingBadge }
 
@@ -108,6 +108,8 @@ pub view OptionTile(tile: Tile, hours: Hours, edit selected: List<Tile>) {
 view ReportBar(tiles: [Tile], hours: Hours, edit selected: List<Tile>) {
   var dialog_kind: ReportKind? = none
   var refused: List<SeenOption> = []
+  var last: LastReport? = none
+  var is_sending = false
   live current = tiles.map(tile => tile.seen)
   live how_many = @selected.size.with_noun("option", "options")
 
@@ -128,18 +130,25 @@ view ReportBar(tiles: [Tile], hours: Hours, edit selected: List<Tile>) {
 
   fn report(recipients: [Tile], finding: Finding) {
     (sent, was_selected) = (recipients.map(tile => tile.seen), @selected.map(tile => tile.seen))
-    _ = await Server.reports.send(sent, finding) catch refusal {
+    @is_sending = true
+    id = await Server.reports.send(sent, finding) catch refusal {
+      @is_sending = false
       @refused = sent
+
+      // It may have been saved, and then the one before it is no longer the last.
+      if refusal.kind is :uncertain { @last = none }
       fail refusal
     }
 
-    toasts.show("Reported on {sent.size.with_noun("option", "options")}.", kind: :success)
+    @is_sending = false
+    @last = LastReport { id, finding, option_count: sent.size }
 
     // If an outage that wasn't ticked stayed selected, the next press would end it unasked.
     @selected.retain(tile => not was_selected.has(tile.seen))
   }
 
-  <div class="row report-bar" class.in-use={not @selected.is_empty()}>
+  <div class="row report-bar" class.in-use={not @selected.is_empty() or @last is not none}>
+    <UndoOffer last={edit @last} is_sending={@is_sending}/>
     outages = @selected.count(tile => tile.status.condition() is :broken)
     <p role="status">
       "{@how_many} selected"

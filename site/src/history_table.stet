@@ -14,6 +14,7 @@ data Row {
   channel: Channel,
   condition: Condition,
   note: Text,
+  is_undo: Bool,
   author: Text,
 }
 
@@ -27,6 +28,7 @@ fn Row.new(report: PastReport) -> Row {
     channel: report.channel,
     condition: Condition.of(report.finding),
     note: if report.finding is some(:broken(outage)) { outage.note } else { "" },
+    is_undo: report.is_undo,
     author: report.author,
   }
 }
@@ -50,6 +52,7 @@ pub view HistoryTable(service_id: Str) {
         "channel" => <ChannelTag channel={row.channel}/>
         "condition" => {
           <span class="option-state">
+            if row.is_undo { <span><span class="badge">"Undo"</span> " Back to"</span> }
             <span class="status {row.condition.tone}">{row.condition.label}</span>
             if not row.note.is_blank() { <small>{row.note}</small> }
           </span>
