@@ -165,7 +165,7 @@ test "an estimate is shown and typed in the device's zone, and names it" with sc
     desk.click("Pay a parking ticket: Pay the fine online")
     desk.click("Report outage")
     expect desk.value(css("[name=back_by]")) == "2027-03-01T22:00"
-    expect desk.has_text(css("label:has([name=back_by])"), "In Asia/Tokyo time.")
+    expect desk.has_text(css("label:has([name=back_by])"), "Expected back, in Asia/Tokyo time")
     desk.type(css("[name=back_by]"), "2027-03-01T23:30")
     desk.click("Send report")
     wait(1s)

@@ -74,11 +74,9 @@ pub view ReportDialog(
           <small>"Visitors will see this."</small>
         </label>
         <label>
-          "Expected back (optional)"
+          "Expected back, in {device_zone()} (optional)"
           <input name="back_by" type="datetime-local" value={@earlier?.back_by}/>
-          <small>
-            "In {device_zone()}. The outage lasts until someone reports that it's over."
-          </small>
+          <small>"The outage lasts until someone reports that it's over."</small>
         </label>
       }
       <footer>
