@@ -14,6 +14,7 @@ import ./town { Town, new_town }
 import ./services
 import ./reports
 import ./sample
+import ./undo
 
 // This finds each export by itself, and fails if someone can see or change what's another's, or use
 // what's only for editors.
@@ -158,7 +159,8 @@ fn set_up_users(name: Str) -> Customer {
   editor.send(Server.tasks.move_step(task_id, step_id, steps[1].id))
   contact = "https://town.example/apply"
   seen = SeenOption { task_id, step_id, channel: :online, contact, revision: 0 }
-  _ = user.send(Server.reports.send([seen], :working))
+  user.send(Server.undo.report(user.send(Server.reports.send([seen], :working))))
+  _ = user.send(Server.reports.send([SeenOption { ..seen, revision: 2 }], :working))
 
   Customer {
     people: [user],

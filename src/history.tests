@@ -11,6 +11,7 @@ import ./tasks { outline_of, publish, step }
 import ./town { Town, broken, new_town, working_town }
 import ./reports
 import ./services
+import ./undo
 
 with scenarios
 
@@ -99,13 +100,18 @@ test "no visitor, editor or other service's staff can tell who made a report" {
     bo = town.hire("bo", town.parking)
     cy = town.hire("cy", housing)
     report = Server.reports.send([town.seen("Pay", :online, 0)], broken)
-    _ = worlds.secretly_either(
+    reply = worlds.secretly_either(
       owner: town.ann,
       outsiders: [cy, town.editor, anonymous()],
       () => town.ann.post_call(report),
       () => bo.post_call(report),
     )
     expect cy.send(Server.history.recent(town.parking)) fails e and e.kind is :forbidden
+    undoing = Server.undo.report(reply.text_at(""))
+    for outsider in [copy cy, copy town.editor] {
+      expect outsider.send(undoing) fails e and e.kind is :not_found
+    }
+
     try_to_edit([cy, town.editor, anonymous()], outline_of(town.editor, town.permit), hours)
   })
 }

@@ -13,6 +13,7 @@ import ./main { play }
 import ./opening_hours { ListedTimetable, add_timetable }
 import ./people { id_of }
 import ./tasks { outline_of, step }
+import ./undo
 import ./town { Town, broken, with_offer, working_town }
 
 type Person = ann | editor
@@ -45,6 +46,9 @@ type Action =
   | on_step(Position, StepAction)
   | outage(Position, Channel)
   | confirm(Position, Channel)
+  | report_on_all(Channel, is_working: Bool)
+  | undo_last
+  | undo(by: Person, from_last: Position)
   | set_contact(Position, Channel, Spelling)
   | add_step(Channels)
   | set_published(Bool)
@@ -55,8 +59,17 @@ type Action =
   | restart
 
 type Actions = List<Action> where it.size <= 20
+type FewActions = List<Action> where it.size <= 3
 
-data ModelReport { channel: Channel, finding: Finding, contact: Text }
+data ModelReport {
+  id: Text = "",
+  channel: Channel,
+  finding: Finding,
+  contact: Text,
+  is_undone: Bool = false,
+}
+
+data ModelSent { id: Text, by: Person, size: Int }
 
 // `contacts` has each listed option's address or number, and `reports` has every report on the
 // step, oldest first.
@@ -72,6 +85,7 @@ data Model {
   is_published: Bool,
   staff: Set<Person>,
   history_size: Int,
+  sent: List<ModelSent> = [],
   timetables: Map<Shift, ListedTimetable>,
 }
 
@@ -107,6 +121,20 @@ test "the server agrees with the model as hours close in" with scenarios {
     :restart,
   ]
   agrees_after_each(actions)
+}
+
+// Few drawn runs undo a report that something has happened to since.
+test "the server agrees with the model whatever comes between a report and its undo" (
+  between: FewActions,
+  is_working: Bool,
+) with scenarios {
+  set_time_limit(5m)
+  before: List<Action> = [
+    :outage(1, :online),
+    :add_step([:online]),
+    :report_on_all(:online, is_working),
+  ]
+  agrees_after_each(before + between + [:undo_last, :undo(:ann, 1), :undo_last])
 }
 
 fn Model.new(town: Town) -> Model {
@@ -151,8 +179,17 @@ fn ModelStep.reports_on(self, channel: Channel) -> List<ModelReport> {
   @reports.filter(it => it.channel == channel)
 }
 
+// An undone report is as if it had never been sent, except to a screen that missed it.
+fn ModelStep.standing(self, channel: Channel) -> ModelReport? {
+  @reports_on(channel).last_where(it => not it.is_undone)
+}
+
+fn ModelStep.revision(self, channel: Channel) -> Int {
+  @reports_on(channel).sum(it => if it.is_undone { 2 } else { 1 })
+}
+
 fn ModelStep.condition(self, channel: Channel) -> Condition {
-  latest = @reports_on(channel).last() else return :unconfirmed
+  latest = @standing(channel) else return :unconfirmed
   if latest.finding is not :working { return :broken }
   if @contacts.get(channel) == latest.contact { :working } else { :unconfirmed }
 }
@@ -163,6 +200,10 @@ fn Model.act(edit self, town: Town, action: Action) {
     :on_step(at, step_action) => @act_on_step(town, at, step_action)
     :outage(at, channel) => @act_on_step(town, at, :report(:ann, channel, false, none))
     :confirm(at, channel) => @act_on_step(town, at, :report(:ann, channel, true, none))
+    :report_on_all(channel, is_working) =>
+      @report_on_all(town, channel, if is_working { :working } else { broken })
+    :undo_last => @undo(town, :ann, 0)
+    :undo(person, from_last) => @undo(town, person, from_last)
     :set_contact(at, channel, spelling) =>
       @act_on_step(town, at, :set_offer(channel, spelling, false))
     :add_step(channels) => {
@@ -213,6 +254,56 @@ fn Model.act(edit self, town: Town, action: Action) {
   }
 }
 
+fn Model.report_on_all(edit self, town: Town, channel: Channel, finding: Finding) {
+  options = @steps.filter_map(it => it.contacts.get(channel).map(contact => {
+    SeenOption {
+      task_id: town.permit,
+      step_id: it.id,
+      channel,
+      contact,
+      revision: it.revision(channel),
+    }
+  }))
+
+  call = Server.reports.send(options, finding)
+  if options.is_empty() or not @staff.has(:ann) {
+    expect town.ann.send(call) fails _
+    return
+  }
+
+  id = town.ann.send(call)
+  for edit it in @steps {
+    contact = it.contacts.get(channel) else continue
+    it.reports.push(ModelReport { id, channel, finding, contact })
+  }
+
+  @sent.push(ModelSent { id, by: :ann, size: options.size })
+  @history_size += options.size
+}
+
+fn Model.undo(edit self, town: Town, person: Person, from_last: Position) {
+  sent = @sent.get(@sent.size - 1 - from_last) else return
+  sender = if person is :ann { town.ann } else { town.editor }
+  still_latest = @steps.sum(it => it.contacts.keys().count(channel => {
+    it.reports_on(channel).last() is some(last) and last.id == sent.id and not last.is_undone
+  }))
+
+  if sent.by != person or not @staff.has(person) or still_latest < sent.size {
+    expect sender.send(Server.undo.report(sent.id)) fails e
+      and e.kind is :invalid | :forbidden | :not_found
+    return
+  }
+
+  sender.send(Server.undo.report(sent.id))
+  for edit it in @steps {
+    for edit report in it.reports {
+      if report.id == sent.id { report.is_undone = true }
+    }
+  }
+
+  @history_size += sent.size
+}
+
 fn Model.act_on_step(edit self, town: Town, position: Position, action: StepAction) {
   if @steps.is_empty() { return }
   Town { editor, ann, permit, .. } = town
@@ -221,7 +312,7 @@ fn Model.act_on_step(edit self, town: Town, position: Position, action: StepActi
   match action {
     :report(person, channel, is_working, shown) => {
       finding: Finding = if is_working { :working } else { broken }
-      revision = @steps[at].reports_on(channel).size
+      revision = @steps[at].revision(channel)
       current: Text = @steps[at].contacts.get(channel) else "None"
       contact: Text = if shown is some(spelling) { spelled(channel, spelling) } else { current }
       call = Server.reports.send(
@@ -237,13 +328,14 @@ fn Model.act_on_step(edit self, town: Town, position: Position, action: StepActi
       } else if is_working and contact != current {
         expect sender.send(call) fails e and e.message.contains("an editor has changed the")
       } else {
-        _ = sender.send(call)
-        @steps[at].reports.push(ModelReport { channel, finding, contact })
+        id = sender.send(call)
+        @steps[at].reports.push(ModelReport { id, channel, finding, contact })
+        @sent.push(ModelSent { id, by: person, size: 1 })
         @history_size += 1
       }
     }
     :report_from_old_screen(channel) => {
-      revision = @steps[at].reports_on(channel).size - 1
+      revision = @steps[at].revision(channel) - 1
       contact = spelled(channel, :original)
       seen = SeenOption { task_id: permit, step_id: saved.id, channel, contact, revision }
       could_report = @staff.has(:ann) and @steps[at].contacts.has(channel)
@@ -325,9 +417,9 @@ fn Model.compare(self, town: Town) {
     expect options.map(it => it.channel) == Channel.all.filter(it => expected.contacts.has(it))
     for option in options {
       (condition, latest) =
-        (expected.condition(option.channel), expected.reports_on(option.channel).last()?.finding)
+        (expected.condition(option.channel), expected.standing(option.channel)?.finding)
       expect option.offer.contact == expected.contacts[option.channel]
-      expect option.revision == expected.reports_on(option.channel).size
+      expect option.revision == expected.revision(option.channel)
       expect option.condition() == condition
       expect option.report?.finding == (if condition is :unconfirmed { none } else { latest })
     }

@@ -170,6 +170,16 @@ test "a report on two services is undone in both, or in neither" {
   })
 }
 
+test "a report goes with its service" {
+  play(() => {
+    town = working_town()
+    call = Server.undo.report(report_on_two(town, broken))
+    town.editor.send(Server.tasks.delete(Seen.of(outline_of(town.editor, town.permit))))
+    town.editor.send(Server.services.delete(Seen.of(town.editor.send(Server.services.list())[0])))
+    expect town.ann.send(call) fails e and e.message.contains("isn't one of yours")
+  })
+}
+
 test "of two undos and a colleague's report that are sent at once, exactly one succeeds" {
   play(() => {
     town = working_town()
