@@ -4,7 +4,7 @@ import server/backend { Tx }
 import ../share/findings { Finding, SeenOption }
 import ./access
 import ./history
-import ./state { OptionKey, ReportedOption, SavedReport, SentReport, State, option_key }
+import ./state { OptionId, OptionKey, SavedReport, SentReport, State, option_key }
 
 // Reports the same finding for each of the options. If any of them is refused, none is saved.
 // Returns the id by which to undo it.
@@ -51,22 +51,17 @@ export mutation send(
     fail calls.invalid("That time has already passed.", field: "back_by")
   }
 
-  sent = SentReport { author_id: tx.user_id, options: as_they_are(db, options) }
+  replaced = Map.of(options, seen => (id_of(seen), db.reports.get(key_of(seen))))
   save(edit db, edit tx, options, _ => copy finding)
 
   id = tx.new_id()
-  db.add_sent(id, access.task_to_report_on(db, tx.user_id, options[0].task_id).service_id, sent)
+  service_id = access.task_to_report_on(db, tx.user_id, options[0].task_id).service_id
+  db.add_sent(id, service_id, SentReport { author_id: tx.user_id, replaced })
   id
 }
 
-// An option that's named twice is only listed once.
-fn as_they_are(db: State, options: [SeenOption]) -> List<ReportedOption> {
-  Set.of(options.map(it => (it.task_id, it.step_id, it.channel)))
-    .keys()
-    .map(((task_id, step_id, channel)) => {
-      earlier = db.reports.get(option_key(task_id, step_id, channel))
-      ReportedOption { task_id, step_id, channel, earlier }
-    })
+fn id_of(seen: SeenOption) -> OptionId {
+  OptionId { task_id: seen.task_id, step_id: seen.step_id, channel: seen.channel }
 }
 
 spec fn is_latest(db: State, seen: SeenOption) -> Bool {

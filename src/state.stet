@@ -80,11 +80,17 @@ pub proof fn keys_differ(a: (Text, Text, Channel), b: (Text, Text, Channel)) {
 // release's row.
 pub data SavedReport { finding: Finding?, at: Moment, revision: Int, contact: Text? = none }
 
-// One of a report's options, with the row that it had just before.
-pub data ReportedOption { task_id: Text, step_id: Text, channel: Channel, earlier: SavedReport? }
+pub data OptionId { task_id: Text, step_id: Text, channel: Channel }
 
-// What it takes to undo a report.
-pub data SentReport { author_id: Text, options: List<ReportedOption> }
+pub fn OptionId.key(self) -> OptionKey {
+  // The claims about undoing call this too, and wouldn't notice a mistake in it.
+  claim result.0 == @task_id and result.1 == @step_id and result.2 == @channel.name
+
+  option_key(@task_id, @step_id, @channel)
+}
+
+// What it takes to undo a report. `replaced` has each of its options' rows from just before.
+pub data SentReport { author_id: Text, replaced: Map<OptionId, SavedReport?> }
 
 pub data SentIndexes { service: store.Index<Text> }
 

@@ -19,7 +19,7 @@ fn sample_state() -> State {
   })
 
   sample.history.insert(("parking", "1"), entry_by("ann"))
-  sample.add_sent("1", "housing", SentReport { author_id: "bo", options: [] })
+  sample.add_sent("1", "housing", SentReport { author_id: "bo", replaced: Map() })
   sample
 }
 
@@ -222,7 +222,7 @@ test "a service's history stays as it is until the service goes" {
 }
 
 test "what an undo would put back is never edited" {
-  stolen = Private("housing", SentReport { author_id: "ann", options: [] })
+  stolen = Private("housing", SentReport { author_id: "ann", replaced: Map() })
   expect not is_allowed(each("ann", "bo", "eve"), db => db.sent.put("1", stolen))
   expect is_allowed("bo", db => db.sent.remove("1"))
 }
