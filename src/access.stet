@@ -98,6 +98,9 @@ pub fn own_history(
 
 // Someone else's report gets the same refusal as one that's gone, so this can't tell who sent it.
 pub fn own_report(db: State, user_id: Str, id: Str) -> SentReport {
+  claim succeeds == (sent_report(db, id)?.author_id == user_id)
+  claim if succeeds { identical(sent_report(db, id), some(result)) }
+
   if db.sent.get(id) is some(stored)
       and stored.read(private_rows.read_as(stored.owner)) is some(report)
       and report.author_id == user_id {
@@ -105,6 +108,11 @@ pub fn own_report(db: State, user_id: Str, id: Str) -> SentReport {
   }
 
   fail calls.not_found("That report has already been undone, or isn't one of yours.")
+}
+
+pub spec fn sent_report(db: State, id: Str) -> SentReport? {
+  stored = db.sent.row(id) else return none
+  stored.read(private_rows.read_as(stored.owner))
 }
 
 fn check_works_for(db: State, user_id: Str, service_id: Str) {

@@ -3,10 +3,11 @@
 // none. Nothing calls these.
 import settings
 import settings { Given }
-import server/backend { Now }
+import server/backend { Now, Tx }
 import ../share/site_zone { SiteZone }
 import ./access
 import ./state { State }
+import ./undo
 import ./visitors
 import ./visitors { RuledOut }
 
@@ -31,7 +32,8 @@ pub fn draft_changes_no_route(
   }
 }
 
-// This is all that a report reads of a task, and the only way for staff to ask about one by its id.
+// This is all that a report or an undo reads of a task before it's accepted, and the only way for
+// staff to ask about one by its id.
 pub fn draft_changes_no_refusal(
   edit db: State,
   draft_id: Str,
@@ -45,6 +47,18 @@ pub fn draft_changes_no_refusal(
   before = outcome(() => access.task_to_report_on(db, user_id, asked_id))
   db.tasks.remove(draft_id)
   after = outcome(() => access.task_to_report_on(db, user_id, asked_id))
+  proof_only(identical(before, after))
+}
+
+// Someone who tries to undo a report that isn't theirs can't tell whether there is one.
+pub fn only_sender_can_tell(edit db: State, edit tx: Tx, id: Text) -> ProofOnly<Bool>
+    fails nothing {
+  claim result
+
+  if outcome(() => access.own_report(db, tx.user_id, id)) is :replied(_) { return proof_only(true) }
+  before = outcome(() => undo.report(edit db, edit tx, id))
+  db.remove_sent(id)
+  after = outcome(() => undo.report(edit db, edit tx, id))
   proof_only(identical(before, after))
 }
 

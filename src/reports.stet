@@ -46,21 +46,42 @@ export mutation send(
     }
   }
 
+  // It's filed for undoing under its sender, with just those options, each as it was.
+  claim if succeeds {
+    access.sent_report(db, result) is some(sent)
+      and sent.author_id == (old tx).user_id
+      and are_rows_of(sent.replaced, old db, options)
+  }
+
   if options.is_empty() { fail calls.invalid("Select at least one option.") }
   if finding is :broken(outage) and outage.back_by is some(back_by) and back_by <= tx.now {
     fail calls.invalid("That time has already passed.", field: "back_by")
   }
 
-  replaced = Map.of(options, seen => (id_of(seen), db.reports.get(key_of(seen))))
+  sent = SentReport { author_id: tx.user_id, replaced: rows_of(db, options) }
   save(edit db, edit tx, options, _ => copy finding)
 
   id = tx.new_id()
   service_id = access.task_to_report_on(db, tx.user_id, options[0].task_id).service_id
-  db.add_sent(id, service_id, SentReport { author_id: tx.user_id, replaced })
+  db.add_sent(id, service_id, sent)
   id
 }
 
+fn rows_of(db: State, options: [SeenOption]) -> Map<OptionId, SavedReport?> {
+  claim are_rows_of(result, db, options)
+
+  Map.of(options, seen => (id_of(seen), db.reports.get(key_of(seen))))
+}
+
+spec fn are_rows_of(rows: Map<OptionId, SavedReport?>, db: State, options: [SeenOption]) -> Bool {
+  (every seen in options { rows.has(id_of(seen)) }) and every option, row in rows {
+    row == db.reports.row(option.key()) and any seen in options { id_of(seen) == option }
+  }
+}
+
 fn id_of(seen: SeenOption) -> OptionId {
+  claim result.key() == key_of(seen)
+
   OptionId { task_id: seen.task_id, step_id: seen.step_id, channel: seen.channel }
 }
 

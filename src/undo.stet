@@ -1,22 +1,85 @@
 // How staff take back a report that they sent.
 import calls
 import server/backend { Tx }
+import ../share/catalog { Offer }
+import ../share/findings { Finding, SeenOption }
 import ./access
 import ./advice { report_on }
 import ./history
-import ./state { OptionId, SavedReport, State }
+import ./reports
+import ./state { OptionId, OptionKey, SavedReport, State }
 
 // Puts each of a report's options back as it was just before. If any is refused, none is put back.
 export mutation report(edit db: State, edit tx: Tx, id: Text) {
+  spec sent = access.sent_report(old db, id)
+  spec user_id = (old tx).user_id
+
+  // Only its sender can undo it, and they always can if nothing stands in the way of any option.
+  claim succeeds
+    == (sent is some(it)
+      and it.author_id == user_id
+      and every option, earlier in it.replaced { can_undo(old db, user_id, option, earlier) })
+
+  // All of its options go back, or none does, and no other changes.
+  claim if fails { identical(db, old db) }
+  claim if succeeds and sent is some(it) {
+    (every option, earlier in it.replaced { is_back(db.reports.row(option.key()), earlier) })
+      and every key: OptionKey {
+        if (every option, _ in it.replaced { option.key() != key }) {
+          db.reports.row(key) == (old db).reports.row(key)
+        }
+      }
+  }
+
+  // There's no second undo, and nothing to redo it by.
+  claim if succeeds {
+    db.sent.row(id) is none and db.sent.differs_only_at((old db).sent, id)
+  }
+
+  // The history keeps every entry as it was, and gains one for each option.
+  claim keeps_history(old db, db)
+  claim if succeeds and sent is some(it) {
+    db.history.size() == (old db).history.size() + it.replaced.size
+  }
+
   replaced = access.own_report(db, tx.user_id, id).replaced
   for option, earlier in replaced { check_option(db, tx.user_id, option, earlier) }
 
   for option, earlier in replaced { db.put_report(option.key(), restored(earlier, tx.now)) }
-  for option, earlier in replaced { record(edit db, edit tx, option, earlier) }
+  for option, earlier in replaced {
+    invariant db.history.size() + _rest.size() == (old db).history.size() + replaced.size
+
+    record(edit db, edit tx, option, earlier)
+  }
+
   db.remove_sent(id)
 }
 
+// The option is listed, on a task of a service that this user works for, and has had no report or
+// undo since the one that replaced `earlier`.
+spec fn can_undo(db: State, user_id: Str, option: OptionId, earlier: SavedReport?) -> Bool {
+  db.tasks.row(option.task_id) is some(task)
+    and db.works_for(user_id, task.service_id)
+    and task.offer(option.step_id, option.channel) is not none
+    and db.reports.row(option.key())?.revision == (earlier?.revision else 0) + 1
+}
+
+spec fn is_back(latest: SavedReport?, earlier: SavedReport?) -> Bool {
+  latest is some(row)
+    and row.revision == (earlier?.revision else 0) + 2
+    and row.finding == earlier?.finding
+    and if earlier is some(was) { row.at == was.at and row.contact == was.contact }
+}
+
+spec fn keeps_history(before: State, after: State) -> Bool {
+  every key: (Text, Text) {
+    before.history.row(key) is none or identical(after.history.row(key), before.history.row(key))
+  }
+}
+
 fn check_option(db: State, user_id: Str, option: OptionId, earlier: SavedReport?) {
+  claim succeeds == can_undo(db, user_id, option, earlier)
+
   task = access.task_to_report_on(db, user_id, option.task_id)
   (some(step), some(_)) = (task.step(option.step_id), task.offer(option.step_id, option.channel))
     else fail calls.invalid("An editor has removed one of those options, so nothing was undone.")
@@ -45,3 +108,21 @@ fn record(edit db: State, edit tx: Tx, option: OptionId, earlier: SavedReport?) 
 
 // The revision of the report that replaced this row.
 fn revision_after(earlier: SavedReport?) -> Int { (earlier?.revision else 0) + 1 }
+
+// A slip can always be taken back at once, and then leaves no trace in what anyone is told of any
+// option, whichever address or number it has. Nothing calls this.
+pub fn slip_leaves_no_trace(
+  edit db: State,
+  edit tx: Tx,
+  options: List<SeenOption>,
+  finding: Finding,
+  key: OptionKey,
+  offer: Offer,
+) -> Bool fails nothing {
+  claim result
+
+  before = report_on(offer, db.reports.get(key))
+  id = reports.send(edit db, edit tx, options, finding) catch _ { return true }
+  report(edit db, edit tx, id) catch _ { return false }
+  report_on(offer, db.reports.get(key)) == before
+}
