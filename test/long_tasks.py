@@ -1,5 +1,5 @@
 #!/usr/bin/env python3
-# Times the built server on long tasks whose options have timetables.
+# Times the built server on long tasks whose options have timetables, and on undoing a report on them.
 import http.cookiejar, json, os, subprocess, time, urllib.request, uuid
 
 URL = os.environ["URL"]
@@ -53,6 +53,21 @@ def check(service_id, step_count, hours_by_channel):
     print(f"{step_count} steps: {seconds:.3f} s")
     assert route == [route[0]] * step_count, "one channel can do every step at once"
     assert seconds < 1
+    check_undo(task_id, options)
+
+
+# Every option's outage is wiped, and comes back. The note is as long as one may be.
+def check_undo(task_id, options):
+    outage = {"broken": {"note": "\N{CONSTRUCTION SIGN}" * 500}}
+    call("reports/send", options=[{**it, "revision": 1} for it in options], finding=outage)
+    slip = call("reports/send", options=[{**it, "revision": 2} for it in options], finding="working")
+
+    began = time.monotonic()
+    call("undo/report", id=slip)
+    print(f"undoing {len(options)} options: {time.monotonic() - began:.3f} s")
+    steps = call("visitors/route", id=task_id, ruled_out=[])["task"]["steps"]
+    notes = [it["report"]["finding"]["broken"]["note"] for step in steps for it in step["options"]]
+    assert notes == [outage["broken"]["note"]] * len(options)
 
 
 settings = {"ADMIN_EMAIL": EDITOR["email"], "ADMIN_PASSWORD": EDITOR["password"], "TIME_ZONE": "America/New_York"}
