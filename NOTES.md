@@ -62,7 +62,7 @@ An *option* is one way to do one step: online, by phone or at a counter. Those t
 - Estimates and report times are in the device's zone. An estimate names that zone, both where it's typed and where it's shown.
 - A report on several options is saved for all of them or for none. After a refusal, the ones that have changed are deselected. The report's dialog then shows them as they are now, and keeps what was typed, so that they can be selected again.
 - Two options share an outage if their notes and estimates are the same. Unless all the selected options share one, or none has any, both buttons first list each outage, unticked. The report goes to the options with no outage and those of the ticked ones, and can't be sent if there are none. The others are untouched, get no history entry, and are deselected with the rest.
-- After a report, the desk says what was reported and on how many options, and offers "Undo". That stays until it's undone, or its sender sends another from that screen, changes service, or leaves or reloads the desk. A report that's refused doesn't count as another, but one whose reply never came does.
+- After a report, the desk says what was reported and on how many options, and offers "Undo". That stays until it's undone, or its sender sends another from that screen, changes service, or leaves or reloads the desk. A report that's refused doesn't count as another, but one that may have been saved does, and Undo is disabled while one is on its way.
 - An undo puts each option back as it was just before the report: working, not confirmed, or in its outage with the same note and estimate, even if that has passed. Each shows its earlier report's time again. Routes and the editor's list follow at once.
 - The history keeps an undone report, and gains an entry for each option, marked as an undo, with who did it, when, and what the option went back to.
 - A report can be undone once, with no time limit, and there's no redo. The sample's first reports can't be undone.
@@ -79,7 +79,7 @@ An *option* is one way to do one step: online, by phone or at a counter. Those t
 - A service can only be deleted once it has no tasks, and its history and timetables go with it. That's refused if its timetables have changed since the screen showed it.
 - No two services have the same name, whatever its case.
 - The desk stays with the service that was opened, and its address names that. Someone who isn't on its staff, or no longer is, is told so and offered their own.
-- The desk shows a service's latest 200 reports.
+- The desk shows a service's latest 200 reports and undos.
 - People join only by an editor's invitation, and may work for several services. Disabling someone takes them off their services, and they can't be added to one until they're enabled. Enabling them doesn't put them back.
 - Each of the sample's services has a "Helpline" and a "Counter" timetable, for all of its options on those channels.
 - The sample can only be loaded while there are no services. It's published at once, so the editor is asked first. They join each of its services.
