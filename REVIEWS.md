@@ -31,3 +31,33 @@ I saw each of these. They may be deliberate, or README.md or NOTES.md names them
 - **A printed route has no date on it.** It says "Do this online now" and "Confirmed working now".
 - **An undo after a change of address** is accepted, and a "working" comes back as "Not confirmed". That's the open question in NOTES.md.
 - **One extreme task takes down the whole list.** It has 1,000 steps whose channels are never open together, and then one that's closed for two years. Its route and the list of all tasks both get a 507. With 40 such steps, both took 0.02 s.
+
+## 2027-01-08, a second look, at 3d6a335
+I looked where the review above didn't, and found one more bug, in the tables' search. The code hasn't changed since that review, and I didn't try its two bugs again.
+
+### What I tried
+All of this was on the built server and in Chromium.
+- **Accounts:** inviting a taken or odd address, the links of disabled people, a stranger resetting an invited person, a session that ends in a dialog and the same or another person signing in, Back after signing out, being demoted at the desk, and ADMIN_EMAIL set to each kind of account.
+- **Mail:** a relay that refuses one address, hangs on another, or is down across a kill.
+- **Running it:** open pages from the release before Undo against this server, each data file cut short or removed, a linked or missing folder, going back to older data, odd values of TIME_ZONE, and plain HTTP under a name in HOSTS.
+- **Editing and the desk:** double clicks, a step moved or removed or a timetable deleted under an open dialog, the staff picker and moving steps on a slow connection, half a date, a two-digit year, estimates at a change of the clocks, and sorting and searching each table.
+- **Visitors:** a frozen tab, a closing time passing on the real clock, blocked storage, odd addresses and searches, markup in a note, five locales, printing in dark mode, high contrast and small windows.
+- **Not tried:** out/backup, a real screen reader, any other browser, or Back waking a page that was set aside.
+
+### Bugs
+**1. Searching the desk's history for "Not working" says that there are no such reports.**
+- Input: load the sample, and open Parking's desk. Under "Recent reports", search for "Not working".
+- Right answer: the two reports of the card outage, whose Report column says just those words. The overview's table does find a task by its status, as with "No working route".
+- What it did: "No results. Try other words, or fewer filters." So staff who look for past outages are told that there were none. They're found by "broken", which no screen shows.
+- Likewise, after an undo, "Undo" gets "No results", though a row is marked with it. So do "Service staff", "Invited" and "Disabled" under People, while rows show those words.
+
+### For the owner to decide
+I saw each of these. They may be deliberate, but each could hurt someone.
+- **A click just outside a dialog throws away what was typed,** with no question and no way back. I lost an outage's note that way, and a new timetable with five periods.
+- **The report bar hides the tiles, and stays as long as Undo does.** In a window of 1366 by 650, after a report with a note, Tab put the focus behind the bar on 7 of 15 tiles. At 320 by 225, which is 1280 by 900 at 400% zoom, it leaves a strip of 16 pixels to see them through.
+- **One Backspace too many takes someone off a service.** In "Add staff", type two letters and press Backspace three times. The last person's removal is saved at once, with no question.
+- **Going back to older data lets an old screen end a newer outage.** Report an outage, and select its tile. Restart on data from just before that report, and report another outage on that option from elsewhere. The tile shows the new one, but stays selected, and "Report working" is accepted. I used a copy of the stopped server's folder, and not out/backup.
+- **Disabling an editor leaves their invitations working,** even one that makes another editor. People doesn't say who invited whom.
+- **An editor isn't told when an invitation can't be delivered.** If the relay refuses the address, People still says "Invited", and only the server's log says otherwise.
+- **Nobody's name can be corrected once they've joined.** Every editor that ADMIN_EMAIL adds is "Portal editor", so a history can't tell two of them apart.
+- **In high contrast, the map loses its line,** and the route's stops look like the others. The written directions are still right.
