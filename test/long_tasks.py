@@ -1,27 +1,10 @@
 #!/usr/bin/env python3
 # Times the built server on long tasks whose options have timetables, and on undoing a report on them.
-import http.cookiejar, json, os, subprocess, time, urllib.request, uuid
+import time
+from built_server import call, running
 
-URL = os.environ["URL"]
 CHANNELS = ["online", "phone", "counter"]
 WEEKDAYS = ["monday", "tuesday", "wednesday", "thursday", "friday"]
-EDITOR = {"email": "editor@example.com", "password": "a-long-password"}
-browser = urllib.request.build_opener(urllib.request.HTTPCookieProcessor(http.cookiejar.CookieJar()))
-
-
-def call(export, **arguments):
-    headers = {"content-type": "application/json", "origin": URL, "idempotency-key": str(uuid.uuid4())}
-    request = urllib.request.Request(f"{URL}/_calls/{export}", json.dumps(arguments).encode(), headers)
-    return json.loads(browser.open(request, timeout=30).read() or "null")
-
-
-def wait_for_server():
-    for _ in range(300):
-        try:
-            return browser.open(f"{URL}/healthz", timeout=5)
-        except OSError:
-            time.sleep(0.1)
-    raise SystemExit("the server didn't start")
 
 
 def offer(service_id, hours):
@@ -70,17 +53,10 @@ def check_undo(task_id, options):
     assert notes == [outage["broken"]["note"]] * len(options)
 
 
-settings = {"ADMIN_EMAIL": EDITOR["email"], "ADMIN_PASSWORD": EDITOR["password"], "TIME_ZONE": "America/New_York"}
-server = subprocess.Popen([os.environ["PROGRAM"]], env={**os.environ, **settings}, stderr=subprocess.DEVNULL)
-try:
-    wait_for_server()
-    call("account/sign_in", **EDITOR)
+with running("America/New_York"):
     parking = call("services/add", name="Parking")
     call("services/set_staff", id=parking, user_id=call("people/list")[0]["id"], is_staff=True)
     check(parking, 40, [[(14, 16)], [(10, 12), (13, 16)], [(9, 16)]])
 
     # No two of these are ever open together, so every switch leads to another time.
     check(parking, 1000, [[(8, 10)], [(11, 13)], [(14, 16)]])
-finally:
-    server.terminate()
-    server.wait()

@@ -1,0 +1,98 @@
+#!/usr/bin/env python3
+# Uses the built site as a browser with JavaScript off does. Only the built server draws its screens.
+import html.parser, urllib.parse, urllib.request
+from built_server import URL, call, running
+
+REFUSALS = {"online": "I can't go online", "phone": "I can't use the phone", "counter": "I can't get to a counter"}
+
+
+class Element:
+    def __init__(self, tag, attributes):
+        self.tag, self.attributes, self.children = tag, attributes, []
+
+    def text(self):
+        return "".join(it if isinstance(it, str) else it.text() for it in self.children)
+
+    # `wanted` is a tag, or a dot and a class.
+    def find(self, wanted):
+        found = []
+        for it in self.children:
+            if isinstance(it, Element):
+                classes = (it.attributes.get("class") or "").split()
+                if wanted in [it.tag] + [f".{name}" for name in classes]:
+                    found.append(it)
+                found += it.find(wanted)
+        return found
+
+
+class Screen(html.parser.HTMLParser):
+    def __init__(self, address):
+        super().__init__()
+        self.address, self.open = address, [Element("document", {})]
+        request = urllib.request.Request(URL + address, headers={"accept": "text/html"})
+        self.feed(urllib.request.urlopen(request, timeout=30).read().decode())
+        [self.main] = self.open[0].find("main")
+
+    def handle_starttag(self, tag, attributes):
+        element = Element(tag, dict(attributes))
+        self.open[-1].children.append(element)
+        if tag not in ["input", "meta", "link", "br"]:
+            self.open.append(element)
+
+    def handle_endtag(self, tag):
+        if self.open[-1].tag == tag:
+            self.open.pop()
+
+    def handle_data(self, data):
+        self.open[-1].children.append(data)
+
+    def follow(self, words):
+        links = [it for it in self.main.find("a") if it.text().startswith(words)]
+        assert len(links) == 1, f"there are {len(links)} links for “{words}”"
+        return Screen(urllib.parse.urljoin(self.address, links[0].attributes["href"]))
+
+    def headings(self):
+        return [it.text() for it in self.main.find("h2")]
+
+    # What the screen shows as ruled out.
+    def ruled_out(self):
+        [picker] = self.main.find(".channel-picker")
+        return {it for it, words in REFUSALS.items() if any(words in box.text() for box in picker.find(".ticked"))}
+
+
+def rule_out_on_a_task():
+    screen = Screen("/").follow("Change your address")
+    assert screen.headings() == ["Do it all online"]
+    screen = screen.follow(REFUSALS["online"])
+    assert screen.headings() == ["Do it all by phone"]
+    screen = screen.follow(REFUSALS["phone"])
+    assert screen.headings() == ["There's no route with the ways that you can use"]
+    for words in [REFUSALS["phone"], "Allow steps by phone"]:
+        allowed = screen.follow(words)
+        assert allowed.headings() == ["Do it all by phone"] and allowed.ruled_out() == {"online"}
+    assert "This page updates" not in screen.main.text()
+
+
+def rule_out_on_the_list():
+    screen = Screen("/").follow(REFUSALS["online"]).follow(REFUSALS["counter"])
+    assert screen.headings() == ["You can finish 3 of 6 tasks today"]
+    screen = screen.follow("Request a repair")
+    assert screen.headings() == ["Do it all by phone"]
+    assert screen.follow("All tasks").ruled_out() == {"online", "counter"}
+
+
+# This goes by the real clock, so the sample's lines and counters are kept open all week.
+def keep_sample_open():
+    days = ["monday", "tuesday", "wednesday", "thursday", "friday", "saturday", "sunday"]
+    periods = [{"id": i, "weekday": day, "start": "00:00", "end": "00:00"} for i, day in enumerate(days)]
+    for service in call("services/list"):
+        for listed in service["timetables"]:
+            change = {"was": listed["timetable"], "now": {**listed["timetable"], "periods": periods}}
+            call("opening_hours/update", service_id=service["id"], id=listed["id"], change=change)
+
+
+with running("UTC"):
+    call("sample/load")
+    keep_sample_open()
+    rule_out_on_a_task()
+    rule_out_on_the_list()
