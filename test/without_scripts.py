@@ -4,6 +4,7 @@ import html.parser, urllib.parse, urllib.request
 from built_server import URL, call, running
 
 REFUSALS = {"online": "I can't go online", "phone": "I can't use the phone", "counter": "I can't get to a counter"}
+ALLOWING = {"online": "Allow steps online", "phone": "Allow steps by phone", "counter": "Allow steps at a counter"}
 
 
 class Element:
@@ -49,7 +50,10 @@ class Screen(html.parser.HTMLParser):
     def follow(self, words):
         links = [it for it in self.main.find("a") if it.text().startswith(words)]
         assert len(links) == 1, f"there are {len(links)} links for “{words}”"
-        return Screen(urllib.parse.urljoin(self.address, links[0].attributes["href"]))
+        return Screen(self.target(links[0]))
+
+    def target(self, link):
+        return urllib.parse.urljoin(self.address, link.attributes["href"])
 
     def headings(self):
         return [it.text() for it in self.main.find("h2")]
@@ -81,6 +85,49 @@ def rule_out_on_the_list():
     assert screen.follow("All tasks").ruled_out() == {"online", "counter"}
 
 
+# Takes every link among the visitors' screens, knowing what should then be ruled out.
+def follow_every_link():
+    waiting, seen = [("/", frozenset())], set()
+    while waiting:
+        address, ruled_out = visit = waiting.pop()
+        if visit in seen:
+            continue
+        seen.add(visit)
+        screen = Screen(address)
+        check(screen, ruled_out)
+        for link in screen.open[0].find("a"):
+            target, words = screen.target(link), link.text()
+            changed = {it for it in REFUSALS if words.startswith((REFUSALS[it], ALLOWING[it]))}
+            assert not changed or path_of(target) == path_of(address), "a choice stays on its screen"
+            if path_of(target) == "/" or target.startswith("/tasks/"):
+                waiting.append((target, ruled_out ^ changed))
+
+    # That's the list and six tasks, each with every choice.
+    assert len({(path_of(address), ruled_out) for address, ruled_out in seen}) == 7 * 8
+
+
+def path_of(address):
+    return address.partition("?")[0]
+
+
+def check(screen, ruled_out):
+    # A browser lets these be ticked or pressed, and nothing then happens.
+    dead = [it for it in screen.main.find("input") if it.attributes.get("type") != "search"]
+    dead += [it for verdict in screen.main.find(".verdict") for it in verdict.find("button")]
+    assert not dead, f"{screen.address} has {len(dead)} controls that need a script"
+    assert screen.ruled_out() == ruled_out
+
+    advice = call("visitors/all_routes", ruled_out=sorted(ruled_out))
+    if path_of(screen.address) == "/":
+        parts = [it for card in screen.main.find(".preview") for it in card.find(".channel-tag")]
+    else:
+        parts = screen.main.find(".way-in")
+        advice = [it for it in advice if path_of(screen.address).endswith(it["task"]["id"])]
+    used = {channel for channel in REFUSALS for it in parts if f"via-{channel}" in it.attributes["class"]}
+    assert not used & ruled_out and used == {channel for it in advice for channel in it.get("route") or []}
+    assert "Finding your" not in screen.main.text() and "This page updates" not in screen.main.text()
+
+
 # This goes by the real clock, so the sample's lines and counters are kept open all week.
 def keep_sample_open():
     days = ["monday", "tuesday", "wednesday", "thursday", "friday", "saturday", "sunday"]
@@ -94,5 +141,6 @@ def keep_sample_open():
 with running("UTC"):
     call("sample/load")
     keep_sample_open()
+    follow_every_link()
     rule_out_on_a_task()
     rule_out_on_the_list()
