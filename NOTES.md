@@ -16,7 +16,7 @@ An *option* is one way to do one step: online, by phone or at a counter. Those t
 ### Routes
 - My route covers every step, in order, and uses only options that are listed and reported as working.
 - My route never sends me to an address or number that staff haven't confirmed.
-- My route never uses a channel that I ruled out.
+- My route never uses a channel that I ruled out. With or without JavaScript, the route on my screen never uses one that the screen shows as ruled out.
 - My route never sends me to an option at a time when it's closed.
 - No other such route finishes on an earlier day than mine. None that finishes on the same day has fewer switches, and none of those with as few has fewer trips.
 - Hours can delay a route, but never take away the last one, or change a report or the editor's "No working route" list.
@@ -57,6 +57,7 @@ An *option* is one way to do one step: online, by phone or at a counter. Those t
 - Closed isn't an outage. Staff can report on a closed option, and report an unplanned closure as an outage. A change of timetable needs no new confirmation, and adds no history.
 - The desk's tiles and a task's edit screen show each option's timetable, its note, and whether it's closed now. An option that has a note and no timetable says that it's always open.
 - A visitor's latest choice of channels to rule out lasts as long as their tab, through every link, Back, a reload and signing in or out. The list and a task's screen show it in their address. Opening one of those addresses sets its own choice, even if that's to rule out nothing.
+- Without JavaScript, or until it has started, each box is a link that rules its channel out or back in, and so is "Allow steps online". The choice then lives in the address alone, so the links between the list and the tasks keep it, and Back goes to the one before. A task's screen says to reload it, and not that it updates.
 - Until the server has answered a new choice, the page shows no route, and no count of the tasks that can be finished.
 - An outage's note and estimate are public. The estimate has to be in the future. Once it has passed, the page says "Taking longer than expected", and the option stays broken.
 - Estimates and report times are in the device's zone. An estimate names that zone, both where it's typed and where it's shown.

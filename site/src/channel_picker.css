@@ -8,7 +8,7 @@
 
 legend { margin-bottom: 0.5rem; padding: 0; font-weight: 600 }
 
-label {
+.choice {
   display: flex;
   align-items: center;
   gap: 0.6rem;
@@ -16,10 +16,14 @@ label {
   border: 1px solid var(--border);
   border-radius: var(--radius);
   background: var(--card);
+  color: inherit;
+  text-decoration: none;
   cursor: pointer;
 }
 
-label:hover { border-color: var(--input) }
-label:has(:checked) { border-color: var(--primary); box-shadow: 0 0 0 1px var(--primary) }
-label :global(svg) { margin-inline-start: auto; color: var(--channel) }
+.choice:hover { border-color: var(--input) }
+.choice.ticked { border-color: var(--primary); box-shadow: 0 0 0 1px var(--primary) }
+.choice > :global(svg) { margin-inline-start: auto; color: var(--channel) }
 input { margin: 0 }
+.box { display: flex }
+.ticked .box { color: var(--primary) }

@@ -1,6 +1,7 @@
 // Where a visitor rules channels out. The choice lasts as long as their tab. It's shown in the
 // address, as in ?without=online-phone, so that a helper can send someone a route that suits them.
 import browser
+import icons { Icon }
 import router
 import ../../share/channels { Channel }
 import ./status_parts { ChannelIcon }
@@ -9,6 +10,11 @@ const storage_key = "without"
 
 var choice = first_choice()
 pub live ruled_out = ruled_out_by(@choice)
+
+// The server draws the first screen, and runs no tasks. So this stays false if the page's script is
+// turned off, blocked or too new for the browser, and then only links work.
+var has_started = false
+pub live has_script = @has_started
 
 // A visitor's address sets the choice. Other screens can load afresh too, as at a sign-in.
 fn first_choice() -> Text {
@@ -66,6 +72,11 @@ pub fn task_link(id: Str) -> Href {
   if @choice.is_empty() { "/tasks/{id}" } else { "/tasks/{id}?without={@choice}" }
 }
 
+// Does what `toggle` does, with no script.
+pub fn toggle_link(channel: Channel) -> Href {
+  router.with_current_query("?without={toggled(@choice, channel)}")
+}
+
 table refusal(channel: Channel) -> Str {
   :online  => "I can't go online"
   :phone   => "I can't use the phone"
@@ -80,14 +91,40 @@ pub view ChannelPicker(edit without: Text) {
     @without = @choice
   }
 
+  // The script first takes over the screen as it was drawn, which keeps a search that's been typed.
+  task start {
+    await sleep(0ms)
+    @has_started = true
+  }
+
   <fieldset class="channel-picker">
     <legend>"Is there a way that you can't use?"</legend>
     for channel in Channel.all {
-      <label class="via-{channel.name}">
-        <input type="checkbox" checked={@ruled_out.has(channel)} on.change={toggle(channel)}/>
-        {refusal(channel)}
-        <ChannelIcon channel={channel}/>
-      </label>
+      is_ticked = @ruled_out.has(channel)
+      if @has_script {
+        <label class="choice via-{channel.name}" class.ticked={is_ticked}>
+          <input type="checkbox" checked={is_ticked} on.change={toggle(channel)}/>
+          {refusal(channel)}
+          <ChannelIcon channel={channel}/>
+        </label>
+      } else {
+        // A real box could be ticked while the route beside it stayed the same.
+        <a
+          class="choice via-{channel.name}"
+          class.ticked={is_ticked}
+          href={toggle_link(channel)}
+          rel="nofollow"
+        >
+          <span class="box">
+            <Icon name={if is_ticked { icons.square_check } else { icons.square }}/>
+          </span>
+          {refusal(channel)}
+          if is_ticked {
+            <span class="sr-only">" (ruled out, select to allow it again)"</span>
+          }
+          <ChannelIcon channel={channel}/>
+        </a>
+      }
     }
   </fieldset>
 }

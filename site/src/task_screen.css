@@ -8,7 +8,7 @@
 
 .verdict > * { margin: 0 }
 .verdict h2 { font-size: 1.375rem }
-.verdict button { margin-top: 0.5rem }
+.verdict :is(button, .button) { margin-top: 0.5rem }
 .has-route { background: var(--success-soft) }
 .has-route h2 { color: var(--success) }
 .later-route { background: var(--warning-soft) }

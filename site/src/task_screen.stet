@@ -7,7 +7,7 @@ import ../../share/hours_text
 import ../../share/legs
 import ../../share/status { StepStatus, TaskStatus }
 import ../../src/visitors
-import ./channel_picker { ChannelPicker, home_link, ruled_out_by, toggle }
+import ./channel_picker { ChannelPicker, home_link, ruled_out_by, toggle, toggle_link }
 import ./hours_parts { ZoneNote }
 import ./layout { Layout }
 import ./route_map { RouteMap }
@@ -28,7 +28,12 @@ view TaskScreen(id: Text, edit without: Text = "") at "/tasks/{id}" in Layout {
     <aside class="stack">
       <ChannelPicker without={edit @without}/>
       <small class="muted">
-        "This page updates as staff report what's working, and as lines and counters open and close. Its times don't allow for travel, or for how long each step takes."
+        if channel_picker.has_script {
+          "This page updates as staff report what's working, and as lines and counters open and close."
+        } else {
+          "Reload this page to see what's working and open now."
+        }
+        " Its times don't allow for travel, or for how long each step takes."
       </small>
       <button class="wide-only" on.click={Window.print()}>
         <Icon name={icons.printer}/>"Print these steps"
@@ -46,7 +51,7 @@ view TaskScreen(id: Text, edit without: Text = "") at "/tasks/{id}" in Layout {
           } else if @advice.route is some(route) {
             <HasRoute route={route} slots={@advice.slots} today={@advice.hours.today}/>
           } else {
-            <NoRoute shown={@shown} ruled_out={@ruled_out} on.allow={toggle(value)}/>
+            <NoRoute shown={@shown} ruled_out={@ruled_out}/>
           }
         </div>
         <ZoneNote zone={@advice.hours.zone}/>
@@ -80,7 +85,7 @@ view HasRoute(route: [Channel], slots: [Slot], today: Int) {
   }
 }
 
-view NoRoute(shown: TaskStatus, ruled_out: [Channel], on.allow: Channel) {
+view NoRoute(shown: TaskStatus, ruled_out: [Channel]) {
   <div class="verdict no-route">
     if shown.standing() is :blocked {
       <h2>"You can't finish this right now"</h2>
@@ -91,7 +96,11 @@ view NoRoute(shown: TaskStatus, ruled_out: [Channel], on.allow: Channel) {
       <div class="row">
         for channel in ruled_out
             if shown.blocked_steps(ruled_out.filter(it => it != channel)).is_empty() {
-          <button on.click={on.allow(channel)}>"Allow steps {channel.phrase}"</button>
+          if channel_picker.has_script {
+            <button on.click={toggle(channel)}>"Allow steps {channel.phrase}"</button>
+          } else {
+            <a class="button" href={toggle_link(channel)}>"Allow steps {channel.phrase}"</a>
+          }
         }
       </div>
     }
