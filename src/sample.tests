@@ -1,5 +1,6 @@
 import test_tabs { BrowserTab, css, open_blank_tab, open_tab }
 import server/scenarios { TestClient, anonymous, start, wait }
+import ../share/status { OptionStatus }
 import ./account { signed_in }
 import ./advice { set_clock }
 import ./main { play }
@@ -13,6 +14,18 @@ pub fn load_sample() -> TestClient {
   editor = signed_in("editor")
   editor.send(Server.sample.load())
   editor
+}
+
+pub fn sample_desk(editor: TestClient, service: Str) -> BrowserTab {
+  tab = editor.open_tab("/desk")
+  tab.click(service)
+  tab
+}
+
+// As visitors are sent it.
+pub fn sample_option(step: Str, channel: Channel) -> OptionStatus {
+  steps = anonymous().send(Server.visitors.all_routes([])).flat_map(it => it.task.steps)
+  steps.first_where(it => it.title == step)?.option(channel) else panic("there's no such option")
 }
 
 test "an editor loads the sample into an empty portal, and only once" with scenarios, test_tabs {
