@@ -4,6 +4,9 @@ import server/scenarios { TestClient, kill, main_host, start, wait }
 import ../share/findings { Outage }
 import ./main { play }
 import ./sample { load_sample, sample_desk, sample_option }
+import ./town { Town, broken, new_town }
+import ./reports
+import ./undo
 
 with scenarios, test_tabs
 
@@ -75,5 +78,57 @@ test "a tile that was selected before a restart that kept its data can still be 
     wait(10s)
     tab.click("Report working")
     expect sample_option("Find your ticket", :phone).condition() is :working
+  })
+}
+
+// ## Whatever was lost, and whatever came after
+
+// Every outage reads the same, and an undo brings back an earlier report with its time. So an
+// option can come to look just as it did, after just as many reports.
+type Event = outage | working | undo
+
+// `sent` has the reports that are still to be undone. Returns whether anything was saved.
+fn happen(town: Town, events: [Event], edit sent: List<Text>) -> Bool {
+  var is_changed = false
+  for event in events {
+    if event is :undo {
+      id = sent.pop() else continue
+      town.ann.send(Server.undo.report(id))
+    } else {
+      finding = if event is :outage { broken } else { :working }
+      sent.push(town.ann.send(Server.reports.send([town.latest("Pay", :online)], finding)))
+    }
+
+    is_changed = true
+  }
+
+  is_changed
+}
+
+const histories: List<List<Event>> = [[], [:outage], [:working], [:undo], [:outage, :undo]]
+
+test "an old screen's report is saved just if the one that it showed is still the latest" {
+  set_time_limit(5m)
+  (kept, lost, later) = (each(histories[..2]), each(histories), each(histories))
+  play(() => {
+    town = new_town()
+    var sent = List<Text>()
+    _ = happen(town, kept, edit sent)
+    backup = back_up()
+    var lost_sent = copy sent
+    is_lost = happen(town, lost, edit lost_sent)
+    tab = town.ann.open_tab("/desk")
+    tab.click("Renew a permit: Pay online")
+
+    backup.restore()
+    is_overtaken = happen(town, later, edit sent)
+    latest = town.option("Pay", :online)
+    wait(10s)
+    send_outage(tab, "From the old screen.")
+    if is_lost or is_overtaken {
+      expect town.option("Pay", :online) == latest
+    } else {
+      expect town.option("Pay", :online)?.outage()?.note == "From the old screen."
+    }
   })
 }
