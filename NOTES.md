@@ -25,7 +25,7 @@ An *option* is one way to do one step: online, by phone or at a counter. Those t
 
 ### Reports
 - Only a service's own staff can report on its options.
-- An old screen can't overwrite a newer report, even if the option has since changed back.
+- An old screen can't overwrite a newer report, even if the option has since changed back, or the site has gone back to older data in between.
 - A report on several options never ends or replaces an outage that staff didn't choose.
 - An outage lasts until staff end it. No edit of a task clears it, short of removing the step, even if the editor is on the staff.
 - Only a service's own staff can find out who made a report.
@@ -62,6 +62,7 @@ An *option* is one way to do one step: online, by phone or at a counter. Those t
 - An outage's note and estimate are public. The estimate has to be in the future. Once it has passed, the page says "Taking longer than expected", and the option stays broken.
 - Estimates and report times are in the device's zone. An estimate names that zone, both where it's typed and where it's shown.
 - A report on several options is saved for all of them or for none. After a refusal, the ones that have changed are deselected. The report's dialog then shows them as they are now, and keeps what was typed, so that they can be selected again.
+- If the site goes back to older data, a screen that showed a report which was lost is refused like any old one.
 - Two options share an outage if their notes and estimates are the same. Unless all the selected options share one, or none has any, both buttons first list each outage, unticked. The report goes to the options with no outage and those of the ticked ones, and can't be sent if there are none. The others are untouched, get no history entry, and are deselected with the rest.
 - After a report, the desk says what was reported and on how many options, and offers "Undo". That stays until it's undone, or its sender sends another from that screen, changes service, or leaves or reloads the desk. A report that's refused doesn't count as another, but one that may have been saved does, and Undo is disabled while one is on its way.
 - An undo puts each option back as it was just before the report: working, not confirmed, or in its outage with the same note and estimate, even if that has passed. Each shows its earlier report's time again. Routes and the editor's list follow at once.

@@ -13,11 +13,12 @@ pub data Report { finding: Finding, at: Moment }
 // Visitors are sent all of a report, so it mustn't say who made it.
 pub Report is Json
 
-// An option as a screen showed it. Its revision is 0 if nobody had reported on it.
+// An option as a screen showed it. If nobody had reported on it, it has revision 0 and no stamp.
 pub data SeenOption {
   task_id: Text,
   step_id: Text,
   channel: Channel,
   contact: Contact,
   revision: Int,
+  stamp: Text = "",
 }

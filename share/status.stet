@@ -18,8 +18,15 @@ pub table Standing | label: Str         | tone: Literal {
 }
 
 // `report` is none if there's been none that stands, or if the latest confirmed another address or
-// number. `revision` is how many reports and undos the option has had.
-pub data OptionStatus { key channel: Channel, offer: Offer, report: Report?, revision: Int }
+// number. `revision` is how many reports and undos the option has had, and `stamp` names the
+// latest.
+pub data OptionStatus {
+  key channel: Channel,
+  offer: Offer,
+  report: Report?,
+  revision: Int,
+  stamp: Text,
+}
 
 pub data StepStatus { key id: Text, title: Text, guidance: Text, options: List<OptionStatus> }
 

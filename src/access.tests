@@ -15,6 +15,7 @@ import ./services
 import ./reports
 import ./sample
 import ./undo
+import ./overview
 
 // This finds each export by itself, and fails if someone can see or change what's another's, or use
 // what's only for editors.
@@ -160,7 +161,8 @@ fn set_up_users(name: Str) -> Customer {
   contact = "https://town.example/apply"
   seen = SeenOption { task_id, step_id, channel: :online, contact, revision: 0 }
   user.send(Server.undo.report(user.send(Server.reports.send([seen], :working))))
-  _ = user.send(Server.reports.send([SeenOption { ..seen, revision: 2 }], :working))
+  stamp = editor.send(Server.overview.one_task(task_id)).steps[0].options[0].stamp
+  _ = user.send(Server.reports.send([SeenOption { ..seen, revision: 2, stamp }], :working))
 
   Customer {
     people: [user],

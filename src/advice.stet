@@ -127,7 +127,7 @@ pub spec fn can_do(
 }
 
 // A visitor acts on the addresses and numbers that are sent with a route, and the desk sends back
-// the revisions. So all of it has to be what's saved.
+// the revisions and stamps. So all of it has to be what's saved.
 pub spec fn is_as_saved(shown: TaskStatus, db: State) -> Bool {
   // A new field won't compile until it's listed here.
   TaskStatus { id, title, summary, service_name, is_published, steps } = shown
@@ -152,6 +152,7 @@ spec fn is_step_as_saved(shown: StepStatus, db: State, task_id: Str, saved: Step
       is_for_another = latest?.finding == :working and latest?.contact != option.offer.contact
       saved.details.offer(option.channel) == option.offer
         and option.revision == (latest?.revision else 0)
+        and option.stamp == (latest?.stamp else "")
         and if latest?.finding is none or is_for_another {
           option.report is none
         } else {
@@ -314,7 +315,8 @@ fn step_status(db: State, task_id: Str, step: Step) -> StepStatus {
     offer = try step.details.offer(channel)
     latest = db.reports.get(option_key(task_id, step.id, channel))
     report = report_on(offer, latest)
-    some(OptionStatus { channel, offer, report, revision: latest?.revision else 0 })
+    (revision, stamp) = (latest?.revision else 0, latest?.stamp else "")
+    some(OptionStatus { channel, offer, report, revision, stamp })
   })
 
   StepStatus { id: step.id, title: step.details.title, guidance: step.details.guidance, options }

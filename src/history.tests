@@ -78,10 +78,9 @@ test "no edit of a task changes the history at the desk" (edits: TaskEdits) with
 test "the desk shows a service's latest 200 reports" {
   play(() => {
     town = new_town()
-    pay = town.seen("Pay", :online, 0)
     for revision in 0..201 {
       outage = Outage { note: "{revision}" }
-      _ = town.ann.send(Server.reports.send([SeenOption { ..pay, revision }], :broken(outage)))
+      _ = town.ann.send(Server.reports.send([town.seen("Pay", :online, revision)], :broken(outage)))
     }
 
     expect town.ann.send(Server.history.recent(town.parking)).map(it => it.finding)

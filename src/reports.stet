@@ -86,7 +86,8 @@ fn id_of(seen: SeenOption) -> OptionId {
 }
 
 spec fn is_latest(db: State, seen: SeenOption) -> Bool {
-  seen.revision == (db.reports.row(key_of(seen))?.revision else 0)
+  latest = db.reports.row(key_of(seen))
+  seen.revision == (latest?.revision else 0) and seen.stamp == (latest?.stamp else "")
 }
 
 // The option is listed, on a task of a service that this user works for. Unless the finding is an
@@ -118,12 +119,14 @@ pub fn save(
     check_option(db, tx.user_id, seen, finding_for(seen))
   }
 
+  stamp = tx.new_id()
   for seen in options {
     report = SavedReport {
       finding: finding_for(seen),
       at: tx.now,
       revision: seen.revision + 1,
       contact: seen.contact,
+      stamp,
     }
 
     db.put_report(key_of(seen), report)
@@ -142,7 +145,8 @@ fn check_option(db: State, user_id: Str, seen: SeenOption, finding: Finding) {
     else fail calls.invalid("An editor has removed one of those options, so nothing was saved.")
 
   option: Text = "“{step.details.title}” {seen.channel.phrase}"
-  if seen.revision != (db.reports.get(key_of(seen))?.revision else 0) {
+  latest = db.reports.get(key_of(seen))
+  if seen.revision != (latest?.revision else 0) or seen.stamp != (latest?.stamp else "") {
     reason: Text = "there's a newer report on {option}"
     refusal = calls.invalid("Nothing was saved, because {reason}. Read that first.")
     fail refusal.with_code("newer_report")

@@ -262,6 +262,7 @@ fn Model.report_on_all(edit self, town: Town, channel: Channel, finding: Finding
       channel,
       contact,
       revision: it.revision(channel),
+      stamp: town.stamp(it.id, channel),
     }
   }))
 
@@ -312,11 +313,11 @@ fn Model.act_on_step(edit self, town: Town, position: Position, action: StepActi
   match action {
     :report(person, channel, is_working, shown) => {
       finding: Finding = if is_working { :working } else { broken }
-      revision = @steps[at].revision(channel)
+      (revision, stamp) = (@steps[at].revision(channel), town.stamp(saved.id, channel))
       current: Text = @steps[at].contacts.get(channel) else "None"
       contact: Text = if shown is some(spelling) { spelled(channel, spelling) } else { current }
       call = Server.reports.send(
-        [SeenOption { task_id: permit, step_id: saved.id, channel, contact, revision }],
+        [SeenOption { task_id: permit, step_id: saved.id, channel, contact, revision, stamp }],
         finding,
       )
       sender = if person is :ann { ann } else { editor }
@@ -335,9 +336,9 @@ fn Model.act_on_step(edit self, town: Town, position: Position, action: StepActi
       }
     }
     :report_from_old_screen(channel) => {
-      revision = @steps[at].revision(channel) - 1
+      (revision, stamp) = (@steps[at].revision(channel) - 1, town.stamp(saved.id, channel))
       contact = spelled(channel, :original)
-      seen = SeenOption { task_id: permit, step_id: saved.id, channel, contact, revision }
+      seen = SeenOption { task_id: permit, step_id: saved.id, channel, contact, revision, stamp }
       could_report = @staff.has(:ann) and @steps[at].contacts.has(channel)
       expect ann.send(Server.reports.send([seen], :working)) fails e
         and (e.code == "newer_report") == could_report

@@ -74,11 +74,18 @@ pub proof fn keys_differ(a: (Text, Text, Channel), b: (Text, Text, Channel)) {
   claim (option_key(a.0, a.1, a.2) == option_key(b.0, b.1, b.2)) == (a == b)
 }
 
-// `revision` counts an option's reports and undos, starting from 1. It never goes back, so undoing
-// an option's only report leaves a row whose `finding` is none. `contact` is the address or number
-// that the sender was shown. It's only none until `fill_in_contacts` has run on an earlier
-// release's row.
-pub data SavedReport { finding: Finding?, at: Moment, revision: Int, contact: Text? = none }
+// `revision` counts an option's reports and undos, starting from 1, so undoing an option's only
+// report leaves a row whose `finding` is none. If the site goes back to older data, that count can
+// be reached again. So each report or undo also has a `stamp`, which is a new id, and is "" on an
+// earlier release's row. `contact` is the address or number that the sender was shown. It's only
+// none until `fill_in_contacts` has run on an earlier release's row.
+pub data SavedReport {
+  finding: Finding?,
+  at: Moment,
+  revision: Int,
+  contact: Text? = none,
+  stamp: Text = "",
+}
 
 pub data OptionId { task_id: Text, step_id: Text, channel: Channel }
 
@@ -175,7 +182,7 @@ pub State is saved_state.Stored {
     kept_service = tx.keeps_rule("a task stays with its service", stays_with_service)
     proved require kept_service
 
-    // Nobody reports anything in this change, so three of the rules below let it through.
+    // Nobody reports anything in this change, so four of the rules below let it through.
     is_upgrade = reports.all_changes(before.reports, (key, latest, report) => {
       latest is some(it) and it.contact is none and report == before.with_contact(key, it)
     })
@@ -197,6 +204,13 @@ pub State is saved_state.Stored {
 
     kept_order = tx.keeps_rule("a report follows the latest one", follows_latest)
     proved require kept_order
+
+    // Later ids sort after earlier ones, so this also refuses a stamp that an undo has put back.
+    is_stamped = is_upgrade or reports.all_changes(before.reports, (_, latest, report) => {
+      report is none or (report?.stamp else "") > (latest?.stamp else "")
+    })
+
+    tx.guard_rule("a report has a new stamp", is_stamped)
 
     // An editor may be on the staff too, so the rules above would let an edit end an outage. The
     // sample only reports on the tasks that it adds.

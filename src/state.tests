@@ -16,6 +16,7 @@ fn sample_state() -> State {
     finding: broken,
     at: Moment.epoch(),
     revision: 2,
+    stamp: "b",
   })
 
   sample.history.insert(("parking", "1"), entry_by("ann"))
@@ -40,8 +41,8 @@ fn entry_by(author_id: Str) -> Private<HistoryEntry> {
 
 const pay_online = option_key("permit", "pay", :online)
 
-fn end_outage(edit db: State, revision: Int) {
-  db.reports.put(pay_online, SavedReport { finding: :working, at: Moment.epoch(), revision })
+fn end_outage(edit db: State, revision: Int, stamp: Str = "c") {
+  db.reports.put(pay_online, SavedReport { finding: :working, at: Moment.epoch(), revision, stamp })
   db.history.put(("parking", "2"), entry_by("ann"))
 }
 
@@ -153,6 +154,11 @@ test "a report follows the latest one" {
   expect is_allowed("ann", db => end_outage(edit db, revision)) == (revision == 3)
 }
 
+test "a report has a new stamp" {
+  stamp = each("", "a", "b", "c")
+  expect is_allowed("ann", db => end_outage(edit db, 3, stamp: stamp)) == (stamp == "c")
+}
+
 test "an editor who is on the staff can report, but not as part of an edit" {
   published = Task { ..task_of("parking"), is_published: true }
   expect is_allowed("fay", db => end_outage(edit db, 3))
@@ -175,7 +181,7 @@ test "an editor can't join a service and report on it in one change" {
 
 test "an edit can only confirm an option of a task that it adds" {
   task_id = each("permit", "new")
-  first = SavedReport { finding: :working, at: Moment.epoch(), revision: 1 }
+  first = SavedReport { finding: :working, at: Moment.epoch(), revision: 1, stamp: "c" }
   steps: List<Step> = [Step { id: "pay", details: step("Pay", [:online, :phone]) }]
   is_saved = is_allowed("fay", db => {
     db.tasks.put(task_id, Task { ..task_of("parking"), steps })

@@ -8,6 +8,7 @@ import ../share/status { OptionStatus }
 import ./account { signed_in }
 import ./people { invited }
 import ./tasks { add_draft, outline_of, publish, step }
+import ./overview
 import ./reports
 import ./visitors
 import ./services
@@ -86,11 +87,17 @@ pub fn with_offer(take details: StepDetails, channel: Channel, offer: Offer) -> 
   details
 }
 
-// One of the permit's options, as a screen would have shown it at that revision.
+// One of the permit's options, as it's shown now, but at that revision.
 pub fn Town.seen(self, title: Str, channel: Channel, revision: Int) -> SeenOption {
   saved = @step(title)
   contact = saved.details.offer(channel)?.contact else "Nowhere"
-  SeenOption { task_id: @permit, step_id: saved.id, channel, contact, revision }
+  stamp = @stamp(saved.id, channel)
+  SeenOption { task_id: @permit, step_id: saved.id, channel, contact, revision, stamp }
+}
+
+pub fn Town.stamp(self, step_id: Str, channel: Channel) -> Text {
+  steps = @editor.send(Server.overview.one_task(@permit)).steps
+  steps.first_where(it => it.id == step_id)?.option(channel)?.stamp else ""
 }
 
 // Ann reports from a screen that's up to date.

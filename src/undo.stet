@@ -45,7 +45,11 @@ export mutation report(edit db: State, edit tx: Tx, id: Text) {
   replaced = access.own_report(db, tx.user_id, id).replaced
   for option, earlier in replaced { check_option(db, tx.user_id, option, earlier) }
 
-  for option, earlier in replaced { db.put_report(option.key(), restored(earlier, tx.now)) }
+  stamp = tx.new_id()
+  for option, earlier in replaced {
+    db.put_report(option.key(), restored(earlier, tx.now, stamp))
+  }
+
   for option, earlier in replaced {
     invariant db.history.size() + _rest.size() == (old db).history.size() + replaced.size
 
@@ -91,12 +95,12 @@ fn check_option(db: State, user_id: Str, option: OptionId, earlier: SavedReport?
   }
 }
 
-// Only the revision moves on, so that a screen which missed the undo is refused as any old one is.
-// A "working" keeps the address or number that it confirmed, whichever the option has now.
-fn restored(earlier: SavedReport?, now: Moment) -> SavedReport {
+// Only the revision and the stamp move on, so that a screen which missed the undo is refused as any
+// old one is. A "working" keeps the address or number that it confirmed, whichever the option has.
+fn restored(earlier: SavedReport?, now: Moment, stamp: Str) -> SavedReport {
   revision = revision_after(earlier) + 1
-  if earlier is some(row) { return SavedReport { ..row, revision } }
-  SavedReport { finding: none, at: now, revision, contact: "" }
+  if earlier is some(row) { return SavedReport { ..row, revision, stamp } }
+  SavedReport { finding: none, at: now, revision, contact: "", stamp }
 }
 
 fn record(edit db: State, edit tx: Tx, option: OptionId, earlier: SavedReport?) {

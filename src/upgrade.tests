@@ -96,6 +96,20 @@ test "an earlier release's reports count for the addresses that there were at th
   })
 }
 
+test "an earlier release's report has no stamp, and can be replaced and brought back"
+    with scenarios, test_tabs {
+  scenarios.run(either_release, settings: ["RELEASE=first"] + main.test_settings(), () => {
+    editor = signed_in("editor")
+    editor.send(Server.services.set_staff("parking", id_of(editor, "editor"), true))
+    tab = editor.open_tab("/desk")
+    tab.click("Renew a permit: Pay by phone")
+    tab.click("Report working")
+    expect tab.count(css(".for-phone.is-working")) == 1
+    tab.click("Undo")
+    expect tab.count(css(".for-phone.is-broken")) == 1
+  })
+}
+
 test "a saved address that would now be refused still opens, and its step can be edited"
     with scenarios, test_tabs {
   scenarios.run(either_release, settings: ["RELEASE=first"] + main.test_settings(), () => {

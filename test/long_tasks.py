@@ -18,6 +18,16 @@ def offer(service_id, hours):
     return {"contact": "https://town.example", "timetable_id": timetable_id}
 
 
+def report_on_all(task_id, finding):
+    options = [
+        {"task_id": task_id, "step_id": step["id"], "contact": it["offer"]["contact"]}
+        | {field: it[field] for field in ["channel", "revision", "stamp"]}
+        for step in call("overview/one_task", id=task_id)["steps"]
+        for it in step["options"]
+    ]
+    return call("reports/send", options=options, finding=finding)
+
+
 def check(service_id, step_count, hours_by_channel):
     offers = {channel: offer(service_id, hours) for channel, hours in zip(CHANNELS, hours_by_channel)}
     task_id = call("tasks/add", service_id=service_id, details={"title": "Apply"})
@@ -26,9 +36,7 @@ def check(service_id, step_count, hours_by_channel):
 
     outline = call("tasks/outline", id=task_id)
     call("tasks/set_published", seen=outline, is_published=True)
-    seen = {"task_id": task_id, "contact": "https://town.example", "revision": 0}
-    options = [{**seen, "step_id": step["id"], "channel": it} for step in outline["steps"] for it in CHANNELS]
-    call("reports/send", options=options, finding="working")
+    report_on_all(task_id, "working")
 
     began = time.monotonic()
     route = call("visitors/route", id=task_id, ruled_out=[])["route"]
@@ -36,21 +44,21 @@ def check(service_id, step_count, hours_by_channel):
     print(f"{step_count} steps: {seconds:.3f} s")
     assert route == [route[0]] * step_count, "one channel can do every step at once"
     assert seconds < 1
-    check_undo(task_id, options)
+    check_undo(task_id, 3 * step_count)
 
 
 # Every option's outage is wiped, and comes back. The note is as long as one may be.
-def check_undo(task_id, options):
+def check_undo(task_id, option_count):
     outage = {"broken": {"note": "\N{CONSTRUCTION SIGN}" * 500}}
-    call("reports/send", options=[{**it, "revision": 1} for it in options], finding=outage)
-    slip = call("reports/send", options=[{**it, "revision": 2} for it in options], finding="working")
+    report_on_all(task_id, outage)
+    slip = report_on_all(task_id, "working")
 
     began = time.monotonic()
     call("undo/report", id=slip)
-    print(f"undoing {len(options)} options: {time.monotonic() - began:.3f} s")
+    print(f"undoing {option_count} options: {time.monotonic() - began:.3f} s")
     steps = call("visitors/route", id=task_id, ruled_out=[])["task"]["steps"]
     notes = [it["report"]["finding"]["broken"]["note"] for step in steps for it in step["options"]]
-    assert notes == [outage["broken"]["note"]] * len(options)
+    assert notes == [outage["broken"]["note"]] * option_count
 
 
 with running("America/New_York"):

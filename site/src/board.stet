@@ -15,15 +15,17 @@ pub data Tile { label: Text, seen: SeenOption, status: OptionStatus }
 
 fn Tile.new(shown: TaskStatus, step: StepStatus, status: OptionStatus) -> Tile {
   claim result.status == status
-  claim result.seen.revision == status.revision and result.seen.contact == status.offer.contact
+  claim result.seen.revision == status.revision and result.seen.stamp == status.stamp
+  claim result.seen.contact == status.offer.contact
 
-  OptionStatus { channel, offer, revision, .. } = status
+  OptionStatus { channel, offer, revision, stamp, .. } = status
   seen = SeenOption {
     task_id: shown.id,
     step_id: step.id,
     channel,
     contact: offer.contact,
     revision,
+    stamp,
   }
 
   Tile { label: "{shown.title}: {step.title} {channel.phrase}", seen, status }

@@ -34,7 +34,7 @@ pub view ReportDialog(
   fn send_outage(outage: Outage) { await on.send((@affected, :broken(outage))) }
 
   <dialog.Dialog aria-label={kind.title} on.close={on.close()}>
-    // allow(unchecked-edit): Each option is sent with its revision, which the server checks.
+    // allow(unchecked-edit): Each option is sent with its revision and stamp, which the server checks.
     <form
       on.submit={
         if kind is :outage { await send_outage(form) } else { await on.send((@affected, :working)) }
