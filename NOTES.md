@@ -82,6 +82,7 @@ An *option* is one way to do one step: online, by phone or at a counter. Those t
 - No two services have the same name, whatever its case.
 - The desk stays with the service that was opened, and its address names that. Someone who isn't on its staff, or no longer is, is told so and offered their own.
 - The desk shows a service's latest 200 reports and undos.
+- A table's search finds a row by any status, role or mark that it shows. It looks for each word by itself, anywhere in the row.
 - People join only by an editor's invitation, and may work for several services. Disabling someone takes them off their services, and they can't be added to one until they're enabled. Enabling them doesn't put them back.
 - Each of the sample's services has a "Helpline" and a "Counter" timetable, for all of its options on those channels.
 - The sample can only be loaded while there are no services. It's published at once, so the editor is asked first. They join each of its services.

@@ -7,12 +7,15 @@ import ../../share/status { Condition }
 import ../../src/history { PastReport }
 import ./status_parts { ChannelTag }
 
+// The search reads a row's fields, and not its cells. So `report_words` has what the Report cell
+// says before its note, and `condition` is what that sorts by.
 data Row {
   id: Text,
   at: Moment,
   step: Text,
   channel: Channel,
   condition: Condition,
+  report_words: Text,
   note: Text,
   is_undo: Bool,
   author: Text,
@@ -21,12 +24,14 @@ data Row {
 Row is fields.Fields
 
 fn Row.new(report: PastReport) -> Row {
+  condition = Condition.of(report.finding)
   Row {
     id: report.id,
     at: report.at,
     step: "{report.task_title}: {report.step_title}",
     channel: report.channel,
-    condition: Condition.of(report.finding),
+    condition,
+    report_words: if report.is_undo { "Undo Back to {condition.label}" } else { condition.label },
     note: if report.finding is some(:broken(outage)) { outage.note } else { "" },
     is_undo: report.is_undo,
     author: report.author,
@@ -39,7 +44,9 @@ pub view HistoryTable(service_id: Str) {
   live columns = [
     data_table.column("step", "Step", cell_class: "wrap"),
     data_table.column("channel", "Channel"),
-    data_table.column("condition", "Report", cell_class: "wrap", also_shows: ["note"]),
+    data_table.column("condition", "Report", cell_class: "wrap", also_shows: [
+      "report_words", "note",
+    ]),
     data_table.column("author", "By"),
     data_table.column("at", "When"),
   ]

@@ -10,13 +10,28 @@ import ../../src/roles { Role }
 import ../../src/services { ListedService }
 import ./layout { Field, Layout }
 
-data Row { person: Person, services: Text }
+// The search reads a row's fields, and not its cells. So `role` and `mark` hold the words that the
+// Role cell draws.
+data Row { person: Person, role: Text, mark: Text?, services: Text }
 
 Row is fields.Fields
 
 fn Row.new(person: Person, all_services: [ListedService]) -> Row {
   theirs = all_services.filter(service => service.staff_ids.has(person.id))
-  Row { person, services: theirs.map(service => service.name).join(", ") }
+  mark: Text? = if person.is_disabled {
+    "Disabled"
+  } else if person.is_invited {
+    "Invited"
+  } else {
+    none
+  }
+
+  Row {
+    person,
+    role: person.role.label,
+    mark,
+    services: theirs.map(service => service.name).join(", "),
+  }
 }
 
 view PeopleScreen() at "/people" in Layout {
@@ -26,7 +41,7 @@ view PeopleScreen() at "/people" in Layout {
   live columns = [
     data_table.column("person.name", "Name"),
     data_table.column("person.email", "Email"),
-    data_table.column("person.role", "Role"),
+    data_table.column("person.role", "Role", also_shows: ["role", "mark"]),
     data_table.column("services", "Reports for", cell_class: "wrap"),
     data_table.actions_column("Actions"),
   ]
@@ -41,7 +56,7 @@ view PeopleScreen() at "/people" in Layout {
   <DataTable table={@table} label="People">
     view cell(row, field) {
       match field {
-        "person.role" => <RoleCell person={row.person}/>
+        "person.role" => <RoleCell row={row}/>
         "services" if row.services.is_empty() => <a href="/services">"Choose a service"</a>
         "actions" => if row.person.may_change { <PersonMenu person={row.person}/> }
         else => "{@table.cell_text(row, field)}"
@@ -51,13 +66,11 @@ view PeopleScreen() at "/people" in Layout {
   if @is_inviting { <InviteDialog on.close={@is_inviting = false}/> }
 }
 
-view RoleCell(person: Person) {
+view RoleCell(row: Row) {
   <span>
-    "{person.role.label} "
-    if person.is_disabled {
-      <span class="badge danger">"Disabled"</span>
-    } else if person.is_invited {
-      <span class="badge">"Invited"</span>
+    "{row.role} "
+    if row.mark is some(mark) {
+      <span class="badge" class.danger={row.person.is_disabled}>{mark}</span>
     }
   </span>
 }
