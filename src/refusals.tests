@@ -6,7 +6,7 @@ import ../share/catalog { Offer }
 import ./main { play }
 import ./sample { load_sample, sample_desk, sample_option, sample_task }
 import ./tasks { outline_of }
-import ./town { with_offer }
+import ./town { Town, broken, with_offer, working_town }
 
 with scenarios, test_tabs
 
@@ -55,4 +55,61 @@ test "a number that changed under a refused outage doesn't hold it up" {
     send_with_estimate(change_number_after_refusal(load_sample()), "2027-03-01T15:00")
     expect sample_option("Find your ticket", :phone).condition() is :broken
   })
+}
+
+// ## Any change, before or after any refusal
+
+type Change = new_address | new_report
+type Refusal = past_estimate | overtaken_outage | overtaken_working
+type Timing = before_refusal | after_refusal | after_cancel
+
+fn Change.happen(self, town: Town, title: Str) {
+  match self {
+    :new_address => town.set_offer(title, :online, Offer { contact: "https://new.example" })
+    :new_report => town.report(title, :online, :working)
+  }
+
+  wait(2s)
+}
+
+// Ann selects three options, and Pay changes at some point. If it has an outage, she leaves that
+// unticked, so it's selected but isn't sent. Apply is there to be overtaken.
+test "once a report has been refused, just the options that haven't changed stay selected" {
+  set_time_limit(5m)
+  (refusal, change, timing) = (each(Refusal.all), each(Change.all), each(Timing.all))
+  has_outage = each(false, true)
+  play(() => {
+    town = working_town()
+    if has_outage { town.report("Pay", :online, broken) }
+    tab = town.ann.open_tab("/desk")
+    tab.click("All online")
+    if timing is :before_refusal { change.happen(town, "Pay") }
+    if refusal is not :past_estimate { Change.new_report.happen(town, "Apply") }
+
+    tab.click(if refusal is :overtaken_working { "Report working" } else { "Report outage" })
+    if refusal is :past_estimate { tab.type(css("[name=back_by]"), "2027-03-01T08:00") }
+    has_dialog = has_outage or refusal is not :overtaken_working
+    if has_dialog { tab.click("Send report") }
+    wait(2s)
+    if timing is :after_refusal { change.happen(town, "Pay") }
+
+    // A new address doesn't hold up an outage that's being written.
+    if timing is not :after_cancel {
+      is_kept = change is :new_address and refusal is not :overtaken_working
+      expect is_selected(tab, "Pay") == is_kept
+    }
+
+    if has_dialog { tab.click("Cancel") }
+    if timing is :after_cancel { change.happen(town, "Pay") }
+    expect ["Apply", "Pay", "Collect"].map(title => is_selected(tab, title))
+      == [refusal is :past_estimate, false, true]
+
+    wait(1s)
+    tab.click("Report working")
+    expect tab.is_visible("0 options selected") and tab.is_visible("Undo")
+  })
+}
+
+fn is_selected(tab: BrowserTab, title: Str) -> Bool {
+  tab.is_checked(css(".task [aria-label='Renew a permit: {title} online']"))
 }
