@@ -61,7 +61,7 @@ An *option* is one way to do one step: online, by phone or at a counter. Those t
 - Until the server has answered a new choice, the page shows no route, and no count of the tasks that can be finished.
 - An outage's note and estimate are public. The estimate has to be in the future. Once it has passed, the page says "Taking longer than expected", and the option stays broken.
 - Estimates and report times are in the device's zone. An estimate names that zone, both where it's typed and where it's shown.
-- A report on several options is saved for all of them or for none. After a refusal, the ones that have changed are deselected. The report's dialog then shows them as they are now, and keeps what was typed, so that they can be selected again.
+- A report on several options is saved for all of them or for none. After any refusal, the selected ones that have changed are deselected, even those that weren't sent. One that only has a new address or number stays while an outage is being written, and goes when that's canceled. The report's dialog shows the deselected ones as they are now, and keeps what was typed, so that they can be selected again.
 - If the site goes back to older data, a screen that showed a report which was lost is refused like any old one.
 - Two options share an outage if their notes and estimates are the same. Unless all the selected options share one, or none has any, both buttons first list each outage, unticked. The report goes to the options with no outage and those of the ticked ones, and can't be sent if there are none. The others are untouched, get no history entry, and are deselected with the rest.
 - After a report, the desk says what was reported and on how many options, and offers "Undo". That stays until it's undone, or its sender sends another from that screen, changes service, or leaves or reloads the desk. A report that's refused doesn't count as another, but one that may have been saved does, and Undo is disabled while one is on its way.

@@ -118,16 +118,19 @@ view ReportBar(tiles: [Tile], hours: Hours, edit selected: List<Tile>) {
   // After a refusal, whatever has changed has to be read and selected again. The news of what that
   // is may come later than the refusal. A new address doesn't hold up an outage that's being
   // written.
-  task deselect_changed {
-    restart on @refused, @current
+  live changed = @selected.filter(
+    tile => @refused.has(tile.seen) and not @current.any(it => {
+      it == tile.seen
+        or (@dialog_kind == :outage
+          and SeenOption { ..it, contact: tile.seen.contact } == tile.seen)
+    })
+  )
 
-    @selected.retain(
-      tile => not @refused.has(tile.seen) or @current.any(it => {
-        it == tile.seen
-          or (@dialog_kind == :outage
-            and SeenOption { ..it, contact: tile.seen.contact } == tile.seen)
-      })
-    )
+  task deselect_changed {
+    restart on @changed
+
+    outdated = @changed
+    @selected.retain(tile => not outdated.has(tile))
   }
 
   fn report(recipients: [Tile], finding: Finding) {
@@ -135,7 +138,7 @@ view ReportBar(tiles: [Tile], hours: Hours, edit selected: List<Tile>) {
     @is_sending = true
     id = await Server.reports.send(sent, finding) catch refusal {
       @is_sending = false
-      @refused = sent
+      @refused = was_selected
 
       // It may have been saved, and then the one before it is no longer the last.
       if refusal.kind is :uncertain { @last = none }
