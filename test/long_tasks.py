@@ -1,7 +1,7 @@
 #!/usr/bin/env python3
 # Times the built server on long tasks whose options have timetables, and on undoing a report on them.
 import time
-from built_server import call, running
+from built_server import call, report_on_all, running
 
 CHANNELS = ["online", "phone", "counter"]
 WEEKDAYS = ["monday", "tuesday", "wednesday", "thursday", "friday"]
@@ -16,16 +16,6 @@ def offer(service_id, hours):
     timetable = {"name": "Hours", "periods": periods}
     timetable_id = call("opening_hours/add", service_id=service_id, timetable=timetable)
     return {"contact": "https://town.example", "timetable_id": timetable_id}
-
-
-def report_on_all(task_id, finding):
-    options = [
-        {"task_id": task_id, "step_id": step["id"], "contact": it["offer"]["contact"]}
-        | {field: it[field] for field in ["channel", "revision", "stamp"]}
-        for step in call("overview/one_task", id=task_id)["steps"]
-        for it in step["options"]
-    ]
-    return call("reports/send", options=options, finding=finding)
 
 
 def check(service_id, step_count, hours_by_channel):
