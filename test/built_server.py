@@ -12,14 +12,14 @@ def call(export, **arguments):
     return json.loads(browser.open(request, timeout=30).read() or "null")
 
 
-def report_on_all(task_id, finding):
-    options = [
+# As a screen that's up to date would send them.
+def options_of(task_id):
+    return [
         {"task_id": task_id, "step_id": step["id"], "contact": it["offer"]["contact"]}
         | {field: it[field] for field in ["channel", "revision", "stamp"]}
         for step in call("overview/one_task", id=task_id)["steps"]
         for it in step["options"]
     ]
-    return call("reports/send", options=options, finding=finding)
 
 
 def wait_for_server():

@@ -1,7 +1,7 @@
 #!/usr/bin/env python3
 # Times the built server on long tasks whose options have timetables, and on undoing a report on them.
 import time
-from built_server import call, report_on_all, running
+from built_server import call, options_of, running
 
 CHANNELS = ["online", "phone", "counter"]
 WEEKDAYS = ["monday", "tuesday", "wednesday", "thursday", "friday"]
@@ -16,6 +16,10 @@ def offer(service_id, hours):
     timetable = {"name": "Hours", "periods": periods}
     timetable_id = call("opening_hours/add", service_id=service_id, timetable=timetable)
     return {"contact": "https://town.example", "timetable_id": timetable_id}
+
+
+def report_on_all(task_id, finding):
+    return call("reports/send", options=options_of(task_id), finding=finding)
 
 
 def check(service_id, step_count, hours_by_channel):
