@@ -1,15 +1,16 @@
 // Finds the route that finishes on the earliest day, and then has the fewest switches. A route has
 // one channel for each step, and `usable` lists the channels that each step could be done by.
 import ./channels { Channel }
+import ./schedule { Schedule }
 import ./site_zone { SiteZone }
 import ./timetables { Timetable, day_of, minutes_a_day }
 
-// Each step has the timetables of those of its options that have one. Times are minutes. From
+// Each step has the schedules of those of its options that have one. Times are minutes. From
 // `cutoff` on, every option counts as open. Only `best_route` sets that, for its own search.
 pub data Openings {
   zone: Frozen<SiteZone>,
   now: Int,
-  timetables: List<Map<Channel, Timetable>>,
+  schedules: List<Map<Channel, Frozen<Schedule>>>,
   cutoff: Int? = none,
 }
 
@@ -26,10 +27,14 @@ pub spec fn Openings.is_timed(self, route: TimedRoute) -> Bool {
   }
 }
 
+pub spec fn Openings.timetable(self, step: Int, channel: Channel) -> Timetable? {
+  @schedules.get(step)?.get(channel)?.timetable
+}
+
 pub spec fn Openings.is_first_open(self, step: Int, channel: Channel, from: Int, at: Int) -> Bool {
   opaque
 
-  timetable = @timetables.get(step)?.get(channel)
+  timetable = @timetable(step, channel)
   if @cutoff is some(cutoff) and at >= cutoff {
     at == max(from, cutoff) and every earlier in from..at { not @zone.is_open(timetable, earlier) }
   } else {
@@ -90,7 +95,7 @@ spec fn wins_on_legs(route: [Channel], other: [Channel], start: Int) -> Bool {
 }
 
 pub fn best_route(usable: [List<Channel>], openings: Openings) -> TimedRoute? {
-  require openings.cutoff is none and openings.timetables.size == usable.size
+  require openings.cutoff is none and openings.schedules.size == usable.size
   claim (result is none) == usable.any(channels => channels.is_empty())
   claim if result is some(best) { is_best(best, usable, openings) }
 
@@ -248,7 +253,7 @@ fn plans_at(
 fn Openings.first_open(self, step: Int, channel: Channel, from: Int) -> Int {
   claim @is_first_open(step, channel, from, result)
 
-  at = @zone.first_open(@timetables[step].get(channel), from)
+  at = @zone.first_open(@schedules[step].get(channel)?.value, from)
   if @cutoff is some(cutoff) { min(at, max(from, cutoff)) } else { at }
 }
 

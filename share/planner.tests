@@ -1,6 +1,6 @@
 import random
 import time
-import ./timetables { DrawnTimetable, is_open_by_calendar, reading_at, weekdays }
+import ./timetables { DrawnTimetable, Timetable, is_open_by_calendar, reading_at, weekdays }
 
 // ## With no timetables
 
@@ -8,8 +8,9 @@ fn untimed_route(usable: [List<Channel>]) -> List<Channel>? {
   best_route(usable, in_utc(0, usable.map(_ => Map<Channel, Timetable>())))?.channels
 }
 
-fn in_utc(now: Int, take timetables: List<Map<Channel, Timetable>>) -> Openings {
-  Openings { zone: Frozen.of(SiteZone { name: "UTC" }), now, timetables }
+fn in_utc(now: Int, timetables: [Map<Channel, Timetable>]) -> Openings {
+  schedules = timetables.map(own => Map.of(own.keys(), it => (it, Frozen.of(Schedule(own[it])))))
+  Openings { zone: Frozen.of(SiteZone { name: "UTC" }), now, schedules }
 }
 
 expect untimed_route([]) == some([])

@@ -59,14 +59,14 @@ pub fn in_order(periods: [Period]) -> List<Period> {
 
 pub fn day_of(reading: Int) -> Int { reading.floor_div(minutes_a_day) }
 
-// Day 0 was a Thursday.
-fn days_after_monday(day: Int) -> Int { (day + 3).floor_mod(7) }
-
 // ## What it means to be open
 
 pub spec fn Timetable.is_open(self, reading: Int) -> Bool {
-  @has_period_at(reading)
-    and every closed in @closed_dates { closed.date.day_number() != reading.floor_div(1440) }
+  @has_period_at(reading) and not @is_closed_on(reading.floor_div(1440))
+}
+
+pub spec fn Timetable.is_closed_on(self, day: Int) -> Bool {
+  any closed in @closed_dates { closed.date.day_number() == day }
 }
 
 spec fn Timetable.has_period_at(self, reading: Int) -> Bool {
@@ -80,57 +80,83 @@ pub spec fn Period.covers(self, reading: Int) -> Bool {
     and start <= reading.floor_mod(1440) < end
 }
 
+pub spec fn Timetable.is_first_open(self, from: Int, reading: Int) -> Bool {
+  from <= reading and @is_open(reading) and every earlier in from..reading { not @is_open(earlier) }
+}
+
+pub spec fn Timetable.is_last_open(self, until: Int, reading: Int) -> Bool {
+  reading <= until
+    and @is_open(reading)
+    and every later in reading + 1..=until { not @is_open(later) }
+}
+
 // ## Working it out
 
-// There always is one, since a timetable has a period, and its closed dates run out.
-pub fn Timetable.first_open(self, from: Int) -> Int {
-  claim from <= result and @is_open(result)
-  claim every reading in from..result { not @is_open(reading) }
-  claim terminates
+const minutes_a_week = 7 * minutes_a_day
 
-  closed_days = @closed_dates.map(it => Int(it.date.day_number())).sorted()
-  var found = @first_in_a_period(from)
-  for passed, day in closed_days {
-    invariant from <= found and @has_period_at(found)
-    invariant every i in 0..passed { closed_days[i] != day_of(found) }
-    invariant every reading in from..found { not @is_open(reading) }
+// Day 0 was a Thursday.
+fn minute_of_week(reading: Int) -> Int { (reading + 3 * minutes_a_day).floor_mod(minutes_a_week) }
 
-    if day == day_of(found) { found = @first_in_a_period((day + 1) * minutes_a_day) }
-  }
+// A period, in minutes from the start of Monday.
+data Span { start: Int, end: Int }
 
-  found
+fn Period.span(self) -> Span {
+  claim 0 <= result.start < result.end <= 10080
+  claim every reading: Int { @covers(reading) == result.covers(reading) }
+
+  midnight = Int(@weekday) * minutes_a_day
+  Span { start: midnight + minutes_in(@start), end: midnight + minutes_until(@end) }
 }
 
-fn Timetable.first_in_a_period(self, from: Int) -> Int {
-  claim from <= result and @has_period_at(result)
-  claim every reading in from..result { not @has_period_at(reading) }
-
-  var first = @periods[0].first_from(from)
-  for done, period in @periods {
-    invariant from <= first and @has_period_at(first)
-    invariant every i in 0..done {
-      every reading in from..first { not @periods[i].covers(reading) }
-    }
-
-    first = min(first, period.first_from(from))
-  }
-
-  first
+spec fn Span.covers(self, reading: Int) -> Bool {
+  @start <= (reading + 4320).floor_mod(10080) < @end
 }
 
-fn Period.first_from(self, from: Int) -> Int {
+// A timetable's periods in order, without its closed dates.
+pub type Week { spans: List<Span> }
+  claim not @spans.is_empty() and every span in @spans { 0 <= span.start < span.end <= 10080 }
+  claim every j in 0..@spans.size {
+    every i in 0..j { @spans[i].end <= @spans[j].start }
+  }
+
+pub spec fn Week.covers(self, reading: Int) -> Bool {
+  any span in @spans { span.covers(reading) }
+}
+
+pub spec fn Week.is_of(self, timetable: Timetable) -> Bool {
+  every reading: Int { @covers(reading) == timetable.has_period_at(reading) }
+}
+
+pub fn Week.new(timetable: Timetable) -> Week {
+  claim result.is_of(timetable)
+
+  Week { spans: in_order(timetable.periods).map(period => period.span()) }
+}
+
+pub fn Week.first_from(self, from: Int) -> Int {
   claim from <= result and @covers(result)
   claim every reading in from..result { not @covers(reading) }
 
-  today = day_of(from)
-  midnight = (today + (Int(@weekday) - days_after_monday(today)).floor_mod(7)) * minutes_a_day
-  start = midnight + minutes_in(@start)
-  if from < midnight + minutes_until(@end) { max(from, start) } else { start + 7 * minutes_a_day }
+  minute = minute_of_week(from)
+  next = @spans.get(@spans.partition_point(span => span.end <= minute))
+  start = next?.start else @spans[0].start + minutes_a_week
+  from + max(start - minute, 0)
+}
+
+pub fn Week.last_until(self, until: Int) -> Int {
+  claim result <= until and @covers(result)
+  claim every reading in result + 1..=until { not @covers(reading) }
+
+  minute = minute_of_week(until)
+  previous = @spans.get(@spans.partition_point(span => span.start <= minute) - 1)
+  end = previous?.end else @spans[@spans.size - 1].end - minutes_a_week
+  until + min(end - 1 - minute, 0)
 }
 
 pub fn Timetable.period_at(self, reading: Int) -> Period? {
   claim if result is some(period) { @periods.has(period) and period.covers(reading) }
   claim result is not none or not @is_open(reading)
 
-  @periods.first_where(period => period.first_from(reading) == reading)
+  minute = minute_of_week(reading)
+  @periods.first_where(period => period.span().start <= minute < period.span().end)
 }

@@ -1,3 +1,5 @@
+import ./schedule { Schedule }
+
 // 2027-03-01 is a Monday.
 pub fn march(day: Int) -> Date { Date.of(2027, 3, day) else panic("March has 31 days") }
 
@@ -30,7 +32,7 @@ pub fn closed_on(timetable: Timetable, dates: [Date]) -> Timetable {
 }
 
 test "a period includes its start but not its end" {
-  helpline = weekdays("Helpline", ["08:00-18:00"])
+  helpline = Schedule(weekdays("Helpline", ["08:00-18:00"]))
   expect helpline.first_open(reading_at(1, "07:59")) == reading_at(1, "08:00")
   expect helpline.first_open(reading_at(1, "08:00")) == reading_at(1, "08:00")
   expect helpline.first_open(reading_at(1, "17:59")) == reading_at(1, "17:59")
@@ -44,17 +46,17 @@ test "a period may end at midnight, or last all day" {
     periods: periods_on([:sunday], [each("22:00-00:00", "00:00-00:00")]),
   }
 
-  expect late.first_open(reading_at(7, "23:59")) == reading_at(7, "23:59")
-  expect day_of(late.first_open(reading_at(8, "00:00"))) == march(14).day_number()
+  expect Schedule(late).first_open(reading_at(7, "23:59")) == reading_at(7, "23:59")
+  expect day_of(Schedule(late).first_open(reading_at(8, "00:00"))) == march(14).day_number()
 }
 
 test "closed dates are passed over, in any order and however many there are" {
   helpline = weekdays("Helpline", ["08:00-18:00"])
   holidays = closed_on(helpline, [march(9), march(1), march(8), march(9), march(11)])
-  expect holidays.first_open(reading_at(6, "21:00")) == reading_at(10, "08:00")
+  expect Schedule(holidays).first_open(reading_at(6, "21:00")) == reading_at(10, "08:00")
 
   three_years = List.filled_by(1092, i => Date.from_day_number(march(1).day_number() + i))
-  expect closed_on(helpline, three_years.reversed()).first_open(reading_at(1, "12:00"))
+  expect Schedule(closed_on(helpline, three_years.reversed())).first_open(reading_at(1, "12:00"))
     == reading_at(1, "08:00") + 1092 * 1440
 }
 
@@ -96,14 +98,18 @@ pub fn is_open_by_calendar(timetable: Timetable, date: Date, time: TimeOfDay) ->
   })
 }
 
-test "the first open minute is the one that trying each minute finds" (
+test "the next and last open minutes are the ones that trying each minute finds" (
   drawn: DrawnTimetable,
   minutes: u16,
 ) {
   (timetable, from) = (drawn.timetable(), reading_at(1, "00:00") + Int(minutes) / 2)
   var at = Moment.from_seconds(60 * from)
   while not is_open_by_calendar(timetable, time.date(at), time.time_of_day(at)) { at += 1m }
-  expect timetable.first_open(from) == at.seconds() / 60
+  expect Schedule(timetable).first_open(from) == at.seconds() / 60
+
+  at = Moment.from_seconds(60 * from)
+  while not is_open_by_calendar(timetable, time.date(at), time.time_of_day(at)) { at -= 1m }
+  expect Schedule(timetable).last_open(from) == at.seconds() / 60
 }
 
 test "periods are refused just if two of them share a half hour" (drawn: List<DrawnPeriod>) {

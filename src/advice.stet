@@ -5,6 +5,7 @@ import ../share/findings { Report }
 import ../share/hours { Hours, Slot }
 import ../share/planner
 import ../share/planner { Openings, TimedRoute }
+import ../share/schedule { Schedule }
 import ../share/status { OptionStatus, StepStatus, TaskStatus }
 import ../share/timetables { Timetable }
 import ./site_clock { SiteClock }
@@ -229,12 +230,9 @@ fn usable_by_step(db: State, id: Str, task: Task, ruled_out: [Channel]) -> List<
 
 fn openings_of(db: State, task: Task, clock: SiteClock) -> Openings {
   claim identical(result.zone, clock.zone) and result.now == clock.now and result.cutoff is none
-  claim result.timetables.size == task.steps.size and every i in 0..task.steps.size {
+  claim result.schedules.size == task.steps.size and every i in 0..task.steps.size {
     every channel: Channel {
-      identical(
-        result.timetables[i].get(channel),
-        saved_timetable(db, task, task.steps[i], channel),
-      )
+      identical(result.timetable(i, channel), saved_timetable(db, task, task.steps[i], channel))
     }
   }
 
@@ -244,13 +242,16 @@ fn openings_of(db: State, task: Task, clock: SiteClock) -> Openings {
     }
   }
 
-  timetables = task.steps.map(step => step_timetables(db, task, step))
-  Openings { zone: clock.zone, now: clock.now, timetables }
+  // A timetable may be large, so the steps that use one share it.
+  ids = Set.of(task.timetable_ids()).keys()
+  by_id = Map.of(ids, id => (id, Frozen.of(Schedule(db.timetable_for(task, id)))))
+  schedules = task.steps.map(step => step_schedules(step, by_id))
+  Openings { zone: clock.zone, now: clock.now, schedules }
 }
 
 fn slots_for(route: TimedRoute, openings: Openings, clock: SiteClock) -> List<Slot> {
   claim result.size == route.times.size and every i in 0..result.size {
-    timetable = openings.timetables.get(i)?.get(route.channels[i])
+    timetable = openings.timetable(i, route.channels[i])
     minute_in(result[i], clock) == route.times[i]
       and if clock.zone.is_open(timetable, route.times[i]) {
         clock.describes(result[i], timetable, route.times[i])
@@ -259,19 +260,26 @@ fn slots_for(route: TimedRoute, openings: Openings, clock: SiteClock) -> List<Sl
 
   List.filled_by(
     route.times.size,
-    i => clock.slot(openings.timetables[i].get(route.channels[i]), route.times[i]),
+    i => clock.slot(openings.schedules[i].get(route.channels[i])?.timetable, route.times[i]),
   )
 }
 
-fn step_timetables(db: State, task: Task, step: Step) -> Map<Channel, Timetable> {
+fn step_schedules(
+  step: Step,
+  by_id: Map<Text, Frozen<Schedule>>,
+) -> Map<Channel, Frozen<Schedule>> {
   claim every channel: Channel {
-    result.get(channel) == saved_timetable(db, task, step, channel)
+    if step.details.offer(channel)?.timetable_id is some(id) {
+      by_id.has(id) and identical(result.get(channel), by_id.get(id))
+    } else {
+      not result.has(channel)
+    }
   }
 
-  var found = Map<Channel, Timetable>()
+  var found = Map<Channel, Frozen<Schedule>>()
   for channel in Channel.all {
     id = step.details.offer(channel)?.timetable_id else continue
-    found[channel] = db.timetable_for(task, id)
+    found[channel] = by_id[id]
   }
 
   found

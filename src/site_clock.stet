@@ -3,6 +3,7 @@ import settings
 import settings { Given }
 import tzdata
 import ../share/hours { Hours, SiteTime, Slot, TimetableStatus }
+import ../share/schedule { Schedule }
 import ../share/site_zone { Era, SiteZone }
 import ../share/timetables { Timetable, day_of }
 
@@ -38,7 +39,7 @@ pub fn SiteClock.hours(self, timetables: [(Text, Timetable)]) -> Hours {
 fn SiteClock.status_of(self, id: Str, timetable: Timetable) -> TimetableStatus {
   claim result.id == id and result.timetable == timetable and @says_when_it_opens(result)
 
-  minute = @zone.first_open(timetable, @now)
+  minute = @zone.first_open(Schedule(timetable), @now)
   TimetableStatus {
     id,
     timetable,

@@ -10,7 +10,7 @@ fn new_york() -> SiteZone { zone_named("America/New_York") else panic("that's a 
 // When something that's only open on Sundays next opens in New York. Both times are in UTC.
 fn next_open(span: Str, from: Str) -> Moment {
   timetable = Timetable { name: "Night", periods: periods_on([:sunday], [span]) }
-  Moment.from_seconds(60 * new_york().first_open(timetable, minute_of(utc(from))))
+  Moment.from_seconds(60 * new_york().first_open(Schedule(timetable), minute_of(utc(from))))
 }
 
 expect zone_named("Mars/Olympus_Mons") is none
@@ -38,7 +38,7 @@ test "a zone's readings are the time zone library's, in any year" (minutes: u32)
 }
 
 // Havana's clocks change at midnight, on the same day as New York's.
-test "the first open minute in a zone is the one that trying each minute finds" (
+test "the next and last open minutes in a zone are the ones that trying each minute finds" (
   drawn: DrawnTimetable,
   minutes: u16,
 ) {
@@ -54,7 +54,14 @@ test "the first open minute in a zone is the one that trying each minute finds" 
     at += 1m
   }
 
-  expect zone_named(name)?.first_open(timetable, minute_of(from)) == minute_of(at)
+  expect zone_named(name)?.first_open(Schedule(timetable), minute_of(from)) == minute_of(at)
+
+  at = from
+  while not is_open_by_calendar(timetable, zone.to_local(at).date, zone.to_local(at).time) {
+    at -= 1m
+  }
+
+  expect zone_named(name)?.last_open(Schedule(timetable), minute_of(from)) == minute_of(at)
 }
 
 test "the server doesn't start in a zone that there isn't" with scenarios {
