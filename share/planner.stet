@@ -2,16 +2,19 @@
 // one channel for each step, and `usable` lists the channels that each step could be done by.
 import ./channels { Channel }
 import ./schedule { Schedule }
-import ./site_zone { SiteZone }
-import ./timetables { Timetable, day_of, minutes_a_day }
+import ./site_zone { SiteZone, days_rise }
+import ./sweeps
+import ./sweeps {
+  Cost, Way, are_heads, are_tails, cost_after, has_head, has_tail, tails_follow, tails_lead_on,
+  ways_meet,
+}
+import ./timetables { Timetable, day_of }
 
-// Each step has the schedules of those of its options that have one. Times are minutes. From
-// `cutoff` on, every option counts as open. Only `best_route` sets that, for its own search.
+// Each step has the schedules of those of its options that have one. Times are minutes.
 pub data Openings {
   zone: Frozen<SiteZone>,
   now: Int,
   schedules: List<Map<Channel, Frozen<Schedule>>>,
-  cutoff: Int? = none,
 }
 
 pub data TimedRoute { channels: List<Channel>, times: List<Int> }
@@ -31,15 +34,14 @@ pub spec fn Openings.timetable(self, step: Int, channel: Channel) -> Timetable? 
   @schedules.get(step)?.get(channel)?.timetable
 }
 
+pub spec fn Openings.is_open(self, step: Int, channel: Channel, minute: Int) -> Bool {
+  @zone.is_open(@timetable(step, channel), minute)
+}
+
 pub spec fn Openings.is_first_open(self, step: Int, channel: Channel, from: Int, at: Int) -> Bool {
   opaque
 
-  timetable = @timetable(step, channel)
-  if @cutoff is some(cutoff) and at >= cutoff {
-    at == max(from, cutoff) and every earlier in from..at { not @zone.is_open(timetable, earlier) }
-  } else {
-    @zone.is_first_open(timetable, from, at)
-  }
+  @zone.is_first_open(@timetable(step, channel), from, at)
 }
 
 // The time once `count` steps are done.
@@ -94,64 +96,116 @@ spec fn wins_on_legs(route: [Channel], other: [Channel], start: Int) -> Bool {
   wins_on_legs(route, other, start + leg)
 }
 
+// Going forward finds when the best route finishes. Going back from then finds what the rest of it
+// can cost from each step. Then it's put together from the start, which settles the legs.
 pub fn best_route(usable: [List<Channel>], openings: Openings) -> TimedRoute? {
-  require openings.cutoff is none and openings.schedules.size == usable.size
+  require openings.schedules.size == usable.size
   claim (result is none) == usable.any(channels => channels.is_empty())
   claim if result is some(best) { is_best(best, usable, openings) }
 
   if usable.any(channels => channels.is_empty()) { return none }
 
-  // A route that's still going at the cutoff ends on a later day than this one, whatever the zone.
-  // So it loses however it's timed from there, and the search needn't follow it any further.
-  quick = quickest_route(usable, openings)
-  last_day = day_of(openings.zone.reading_at(quick.times.last() else openings.now))
-  cutoff = (last_day + 2) * minutes_a_day
-  shortened = Openings { ..openings, cutoff }
-  best = search(usable, shortened)
-  proof cutoff_keeps_best(best, quick, usable, openings, shortened, cutoff)
-  best
-}
-
-// Takes whichever option is open first at each step.
-fn quickest_route(usable: [List<Channel>], openings: Openings) -> TimedRoute {
-  claim is_possible(result, usable, openings)
-
+  heads = sweeps.heads(usable, openings)
+  goal = heads[usable.size].min_by(head => rank_of(head, openings.zone))
+    else panic("each step has a channel")
+  tails = sweeps.tails(-goal.slack, usable, openings)
   var route = TimedRoute { channels: [], times: [] }
-  for i, channels in usable {
-    invariant route.channels.size == i and openings.is_timed(route)
-    invariant every done in 0..i { usable[done].has(route.channels[done]) }
+  for step in 0..usable.size {
+    invariant route.channels.size == step
+      and openings.is_timed(route)
+      and follows(route, tails, openings)
+    invariant every done in 0..step { usable[done].has(route.channels[done]) }
 
     ready = route.times.last() else openings.now
-    channel =
-      channels.min_by(it => openings.first_open(i, it, ready)) else panic("each step has a channel")
+    channel = best_channel(step, route.channels.last(), ready, tails, openings)
     route.channels.push(channel)
-    route.times.push(openings.first_open(i, channel, ready))
+    route.times.push(openings.first_open(step, channel, ready))
   }
 
-  route
-}
-
-fn search(usable: [List<Channel>], openings: Openings) -> TimedRoute {
-  claim is_best(result, usable, openings)
-
-  plans = plans_for(usable, openings)
-  var route = TimedRoute { channels: [], times: [] }
-  for i in 0..usable.size {
-    invariant route.channels.size == i and follows(route, plans, usable, openings)
-
-    ready = route.times.last() else openings.now
-    next = best_after(route.channels.last(), plans[i][ready]) else panic("each step has a channel")
-    route.channels.push(next.channel)
-    route.times.push(next.at)
-  }
-
+  prove is_goal(goal, heads, usable, openings)
   prove every other: TimedRoute {
     if is_possible(other, usable, openings) { wins(route, other, openings) }
   } by {
-    if is_possible(other, usable, openings) { beats_any(route, other, plans, usable, openings) }
+    if is_possible(other, usable, openings) {
+      beats_any(
+        Search { usable, openings, deadline: -goal.slack, tails },
+        goal,
+        heads,
+        route,
+        other,
+      )
+    }
   }
 
   route
+}
+
+// The day, the cost and the finish of a way to do all of the steps.
+fn rank_of(head: Way, zone: SiteZone) -> (Int, Cost, Int) {
+  (day_of(zone.reading_at(-head.slack)), head.cost(), -head.slack)
+}
+
+// It stays on the same channel if that costs no more, and otherwise starts the longest leg.
+fn best_channel(
+  step: Int,
+  previous: Channel?,
+  ready: Int,
+  tails: [List<Way>],
+  openings: Openings,
+) -> Channel {
+  claim is_best_channel(result, step, previous, ready, tails, openings)
+
+  channels = cheapest_channels(tails[step], previous, ready)
+  if previous is some(same) and channels.has(same) { return same }
+  channels.min_by(it => (-longest_leg(step, it, ready, tails, openings), Int(it)))
+    else panic("there's a way to finish in time")
+}
+
+fn longest_leg(
+  start: Int,
+  channel: Channel,
+  ready: Int,
+  tails: [List<Way>],
+  openings: Openings,
+) -> Int {
+  claim result == reach(start, channel, ready, tails, openings)
+
+  var step = start, time = ready
+  loop {
+    invariant reach(start, channel, ready, tails, openings)
+      == step - start + reach(step, channel, time, tails, openings)
+
+    time = openings.first_open(step, channel, time)
+    step += 1
+    if not cheapest_channels(tails[step], channel, time).has(channel) { return step - start }
+  }
+}
+
+// The channels by which to finish in time at the least cost. `previous` is that of the step before.
+fn cheapest_channels(tails: [Way], previous: Channel?, ready: Int) -> List<Channel> {
+  claim every channel: Channel {
+    result.has(channel) == is_cheapest(channel, tails, previous, ready)
+  }
+
+  in_time = tails.filter(tail => ready <= tail.slack)
+  best = in_time.min_by(tail => tail.cost_with(previous)) else return []
+  least = best.cost_with(previous)
+  prove every tail in tails { tail.slack < ready or least <= tail.cost_with(previous) }
+  Channel.all.filter(
+    channel => in_time.any(it => it.channel == channel and it.cost_with(previous) == least)
+  )
+}
+
+pub fn Openings.first_open(self, step: Int, channel: Channel, from: Int) -> Int {
+  claim @is_first_open(step, channel, from, result)
+
+  @zone.first_open(@schedules[step].get(channel)?.value, from)
+}
+
+pub fn Openings.last_open(self, step: Int, channel: Channel, until: Int) -> Int {
+  claim @zone.is_last_open(@timetable(step, channel), until, result)
+
+  @zone.last_open(@schedules[step].get(channel)?.value, until)
 }
 
 pub spec fn is_best(route: TimedRoute, usable: [List<Channel>], openings: Openings) -> Bool {
@@ -185,426 +239,264 @@ pub fn switch_count(route: [Channel]) -> Int {
   count
 }
 
-// The best way to finish a task from some step on, if that step is done by `channel` at `at`. It
-// ends at `finish`, which is on `day`. `leg` is how many steps it stays on that channel.
-data Plan {
-  channel: Channel,
-  at: Int,
-  day: Int,
-  switches: Size,
-  trips: Size,
-  finish: Int,
-  leg: Size,
-}
-
-// For each time when someone could be ready for a step, a plan for each of its channels.
-type Plans = Map<Int, List<Plan>>
-
-// These are worked out from the last step back, and there are only empty lists after that one.
-fn plans_for(usable: [List<Channel>], openings: Openings) -> List<Plans> {
-  claim are_plans(result, usable, openings)
-
-  ready = ready_times(usable, openings)
-  var plans = List.filled(usable.size + 1, Plans())
-  for time in ready[usable.size] { plans[usable.size][time] = [] }
-  for i in reverse 0..usable.size {
-    plans[i] = plans_at(i, usable[i], ready[i], plans[i + 1], openings)
-  }
-
-  plans
-}
-
-// When someone could be ready for each step, and be done. Each of these is now, the cutoff or
-// a time when something opens, so there are far fewer of them than there are routes.
-fn ready_times(usable: [List<Channel>], openings: Openings) -> List<Set<Int>> {
-  var ready: List<Set<Int>> = [Set.of([openings.now])]
-  for i, channels in usable {
-    var next = Set<Int>()
-    for from in ready[i] {
-      for channel in channels { _ = next.add(openings.first_open(i, channel, from)) }
-    }
-
-    ready.push(next)
-  }
-
-  ready
-}
-
-fn plans_at(
-  step: Int,
-  channels: [Channel],
-  ready: Set<Int>,
-  later: Plans,
-  openings: Openings,
-) -> Plans {
-  claim are_step_plans(result, step, channels, later, openings)
-
-  var plans = Plans()
-  for from in ready {
-    plans[from] = channels.map(channel => {
-      at = openings.first_open(step, channel, from)
-      Plan(channel, at, later[at], openings.zone)
-    })
-  }
-
-  plans
-}
-
-fn Openings.first_open(self, step: Int, channel: Channel, from: Int) -> Int {
-  claim @is_first_open(step, channel, from, result)
-
-  at = @zone.first_open(@schedules[step].get(channel)?.value, from)
-  if @cutoff is some(cutoff) { min(at, max(from, cutoff)) } else { at }
-}
-
-fn Plan.new(channel: Channel, at: Int, later: [Plan], zone: SiteZone) -> Plan {
-  claim result.channel == channel and result.at == at and is_least(result, later, zone)
-
-  trip = if channel is :counter { 1 } else { 0 }
-  next = best_after(channel, later) else {
-    day = day_of(zone.reading_at(at))
-    return Plan { channel, at, day, switches: 0, trips: trip, finish: at, leg: 1 }
-  }
-
-  if next.channel == channel { return Plan { ..next, at, leg: next.leg + 1 } }
-  Plan { ..next, channel, at, switches: next.switches + 1, trips: next.trips + trip, leg: 1 }
-}
-
-// Which of a step's plans to go on with. `previous` is the channel of the step before, if any.
-fn best_after(previous: Channel?, plans: [Plan]) -> Plan? {
-  claim (result is none) == plans.is_empty()
-  claim if result is some(best) { plans.has(best) and ranks_first(best, previous, plans) }
-
-  plans.min_by(plan => plan.rank_after(previous))
-}
-
-// Leaving a counter completes one more trip, and staying on a channel makes its leg longer.
-fn Plan.rank_after(self, previous: Channel?) -> (Int, Int, Int, Int, Int, Int, Int) {
-  switch = if previous == @channel { 0 } else { 1 }
-  trip = if previous == :counter { switch } else { 0 }
-  (@day, @switches + switch, @trips + trip, @finish, switch, -@leg, Int(@channel))
-}
-
 // ## Why no route is better
 
-// A cost is the day, the switches, the trips, the finish and the negated length of the first leg,
-// so less is better.
-spec fn cost_from(route: TimedRoute, start: Int, openings: Openings) -> (Int, Int, Int, Int, Int) {
-  (channels, finish) = (route.channels, openings.finish(route))
-  switches = switches_in(channels, channels.size) - switches_in(channels, start + 1)
-  (
-    openings.zone.day(finish),
-    switches,
-    trips_from(channels, start),
-    finish,
-    -leg_from(channels, start),
-  )
-}
-
-spec fn Plan.cost(self) -> (Int, Int, Int, Int, Int) { (@day, @switches, @trips, @finish, -@leg) }
-
-// What it costs to do one step by `channel`, and then this plan.
-spec fn Plan.cost_after(self, channel: Channel) -> (Int, Int, Int, Int, Int) {
-  if channel == @channel { return (@day, @switches, @trips, @finish, -@leg - 1) }
-  (@day, @switches + 1, @trips + (if channel is :counter { 1 } else { 0 }), @finish, -1)
-}
-
-// A plan costs as much as the cheapest way on to one of the next step's.
-spec fn is_least(plan: Plan, later: [Plan], zone: SiteZone) -> Bool {
-  if later.is_empty() {
-    trips = if plan.channel is :counter { 1 } else { 0 }
-    return plan.cost() == (zone.day(plan.at), 0, trips, plan.at, -1)
-  }
-
-  plan.leg >= 1
-    and (any next in later { plan.cost() == next.cost_after(plan.channel) })
-    and every next in later { plan.cost() <= next.cost_after(plan.channel) }
-}
-
-spec fn are_plans(plans: [Plans], usable: [List<Channel>], openings: Openings) -> Bool {
-  plans.size == usable.size + 1
-    and (every _, found in plans[usable.size] { found.is_empty() })
-    and every i in 0..usable.size {
-      are_step_plans(plans[i], i, usable[i], plans[i + 1], openings)
-    }
-}
-
-spec fn are_step_plans(
-  plans: Plans,
-  step: Int,
-  channels: [Channel],
-  later: Plans,
-  openings: Openings,
-) -> Bool {
-  every from, found in plans { are_plans_from(found, from, step, channels, later, openings) }
-}
-
-// There's a plan for just the step's own channels. Each is as soon as it can be, and is the least.
-spec fn are_plans_from(
-  found: [Plan],
-  from: Int,
-  step: Int,
-  channels: [Channel],
-  later: Plans,
-  openings: Openings,
-) -> Bool {
-  (every channel in channels {
-    any plan in found { plan.channel == channel }
-  })
-    and every plan in found {
-      channels.has(plan.channel)
-        and openings.is_first_open(step, plan.channel, from, plan.at)
-        and later.get(plan.at) is some(next)
-        and is_least(plan, next, openings.zone)
-    }
-}
-
-spec fn ranks_first(best: Plan, previous: Channel?, plans: [Plan]) -> Bool {
-  every plan in plans { best.rank_after(previous) <= plan.rank_after(previous) }
-}
-
-// The plans for a step, for someone who has come to it by this route.
-spec fn plans_on(route: TimedRoute, step: Int, plans: [Plans], openings: Openings) -> [Plan] {
-  plans.get(step)?.get(openings.time_after(route, step)) else []
-}
-
-// So far, `route` has gone on with the best plan at each step.
-spec fn follows(
-  route: TimedRoute,
-  plans: [Plans],
-  usable: [List<Channel>],
-  openings: Openings,
-) -> Bool {
-  route.times.size == route.channels.size <= usable.size < plans.size
-    and every i in 0..route.channels.size {
-      found = plans_on(route, i, plans, openings)
-      any plan in found {
-        plan.channel == route.channels[i]
-          and plan.at == route.times[i]
-          and ranks_first(plan, route.channels.get(i - 1), found)
-      }
-    }
-}
-
-// An option is first open at only one time.
-proof fn has_one_time(openings: Openings, step: Int, channel: Channel, from: Int, a: Int, b: Int) {
-  require openings.is_first_open(step, channel, from, a)
-  require openings.is_first_open(step, channel, from, b)
-  claim a == b
-}
-
-// No route does better from a step on than the plan for its channel there.
-proof fn plan_is_least(
-  other: TimedRoute,
-  plans: [Plans],
-  usable: [List<Channel>],
-  openings: Openings,
-  at: Int,
-) {
-  require are_plans(plans, usable, openings) and is_possible(other, usable, openings)
-  require 0 <= at < usable.size and plans[at].has(openings.time_after(other, at))
-  claim every plan in plans_on(other, at, plans, openings) {
-    if plan.channel == other.channels[at] { plan.cost() <= cost_from(other, at, openings) }
-  }
-
-  plan_has_its_time(other, plans, usable, openings, at)
-  if at + 1 < usable.size { plan_is_least(other, plans, usable, openings, at + 1) }
-}
-
-// Any route keeps to the times that there are plans for.
-proof fn plan_has_its_time(
-  other: TimedRoute,
-  plans: [Plans],
-  usable: [List<Channel>],
-  openings: Openings,
-  at: Int,
-) {
-  require are_plans(plans, usable, openings) and is_possible(other, usable, openings)
-  require 0 <= at < usable.size and plans[at].has(openings.time_after(other, at))
-  claim any plan in plans_on(other, at, plans, openings) { plan.channel == other.channels[at] }
-  claim plans[at + 1].has(other.times[at])
-  claim every plan in plans_on(other, at, plans, openings) {
-    if plan.channel == other.channels[at] {
-      plan.at == other.times[at]
-        and is_least(plan, plans_on(other, at + 1, plans, openings), openings.zone)
+// No way to finish in time costs less than one that begins with this channel.
+spec fn is_cheapest(channel: Channel, tails: [Way], previous: Channel?, ready: Int) -> Bool {
+  any tail in tails {
+    tail.channel == channel and ready <= tail.slack and every other in tails {
+      other.slack < ready or tail.cost_with(previous) <= other.cost_with(previous)
     }
   }
+}
 
-  prove every plan in plans_on(other, at, plans, openings) {
-    if plan.channel == other.channels[at] { plan.at == other.times[at] }
-  } by {
-    has_one_time(
-      openings,
-      at,
-      plan.channel,
-      openings.time_after(other, at),
-      plan.at,
-      other.times[at],
+// What follows is about the routes that end by one deadline.
+spec data Search { usable: [List<Channel>], openings: Openings, deadline: Int, tails: [List<Way>] }
+
+spec fn Search.has(self, route: TimedRoute) -> Bool {
+  are_tails(@tails, @deadline, @usable, @openings) and is_possible(route, @usable, @openings)
+}
+
+// From step `start` on, the route takes one of the cheapest channels each time.
+spec fn Search.is_thrifty(self, route: TimedRoute, start: Int) -> Bool {
+  every i in start..@usable.size {
+    is_cheapest(
+      route.channels[i],
+      @tails[i],
+      route.channels.get(i - 1),
+      @openings.time_after(route, i),
     )
   }
 }
 
-// A route that follows the plans costs what they say.
-proof fn plan_is_met(
-  route: TimedRoute,
-  plans: [Plans],
-  usable: [List<Channel>],
-  openings: Openings,
-  at: Int,
-) {
-  require are_plans(plans, usable, openings) and follows(route, plans, usable, openings)
-  require is_possible(route, usable, openings) and 0 <= at < usable.size
-  claim every plan in plans_on(route, at, plans, openings) {
-    if plan.channel == route.channels[at] { plan.cost() == cost_from(route, at, openings) }
+// After `count` steps, no tail that the route is in time for would cost less than it does.
+spec fn Search.is_least(self, route: TimedRoute, count: Int) -> Bool {
+  every tail in @tails[count] {
+    tail.slack < @openings.time_after(route, count)
+      or cost_after(route, count) <= tail.cost_with(route.channels.get(count - 1))
+  }
+}
+
+proof fn thrifty_is_least(search: Search, route: TimedRoute, count: Int) {
+  require search.has(route) and search.is_thrifty(route, 0) and 0 <= count <= search.usable.size
+  claim search.is_least(route, count)
+  claim count == search.usable.size or search.openings.finish(route) <= search.deadline
+  decreases search.usable.size - count
+
+  if count < search.usable.size {
+    thrifty_is_least(search, route, count + 1)
+    tails_lead_on(route, search.tails, search.usable, search.openings, search.deadline, count)
+    prove is_cheapest(
+      route.channels[count],
+      search.tails[count],
+      route.channels.get(count - 1),
+      search.openings.time_after(route, count),
+    )
+  }
+}
+
+proof fn least_is_thrifty(search: Search, route: TimedRoute, count: Int) {
+  require search.has(route) and search.openings.finish(route) <= search.deadline
+  require 0 <= count <= search.usable.size and search.is_least(route, count)
+  claim search.is_thrifty(route, count)
+  decreases search.usable.size - count
+
+  if count < search.usable.size {
+    has_tail(route, search.tails, search.usable, search.openings, search.deadline, count)
+    prove is_cheapest(
+      route.channels[count],
+      search.tails[count],
+      route.channels.get(count - 1),
+      search.openings.time_after(route, count),
+    )
+    tails_follow(route, search.tails, search.usable, search.openings, search.deadline, count)
+    least_is_thrifty(search, route, count + 1)
+  }
+}
+
+// The time that `first_open` finds, for a recursion that can't call it.
+spec fn Openings.opens(self, step: Int, channel: Channel, from: Int) -> Int {
+  claim every at: Int {
+    if @is_first_open(step, channel, from, at) { result == at }
   }
 
-  plan_has_its_time(route, plans, usable, openings, at)
-  if at + 1 < usable.size { plan_is_met(route, plans, usable, openings, at + 1) }
+  decreases Int.max_value() - from
+
+  if from >= Int.max_value() or @is_open(step, channel, from) { return from }
+  @opens(step, channel, from + 1)
 }
 
-// Where a route's steps from `start` on would rank, if they were a plan.
-spec fn rank_from(
-  route: TimedRoute,
+// For how many steps a thrifty route could stay on this channel.
+spec fn reach(
+  step: Int,
+  channel: Channel,
+  ready: Int,
+  tails: [List<Way>],
+  openings: Openings,
+) -> Int {
+  claim result >= 1
+  decreases tails.size - step
+
+  at = openings.opens(step, channel, ready)
+  if step < 0 or step + 1 >= tails.size or not is_cheapest(channel, tails[step + 1], channel, at) {
+    return 1
+  }
+
+  reach(step + 1, channel, at, tails, openings) + 1
+}
+
+// It's one of the cheapest. Of those, staying wins, then the longer leg, then the earlier channel.
+spec fn is_best_channel(
+  best: Channel,
+  step: Int,
   previous: Channel?,
-  start: Int,
+  ready: Int,
+  tails: [List<Way>],
   openings: Openings,
-) -> (Int, Int, Int, Int, Int, Int, Int) {
-  channel = route.channels.get(start) else return (0, 0, 0, 0, 0, 0, 0)
-  (day, switches, trips, finish, leg) = cost_from(route, start, openings)
-  switch = if previous == channel { 0 } else { 1 }
-  trip = if previous == :counter { switch } else { 0 }
-  (day, switches + switch, trips + trip, finish, switch, leg, Int(channel))
+) -> Bool {
+  is_cheapest(best, tails[step], previous, ready)
+    and (previous == best or every other: Channel {
+      if is_cheapest(other, tails[step], previous, ready) {
+        previous != other
+          and (-reach(step, best, ready, tails, openings), Int(best))
+            <= (-reach(step, other, ready, tails, openings), Int(other))
+      }
+    })
 }
 
-// So if another route comes to a step at the same time, nothing that it does from there would rank
-// before what this does.
-proof fn goes_on_best(
-  route: TimedRoute,
-  other: TimedRoute,
-  plans: [Plans],
-  usable: [List<Channel>],
-  openings: Openings,
-  at: Int,
-) {
-  require are_plans(plans, usable, openings) and follows(route, plans, usable, openings)
-  require is_possible(route, usable, openings) and is_possible(other, usable, openings)
-  require 0 <= at < usable.size and openings.time_after(route, at) == openings.time_after(other, at)
-  claim rank_from(route, route.channels.get(at - 1), at, openings)
-    <= rank_from(other, route.channels.get(at - 1), at, openings)
-  claim if route.channels[at] == other.channels[at] { route.times[at] == other.times[at] }
-
-  plan_is_met(route, plans, usable, openings, at)
-  plan_has_its_time(other, plans, usable, openings, at)
-  plan_is_least(other, plans, usable, openings, at)
+// So far, the route has taken the best channel at each step.
+spec fn follows(route: TimedRoute, tails: [List<Way>], openings: Openings) -> Bool {
+  every i in 0..route.channels.size {
+    is_best_channel(
+      route.channels[i],
+      i,
+      route.channels.get(i - 1),
+      openings.time_after(route, i),
+      tails,
+      openings,
+    )
+  }
 }
 
-// If another route is level with it from a step on, and has the same channel and time there, it
-// wins on legs.
-proof fn legs_win(
-  route: TimedRoute,
-  other: TimedRoute,
-  plans: [Plans],
-  usable: [List<Channel>],
-  openings: Openings,
-  at: Int,
-) {
-  require are_plans(plans, usable, openings) and follows(route, plans, usable, openings)
-  require is_possible(route, usable, openings) and is_possible(other, usable, openings)
-  require 0 <= at < usable.size and openings.finish(route) == openings.finish(other)
+// No thrifty route's leg goes beyond its reach, and those of one that follows go all the way.
+proof fn leg_is_in_reach(search: Search, route: TimedRoute, at: Int) {
+  require search.has(route) and search.is_thrifty(route, 0) and 0 <= at < search.usable.size
+
+  spec most = reach(
+    at,
+    route.channels[at],
+    search.openings.time_after(route, at),
+    search.tails,
+    search.openings,
+  )
+  claim leg_from(route.channels, at) <= most
+  claim if follows(route, search.tails, search.openings) { leg_from(route.channels, at) == most }
+
+  decreases search.usable.size - at
+
+  prove search.openings.opens(at, route.channels[at], search.openings.time_after(route, at))
+    == route.times[at]
+  if at + 1 < search.usable.size { leg_is_in_reach(search, route, at + 1) }
+}
+
+// If another thrifty route comes to a step at the same time, and takes the same channel or also
+// starts a leg there, the one that follows wins on legs.
+proof fn legs_win(search: Search, route: TimedRoute, other: TimedRoute, at: Int) {
+  require search.has(route)
+    and search.is_thrifty(route, 0)
+    and follows(route, search.tails, search.openings)
+  require search.has(other) and search.is_thrifty(other, 0) and 0 <= at < search.usable.size
+  require search.openings.time_after(route, at) == search.openings.time_after(other, at)
+  require route.channels.get(at - 1) == other.channels.get(at - 1)
+  claim route.channels.get(at - 1) != other.channels[at] or route.channels[at] == other.channels[at]
   claim if route.channels[at] == other.channels[at]
-      and route.times[at] == other.times[at]
-      and cost_from(route, at, openings).1 == cost_from(other, at, openings).1
-      and trips_from(route.channels, at) == trips_from(other.channels, at) {
+      or route.channels.get(at - 1) != route.channels[at] {
     wins_on_legs(route.channels, other.channels, at)
   }
 
-  if at + 1 < usable.size and route.times[at] == other.times[at] {
-    goes_on_best(route, other, plans, usable, openings, at + 1)
-    legs_win(route, other, plans, usable, openings, at + 1)
+  decreases search.usable.size - at
+
+  ready = search.openings.time_after(route, at)
+  prove is_best_channel(
+    route.channels[at],
+    at,
+    route.channels.get(at - 1),
+    ready,
+    search.tails,
+    search.openings,
+  )
+  prove is_cheapest(other.channels[at], search.tails[at], route.channels.get(at - 1), ready)
+  leg_is_in_reach(search, route, at)
+  leg_is_in_reach(search, other, at)
+  if route.channels[at] == other.channels[at] and at + 1 < search.usable.size {
+    prove route.times[at] == search.openings.opens(at, route.channels[at], ready)
+    prove other.times[at] == search.openings.opens(at, route.channels[at], ready)
+    legs_win(search, route, other, at + 1)
   }
+}
+
+spec fn Openings.rank(self, route: TimedRoute) -> (Int, (Int, Int), Int) {
+  (@zone.day(@finish(route)), cost_after(route, 0), @finish(route))
+}
+
+spec fn is_goal(
+  goal: Way,
+  heads: [List<Way>],
+  usable: [List<Channel>],
+  openings: Openings,
+) -> Bool {
+  are_heads(heads, usable, openings)
+    and heads[usable.size].has(goal)
+    and every head in heads[usable.size] {
+      head_rank(goal, openings.zone) <= head_rank(head, openings.zone)
+    }
+}
+
+spec fn head_rank(head: Way, zone: SiteZone) -> (Int, (Int, Int), Int) {
+  (zone.day(-head.slack), head.cost(), -head.slack)
+}
+
+// No route ranks before the best of the heads.
+proof fn goal_ranks_first(
+  goal: Way,
+  heads: [List<Way>],
+  usable: [List<Channel>],
+  openings: Openings,
+  route: TimedRoute,
+) {
+  require is_goal(goal, heads, usable, openings) and is_possible(route, usable, openings)
+  claim head_rank(goal, openings.zone) <= openings.rank(route)
+
+  has_head(route, heads, usable, openings, usable.size)
+  head = heads[usable.size].first_where(
+    it => -it.slack <= openings.finish(route) and it.cost() <= cost_after(route, 0)
+  ) else return
+  days_rise(openings.zone, -head.slack, openings.finish(route))
 }
 
 proof fn beats_any(
+  search: Search,
+  goal: Way,
+  heads: [List<Way>],
   route: TimedRoute,
   other: TimedRoute,
-  plans: [Plans],
-  usable: [List<Channel>],
-  openings: Openings,
 ) {
-  require are_plans(plans, usable, openings) and follows(route, plans, usable, openings)
-  require is_possible(route, usable, openings) and is_possible(other, usable, openings)
-  claim wins(route, other, openings)
+  require is_goal(goal, heads, search.usable, search.openings) and search.deadline == -goal.slack
+  require search.has(route) and follows(route, search.tails, search.openings) and search.has(other)
+  claim wins(route, other, search.openings)
 
-  if not usable.is_empty() {
-    goes_on_best(route, other, plans, usable, openings, 0)
-    if openings.finish(route) == openings.finish(other) {
-      legs_win(route, other, plans, usable, openings, 0)
-    }
-  }
-}
+  Search { usable, openings, deadline, tails } = search
+  if usable.is_empty() { return }
 
-// ## Why the cutoff changes nothing
-
-proof fn times_rise(route: TimedRoute, openings: Openings, at: Int) {
-  require openings.is_timed(route) and 0 <= at <= route.times.size
-  claim every i in at..=route.times.size { openings.time_after(route, i) <= openings.finish(route) }
-  decreases route.times.size - at
-
-  if at < route.times.size {
-    prove openings.is_first_open(
-      at,
-      route.channels[at],
-      openings.time_after(route, at),
-      route.times[at],
-    )
-    times_rise(route, openings, at + 1)
-  }
-}
-
-// A route that ends before the cutoff has the same times with it as without.
-proof fn same_before_cutoff(
-  route: TimedRoute,
-  openings: Openings,
-  shortened: Openings,
-  cutoff: Int,
-) {
-  require openings.cutoff is none and identical(shortened, Openings { ..openings, cutoff })
-  claim if openings.finish(route) < cutoff { openings.is_timed(route) == shortened.is_timed(route) }
-
-  if openings.is_timed(route) { times_rise(route, openings, 0) }
-  if shortened.is_timed(route) { times_rise(route, shortened, 0) }
-  if openings.finish(route) < cutoff and (openings.is_timed(route) or shortened.is_timed(route)) {
-    prove every i in 0..route.times.size {
-      (channel, from, at) = (route.channels[i], openings.time_after(route, i), route.times[i])
-      openings.is_first_open(i, channel, from, at) == shortened.is_first_open(i, channel, from, at)
-    } by {
-      prove openings.time_after(route, i + 1) < cutoff
-    }
-  }
-}
-
-proof fn cutoff_keeps_best(
-  best: TimedRoute,
-  quick: TimedRoute,
-  usable: [List<Channel>],
-  openings: Openings,
-  shortened: Openings,
-  cutoff: Int,
-) {
-  require openings.cutoff is none and identical(shortened, Openings { ..openings, cutoff })
-  require is_possible(quick, usable, openings) and is_best(best, usable, shortened)
-  require cutoff == (openings.zone.day(openings.finish(quick)) + 2) * 1440
-  claim is_best(best, usable, openings)
-
-  same_before_cutoff(quick, openings, shortened, cutoff)
-  prove is_possible(quick, usable, shortened) and wins(best, quick, shortened)
-  same_before_cutoff(best, openings, shortened, cutoff)
-  prove every other: TimedRoute {
-    if is_possible(other, usable, openings) { wins(best, other, openings) }
-  } by {
-    same_before_cutoff(other, openings, shortened, cutoff)
-    if is_possible(other, usable, openings) and openings.finish(other) < cutoff {
-      prove is_possible(other, usable, shortened) and wins(best, other, shortened)
-    }
+  // The route is as good as the goal.
+  prove search.is_thrifty(route, 0)
+  thrifty_is_least(search, route, 0)
+  ways_meet(heads, tails, usable, openings, deadline, usable.size, goal, tails[usable.size][0])
+  days_rise(openings.zone, openings.finish(route), deadline)
+  prove openings.rank(route) <= head_rank(goal, openings.zone)
+  goal_ranks_first(goal, heads, usable, openings, other)
+  if openings.rank(other) == openings.rank(route) {
+    least_is_thrifty(search, other, 0)
+    legs_win(search, route, other, 0)
   }
 }

@@ -217,7 +217,7 @@ test "a switch is worth making if it catches a counter before it closes" {
 }
 
 // Each switch here could cost a day, so following every route to its end would take gigabytes.
-test "a long task is only searched as far as the day when it can be finished" {
+test "a long task is planned without trying each time that a step could be reached" {
   shifts = [(Channel.online, "08:00-10:00"), (:phone, "11:00-13:00"), (:counter, "14:00-16:00")]
   own = Map.of(shifts, ((channel, span)) => (channel, weekdays("Shift", [span])))
   openings = in_utc(reading_at(1, "10:00"), List.filled(5000, own))

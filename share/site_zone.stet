@@ -1,7 +1,7 @@
 // The site's time zone. A *minute* is an instant, counted from the start of 1970 in UTC. Routes are
 // planned in those, since the clocks skip some readings and repeat others.
 import ./schedule { Schedule }
-import ./timetables { Timetable }
+import ./timetables { Timetable, day_of }
 
 pub type Offset = Int where -1440 <= it <= 1440
 
@@ -9,7 +9,7 @@ pub type Offset = Int where -1440 <= it <= 1440
 pub data Era { until: Int, offset: Offset }
 
 pub data SiteZone { name: Text, eras: List<Era> = [], last_offset: Offset = 0 }
-  where are_in_order(eras)
+  where are_in_order(eras), keeps_days_in_order(eras, last_offset)
 
 fn are_in_order(eras: [Era]) -> Bool {
   claim if result {
@@ -20,6 +20,23 @@ fn are_in_order(eras: [Era]) -> Bool {
 
   for i in 1..eras.size {
     if eras[i - 1].until >= eras[i].until { return false }
+  }
+
+  true
+}
+
+// No change of the clocks takes them back to the day before.
+fn keeps_days_in_order(eras: [Era], last_offset: Offset) -> Bool {
+  claim if result {
+    every i in 0..eras.size {
+      (eras[i].until - 1 + eras[i].offset).floor_div(1440)
+        <= (eras[i].until + (eras.get(i + 1)?.offset else last_offset)).floor_div(1440)
+    }
+  }
+
+  for i, era in eras {
+    next_offset = eras.get(i + 1)?.offset else last_offset
+    if day_of(era.until + next_offset) < day_of(era.until - 1 + era.offset) { return false }
   }
 
   true
@@ -107,4 +124,16 @@ pub fn SiteZone.last_open(self, schedule: read Schedule?, until: Int) -> Int {
 
   prove every minute: Int { minute > end or @reading(minute) == minute + @offset_in(0) }
   hours.last_open(end + @offset_in(0)) - @offset_in(0)
+}
+
+// So whatever ends later never ends on an earlier day.
+pub proof fn days_rise(zone: SiteZone, earlier: Int, later: Int) {
+  require earlier <= later
+  claim zone.day(earlier) <= zone.day(later)
+  decreases later - earlier
+
+  if earlier < later {
+    days_rise(zone, earlier, later - 1)
+    prove zone.day(later - 1) <= zone.day(later)
+  }
 }

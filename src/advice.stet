@@ -229,7 +229,7 @@ fn usable_by_step(db: State, id: Str, task: Task, ruled_out: [Channel]) -> List<
 }
 
 fn openings_of(db: State, task: Task, clock: SiteClock) -> Openings {
-  claim identical(result.zone, clock.zone) and result.now == clock.now and result.cutoff is none
+  claim identical(result.zone, clock.zone) and result.now == clock.now
   claim result.schedules.size == task.steps.size and every i in 0..task.steps.size {
     every channel: Channel {
       identical(result.timetable(i, channel), saved_timetable(db, task, task.steps[i], channel))

@@ -91,10 +91,13 @@ pub fn zone_from_settings() -> SiteZone {
     else SiteZone { name: "UTC" }
 }
 
-// This lists every change of the clocks up to the year 9999, so that proofs can follow them.
+// Until 2010, a few zones put their clocks back past midnight, which a SiteZone may not do.
+const start_of_2020 = Moment.from_seconds(1_577_836_800)
+
+// This lists every change of the clocks from then to the year 9999, so that proofs can follow them.
 pub fn zone_named(name: Str) -> SiteZone? {
   zone = try tzdata.load(name)
-  var eras = List<Era>(), since = Moment.epoch()
+  var eras = List<Era>(), since = start_of_2020
   loop {
     offset = zone.offset_at(since).seconds / 60
     since = zone.next_change(since) else return SiteZone { name, eras, last_offset: offset }

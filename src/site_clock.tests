@@ -15,6 +15,12 @@ fn next_open(span: Str, from: Str) -> Moment {
 
 expect zone_named("Mars/Olympus_Mons") is none
 
+// A SiteZone can't be made if one of its days comes back after the next has begun.
+test "the site can be in any zone that there is" {
+  set_time_limit(5m)
+  for name in tzdata.names() { expect zone_named(name) is not none }
+}
+
 // On March 14th the clocks go from 2 am to 3 am, at 07:00 UTC.
 test "a time that the clocks skip never comes" {
   expect next_open("09:00-10:00", "2027-03-13T12:00") == utc("2027-03-14T13:00")
