@@ -39,6 +39,7 @@ An *option* is one way to do one step: online, by phone or at a counter. Those t
 - An option's timetable is one of its own service's, and one that's in use can't be deleted, even if only a draft uses it.
 - An editor's old screen can't undo a colleague's change to a timetable.
 - A task stays with the service that it was added to.
+- No task that an editor can publish stops visitors from seeing the others.
 - A published task has at least one step, and every step has at least one option.
 - Neither a visitor nor another service's staff can see a draft, or tell it from a task that's been deleted.
 
@@ -77,6 +78,7 @@ An *option* is one way to do one step: online, by phone or at a counter. Those t
 - A service is a team with any number of tasks. An editor has to join its staff to report, and joining isn't recorded.
 - A web address that's added or changed needs "https://" in any case, then a letter or digit, and no spaces. One that's saved already still opens, and doesn't hold up other edits of its step.
 - A step's guidance keeps its line breaks, and a long word wraps to fit the screen.
+- README.md's limit on a task's size holds for drafts too. A larger task from an earlier release stays as it is, and can be edited, but can't grow or be newly published.
 - A step that's added to a published task leaves it with no route until staff confirm one of its options. They can confirm a draft's options before it's published.
 - A service can only be deleted once it has no tasks, and its history and timetables go with it. That's refused if its timetables have changed since the screen showed it.
 - No two services have the same name, whatever its case.

@@ -182,6 +182,13 @@ pub State is saved_state.Stored {
     kept_service = tx.keeps_rule("a task stays with its service", stays_with_service)
     proved require kept_service
 
+    tasks_fit = tasks.all_changes(before.tasks, (id, _, _) => fits(id, before, after))
+      and timetables.all_changes(before.timetables, (key, _, _) => {
+        tasks.all_with_key(it => it.service, key.0).keys().all(id => fits(id, before, after))
+      })
+
+    tx.guard_rule("no task grows past the largest size", tasks_fit, message: too_large)
+
     // Nobody reports anything in this change, so four of the rules below let it through.
     is_upgrade = reports.all_changes(before.reports, (key, latest, report) => {
       latest is some(it) and it.contact is none and report == before.with_contact(key, it)
@@ -299,6 +306,35 @@ pub State is saved_state.Stored {
 
     checks.guard_rule("a timetable that's in use isn't deleted", only_unused_go)
   }
+}
+
+// The list plans every published task, and the work and memory for one can grow with the cube of
+// its steps. test/extreme_tasks.py tries the worst that are known at this size.
+const largest_size = 400
+const entries_a_step = 100
+
+const too_large: Literal = "That would leave a task too large. It can have up to 400 steps, and every 100 opening periods and closed dates in its timetables count as another step."
+
+// One that an earlier release saved may be larger. It can't then grow, or be newly published.
+fn fits(task_id: Str, before: State, after: State) -> Bool {
+  task = after.tasks.get(task_id) else return true
+  size = after.size_of(task)
+  size <= largest_size
+    or (before.tasks.get(task_id) is some(was)
+      and size <= before.size_of(was)
+      and (was.is_published or not task.is_published))
+}
+
+// A timetable counts once, however many options have it. An invariant refuses one that's missing.
+fn State.size_of(self, task: Task) -> Int {
+  entries = Set.of(task.timetable_ids()).keys().filter_map(id => {
+    @timetables.read(
+      (task.service_id, id),
+      it => it.details.periods.size + it.details.closed_dates.size,
+    )
+  })
+
+  task.steps.size + entries.sum() / entries_a_step
 }
 
 pub fn State.put_report(edit self, key: OptionKey, report: SavedReport) {

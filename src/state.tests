@@ -135,6 +135,24 @@ test "a change of timetable doesn't report" {
   expect rule == "an edit doesn't report on an existing task"
 }
 
+fn task_of_size(step_count: Int, is_published: Bool) -> Task {
+  steps = List.filled_by(step_count, i => Step { id: "{i}", details: step("Pay", [:online]) })
+  Task { ..task_of("parking"), steps, is_published }
+}
+
+// An earlier release could save a task of any size.
+test "no task grows past the largest size, or is published while it's past that" {
+  (had, has) = (each(399, 402), each(400, 401, 402, 403))
+  (was_published, is_published) = (each(false, true), each(false, true))
+  var before = sample_state(), tx = saved_state.fake_tx("eve", Moment.epoch(), Role.editor.rank)
+  before.tasks.put("long", task_of_size(had, was_published))
+  var after = copy before
+  after.tasks.put("long", task_of_size(has, is_published))
+  saved_state.run_rules(before, after, edit tx)
+  is_being_published = is_published and not was_published
+  expect (tx.broken_rule is none) == (has == 400 or (has <= had and not is_being_published))
+}
+
 test "a task stays with its service" {
   service_id = each("parking", "housing")
   published = Task { ..task_of(service_id), is_published: true }

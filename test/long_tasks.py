@@ -61,4 +61,4 @@ with running("America/New_York"):
     check(parking, 40, [[(14, 16)], [(10, 12), (13, 16)], [(9, 16)]])
 
     # No two of these are ever open together, so every switch leads to another time.
-    check(parking, 1000, [[(8, 10)], [(11, 13)], [(14, 16)]])
+    check(parking, 400, [[(8, 10)], [(11, 13)], [(14, 16)]])
