@@ -37,6 +37,10 @@ claim never uses reports.save except [reports.send, sample.load]
 // Nothing can make up a report to undo.
 claim never uses state.State.add_sent except [reports.send]
 
+// A screen that goes over these is left to the page's script, so it's blank without JavaScript. The
+// usual ones would let a single long task do that to the list.
+const render_limits = http.RenderLimits { time_limit: 5s, max_added_bytes: 32_000_000 }
+
 fn main() {
   system.private_file_modes()  // so that this machine's other users can't read what it saves
   host = settings.host("HOST") else "127.0.0.1"
@@ -63,7 +67,7 @@ fn main() {
         router => {
           routes.add(edit router)
 
-          router.public_page("GET /*", page)
+          router.public_page("GET /*", page, limits: render_limits)
           router.health("/healthz", () => true)
         },
         order: compression.Gzipped(),
