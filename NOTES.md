@@ -1,7 +1,7 @@
 # Notes
 
 ## Open questions
-- **Should an undo be refused if an editor has changed the option's address or number since the report?** Here it's accepted, so that a wiped outage can still be brought back. But a "working" that's put back counts only for the address that it confirmed, so that option comes back as "Not confirmed".
+There are none.
 
 ## Rules that always hold
 An *option* is one way to do one step: online, by phone or at a counter. Those three are the *channels*. A *switch* is two steps in a row that are done by different channels. A *leg* is an unbroken run of steps on one channel, and a *trip* is a leg at a counter.
@@ -67,6 +67,7 @@ An *option* is one way to do one step: online, by phone or at a counter. Those t
 - Two options share an outage if their notes and estimates are the same. Unless all the selected options share one, or none has any, both buttons first list each outage, unticked. The report goes to the options with no outage and those of the ticked ones, and can't be sent if there are none. The others are untouched, get no history entry, and are deselected with the rest.
 - After a report, the desk says what was reported and on how many options, and offers "Undo". That stays until it's undone, or its sender sends another from that screen, changes service, or leaves or reloads the desk. A report that's refused doesn't count as another, but one that may have been saved does, and Undo is disabled while one is on its way.
 - An undo puts each option back as it was just before the report: working, not confirmed, or in its outage with the same note and estimate, even if that has passed. Each shows its earlier report's time again. Routes and the editor's list follow at once.
+- An undo is accepted even if an editor has changed the option's address or number since the report. An earlier "working" then comes back as "Not confirmed".
 - The history keeps an undone report, and gains an entry for each option, marked as an undo, with who did it, when, and what the option went back to.
 - A report can be undone once, with no time limit, and there's no redo. The sample's first reports can't be undone.
 - An undo is refused whole if any of its options has had a newer report, or isn't listed any more. Nothing changes then, and the desk says why. To a screen that missed it, an undo counts as a newer report.
