@@ -32,7 +32,12 @@ export query blocked(_: Editor, db: State) -> List<BlockedTask> {
       == (db.tasks.row(id)?.is_published == true and not has_route(db, id, []))
   }
 
-  found = access.published_tasks(db).filter(((id, task)) => is_blocked(db, id, task))
+  published = access.published_tasks(db)
+  prove every id: Text {
+    if db.tasks.row(id) is some(task) and task.is_published { published.has((id, task)) }
+  }
+
+  found = published.filter(((id, task)) => is_blocked(db, id, task))
   prove every id: Text {
     if db.tasks.row(id) is some(task) and task.is_published and not has_route(db, id, []) {
       is_blocked(db, id, task) and found.any(it => it.0 == id)

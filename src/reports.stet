@@ -64,6 +64,7 @@ export mutation send(
   id = tx.new_id()
   service_id = access.task_to_report_on(db, tx.user_id, options[0].task_id).service_id
   db.add_sent(id, service_id, sent)
+  prove identical(access.sent_report(db, id), some(sent)) and sent.author_id == (old tx).user_id
   id
 }
 
