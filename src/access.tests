@@ -1,21 +1,22 @@
 import calls { Edit, Seen }
 import server/access_test { Customer }
 import server/request_search
-import server/scenarios { TestClient, anonymous }
+import server/scenarios { anonymous }
 import server/two_worlds
 import ../share/findings { SeenOption }
 import ../share/timetables { weekdays }
-import ./account { signed_in }
+import ./helpers/accounts { id_of, invited, signed_in }
+import ./helpers/editing { add_draft, add_timetable, outline_of, publish, step }
+import ./helpers/outsiders { try_to_edit }
+import ./helpers/town { Town, new_town }
 import ./main { play }
-import ./people { id_of, invited }
-import ./tasks { Outline, add_draft, outline_of, publish, step }
-import ./opening_hours { ListedTimetable, add_timetable }
-import ./town { Town, new_town }
-import ./services
-import ./reports
-import ./sample
-import ./undo
+import ./opening_hours { ListedTimetable }
 import ./overview
+import ./people
+import ./reports
+import ./services
+import ./tasks
+import ./undo
 
 // This finds each export by itself, and fails if someone can see or change what's another's, or use
 // what's only for editors.
@@ -98,24 +99,6 @@ test "no outsider can tell whether a withdrawn task was kept as a draft" with sc
     try_to_edit([bo, anonymous()], outline, hours)
     _ = bo.post_call(Server.reports.send([pay], :working))
   })
-}
-
-// two_worlds can't make up these calls, since their arguments have to agree with what's saved.
-pub fn try_to_edit(outsiders: [TestClient], outline: Outline, hours: ListedTimetable) {
-  longer = ListedTimetable { ..hours, timetable: weekdays("Helpline", ["08:00-20:00"]) }
-  lengthen = Edit.of(hours.timetable, longer.timetable)
-  first = outline.steps[0]
-  change = Edit.of(first.details, step("Wait", [:counter]))
-  for outsider in outsiders {
-    _ = outsider.post_call(Server.tasks.update_step(outline.id, first.id, change))
-    _ = outsider.post_call(Server.tasks.remove_step(outline.id, Seen.of(first)))
-    _ = outsider.post_call(Server.tasks.set_published(Seen.of(outline), not outline.is_published))
-    _ = outsider.post_call(Server.sample.load())
-    _ = outsider.post_call(Server.opening_hours.add(hours.service_id, hours.timetable))
-    _ = outsider.post_call(Server.opening_hours.update(hours.service_id, hours.id, lengthen))
-    _ = outsider.post_call(Server.opening_hours.give_to_all(Seen.of(longer), :phone))
-    _ = outsider.post_call(Server.opening_hours.delete(Seen.of(longer)))
-  }
 }
 
 test "staff can't edit even their own service's tasks" with scenarios {

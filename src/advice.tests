@@ -1,22 +1,19 @@
 // Routes that opening hours decide. Dates are in March 2027, when the 1st is a Monday.
 import test_tabs { css, open_tab }
-import server/scenarios { anonymous, move_clock, wait }
+import server/scenarios { anonymous, wait }
 import ../share/catalog { StepDetails }
 import ../share/findings { Outage }
 import ../share/hours_text
 import ../share/timetables { closed_on, march, weekdays }
+import ./helpers/editing { add_draft, add_timetable, outline_of, publish }
+import ./helpers/running { set_clock }
+import ./helpers/town { Town, confirm_all, new_town }
 import ./main { play }
-import ./opening_hours { add_timetable }
-import ./site_clock { utc }
-import ./tasks { add_draft, outline_of, publish }
-import ./town { Town, confirm_all, new_town }
 import ./overview
+import ./tasks
 import ./visitors
 
 with scenarios
-
-// `at` is a day and a time in UTC, as in "01T07:00".
-pub fn set_clock(at: Str) { move_clock(utc("2027-03-{at}") - Clock.now()) }
 
 // What a visitor is told, as in "online now, phone today from 1 pm until 5 pm".
 pub fn directions(id: Str, ruled_out: [Channel] = []) -> Text {
@@ -31,13 +28,13 @@ pub fn directions(id: Str, ruled_out: [Channel] = []) -> Text {
 }
 
 // An option that's open on weekdays.
-pub fn open_for(town: Town, spans: [Str]) -> Offer {
+fn open_for(town: Town, spans: [Str]) -> Offer {
   saved = add_timetable(town.editor, town.parking, weekdays("Hours", spans))
   Offer { contact: "https://town.example", timetable_id: saved.id }
 }
 
 // Returns the id of a published task whose options are all confirmed.
-pub fn add_task(town: Town, steps: [StepDetails]) -> Text {
+fn add_task(town: Town, steps: [StepDetails]) -> Text {
   id = add_draft(town.editor, town.parking, "Appeal", steps)
   publish(town.editor, id)
   confirm_all(town.ann, id)

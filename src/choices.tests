@@ -2,9 +2,9 @@
 import test_tabs { BrowserTab, css, open_tab }
 import server/scenarios
 import ../share/channels { Channel }
+import ./helpers/sample_town { load_sample }
+import ./helpers/town { Town, working_town }
 import ./main { play }
-import ./sample { load_sample }
-import ./town { Town, working_town }
 
 with scenarios, test_tabs
 

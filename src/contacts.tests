@@ -2,9 +2,9 @@
 import test_tabs { css, open_tab }
 import server/scenarios { wait }
 import ../share/catalog { Offer }
-import ./main { play }
-import ./town { broken, working_town }
+import ./helpers/town { broken, working_town }
 import ./history
+import ./main { play }
 
 with scenarios, test_tabs
 

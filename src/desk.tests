@@ -2,10 +2,11 @@ import calls { Seen }
 import test_tabs { css }
 import server/scenarios { becomes_true, wait }
 import ../share/findings { Outage }
+import ./helpers/editing { add_draft, outline_of, step }
+import ./helpers/town { broken, new_town, working_town }
 import ./main { play }
-import ./tasks { add_draft, outline_of, step }
-import ./town { broken, new_town, working_town }
 import ./services
+import ./tasks
 
 with scenarios, test_tabs
 

@@ -1,9 +1,9 @@
 // The site goes back to older data while a desk stays open.
 import test_tabs { BrowserTab, css }
 import server/scenarios { TestClient, kill, main_host, start, wait }
+import ./helpers/sample_town { load_sample, sample_desk, sample_option }
+import ./helpers/town { Town, broken, new_town }
 import ./main { play }
-import ./sample { load_sample, sample_desk, sample_option }
-import ./town { Town, broken, new_town }
 import ./reports
 import ./undo
 

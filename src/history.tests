@@ -2,15 +2,15 @@ import calls { Edit, Seen }
 import test_tabs { css }
 import server/scenarios { anonymous, wait }
 import server/two_worlds
-import ../share/findings { Outage, SeenOption }
+import ../share/findings { Outage }
 import ../share/timetables { weekdays }
-import ./access { try_to_edit }
+import ./helpers/editing { add_timetable, outline_of, publish, step }
+import ./helpers/outsiders { try_to_edit }
+import ./helpers/town { Town, broken, new_town, working_town }
 import ./main { play }
-import ./opening_hours { add_timetable }
-import ./tasks { outline_of, publish, step }
-import ./town { Town, broken, new_town, working_town }
 import ./reports
 import ./services
+import ./tasks
 import ./undo
 
 with scenarios

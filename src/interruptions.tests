@@ -2,16 +2,18 @@
 // note has to reach the options that she chose, and no others, without being typed again.
 import calls { Edit }
 import test_tabs { css }
-import server/scenarios { kill, start, wait }
+import server/scenarios { wait }
 import ../share/catalog { Offer }
 import ../share/channels { Channel }
 import ../share/findings { Finding, Outage, SeenOption }
+import ./helpers/editing { add_draft, outline_of, publish, step }
+import ./helpers/running { restart }
+import ./helpers/town { Town, broken, working_town }
 import ./main { play }
-import ./tasks { add_draft, outline_of, publish, step }
-import ./town { Town, broken, working_town }
 import ./overview
 import ./reports
 import ./services
+import ./tasks
 
 // The desk lists services by name, so one of these comes before Parking, and one after.
 type OtherService = housing | roads
@@ -110,10 +112,7 @@ fn Interruption.happen(self, town: Town, others: [Text]) {
     :report_on_another_option => report_on_pay(town, :phone, broken)
     :report_on_her_option(is_working) =>
       report_on_pay(town, :online, if is_working { :working } else { broken })
-    :restart => {
-      kill()
-      start([])
-    }
+    :restart => restart()
   }
 
   wait(10s)

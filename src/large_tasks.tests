@@ -2,18 +2,18 @@
 import calls { Edit, Seen }
 import test_tabs { css, open_tab }
 import time { Date }
-import server/scenarios { TestClient, anonymous }
+import server/scenarios { anonymous }
 import ../share/catalog { Offer, StepDetails }
 import ../share/channels { Channel }
 import ../share/hours_text
 import ../share/timetables { Timetable, Weekday, closed_on, march, periods_on, weekdays }
-import ./advice { set_clock }
+import ./helpers/editing { add_draft, add_timetable, outline_of, publish, service_id_of, step }
+import ./helpers/running { set_clock }
+import ./helpers/sample_town { load_sample }
+import ./helpers/town { Town, confirm_all, new_town }
 import ./main { play }
-import ./opening_hours { ListedTimetable, add_timetable }
-import ./sample { load_sample }
-import ./tasks { add_draft, outline_of, publish, step }
-import ./town { Town, confirm_all, new_town }
-import ./services
+import ./opening_hours { ListedTimetable }
+import ./tasks
 import ./visitors
 
 with scenarios, test_tabs
@@ -33,7 +33,7 @@ test "300 steps in shifts, whose last counter is closed for two years, have a ro
   play(() => {
     editor = load_sample()
     set_clock("01T10:00")
-    parking = editor.send(Server.services.list())[1].id
+    parking = service_id_of(editor, "Parking")
     [online, phone, counter] = ["08:00-11:00", "12:00-15:00", "16:00-19:00"].map(
       span => offer_of(add_timetable(editor, parking, daily(span)))
     ) else panic("there are three")

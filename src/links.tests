@@ -2,9 +2,9 @@
 import test_tabs { css, open_tab }
 import server/scenarios
 import ../share/catalog { Offer }
+import ./helpers/editing { outline_of }
+import ./helpers/town { new_town, working_town }
 import ./main { play }
-import ./tasks { outline_of }
-import ./town { new_town, working_town }
 
 with scenarios, test_tabs
 

@@ -3,23 +3,19 @@ import test_tabs { BrowserTab, css }
 import server/scenarios { TestClient, wait }
 import ../share/catalog { Offer, StepDetails }
 import ../share/timetables { closed_on, march, weekdays }
-import ./main { play }
-import ./people { invited }
-import ./tasks { add_draft, outline_of, step }
-import ./town { Town, new_town, working_town }
+import ./helpers/accounts { invited }
+import ./helpers/editing { add_draft, add_timetable, outline_of, step }
+import ./helpers/town { Town, new_town, working_town }
 import ./history
+import ./main { play }
 import ./overview
 import ./services
+import ./tasks
 
 with scenarios
 
-pub fn add_timetable(editor: TestClient, service_id: Str, timetable: Timetable) -> ListedTimetable {
-  id = editor.send(Server.opening_hours.add(service_id, timetable))
-  ListedTimetable { id, service_id, timetable }
-}
-
 // Of every service, in the order of their names.
-pub fn saved_timetables(editor: TestClient) -> List<ListedTimetable> {
+fn saved_timetables(editor: TestClient) -> List<ListedTimetable> {
   editor.send(Server.services.list()).flat_map(service => service.timetables)
 }
 

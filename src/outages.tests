@@ -5,11 +5,11 @@ import ../share/catalog { Offer }
 import ../share/channels { Channel }
 import ../share/findings { Finding, Outage }
 import ../share/status { OptionStatus }
-import ./main { play }
-import ./sample { load_sample }
-import ./town { Town, broken, new_town }
+import ./helpers/editing { service_id_of }
+import ./helpers/sample_town { load_sample }
+import ./helpers/town { Town, broken, new_town }
 import ./history
-import ./services
+import ./main { play }
 import ./visitors
 
 with scenarios, test_tabs
@@ -19,7 +19,7 @@ const card_outage = "Our card payment provider is down."
 test "ending the website's outage leaves the payments down" {
   play(() => {
     editor = load_sample()
-    parking = editor.send(Server.services.list())[1].id
+    parking = service_id_of(editor, "Parking")
     payments = online_payments()
     wait(1h)
     tab = editor.open_tab("/desk?service={parking}")

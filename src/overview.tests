@@ -1,8 +1,8 @@
 import test_tabs { css }
 import server/scenarios { becomes_true }
+import ./helpers/editing { add_draft, publish, step }
+import ./helpers/town { broken, working_town }
 import ./main { play }
-import ./tasks { add_draft, publish, step }
-import ./town { broken, working_town }
 
 with scenarios, test_tabs
 

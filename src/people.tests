@@ -1,25 +1,10 @@
 import test_tabs { css }
-import server/scenarios { TestClient, anonymous, checkpoint }
-import ./account { mailed_code, signed_in }
-import ./main { play }
-import ./people
-import ./reset
-import ./roles { Role }
-import ./town { new_town }
+import server/scenarios { anonymous, checkpoint }
 import ./desk
-
-// Returns someone whom the editor has invited, and their account's id.
-pub fn invited(name: Str, role: Role = :staff) -> (TestClient, Text) {
-  (editor, since) = (signed_in("editor"), checkpoint())
-  editor.send(Server.people.invite(name, "{name}@example.com", role))
-  anonymous().send(Server.reset.set_password(mailed_code(name, since), "a-password"))
-  (signed_in(name), id_of(editor, name))
-}
-
-pub fn id_of(editor: TestClient, name: Str) -> Text {
-  everyone = editor.send(Server.people.list())
-  copy (everyone.first_where(it => it.email == "{name}@example.com") else panic("not listed")).id
-}
+import ./helpers/accounts { id_of, invited, mailed_code, signed_in }
+import ./helpers/town { new_town }
+import ./main { play }
+import ./reset
 
 test "an editor invites another, demotes them, and disables them" with scenarios, test_tabs {
   play(() => {

@@ -3,10 +3,11 @@ import calls { Edit }
 import test_tabs { BrowserTab, css }
 import server/scenarios { TestClient, wait }
 import ../share/catalog { Offer }
+import ./helpers/editing { outline_of, with_offer }
+import ./helpers/sample_town { load_sample, sample_desk, sample_option, sample_task }
+import ./helpers/town { Town, broken, working_town }
 import ./main { play }
-import ./sample { load_sample, sample_desk, sample_option, sample_task }
-import ./tasks { outline_of }
-import ./town { Town, broken, with_offer, working_town }
+import ./tasks
 
 with scenarios, test_tabs
 

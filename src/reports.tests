@@ -1,11 +1,14 @@
-import calls { Edit, Seen }
+import calls { Edit }
 import tasks as at_once
-import server/scenarios { anonymous, kill, start, wait }
+import server/scenarios { anonymous, wait }
 import ../share/findings { Outage }
+import ./helpers/editing { add_draft, outline_of, step }
+import ./helpers/running { restart }
+import ./helpers/town { broken, new_town, working_town }
+import ./history
 import ./main { play }
-import ./tasks { add_draft, outline_of, step }
-import ./town { broken, new_town, working_town }
 import ./services
+import ./tasks
 
 with scenarios
 
@@ -130,8 +133,7 @@ test "an outage outlasts its estimate and a restart" {
     town = working_town()
     town.report("Pay", :online, :broken(Outage { back_by: Clock.now() + 1h }))
     wait(2h)
-    kill()
-    start([])
+    restart()
     expect town.route([]) == "phone phone online"
   })
 }

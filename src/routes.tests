@@ -1,20 +1,27 @@
 // Runs generated actions on the server and on a plain model of NOTES.md, and compares the two after
 // each. The model keeps each report inside its step, and shares no code with the server.
 import calls { Edit, Seen }
-import server/scenarios { anonymous, kill, start }
+import server/scenarios { anonymous }
 import ../share/catalog { Offer }
 import ../share/channels { Channel }
 import ../share/findings { Finding, SeenOption }
 import ../share/planner { first_ranked_in_time }
 import ../share/status { Condition }
 import ../share/timetables { closed_on, march, weekdays }
-import ./advice { set_clock }
+import ./desk
+import ./helpers/accounts { id_of }
+import ./helpers/editing { add_timetable, outline_of, step, with_offer }
+import ./helpers/running { restart, set_clock }
+import ./helpers/town { Town, broken, working_town }
+import ./history
 import ./main { play }
-import ./opening_hours { ListedTimetable, add_timetable }
-import ./people { id_of }
-import ./tasks { outline_of, step }
+import ./opening_hours { ListedTimetable }
+import ./overview
+import ./reports
+import ./services
+import ./tasks
 import ./undo
-import ./town { Town, broken, with_offer, working_town }
+import ./visitors
 
 type Person = ann | editor
 type Position = Int where 0 <= it <= 3
@@ -247,10 +254,7 @@ fn Model.act(edit self, town: Town, action: Action) {
       listed.timetable = closed
     }
     :set_clock(day, hour) => set_clock("{day.zero_pad(2)}T{hour.zero_pad(2)}:00")
-    :restart => {
-      kill()
-      start([])
-    }
+    :restart => restart()
   }
 }
 

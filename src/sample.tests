@@ -1,32 +1,11 @@
 import test_tabs { BrowserTab, css, open_blank_tab, open_tab }
-import server/scenarios { TestClient, anonymous, start, wait }
-import ../share/status { OptionStatus }
-import ./account { signed_in }
-import ./advice { set_clock }
+import server/scenarios { start, wait }
+import ./helpers/accounts { invited, signed_in }
+import ./helpers/running { set_clock }
+import ./helpers/sample_town { load_sample, sample_task }
 import ./main { play }
-import ./people { invited }
 import ./overview
 import ./services
-import ./visitors
-
-// Returns the editor who loaded it.
-pub fn load_sample() -> TestClient {
-  editor = signed_in("editor")
-  editor.send(Server.sample.load())
-  editor
-}
-
-pub fn sample_desk(editor: TestClient, service: Str) -> BrowserTab {
-  tab = editor.open_tab("/desk")
-  tab.click(service)
-  tab
-}
-
-// As visitors are sent it.
-pub fn sample_option(step: Str, channel: Channel) -> OptionStatus {
-  steps = anonymous().send(Server.visitors.all_routes([])).flat_map(it => it.task.steps)
-  steps.first_where(it => it.title == step)?.option(channel) else panic("there's no such option")
-}
 
 test "an editor loads the sample into an empty portal, and only once" with scenarios, test_tabs {
   play(() => {
@@ -59,11 +38,6 @@ test "staff can't load the sample" with scenarios {
 }
 
 // ## Its opening hours
-
-pub fn sample_task(title: Str) -> Text {
-  all = anonymous().send(Server.visitors.all_routes([]))
-  all.first_where(it => it.task.title == title)?.task.id else panic("there's no such task")
-}
 
 fn times(tab: BrowserTab) -> List<Text> { tab.texts(css(".verdict h2, .wait, .way-in > strong")) }
 

@@ -3,11 +3,12 @@ import test_tabs { BrowserTab, css }
 import text_search
 import server/scenarios { TestClient, wait }
 import ../share/channels { Channel }
+import ./helpers/accounts { id_of, invited }
+import ./helpers/editing { add_draft, step }
+import ./helpers/sample_town { load_sample, sample_desk }
 import ./main { play }
-import ./people { id_of, invited }
+import ./people
 import ./roles { Role }
-import ./sample { load_sample, sample_desk }
-import ./tasks { add_draft, step }
 import ./services
 
 with scenarios, test_tabs

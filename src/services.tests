@@ -1,9 +1,9 @@
 import test_tabs { css }
 import server/scenarios { wait }
-import ./account { signed_in }
+import ./helpers/accounts { id_of, invited, signed_in }
+import ./helpers/sample_town { load_sample }
 import ./main { play }
-import ./people { id_of, invited }
-import ./sample { load_sample }
+import ./people
 
 with scenarios
 

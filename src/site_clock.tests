@@ -1,9 +1,7 @@
-import time
 import server/scenarios { run_command }
 import ../share/timetables { DrawnTimetable, Timetable, is_open_by_calendar, periods_on }
+import ./helpers/running { utc }
 import ./main { play }
-
-pub fn utc(text: Str) -> Moment { time.parse("{text}:00Z") else panic("that's not a time") }
 
 fn new_york() -> SiteZone { zone_named("America/New_York") else panic("that's a zone") }
 

@@ -2,8 +2,8 @@
 // would notice if a rule were weakened or removed.
 import ../share/catalog { StepDetails }
 import ../share/timetables { weekdays }
-import ./tasks { step }
-import ./town { broken }
+import ./helpers/editing { step }
+import ./helpers/town { broken }
 
 // Ann and Fay work for Parking, whose one option is broken. Bo works for Housing.
 fn sample_state() -> State {

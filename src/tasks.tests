@@ -1,40 +1,12 @@
 import test_tabs { css }
 import server/scenarios { TestClient }
-import ../share/catalog { Offer }
-import ../share/channels { Channel }
-import ./account { signed_in }
+import ./helpers/accounts { signed_in }
+import ./helpers/editing { add_draft, outline_of, publish, step }
+import ./helpers/town { Town, working_town }
 import ./main { play }
-import ./town { Town, working_town }
 import ./services
 
 with scenarios
-
-// A step that can be done by these channels.
-pub fn step(title: Str, channels: [Channel]) -> StepDetails {
-  StepDetails {
-    title,
-    online: if channels.has(:online) {
-      Offer { contact: "https://town.example/apply" }
-    } else {
-      none
-    },
-    phone: if channels.has(:phone) { Offer { contact: "555 0100", hours: "9 to 5" } } else { none },
-    counter: if channels.has(:counter) { Offer { contact: "Town Hall" } } else { none },
-  }
-}
-
-// Returns the draft's id.
-pub fn add_draft(editor: TestClient, service_id: Str, title: Str, steps: [StepDetails]) -> Text {
-  id = editor.send(Server.tasks.add(service_id, TaskDetails { title }))
-  for details in steps { editor.send(Server.tasks.add_step(id, details)) }
-  id
-}
-
-pub fn outline_of(editor: TestClient, id: Str) -> Outline { editor.send(Server.tasks.outline(id)) }
-
-pub fn publish(editor: TestClient, id: Str, is_published: Bool = true) {
-  editor.send(Server.tasks.set_published(Seen.of(outline_of(editor, id)), is_published))
-}
 
 // Returns the editor, and the id of a draft that has these steps, all online.
 fn draft_with(titles: [Str]) -> (TestClient, Text) {

@@ -1,15 +1,18 @@
 import calls { Edit, Seen }
 import tasks as at_once
-import server/scenarios { anonymous, kill, start, wait }
+import server/scenarios { anonymous, wait }
 import ../share/catalog { Offer }
 import ../share/findings { Finding, Outage, SeenOption }
+import ./desk
+import ./helpers/accounts { id_of }
+import ./helpers/editing { add_draft, outline_of, publish, step }
+import ./helpers/running { restart }
+import ./helpers/town { Town, broken, new_town, working_town }
+import ./history
 import ./main { play }
-import ./people { id_of }
-import ./tasks { add_draft, outline_of, publish, step }
-import ./town { Town, broken, new_town, working_town }
 import ./reports
 import ./services
-import ./desk
+import ./tasks
 
 with scenarios
 
@@ -34,8 +37,7 @@ test "an undo puts back each option's own report and its time, even after a rest
     id = report_on_two(town, each(broken, Finding.working))
     history = town.ann.send(Server.history.recent(town.parking))
     wait(2h)
-    kill()
-    start([])
+    restart()
 
     town.ann.send(Server.undo.report(id))
     expect ["Apply", "Pay"].map(title => town.latest_report(title, :online)) == before
@@ -50,8 +52,7 @@ test "a screen from before an undo is refused, even if the option is back to not
   play(() => {
     town = new_town()
     town.ann.send(Server.undo.report(report_on_two(town, :working)))
-    kill()
-    start([])
+    restart()
     expect town.latest_report("Pay", :online) is none and undos(town) == [none, none]
     late = Server.reports.send([town.seen("Pay", :online, each(0, 1))], :working)
     expect town.ann.send(late) fails e and e.code == "newer_report"

@@ -1,14 +1,13 @@
 // Undo at the sample's desks. It's loaded at 9 am on Monday, March 1, and these begin at 10 am.
 import test_tabs { BrowserTab, css, open_tab }
 import server/scenarios { TestClient, becomes_true, wait }
-import ./advice { set_clock }
-import ./main { play }
-import ./people { invited }
-import ./sample { load_sample, sample_task }
-import ./tasks { step }
-import ./overview
-import ./services
+import ./helpers/editing { hire, service_id_of, step }
+import ./helpers/running { set_clock }
+import ./helpers/sample_town { load_sample, sample_task }
 import ./history
+import ./main { play }
+import ./overview
+import ./tasks
 
 with scenarios, test_tabs
 
@@ -47,18 +46,12 @@ fn verdict(visitor: BrowserTab) -> List<Text> {
   visitor.texts(css(".verdict h2"))
 }
 
-fn service_id(me: TestClient, name: Str) -> Text {
-  me.send(Server.services.list()).first_where(it => it.name == name)?.id else panic("it's there")
-}
-
 fn history_size(me: TestClient, service: Str) -> Int {
-  me.send(Server.history.recent(service_id(me, service))).size
+  me.send(Server.history.recent(service_id_of(me, service))).size
 }
 
 fn colleague_at_parking(me: TestClient) -> BrowserTab {
-  (bo, id) = invited("bo")
-  me.send(Server.services.set_staff(service_id(me, "Parking"), id, true))
-  bo.open_tab("/desk")
+  hire(me, "bo", service_id_of(me, "Parking")).open_tab("/desk")
 }
 
 test "an outage that was wiped comes back with its note, its estimate and its time" {
@@ -151,7 +144,7 @@ test "an undo leaves alone the outage that its report left alone" {
     expect desk.count(css(".for-online.is-working")) == 4 and desk.texts(css(".tile")) == before
     expect desk.texts(css(".outage-note"))
       == ["Uploads are failing.", "The booking calendar won't load."]
-    history = me.send(Server.history.recent(service_id(me, "Housing")))
+    history = me.send(Server.history.recent(service_id_of(me, "Housing")))
     expect history.size == entries + 10
     expect history[..10].all(it => it.step_title != "Book an interview")
   })

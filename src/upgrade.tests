@@ -6,17 +6,16 @@ import ../share/catalog { Offer, Step, StepDetails, TaskDetails }
 import ../share/channels { Channel }
 import ../share/findings { Finding }
 import ../share/timetables { weekdays }
-import ./account { signed_in }
-import ./advice { directions, set_clock }
+import ./advice { directions }
+import ./helpers/accounts { id_of, signed_in }
+import ./helpers/editing { add_timetable, step }
+import ./helpers/running { set_clock }
+import ./helpers/town { Town, broken }
 import ./history
 import ./main
-import ./opening_hours { add_timetable }
-import ./people { id_of }
 import ./sample_tasks
 import ./services
 import ./state { OptionKey, SavedReport, Service, Task, option_key }
-import ./tasks { step }
-import ./town { Town, broken }
 
 // These are as the first release saved them.
 data FirstReport { finding: Finding, at: Moment, revision: Int }

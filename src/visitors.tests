@@ -3,11 +3,12 @@ import test_tabs { css, open_tab }
 import server/scenarios { anonymous, becomes_true, wait }
 import ../share/catalog { Offer, StepDetails }
 import ../share/findings { Outage }
+import ./helpers/editing { add_draft, outline_of, publish, step }
+import ./helpers/sample_town { load_sample }
+import ./helpers/town { broken, confirm_all, new_town, working_town }
 import ./main { play }
-import ./sample { load_sample }
-import ./tasks { add_draft, outline_of, publish, step }
-import ./town { broken, confirm_all, new_town, working_town }
 import ./people
+import ./tasks
 
 with scenarios
 

@@ -4,12 +4,12 @@ import server/scenarios
 import ../share/catalog { Offer, StepDetails, TaskDetails }
 import ../share/findings { Outage }
 import ../share/timetables { closed_on, march, weekdays }
+import ./helpers/accounts { id_of }
+import ./helpers/editing { add_draft, add_timetable, publish, step }
+import ./helpers/town { Town, confirm_all, new_town }
 import ./main { play }
-import ./opening_hours { add_timetable }
-import ./people { id_of }
-import ./tasks { add_draft, publish, step }
-import ./town { Town, confirm_all, new_town }
 import ./services
+import ./tasks
 
 with scenarios, test_tabs
 

@@ -1,17 +1,17 @@
 // The small town that most scenes start from.
 import calls { Edit }
 import server/scenarios { TestClient, anonymous }
-import ../share/catalog { Offer, Step, StepDetails }
-import ../share/channels { Channel }
-import ../share/findings { Finding, Outage, Report, SeenOption }
-import ../share/status { OptionStatus }
-import ./account { signed_in }
-import ./people { invited }
-import ./tasks { add_draft, outline_of, publish, step }
-import ./overview
-import ./reports
-import ./visitors
-import ./services
+import ../../share/catalog { Offer, Step }
+import ../../share/channels { Channel }
+import ../../share/findings { Finding, Outage, Report, SeenOption }
+import ../../share/status { OptionStatus }
+import ../overview
+import ../reports
+import ../services
+import ../tasks
+import ../visitors
+import ./accounts { invited, signed_in }
+import ./editing { add_draft, hire, outline_of, publish, step, with_offer }
 
 // Ann works for Parking, which has one published task, "Renew a permit":
 //
@@ -59,11 +59,7 @@ pub fn confirm_all(staff: TestClient, task_id: Str) {
   _ = staff.send(Server.reports.send(options, :working))
 }
 
-pub fn Town.hire(self, name: Str, service_id: Str) -> TestClient {
-  (person, id) = invited(name)
-  @editor.send(Server.services.set_staff(service_id, id, true))
-  person
-}
+pub fn Town.hire(self, name: Str, service_id: Str) -> TestClient { hire(@editor, name, service_id) }
 
 fn Town.step(self, title: Str) -> Step {
   outline_of(@editor, @permit).steps.first_where(it => it.details.title == title)
@@ -75,16 +71,6 @@ pub fn Town.set_offer(self, title: Str, channel: Channel, offer: Offer) {
   saved = @step(title)
   change = Edit.of(saved.details, with_offer(saved.details, channel, offer))
   _ = @editor.send(Server.tasks.update_step(@permit, saved.id, change))
-}
-
-pub fn with_offer(take details: StepDetails, channel: Channel, offer: Offer) -> StepDetails {
-  match channel {
-    :online => details.online = offer
-    :phone => details.phone = offer
-    :counter => details.counter = offer
-  }
-
-  details
 }
 
 // One of the permit's options, as it's shown now, but at that revision.
