@@ -2,13 +2,12 @@
 import test_tabs { css, open_tab }
 import server/scenarios { wait }
 import ../share/catalog { Offer }
-import ./helpers/town { broken, working_town }
+import ./helpers/at_desk { report_outage, report_working, send_dialog }
+import ./helpers/town { broken, pay_online, working_town }
 import ./history
 import ./main { play }
 
 with scenarios, test_tabs
-
-const pay_online = "Renew a permit: Pay online"
 
 test "an option only counts as working at the address that was confirmed" {
   play(() => {
@@ -50,14 +49,10 @@ test "staff can only confirm the address that they were shown, and an outage out
     expect tab.texts(css(".for-online .contact"))[1] == "https://b.example"
 
     wait(1s)
-    tab.click(pay_online)
-    tab.click("Report working")
+    report_working(tab, pay_online)
     expect town.route([]) == "online online online"
 
-    tab.click(pay_online)
-    tab.click("Report outage")
-    tab.type(css("textarea"), "Out of order.")
-    tab.click("Send report")
+    report_outage(tab, [pay_online], note: "Out of order.")
     town.set_offer("Pay", :online, Offer { contact: "https://c.example" })
     wait(2s)
     expect tab.texts(css(".is-broken :is(.contact, .status, .outage-note)"))
@@ -73,11 +68,9 @@ test "a new address doesn't deselect an outage's option, even after another refu
     tab.click("Report outage")
     tab.type(css("textarea"), "Out of order.")
     town.set_offer("Pay", :online, Offer { contact: "https://b.example" })
-    tab.type(css("[name=back_by]"), "2027-03-01T08:00")
-    tab.click("Send report")
+    send_dialog(tab, back_by: "2027-03-01T08:00")
     expect tab.is_visible("That time has already passed.")
-    tab.type(css("[name=back_by]"), "")
-    tab.click("Send report")
+    send_dialog(tab, back_by: "")
     expect town.latest_report("Pay", :online)?.finding == broken
   })
 }

@@ -2,15 +2,14 @@ import calls { Seen }
 import test_tabs { css }
 import server/scenarios { becomes_true, wait }
 import ../share/findings { Outage }
+import ./helpers/at_desk { report_working, send_dialog }
 import ./helpers/editing { add_draft, outline_of, step }
-import ./helpers/town { broken, new_town, working_town }
+import ./helpers/town { broken, new_town, pay_online, working_town }
 import ./main { play }
 import ./services
 import ./tasks
 
 with scenarios, test_tabs
-
-const pay_online = "Renew a permit: Pay online"
 
 test "staff confirm new options, report a whole channel down, and bring one option back" {
   play(() => {
@@ -22,12 +21,9 @@ test "staff confirm new options, report a whole channel down, and bring one opti
 
     tab.click("All online")
     tab.click("Report outage")
-    tab.type(css("textarea"), "The website is down.")
-    tab.type(css("[name=back_by]"), "2027-03-01T08:00")
-    tab.click("Send report")
+    send_dialog(tab, note: "The website is down.", back_by: "2027-03-01T08:00")
     expect tab.is_visible("That time has already passed.")
-    tab.type(css("[name=back_by]"), "2027-03-01T15:00")
-    tab.click("Send report")
+    send_dialog(tab, back_by: "2027-03-01T15:00")
     expect tab.count(css(".is-broken .outage-note", text: "The website is down.")) == 3
     expect town.route([]) == "phone phone counter"
 
@@ -58,8 +54,7 @@ test "an outage that's reported after an option was selected isn't overwritten u
     expect town.latest_report("Pay", :online)?.finding == broken
 
     wait(1s)
-    tab.click(pay_online)
-    tab.click("Report working")
+    report_working(tab, pay_online)
     tab.click(css(".outage input"))
     tab.click("Send report")
     expect town.latest_report("Pay", :online)?.finding == :working

@@ -1,8 +1,9 @@
 // The site goes back to older data while a desk stays open.
 import test_tabs { BrowserTab, css }
 import server/scenarios { TestClient, kill, main_host, start, wait }
-import ./helpers/sample_town { load_sample, sample_desk, sample_option }
-import ./helpers/town { Town, broken, new_town }
+import ./helpers/at_desk { report_outage, report_working }
+import ./helpers/sample_town { load_sample, sample_desk, sample_option, ticket_by_phone }
+import ./helpers/town { Town, broken, new_town, pay_online }
 import ./main { play }
 import ./reports
 import ./undo
@@ -25,21 +26,12 @@ fn Backup.restore(self) {
   start([])
 }
 
-const ticket_by_phone = "Pay a parking ticket: Find your ticket by phone"
-
-fn send_outage(tab: BrowserTab, note: Str) {
-  tab.click("Report outage")
-  tab.type(css("textarea"), note)
-  tab.click("Send report")
-}
-
 fn public_note() -> Text? { sample_option("Find your ticket", :phone).outage()?.note }
 
 // Returns the desk, where the outage "First" has been reported and is selected.
 fn select_first_outage(editor: TestClient) -> BrowserTab {
   tab = sample_desk(editor, "Parking")
-  tab.click(ticket_by_phone)
-  send_outage(tab, "First")
+  report_outage(tab, [ticket_by_phone], note: "First")
   wait(1s)
   tab.click(ticket_by_phone)
   tab
@@ -52,20 +44,18 @@ test "a tile that was selected before the site went back can't end or replace a 
     tab = select_first_outage(editor)
     backup.restore()
     colleague = sample_desk(editor, "Parking")
-    colleague.click(ticket_by_phone)
-    send_outage(colleague, "Second")
+    report_outage(colleague, [ticket_by_phone], note: "Second")
     wait(10s)
 
     is_outage = each(false, true)
-    if is_outage { send_outage(tab, "Third") } else { tab.click("Report working") }
+    if is_outage { report_outage(tab, [], note: "Third") } else { tab.click("Report working") }
     wait(2s)
     expect public_note() == "Second"
     expect tab.has_text(css("body"), "there's a newer report on “Find your ticket” by phone")
     if is_outage { tab.click("Cancel") }
     expect not tab.is_checked(ticket_by_phone)
 
-    tab.click(ticket_by_phone)
-    tab.click("Report working")
+    report_working(tab, ticket_by_phone)
     expect sample_option("Find your ticket", :phone).condition() is :working
   })
 }
@@ -117,13 +107,13 @@ test "an old screen's report is saved just if the one that it showed is still th
     var lost_sent = copy sent
     is_lost = happen(town, lost, edit lost_sent)
     tab = town.ann.open_tab("/desk")
-    tab.click("Renew a permit: Pay online")
+    tab.click(pay_online)
 
     backup.restore()
     is_overtaken = happen(town, later, edit sent)
     latest = town.option("Pay", :online)
     wait(10s)
-    send_outage(tab, "From the old screen.")
+    report_outage(tab, [], note: "From the old screen.")
     if is_lost or is_overtaken {
       expect town.option("Pay", :online) == latest
     } else {

@@ -8,7 +8,7 @@ import ../share/channels { Channel }
 import ../share/findings { Finding, Outage, SeenOption }
 import ./helpers/editing { add_draft, outline_of, publish, step }
 import ./helpers/running { restart }
-import ./helpers/town { Town, broken, working_town }
+import ./helpers/town { Town, broken, pay_online, working_town }
 import ./main { play }
 import ./overview
 import ./reports
@@ -54,7 +54,7 @@ test "an outage report survives what happens while it's written" (
 
     tab.click("Report working")
     if last_report is not :answered { tab.click("Clear") }
-    tab.click("Renew a permit: Pay online")
+    tab.click(pay_online)
     tab.click("Report outage")
     tab.type(css("textarea"), "Cards are refused.")
     tab.set_network(:ok)
@@ -80,7 +80,7 @@ test "an outage report survives what happens while it's written" (
       tab.click("Send report")
     }
 
-    expect options_with(town, hers) == ["Renew a permit: Pay online"]
+    expect options_with(town, hers) == [pay_online]
   })
 }
 

@@ -8,8 +8,7 @@ import ../share/channels { Channel }
 import ../share/hours_text
 import ../share/timetables { Timetable, Weekday, closed_on, march, periods_on, weekdays }
 import ./helpers/editing { add_draft, add_timetable, outline_of, publish, service_id_of, step }
-import ./helpers/running { set_clock }
-import ./helpers/sample_town { load_sample }
+import ./helpers/sample_town { sample_at_ten }
 import ./helpers/town { Town, confirm_all, new_town }
 import ./main { play }
 import ./opening_hours { ListedTimetable }
@@ -31,8 +30,7 @@ fn offer_of(listed: ListedTimetable) -> Offer {
 test "300 steps in shifts, whose last counter is closed for two years, have a route" {
   set_time_limit(5m)
   play(() => {
-    editor = load_sample()
-    set_clock("01T10:00")
+    editor = sample_at_ten()
     parking = service_id_of(editor, "Parking")
     [online, phone, counter] = ["08:00-11:00", "12:00-15:00", "16:00-19:00"].map(
       span => offer_of(add_timetable(editor, parking, daily(span)))

@@ -5,9 +5,10 @@ import ../share/catalog { Offer }
 import ../share/channels { Channel }
 import ../share/findings { Finding, Outage }
 import ../share/status { OptionStatus }
+import ./helpers/at_desk { send_dialog }
 import ./helpers/editing { service_id_of }
-import ./helpers/sample_town { load_sample }
-import ./helpers/town { Town, broken, new_town }
+import ./helpers/sample_town { fine_online, load_sample }
+import ./helpers/town { Town, broken, new_town, pay_online }
 import ./history
 import ./main { play }
 import ./visitors
@@ -29,8 +30,7 @@ test "ending the website's outage leaves the payments down" {
     tab.click("Report outage")
     expect tab.texts(css(".outage label")) == [card_outage] and not tab.is_checked(card_outage)
     expect tab.count(css(".outage li")) == 2 and tab.count(css(".affected li")) == 4
-    tab.type(css("textarea"), "The website is down.")
-    tab.click("Send report")
+    send_dialog(tab, note: "The website is down.")
     expect tab.count(css(".tile .outage-note", text: card_outage)) == 2
     expect tab.count(css(".tile .outage-note", text: "The website is down.")) == 4
 
@@ -49,7 +49,7 @@ test "ending the website's outage leaves the payments down" {
     expect visitor.is_visible("Do it all by phone")
 
     tab.click("Renew a parking permit: Pay the fee online")
-    tab.click("Pay a parking ticket: Pay the fine online")
+    tab.click(fine_online)
     tab.click("Report working")
     expect tab.count(css(".for-online.is-working")) == 6
   })

@@ -3,27 +3,21 @@ import calls { Edit }
 import test_tabs { BrowserTab, css }
 import server/scenarios { TestClient, wait }
 import ../share/catalog { Offer }
+import ./helpers/at_desk { report_outage, report_working, send_dialog }
 import ./helpers/editing { outline_of, with_offer }
-import ./helpers/sample_town { load_sample, sample_desk, sample_option, sample_task }
+import ./helpers/sample_town {
+  load_sample, sample_desk, sample_option, sample_task, ticket_by_phone,
+}
 import ./helpers/town { Town, broken, working_town }
 import ./main { play }
 import ./tasks
 
 with scenarios, test_tabs
 
-fn send_with_estimate(tab: BrowserTab, estimate: Str) {
-  tab.type(css("[name=back_by]"), estimate)
-  tab.click("Send report")
-}
-
-const ticket_by_phone = "Pay a parking ticket: Find your ticket by phone"
-
 // Returns the desk, whose dialog is still open.
 fn change_number_after_refusal(editor: TestClient) -> BrowserTab {
   tab = sample_desk(editor, "Parking")
-  tab.click(ticket_by_phone)
-  tab.click("Report outage")
-  send_with_estimate(tab, "2027-03-01T08:00")
+  report_outage(tab, [ticket_by_phone], back_by: "2027-03-01T08:00")
   expect tab.is_visible("That time has already passed.")
 
   id = sample_task("Pay a parking ticket")
@@ -44,8 +38,7 @@ test "a tile whose number changed under a refused outage doesn't stay selected" 
     expect not tab.is_checked(ticket_by_phone)
     expect sample_option("Find your ticket", :phone) == before
 
-    tab.click(ticket_by_phone)
-    tab.click("Report working")
+    report_working(tab, ticket_by_phone)
     confirmed = sample_option("Find your ticket", :phone)
     expect confirmed.condition() is :working and confirmed.offer.contact == "555 0199"
   })
@@ -53,7 +46,7 @@ test "a tile whose number changed under a refused outage doesn't stay selected" 
 
 test "a number that changed under a refused outage doesn't hold it up" {
   play(() => {
-    send_with_estimate(change_number_after_refusal(load_sample()), "2027-03-01T15:00")
+    send_dialog(change_number_after_refusal(load_sample()), back_by: "2027-03-01T15:00")
     expect sample_option("Find your ticket", :phone).condition() is :broken
   })
 }

@@ -1,8 +1,9 @@
 import test_tabs { BrowserTab, css, open_blank_tab, open_tab }
 import server/scenarios { start, wait }
 import ./helpers/accounts { invited, signed_in }
+import ./helpers/at_desk { send_dialog }
 import ./helpers/running { set_clock }
-import ./helpers/sample_town { load_sample, sample_task }
+import ./helpers/sample_town { fine_online, load_sample, sample_task }
 import ./main { play }
 import ./overview
 import ./services
@@ -149,12 +150,11 @@ test "an estimate is shown and typed in the device's zone, and names it" with sc
     desk.type("Password", "a-password")
     desk.click("Sign in")
     desk.click("Parking")
-    desk.click("Pay a parking ticket: Pay the fine online")
+    desk.click(fine_online)
     desk.click("Report outage")
     expect desk.value(css("[name=back_by]")) == "2027-03-01T22:00"
     expect desk.has_text(css("label:has([name=back_by])"), "Expected back, in Asia/Tokyo time")
-    desk.type(css("[name=back_by]"), "2027-03-01T23:30")
-    desk.click("Send report")
+    send_dialog(desk, back_by: "2027-03-01T23:30")
     wait(1s)
     expect estimates(visitor) == ["Expected back Mar 1, 2027, 2:30 PM (UTC time)"]
   })

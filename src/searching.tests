@@ -4,8 +4,9 @@ import text_search
 import server/scenarios { TestClient, wait }
 import ../share/channels { Channel }
 import ./helpers/accounts { id_of, invited }
+import ./helpers/at_desk { report_outage, report_working }
 import ./helpers/editing { add_draft, step }
-import ./helpers/sample_town { load_sample, sample_desk }
+import ./helpers/sample_town { load_sample, sample_desk, ticket_by_phone }
 import ./main { play }
 import ./people
 import ./roles { Role }
@@ -30,8 +31,7 @@ test "the desk finds its outages by “Not working”, and its undos by “Undo�
       "Online",
     ]
 
-    tab.click("Pay a parking ticket: Find your ticket by phone")
-    tab.click("Report working")
+    report_working(tab, ticket_by_phone)
     tab.click(css(".last-report button"))
     expect search(tab, "Undo", ":nth-child(1), :nth-child(3)")
       == ["Pay a parking ticket: Find your ticket", "Undo Back to Working"]
@@ -67,9 +67,7 @@ fn vary_the_sample(editor: TestClient) {
     if channel is :phone {
       tab.click("Report working")
     } else {
-      tab.click("Report outage")
-      tab.type(css("textarea"), "Flooded.")
-      tab.click("Send report")
+      report_outage(tab, [], note: "Flooded.")
     }
 
     if channel is :counter { tab.click(css(".last-report button")) }

@@ -12,7 +12,7 @@ fn sample_state() -> State {
   sample.services.insert("housing", Service { name: "Housing", staff_ids: ["bo"] })
   sample.tasks.insert("permit", task_of("parking"))
   sample.timetables.insert(("parking", "helpline"), open_for("08:00-18:00"))
-  sample.reports.insert(pay_online, SavedReport {
+  sample.reports.insert(outage_key, SavedReport {
     finding: broken,
     at: Moment.epoch(),
     revision: 2,
@@ -39,10 +39,10 @@ fn entry_by(author_id: Str) -> Private<HistoryEntry> {
   })
 }
 
-const pay_online = option_key("permit", "pay", :online)
+const outage_key = option_key("permit", "pay", :online)
 
 fn end_outage(edit db: State, revision: Int, stamp: Str = "c") {
-  db.reports.put(pay_online, SavedReport { finding: :working, at: Moment.epoch(), revision, stamp })
+  db.reports.put(outage_key, SavedReport { finding: :working, at: Moment.epoch(), revision, stamp })
   db.history.put(("parking", "2"), entry_by("ann"))
 }
 
@@ -214,14 +214,14 @@ test "a report stays when its option is taken off the step" {
   steps: List<Step> = [Step { id: "pay", details: step("Pay", [:phone]) }]
   expect not is_allowed("fay", db => {
     db.tasks.put("permit", Task { ..task_of("parking"), steps })
-    db.reports.remove(pay_online)
+    db.reports.remove(outage_key)
   })
 }
 
 test "a report is only removed along with its step" {
-  expect not is_allowed(each("ann", "eve"), db => db.reports.remove(pay_online))
+  expect not is_allowed(each("ann", "eve"), db => db.reports.remove(outage_key))
   expect is_allowed("eve", db => {
-    db.reports.remove(pay_online)
+    db.reports.remove(outage_key)
     db.tasks.put("permit", Task { ..task_of("parking"), steps: [] })
   })
 }
@@ -287,9 +287,9 @@ test "an upgrade only gives a report that has no address the one that its option
   finding = each(broken, Finding.working)
   var before = sample_state(), tx = saved_state.fake_tx("", Moment.epoch(), 0)
   latest = SavedReport { finding: broken, at: Moment.epoch(), revision: 2, contact: had }
-  before.reports.put(pay_online, latest)
+  before.reports.put(outage_key, latest)
   var after = copy before
-  after.reports.put(pay_online, SavedReport { ..latest, finding, contact: given })
+  after.reports.put(outage_key, SavedReport { ..latest, finding, contact: given })
   saved_state.run_rules(before, after, edit tx)
   expect (tx.broken_rule is none) == (had is none and given != "" and finding == broken)
 }

@@ -1,39 +1,18 @@
 // Undo at the sample's desks. It's loaded at 9 am on Monday, March 1, and these begin at 10 am.
 import test_tabs { BrowserTab, css, open_tab }
 import server/scenarios { TestClient, becomes_true, wait }
+import ./helpers/at_desk { report_outage, report_working, send_dialog }
 import ./helpers/editing { hire, service_id_of, step }
 import ./helpers/running { set_clock }
-import ./helpers/sample_town { load_sample, sample_task }
+import ./helpers/sample_town {
+  address_at_counter, fine_online, sample_at_ten, sample_desk, sample_task, ticket_by_phone,
+}
 import ./history
 import ./main { play }
 import ./overview
 import ./tasks
 
 with scenarios, test_tabs
-
-const pay_online = "Pay a parking ticket: Pay the fine online"
-const find_by_phone = "Pay a parking ticket: Find your ticket by phone"
-const confirm_at_counter = "Renew a parking permit: Confirm your address at a counter"
-
-// Returns the editor, who is on every service's staff, and their desk.
-fn at_desk(service: Str) -> (TestClient, BrowserTab) {
-  me = load_sample()
-  wait(1h)
-  desk = me.open_tab("/desk")
-  desk.click(service)
-  (me, desk)
-}
-
-fn report_working(desk: BrowserTab, option: Str) {
-  desk.click(option)
-  desk.click("Report working")
-}
-
-fn report_outage(desk: BrowserTab, options: [Str]) {
-  for option in options { desk.click(option) }
-  desk.click("Report outage")
-  desk.click("Send report")
-}
 
 fn state_of(desk: BrowserTab, option: Str) -> List<Text> {
   desk.texts(css(".tile:has([aria-label='{option}']) .option-state > *"))
@@ -56,15 +35,16 @@ fn colleague_at_parking(me: TestClient) -> BrowserTab {
 
 test "an outage that was wiped comes back with its note, its estimate and its time" {
   play(() => {
-    (me, desk) = at_desk("Parking")
+    me = sample_at_ten()
+    desk = sample_desk(me, "Parking")
     visitor = open_tab("/tasks/{sample_task("Pay a parking ticket")}")
     entries = history_size(me, "Parking")
-    report_working(desk, pay_online)
+    report_working(desk, fine_online)
     expect offered(desk) == ["You reported 1 option as working.", "Undo"]
     expect verdict(visitor) == ["Do it all online"]
 
     desk.click("Undo")
-    expect state_of(desk, pay_online) == [
+    expect state_of(desk, fine_online) == [
       "Not working",
       "Our card payment provider is down.",
       "Expected back Mar 1, 2027, 1:00 PM (UTC time)",
@@ -81,7 +61,8 @@ test "an outage that was wiped comes back with its note, its estimate and its ti
 
 test "routes, the count and the editor's list follow an undo" {
   play(() => {
-    (me, desk) = at_desk("Records")
+    me = sample_at_ten()
+    desk = sample_desk(me, "Records")
     (list, editor) = (open_tab("/"), me.open_tab("/editor", browser: "laptop"))
     visitor = open_tab("/tasks/{sample_task("Change your address")}")
     options =
@@ -108,7 +89,8 @@ test "routes, the count and the editor's list follow an undo" {
 
 test "an option's first report can be undone, and then sent again" {
   play(() => {
-    (me, desk) = at_desk("Housing")
+    me = sample_at_ten()
+    desk = sample_desk(me, "Housing")
     (id, option) = (sample_task("Request a repair"), "Request a repair: Agree a price by phone")
     me.send(Server.tasks.add_step(id, step("Agree a price", [:phone])))
     visitor = open_tab("/tasks/{id}")
@@ -128,15 +110,15 @@ test "an option's first report can be undone, and then sent again" {
 
 test "an undo leaves alone the outage that its report left alone" {
   play(() => {
-    (me, desk) = at_desk("Housing")
+    me = sample_at_ten()
+    desk = sample_desk(me, "Housing")
     (entries, before) = (history_size(me, "Housing"), desk.texts(css(".tile")))
     booking = "Apply for help with rent: Book an interview online"
     calendar = state_of(desk, booking)
     desk.click("All online")
     desk.click("Report outage")
     desk.click("Uploads are failing.")
-    desk.type(css("textarea"), "The site is down.")
-    desk.click("Send report")
+    send_dialog(desk, note: "The site is down.")
     expect offered(desk) == ["You reported an outage on 5 options. The site is down.", "Undo"]
     expect state_of(desk, booking) == calendar
 
@@ -153,22 +135,23 @@ test "an undo leaves alone the outage that its report left alone" {
 test "an outage comes back even if its estimate has passed" {
   set_time_limit(5m)
   play(() => {
-    (_, desk) = at_desk("Parking")
+    desk = sample_desk(sample_at_ten(), "Parking")
     set_clock("01T12:50")
-    report_working(desk, pay_online)
+    report_working(desk, fine_online)
     wait(20m)
     desk.click("Undo")
-    expect state_of(desk, pay_online)[..3]
+    expect state_of(desk, fine_online)[..3]
       == ["Not working", "Our card payment provider is down.", "Taking longer than expected"]
   })
 }
 
 test "only my own last report is offered, and it's undone once if the reply is lost" {
   play(() => {
-    (me, desk) = at_desk("Parking")
+    me = sample_at_ten()
+    desk = sample_desk(me, "Parking")
     (other, entries) = (colleague_at_parking(me), history_size(me, "Parking"))
-    report_outage(desk, [find_by_phone])
-    report_outage(desk, [confirm_at_counter])
+    report_outage(desk, [ticket_by_phone])
+    report_outage(desk, [address_at_counter])
     wait(1s)
     expect not other.is_visible("Undo")
 
@@ -176,7 +159,7 @@ test "only my own last report is offered, and it's undone once if the reply is l
     desk.click("Undo")
     expect becomes_true(10s, () => desk.is_visible("Undid your report on 1 option."))
     wait(45s)
-    expect [find_by_phone, confirm_at_counter].map(it => state_of(desk, it)[0])
+    expect [ticket_by_phone, address_at_counter].map(it => state_of(desk, it)[0])
       == ["Not working", "Working"]
     expect offered(desk).is_empty() and history_size(me, "Parking") == entries + 3
   })
@@ -184,14 +167,15 @@ test "only my own last report is offered, and it's undone once if the reply is l
 
 test "the desk says why an undo is refused" {
   play(() => {
-    (me, desk) = at_desk("Parking")
-    report_working(desk, pay_online)
-    report_outage(colleague_at_parking(me), [pay_online])
+    me = sample_at_ten()
+    desk = sample_desk(me, "Parking")
+    report_working(desk, fine_online)
+    report_outage(colleague_at_parking(me), [fine_online])
     desk.click("Undo")
     expect desk.is_visible(
       "Nothing was undone, because there's a newer report on “Pay the fine” online."
     )
-    expect state_of(desk, pay_online) == ["Not working", "Reported now"]
+    expect state_of(desk, fine_online) == ["Not working", "Reported now"]
   })
 }
 
@@ -200,12 +184,10 @@ type Departure = change_service | leave | reload
 test "the offer stays until I change service, leave or reload" {
   set_time_limit(5m)
   play(() => {
-    (_, desk) = at_desk("Parking")
-    report_working(desk, pay_online)
+    desk = sample_desk(sample_at_ten(), "Parking")
+    report_working(desk, fine_online)
     desk.click("All phone")
-    desk.click("Report outage")
-    desk.type(css("[name=back_by]"), "2027-03-01T08:00")
-    desk.click("Send report")
+    report_outage(desk, [], back_by: "2027-03-01T08:00")
     expect desk.is_visible("That time has already passed.")
     desk.click("Cancel")
     desk.click("Clear")
@@ -228,23 +210,23 @@ test "the offer stays until I change service, leave or reload" {
 
 test "Undo waits for a slow report, and is then for that one" {
   play(() => {
-    (_, desk) = at_desk("Parking")
-    report_outage(desk, [find_by_phone])
+    desk = sample_desk(sample_at_ten(), "Parking")
+    report_outage(desk, [ticket_by_phone])
     desk.set_network(:late_request(1s))
-    report_working(desk, pay_online)
+    report_working(desk, fine_online)
     expect desk.is_disabled("Undo")
     wait(5s)
     desk.click("Undo")
-    expect [pay_online, find_by_phone].all(it => state_of(desk, it)[0] == "Not working")
+    expect [fine_online, ticket_by_phone].all(it => state_of(desk, it)[0] == "Not working")
   })
 }
 
 test "a report that's saved as the network fails is offered, even if its dialog was closed" {
   play(() => {
-    (_, desk) = at_desk("Parking")
-    report_working(desk, pay_online)
+    desk = sample_desk(sample_at_ten(), "Parking")
+    report_working(desk, fine_online)
     desk.set_network(:lost_reply(1000))
-    report_outage(desk, [find_by_phone])
+    report_outage(desk, [ticket_by_phone])
     wait(40s)
     desk.click("Cancel")
     expect desk.count(css("dialog .affected")) == 0 and desk.is_disabled("Undo")
@@ -252,18 +234,18 @@ test "a report that's saved as the network fails is offered, even if its dialog 
     wait(1m)
     expect offered(desk) == ["You reported an outage on 1 option.", "Undo"]
     desk.click("Undo")
-    expect [pay_online, find_by_phone].all(it => state_of(desk, it)[0] == "Working")
+    expect [fine_online, ticket_by_phone].all(it => state_of(desk, it)[0] == "Working")
   })
 }
 
 test "a slow undo doesn't take away the offer for the next report" {
   play(() => {
-    (_, desk) = at_desk("Parking")
-    report_working(desk, pay_online)
+    desk = sample_desk(sample_at_ten(), "Parking")
+    report_working(desk, fine_online)
     desk.set_network(:late_request(1s))
     desk.click("Undo")
     desk.set_network(:ok)
-    report_outage(desk, [find_by_phone])
+    report_outage(desk, [ticket_by_phone])
     wait(5s)
     expect offered(desk) == ["You reported an outage on 1 option.", "Undo"]
   })

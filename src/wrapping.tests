@@ -5,6 +5,7 @@ import ../share/catalog { Offer, StepDetails, TaskDetails }
 import ../share/findings { Outage }
 import ../share/timetables { closed_on, march, weekdays }
 import ./helpers/accounts { id_of }
+import ./helpers/at_desk { send_dialog }
 import ./helpers/editing { add_draft, add_timetable, publish, step }
 import ./helpers/town { Town, confirm_all, new_town }
 import ./main { play }
@@ -67,8 +68,7 @@ test "every screen fits a phone when each text is one word, as long as it may be
     for channel in ["online", "phone"] { tab.click(css(".for-{channel} input")) }
     tab.click("Report outage")
     if tab.overflows_horizontally(css("dialog[open]")) { too_wide.push("reporting") }
-    tab.type(css("textarea"), "W".repeat(500))
-    tab.click("Send report")
+    send_dialog(tab, note: "W".repeat(500))
     expect is_in_window(tab, "Undo")
     if tab.overflows_horizontally(css("html")) { too_wide.push("offering to undo") }
     tab.visit("/services/{town.parking}/timetables")

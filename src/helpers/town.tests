@@ -21,6 +21,9 @@ import ./editing { add_draft, hire, outline_of, publish, step, with_offer }
 //     Collect     x               x
 pub data Town { editor: TestClient, ann: TestClient, ann_id: Text, parking: Text, permit: Text }
 
+// The label of that option's tile.
+pub const pay_online = "Renew a permit: Pay online"
+
 pub const broken: Finding = :broken(Outage { note: "Out of order." })
 
 // Nobody has reported on anything yet.
