@@ -55,10 +55,10 @@ test "only an editor can tell what someone's email address is" with scenarios {
       () => editor.post_call(Server.people.invite("Cy", "di@example.com", :staff)),
     )
 
-    try_to_edit([bo, anonymous()], outline_of(editor, town.permit), hours)
+    try_to_edit([bo, anonymous()], town.permit.outline(), hours)
     deletion = Server.services.delete(Seen.of(editor.send(Server.services.list())[0]))
     for outsider in [copy bo, anonymous()] { _ = outsider.post_call(deletion) }
-    _ = bo.send(Server.reports.send([town.seen("Pay", :online, 0)], :working))
+    _ = bo.send(Server.reports.send([town.permit.seen("Pay", :online)], :working))
   })
 }
 
@@ -88,7 +88,7 @@ test "no outsider can tell whether a withdrawn task was kept as a draft" with sc
     town = new_town()
     hours = add_timetable(town.editor, town.parking, weekdays("Helpline", ["08:00-18:00"]))
     bo = town.hire("bo", town.editor.send(Server.services.add("Housing")))
-    (outline, pay) = (outline_of(town.editor, town.permit), town.seen("Pay", :online, 0))
+    (outline, pay) = (town.permit.outline(), town.permit.seen("Pay", :online))
     _ = worlds.secretly_either(
       owner: town.ann,
       outsiders: [bo, anonymous()],
@@ -104,14 +104,14 @@ test "no outsider can tell whether a withdrawn task was kept as a draft" with sc
 test "staff can't edit even their own service's tasks" with scenarios {
   play(() => {
     Town { editor, ann, permit, .. } = new_town()
-    outline = outline_of(editor, permit)
+    outline = permit.outline()
     first = outline.steps[0]
     change = Edit.of(first.details, step("Wait", [:counter]))
-    expect ann.send(Server.tasks.update_step(permit, first.id, change)) fails e
+    expect ann.send(Server.tasks.update_step(permit.id, first.id, change)) fails e
       and e.kind is :forbidden
     for call in [
-      Server.tasks.move_step(permit, first.id, outline.steps[2].id),
-      Server.tasks.remove_step(permit, Seen.of(first)),
+      Server.tasks.move_step(permit.id, first.id, outline.steps[2].id),
+      Server.tasks.remove_step(permit.id, Seen.of(first)),
       Server.tasks.set_published(Seen.of(outline), false),
       Server.tasks.delete(Seen.of(outline)),
     ] {

@@ -1,31 +1,18 @@
 // Routes that opening hours decide. Dates are in March 2027, when the 1st is a Monday.
 import test_tabs { css, open_tab }
-import server/scenarios { anonymous, wait }
+import server/scenarios { wait }
 import ../share/catalog { StepDetails }
 import ../share/findings { Outage }
-import ../share/hours_text
 import ../share/timetables { closed_on, march, weekdays }
-import ./helpers/editing { add_draft, add_timetable, outline_of, publish }
+import ./helpers/editing { add_timetable }
 import ./helpers/running { set_clock }
-import ./helpers/town { Town, confirm_all, new_town }
+import ./helpers/test_task { directions }
+import ./helpers/town { Town, new_town }
 import ./main { play }
 import ./overview
 import ./tasks
-import ./visitors
 
 with scenarios
-
-// What a visitor is told, as in "online now, phone today from 1 pm until 5 pm".
-pub fn directions(id: Str, ruled_out: [Channel] = []) -> Text {
-  advice = anonymous().send(Server.visitors.route(id, ruled_out))
-  route = advice.route else return "no route"
-  List
-    .filled_by(
-      route.size,
-      i => "{route[i].name} {hours_text.slot(advice.slots[i], advice.hours.today)}",
-    )
-    .join(", ")
-}
 
 // An option that's open on weekdays.
 fn open_for(town: Town, spans: [Str]) -> Offer {
@@ -33,25 +20,17 @@ fn open_for(town: Town, spans: [Str]) -> Offer {
   Offer { contact: "https://town.example", timetable_id: saved.id }
 }
 
-// Returns the id of a published task whose options are all confirmed.
-fn add_task(town: Town, steps: [StepDetails]) -> Text {
-  id = add_draft(town.editor, town.parking, "Appeal", steps)
-  publish(town.editor, id)
-  confirm_all(town.ann, id)
-  id
-}
-
 test "a step waits for the one before, even overnight" {
   play(() => {
     town = new_town()
-    id = add_task(town, [
+    appeal = town.add_task("Appeal", [
       StepDetails { title: "Sign", counter: open_for(town, ["09:00-12:00"]) },
       StepDetails { title: "Call", phone: open_for(town, ["13:00-17:00"]) },
     ])
     set_clock("01T10:00")
-    expect directions(id) == "counter now until noon, phone today from 1 pm until 5 pm"
-    town.editor.send(Server.tasks.move_step(id, outline_of(town.editor, id).steps[0].id, none))
-    expect directions(id)
+    expect directions(appeal.id) == "counter now until noon, phone today from 1 pm until 5 pm"
+    town.editor.send(Server.tasks.move_step(appeal.id, appeal.outline().steps[0].id, none))
+    expect directions(appeal.id)
       == "phone today from 1 pm until 5 pm, counter Tuesday, March 2 from 9 am until noon"
   })
 }
@@ -60,19 +39,20 @@ test "the day comes before switches, and switches before the time" {
   play(() => {
     town = new_town()
     (phone, counter) = (open_for(town, ["08:00-18:00"]), open_for(town, ["09:00-16:30"]))
-    id = add_task(town, [
+    appeal = town.add_task("Appeal", [
       StepDetails { title: "Apply", online: Offer { contact: "https://town.example" }, counter },
       StepDetails { title: "Pay", phone, counter },
     ])
     set_clock("01T07:00")
-    expect directions(id)
+    expect directions(appeal.id)
       == "counter today from 9 am until 4:30 pm, counter today from 9 am until 4:30 pm"
     set_clock("01T16:30")
-    expect directions(id) == "online now, phone now until 6 pm"
+    expect directions(appeal.id) == "online now, phone now until 6 pm"
     set_clock("01T18:00")
     tuesday = "counter Tuesday, March 2 from 9 am until 4:30 pm"
-    expect directions(id) == "{tuesday}, {tuesday}"
-    expect directions(id, [:counter]) == "online now, phone Tuesday, March 2 from 8 am until 6 pm"
+    expect directions(appeal.id) == "{tuesday}, {tuesday}"
+    expect directions(appeal.id, [:counter])
+      == "online now, phone Tuesday, March 2 from 8 am until 6 pm"
   })
 }
 
@@ -88,14 +68,14 @@ test "trips come before the time, and the time before the channel, for one step 
       counter: open_for(town, ["09:00-16:00"]),
     }
 
-    id = add_task(town, List.filled(count, step))
+    appeal = town.add_task("Appeal", List.filled(count, step))
     for (time, expected) in [
       ("09:00", "phone today from 10 am until noon"),
       ("12:00", "phone today from 1 pm until 4 pm"),
       ("14:00", "online now until 4 pm"),
     ] {
       set_clock("01T{time}")
-      expect directions(id) == List.filled(count, expected).join(", ")
+      expect directions(appeal.id) == List.filled(count, expected).join(", ")
     }
   })
 }
@@ -107,16 +87,14 @@ test "a year of closed dates delays a route, and an outage's estimate never shor
     saved =
       add_timetable(town.editor, town.parking, closed_on(weekdays("Shut", ["08:00-18:00"]), dates))
     phone = Offer { contact: "555 0100", timetable_id: saved.id }
-    id = add_task(town, [
+    appeal = town.add_task("Appeal", [
       StepDetails { title: "Pay", online: Offer { contact: "https://a.example" }, phone },
     ])
-    Town { ..town, permit: id }.report("Pay", :online, :broken(Outage {
-      back_by: Clock.now() + 1h,
-    }))
+    appeal.report("Pay", :online, :broken(Outage { back_by: Clock.now() + 1h }))
 
-    expect directions(id) == "phone Monday, February 28, 2028 from 8 am until 6 pm"
-    expect directions(id, [:phone]) == "no route"
-    expect town.editor.send(Server.overview.blocked()).all(it => it.task.id != id)
+    expect directions(appeal.id) == "phone Monday, February 28, 2028 from 8 am until 6 pm"
+    expect directions(appeal.id, [:phone]) == "no route"
+    expect town.editor.send(Server.overview.blocked()).all(it => it.task.id != appeal.id)
   })
 }
 
@@ -125,12 +103,12 @@ test "a year of closed dates delays a route, and an outage's estimate never shor
 test "each step has its time, each wait is marked, and a later day is set apart" with test_tabs {
   play(() => {
     town = new_town()
-    id = add_task(town, [
+    appeal = town.add_task("Appeal", [
       StepDetails { title: "Sign", counter: open_for(town, ["09:00-12:00"]) },
       StepDetails { title: "Call", phone: open_for(town, ["13:00-17:00"]) },
     ])
     set_clock("01T10:00")
-    (tab, list) = (open_tab("/tasks/{id}"), open_tab("/?search=appeal"))
+    (tab, list) = (open_tab("/tasks/{appeal.id}"), open_tab("/?search=appeal"))
     expect tab.texts(css(".has-route > *")) == [
       "Start at a counter and finish by phone",
       "You can finish it today from 1 pm.",
@@ -145,7 +123,7 @@ test "each step has its time, each wait is marked, and a later day is set apart"
     expect list.texts(css(".finder h2, .finish"))
       == ["You can finish 1 of 2 tasks today", "Last step today from 1 pm"]
 
-    town.editor.send(Server.tasks.move_step(id, outline_of(town.editor, id).steps[0].id, none))
+    town.editor.send(Server.tasks.move_step(appeal.id, appeal.outline().steps[0].id, none))
     wait(1s)
     expect tab.texts(css(".later-route > *")) == [
       "You can't finish this today",
@@ -169,10 +147,12 @@ test "any option's week can be read, and only a working one is called closed" wi
     timetable = closed_on(weekdays("Helpline", ["10:00-18:00"]), [march(1), march(26), march(2)])
     timetable_id = add_timetable(town.editor, town.parking, timetable).id
     offer = Offer { contact: "https://a.example", timetable_id }
-    id = add_task(town, [StepDetails { title: "Pay", online: offer, phone: offer, counter: offer }])
-    Town { ..town, permit: id }.report("Pay", :online, :broken(Outage {}))
+    appeal = town.add_task("Appeal", [
+      StepDetails { title: "Pay", online: offer, phone: offer, counter: offer },
+    ])
+    appeal.report("Pay", :online, :broken(Outage {}))
     set_clock("02T11:00")
-    tab = open_tab("/tasks/{id}?without=counter")
+    tab = open_tab("/tasks/{appeal.id}?without=counter")
     expect tab.texts(css(".other-option .status"))
       == ["Not working", "Closed until Wednesday, March 3 at 10 am"]
     for option in [".way-in", ".other-option:has(.via-online)", ".other-option:has(.via-counter)"] {

@@ -36,7 +36,7 @@ test "a pasted address sets its own choice, which then survives Back" {
     town = working_town()
     tab = open_tab("/?without=counter")
     query = each("", "?without=phone")
-    tab.visit("/tasks/{town.permit}{query}")
+    tab.visit("/tasks/{town.permit.id}{query}")
     expect not tab.is_checked(no_counter)
     tab.back()
     expect tab.address() == "/{query}" and not tab.is_checked(no_counter)
@@ -127,7 +127,7 @@ fn Visit.make(edit self, move: Move, tab: BrowserTab, town: Town) {
       @ruled_out = Channel.all.filter(it => channel == it)
       path: Text = match screen {
         :list => "/"
-        :task => "/tasks/{town.permit}"
+        :task => "/tasks/{town.permit.id}"
         :withdrawn_task => "/tasks/gone"
       }
 
@@ -151,7 +151,7 @@ fn Visit.compare(self, tab: BrowserTab, town: Town) {
   if not tab.is_visible(no_counter) { return }
   expect Channel.all.filter(it => tab.is_checked(css(".channel-picker .via-{it.name} input")))
     == @ruled_out
-  expect tab.address() == "/{@query()}" or tab.address() == "/tasks/{town.permit}{@query()}"
+  expect tab.address() == "/{@query()}" or tab.address() == "/tasks/{town.permit.id}{@query()}"
   for channel in @ruled_out {
     expect tab.count(
       css(":is(.preview, .taken, .way-in).via-{channel.name}, .preview .via-{channel.name}")

@@ -12,15 +12,15 @@ with scenarios, test_tabs
 test "an option only counts as working at the address that was confirmed" {
   play(() => {
     town = working_town()
-    town.report("Pay", :phone, broken)
-    town.set_offer("Pay", :online, Offer { contact: "https://a.example" })
-    town.report("Pay", :online, :working)
-    confirmed_at = town.latest_report("Pay", :online)?.at
+    town.permit.report("Pay", :phone, broken)
+    town.permit.set_offer("Pay", :online, Offer { contact: "https://a.example" })
+    town.permit.report("Pay", :online, :working)
+    confirmed_at = town.permit.latest_report("Pay", :online)?.at
     wait(3h)
 
-    town.set_offer("Pay", :online, Offer { contact: "https://b.example" })
-    expect town.route([]) == "no route"
-    visitor = open_tab("/tasks/{town.permit}")
+    town.permit.set_offer("Pay", :online, Offer { contact: "https://b.example" })
+    expect town.permit.route([]) == "no route"
+    visitor = open_tab("/tasks/{town.permit.id}")
     expect visitor.texts(css("li:nth-child(2) .other-option"))[0] == "Online Not confirmed"
     expect town.ann.open_tab("/desk").is_visible("1 not confirmed")
     overview = town.editor.open_tab("/editor")
@@ -28,9 +28,9 @@ test "an option only counts as working at the address that was confirmed" {
     expect overview.texts(css(".stats dd")) == ["1", "1", "1", "1"]
 
     for hours in ["", "Until noon"] {
-      town.set_offer("Pay", :online, Offer { contact: "https://a.example", hours })
-      expect town.route([]) == "online online online"
-      expect town.latest_report("Pay", :online)?.at == confirmed_at
+      town.permit.set_offer("Pay", :online, Offer { contact: "https://a.example", hours })
+      expect town.permit.route([]) == "online online online"
+      expect town.permit.latest_report("Pay", :online)?.at == confirmed_at
     }
   })
 }
@@ -38,10 +38,10 @@ test "an option only counts as working at the address that was confirmed" {
 test "staff can only confirm the address that they were shown, and an outage outlasts an edit" {
   play(() => {
     town = working_town()
-    town.set_offer("Pay", :online, Offer { contact: "https://a.example" })
+    town.permit.set_offer("Pay", :online, Offer { contact: "https://a.example" })
     tab = town.ann.open_tab("/desk")
     tab.click("All online")
-    town.set_offer("Pay", :online, Offer { contact: "https://b.example" })
+    town.permit.set_offer("Pay", :online, Offer { contact: "https://b.example" })
     wait(2s)
     tab.click("Report working")
     expect town.ann.send(Server.history.recent(town.parking)).size == 7
@@ -50,10 +50,10 @@ test "staff can only confirm the address that they were shown, and an outage out
 
     wait(1s)
     report_working(tab, pay_online)
-    expect town.route([]) == "online online online"
+    expect town.permit.route([]) == "online online online"
 
     report_outage(tab, [pay_online], note: "Out of order.")
-    town.set_offer("Pay", :online, Offer { contact: "https://c.example" })
+    town.permit.set_offer("Pay", :online, Offer { contact: "https://c.example" })
     wait(2s)
     expect tab.texts(css(".is-broken :is(.contact, .status, .outage-note)"))
       == ["https://c.example", "Not working", "Out of order."]
@@ -67,18 +67,18 @@ test "a new address doesn't deselect an outage's option, even after another refu
     tab.click(pay_online)
     tab.click("Report outage")
     tab.type(css("textarea"), "Out of order.")
-    town.set_offer("Pay", :online, Offer { contact: "https://b.example" })
+    town.permit.set_offer("Pay", :online, Offer { contact: "https://b.example" })
     send_dialog(tab, back_by: "2027-03-01T08:00")
     expect tab.is_visible("That time has already passed.")
     send_dialog(tab, back_by: "")
-    expect town.latest_report("Pay", :online)?.finding == broken
+    expect town.permit.latest_report("Pay", :online)?.finding == broken
   })
 }
 
 test "an editor is warned before they change an address" {
   play(() => {
     town = working_town()
-    tab = town.editor.open_tab("/editor/{town.permit}")
+    tab = town.editor.open_tab("/editor/{town.permit.id}")
     tab.click("Edit Pay")
     tab.type("Web address", "https://typo.example")
     expect tab.has_text(css("dialog .warning"), "no route will use it until staff confirm it")

@@ -3,7 +3,7 @@ import test_tabs { css }
 import server/scenarios { becomes_true, wait }
 import ../share/findings { Outage }
 import ./helpers/at_desk { report_working, send_dialog }
-import ./helpers/editing { add_draft, outline_of, step }
+import ./helpers/editing { add_draft, step }
 import ./helpers/town { broken, new_town, pay_online, working_town }
 import ./main { play }
 import ./services
@@ -17,7 +17,7 @@ test "staff confirm new options, report a whole channel down, and bring one opti
     tab = town.ann.open_tab("/desk")
     tab.click("7 not confirmed")
     tab.click("Report working")
-    expect town.route([]) == "online online online"
+    expect town.permit.route([]) == "online online online"
 
     tab.click("All online")
     tab.click("Report outage")
@@ -25,7 +25,7 @@ test "staff confirm new options, report a whole channel down, and bring one opti
     expect tab.is_visible("That time has already passed.")
     send_dialog(tab, back_by: "2027-03-01T15:00")
     expect tab.count(css(".is-broken .outage-note", text: "The website is down.")) == 3
-    expect town.route([]) == "phone phone counter"
+    expect town.permit.route([]) == "phone phone counter"
 
     tab.click(pay_online)
     expect tab.is_visible("1 option selected, with 1 outage")
@@ -34,7 +34,7 @@ test "staff confirm new options, report a whole channel down, and bring one opti
     expect tab.value(css("[name=back_by]")) == "2027-03-01T15:00"
     tab.click("Cancel")
     tab.click("Report working")
-    expect town.route([:phone]) == "counter online counter"
+    expect town.permit.route([:phone]) == "counter online counter"
   })
 }
 
@@ -44,20 +44,20 @@ test "an outage that's reported after an option was selected isn't overwritten u
     tab = town.hire("bo", town.parking).open_tab("/desk")
     tab.click("All online")
     tab.set_network(each(:ok, :offline))
-    town.report("Pay", :online, broken)
+    town.permit.report("Pay", :online, broken)
     wait(2s)
     tab.click("Report working")
     tab.set_network(:ok)
     wait(10s)
     expect tab.has_text(css("body"), "there's a newer report on “Pay” online")
     expect tab.is_visible("Out of order.") and not tab.is_checked(pay_online)
-    expect town.latest_report("Pay", :online)?.finding == broken
+    expect town.permit.latest_report("Pay", :online)?.finding == broken
 
     wait(1s)
     report_working(tab, pay_online)
     tab.click(css(".outage input"))
     tab.click("Send report")
-    expect town.latest_report("Pay", :online)?.finding == :working
+    expect town.permit.latest_report("Pay", :online)?.finding == :working
   })
 }
 
@@ -68,15 +68,15 @@ test "if an option is removed while an outage is being written, the rest can sti
     tab.click("All online")
     tab.click("Report outage")
     tab.type(css("textarea"), "Out of order.")
-    pay = copy outline_of(town.editor, town.permit).steps[1]
-    town.editor.send(Server.tasks.remove_step(town.permit, Seen.of(pay)))
+    pay = town.permit.step("Pay")
+    town.editor.send(Server.tasks.remove_step(town.permit.id, Seen.of(pay)))
     wait(2s)
 
     tab.click("Send report")
     expect tab.is_visible("An editor has removed one of those options, so nothing was saved.")
     expect tab.count(css(".affected li")) == 2
     tab.click("Send report")
-    expect town.latest_report("Collect", :online)?.finding == broken
+    expect town.permit.latest_report("Collect", :online)?.finding == broken
   })
 }
 
@@ -87,9 +87,9 @@ test "a report that's overtaken on its way to the server is refused" {
     tab.click(pay_online)
     tab.set_network(:late_request(1s))
     tab.click("Report working")
-    town.report("Pay", :online, broken)
+    town.permit.report("Pay", :online, broken)
     expect becomes_true(5s, () => tab.has_text(css("body"), "there's a newer report"))
-    expect town.latest_report("Pay", :online)?.finding == broken
+    expect town.permit.latest_report("Pay", :online)?.finding == broken
   })
 }
 
@@ -100,9 +100,9 @@ test "a report that's sent again doesn't undo an outage that came in between" {
     tab.click(pay_online)
     tab.set_network(each(:lost_reply(1), :repeat(5s)))
     tab.click("Report working")
-    town.report("Pay", :online, broken)
+    town.permit.report("Pay", :online, broken)
     wait(45s)
-    expect town.latest_report("Pay", :online)?.finding == broken
+    expect town.permit.latest_report("Pay", :online)?.finding == broken
     expect tab.is_visible("0 options selected") and tab.is_visible("Out of order.")
   })
 }
@@ -127,11 +127,11 @@ test "the desk has just the services that someone works for, with their drafts" 
 test "an outage isn't swept up with unconfirmed options, or its note copied to others" {
   play(() => {
     town = new_town()
-    town.report("Apply", :online, broken)
+    town.permit.report("Apply", :online, broken)
     tab = town.ann.open_tab("/desk")
     tab.click("6 not confirmed")
     tab.click("Report working")
-    expect town.latest_report("Apply", :online)?.finding == broken
+    expect town.permit.latest_report("Apply", :online)?.finding == broken
 
     tab.click("All online")
     tab.click("Report outage")
@@ -193,19 +193,19 @@ test "an outage that was overtaken can be sent, once the newer report is read in
     tab.click(pay_online)
     tab.click("Report outage")
     tab.type(css("textarea"), "Cards are refused.")
-    town.report("Pay", :online, broken)
+    town.permit.report("Pay", :online, broken)
 
     // Pressing again isn't enough to replace it.
     for _ in 0..2 {
       tab.click("Send report")
       wait(2s)
-      expect town.latest_report("Pay", :online)?.finding == broken
+      expect town.permit.latest_report("Pay", :online)?.finding == broken
     }
 
     expect tab.texts(css("dialog .outage-note")) == ["Out of order."]
     tab.click(css("dialog [type=checkbox]"))
     tab.click("Send report")
-    expect town.latest_report("Pay", :online)?.finding
+    expect town.permit.latest_report("Pay", :online)?.finding
       == :broken(Outage { note: "Cards are refused." })
   })
 }
@@ -224,7 +224,7 @@ test "a slow report doesn't close the dialog of the next one" {
     wait(10s)
     expect tab.count(css("dialog .affected li")) == 2
     tab.click("Send report")
-    expect town.latest_report("Collect", :counter)?.finding == broken
+    expect town.permit.latest_report("Collect", :counter)?.finding == broken
     expect tab.count(css("dialog .affected")) == 0
   })
 }

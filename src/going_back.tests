@@ -85,7 +85,7 @@ fn happen(town: Town, events: [Event], edit sent: List<Text>) -> Bool {
       town.ann.send(Server.undo.report(id))
     } else {
       finding = if event is :outage { broken } else { :working }
-      sent.push(town.ann.send(Server.reports.send([town.latest("Pay", :online)], finding)))
+      sent.push(town.ann.send(Server.reports.send([town.permit.seen("Pay", :online)], finding)))
     }
 
     is_changed = true
@@ -111,13 +111,13 @@ test "an old screen's report is saved just if the one that it showed is still th
 
     backup.restore()
     is_overtaken = happen(town, later, edit sent)
-    latest = town.option("Pay", :online)
+    latest = town.permit.option("Pay", :online)
     wait(10s)
     report_outage(tab, [], note: "From the old screen.")
     if is_lost or is_overtaken {
-      expect town.option("Pay", :online) == latest
+      expect town.permit.option("Pay", :online) == latest
     } else {
-      expect town.option("Pay", :online)?.outage()?.note == "From the old screen."
+      expect town.permit.option("Pay", :online)?.outage()?.note == "From the old screen."
     }
   })
 }

@@ -4,7 +4,7 @@ import server/scenarios { anonymous, wait }
 import server/two_worlds
 import ../share/findings { Outage }
 import ../share/timetables { weekdays }
-import ./helpers/editing { add_timetable, outline_of, publish, step }
+import ./helpers/editing { add_timetable, step }
 import ./helpers/outsiders { try_to_edit }
 import ./helpers/town { Town, broken, new_town, working_town }
 import ./main { play }
@@ -18,12 +18,12 @@ with scenarios
 test "staff see who reported what, newest first, even once a step has gone" with test_tabs {
   play(() => {
     town = new_town()
-    town.report("Apply", :phone, :working)
+    town.permit.report("Apply", :phone, :working)
     wait(1h)
     bo = town.hire("bo", town.parking)
-    _ = bo.send(Server.reports.send([town.seen("Pay", :online, 0)], broken))
-    pay = copy outline_of(town.editor, town.permit).steps[1]
-    town.editor.send(Server.tasks.remove_step(town.permit, Seen.of(pay)))
+    _ = bo.send(Server.reports.send([town.permit.seen("Pay", :online)], broken))
+    pay = town.permit.step("Pay")
+    town.editor.send(Server.tasks.remove_step(town.permit.id, Seen.of(pay)))
 
     cells = town.ann.open_tab("/desk").texts(css("tbody td"))
     expect cells.chunks(5).map(row => row[..4].join(" / ")) == [
@@ -37,8 +37,8 @@ test "staff see who reported what, newest first, even once a step has gone" with
 test "staff still see who reported what once the service's last task has gone" with test_tabs {
   play(() => {
     town = new_town()
-    town.report("Pay", :online, broken)
-    town.editor.send(Server.tasks.delete(Seen.of(outline_of(town.editor, town.permit))))
+    town.permit.report("Pay", :online, broken)
+    town.editor.send(Server.tasks.delete(Seen.of(town.permit.outline())))
     expect town.ann.open_tab("/desk").texts(css("tbody td:first-child")) == ["Renew a permit: Pay"]
   })
 }
@@ -51,19 +51,19 @@ test "no edit of a task changes the history at the desk" (edits: TaskEdits) with
   play(() => {
     town = working_town()
     Town { editor, permit, .. } = town
-    publish(editor, permit, false)
+    permit.publish(false)
     tab = town.ann.open_tab("/desk")
     history = tab.texts(css("tbody tr"))
     expect history.size == 7
     for task_edit in edits {
-      outline = outline_of(editor, permit)
+      outline = permit.outline()
       first = outline.steps.first() else break
       change = Edit.of(first.details, step("Renamed", [:phone]))
 
       // Some are refused, such as removing a published task's only step.
       _ = match task_edit {
-        :remove_step => editor.post_call(Server.tasks.remove_step(permit, Seen.of(first)))
-        :rename_step => editor.post_call(Server.tasks.update_step(permit, first.id, change))
+        :remove_step => editor.post_call(Server.tasks.remove_step(permit.id, Seen.of(first)))
+        :rename_step => editor.post_call(Server.tasks.update_step(permit.id, first.id, change))
         :publish => editor.post_call(Server.tasks.set_published(Seen.of(outline), true))
         :delete => editor.post_call(Server.tasks.delete(Seen.of(outline)))
       }
@@ -78,9 +78,8 @@ test "no edit of a task changes the history at the desk" (edits: TaskEdits) with
 test "the desk shows a service's latest 200 reports" {
   play(() => {
     town = new_town()
-    for revision in 0..201 {
-      outage = Outage { note: "{revision}" }
-      _ = town.ann.send(Server.reports.send([town.seen("Pay", :online, revision)], :broken(outage)))
+    for i in 0..201 {
+      town.permit.report("Pay", :online, :broken(Outage { note: "{i}" }))
     }
 
     expect town.ann.send(Server.history.recent(town.parking)).map(it => it.finding)
@@ -98,7 +97,7 @@ test "no visitor, editor or other service's staff can tell who made a report" {
     hours = add_timetable(town.editor, housing, weekdays("Helpline", ["08:00-18:00"]))
     bo = town.hire("bo", town.parking)
     cy = town.hire("cy", housing)
-    report = Server.reports.send([town.seen("Pay", :online, 0)], broken)
+    report = Server.reports.send([town.permit.seen("Pay", :online)], broken)
     reply = worlds.secretly_either(
       owner: town.ann,
       outsiders: [cy, town.editor, anonymous()],
@@ -111,6 +110,6 @@ test "no visitor, editor or other service's staff can tell who made a report" {
       expect outsider.send(undoing) fails e and e.kind is :not_found
     }
 
-    try_to_edit([cy, town.editor, anonymous()], outline_of(town.editor, town.permit), hours)
+    try_to_edit([cy, town.editor, anonymous()], town.permit.outline(), hours)
   })
 }

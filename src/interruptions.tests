@@ -4,14 +4,12 @@ import calls { Edit }
 import test_tabs { css }
 import server/scenarios { wait }
 import ../share/catalog { Offer }
-import ../share/channels { Channel }
-import ../share/findings { Finding, Outage, SeenOption }
-import ./helpers/editing { add_draft, outline_of, publish, step }
+import ../share/findings { Finding, Outage }
+import ./helpers/editing { add_draft, step }
 import ./helpers/running { restart }
 import ./helpers/town { Town, broken, pay_online, working_town }
 import ./main { play }
 import ./overview
-import ./reports
 import ./services
 import ./tasks
 
@@ -59,13 +57,13 @@ test "an outage report survives what happens while it's written" (
     tab.type(css("textarea"), "Cards are refused.")
     tab.set_network(:ok)
     wait(10s)
-    var reported: SeenOption? = none
+    var reported_at: Text? = none
     for interruption in meanwhile {
       interruption.happen(town, others)
-      if interruption is :report_on_her_option(_) { reported = town.seen("Pay", :online, 0) }
+      if interruption is :report_on_her_option(_) { reported_at = pay_address(town) }
     }
 
-    is_moved = reported?.contact != town.seen("Pay", :online, 0).contact
+    is_moved = reported_at != pay_address(town)
     tab.click("Send report")
 
     // She has to be shown a newer report, and choose to replace it.
@@ -83,6 +81,8 @@ test "an outage report survives what happens while it's written" (
     expect options_with(town, hers) == [pay_online]
   })
 }
+
+fn pay_address(town: Town) -> Text { town.permit.seen("Pay", :online).contact }
 
 fn add_service(town: Town, name: Str) -> Text {
   id = town.editor.send(Server.services.add(name))
@@ -102,27 +102,20 @@ fn Interruption.happen(self, town: Town, others: [Text]) {
       _ = editor.send(Server.services.rename(parking, name))
     }
     :add_task => _ = add_draft(editor, parking, "Appeal", [step("Pay", [:online])])
-    :move_step =>
-      editor.send(Server.tasks.move_step(permit, outline_of(editor, permit).steps[0].id, none))
+    :move_step => editor.send(Server.tasks.move_step(permit.id, permit.outline().steps[0].id, none))
     :change_her_address(is_original) => {
       contact = if is_original { "https://town.example/apply" } else { "https://pay.example" }
-      town.set_offer("Pay", :online, Offer { contact })
+      town.permit.set_offer("Pay", :online, Offer { contact })
     }
-    :set_published(is_published) => publish(editor, permit, is_published)
-    :report_on_another_option => report_on_pay(town, :phone, broken)
+    :set_published(is_published) => permit.publish(is_published)
+    // These come from another of Ann's screens.
+    :report_on_another_option => town.permit.report("Pay", :phone, broken)
     :report_on_her_option(is_working) =>
-      report_on_pay(town, :online, if is_working { :working } else { broken })
+      town.permit.report("Pay", :online, if is_working { :working } else { broken })
     :restart => restart()
   }
 
   wait(10s)
-}
-
-// This comes from another of Ann's screens. Unlike `Town.report`, it works on a draft too.
-fn report_on_pay(town: Town, channel: Channel, finding: Finding) {
-  steps = town.editor.send(Server.overview.one_task(town.permit)).steps
-  revision = steps.first_where(it => it.title == "Pay")?.option(channel)?.revision else 0
-  _ = town.ann.send(Server.reports.send([town.seen("Pay", channel, revision)], finding))
 }
 
 fn options_with(town: Town, finding: Finding) -> List<Text> {

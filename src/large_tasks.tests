@@ -9,7 +9,8 @@ import ../share/hours_text
 import ../share/timetables { Timetable, Weekday, closed_on, march, periods_on, weekdays }
 import ./helpers/editing { add_draft, add_timetable, outline_of, publish, service_id_of, step }
 import ./helpers/sample_town { sample_at_ten }
-import ./helpers/town { Town, confirm_all, new_town }
+import ./helpers/test_task { TestTask }
+import ./helpers/town { Town, new_town }
 import ./main { play }
 import ./opening_hours { ListedTimetable }
 import ./tasks
@@ -44,7 +45,7 @@ test "300 steps in shifts, whose last counter is closed for two years, have a ro
       steps + [StepDetails { title: "Collect", counter: closed }],
     )
     publish(editor, id)
-    confirm_all(editor, id)
+    TestTask(id, editor).confirm_all()
 
     advice = anonymous().send(Server.visitors.route(id, []))
     expect advice.route == List.filled(300, Channel.counter)

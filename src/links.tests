@@ -2,7 +2,6 @@
 import test_tabs { css, open_tab }
 import server/scenarios
 import ../share/catalog { Offer }
-import ./helpers/editing { outline_of }
 import ./helpers/town { new_town, working_town }
 import ./main { play }
 
@@ -11,24 +10,24 @@ with scenarios, test_tabs
 test "a web address that can't work is refused" {
   play(() => {
     town = working_town()
-    tab = town.editor.open_tab("/editor/{town.permit}")
+    tab = town.editor.open_tab("/editor/{town.permit.id}")
     tab.click("Edit Pay")
     tab.type("Web address", each("https://", "https:///pay", "https://a.example/pay now"))
     tab.click("Save step")
     expect tab.texts(css(".field-error"))
       == ["After https://, a web address needs a letter or a digit, and no spaces."]
-    expect town.option("Pay", :online)?.offer.contact == "https://town.example/apply"
+    expect town.permit.option("Pay", :online)?.offer.contact == "https://town.example/apply"
   })
 }
 
 test "a web address may start in capitals" {
   play(() => {
     town = working_town()
-    tab = town.editor.open_tab("/editor/{town.permit}")
+    tab = town.editor.open_tab("/editor/{town.permit.id}")
     tab.click("Edit Pay")
     tab.type("Web address", "HTTPS://a.example")
     tab.click("Save step")
-    town.report("Pay", :online, :working)
+    town.permit.report("Pay", :online, :working)
     tab.click("See it as a visitor")
     expect tab.attribute(css("li:nth-child(2) .way-in a"), "href") == "HTTPS://a.example"
   })
@@ -38,11 +37,11 @@ test "a number that ends in a bracket isn't dialed" {
   play(() => {
     town = working_town()
     for (title, contact) in [("Apply", "(202) 555-0141"), ("Pay", "555 0100 (9-5)")] {
-      town.set_offer(title, :phone, Offer { contact })
-      town.report(title, :phone, :working)
+      town.permit.set_offer(title, :phone, Offer { contact })
+      town.permit.report(title, :phone, :working)
     }
 
-    tab = open_tab("/tasks/{town.permit}?without=online")
+    tab = open_tab("/tasks/{town.permit.id}?without=online")
     expect tab.texts(css(".via-phone .contact")) == ["(202) 555-0141", "555 0100 (9-5)"]
     expect tab.texts(css("a.contact")) == ["(202) 555-0141"]
     expect tab.attribute(css("a.contact"), "href") == "tel:2025550141"
@@ -81,7 +80,7 @@ test "a new or changed address is saved just if it could work" (
   play(() => {
     town = new_town()
     address = "{scheme.text}{pieces.map(it => it.text).join("")}"
-    tab = town.editor.open_tab("/editor/{town.permit}")
+    tab = town.editor.open_tab("/editor/{town.permit.id}")
     tab.click(if is_new_step { "Add step" } else { "Edit Pay" })
     if is_new_step {
       tab.type("Title", "Sign")
@@ -92,9 +91,7 @@ test "a new or changed address is saved just if it could work" (
     tab.click("Save step")
     is_good =
       scheme.is_good and pieces.first()?.can_begin == true and not pieces.any(it => it.is_space)
-    expect outline_of(town.editor, town.permit).steps
-        .any(it => it.details.online?.contact == address)
-      == is_good
+    expect town.permit.outline().steps.any(it => it.details.online?.contact == address) == is_good
     expect tab.count(css("dialog :is(.field-error, .form-error)")) == (if is_good { 0 } else { 1 })
   })
 }
@@ -107,9 +104,9 @@ test "a number's link dials just that number, and a bracketed remark gets none" 
 
     // A number that's copied from an address book can end in an unseen mark.
     padding = each("", " ", "\u{202c}")
-    town.set_offer("Pay", :phone, Offer { contact: "{number}{remark}{padding}" })
-    town.report("Pay", :phone, :working)
-    tab = open_tab("/tasks/{town.permit}?without=online")
+    town.permit.set_offer("Pay", :phone, Offer { contact: "{number}{remark}{padding}" })
+    town.permit.report("Pay", :phone, :working)
+    tab = open_tab("/tasks/{town.permit.id}?without=online")
     expect tab.count(css("li:nth-child(2) .contact")) == 1
     expect tab.count(css("li:nth-child(2) a")) == (if remark.is_empty() { 1 } else { 0 })
     if remark.is_empty() {

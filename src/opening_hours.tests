@@ -78,7 +78,7 @@ test "Housing's option can't have Parking's timetable" {
     expect town.editor.send(change) fails e and e.message.contains("another service")
     expect town.editor.send(Server.tasks.add_step(repair, details)) fails e
       and e.message.contains("another service")
-    town.editor.send(Server.tasks.add_step(town.permit, details))
+    town.editor.send(Server.tasks.add_step(town.permit.id, details))
   })
 }
 
@@ -110,12 +110,12 @@ test "one press gives a timetable to just its service's options on that channel 
     press = Server.opening_hours.give_to_all(Seen.of(line), :phone)
     expect editor.send(press) == 3 and editor.send(press) == 0
     offers =
-      [permit, appeal, repair].flat_map(id => outline_of(editor, id).steps).map(it => it.details)
+      [permit.id, appeal, repair].flat_map(id => outline_of(editor, id).steps).map(it => it.details)
     expect offers.map(it => it.phone?.timetable_id)
       == [line.id, line.id, none, own.id, line.id, none]
     expect offers.flat_map(it => it.timetable_ids()).size == 4
     expect offers[0].phone?.hours == "9 to 5"
-    expect editor.send(Server.overview.one_task(permit)).count(:working) == 7
+    expect editor.send(Server.overview.one_task(permit.id)).count(:working) == 7
     expect ann.send(Server.history.recent(parking)).size == 7
   })
 }
@@ -171,7 +171,7 @@ test "if a timetable is used and deleted at once, just one of those happens" {
     saved = add_timetable(town.editor, town.parking, helpline())
     simulate(only: [], () => {
       (used, deleted) = at_once.all(
-        () => town.editor.post_call(Server.tasks.add_step(town.permit, phone_step(saved.id))),
+        () => town.editor.post_call(Server.tasks.add_step(town.permit.id, phone_step(saved.id))),
         () => town.editor.post_call(Server.opening_hours.delete(Seen.of(saved))),
       )
       expect [used.status(), deleted.status()].sorted() == [200, 400]
@@ -269,13 +269,13 @@ test "an editor chooses an option's timetable, sees it close, and takes it off" 
     town = working_town()
     saved = add_timetable(town.editor, town.parking, weekdays("Helpline", ["08:00-09:05"]))
     _ = add_timetable(town.editor, town.editor.send(Server.services.add("Housing")), helpline())
-    tab = town.editor.open_tab("/editor/{town.permit}")
+    tab = town.editor.open_tab("/editor/{town.permit.id}")
     tab.click("Edit Pay")
     expect tab.texts(css(".offer-fields:last-of-type option")) == ["None: always open", "Helpline"]
     tab.type("Phone timetable", "Helpline")
     tab.click("Save step")
-    expect town.option("Pay", :phone)?.offer.timetable_id == saved.id
-    expect town.option("Pay", :phone)?.condition() == :working
+    expect town.permit.option("Pay", :phone)?.offer.timetable_id == saved.id
+    expect town.permit.option("Pay", :phone)?.condition() == :working
     expect tab.is_visible("Opening hours are in the UTC time zone.")
     expect tab.texts(css(".option-hours:has(strong) > *"))
       == ["Open now", "Helpline", "Monday to Friday: 8 am to 9:05 am", "9 to 5"]
@@ -285,7 +285,8 @@ test "an editor chooses an option's timetable, sees it close, and takes it off" 
     tab.click("Edit Pay")
     tab.type("Phone timetable", "None: always open")
     tab.click("Save step")
-    expect town.option("Pay", :phone)?.offer == Offer { contact: "555 0100", hours: "9 to 5" }
+    expect town.permit.option("Pay", :phone)?.offer
+      == Offer { contact: "555 0100", hours: "9 to 5" }
   })
 }
 
@@ -293,13 +294,13 @@ test "a step's open dialog doesn't take away a timetable that's given meanwhile"
   play(() => {
     town = working_town()
     saved = add_timetable(town.editor, town.parking, helpline())
-    tab = town.editor.open_tab("/editor/{town.permit}")
+    tab = town.editor.open_tab("/editor/{town.permit.id}")
     tab.click("Edit Pay")
     tab.type("Title", "Pay the fee")
     _ = town.editor.send(Server.opening_hours.give_to_all(Seen.of(saved), :phone))
     wait(2s)
     while tab.is_visible("Save step") { tab.click("Save step") }
-    expect town.option("Pay the fee", :phone)?.offer.timetable_id == saved.id
+    expect town.permit.option("Pay the fee", :phone)?.offer.timetable_id == saved.id
   })
 }
 
@@ -308,7 +309,7 @@ test "the desk shows an option's hours, and staff can report on it while it's cl
   play(() => {
     town = working_town()
     saved = add_timetable(town.editor, town.parking, weekdays("Helpline", ["08:00-09:05"]))
-    town.set_offer("Pay", :phone, Offer {
+    town.permit.set_offer("Pay", :phone, Offer {
       contact: "555 0100",
       hours: "Busy at 9",
       timetable_id: saved.id,
@@ -327,9 +328,9 @@ test "the desk shows an option's hours, and staff can report on it while it's cl
     expect tab.is_visible("1 option selected") and tab.is_visible("No outages")
     tab.click("Report outage")
     tab.click("Send report")
-    expect town.option("Pay", :phone)?.condition() == :broken
+    expect town.permit.option("Pay", :phone)?.condition() == :broken
     tab.click("Renew a permit: Pay by phone")
     tab.click("Report working")
-    expect town.option("Pay", :phone)?.condition() == :working
+    expect town.permit.option("Pay", :phone)?.condition() == :working
   })
 }

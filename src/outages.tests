@@ -58,12 +58,12 @@ test "ending the website's outage leaves the payments down" {
 test "a refusal that leaves only an outage that wasn't ticked doesn't choose it" {
   play(() => {
     town = new_town()
-    town.report("Pay", :online, broken)
+    town.permit.report("Pay", :online, broken)
     tab = town.ann.open_tab("/desk")
     tab.click("All online")
     tab.click("Report working")
-    town.set_offer("Apply", :online, Offer { contact: "https://b.example" })
-    town.report("Collect", :online, broken)
+    town.permit.set_offer("Apply", :online, Offer { contact: "https://b.example" })
+    town.permit.report("Collect", :online, broken)
     wait(2s)
     tab.click("Send report")
     wait(2s)
@@ -72,8 +72,9 @@ test "a refusal that leaves only an outage that wasn't ticked doesn't choose it"
     // This one has the same outage as Pay, which still isn't ticked.
     tab.click(css("dialog .is-broken input"))
     tab.click("Send report")
-    expect ["Apply", "Pay", "Collect"].map(title => town.latest_report(title, :online)?.finding)
-      == [none, broken, :working]
+    expect ["Apply", "Pay", "Collect"].map(
+      title => town.permit.latest_report(title, :online)?.finding
+    ) == [none, broken, :working]
   })
 }
 
@@ -111,8 +112,8 @@ test "a report only ends or replaces the outages that were chosen" (
     for place in Place.all {
       match options[Int(place)].before {
         :unconfirmed => {}
-        :working => town.report(place.title, place.channel, :working)
-        :down(trouble) => town.report(place.title, place.channel, trouble.finding())
+        :working => town.permit.report(place.title, place.channel, :working)
+        :down(trouble) => town.permit.report(place.title, place.channel, trouble.finding())
       }
     }
 
@@ -148,7 +149,7 @@ test "a report only ends or replaces the outages that were chosen" (
     if is_outage or is_asked {
       if overtaking is some(newer) {
         place = newer.place
-        town.report(place.title, place.channel, newer.trouble.finding())
+        town.permit.report(place.title, place.channel, newer.trouble.finding())
         expected[Int(place)] = place.saved(town)
         wait(2s)
         if chosen.has(place) {
@@ -205,6 +206,6 @@ fn Place.label(self) -> Text { "Renew a permit: {@title} {@channel.phrase}" }
 
 // How many reports it has had, and the latest.
 fn Place.saved(self, town: Town) -> (Int, Finding?) {
-  option = town.option(@title, @channel) else panic("it's listed")
+  option = town.permit.option(@title, @channel) else panic("it's listed")
   (option.revision, option.report?.finding)
 }

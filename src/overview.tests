@@ -9,17 +9,17 @@ with scenarios, test_tabs
 test "the editor sees a task lose its last route, and get it back" {
   play(() => {
     town = working_town()
-    town.report("Pay", :online, broken)
+    town.permit.report("Pay", :online, broken)
     tab = town.editor.open_tab("/editor")
     expect tab.is_visible("Every published task has a working route.")
 
-    town.report("Pay", :phone, broken)
+    town.permit.report("Pay", :phone, broken)
     expect becomes_true(5s, () => tab.texts(css(".blocked h3")) == ["Renew a permit"])
     expect tab.texts(css(".blocked h4")) == ["Stuck at “Pay”"]
     expect tab.is_visible("Parking · Ask ann")
     expect tab.texts(css("nav .badge")) == ["1 with no route"]
 
-    town.report("Pay", :online, :working)
+    town.permit.report("Pay", :online, :working)
     expect becomes_true(5s, () => tab.count(css(".blocked, nav .badge")) == 0)
   })
 }
@@ -27,7 +27,7 @@ test "the editor sees a task lose its last route, and get it back" {
 test "the figures leave out drafts, and the table has the worst tasks first" {
   play(() => {
     town = working_town()
-    for title in ["Apply", "Pay", "Collect"] { town.report(title, :online, broken) }
+    for title in ["Apply", "Pay", "Collect"] { town.permit.report(title, :online, broken) }
     _ = add_draft(town.editor, town.parking, "Appeal", [step("Write", [:online])])
     steps = [step("Ask", [:online, :phone]), step("Pay", [:online, :phone])]
     publish(town.editor, add_draft(town.editor, town.parking, "Suspend a bay", steps))

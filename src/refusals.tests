@@ -1,16 +1,14 @@
 // What stays selected at the desk once a report has been refused.
-import calls { Edit }
 import test_tabs { BrowserTab, css }
 import server/scenarios { TestClient, wait }
 import ../share/catalog { Offer }
 import ./helpers/at_desk { report_outage, report_working, send_dialog }
-import ./helpers/editing { outline_of, with_offer }
 import ./helpers/sample_town {
   load_sample, sample_desk, sample_option, sample_task, ticket_by_phone,
 }
+import ./helpers/test_task { TestTask }
 import ./helpers/town { Town, broken, working_town }
 import ./main { play }
-import ./tasks
 
 with scenarios, test_tabs
 
@@ -20,10 +18,8 @@ fn change_number_after_refusal(editor: TestClient) -> BrowserTab {
   report_outage(tab, [ticket_by_phone], back_by: "2027-03-01T08:00")
   expect tab.is_visible("That time has already passed.")
 
-  id = sample_task("Pay a parking ticket")
-  find = copy outline_of(editor, id).steps[0]
-  moved = with_offer(find.details, :phone, Offer { contact: "555 0199" })
-  _ = editor.send(Server.tasks.update_step(id, find.id, Edit.of(find.details, moved)))
+  ticket = TestTask(sample_task("Pay a parking ticket"), editor)
+  ticket.set_offer("Find your ticket", :phone, Offer { contact: "555 0199" })
   wait(2s)
   tab
 }
@@ -59,8 +55,8 @@ type Timing = before_refusal | after_refusal | after_cancel
 
 fn Change.happen(self, town: Town, title: Str) {
   match self {
-    :new_address => town.set_offer(title, :online, Offer { contact: "https://new.example" })
-    :new_report => town.report(title, :online, :working)
+    :new_address => town.permit.set_offer(title, :online, Offer { contact: "https://new.example" })
+    :new_report => town.permit.report(title, :online, :working)
   }
 
   wait(2s)
@@ -74,7 +70,7 @@ test "once a report has been refused, just the options that haven't changed stay
   has_outage = each(false, true)
   play(() => {
     town = working_town()
-    if has_outage { town.report("Pay", :online, broken) }
+    if has_outage { town.permit.report("Pay", :online, broken) }
     tab = town.ann.open_tab("/desk")
     tab.click("All online")
     if timing is :before_refusal { change.happen(town, "Pay") }

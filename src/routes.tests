@@ -10,7 +10,7 @@ import ../share/status { Condition }
 import ../share/timetables { closed_on, march, weekdays }
 import ./desk
 import ./helpers/accounts { id_of }
-import ./helpers/editing { add_timetable, outline_of, step, with_offer }
+import ./helpers/editing { add_timetable, step, with_offer }
 import ./helpers/running { restart, set_clock }
 import ./helpers/town { Town, broken, working_town }
 import ./history
@@ -150,7 +150,7 @@ fn Model.new(town: Town) -> Model {
     [:online, :phone],
     [:online, :counter],
   ]
-  saved = outline_of(town.editor, town.permit).steps
+  saved = town.permit.outline().steps
   steps = List.filled_by(3, i => ModelStep {
     id: saved[i].id,
     contacts: original_contacts(listed[i]),
@@ -214,12 +214,12 @@ fn Model.act(edit self, town: Town, action: Action) {
     :set_contact(at, channel, spelling) =>
       @act_on_step(town, at, :set_offer(channel, spelling, false))
     :add_step(channels) => {
-      editor.send(Server.tasks.add_step(permit, step("Sign", channels)))
-      id = outline_of(editor, permit).steps[@steps.size].id
+      editor.send(Server.tasks.add_step(permit.id, step("Sign", channels)))
+      id = permit.outline().steps[@steps.size].id
       @steps.push(ModelStep { id, contacts: original_contacts(channels), reports: [] })
     }
     :set_published(is_published) => {
-      call = Server.tasks.set_published(Seen.of(outline_of(editor, permit)), is_published)
+      call = Server.tasks.set_published(Seen.of(permit.outline()), is_published)
       if is_published and @steps.is_empty() {
         expect editor.send(call) fails e and e.kind is :invalid
       } else {
@@ -261,12 +261,12 @@ fn Model.act(edit self, town: Town, action: Action) {
 fn Model.report_on_all(edit self, town: Town, channel: Channel, finding: Finding) {
   options = @steps.filter_map(it => it.contacts.get(channel).map(contact => {
     SeenOption {
-      task_id: town.permit,
+      task_id: town.permit.id,
       step_id: it.id,
       channel,
       contact,
       revision: it.revision(channel),
-      stamp: town.stamp(it.id, channel),
+      stamp: town.permit.stamp(it.id, channel),
     }
   }))
 
@@ -313,15 +313,15 @@ fn Model.act_on_step(edit self, town: Town, position: Position, action: StepActi
   if @steps.is_empty() { return }
   Town { editor, ann, permit, .. } = town
   at = position % @steps.size
-  saved = copy outline_of(editor, permit).steps[at]
+  saved = copy permit.outline().steps[at]
   match action {
     :report(person, channel, is_working, shown) => {
       finding: Finding = if is_working { :working } else { broken }
-      (revision, stamp) = (@steps[at].revision(channel), town.stamp(saved.id, channel))
+      (revision, stamp) = (@steps[at].revision(channel), town.permit.stamp(saved.id, channel))
       current: Text = @steps[at].contacts.get(channel) else "None"
       contact: Text = if shown is some(spelling) { spelled(channel, spelling) } else { current }
       call = Server.reports.send(
-        [SeenOption { task_id: permit, step_id: saved.id, channel, contact, revision, stamp }],
+        [SeenOption { task_id: permit.id, step_id: saved.id, channel, contact, revision, stamp }],
         finding,
       )
       sender = if person is :ann { ann } else { editor }
@@ -340,16 +340,16 @@ fn Model.act_on_step(edit self, town: Town, position: Position, action: StepActi
       }
     }
     :report_from_old_screen(channel) => {
-      (revision, stamp) = (@steps[at].revision(channel) - 1, town.stamp(saved.id, channel))
+      (revision, stamp) = (@steps[at].revision(channel) - 1, town.permit.stamp(saved.id, channel))
       contact = spelled(channel, :original)
-      seen = SeenOption { task_id: permit, step_id: saved.id, channel, contact, revision, stamp }
+      seen = SeenOption { task_id: permit.id, step_id: saved.id, channel, contact, revision, stamp }
       could_report = @staff.has(:ann) and @steps[at].contacts.has(channel)
       expect ann.send(Server.reports.send([seen], :working)) fails e
         and (e.code == "newer_report") == could_report
     }
     :set_channels(channels) => {
       change = Edit.of(saved.details, step("Renamed", channels))
-      _ = editor.send(Server.tasks.update_step(permit, saved.id, change))
+      _ = editor.send(Server.tasks.update_step(permit.id, saved.id, change))
       @steps[at].contacts = original_contacts(channels)
       @steps[at].shifts = Map()
     }
@@ -360,7 +360,7 @@ fn Model.act_on_step(edit self, town: Town, position: Position, action: StepActi
       }
 
       change = Edit.of(saved.details, with_offer(saved.details, channel, offer))
-      _ = editor.send(Server.tasks.update_step(permit, saved.id, change))
+      _ = editor.send(Server.tasks.update_step(permit.id, saved.id, change))
       @steps[at].contacts[channel] = offer.contact
       _ = @steps[at].shifts.swap_remove(channel)
     }
@@ -368,17 +368,17 @@ fn Model.act_on_step(edit self, town: Town, position: Position, action: StepActi
       had = saved.details.offer(channel) else return
       offer = Offer { ..had, timetable_id: shift.map(it => @timetables[it].id) }
       change = Edit.of(saved.details, with_offer(saved.details, channel, offer))
-      _ = editor.send(Server.tasks.update_step(permit, saved.id, change))
+      _ = editor.send(Server.tasks.update_step(permit.id, saved.id, change))
       _ = @steps[at].shifts.swap_remove(channel)
       if shift is some(it) { @steps[at].shifts[channel] = it }
     }
     :move_last => {
-      editor.send(Server.tasks.move_step(permit, saved.id, none))
+      editor.send(Server.tasks.move_step(permit.id, saved.id, none))
       moved = @steps.remove(at)
       @steps.push(moved)
     }
     :remove => {
-      call = Server.tasks.remove_step(permit, Seen.of(saved))
+      call = Server.tasks.remove_step(permit.id, Seen.of(saved))
       if @is_published and @steps.size == 1 {
         expect editor.send(call) fails e and e.kind is :invalid
       } else {
@@ -415,7 +415,7 @@ fn Model.compare(self, town: Town) {
   is_blocked = @is_published and @route([]) is none
   expect town.editor.send(Server.overview.blocked()).size == if is_blocked { 1 } else { 0 }
 
-  shown = town.editor.send(Server.overview.one_task(town.permit))
+  shown = town.editor.send(Server.overview.one_task(town.permit.id))
   expect shown.steps.map(it => it.id) == @steps.map(it => it.id)
   for i, expected in @steps {
     options = shown.steps[i].options

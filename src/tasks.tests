@@ -67,10 +67,10 @@ test "an editor's old screen can't edit, remove or publish what another has chan
 
 test "a service can only be deleted once its tasks have been" {
   play(() => {
-    Town { editor, permit: id, .. } = working_town()
+    Town { editor, permit, .. } = working_town()
     deletion = Server.services.delete(Seen.of(editor.send(Server.services.list())[0]))
     expect editor.send(deletion) fails e and e.message == "Delete this service's tasks first."
-    editor.send(Server.tasks.delete(Seen.of(outline_of(editor, id))))
+    editor.send(Server.tasks.delete(Seen.of(permit.outline())))
     editor.send(deletion)
   })
 }

@@ -1,16 +1,16 @@
 import test_tabs { css, open_tab }
 import server/saved_state
-import server/scenarios { anonymous, kill, start, wait }
+import server/scenarios { kill, start, wait }
 import server/store
 import ../share/catalog { Offer, Step, StepDetails, TaskDetails }
 import ../share/channels { Channel }
 import ../share/findings { Finding }
 import ../share/timetables { weekdays }
-import ./advice { directions }
 import ./helpers/accounts { id_of, signed_in }
 import ./helpers/editing { add_timetable, step }
 import ./helpers/running { set_clock }
-import ./helpers/town { Town, broken }
+import ./helpers/test_task { TestTask, directions }
+import ./helpers/town { broken }
 import ./history
 import ./main
 import ./sample_tasks
@@ -76,22 +76,21 @@ fn either_release() -> u8 {
 test "an earlier release's reports count for the addresses that there were at the upgrade"
     with scenarios {
   scenarios.run(either_release, settings: ["RELEASE=first"] + main.test_settings(), () => {
-    editor = signed_in("editor")
-    town = Town { editor, ann: anonymous(), ann_id: "", parking: "parking", permit: "permit" }
-    expect town.route([]) == "online"
-    expect town.latest_report("Pay", :phone)?.finding == broken
-    expect town.option("Pay", :online)?.revision == 3
+    permit = TestTask("permit", signed_in("editor"))
+    expect permit.route([]) == "online"
+    expect permit.latest_report("Pay", :phone)?.finding == broken
+    expect permit.option("Pay", :online)?.revision == 3
 
     // A later start doesn't take these for confirmed.
-    town.set_offer("Pay", :online, Offer { contact: "https://typo.example" })
-    town.set_offer("Pay", :counter, Offer { contact: "Town Hall" })
+    permit.set_offer("Pay", :online, Offer { contact: "https://typo.example" })
+    permit.set_offer("Pay", :counter, Offer { contact: "Town Hall" })
     kill()
     start(["RELEASE=current"])
-    expect town.route([]) == "no route"
+    expect permit.route([]) == "no route"
 
-    town.set_offer("Pay", :online, Offer { contact: "https://town.example/apply" })
-    expect town.route([]) == "online"
-    expect town.latest_report("Pay", :online)?.at == Moment.epoch()
+    permit.set_offer("Pay", :online, Offer { contact: "https://town.example/apply" })
+    expect permit.route([]) == "online"
+    expect permit.latest_report("Pay", :online)?.at == Moment.epoch()
   })
 }
 

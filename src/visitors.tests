@@ -3,9 +3,9 @@ import test_tabs { css, open_tab }
 import server/scenarios { anonymous, becomes_true, wait }
 import ../share/catalog { Offer, StepDetails }
 import ../share/findings { Outage }
-import ./helpers/editing { add_draft, outline_of, publish, step }
+import ./helpers/editing { step }
 import ./helpers/sample_town { load_sample }
-import ./helpers/town { broken, confirm_all, new_town, working_town }
+import ./helpers/town { broken, new_town, working_town }
 import ./main { play }
 import ./people
 import ./tasks
@@ -15,72 +15,75 @@ with scenarios
 test "a route goes round outages and channels that are ruled out, until nothing is left" {
   play(() => {
     town = working_town()
-    expect town.route([]) == "online online online"
-    expect town.route([:online]) == "phone phone counter"
-    town.report("Pay", :online, broken)
-    expect town.route([]) == "phone phone online"
-    expect town.route([:phone]) == "no route"
-    town.report("Pay", :online, :working)
-    expect town.route([:phone, :phone]) == "online online online"
-    expect town.route(Channel.all) == "no route"
+    expect town.permit.route([]) == "online online online"
+    expect town.permit.route([:online]) == "phone phone counter"
+    town.permit.report("Pay", :online, broken)
+    expect town.permit.route([]) == "phone phone online"
+    expect town.permit.route([:phone]) == "no route"
+    town.permit.report("Pay", :online, :working)
+    expect town.permit.route([:phone, :phone]) == "online online online"
+    expect town.permit.route(Channel.all) == "no route"
   })
 }
 
 test "an option isn't suggested until staff have confirmed it" {
   play(() => {
     town = new_town()
-    town.report("Apply", :counter, :working)
-    town.report("Pay", :phone, :working)
-    expect town.route([]) == "no route"
-    town.report("Collect", :counter, :working)
-    expect town.route([]) == "counter phone counter"
+    town.permit.report("Apply", :counter, :working)
+    town.permit.report("Pay", :phone, :working)
+    expect town.permit.route([]) == "no route"
+    town.permit.report("Collect", :counter, :working)
+    expect town.permit.route([]) == "counter phone counter"
   })
 }
 
 test "an option that's taken off a step isn't suggested, and comes back as it was reported" {
   play(() => {
     town = working_town()
-    town.report("Pay", :online, broken)
-    pay = copy outline_of(town.editor, town.permit).steps[1]
+    town.permit.report("Pay", :online, broken)
+    pay = town.permit.step("Pay")
     moved = step("Pay", [:counter])
-    _ = town.editor.send(Server.tasks.update_step(town.permit, pay.id, Edit.of(pay.details, moved)))
-    expect town.route([]) == "no route"
-    _ = town.editor.send(Server.tasks.update_step(town.permit, pay.id, Edit.of(moved, pay.details)))
-    expect town.route([]) == "phone phone online"
+    _ = town.editor.send(
+      Server.tasks.update_step(town.permit.id, pay.id, Edit.of(pay.details, moved))
+    )
+    expect town.permit.route([]) == "no route"
+    _ = town.editor.send(
+      Server.tasks.update_step(town.permit.id, pay.id, Edit.of(moved, pay.details))
+    )
+    expect town.permit.route([]) == "phone phone online"
   })
 }
 
 test "an option keeps its outage when its address is edited, even by one of the staff" {
   play(() => {
     town = working_town()
-    town.report("Pay", :online, broken)
+    town.permit.report("Pay", :online, broken)
     town.editor.send(Server.people.set_role(town.ann_id, :editor))
-    (pay, report) =
-      (copy outline_of(town.editor, town.permit).steps[1], town.latest_report("Pay", :online))
+    (pay, report) = (town.permit.step("Pay"), town.permit.latest_report("Pay", :online))
     moved = StepDetails { ..pay.details, online: Offer { contact: "https://pay.example" } }
-    _ = town.ann.send(Server.tasks.update_step(town.permit, pay.id, Edit.of(pay.details, moved)))
-    expect town.latest_report("Pay", :online) == report
+    _ = town.ann.send(Server.tasks.update_step(town.permit.id, pay.id, Edit.of(pay.details, moved)))
+    expect town.permit.latest_report("Pay", :online) == report
   })
 }
 
 test "an outage stays with its step when the steps are moved or removed" {
   play(() => {
     town = working_town()
-    town.report("Pay", :online, broken)
-    [apply, pay, _] = outline_of(town.editor, town.permit).steps else panic("it has three steps")
-    town.editor.send(Server.tasks.move_step(town.permit, pay.id, none))
-    expect town.route([]) == "online online phone"
-    town.editor.send(Server.tasks.remove_step(town.permit, Seen.of(apply)))
-    expect town.route([]) == "online phone"
+    town.permit.report("Pay", :online, broken)
+    [apply, pay, _] = town.permit.outline().steps else panic("it has three steps")
+    town.editor.send(Server.tasks.move_step(town.permit.id, pay.id, none))
+    expect town.permit.route([]) == "online online phone"
+    town.editor.send(Server.tasks.remove_step(town.permit.id, Seen.of(apply)))
+    expect town.permit.route([]) == "online phone"
   })
 }
 
 test "visitors can't see a draft" {
   play(() => {
     town = new_town()
-    publish(town.editor, town.permit, false)
+    town.permit.publish(false)
     expect anonymous().send(Server.visitors.all_routes([])).is_empty()
-    expect town.route([]) fails e and e.kind is :not_found
+    expect town.permit.route([]) fails e and e.kind is :not_found
   })
 }
 
@@ -97,10 +100,10 @@ test "a stranger can't rule out more channels than there are" {
 test "the directions and the map follow an outage as it's reported" with test_tabs {
   play(() => {
     town = working_town()
-    tab = open_tab("/tasks/{town.permit}")
+    tab = open_tab("/tasks/{town.permit.id}")
     expect tab.texts(css(".verdict > *")) == ["Do it all online", "3 steps, no switches"]
 
-    town.report("Pay", :online, broken)
+    town.permit.report("Pay", :online, broken)
     expect becomes_true(5s, () => tab.is_visible("Start by phone and finish online"))
     expect tab.is_visible("3 steps, 1 switch") and tab.is_visible("Out of order.")
     expect tab.texts(css("h3")) == ["1. Apply", "2. Pay", "3. Collect"]
@@ -124,10 +127,7 @@ test "each step's directions have its own number, address and hours" with test_t
       counter: Offer { contact: "{n} High Street", hours: "From {n}" },
     })
 
-    id = add_draft(town.editor, town.parking, "Appeal", steps)
-    publish(town.editor, id)
-    confirm_all(town.ann, id)
-    tab = open_tab("/tasks/{id}")
+    tab = open_tab("/tasks/{town.add_task("Appeal", steps).id}")
     expect tab.texts(css(".way-in .contact")) == ["555 0101", "555 0102"]
     expect tab.has_text(css("li:nth-child(2) .way-in"), "Until 2")
     expect tab.texts(css(".other-option"))
@@ -140,9 +140,9 @@ test "each step's directions have its own number, address and hours" with test_t
 test "an option that's broken or not confirmed has no number or link to try" with test_tabs {
   play(() => {
     town = new_town()
-    town.report("Apply", :online, broken)
-    town.report("Apply", :counter, :working)
-    tab = open_tab("/tasks/{town.permit}")
+    town.permit.report("Apply", :online, broken)
+    town.permit.report("Apply", :counter, :working)
+    tab = open_tab("/tasks/{town.permit.id}")
     expect tab.texts(css(".contact")) == ["Town Hall"]
 
     // What's ruled out isn't blamed, or offered back, when there would be no route anyway.
@@ -154,7 +154,7 @@ test "an option that's broken or not confirmed has no number or link to try" wit
 
 test "a visitor who rules out too much is told which step is in the way" with test_tabs {
   play(() => {
-    tab = open_tab("/tasks/{working_town().permit}")
+    tab = open_tab("/tasks/{working_town().permit.id}")
     tab.click("I can't go online")
     tab.reload()
     expect tab.is_visible("Start by phone and finish at a counter")
@@ -175,7 +175,7 @@ test "a visitor who rules out too much is told which step is in the way" with te
 
 test "a channel that's ruled out isn't suggested while the server is out of reach" with test_tabs {
   play(() => {
-    tab = open_tab("/tasks/{working_town().permit}")
+    tab = open_tab("/tasks/{working_town().permit.id}")
     tab.set_network(:offline)
     tab.click("I can't go online")
     expect not tab.is_visible("Do it all online") and tab.count(css(".way-in")) == 0
@@ -187,9 +187,9 @@ test "a channel that's ruled out isn't suggested while the server is out of reac
 test "a task with no route says why, and stops quoting an estimate that has passed" with test_tabs {
   play(() => {
     town = working_town()
-    town.report("Pay", :online, :broken(Outage { back_by: Clock.now() + 10m }))
-    town.report("Pay", :phone, broken)
-    tab = open_tab("/tasks/{town.permit}")
+    town.permit.report("Pay", :online, :broken(Outage { back_by: Clock.now() + 10m }))
+    town.permit.report("Pay", :phone, broken)
+    tab = open_tab("/tasks/{town.permit.id}")
     expect tab.is_visible("There's no working way to do “Pay”.")
     expect tab.has_text(css(".estimate"), "Expected back Mar 1, 2027, 9:10")
     wait(11m)

@@ -7,7 +7,8 @@ import ../share/timetables { closed_on, march, weekdays }
 import ./helpers/accounts { id_of }
 import ./helpers/at_desk { send_dialog }
 import ./helpers/editing { add_draft, add_timetable, publish, step }
-import ./helpers/town { Town, confirm_all, new_town }
+import ./helpers/test_task { TestTask }
+import ./helpers/town { new_town }
 import ./main { play }
 import ./services
 import ./tasks
@@ -17,17 +18,15 @@ with scenarios, test_tabs
 test "guidance keeps its lines, and a long title wraps" {
   play(() => {
     town = new_town()
-    id = add_draft(town.editor, town.parking, "W".repeat(60), [
+    added = town.add_task("W".repeat(60), [
       StepDetails { ..step("Apply", [:online]), guidance: "Bring:" },
       StepDetails { ..step("Collect", [:online]), guidance: "Bring:\nID\nA bill" },
     ])
-    publish(town.editor, id)
-    confirm_all(town.ann, id)
 
     tab = open_tab("/")
     tab.resize(390, 800)
     expect not tab.overflows_horizontally(css("html"))
-    tab.visit("/tasks/{id}")
+    tab.visit("/tasks/{added.id}")
     [one_line, three_lines] =
       tab.bounding_boxes(css(".directions > p")) else panic("there are two steps")
     expect (three_lines.height / one_line.height).round() == 3.0
@@ -38,9 +37,8 @@ test "guidance keeps its lines, and a long title wraps" {
 test "every screen fits a phone when each text is one word, as long as it may be" {
   set_time_limit(5m)
   play(() => {
-    town = long_worded_town()
-    id = town.permit
-    tab = town.editor.open_tab("/")
+    TestTask { id, service_id, editor, .. } = long_worded_task()
+    tab = editor.open_tab("/")
     tab.resize(390, 800)
     var too_wide = List<Text>()
     screens: List<Text> = [
@@ -50,7 +48,7 @@ test "every screen fits a phone when each text is one word, as long as it may be
       "/editor",
       "/editor/{id}",
       "/services",
-      "/services/{town.parking}/timetables",
+      "/services/{service_id}/timetables",
       "/people",
     ]
     for address in screens {
@@ -71,7 +69,7 @@ test "every screen fits a phone when each text is one word, as long as it may be
     send_dialog(tab, note: "W".repeat(500))
     expect is_in_window(tab, "Undo")
     if tab.overflows_horizontally(css("html")) { too_wide.push("offering to undo") }
-    tab.visit("/services/{town.parking}/timetables")
+    tab.visit("/services/{service_id}/timetables")
     tab.click(css(".timetable .end"))
     if tab.overflows_horizontally(css("dialog[open]")) { too_wide.push("editing a timetable") }
     expect too_wide == []
@@ -99,7 +97,7 @@ test "a long dialog's Save button is in view in a window 800 pixels high" {
     _ = add_timetable(town.editor, town.parking, weekdays("Helpline", [
       "08:00-12:00", "13:00-15:00", "16:00-18:00",
     ]))
-    tab = town.editor.open_tab("/editor/{town.permit}")
+    tab = town.editor.open_tab("/editor/{town.permit.id}")
     tab.resize(each(1280, 390), 800)
     tab.click("Edit Apply")
     expect is_in_dialog_frame(tab, "Save step")
@@ -124,12 +122,11 @@ fn is_in_dialog_frame(tab: BrowserTab, target: Str) -> Bool {
   box.y >= frame.y and box.y + box.height <= min(frame.y + frame.height, 800.0)
 }
 
-// The editor works for its service. Its task's one step is down online and unconfirmed by phone,
+// The editor works for its service. Its one step is down online and unconfirmed by phone,
 // and its counter is closed.
-fn long_worded_town() -> Town {
+fn long_worded_task() -> TestTask {
   (title, paragraph) = ("W".repeat(100), "W".repeat(500))
-  town = new_town()
-  editor = town.editor
+  editor = new_town().editor
   service = editor.send(Server.services.add("A" + title[1..]))
   editor.send(Server.services.set_staff(service, id_of(editor, "editor"), true))
   id = editor.send(Server.tasks.add(service, TaskDetails { title, summary: paragraph }))
@@ -140,7 +137,7 @@ fn long_worded_town() -> Town {
   details = StepDetails { title, guidance: paragraph, online, phone, counter }
   editor.send(Server.tasks.add_step(id, details))
   publish(editor, id)
-  long = Town { ..town, ann: editor, parking: service, permit: id }
+  long = TestTask(id, editor)
   long.report(title, :online, :broken(Outage { note: paragraph }))
   long.report(title, :counter, :working)
   long
