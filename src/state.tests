@@ -52,13 +52,21 @@ fn task_of(service_id: Str) -> Task {
 }
 
 // Eve and Fay are editors, and everyone else is staff.
-fn broken_rule(user_id: Str, make_edit: fn(edit State)) -> Text? {
+fn tx_of(user_id: Str) -> saved_state.Tx {
   role: Role = if user_id is "eve" | "fay" { :editor } else { :staff }
-  before = sample_state()
-  var after = copy before, tx = saved_state.fake_tx(user_id, Moment.epoch(), role.rank)
+  saved_state.fake_tx(user_id, Moment.epoch(), role.rank)
+}
+
+// The name of the first rule that the edit breaks.
+fn broken_rule_in(before: State, take tx: saved_state.Tx, make_edit: fn(edit State)) -> Text? {
+  var after = copy before
   make_edit(edit after)
   saved_state.run_rules(before, after, edit tx)
   tx.broken_rule.map(rule => Text(rule.text()))
+}
+
+fn broken_rule(user_id: Str, make_edit: fn(edit State)) -> Text? {
+  broken_rule_in(sample_state(), tx_of(user_id), make_edit)
 }
 
 fn is_allowed(user_id: Str, make_edit: fn(edit State)) -> Bool {
@@ -118,12 +126,10 @@ test "an option's timetable is its own service's" {
 }
 
 test "a timetable that's in use isn't deleted" {
-  var before = sample_state(), tx = saved_state.fake_tx("eve", Moment.epoch(), Role.editor.rank)
+  var before = sample_state()
   before.tasks.put("permit", task_on_helpline("parking"))
-  var after = copy before
-  after.timetables.remove(("parking", "helpline"))
-  saved_state.run_rules(before, after, edit tx)
-  expect tx.broken_rule?.text() == "a timetable that's in use isn't deleted"
+  rule = broken_rule_in(before, tx_of("eve"), db => db.timetables.remove(("parking", "helpline")))
+  expect rule == "a timetable that's in use isn't deleted"
 }
 
 test "a change of timetable doesn't report" {
@@ -144,13 +150,12 @@ fn task_of_size(step_count: Int, is_published: Bool) -> Task {
 test "no task grows past the largest size, or is published while it's past that" {
   (had, has) = (each(399, 402), each(400, 401, 402, 403))
   (was_published, is_published) = (each(false, true), each(false, true))
-  var before = sample_state(), tx = saved_state.fake_tx("eve", Moment.epoch(), Role.editor.rank)
+  var before = sample_state()
   before.tasks.put("long", task_of_size(had, was_published))
-  var after = copy before
-  after.tasks.put("long", task_of_size(has, is_published))
-  saved_state.run_rules(before, after, edit tx)
+  edited = task_of_size(has, is_published)
+  rule = broken_rule_in(before, tx_of("eve"), db => db.tasks.put("long", edited))
   is_being_published = is_published and not was_published
-  expect (tx.broken_rule is none) == (has == 400 or (has <= had and not is_being_published))
+  expect (rule is none) == (has == 400 or (has <= had and not is_being_published))
 }
 
 test "a task stays with its service" {
@@ -264,17 +269,16 @@ type Account = enabled | disabled | missing
 
 test "only someone with an enabled account joins a service" {
   account: Account = each(:enabled, :disabled, :missing)
-  before = sample_state()
-  var after = copy before, tx = saved_state.fake_tx("eve", Moment.epoch(), Role.editor.rank)
+  var tx = tx_of("eve")
   gus = members.add_account(edit tx, "gus@example.com", members.no_password(), database)
   if account is :disabled {
     members.disable(edit tx, gus.id, members.allowed_by_app(), database)
   }
 
   id = if account is :missing { "nobody" } else { gus.id }
-  after.services.put(each("parking", "new"), Service { name: "Roads", staff_ids: [id] })
-  saved_state.run_rules(before, after, edit tx)
-  expect (tx.broken_rule is none) == (account is :enabled)
+  joined = Service { name: "Roads", staff_ids: [id] }
+  rule = broken_rule_in(sample_state(), tx, db => db.services.put(each("parking", "new"), joined))
+  expect (rule is none) == (account is :enabled)
 }
 
 test "the rule on joining doesn't hold up an edit that keeps a service's staff" {
@@ -285,11 +289,10 @@ test "the rule on joining doesn't hold up an edit that keeps a service's staff" 
 test "an upgrade only gives a report that has no address the one that its option has" {
   (had, given) = (each(none, some("https://a.example")), each("https://town.example/apply", ""))
   finding = each(broken, Finding.working)
-  var before = sample_state(), tx = saved_state.fake_tx("", Moment.epoch(), 0)
+  var before = sample_state()
   latest = SavedReport { finding: broken, at: Moment.epoch(), revision: 2, contact: had }
   before.reports.put(outage_key, latest)
-  var after = copy before
-  after.reports.put(outage_key, SavedReport { ..latest, finding, contact: given })
-  saved_state.run_rules(before, after, edit tx)
-  expect (tx.broken_rule is none) == (had is none and given != "" and finding == broken)
+  upgraded = SavedReport { ..latest, finding, contact: given }
+  rule = broken_rule_in(before, tx_of(""), db => db.reports.put(outage_key, upgraded))
+  expect (rule is none) == (had is none and given != "" and finding == broken)
 }

@@ -1,8 +1,6 @@
 // Where scenes get their users.
 import test_tabs { BrowserTab }
-import server/scenarios {
-  Checkpoint, TestClient, anonymous, as_user, becomes_true, checkpoint, last_as_reply,
-}
+import server/scenarios { Checkpoint, TestClient, anonymous, as_user, becomes_true, checkpoint, last_as_reply }
 import ../account
 import ../people
 import ../reset
