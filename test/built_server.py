@@ -1,8 +1,11 @@
 # What the scripts here share: starting the built server, and calling it as its editor.
-import contextlib, http.cookiejar, json, os, subprocess, time, urllib.request, uuid
+import contextlib, datetime, http.cookiejar, json, os, subprocess, time, urllib.request, uuid
 
 URL = os.environ["URL"]
 EDITOR = {"email": "editor@example.com", "password": "a-long-password"}
+CHANNELS = ["online", "phone", "counter"]
+DAYS = ["monday", "tuesday", "wednesday", "thursday", "friday", "saturday", "sunday"]
+TODAY = datetime.datetime.now(datetime.timezone.utc).date()
 browser = urllib.request.build_opener(urllib.request.HTTPCookieProcessor(http.cookiejar.CookieJar()))
 
 
@@ -20,6 +23,36 @@ def options_of(task_id):
         for step in call("overview/one_task", id=task_id)["steps"]
         for it in step["options"]
     ]
+
+
+# What a browser with JavaScript off is sent.
+def page_at(address):
+    request = urllib.request.Request(URL + address, headers={"accept": "text/html"})
+    return urllib.request.urlopen(request, timeout=30).read().decode()
+
+
+# A list of one span. A span is a start and an end, in minutes after midnight.
+def hours(start, end):
+    return [(60 * start, 60 * end)]
+
+
+def periods_of(spans, days=DAYS):
+    def clock(minutes):
+        return f"{minutes // 60 % 24:02}:{minutes % 60:02}"
+
+    periods = [{"weekday": day, "start": clock(start), "end": clock(end)} for day in days for start, end in spans]
+    return [{"id": i, **period} for i, period in enumerate(periods)]
+
+
+# An option with a new timetable of its own. Each of `closed` is a number of days from today.
+def offer_in(service_id, spans, days=DAYS, closed=()):
+    timetable = {
+        "name": "Hours",
+        "periods": periods_of(spans, days),
+        "closed_dates": [{"id": i, "date": str(TODAY + datetime.timedelta(day))} for i, day in enumerate(closed)],
+    }
+    timetable_id = call("opening_hours/add", service_id=service_id, timetable=timetable)
+    return {"contact": "https://town.example", "timetable_id": timetable_id}
 
 
 def wait_for_server():

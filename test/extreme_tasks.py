@@ -1,30 +1,7 @@
 #!/usr/bin/env python3
 # Publishes tasks that are as hard on the built server as an editor can make them, beside the sample.
-import datetime, json, random, time, urllib.error, urllib.request
-from built_server import URL, call, options_of, running
-
-CHANNELS = ["online", "phone", "counter"]
-DAYS = ["monday", "tuesday", "wednesday", "thursday", "friday", "saturday", "sunday"]
-TODAY = datetime.datetime.now(datetime.timezone.utc).date()
-
-
-# Each span is a start and an end, in minutes after midnight.
-def offer(spans, days=DAYS, closed=[]):
-    def clock(minutes):
-        return f"{minutes // 60 % 24:02}:{minutes % 60:02}"
-
-    periods = [{"weekday": day, "start": clock(start), "end": clock(end)} for day in days for start, end in spans]
-    timetable = {
-        "name": "Hours",
-        "periods": [{"id": i, **period} for i, period in enumerate(periods)],
-        "closed_dates": [{"id": i, "date": str(TODAY + datetime.timedelta(day))} for i, day in enumerate(closed)],
-    }
-    timetable_id = call("opening_hours/add", service_id=service_id, timetable=timetable)
-    return {"contact": "https://town.example", "timetable_id": timetable_id}
-
-
-def hours(start, end):
-    return [(60 * start, 60 * end)]
+import functools, json, random, time, urllib.error
+from built_server import CHANNELS, DAYS, TODAY, call, hours, offer_in, options_of, page_at, running
 
 
 # The steps are added until one is refused for the task's size.
@@ -46,8 +23,7 @@ def publish(steps):
 
 # What a browser with JavaScript off shows.
 def drawn(address):
-    request = urllib.request.Request(URL + address, headers={"accept": "text/html"})
-    return urllib.request.urlopen(request, timeout=30).read().decode().partition("<main")[2].partition("</main>")[0]
+    return page_at(address).partition("<main")[2].partition("</main>")[0]
 
 
 # Returns its route. It stays published, so the list has to bear all of them at the end.
@@ -110,6 +86,7 @@ draw = random.Random(1)
 with running("America/New_York"):
     call("sample/load")
     service_id = call("services/list")[0]["id"]
+    offer = functools.partial(offer_in, service_id)
     assert check("shifts", shifts_then_a_closure(300)) == ["counter"] * 300
     assert set(check("shifts", shifts_then_a_closure(1000))) == {"counter"}
     for make in [many_periods, longest_texts, every_trade_off]:

@@ -1,29 +1,15 @@
 #!/usr/bin/env python3
 # Times the built server on long tasks whose options have timetables, and on undoing a report on them.
 import time
-from built_server import call, options_of, running
-
-CHANNELS = ["online", "phone", "counter"]
-WEEKDAYS = ["monday", "tuesday", "wednesday", "thursday", "friday"]
-
-
-def offer(service_id, hours):
-    spans = [(day, start, end) for day in WEEKDAYS for start, end in hours]
-    periods = [
-        {"id": i, "weekday": day, "start": f"{start:02}:00", "end": f"{end:02}:00"}
-        for i, (day, start, end) in enumerate(spans)
-    ]
-    timetable = {"name": "Hours", "periods": periods}
-    timetable_id = call("opening_hours/add", service_id=service_id, timetable=timetable)
-    return {"contact": "https://town.example", "timetable_id": timetable_id}
+from built_server import CHANNELS, DAYS, call, hours, offer_in, options_of, running
 
 
 def report_on_all(task_id, finding):
     return call("reports/send", options=options_of(task_id), finding=finding)
 
 
-def check(service_id, step_count, hours_by_channel):
-    offers = {channel: offer(service_id, hours) for channel, hours in zip(CHANNELS, hours_by_channel)}
+def check(service_id, step_count, spans_by_channel):
+    offers = {channel: offer_in(service_id, spans, DAYS[:5]) for channel, spans in zip(CHANNELS, spans_by_channel)}
     task_id = call("tasks/add", service_id=service_id, details={"title": "Apply"})
     for _ in range(step_count):
         call("tasks/add_step", id=task_id, details={"title": "Step", **offers})
@@ -58,7 +44,7 @@ def check_undo(task_id, option_count):
 with running("America/New_York"):
     parking = call("services/add", name="Parking")
     call("services/set_staff", id=parking, user_id=call("people/list")[0]["id"], is_staff=True)
-    check(parking, 40, [[(14, 16)], [(10, 12), (13, 16)], [(9, 16)]])
+    check(parking, 40, [hours(14, 16), hours(10, 12) + hours(13, 16), hours(9, 16)])
 
     # No two of these are ever open together, so every switch leads to another time.
-    check(parking, 400, [[(8, 10)], [(11, 13)], [(14, 16)]])
+    check(parking, 400, [hours(8, 10), hours(11, 13), hours(14, 16)])

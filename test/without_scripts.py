@@ -1,7 +1,7 @@
 #!/usr/bin/env python3
 # Uses the built site as a browser with JavaScript off does. Only the built server draws its screens.
-import html.parser, urllib.parse, urllib.request
-from built_server import URL, call, running
+import html.parser, urllib.parse
+from built_server import call, hours, page_at, periods_of, running
 
 REFUSALS = {"online": "I can't go online", "phone": "I can't use the phone", "counter": "I can't get to a counter"}
 ALLOWING = {"online": "Allow steps online", "phone": "Allow steps by phone", "counter": "Allow steps at a counter"}
@@ -30,8 +30,7 @@ class Screen(html.parser.HTMLParser):
     def __init__(self, address):
         super().__init__()
         self.address, self.open = address, [Element("document", {})]
-        request = urllib.request.Request(URL + address, headers={"accept": "text/html"})
-        self.feed(urllib.request.urlopen(request, timeout=30).read().decode())
+        self.feed(page_at(address))
         [self.main] = self.open[0].find("main")
 
     def handle_starttag(self, tag, attributes):
@@ -130,8 +129,7 @@ def check(screen, ruled_out):
 
 # This goes by the real clock, so the sample's lines and counters are kept open all week.
 def keep_sample_open():
-    days = ["monday", "tuesday", "wednesday", "thursday", "friday", "saturday", "sunday"]
-    periods = [{"id": i, "weekday": day, "start": "00:00", "end": "00:00"} for i, day in enumerate(days)]
+    periods = periods_of(hours(0, 24))
     for service in call("services/list"):
         for listed in service["timetables"]:
             change = {"was": listed["timetable"], "now": {**listed["timetable"], "periods": periods}}
