@@ -1,14 +1,17 @@
 // Routes that opening hours decide. Dates are in March 2027, when the 1st is a Monday.
+import calls { Edit }
 import test_tabs { css, open_tab }
-import server/scenarios { wait }
+import server/scenarios { start, wait }
 import ../share/catalog { StepDetails }
 import ../share/findings { Outage }
-import ../share/timetables { closed_on, march, weekdays }
-import ./helpers/editing { add_timetable }
+import ../share/timetables { closed_on, march, periods_on, weekdays }
+import ./helpers/editing { add_timetable, service_id_of }
 import ./helpers/running { set_clock }
+import ./helpers/sample_town { sample_at_ten, sample_task }
 import ./helpers/test_task { directions }
 import ./helpers/town { Town, new_town }
 import ./main { play }
+import ./opening_hours
 import ./overview
 import ./tasks
 
@@ -95,6 +98,48 @@ test "a year of closed dates delays a route, and an outage's estimate never shor
     expect directions(appeal.id) == "phone Monday, February 28, 2028 from 8 am until 6 pm"
     expect directions(appeal.id, [:phone]) == "no route"
     expect town.editor.send(Server.overview.blocked()).all(it => it.task.id != appeal.id)
+  })
+}
+
+test "two timetables may share a name, and a step ends with its period even if the next touches it" {
+  play(() => {
+    editor = sample_at_ten()
+    parking = service_id_of(editor, "Parking")
+    listed = Server.opening_hours.of_service(parking)
+    helpline = editor.send(listed).timetables.first_where(it => it.timetable.name == "Helpline")
+      else panic("the sample has one")
+    change = Edit.of(helpline.timetable, weekdays("Counter", ["08:00-12:00", "12:00-18:00"]))
+    _ = editor.send(Server.opening_hours.update(parking, helpline.id, change))
+    expect editor.send(listed).timetables.map(it => it.timetable.name) == ["Counter", "Counter"]
+
+    ticket = sample_task("Pay a parking ticket")
+    set_clock("01T11:59")
+    expect directions(ticket) == "phone now until noon, phone now until noon"
+    set_clock("01T12:00")
+    expect directions(ticket) == "phone now until 6 pm, phone now until 6 pm"
+  })
+}
+
+// On March 14th, New York's clocks go from 2 am to 3 am. Until then, noon there is 17:00 UTC.
+test "a route doesn't wait for a period that the clocks skip" {
+  play(() => {
+    town = new_town()
+    start(["TIME_ZONE=America/New_York"])
+    night = Timetable { name: "Night", periods: periods_on([:sunday], ["02:00-03:00"]) }
+    timetable_id = add_timetable(town.editor, town.parking, night).id
+    counter = open_for(town, ["09:00-16:30"])
+    appeal = town.add_task("Appeal", [
+      StepDetails { title: "Apply", online: Offer { contact: "https://town.example" }, counter },
+      StepDetails { title: "Call", phone: Offer { contact: "555 0100", timetable_id }, counter },
+    ])
+
+    set_clock("06T17:00")
+    expect directions(appeal.id) == "online now, phone Sunday, March 7 from 2 am until 3 am"
+    set_clock("13T17:00")
+    monday = "counter Monday, March 15 from 9 am until 4:30 pm"
+    expect directions(appeal.id) == "{monday}, {monday}"
+    expect directions(appeal.id, [:counter])
+      == "online now, phone Sunday, March 21 from 2 am until 3 am"
   })
 }
 

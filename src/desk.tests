@@ -1,9 +1,10 @@
-import calls { Seen }
-import test_tabs { css }
+import calls { Edit, Seen }
+import test_tabs { css, open_tab }
 import server/scenarios { becomes_true, wait }
 import ../share/findings { Outage }
 import ./helpers/at_desk { report_working, send_dialog }
-import ./helpers/editing { add_draft, step }
+import ./helpers/editing { add_draft, service_id_of, step }
+import ./helpers/sample_town { sample_at_ten, sample_desk, ticket_by_phone }
 import ./helpers/town { broken, new_town, pay_online, working_town }
 import ./main { play }
 import ./services
@@ -150,6 +151,24 @@ test "the desk stays with its service when its user joins another" {
     expect tab.texts(css("h1")) == ["Parking desk"] and tab.is_visible("3 options selected")
     tab.reload()
     expect tab.texts(css("h1")) == ["Parking desk"]
+  })
+}
+
+test "a service's new name reaches an open search and its desk, whose selection stays" {
+  play(() => {
+    editor = sample_at_ten()
+    (visitor, tab) = (open_tab("/"), sample_desk(editor, "Parking"))
+    visitor.type("Search tasks", "roads")
+    expect visitor.is_visible("No task matches “roads”. Try fewer words.")
+    tab.click(ticket_by_phone)
+
+    parking = service_id_of(editor, "Parking")
+    _ = editor.send(Server.services.rename(parking, Edit.of("Parking", "Roads")))
+    wait(2s)
+    expect visitor.texts(css("h3")) == ["Pay a parking ticket", "Renew a parking permit"]
+    expect tab.texts(css("h1")) == ["Roads desk"] and tab.is_checked(ticket_by_phone)
+    tab.click("Report working")
+    expect tab.is_visible("You reported 1 option as working.")
   })
 }
 

@@ -2,8 +2,12 @@
 import test_tabs { BrowserTab, css }
 import server/scenarios { TestClient, kill, main_host, start, wait }
 import ./helpers/at_desk { report_outage, report_working }
-import ./helpers/sample_town { load_sample, sample_desk, sample_option, ticket_by_phone }
+import ./helpers/editing { service_id_of }
+import ./helpers/sample_town {
+  load_sample, sample_at_ten, sample_desk, sample_option, ticket_by_phone,
+}
 import ./helpers/town { Town, broken, new_town, pay_online }
+import ./history
 import ./main { play }
 import ./reports
 import ./undo
@@ -67,6 +71,24 @@ test "a tile that was selected before a restart that kept its data can still be 
     wait(10s)
     tab.click("Report working")
     expect sample_option("Find your ticket", :phone).condition() is :working
+  })
+}
+
+test "a report that was lost can't be undone, and the one after it stays" {
+  play(() => {
+    editor = sample_at_ten()
+    backup = back_up()
+    tab = sample_desk(editor, "Parking")
+    report_outage(tab, [ticket_by_phone], note: "First")
+    backup.restore()
+    report_outage(sample_desk(editor, "Parking"), [ticket_by_phone], note: "Second")
+    wait(10s)
+
+    tab.click("Undo")
+    expect tab.is_visible("That report has already been undone, or isn't one of yours.")
+    expect public_note() == "Second"
+    history = editor.send(Server.history.recent(service_id_of(editor, "Parking")))
+    expect not history.any(it => it.is_undo)
   })
 }
 

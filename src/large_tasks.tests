@@ -90,3 +90,26 @@ test "no edit takes a task past the largest size, and the editor is told why" {
     _ = editor.send(Server.opening_hours.update(parking, full.id, longer))
   })
 }
+
+test "a step that's one too many stays in its dialog, and is saved once there's room" {
+  set_time_limit(5m)
+  play(() => {
+    editor = sample_at_ten()
+    steps = List.filled(400, step("Step", [:online]))
+    draft = TestTask(add_draft(editor, service_id_of(editor, "Parking"), "Appeal", steps), editor)
+    tab = editor.open_tab("/editor/{draft.id}")
+    tab.click("Add step")
+    tab.type("Title", "Sign")
+    tab.click(css("dialog label", text: "Phone"))
+    tab.type("Phone number", "555 0100")
+    tab.click("Save step")
+    expect tab.has_text(css("dialog[open]"), too_large)
+    expect tab.value("Title") == "Sign" and tab.value("Phone number") == "555 0100"
+
+    editor.send(Server.tasks.remove_step(draft.id, Seen.of(draft.outline().steps[0])))
+    tab.click("Save step")
+    saved = draft.outline().steps
+    expect saved.size == 400
+    expect saved[399].details == StepDetails { title: "Sign", phone: Offer { contact: "555 0100" } }
+  })
+}

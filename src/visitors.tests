@@ -4,7 +4,7 @@ import server/scenarios { anonymous, becomes_true, wait }
 import ../share/catalog { Offer, StepDetails }
 import ../share/findings { Outage }
 import ./helpers/editing { step }
-import ./helpers/sample_town { load_sample }
+import ./helpers/sample_town { load_sample, sample_at_ten }
 import ./helpers/town { broken, new_town, working_town }
 import ./main { play }
 import ./people
@@ -252,5 +252,30 @@ test "no card keeps a route that was worked out before a channel was ruled out" 
     tab.click("I can't go online")
     expect tab.texts(css(".preview")) == ["Finding your route…"]
     expect tab.texts(css(".finder h2")) == ["Finding your routes…"]
+  })
+}
+
+test "a visitor who rules out every channel is offered each that would give a route"
+    with test_tabs {
+  play(() => {
+    _ = sample_at_ten()
+    tab = open_tab("/")
+    for box in ["I can't go online", "I can't use the phone", "I can't get to a counter"] {
+      tab.click(box)
+    }
+
+    expect tab.is_visible("You can finish 0 of 6 tasks today")
+    needs = "Needs a way that you've ruled out"
+    expect tab.texts(css(".preview"))
+      == [needs, needs, "Stuck at “Prove who you are”", needs, needs, needs]
+
+    tab.click("Request a repair")
+    expect tab.texts(css(".verdict button"))
+      == ["Allow steps online", "Allow steps by phone", "Allow steps at a counter"]
+    tab.back()
+    tab.click("Apply for help with rent")
+    expect tab.texts(css(".verdict :is(p, button)")) == [
+      "You've ruled out every working way to do “Check that you qualify”, “Fill in the application”, “Show proof of income”, and “Book an interview”.",
+    ]
   })
 }

@@ -84,6 +84,16 @@ def rule_out_on_the_list():
     assert screen.follow("All tasks").ruled_out() == {"online", "counter"}
 
 
+def rule_out_in_a_search():
+    screen = Screen("/?search=ticket&without=fax-phone-phone")
+    assert screen.ruled_out() == {"phone"}
+    assert [it.text() for it in screen.main.find("h3")] == ["Pay a parking ticket"]
+    assert [it.text() for it in screen.main.find(".channel-tag")] == ["Counter"]
+    screen = screen.follow(REFUSALS["counter"])
+    assert [it.text() for it in screen.main.find("h3")] == ["Pay a parking ticket"]
+    assert [it.text() for it in screen.main.find(".preview")] == ["Needs a way that you've ruled out"]
+
+
 # Takes every link among the visitors' screens, knowing what should then be ruled out.
 def follow_every_link():
     waiting, seen = [("/", frozenset())], set()
@@ -142,3 +152,4 @@ with running("UTC"):
     follow_every_link()
     rule_out_on_a_task()
     rule_out_on_the_list()
+    rule_out_in_a_search()
