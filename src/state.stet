@@ -11,6 +11,9 @@ import ../share/findings { Finding }
 import ../share/timetables { Timetable }
 import ./roles { Role }
 
+// These share this module's rights, so the tables needn't be opened for them.
+part state/old_reports, state/size_limit
+
 // A form shows the message that follows each `where`.
 pub type Name = Text
   where not it.is_blank() and it.char_count() <= 100, "Enter a name of up to 100 characters."
@@ -182,17 +185,11 @@ pub State is saved_state.Stored {
     kept_service = tx.keeps_rule("a task stays with its service", stays_with_service)
     proved require kept_service
 
-    tasks_fit = tasks.all_changes(before.tasks, (id, _, _) => fits(id, before, after))
-      and timetables.all_changes(before.timetables, (key, _, _) => {
-        tasks.all_with_key(it => it.service, key.0).keys().all(id => fits(id, before, after))
-      })
-
+    tasks_fit = changed_tasks_fit(before, after)
     tx.guard_rule("no task grows past the largest size", tasks_fit, message: too_large)
 
     // Nobody reports anything in this change, so four of the rules below let it through.
-    is_upgrade = reports.all_changes(before.reports, (key, latest, report) => {
-      latest is some(it) and it.contact is none and report == before.with_contact(key, it)
-    })
+    is_upgrade = only_fills_in_contacts(before, after)
 
     // This goes by the staff as they are afterward, so that the sample can load in one change. For
     // a task that was there already, a rule below makes sure that they're the same as before.
@@ -308,35 +305,6 @@ pub State is saved_state.Stored {
   }
 }
 
-// The list plans every published task, and the work and memory for one can grow with the cube of
-// its steps. test/extreme_tasks.py tries the worst that are known at this size.
-const largest_size = 400
-const entries_a_step = 100
-
-const too_large: Literal = "That would leave a task too large. It can have up to 400 steps, and every 100 opening periods and closed dates in its timetables count as another step."
-
-// One that an earlier release saved may be larger. It can't then grow, or be newly published.
-fn fits(task_id: Str, before: State, after: State) -> Bool {
-  task = after.tasks.get(task_id) else return true
-  size = after.size_of(task)
-  size <= largest_size
-    or (before.tasks.get(task_id) is some(was)
-      and size <= before.size_of(was)
-      and (was.is_published or not task.is_published))
-}
-
-// A timetable counts once, however many options have it. An invariant refuses one that's missing.
-fn State.size_of(self, task: Task) -> Int {
-  entries = Set.of(task.timetable_ids()).keys().filter_map(id => {
-    @timetables.read(
-      (task.service_id, id),
-      it => it.details.periods.size + it.details.closed_dates.size,
-    )
-  })
-
-  task.steps.size + entries.sum() / entries_a_step
-}
-
 pub fn State.put_report(edit self, key: OptionKey, report: SavedReport) {
   @reports.put(key, report)
 }
@@ -346,22 +314,6 @@ pub fn State.add_sent(edit self, id: Str, service_id: Str, report: SentReport) {
 }
 
 pub fn State.remove_sent(edit self, id: Str) { @sent.remove(id) }
-
-// An earlier release's report counts for the address or number that its option has now.
-pub fn State.fill_in_contacts(edit self) {
-  for (key, report) in @reports.all().to_list() {
-    if report.contact is none { @reports.put(key, @with_contact(key, report)) }
-  }
-}
-
-// An option that's been taken off its step gets "", which no address or number can match.
-fn State.with_contact(self, key: OptionKey, report: SavedReport) -> SavedReport {
-  SavedReport { ..report, contact: @offer_at(key)?.contact else "" }
-}
-
-fn State.offer_at(self, key: OptionKey) -> Offer? {
-  @tasks.get(key.0)?.offer(key.1, try Channel.from_name(key.2))
-}
 
 pub fn State.remove_reports(edit self, task_id: Str, step_id: Str) {
   for channel in Channel.all { @reports.remove(option_key(task_id, step_id, channel)) }
