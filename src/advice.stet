@@ -3,13 +3,14 @@ import ../share/catalog { Offer, Step }
 import ../share/channels { Channel }
 import ../share/findings { Report }
 import ../share/hours { Hours, Slot }
+import ../share/option_id { OptionId }
 import ../share/planner
 import ../share/planner { Openings, TimedRoute }
 import ../share/schedule { Schedule }
 import ../share/status { OptionStatus, StepStatus, TaskStatus }
 import ../share/timetables { Timetable }
 import ./site_clock { SiteClock }
-import ./state { SavedReport, State, Task, option_key }
+import ./state { SavedReport, State, Task }
 
 // `route` has a channel for each of the task's steps, or is none if there's no way through. `slots`
 // has a time for each of those. `ruled_out` lets a screen tell whether this answers the visitor's
@@ -121,7 +122,7 @@ pub spec fn can_do(
   ruled_out: [Channel],
 ) -> Bool {
   step.details.offer(channel) is some(offer)
-    and db.reports.row(option_key(task_id, step.id, channel)) is some(latest)
+    and db.reports.row(OptionId { task_id, step_id: step.id, channel }.key()) is some(latest)
     and latest.finding == :working
     and latest.contact == offer.contact
     and not ruled_out.has(channel)
@@ -149,7 +150,7 @@ spec fn is_step_as_saved(shown: StepStatus, db: State, task_id: Str, saved: Step
     and options.map(it => it.channel)
       == Channel.all.filter(it => saved.details.offer(it) is not none)
     and every option in options {
-      latest = db.reports.row(option_key(task_id, id, option.channel))
+      latest = db.reports.row(OptionId { task_id, step_id: id, channel: option.channel }.key())
       is_for_another = latest?.finding == :working and latest?.contact != option.offer.contact
       saved.details.offer(option.channel) == option.offer
         and option.revision == (latest?.revision else 0)
@@ -295,7 +296,7 @@ fn usable_channels(db: State, task_id: Str, step: Step, ruled_out: [Channel]) ->
   claim result == ways(db, task_id, step, ruled_out)
 
   Channel.all.filter(channel => {
-    latest = db.reports.get(option_key(task_id, step.id, channel))
+    latest = db.reports.get(OptionId { task_id, step_id: step.id, channel }.key())
     step.details.offer(channel) is some(offer)
       and report_on(offer, latest)?.finding == :working
       and not ruled_out.has(channel)
@@ -321,7 +322,7 @@ fn step_status(db: State, task_id: Str, step: Step) -> StepStatus {
 
   options = Channel.all.filter_map(channel => {
     offer = try step.details.offer(channel)
-    latest = db.reports.get(option_key(task_id, step.id, channel))
+    latest = db.reports.get(OptionId { task_id, step_id: step.id, channel }.key())
     report = report_on(offer, latest)
     (revision, stamp) = (latest?.revision else 0, latest?.stamp else "")
     some(OptionStatus { channel, offer, report, revision, stamp })

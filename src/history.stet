@@ -3,6 +3,7 @@ import server/backend { Tx, User }
 import server/private_rows { Private }
 import ../share/channels { Channel }
 import ../share/findings { Finding }
+import ../share/option_id { OptionId }
 import ./access
 import ./account
 import ./state { HistoryEntry, State }
@@ -41,20 +42,18 @@ export query recent(user: User, db: State, service_id: Text) -> List<PastReport>
 pub fn record(
   edit db: State,
   edit tx: Tx,
-  task_id: Str,
-  step_id: Str,
-  channel: Channel,
+  option: OptionId,
   finding: Finding?,
   is_undo: Bool = false,
 ) {
-  task = db.tasks.get(task_id) else panic("the task exists")
-  step = task.steps.first_where(it => it.id == step_id) else panic("the step exists")
+  task = db.tasks.get(option.task_id) else panic("the task exists")
+  step = task.step(option.step_id) else panic("the step exists")
   entry = HistoryEntry {
     at: tx.now,
     author_id: tx.user_id,
     task_title: task.details.title,
     step_title: step.details.title,
-    channel,
+    channel: option.channel,
     finding,
     is_undo,
   }

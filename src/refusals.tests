@@ -3,7 +3,9 @@ import test_tabs { BrowserTab, css }
 import server/scenarios { TestClient, wait }
 import ../share/catalog { Offer }
 import ./helpers/at_desk { report_outage, report_working, send_dialog }
-import ./helpers/sample_town { load_sample, sample_desk, sample_option, sample_task, ticket_by_phone }
+import ./helpers/sample_town {
+  load_sample, sample_desk, sample_option, sample_task, ticket_by_phone,
+}
 import ./helpers/test_task { TestTask }
 import ./helpers/town { Town, broken, working_town }
 import ./main { play }

@@ -2,9 +2,10 @@
 import calls
 import server/backend { Tx }
 import ../share/findings { Finding, SeenOption }
+import ../share/option_id { OptionId, OptionKey }
 import ./access
 import ./history
-import ./state { OptionId, OptionKey, SavedReport, SentReport, State, option_key }
+import ./state { SavedReport, SentReport, State }
 
 // Reports the same finding for each of the options. If any of them is refused, none is saved.
 // Returns the id by which to undo it.
@@ -33,12 +34,14 @@ export mutation send(
 
   // Those options get the finding, and the rest are left alone.
   claim every key: OptionKey {
-    if options.all(seen => key_of(seen) != key) { db.reports.row(key) == (old db).reports.row(key) }
+    if options.all(seen => seen.id().key() != key) {
+      db.reports.row(key) == (old db).reports.row(key)
+    }
   }
 
   claim if succeeds {
     every seen in options {
-      db.reports.row(key_of(seen)) is some(report)
+      db.reports.row(seen.id().key()) is some(report)
         and report.finding == finding
         and report.at == (old tx).now
         and report.revision == seen.revision + 1
@@ -71,23 +74,17 @@ export mutation send(
 fn rows_of(db: State, options: [SeenOption]) -> Map<OptionId, SavedReport?> {
   claim are_rows_of(result, db, options)
 
-  Map.of(options, seen => (id_of(seen), db.reports.get(key_of(seen))))
+  Map.of(options, seen => (seen.id(), db.reports.get(seen.id().key())))
 }
 
 spec fn are_rows_of(rows: Map<OptionId, SavedReport?>, db: State, options: [SeenOption]) -> Bool {
-  (every seen in options { rows.has(id_of(seen)) }) and every option, row in rows {
-    row == db.reports.row(option.key()) and any seen in options { id_of(seen) == option }
+  (every seen in options { rows.has(seen.id()) }) and every option, row in rows {
+    row == db.reports.row(option.key()) and any seen in options { seen.id() == option }
   }
 }
 
-fn id_of(seen: SeenOption) -> OptionId {
-  claim result.key() == key_of(seen)
-
-  OptionId { task_id: seen.task_id, step_id: seen.step_id, channel: seen.channel }
-}
-
 spec fn is_latest(db: State, seen: SeenOption) -> Bool {
-  latest = db.reports.row(key_of(seen))
+  latest = db.reports.row(seen.id().key())
   seen.revision == (latest?.revision else 0) and seen.stamp == (latest?.stamp else "")
 }
 
@@ -130,11 +127,11 @@ pub fn save(
       stamp,
     }
 
-    db.put_report(key_of(seen), report)
+    db.put_report(seen.id(), report)
   }
 
-  for _, seen in Map.of(options, it => (key_of(it), it)) {
-    history.record(edit db, edit tx, seen.task_id, seen.step_id, seen.channel, finding_for(seen))
+  for option, seen in Map.of(options, it => (it.id(), it)) {
+    history.record(edit db, edit tx, option, finding_for(seen))
   }
 }
 
@@ -146,7 +143,7 @@ fn check_option(db: State, user_id: Str, seen: SeenOption, finding: Finding) {
     else fail calls.invalid("An editor has removed one of those options, so nothing was saved.")
 
   option: Text = "“{step.details.title}” {seen.channel.phrase}"
-  latest = db.reports.get(key_of(seen))
+  latest = db.reports.get(seen.id().key())
   if seen.revision != (latest?.revision else 0) or seen.stamp != (latest?.stamp else "") {
     reason: Text = "there's a newer report on {option}"
     refusal = calls.invalid("Nothing was saved, because {reason}. Read that first.")
@@ -158,11 +155,4 @@ fn check_option(db: State, user_id: Str, seen: SeenOption, finding: Finding) {
     reason: Text = "an editor has changed the {what} for {option}"
     fail calls.invalid("Nothing was saved, because {reason}. Check the new one first.")
   }
-}
-
-fn key_of(seen: SeenOption) -> OptionKey {
-  // The claims above call this too, and wouldn't notice a mistake in it.
-  claim result.0 == seen.task_id and result.1 == seen.step_id and result.2 == seen.channel.name
-
-  option_key(seen.task_id, seen.step_id, seen.channel)
 }

@@ -8,6 +8,7 @@ import server/store
 import ../share/catalog { Offer, Step, TaskDetails }
 import ../share/channels { Channel }
 import ../share/findings { Finding }
+import ../share/option_id { OptionId, OptionKey }
 import ../share/timetables { Timetable }
 import ./roles { Role }
 
@@ -65,18 +66,6 @@ pub TaskIndexes is store.Indexes<Text, Task> {
 
 pub data SavedTimetable { details: Timetable }
 
-// A task's id, a step's id and a channel's name.
-pub type OptionKey = (Text, Text, Text)
-
-pub fn option_key(task_id: Str, step_id: Str, channel: Channel) -> OptionKey {
-  (task_id, step_id, channel.name)
-}
-
-// No two options share a key, so one's report is never taken for another's.
-pub proof fn keys_differ(a: (Text, Text, Channel), b: (Text, Text, Channel)) {
-  claim (option_key(a.0, a.1, a.2) == option_key(b.0, b.1, b.2)) == (a == b)
-}
-
 // `revision` counts an option's reports and undos, starting from 1, so undoing an option's only
 // report leaves a row whose `finding` is none. If the site goes back to older data, that count can
 // be reached again. So each report or undo also has a `stamp`, which is a new id, and is "" on an
@@ -88,15 +77,6 @@ pub data SavedReport {
   revision: Int,
   contact: Text? = none,
   stamp: Text = "",
-}
-
-pub data OptionId { task_id: Text, step_id: Text, channel: Channel }
-
-pub fn OptionId.key(self) -> OptionKey {
-  // The claims about undoing call this too, and wouldn't notice a mistake in it.
-  claim result.0 == @task_id and result.1 == @step_id and result.2 == @channel.name
-
-  option_key(@task_id, @step_id, @channel)
 }
 
 // What it takes to undo a report. `replaced` has each of its options' rows from just before.
@@ -156,8 +136,8 @@ pub const store_options: saved_state.Options = saved_state.Options {
   },
 }
 
-pub fn State.put_report(edit self, key: OptionKey, report: SavedReport) {
-  @reports.put(key, report)
+pub fn State.put_report(edit self, option: OptionId, report: SavedReport) {
+  @reports.put(option.key(), report)
 }
 
 pub fn State.add_sent(edit self, id: Str, service_id: Str, report: SentReport) {
@@ -167,7 +147,9 @@ pub fn State.add_sent(edit self, id: Str, service_id: Str, report: SentReport) {
 pub fn State.remove_sent(edit self, id: Str) { @sent.remove(id) }
 
 pub fn State.remove_reports(edit self, task_id: Str, step_id: Str) {
-  for channel in Channel.all { @reports.remove(option_key(task_id, step_id, channel)) }
+  for channel in Channel.all {
+    @reports.remove(OptionId { task_id, step_id, channel }.key())
+  }
 }
 
 pub fn State.works_for(self, user_id: Str, service_id: Str) -> Bool {

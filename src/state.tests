@@ -39,7 +39,7 @@ fn entry_by(author_id: Str) -> Private<HistoryEntry> {
   })
 }
 
-const outage_key = option_key("permit", "pay", :online)
+const outage_key = OptionId { task_id: "permit", step_id: "pay", channel: :online }.key()
 
 fn end_outage(edit db: State, revision: Int, stamp: Str = "c") {
   db.reports.put(outage_key, SavedReport { finding: :working, at: Moment.epoch(), revision, stamp })
@@ -208,7 +208,7 @@ test "an edit can only confirm an option of a task that it adds" {
   steps: List<Step> = [Step { id: "pay", details: step("Pay", [:online, :phone]) }]
   is_saved = is_allowed("fay", db => {
     db.tasks.put(task_id, Task { ..task_of("parking"), steps })
-    db.reports.put(option_key(task_id, "pay", :phone), first)
+    db.reports.put(OptionId { task_id, step_id: "pay", channel: :phone }.key(), first)
     db.history.put(("parking", "2"), entry_by("fay"))
   })
 

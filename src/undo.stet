@@ -3,11 +3,12 @@ import calls
 import server/backend { Tx }
 import ../share/catalog { Offer }
 import ../share/findings { Finding, SeenOption }
+import ../share/option_id { OptionId, OptionKey }
 import ./access
 import ./advice { report_on }
 import ./history
 import ./reports
-import ./state { OptionId, OptionKey, SavedReport, State }
+import ./state { SavedReport, State }
 
 // Puts each of a report's options back as it was just before. If any is refused, none is put back.
 export mutation report(edit db: State, edit tx: Tx, id: Text) {
@@ -46,9 +47,7 @@ export mutation report(edit db: State, edit tx: Tx, id: Text) {
   for option, earlier in replaced { check_option(db, tx.user_id, option, earlier) }
 
   stamp = tx.new_id()
-  for option, earlier in replaced {
-    db.put_report(option.key(), restored(earlier, tx.now, stamp))
-  }
+  for option, earlier in replaced { db.put_report(option, restored(earlier, tx.now, stamp)) }
 
   for option, earlier in replaced {
     invariant db.history.size() + _rest.size() == (old db).history.size() + replaced.size
@@ -104,10 +103,10 @@ fn restored(earlier: SavedReport?, now: Moment, stamp: Str) -> SavedReport {
 }
 
 fn record(edit db: State, edit tx: Tx, option: OptionId, earlier: SavedReport?) {
-  OptionId { task_id, step_id, channel } = option
-  offer = db.tasks.get(task_id)?.offer(step_id, channel) else panic("the option was checked")
+  offer = db.tasks.get(option.task_id)?.offer(option.step_id, option.channel)
+    else panic("the option was checked")
   finding = report_on(offer, earlier)?.finding
-  history.record(edit db, edit tx, task_id, step_id, channel, finding, is_undo: true)
+  history.record(edit db, edit tx, option, finding, is_undo: true)
 }
 
 // The revision of the report that replaced this row.

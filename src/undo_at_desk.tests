@@ -4,7 +4,9 @@ import server/scenarios { TestClient, becomes_true, wait }
 import ./helpers/at_desk { report_outage, report_working, send_dialog }
 import ./helpers/editing { hire, service_id_of, step }
 import ./helpers/running { set_clock }
-import ./helpers/sample_town { address_at_counter, fine_online, sample_at_ten, sample_desk, sample_task, ticket_by_phone }
+import ./helpers/sample_town {
+  address_at_counter, fine_online, sample_at_ten, sample_desk, sample_task, ticket_by_phone,
+}
 import ./history
 import ./main { play }
 import ./overview

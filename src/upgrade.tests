@@ -5,6 +5,7 @@ import server/store
 import ../share/catalog { Offer, Step, StepDetails, TaskDetails }
 import ../share/channels { Channel }
 import ../share/findings { Finding }
+import ../share/option_id { OptionId, OptionKey }
 import ../share/timetables { weekdays }
 import ./helpers/accounts { id_of, signed_in }
 import ./helpers/editing { add_timetable, step }
@@ -15,7 +16,7 @@ import ./history
 import ./main
 import ./sample_tasks
 import ./services
-import ./state { OptionKey, SavedReport, Service, Task, option_key }
+import ./state { SavedReport, Service, Task }
 
 // These are as the first release saved them.
 data FirstReport { finding: Finding, at: Moment, revision: Int }
@@ -55,11 +56,14 @@ fn first_release() {
       })
 
       confirmed = FirstReport { finding: :working, at: Moment.epoch(), revision: 1 }
-      db.reports.insert(option_key("appeal", "ask", :online), confirmed)
+      db.reports.insert(
+        OptionId { task_id: "appeal", step_id: "ask", channel: :online }.key(),
+        confirmed,
+      )
       for channel in Channel.all {
         finding = if channel is :phone { broken } else { :working }
         report = FirstReport { finding, at: Moment.epoch(), revision: 3 }
-        db.reports.insert(option_key("permit", "pay", channel), report)
+        db.reports.insert(OptionId { task_id: "permit", step_id: "pay", channel }.key(), report)
       }
     })
   }
@@ -185,7 +189,7 @@ fn save_untimed_sample(edit db: UntimedState) {
           contact = sample.details.offer(channel)?.contact else continue
           finding = if sample.outages.any(it => it.0 == channel) { broken } else { :working }
           report = SavedReport { finding, at: Moment.epoch(), revision: 1, contact }
-          db.reports.insert(option_key(id, "{id}-{i}", channel), report)
+          db.reports.insert(OptionId { task_id: id, step_id: "{id}-{i}", channel }.key(), report)
         }
       }
 

@@ -2,13 +2,14 @@
 // sent. These lemmas prove that they agree with the server's answers. Nothing calls them.
 import ../share/channels { Channel }
 import ../share/hours { finishes_today }
+import ../share/option_id { OptionId }
 import ../share/planner { TimedRoute }
 import ../share/status { TaskStatus, is_stuck }
 import ./advice {
   Advice, can_do, has_route, is_as_saved, is_sound, is_timed, minute_in, saved_timetable, works,
 }
 import ./site_clock { SiteClock }
-import ./state { State, option_key }
+import ./state { State }
 
 // "Stuck at" names a step just if the saved reports leave no way to do it.
 pub proof fn stuck_steps_agree(shown: TaskStatus, db: State, ruled_out: [Channel]) {
@@ -63,7 +64,9 @@ pub proof fn route_is_confirmed(advice: Advice, db: State, ruled_out: [Channel],
       step = advice.task.steps[i]
       every option in step.options {
         if option.channel == route[i] {
-          latest = db.reports.row(option_key(advice.task.id, step.id, option.channel))
+          latest = db.reports.row(
+            OptionId { task_id: advice.task.id, step_id: step.id, channel: option.channel }.key()
+          )
           latest?.finding == :working and latest?.contact == option.offer.contact
         }
       }

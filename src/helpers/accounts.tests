@@ -1,6 +1,8 @@
 // Where scenes get their users.
 import test_tabs { BrowserTab }
-import server/scenarios { Checkpoint, TestClient, anonymous, as_user, becomes_true, checkpoint, last_as_reply }
+import server/scenarios {
+  Checkpoint, TestClient, anonymous, as_user, becomes_true, checkpoint, last_as_reply,
+}
 import ../account
 import ../people
 import ../reset

@@ -15,7 +15,8 @@ fn State.with_contact(self, key: OptionKey, report: SavedReport) -> SavedReport 
 }
 
 fn State.offer_at(self, key: OptionKey) -> Offer? {
-  @tasks.get(key.0)?.offer(key.1, try Channel.from_name(key.2))
+  (task_id, step_id, channel_name) = key
+  @tasks.get(task_id)?.offer(step_id, try Channel.from_name(channel_name))
 }
 
 // Whether all that has happened to any report is what `fill_in_contacts` does.
