@@ -10,7 +10,7 @@ import ../share/schedule { Schedule }
 import ../share/status { OptionStatus, StepStatus, TaskStatus }
 import ../share/timetables { Timetable }
 import ./site_clock { SiteClock }
-import ./state { SavedReport, State, Task }
+import ./state { SavedReport, State, Task, version_of }
 
 // `route` has a channel for each of the task's steps, or is none if there's no way through. `slots`
 // has a time for each of those. `ruled_out` lets a screen tell whether this answers the visitor's
@@ -324,7 +324,7 @@ fn step_status(db: State, task_id: Str, step: Step) -> StepStatus {
     offer = try step.details.offer(channel)
     latest = db.reports.get(OptionId { task_id, step_id: step.id, channel }.key())
     report = report_on(offer, latest)
-    (revision, stamp) = (latest?.revision else 0, latest?.stamp else "")
+    (revision, stamp) = version_of(latest)
     some(OptionStatus { channel, offer, report, revision, stamp })
   })
 

@@ -1,11 +1,12 @@
 // How staff report that options are working or broken.
 import calls
 import server/backend { Tx }
+import ../share/catalog { Offer }
 import ../share/findings { Finding, SeenOption }
 import ../share/option_id { OptionId, OptionKey }
 import ./access
 import ./history
-import ./state { SavedReport, SentReport, State }
+import ./state { SavedReport, SentReport, State, version_of }
 
 // Reports the same finding for each of the options. If any of them is refused, none is saved.
 // Returns the id by which to undo it.
@@ -138,21 +139,30 @@ pub fn save(
 fn check_option(db: State, user_id: Str, seen: SeenOption, finding: Finding) {
   claim succeeds == (can_report(db, user_id, seen, finding) and is_latest(db, seen))
 
-  task = access.task_to_report_on(db, user_id, seen.task_id)
-  (some(step), some(offer)) = (task.step(seen.step_id), task.offer(seen.step_id, seen.channel))
+  ListedOption { name, offer } = listed_option(db, user_id, seen.id())
     else fail calls.invalid("An editor has removed one of those options, so nothing was saved.")
 
-  option: Text = "“{step.details.title}” {seen.channel.phrase}"
-  latest = db.reports.get(seen.id().key())
-  if seen.revision != (latest?.revision else 0) or seen.stamp != (latest?.stamp else "") {
-    reason: Text = "there's a newer report on {option}"
+  (revision, stamp) = version_of(db.reports.get(seen.id().key()))
+  if seen.revision != revision or seen.stamp != stamp {
+    reason: Text = "there's a newer report on {name}"
     refusal = calls.invalid("Nothing was saved, because {reason}. Read that first.")
     fail refusal.with_code("newer_report")
   }
 
   if finding is :working and offer.contact != seen.contact {
     what = if seen.channel is :phone { "number" } else { "address" }
-    reason: Text = "an editor has changed the {what} for {option}"
+    reason: Text = "an editor has changed the {what} for {name}"
     fail calls.invalid("Nothing was saved, because {reason}. Check the new one first.")
   }
+}
+
+// `name` is for a refusal, as in “Pay the fee” by phone.
+pub data ListedOption { name: Text, offer: Offer }
+
+// Fails unless this user may report on its task, and is none if an editor has removed the option.
+pub fn listed_option(db: State, user_id: Str, option: OptionId) -> ListedOption? {
+  task = access.task_to_report_on(db, user_id, option.task_id)
+  step = try task.step(option.step_id)
+  offer = try step.details.offer(option.channel)
+  ListedOption { name: "“{step.details.title}” {option.channel.phrase}", offer }
 }

@@ -79,6 +79,11 @@ pub data SavedReport {
   stamp: Text = "",
 }
 
+// The revision and the stamp that a screen has to send back. With no row, they're 0 and no stamp.
+pub fn version_of(latest: read SavedReport?) -> (Int, Text) {
+  if latest is some(row) { (row.revision, row.stamp) } else { (0, "") }
+}
+
 // What it takes to undo a report. `replaced` has each of its options' rows from just before.
 pub data SentReport { author_id: Text, replaced: Map<OptionId, SavedReport?> }
 

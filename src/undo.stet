@@ -8,7 +8,7 @@ import ./access
 import ./advice { report_on }
 import ./history
 import ./reports
-import ./state { SavedReport, State }
+import ./state { SavedReport, State, version_of }
 
 // Puts each of a report's options back as it was just before. If any is refused, none is put back.
 export mutation report(edit db: State, edit tx: Tx, id: Text) {
@@ -83,12 +83,10 @@ spec fn keeps_history(before: State, after: State) -> Bool {
 fn check_option(db: State, user_id: Str, option: OptionId, earlier: SavedReport?) {
   claim succeeds == can_undo(db, user_id, option, earlier)
 
-  task = access.task_to_report_on(db, user_id, option.task_id)
-  (some(step), some(_)) = (task.step(option.step_id), task.offer(option.step_id, option.channel))
+  name = reports.listed_option(db, user_id, option)?.name
     else fail calls.invalid("An editor has removed one of those options, so nothing was undone.")
 
   if db.reports.get(option.key())?.revision != revision_after(earlier) {
-    name: Text = "“{step.details.title}” {option.channel.phrase}"
     refusal = calls.invalid("Nothing was undone, because there's a newer report on {name}.")
     fail refusal.with_code("newer_report")
   }
@@ -110,7 +108,10 @@ fn record(edit db: State, edit tx: Tx, option: OptionId, earlier: SavedReport?) 
 }
 
 // The revision of the report that replaced this row.
-fn revision_after(earlier: SavedReport?) -> Int { (earlier?.revision else 0) + 1 }
+fn revision_after(earlier: SavedReport?) -> Int {
+  (revision, _) = version_of(earlier)
+  revision + 1
+}
 
 // A slip can always be taken back at once, and then leaves no trace in what anyone is told of any
 // option, whichever address or number it has. Nothing calls this.
