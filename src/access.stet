@@ -4,7 +4,7 @@ import calls
 import server/backend { User }
 import server/private_rows
 import ../share/timetables { Timetable }
-import ./state { HistoryEntry, SentReport, Service, State, Task }
+import ./state { HistoryEntry, UndoRecord, Service, State, Task }
 
 // ## Visitors
 
@@ -97,21 +97,21 @@ pub fn own_history(
 }
 
 // Someone else's report gets the same refusal as one that's gone, so this can't tell who sent it.
-pub fn own_report(db: State, user_id: Str, id: Str) -> SentReport {
-  claim succeeds == (sent_report(db, id)?.author_id == user_id)
-  claim if succeeds { identical(sent_report(db, id), some(result)) }
+pub fn own_undo_record(db: State, user_id: Str, id: Str) -> UndoRecord {
+  claim succeeds == (undo_record(db, id)?.author_id == user_id)
+  claim if succeeds { identical(undo_record(db, id), some(result)) }
 
-  if db.sent.get(id) is some(stored)
-      and stored.read(private_rows.read_as(stored.owner)) is some(report)
-      and report.author_id == user_id {
-    return report
+  if db.undo_records.get(id) is some(stored)
+      and stored.read(private_rows.read_as(stored.owner)) is some(record)
+      and record.author_id == user_id {
+    return record
   }
 
   fail calls.not_found("That report has already been undone, or isn't one of yours.")
 }
 
-pub spec fn sent_report(db: State, id: Str) -> SentReport? {
-  stored = db.sent.row(id) else return none
+pub spec fn undo_record(db: State, id: Str) -> UndoRecord? {
+  stored = db.undo_records.row(id) else return none
   stored.read(private_rows.read_as(stored.owner))
 }
 

@@ -26,7 +26,7 @@ import ./upgrade
 import ./verdicts  // so that its lemmas are proved
 
 // Nothing else can read who made a report.
-claim never uses private_rows.read_as except [access.own_history, access.own_report]
+claim never uses private_rows.read_as except [access.own_history, access.own_undo_record]
 
 // Every report goes through the checks in reports.save or undo.report. A mutation that looked up
 // the latest revision for itself would pass the store's rules, and could still end an outage from
@@ -35,7 +35,7 @@ claim never uses state.State.put_report except [reports.save, undo.report]
 claim never uses reports.save except [reports.send, sample.load]
 
 // Nothing can make up a report to undo.
-claim never uses state.State.add_sent except [reports.send]
+claim never uses state.State.add_undo_record except [reports.send]
 
 // A screen that goes over these is left to the page's script, so it's blank without JavaScript. The
 // usual ones would let a single long task do that to the list.

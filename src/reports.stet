@@ -6,7 +6,7 @@ import ../share/findings { Finding, SeenOption }
 import ../share/option_id { OptionId, OptionKey }
 import ./access
 import ./history
-import ./state { SavedReport, SentReport, State, version_of }
+import ./state { SavedReport, UndoRecord, State, version_of }
 
 // Reports the same finding for each of the options. If any of them is refused, none is saved.
 // Returns the id by which to undo it.
@@ -52,9 +52,9 @@ export mutation send(
 
   // It's filed for undoing under its sender, with just those options, each as it was.
   claim if succeeds {
-    access.sent_report(db, result) is some(sent)
-      and sent.author_id == (old tx).user_id
-      and are_rows_of(sent.replaced, old db, options)
+    access.undo_record(db, result) is some(record)
+      and record.author_id == (old tx).user_id
+      and are_rows_of(record.replaced, old db, options)
   }
 
   if options.is_empty() { fail calls.invalid("Select at least one option.") }
@@ -62,13 +62,13 @@ export mutation send(
     fail calls.invalid("That time has already passed.", field: "back_by")
   }
 
-  sent = SentReport { author_id: tx.user_id, replaced: rows_of(db, options) }
+  record = UndoRecord { author_id: tx.user_id, replaced: rows_of(db, options) }
   save(edit db, edit tx, options, _ => copy finding)
 
   id = tx.new_id()
   service_id = access.task_to_report_on(db, tx.user_id, options[0].task_id).service_id
-  db.add_sent(id, service_id, sent)
-  prove identical(access.sent_report(db, id), some(sent)) and sent.author_id == (old tx).user_id
+  db.add_undo_record(id, service_id, record)
+  prove identical(access.undo_record(db, id), some(record)) and record.author_id == (old tx).user_id
   id
 }
 

@@ -85,12 +85,12 @@ pub fn version_of(latest: read SavedReport?) -> (Int, Text) {
 }
 
 // What it takes to undo a report. `replaced` has each of its options' rows from just before.
-pub data SentReport { author_id: Text, replaced: Map<OptionId, SavedReport?> }
+pub data UndoRecord { author_id: Text, replaced: Map<OptionId, SavedReport?> }
 
-pub data SentIndexes { service: store.Index<Text> }
+pub data UndoIndexes { service: store.Index<Text> }
 
-pub SentIndexes is store.Indexes<Text, Private<SentReport>> {
-  fn add_keys(edit self, _id: Text, row: Private<SentReport>) { @service.add(row.owner) }
+pub UndoIndexes is store.Indexes<Text, Private<UndoRecord>> {
+  fn add_keys(edit self, _id: Text, row: Private<UndoRecord>) { @service.add(row.owner) }
 }
 
 // This keeps the titles, so that it still makes sense once its step is renamed or removed. An
@@ -118,16 +118,17 @@ pub type State {
   // lists.
   pub readonly reports: store.Table<OptionKey, SavedReport> = store.Table(),
 
-  // The reports that haven't been undone, by id. A row's owner is its first option's service. Other
-  // files add them by `add_sent`, whose callers main.stet lists.
-  pub readonly sent: store.Table<Text, Private<SentReport>, store.InMemory, SentIndexes> =
+  // One for each report that hasn't been undone, by the id that its sender was given. A row's owner
+  // is its first option's service. Other files add them by `add_undo_record`, whose callers
+  // main.stet lists.
+  pub readonly undo_records: store.Table<Text, Private<UndoRecord>, store.InMemory, UndoIndexes> =
     store.Table(),
 
   // Every report and undo, by its service's id and its own. A row's owner is its service.
   pub history: store.Table<(Text, Text), Private<HistoryEntry>> = store.Table(),
 }
 
-pub State is store.Tables
+pub State is store.Tables { undo_records as "sent" }
 
 pub const database = saved_state.Database<State>.new()
 
@@ -145,11 +146,11 @@ pub fn State.put_report(edit self, option: OptionId, report: SavedReport) {
   @reports.put(option.key(), report)
 }
 
-pub fn State.add_sent(edit self, id: Str, service_id: Str, report: SentReport) {
-  @sent.insert(id, Private(service_id, report))
+pub fn State.add_undo_record(edit self, id: Str, service_id: Str, record: UndoRecord) {
+  @undo_records.insert(id, Private(service_id, record))
 }
 
-pub fn State.remove_sent(edit self, id: Str) { @sent.remove(id) }
+pub fn State.remove_undo_record(edit self, id: Str) { @undo_records.remove(id) }
 
 pub fn State.remove_reports(edit self, task_id: Str, step_id: Str) {
   for channel in Channel.all {

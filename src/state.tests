@@ -20,7 +20,7 @@ fn sample_state() -> State {
   })
 
   sample.history.insert(("parking", "1"), entry_by("ann"))
-  sample.add_sent("1", "housing", SentReport { author_id: "bo", replaced: Map() })
+  sample.add_undo_record("1", "housing", UndoRecord { author_id: "bo", replaced: Map() })
   sample
 }
 
@@ -251,17 +251,17 @@ test "a service's history stays as it is until the service goes" {
 }
 
 test "what an undo would put back is never edited" {
-  stolen = Private("housing", SentReport { author_id: "ann", replaced: Map() })
-  expect not is_allowed(each("ann", "bo", "eve"), db => db.sent.put("1", stolen))
-  expect is_allowed("bo", db => db.sent.remove("1"))
+  stolen = Private("housing", UndoRecord { author_id: "ann", replaced: Map() })
+  expect not is_allowed(each("ann", "bo", "eve"), db => db.undo_records.put("1", stolen))
+  expect is_allowed("bo", db => db.undo_records.remove("1"))
 }
 
-test "a service's sent reports go with it" {
+test "a service's undo records go with it" {
   expect broken_rule("eve", db => db.services.remove("housing"))
-    == "a service's sent reports go with it"
+    == "a service's undo records go with it"
   expect is_allowed("eve", db => {
     db.services.remove("housing")
-    db.sent.remove("1")
+    db.undo_records.remove("1")
   })
 }
 

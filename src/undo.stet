@@ -12,18 +12,18 @@ import ./state { SavedReport, State, version_of }
 
 // Puts each of a report's options back as it was just before. If any is refused, none is put back.
 export mutation report(edit db: State, edit tx: Tx, id: Text) {
-  spec sent = access.sent_report(old db, id)
+  spec record = access.undo_record(old db, id)
   spec user_id = (old tx).user_id
 
   // Only its sender can undo it, and they always can if nothing stands in the way of any option.
   claim succeeds
-    == (sent is some(it)
+    == (record is some(it)
       and it.author_id == user_id
       and every option, earlier in it.replaced { can_undo(old db, user_id, option, earlier) })
 
   // All of its options go back, or none does, and no other changes.
   claim if fails { identical(db, old db) }
-  claim if succeeds and sent is some(it) {
+  claim if succeeds and record is some(it) {
     (every option, earlier in it.replaced { is_back(db.reports.row(option.key()), earlier) })
       and every key: OptionKey {
         if (every option, _ in it.replaced { option.key() != key }) {
@@ -34,16 +34,16 @@ export mutation report(edit db: State, edit tx: Tx, id: Text) {
 
   // There's no second undo, and nothing to redo it by.
   claim if succeeds {
-    db.sent.row(id) is none and db.sent.differs_only_at((old db).sent, id)
+    db.undo_records.row(id) is none and db.undo_records.differs_only_at((old db).undo_records, id)
   }
 
   // The history keeps every entry as it was, and gains one for each option.
   claim keeps_history(old db, db)
-  claim if succeeds and sent is some(it) {
+  claim if succeeds and record is some(it) {
     db.history.size() == (old db).history.size() + it.replaced.size
   }
 
-  replaced = access.own_report(db, tx.user_id, id).replaced
+  replaced = access.own_undo_record(db, tx.user_id, id).replaced
   for option, earlier in replaced { check_option(db, tx.user_id, option, earlier) }
 
   stamp = tx.new_id()
@@ -52,10 +52,10 @@ export mutation report(edit db: State, edit tx: Tx, id: Text) {
   for option, earlier in replaced {
     invariant db.history.size() + _rest.size() == (old db).history.size() + replaced.size
 
-    record(edit db, edit tx, option, earlier)
+    add_to_history(edit db, edit tx, option, earlier)
   }
 
-  db.remove_sent(id)
+  db.remove_undo_record(id)
 }
 
 // The option is listed, on a task of a service that this user works for, and has had no report or
@@ -100,7 +100,7 @@ fn restored(earlier: SavedReport?, now: Moment, stamp: Str) -> SavedReport {
   SavedReport { finding: none, at: now, revision, contact: "", stamp }
 }
 
-fn record(edit db: State, edit tx: Tx, option: OptionId, earlier: SavedReport?) {
+fn add_to_history(edit db: State, edit tx: Tx, option: OptionId, earlier: SavedReport?) {
   offer = db.tasks.get(option.task_id)?.offer(option.step_id, option.channel)
     else panic("the option was checked")
   finding = report_on(offer, earlier)?.finding

@@ -9,8 +9,16 @@ pub State is saved_state.Stored {
 
   fn rules(before: State, after: State, edit tx: saved_state.Tx) {
     // A new table won't compile until it's listed here.
-    State { names: _, services: _, tasks: _, timetables: _, reports: _, sent: _, history: _ } =
-      after
+    State {
+      names: _,
+      services: _,
+      tasks: _,
+      timetables: _,
+      reports: _,
+      undo_records: _,
+      history: _,
+    } = after
+
     is_editor = tx.role >= Role.editor.rank
 
     // What editors change
@@ -58,9 +66,9 @@ pub State is saved_state.Stored {
     is_history_kept = keeps_history(before, after)
     tx.guard_rule("a service's history stays as it is until the service goes", is_history_kept)
 
-    is_sent_kept = keeps_sent(before, after)
-    kept_sent = tx.keeps_rule("what an undo would put back is never edited", is_sent_kept)
-    proved require kept_sent
+    are_records_kept = keeps_undo_records(before, after)
+    kept_records = tx.keeps_rule("what an undo would put back is never edited", are_records_kept)
+    proved require kept_records
 
     // Staff
     are_enabled = only_enabled_join(before, after, tx)
@@ -68,7 +76,7 @@ pub State is saved_state.Stored {
   }
 
   fn invariants(before: State, after: State, edit checks: saved_state.Checks) {
-    State { services, tasks, timetables, sent, .. } = after
+    State { services, tasks, timetables, undo_records, .. } = after
     service_exists = tasks.all_new_values(before.tasks, it => it.service_id, id => services.has(id))
     no_tasks_left = services.all_changes(before.services, (id, _, _) => {
       services.has(id) or tasks.count_by(it => it.service, id) == 0
@@ -86,11 +94,11 @@ pub State is saved_state.Stored {
 
     checks.guard_rule("every timetable belongs to a service", has_service and no_timetables_left)
 
-    no_sent_left = services.all_changes(before.services, (id, _, _) => {
-      services.has(id) or sent.count_by(it => it.service, id) == 0
+    no_records_left = services.all_changes(before.services, (id, _, _) => {
+      services.has(id) or undo_records.count_by(it => it.service, id) == 0
     })
 
-    checks.guard_rule("a service's sent reports go with it", no_sent_left)
+    checks.guard_rule("a service's undo records go with it", no_records_left)
 
     timetables_exist = tasks.all_changes(before.tasks, (_, _, row) => {
       task = row else return true
@@ -202,6 +210,8 @@ fn keeps_history(before: State, after: State) -> Bool {
 }
 
 // An undo trusts this row for who sent the report, and for what to put back.
-fn keeps_sent(before: State, after: State) -> Bool {
-  after.sent.all_changes(before.sent, (_, old_row, row) => { old_row is none or row is none })
+fn keeps_undo_records(before: State, after: State) -> Bool {
+  after.undo_records.all_changes(before.undo_records, (_, old_row, row) => {
+    old_row is none or row is none
+  })
 }
