@@ -2,42 +2,12 @@
 import ../../share/channels { Channel }
 import ../../share/findings { Finding, SeenOption }
 import ../../share/hours { Hours }
-import ../../share/status { OptionStatus, StepStatus, TaskStatus }
+import ../../share/status { TaskStatus }
 import ../../src/reports
-import ./hours_parts { OptionHours }
 import ./last_report { LastReport, UndoOffer }
 import ./report_dialog { ReportDialog, ReportKind, is_mixed }
-import ./status_parts { ChannelTag, OptionState, StandingBadge }
-
-// A selected tile is kept as it was when it was selected, so the server can tell if a colleague has
-// reported on it since, or an editor has changed its address or number.
-pub data Tile { label: Text, seen: SeenOption, status: OptionStatus }
-
-fn Tile.new(shown: TaskStatus, step: StepStatus, status: OptionStatus) -> Tile {
-  claim result.status == status
-  claim result.seen.revision == status.revision and result.seen.stamp == status.stamp
-  claim result.seen.contact == status.offer.contact
-
-  OptionStatus { channel, offer, revision, stamp, .. } = status
-  seen = SeenOption {
-    task_id: shown.id,
-    step_id: step.id,
-    channel,
-    contact: offer.contact,
-    revision,
-    stamp,
-  }
-
-  Tile { label: "{shown.title}: {step.title} {channel.phrase}", seen, status }
-}
-
-pub fn Tile.is_same_option(self, other: Tile) -> Bool {
-  @seen.step_id == other.seen.step_id and @seen.channel == other.seen.channel
-}
-
-fn tiles_of(shown: TaskStatus) -> List<Tile> {
-  shown.steps.flat_map(step => step.options.map(option => Tile(shown, step, option)))
-}
+import ./status_parts { StandingBadge }
+import ./tile { OptionTile, Tile, tiles_of }
 
 pub view Board(all_tasks: [TaskStatus], hours: Hours) {
   var selected: List<Tile> = []
@@ -50,7 +20,7 @@ pub view Board(all_tasks: [TaskStatus], hours: Hours) {
       for channel in Channel.all {
         <button
           class="small"
-          on.click={@selected = @tiles.filter(it => it.seen.channel == channel)}
+          on.click={@selected = @tiles.filter(it => it.option.channel == channel)}
         >
           "All {channel.name}"
         </button>
@@ -83,46 +53,22 @@ view TaskTiles(shown: TaskStatus, hours: Hours, edit selected: List<Tile>) {
   </article>
 }
 
-pub view OptionTile(tile: Tile, hours: Hours, edit selected: List<Tile>) {
-  live channel = tile.seen.channel
-  live closed_note = if hours.of(tile.status.offer)?.opens is none { "" } else { ", closed now" }
-  live position = @selected.find_where(it => it.is_same_option(tile))
-
-  <label class="tile for-{@channel.name} is-{tile.status.condition().name}">
-    <input
-      type="checkbox"
-      aria-label={tile.label}
-      aria-description="{tile.seen.contact}, {tile.status.condition().label}{@closed_note}"
-      checked={@position is not none}
-      on.change={
-        if @position is some(at) { _ = @selected.remove(at) } else { @selected.push(tile) }
-      }
-    />
-    <span>
-      <ChannelTag channel={@channel}/>
-      <span class="contact">{tile.seen.contact}</span>
-      <OptionState option={tile.status}/>
-      <OptionHours offer={tile.status.offer} hours={hours}/>
-    </span>
-  </label>
-}
-
 view ReportBar(tiles: [Tile], hours: Hours, edit selected: List<Tile>) {
   var dialog_kind: ReportKind? = none
   var refused: List<SeenOption> = []
   var last: LastReport? = none
   var is_sending = false
-  live current = tiles.map(tile => tile.seen)
+  live current = tiles.map(tile => tile.seen())
   live how_many = @selected.size.with_noun("option", "options")
 
   // After a refusal, whatever has changed has to be read and selected again. The news of what that
   // is may come later than the refusal. A new address doesn't hold up an outage that's being
   // written.
   live changed = @selected.filter(
-    tile => @refused.has(tile.seen) and not @current.any(it => {
-      it == tile.seen
+    tile => @refused.has(tile.seen()) and not @current.any(it => {
+      it == tile.seen()
         or (@dialog_kind == :outage
-          and SeenOption { ..it, contact: tile.seen.contact } == tile.seen)
+          and SeenOption { ..it, contact: tile.seen().contact } == tile.seen())
     })
   )
 
@@ -134,7 +80,7 @@ view ReportBar(tiles: [Tile], hours: Hours, edit selected: List<Tile>) {
   }
 
   fn report(recipients: [Tile], finding: Finding) {
-    (sent, was_selected) = (recipients.map(tile => tile.seen), @selected.map(tile => tile.seen))
+    (sent, was_selected) = (recipients.map(tile => tile.seen()), @selected.map(tile => tile.seen()))
     @is_sending = true
     id = await Server.reports.send(sent, finding) catch refusal {
       @is_sending = false
@@ -149,7 +95,7 @@ view ReportBar(tiles: [Tile], hours: Hours, edit selected: List<Tile>) {
     @last = LastReport { id, finding, option_count: sent.size }
 
     // If an outage that wasn't ticked stayed selected, the next press would end it unasked.
-    @selected.retain(tile => not was_selected.has(tile.seen))
+    @selected.retain(tile => not was_selected.has(tile.seen()))
   }
 
   <div class="row report-bar" class.in-use={not @selected.is_empty() or @last is not none}>

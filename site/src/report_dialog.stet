@@ -2,8 +2,8 @@
 import widgets/dialog
 import ../../share/findings { Finding, Outage }
 import ../../share/hours { Hours }
-import ./board { OptionTile, Tile }
 import ./status_parts { Estimate, device_zone }
+import ./tile { OptionTile, Tile }
 
 pub table ReportKind | title: Str         | reselect: Str {
   outage             | "Report an outage" | "Select any newer report that yours should replace"
@@ -55,7 +55,7 @@ pub view ReportDialog(
       if not @overtaken.is_empty() {
         <fieldset>
           <legend>{kind.reselect}</legend>
-          for tile in @overtaken key "{tile.seen.step_id} {tile.seen.channel.name}" {
+          for tile in @overtaken key "{tile.option.step_id} {tile.option.channel.name}" {
             <div>
               <small>{tile.label}</small>
               <OptionTile tile={tile} hours={hours} selected={edit @selected}/>
