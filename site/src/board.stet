@@ -1,40 +1,91 @@
-// A service's options as tiles to select, and the buttons that report on them.
+// A service's options as tiles to select, and the reports that are sent on them.
 import ../../share/channels { Channel }
-import ../../share/findings { Finding, SeenOption }
+import ../../share/findings { Finding }
 import ../../share/hours { Hours }
 import ../../share/status { TaskStatus }
 import ../../src/reports
-import ./last_report { LastReport, UndoOffer }
+import ./last_report { LastReport, Outbox }
+import ./report_bar { ReportBar }
 import ./report_dialog { ReportDialog, ReportKind, is_mixed }
+import ./selection { Selection }
 import ./status_parts { StandingBadge }
 import ./tile { OptionTile, Tile, tiles_of }
 
 pub view Board(all_tasks: [TaskStatus], hours: Hours) {
-  var selected: List<Tile> = []
+  var selected = Selection()
+  var outbox = Outbox {}
+  var open_dialog: ReportKind? = none
   live tiles = all_tasks.flat_map(tiles_of)
-  live unconfirmed = @tiles.filter(tile => tile.status.condition() is :unconfirmed)
+  live outdated = @selected.outdated(@tiles, is_writing_outage: @open_dialog == :outage)
+
+  task deselect_outdated {
+    restart on @outdated
+
+    leaving = @outdated
+    @selected.tiles.retain(tile => not leaving.has(tile))
+  }
+
+  fn send(recipients: [Tile], finding: Finding) {
+    (options, snapshot) = (recipients.map(tile => tile.seen()), @selected.snapshot())
+    @outbox.is_sending = true
+    id = await Server.reports.send(options, finding) catch refusal {
+      @outbox.report_was_refused(refusal)
+      @selected.report_was_refused(snapshot)
+      fail refusal
+    }
+
+    @outbox.report_was_saved(LastReport { id, finding, option_count: options.size })
+    @selected.report_was_saved(snapshot)
+  }
+
+  // There's only something to ask if the tiles don't all share an outage.
+  fn report_working() {
+    if is_mixed(@selected.tiles) {
+      @open_dialog = :working
+    } else {
+      await send(@selected.tiles, :working)
+    }
+  }
 
   <div class="stack">
-    <div class="row" role="group" aria-label="Select">
-      <span class="muted">"Select"</span>
-      for channel in Channel.all {
-        <button
-          class="small"
-          on.click={@selected = @tiles.filter(it => it.option.channel == channel)}
-        >
-          "All {channel.name}"
-        </button>
-      }
-      if not @unconfirmed.is_empty() {
-        <button class="small" on.click={@selected = @unconfirmed}>
-          "{@unconfirmed.size} not confirmed"
-        </button>
-      }
-    </div>
+    <SelectButtons tiles={@tiles} selected={edit @selected.tiles}/>
     for shown in all_tasks {
-      <TaskTiles shown={shown} hours={hours} selected={edit @selected}/>
+      <TaskTiles shown={shown} hours={hours} selected={edit @selected.tiles}/>
     }
-    <ReportBar tiles={@tiles} hours={hours} selected={edit @selected}/>
+    <ReportBar
+      selected={edit @selected.tiles}
+      outbox={edit @outbox}
+      on.outage={@open_dialog = :outage}
+      on.working={await report_working()}
+    />
+    if @open_dialog is some(kind) {
+      <ReportDialog
+        kind={kind}
+        on_board={@tiles}
+        hours={hours}
+        selected={edit @selected.tiles}
+        on.send={await send(value.0, value.1)}
+        on.close={@open_dialog = none}
+      />
+    }
+  </div>
+}
+
+view SelectButtons(tiles: [Tile], edit selected: List<Tile>) {
+  live unconfirmed = tiles.filter(tile => tile.status.condition() is :unconfirmed)
+
+  <div class="row" role="group" aria-label="Select">
+    <span class="muted">"Select"</span>
+    for channel in Channel.all {
+      <button class="small" on.click={@selected = tiles.filter(it => it.option.channel == channel)}>
+        "All {channel.name}"
+      </button>
+    }
+    if not @unconfirmed.is_empty() {
+      <button class="small" on.click={@selected = @unconfirmed}>
+        "{@unconfirmed.size} not confirmed"
+      </button>
+    }
   </div>
 }
 
@@ -51,87 +102,4 @@ view TaskTiles(shown: TaskStatus, hours: Hours, edit selected: List<Tile>) {
       </div>
     }
   </article>
-}
-
-view ReportBar(tiles: [Tile], hours: Hours, edit selected: List<Tile>) {
-  var dialog_kind: ReportKind? = none
-  var refused: List<SeenOption> = []
-  var last: LastReport? = none
-  var is_sending = false
-  live current = tiles.map(tile => tile.seen())
-  live how_many = @selected.size.with_noun("option", "options")
-
-  // After a refusal, whatever has changed has to be read and selected again. The news of what that
-  // is may come later than the refusal. A new address doesn't hold up an outage that's being
-  // written.
-  live changed = @selected.filter(
-    tile => @refused.has(tile.seen()) and not @current.any(it => {
-      it == tile.seen()
-        or (@dialog_kind == :outage
-          and SeenOption { ..it, contact: tile.seen().contact } == tile.seen())
-    })
-  )
-
-  task deselect_changed {
-    restart on @changed
-
-    outdated = @changed
-    @selected.retain(tile => not outdated.has(tile))
-  }
-
-  fn report(recipients: [Tile], finding: Finding) {
-    (sent, was_selected) = (recipients.map(tile => tile.seen()), @selected.map(tile => tile.seen()))
-    @is_sending = true
-    id = await Server.reports.send(sent, finding) catch refusal {
-      @is_sending = false
-      @refused = was_selected
-
-      // It may have been saved, and then the one before it is no longer the last.
-      if refusal.kind is :uncertain { @last = none }
-      fail refusal
-    }
-
-    @is_sending = false
-    @last = LastReport { id, finding, option_count: sent.size }
-
-    // If an outage that wasn't ticked stayed selected, the next press would end it unasked.
-    @selected.retain(tile => not was_selected.has(tile.seen()))
-  }
-
-  <div class="row report-bar" class.in-use={not @selected.is_empty() or @last is not none}>
-    <UndoOffer last={edit @last} is_sending={@is_sending}/>
-    outages = @selected.count(tile => tile.status.condition() is :broken)
-    <p role="status">
-      "{@how_many} selected"
-      if outages > 0 { ", with {outages.with_noun("outage", "outages")}" }
-    </p>
-    if not @selected.is_empty() {
-      <button class="link" on.click={@selected = []}>"Clear"</button>
-    }
-    <fieldset class="row end" disabled={@selected.is_empty()}>
-      <button class="danger" on.click={@dialog_kind = :outage}>"Report outage"</button>
-      <button
-        class="primary"
-        on.click={
-          if is_mixed(@selected) {
-            @dialog_kind = :working
-          } else {
-            await report(@selected, :working)
-          }
-        }
-      >
-        "Report working"
-      </button>
-    </fieldset>
-  </div>
-  if @dialog_kind is some(kind) {
-    <ReportDialog
-      kind={kind}
-      tiles={tiles}
-      hours={hours}
-      selected={edit @selected}
-      on.send={await report(value.0, value.1)}
-      on.close={@dialog_kind = none}
-    />
-  }
 }

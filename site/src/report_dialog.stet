@@ -12,7 +12,7 @@ pub table ReportKind | title: Str         | reselect: Str {
 
 pub view ReportDialog(
   kind: ReportKind,
-  tiles: [Tile],
+  on_board: [Tile],
   hours: Hours,
   edit selected: List<Tile>,
   on.send: (List<Tile>, Finding),
@@ -21,15 +21,15 @@ pub view ReportDialog(
   // An update to an outage starts from what was said before.
   var earlier = shared_outage(@selected)
 
+  var at_opening = @selected
+
   // A refusal deselects the options that have changed. The dialog covers the board, so they're read
   // and selected again here, and what's been typed is kept.
-  var first_selected = @selected
-  live deselected = @first_selected.filter(tile => not @selected.has(tile))
-  live overtaken = tiles.filter(tile => @deselected.any(it => it.is_same_option(tile)))
+  live to_reselect = dropped_since(@at_opening, @selected, on_board)
 
   var ticked: List<Outage> = []
-  live is_asking = is_mixed(@first_selected)
-  live affected = recipients(@selected, @first_selected, @ticked)
+  live is_asking = is_mixed(@at_opening)
+  live affected = recipients(@selected, @at_opening, @ticked)
 
   fn send_outage(outage: Outage) { await on.send((@affected, :broken(outage))) }
 
@@ -44,7 +44,7 @@ pub view ReportDialog(
       <h2>{kind.title}</h2>
       if @is_asking {
         <OutageChoices
-          tiles={@first_selected.filter(it => @selected.has(it))}
+          tiles={@at_opening.filter(it => @selected.has(it))}
           ticked={edit @ticked}
         />
         <p>"This report is for {@affected.size.with_noun("option", "options")}."</p>
@@ -52,10 +52,10 @@ pub view ReportDialog(
       <ul class="affected">
         for i, tile in @affected key i { <li>{tile.label}</li> }
       </ul>
-      if not @overtaken.is_empty() {
+      if not @to_reselect.is_empty() {
         <fieldset>
           <legend>{kind.reselect}</legend>
-          for tile in @overtaken key "{tile.option.step_id} {tile.option.channel.name}" {
+          for tile in @to_reselect key "{tile.option.step_id} {tile.option.channel.name}" {
             <div>
               <small>{tile.label}</small>
               <OptionTile tile={tile} hours={hours} selected={edit @selected}/>
@@ -126,23 +126,29 @@ pub fn is_mixed(tiles: [Tile]) -> Bool {
   tiles.any(tile => tile.status.outage() != tiles[0].status.outage())
 }
 
-// This goes by `first_selected`, as it was when the button was pressed, since a refusal may leave
-// only an outage that wasn't ticked. Any other tile has been chosen by itself in the dialog.
-fn recipients(selected: [Tile], first_selected: [Tile], ticked: [Outage]) -> List<Tile> {
+// This goes by what was selected when the dialog opened, since a refusal may leave only an outage
+// that wasn't ticked. Any other tile has been chosen by itself in the dialog.
+fn recipients(selected: [Tile], at_opening: [Tile], ticked: [Outage]) -> List<Tile> {
   claim every tile in result { selected.has(tile) }
   claim every tile in selected {
     is_unchosen = tile.status.outage() is some(outage)
       and not ticked.has(outage)
-      and first_selected.has(tile)
-      and any other in first_selected { other.status.outage() != outage }
+      and at_opening.has(tile)
+      and any other in at_opening { other.status.outage() != outage }
     result.has(tile) != is_unchosen
   }
 
-  if not is_mixed(first_selected) { return selected }
+  if not is_mixed(at_opening) { return selected }
   selected.filter(tile => {
     outage = tile.status.outage() else return true
-    ticked.has(outage) or not first_selected.has(tile)
+    ticked.has(outage) or not at_opening.has(tile)
   })
+}
+
+// The options whose tiles have left the selection, as the board has them now.
+fn dropped_since(at_opening: [Tile], selected: [Tile], on_board: [Tile]) -> List<Tile> {
+  dropped = at_opening.filter(tile => not selected.has(tile))
+  on_board.filter(tile => dropped.any(it => it.is_same_option(tile)))
 }
 
 fn shared_outage(tiles: [Tile]) -> Outage? {
