@@ -1,18 +1,18 @@
 // Puts a route into words. A leg is a run of steps that are done by the same channel.
 import ./channels { Channel }
-import ./planner
+import ./ranking { switches_in }
 
 // The channel of each leg, in order.
 pub fn of(route: [Channel]) -> List<Channel> {
   claim every channel: Channel { result.has(channel) == route.has(channel) }
-  claim route.is_empty() or result.size == planner.switches_in(route, route.size) + 1
+  claim route.is_empty() or result.size == switches_in(route, route.size) + 1
 
   var legs = List<Channel>()
   for i, channel in route {
     invariant if i == 0 {
       legs.is_empty()
     } else {
-      legs.last() == route[i - 1] and legs.size == planner.switches_in(route, i) + 1
+      legs.last() == route[i - 1] and legs.size == switches_in(route, i) + 1
     }
 
     if legs.last() != channel { legs.push(channel) }
@@ -34,9 +34,20 @@ pub fn headline(route: [Channel]) -> Text {
 }
 
 pub fn summary(route: [Channel]) -> Text {
-  switches = planner.switch_count(route)
+  switches = switch_count(route)
   ending: Text = if switches > 0 { switches.with_noun("switch", "switches") } else { "no switches" }
   "{route.size.with_noun("step", "steps")}, {ending}"
+}
+
+fn switch_count(route: [Channel]) -> Int {
+  claim result == switches_in(route, route.size)
+
+  var count = 0
+  for i, channel in route {
+    if i > 0 and channel != route[i - 1] { count += 1 }
+  }
+
+  count
 }
 
 expect headline([:phone, :phone]) == "Do it all by phone"

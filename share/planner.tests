@@ -1,5 +1,6 @@
 import random
 import time
+import ./schedule { Schedule }
 import ./timetables { DrawnTimetable, Timetable, is_open_by_calendar, reading_at, weekdays }
 
 // ## With no timetables

@@ -3,9 +3,10 @@ import ../share/catalog { Offer, Step }
 import ../share/channels { Channel }
 import ../share/findings { Report }
 import ../share/hours { Hours, Slot }
+import ../share/openings { Openings, TimedRoute }
 import ../share/option_id { OptionId }
 import ../share/planner
-import ../share/planner { Openings, TimedRoute }
+import ../share/ranking
 import ../share/schedule { Schedule }
 import ../share/status { OptionStatus, StepStatus, TaskStatus }
 import ../share/timetables { Timetable }
@@ -51,7 +52,7 @@ pub spec fn is_best(
 ) -> Bool {
   every other: TimedRoute {
     if works(other.channels, db, id, task.steps, ruled_out) and is_timed(other, db, task, clock) {
-      planner.beats(route, finish, other.channels, other.times.last() else clock.now, clock.zone)
+      ranking.beats(route, finish, other.channels, other.times.last() else clock.now, clock.zone)
     }
   }
 }
@@ -202,7 +203,7 @@ fn plan(
   prove minute_in(slots.last(), clock) == openings.finish(best)
   prove every other: TimedRoute {
     if works(other.channels, db, id, task.steps, ruled_out) and is_timed(other, db, task, clock) {
-      planner.is_possible(other, usable, openings) and planner.wins(best, other, openings)
+      ranking.is_possible(other, usable, openings) and ranking.wins(best, other, openings)
     }
   }
 

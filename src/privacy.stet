@@ -55,7 +55,10 @@ pub fn only_sender_can_tell(edit db: State, edit tx: Tx, id: Text) -> ProofOnly<
     fails nothing {
   claim result
 
-  if outcome(() => access.own_undo_record(db, tx.user_id, id)) is :replied(_) { return proof_only(true) }
+  if outcome(() => access.own_undo_record(db, tx.user_id, id)) is :replied(_) {
+    return proof_only(true)
+  }
+
   before = outcome(() => undo.report(edit db, edit tx, id))
   db.remove_undo_record(id)
   after = outcome(() => undo.report(edit db, edit tx, id))

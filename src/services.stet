@@ -59,7 +59,9 @@ export mutation delete(editor: Editor, edit db: State, seen: Seen<ListedService>
   db.services.remove(id)
   for key in db.timetables.all().under(id).keys() { db.timetables.remove(key) }
   for key in db.history.all().under(id).keys() { db.history.remove(key) }
-  for key in db.undo_records.all_with_key(it => it.service, id).keys() { db.remove_undo_record(key) }
+  for key in db.undo_records.all_with_key(it => it.service, id).keys() {
+    db.remove_undo_record(key)
+  }
 }
 
 export mutation set_staff(

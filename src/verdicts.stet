@@ -2,8 +2,8 @@
 // sent. These lemmas prove that they agree with the server's answers. Nothing calls them.
 import ../share/channels { Channel }
 import ../share/hours { finishes_today }
+import ../share/openings { TimedRoute }
 import ../share/option_id { OptionId }
-import ../share/planner { TimedRoute }
 import ../share/status { TaskStatus, is_stuck }
 import ./advice {
   Advice, can_do, has_route, is_as_saved, is_sound, is_timed, minute_in, saved_timetable, works,

@@ -43,10 +43,7 @@ pub view ReportDialog(
     >
       <h2>{kind.title}</h2>
       if @is_asking {
-        <OutageChoices
-          tiles={@at_opening.filter(it => @selected.has(it))}
-          ticked={edit @ticked}
-        />
+        <OutageChoices tiles={@at_opening.filter(it => @selected.has(it))} ticked={edit @ticked}/>
         <p>"This report is for {@affected.size.with_noun("option", "options")}."</p>
       }
       <ul class="affected">

@@ -29,7 +29,8 @@ pub fn Selection.outdated(self, on_board: [Tile], is_writing_outage: Bool) -> Li
   })
 }
 
-// An outage counts for any address or number, so a new one doesn't hold up one that's being written.
+// An outage counts for any address or number, so a new one doesn't hold up one that's being
+// written.
 fn can_stand_for(selected: Tile, now: Tile, is_writing_outage: Bool) -> Bool {
   selected.is_same_option(now)
     and selected.status.revision == now.status.revision
