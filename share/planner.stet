@@ -25,7 +25,8 @@ pub fn best_route(usable: [List<Channel>], openings: Openings) -> TimedRoute? {
   heads = sweeps.heads(usable, openings)
   goal = heads[usable.size].min_by(head => rank_of(head, openings.zone))
     else panic("each step has a channel")
-  tails = sweeps.tails(-goal.slack, usable, openings)
+  deadline = goal.minute
+  tails = sweeps.tails(deadline, usable, openings)
   var route = TimedRoute { channels: [], times: [] }
   for step in 0..usable.size {
     invariant route.channels.size == step
@@ -44,13 +45,7 @@ pub fn best_route(usable: [List<Channel>], openings: Openings) -> TimedRoute? {
     if is_possible(other, usable, openings) { wins(route, other, openings) }
   } by {
     if is_possible(other, usable, openings) {
-      beats_any(
-        Search { usable, openings, deadline: -goal.slack, tails },
-        goal,
-        heads,
-        route,
-        other,
-      )
+      beats_any(Search { usable, openings, deadline, tails }, goal, heads, route, other)
     }
   }
 
@@ -59,7 +54,7 @@ pub fn best_route(usable: [List<Channel>], openings: Openings) -> TimedRoute? {
 
 // The day, the cost and the finish of a way to do all of the steps.
 fn rank_of(head: Way, zone: SiteZone) -> (Int, Cost, Int) {
-  (day_of(zone.reading_at(-head.slack)), head.cost(), -head.slack)
+  (day_of(zone.reading_at(head.minute)), head.cost(), head.minute)
 }
 
 // It stays on the same channel if that costs no more, and otherwise starts the longest leg.
@@ -104,10 +99,10 @@ fn cheapest_channels(tails: [Way], previous: Channel?, ready: Int) -> List<Chann
     result.has(channel) == is_cheapest(channel, tails, previous, ready)
   }
 
-  in_time = tails.filter(tail => ready <= tail.slack)
+  in_time = tails.filter(tail => ready <= tail.minute)
   best = in_time.min_by(tail => tail.cost_with(previous)) else return []
   least = best.cost_with(previous)
-  prove every tail in tails { tail.slack < ready or least <= tail.cost_with(previous) }
+  prove every tail in tails { tail.minute < ready or least <= tail.cost_with(previous) }
   Channel.all.filter(
     channel => in_time.any(it => it.channel == channel and it.cost_with(previous) == least)
   )

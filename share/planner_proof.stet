@@ -4,8 +4,8 @@ part of planner
 // No way to finish in time costs less than one that begins with this channel.
 spec fn is_cheapest(channel: Channel, tails: [Way], previous: Channel?, ready: Int) -> Bool {
   any tail in tails {
-    tail.channel == channel and ready <= tail.slack and every other in tails {
-      other.slack < ready or tail.cost_with(previous) <= other.cost_with(previous)
+    tail.channel == channel and ready <= tail.minute and every other in tails {
+      other.minute < ready or tail.cost_with(previous) <= other.cost_with(previous)
     }
   }
 }
@@ -32,7 +32,7 @@ spec fn Search.is_thrifty(self, route: TimedRoute, start: Int) -> Bool {
 // After `count` steps, no tail that the route is in time for would cost less than it does.
 spec fn Search.is_least(self, route: TimedRoute, count: Int) -> Bool {
   every tail in @tails[count] {
-    tail.slack < @openings.time_after(route, count)
+    tail.minute < @openings.time_after(route, count)
       or cost_after(route, count) <= tail.cost_with(route.channels.get(count - 1))
   }
 }
@@ -214,7 +214,7 @@ spec fn is_goal(
 }
 
 spec fn head_rank(head: Way, zone: SiteZone) -> (Int, (Int, Int), Int) {
-  (zone.day(-head.slack), head.cost(), -head.slack)
+  (zone.day(head.minute), head.cost(), head.minute)
 }
 
 // No route ranks before the best of the heads.
@@ -230,9 +230,9 @@ proof fn goal_ranks_first(
 
   has_head(route, heads, usable, openings, usable.size)
   head = heads[usable.size].first_where(
-    it => -it.slack <= openings.finish(route) and it.cost() <= cost_after(route, 0)
+    it => it.minute <= openings.finish(route) and it.cost() <= cost_after(route, 0)
   ) else return
-  days_rise(openings.zone, -head.slack, openings.finish(route))
+  days_rise(openings.zone, head.minute, openings.finish(route))
 }
 
 proof fn beats_any(
@@ -242,7 +242,7 @@ proof fn beats_any(
   route: TimedRoute,
   other: TimedRoute,
 ) {
-  require is_goal(goal, heads, search.usable, search.openings) and search.deadline == -goal.slack
+  require is_goal(goal, heads, search.usable, search.openings) and search.deadline == goal.minute
   require search.has(route) and follows(route, search.tails, search.openings) and search.has(other)
   claim wins(route, other, search.openings)
 

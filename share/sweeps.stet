@@ -11,9 +11,9 @@ part sweeps_proof
 pub type Cost = (Int, Int)
 
 // A *head* is a way to do a task's first steps, and a *tail* is a way to do the rest by a deadline.
-// `channel` is that of the step where they'd meet, if it has any steps. More `slack` is better:
-// it's the latest minute to be ready for a tail, or minus the minute when a head is done.
-pub data Way { channel: Channel?, slack: Int, switches: u32 = 0, trips: u32 = 0 }
+// `channel` is that of the step where they'd meet, if it has any steps. `minute` is when a head is
+// done, or the latest that one can be ready for a tail.
+pub data Way { channel: Channel?, minute: Int, switches: u32 = 0, trips: u32 = 0 }
 
 // Its cost with one more step, by `channel` if that's given.
 pub fn Way.cost_with(self, channel: Channel?) -> Cost {
@@ -28,7 +28,7 @@ pub fn Way.cost(self) -> Cost { @cost_with(none) }
 pub fn heads(usable: [List<Channel>], openings: Openings) -> List<List<Way>> {
   claim are_heads(result, usable, openings)
 
-  var found: List<List<Way>> = [[Way { channel: none, slack: -openings.now }]]
+  var found: List<List<Way>> = [[Way { channel: none, minute: openings.now }]]
   for step, channels in usable {
     found.push(extend(found[step], :head, step, channels, openings))
   }
@@ -41,7 +41,7 @@ pub fn tails(deadline: Int, usable: [List<Channel>], openings: Openings) -> List
   claim are_tails(result, deadline, usable, openings)
 
   var found = List.filled(usable.size + 1, List<Way>())
-  found[usable.size] = [Way { channel: none, slack: deadline }]
+  found[usable.size] = [Way { channel: none, minute: deadline }]
   for step, channels in reverse usable {
     found[step] = extend(found[step + 1], :tail, step, channels, openings)
   }
@@ -51,18 +51,23 @@ pub fn tails(deadline: Int, usable: [List<Channel>], openings: Openings) -> List
 
 type End = head | tail
 
-// Both lists have the most slack first.
-fn extend(ways: [Way], end: End, step: Int, channels: [Channel], openings: Openings) -> List<Way> {
-  proved require is_in_order(ways)
-  claim is_in_order(result) and extends(result, ways, end, step, channels, openings)
-
-  found = channels.flat_map(channel => extend_by(ways, end, step, channel, openings))
-  found.sorted_by(way => -way.slack)
+// An earlier head leaves more time for the other steps, and so does a later tail.
+fn End.leaves_as_much(self, minute: Int, other: Int) -> Bool {
+  if self is :head { minute <= other } else { minute >= other }
 }
 
-// Each has no more slack than the one before it, so it's only kept if it's cheaper.
+// Both lists begin with the way that leaves the most time.
+fn extend(ways: [Way], end: End, step: Int, channels: [Channel], openings: Openings) -> List<Way> {
+  proved require is_in_order(ways, end)
+  claim is_in_order(result, end) and extends(result, ways, end, step, channels, openings)
+
+  found = channels.flat_map(channel => extend_by(ways, end, step, channel, openings))
+  found.sorted_by(way => if end is :head { way.minute } else { -way.minute })
+}
+
+// Each leaves no more time than the one before it, so it's only kept if it's cheaper.
 fn extend_by(ways: [Way], end: End, step: Int, channel: Channel, openings: Openings) -> List<Way> {
-  proved require is_in_order(ways)
+  proved require is_in_order(ways, end)
   claim every longer in result {
     longer.channel == channel and is_real(longer, ways, end, step, openings)
   }
@@ -78,9 +83,7 @@ fn extend_by(ways: [Way], end: End, step: Int, channel: Channel, openings: Openi
     invariant every i in 0..done { is_matched(ways[i], found, end, step, channel, openings) }
     invariant if found.last() is some(last) {
       every i in done..ways.size {
-        every slack in last.slack + 1..=ways[i].slack {
-          not is_open(end, step, channel, slack, openings)
-        }
+        is_closed_between(ways[i].minute, last.minute, end, step, channel, openings)
       }
     }
 
@@ -90,18 +93,18 @@ fn extend_by(ways: [Way], end: End, step: Int, channel: Channel, openings: Openi
       if last.cost() <= cost { continue }
 
       // They'd both catch the same opening.
-      if last.slack <= way.slack {
+      if end.leaves_as_much(way.minute, last.minute) {
         (last.switches, last.trips) = (switches, trips)
         continue
       }
     }
 
-    slack = match end {
-      :head => -openings.first_open(step, channel, -way.slack)
-      :tail => openings.last_open(step, channel, way.slack)
+    minute = match end {
+      :head => openings.first_open(step, channel, way.minute)
+      :tail => openings.last_open(step, channel, way.minute)
     }
 
-    found.push(Way { channel, slack, switches, trips })
+    found.push(Way { channel, minute, switches, trips })
   }
 
   found

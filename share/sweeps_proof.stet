@@ -3,22 +3,34 @@ part of sweeps
 
 // ## What's kept
 
-spec fn is_in_order(ways: [Way]) -> Bool {
+spec fn is_in_order(ways: [Way], end: End) -> Bool {
   every j in 0..ways.size {
-    every i in 0..j { ways[i].slack >= ways[j].slack }
+    every i in 0..j { end.leaves_as_much(ways[i].minute, ways[j].minute) }
   }
 }
 
-spec fn is_open(end: End, step: Int, channel: Channel, slack: Int, openings: Openings) -> Bool {
-  openings.is_open(step, channel, if end is :head { -slack } else { slack })
+// Going the way that the sweep does, the option is closed from `start` until just short of `stop`.
+spec fn is_closed_between(
+  start: Int,
+  stop: Int,
+  end: End,
+  step: Int,
+  channel: Channel,
+  openings: Openings,
+) -> Bool {
+  every minute: Int {
+    if end.leaves_as_much(start, minute) and not end.leaves_as_much(stop, minute) {
+      not openings.is_open(step, channel, minute)
+    }
+  }
 }
 
 // It's one of those ways, with this step done while it's open.
 spec fn is_real(longer: Way, ways: [Way], end: End, step: Int, openings: Openings) -> Bool {
   longer.channel is some(channel)
-    and is_open(end, step, channel, longer.slack, openings)
+    and openings.is_open(step, channel, longer.minute)
     and any way in ways {
-      longer.slack <= way.slack and longer.cost() == way.cost_with(channel)
+      end.leaves_as_much(way.minute, longer.minute) and longer.cost() == way.cost_with(channel)
     }
 }
 
@@ -34,9 +46,7 @@ spec fn is_matched(
   any it in longer {
     it.channel == channel
       and it.cost() <= way.cost_with(channel)
-      and every slack in it.slack + 1..=way.slack {
-        not is_open(end, step, channel, slack, openings)
-      }
+      and is_closed_between(way.minute, it.minute, end, step, channel, openings)
   }
 }
 
@@ -60,7 +70,7 @@ pub spec fn are_heads(all: [List<Way>], usable: [List<Channel>], openings: Openi
   all.size == usable.size + 1
     and all[0] is [only]
     and only.channel is none
-    and only.slack == -openings.now
+    and only.minute == openings.now
     and only.cost() == (0, 0)
     and every i in 0..usable.size { extends(all[i + 1], all[i], :head, i, usable[i], openings) }
 }
@@ -74,7 +84,7 @@ pub spec fn are_tails(
   all.size == usable.size + 1
     and all[usable.size] is [only]
     and only.channel is none
-    and only.slack == deadline
+    and only.minute == deadline
     and only.cost() == (0, 0)
     and every i in 0..usable.size { extends(all[i], all[i + 1], :tail, i, usable[i], openings) }
 }
@@ -108,7 +118,7 @@ pub proof fn has_head(
   require 0 <= count <= usable.size
   claim any head in all[count] {
     head.channel == route.channels.get(count - 1)
-      and -head.slack <= openings.time_after(route, count)
+      and head.minute <= openings.time_after(route, count)
       and head.cost() <= cost_before(route, count)
   }
 
@@ -121,7 +131,7 @@ pub proof fn has_head(
       openings.time_after(route, step),
       route.times[step],
     )
-    prove is_open(:head, step, route.channels[step], -route.times[step], openings)
+    prove openings.is_open(step, route.channels[step], route.times[step])
     prove extends(all[count], all[step], :head, step, usable[step], openings)
   }
 }
@@ -139,7 +149,7 @@ pub proof fn has_tail(
   require openings.finish(route) <= deadline and 0 <= count <= usable.size
   claim any tail in all[count] {
     tail.channel == route.channels.get(count)
-      and openings.time_after(route, count) <= tail.slack
+      and openings.time_after(route, count) <= tail.minute
       and tail.cost_with(route.channels.get(count - 1)) <= cost_after(route, count)
   }
 
@@ -163,10 +173,10 @@ pub proof fn tails_follow(
   require are_tails(all, deadline, usable, openings) and is_possible(route, usable, openings)
   require 0 <= step < usable.size
   claim every next in all[step + 1] {
-    if route.times[step] <= next.slack {
+    if route.times[step] <= next.minute {
       any tail in all[step] {
         tail.channel == route.channels[step]
-          and openings.time_after(route, step) <= tail.slack
+          and openings.time_after(route, step) <= tail.minute
           and tail.cost() <= next.cost_with(route.channels[step])
       }
     }
@@ -178,7 +188,7 @@ pub proof fn tails_follow(
     openings.time_after(route, step),
     route.times[step],
   )
-  prove is_open(:tail, step, route.channels[step], route.times[step], openings)
+  prove openings.is_open(step, route.channels[step], route.times[step])
   prove extends(all[step], all[step + 1], :tail, step, usable[step], openings)
 }
 
@@ -196,9 +206,9 @@ pub proof fn tails_lead_on(
   require are_tails(all, deadline, usable, openings) and is_possible(route, usable, openings)
   require 0 <= step < usable.size
   claim every tail in all[step] {
-    if tail.channel == route.channels[step] and openings.time_after(route, step) <= tail.slack {
+    if tail.channel == route.channels[step] and openings.time_after(route, step) <= tail.minute {
       any next in all[step + 1] {
-        route.times[step] <= next.slack and tail.cost() == next.cost_with(route.channels[step])
+        route.times[step] <= next.minute and tail.cost() == next.cost_with(route.channels[step])
       }
     }
   }
@@ -232,9 +242,9 @@ pub proof fn ways_meet(
   require are_heads(all_heads, usable, openings)
     and are_tails(all_tails, deadline, usable, openings)
   require 0 <= count <= usable.size and all_heads[count].has(head) and all_tails[count].has(tail)
-  require -head.slack <= tail.slack
+  require head.minute <= tail.minute
   claim any whole in all_tails[0] {
-    openings.now <= whole.slack and whole.cost() <= joined_cost(head, tail)
+    openings.now <= whole.minute and whole.cost() <= joined_cost(head, tail)
   }
 
   decreases count
@@ -244,13 +254,15 @@ pub proof fn ways_meet(
   prove extends(all_heads[count], all_heads[step], :head, step, usable[step], openings)
   prove extends(all_tails[step], all_tails[count], :tail, step, usable[step], openings)
   channel = head.channel else return
-  prove is_open(:tail, step, channel, -head.slack, openings)
+  prove openings.is_open(step, channel, head.minute)
   prove is_matched(tail, all_tails[step], :tail, step, channel, openings)
   shorter = all_heads[step].first_where(
-    it => head.slack <= it.slack and head.cost() == it.cost_with(channel)
+    it => it.minute <= head.minute and head.cost() == it.cost_with(channel)
   ) else return
   longer = all_tails[step].first_where(
-    it => it.channel == channel and it.cost() <= tail.cost_with(channel) and -head.slack <= it.slack
+    it => it.channel == channel
+      and it.cost() <= tail.cost_with(channel)
+      and head.minute <= it.minute
   ) else return
   ways_meet(all_heads, all_tails, usable, openings, deadline, step, shorter, longer)
 }
