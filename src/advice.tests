@@ -2,7 +2,7 @@
 import calls { Edit }
 import test_tabs { css, open_tab }
 import server/scenarios { start, wait }
-import ../share/catalog { StepDetails }
+import ../share/catalog { Offer, StepDetails }
 import ../share/findings { Outage }
 import ../share/timetables { closed_on, march, periods_on, weekdays }
 import ./helpers/editing { add_timetable, service_id_of }

@@ -4,9 +4,9 @@ import server/backend { Now, User }
 import ../share/hours { Hours }
 import ../share/status { TaskStatus }
 import ./access
-import ./advice { is_as_saved, status_of }
 import ./site_clock
 import ./state { State }
+import ./task_status { is_as_saved, status_of }
 
 // This has drafts too, so that their options can be confirmed before they're published.
 pub data OwnService { key id: Text, name: Text, tasks: List<TaskStatus> }

@@ -2,8 +2,9 @@
 import ../share/status { TaskStatus }
 import ./access { Editor }
 import ./account
-import ./advice { has_route, is_as_saved, is_blocked, status_of }
+import ./advice { has_route, is_blocked }
 import ./state { State, Task }
+import ./task_status { is_as_saved, status_of }
 
 // `staff` has the names of the people to ask about it.
 pub data BlockedTask { task: TaskStatus, staff: List<Text> }

@@ -5,10 +5,10 @@ import ../share/catalog { Offer }
 import ../share/findings { Finding, SeenOption }
 import ../share/option_id { OptionId, OptionKey }
 import ./access
-import ./advice { report_on }
 import ./history
 import ./reports
 import ./state { SavedReport, State, version_of }
+import ./task_status { report_on }
 
 // Puts each of a report's options back as it was just before. If any is refused, none is put back.
 export mutation report(edit db: State, edit tx: Tx, id: Text) {

@@ -5,11 +5,10 @@ import ../share/hours { finishes_today }
 import ../share/openings { TimedRoute }
 import ../share/option_id { OptionId }
 import ../share/status { TaskStatus, is_stuck }
-import ./advice {
-  Advice, can_do, has_route, is_as_saved, is_sound, is_timed, minute_in, saved_timetable, works,
-}
+import ./advice { Advice, can_do, has_route, is_sound, is_timed, minute_in, saved_timetable, works }
 import ./site_clock { SiteClock }
 import ./state { State }
+import ./task_status { is_as_saved }
 
 // "Stuck at" names a step just if the saved reports leave no way to do it.
 pub proof fn stuck_steps_agree(shown: TaskStatus, db: State, ruled_out: [Channel]) {
