@@ -135,14 +135,15 @@ pub fn advise(db: State, id: Str, task: Task, ruled_out: [Channel], clock: SiteC
   claim result.task.id == id and result.task.is_published == task.is_published
   claim if db.tasks.row(id) == task { is_sound(result, db, ruled_out, clock) }
 
-  (route, slots) = plan(db, id, task, ruled_out, clock)
-  Advice {
-    task: status_of(db, id, task),
-    ruled_out,
-    route,
-    slots,
-    hours: task_hours(db, task, clock),
-  }
+  hours = task_hours(db, task, clock)
+  (route, slots) = plan(db, id, task, ruled_out, hours, clock)
+  Advice { task: status_of(db, id, task), ruled_out, route, slots, hours }
+}
+
+fn task_hours(db: State, task: Task, clock: SiteClock) -> Hours {
+  claim has_its_timetables(result, db, task) and clock.is_timely(result)
+
+  clock.hours(Set.of(task.timetable_ids()).keys().map(id => (id, db.timetable_for(task, id))))
 }
 
 fn plan(
@@ -150,8 +151,10 @@ fn plan(
   id: Str,
   task: Task,
   ruled_out: [Channel],
+  hours: Hours,
   clock: SiteClock,
 ) -> (List<Channel>?, List<Slot>) {
+  proved require has_its_timetables(hours, db, task)
   claim (result.0 is not none)
     == any route: List<Channel> { works(route, db, id, task.steps, ruled_out) }
   claim if result.0 is some(route) {
@@ -161,7 +164,7 @@ fn plan(
   }
 
   usable = usable_by_step(db, id, task, ruled_out)
-  openings = openings_of(db, task, clock)
+  openings = openings_of(db, task, hours, clock)
   best = planner.best_route(usable, openings) else return (none, [])
   prove works(best.channels, db, id, task.steps, ruled_out) and is_timed(best, db, task, clock)
   slots = slots_for(best, openings, clock)
@@ -195,7 +198,8 @@ fn usable_by_step(db: State, id: Str, task: Task, ruled_out: [Channel]) -> List<
   task.steps.map(step => usable_channels(db, id, step, ruled_out))
 }
 
-fn openings_of(db: State, task: Task, clock: SiteClock) -> Openings {
+fn openings_of(db: State, task: Task, hours: Hours, clock: SiteClock) -> Openings {
+  proved require has_its_timetables(hours, db, task)
   claim identical(result.zone, clock.zone) and result.now == clock.now
   claim result.schedules.size == task.steps.size and every i in 0..task.steps.size {
     every channel: Channel {
@@ -210,8 +214,7 @@ fn openings_of(db: State, task: Task, clock: SiteClock) -> Openings {
   }
 
   // A timetable may be large, so the steps that use one share it.
-  ids = Set.of(task.timetable_ids()).keys()
-  by_id = Map.of(ids, id => (id, Frozen.of(Schedule(db.timetable_for(task, id)))))
+  by_id = Map.of(hours.timetables, it => (it.id, Frozen.of(Schedule(it.timetable))))
   schedules = task.steps.map(step => step_schedules(step, by_id))
   Openings { zone: clock.zone, now: clock.now, schedules }
 }
@@ -250,12 +253,6 @@ fn step_schedules(
   }
 
   found
-}
-
-fn task_hours(db: State, task: Task, clock: SiteClock) -> Hours {
-  claim has_its_timetables(result, db, task) and clock.is_timely(result)
-
-  clock.hours(Set.of(task.timetable_ids()).keys().map(id => (id, db.timetable_for(task, id))))
 }
 
 fn usable_channels(db: State, task_id: Str, step: Step, ruled_out: [Channel]) -> List<Channel> {
