@@ -4,7 +4,7 @@ import calls
 import server/backend { User }
 import server/private_rows
 import ../share/timetables { Timetable }
-import ./state { HistoryEntry, UndoRecord, Service, State, Task }
+import ./state { HistoryEntry, Service, State, Task, UndoRecord }
 
 // ## Visitors
 

@@ -1,9 +1,7 @@
 // Signing in, and a user's own account.
 import server/backend { Password, Session, User }
 import ./roles
-import ./state { database, State }
-
-pub type Name = state.Name
+import ./state { State, database }
 
 pub fn name_of(db: State, user_id: Str) -> Text { db.names.get(user_id) else "" }
 

@@ -8,12 +8,11 @@ import server/members
 import server/password_reset
 import ./access { Editor }
 import ./account
-import ./account { Name }
 import ./account_mail
 import ./roles
 import ./roles { Role }
 import ./services
-import ./state { database, State }
+import ./state { Name, State, database }
 
 // If the role went to whoever joined first, a stranger could take over a new server. If no editor
 // can sign in, a new ADMIN_EMAIL adds another, who can then disable the old ones.

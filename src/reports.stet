@@ -6,7 +6,7 @@ import ../share/findings { Finding, SeenOption }
 import ../share/option_id { OptionId, OptionKey }
 import ./access
 import ./history
-import ./state { SavedReport, UndoRecord, State, version_of }
+import ./state { SavedReport, State, UndoRecord, version_of }
 
 // Reports the same finding for each of the options. If any of them is refused, none is saved.
 // Returns the id by which to undo it.

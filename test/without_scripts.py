@@ -3,7 +3,7 @@
 import html.parser, urllib.parse
 from built_server import call, hours, page_at, periods_of, running
 
-REFUSALS = {"online": "I can't go online", "phone": "I can't use the phone", "counter": "I can't get to a counter"}
+BOX_LABELS = {"online": "I can't go online", "phone": "I can't use the phone", "counter": "I can't get to a counter"}
 ALLOWING = {"online": "Allow steps online", "phone": "Allow steps by phone", "counter": "Allow steps at a counter"}
 
 
@@ -60,24 +60,24 @@ class Screen(html.parser.HTMLParser):
     # What the screen shows as ruled out.
     def ruled_out(self):
         [picker] = self.main.find(".channel-picker")
-        return {it for it, words in REFUSALS.items() if any(words in box.text() for box in picker.find(".ticked"))}
+        return {it for it, words in BOX_LABELS.items() if any(words in box.text() for box in picker.find(".ticked"))}
 
 
 def rule_out_on_a_task():
     screen = Screen("/").follow("Change your address")
     assert screen.headings() == ["Do it all online"]
-    screen = screen.follow(REFUSALS["online"])
+    screen = screen.follow(BOX_LABELS["online"])
     assert screen.headings() == ["Do it all by phone"]
-    screen = screen.follow(REFUSALS["phone"])
+    screen = screen.follow(BOX_LABELS["phone"])
     assert screen.headings() == ["There's no route with the ways that you can use"]
-    for words in [REFUSALS["phone"], "Allow steps by phone"]:
+    for words in [BOX_LABELS["phone"], "Allow steps by phone"]:
         allowed = screen.follow(words)
         assert allowed.headings() == ["Do it all by phone"] and allowed.ruled_out() == {"online"}
     assert "This page updates" not in screen.main.text()
 
 
 def rule_out_on_the_list():
-    screen = Screen("/").follow(REFUSALS["online"]).follow(REFUSALS["counter"])
+    screen = Screen("/").follow(BOX_LABELS["online"]).follow(BOX_LABELS["counter"])
     assert screen.headings() == ["You can finish 3 of 6 tasks today"]
     screen = screen.follow("Request a repair")
     assert screen.headings() == ["Do it all by phone"]
@@ -89,7 +89,7 @@ def rule_out_in_a_search():
     assert screen.ruled_out() == {"phone"}
     assert [it.text() for it in screen.main.find("h3")] == ["Pay a parking ticket"]
     assert [it.text() for it in screen.main.find(".channel-tag")] == ["Counter"]
-    screen = screen.follow(REFUSALS["counter"])
+    screen = screen.follow(BOX_LABELS["counter"])
     assert [it.text() for it in screen.main.find("h3")] == ["Pay a parking ticket"]
     assert [it.text() for it in screen.main.find(".preview")] == ["Needs a way that you've ruled out"]
 
@@ -106,7 +106,7 @@ def follow_every_link():
         check(screen, ruled_out)
         for link in screen.open[0].find("a"):
             target, words = screen.target(link), link.text()
-            changed = {it for it in REFUSALS if words.startswith((REFUSALS[it], ALLOWING[it]))}
+            changed = {it for it in BOX_LABELS if words.startswith((BOX_LABELS[it], ALLOWING[it]))}
             assert not changed or path_of(target) == path_of(address), "a choice stays on its screen"
             if path_of(target) == "/" or target.startswith("/tasks/"):
                 waiting.append((target, ruled_out ^ changed))
@@ -132,7 +132,7 @@ def check(screen, ruled_out):
     else:
         parts = screen.main.find(".way-in")
         advice = [it for it in advice if path_of(screen.address).endswith(it["task"]["id"])]
-    used = {channel for channel in REFUSALS for it in parts if f"via-{channel}" in it.attributes["class"]}
+    used = {channel for channel in BOX_LABELS for it in parts if f"via-{channel}" in it.attributes["class"]}
     assert not used & ruled_out and used == {channel for it in advice for channel in it.get("route") or []}
     assert "Finding your" not in screen.main.text() and "This page updates" not in screen.main.text()
 

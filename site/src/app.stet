@@ -28,8 +28,8 @@ const config = site.Config {}
 // This takes a screen's place if there's no such address, or if a query that the screen awaits is
 // refused.
 view ErrorPage(error: CallError) at else in Layout {
-  // A withdrawn task's address has to follow the visitor's choice too, or a reload would undo that.
-  task show_choice {
+  // A withdrawn task's address has to show what's ruled out too, or a reload would undo that.
+  task show_ruled_out {
     restart on router.url, channel_picker.ruled_out
 
     if router.segments() is ["tasks", id] and not channel_picker.is_in_address() {

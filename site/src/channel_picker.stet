@@ -1,5 +1,6 @@
-// Where a visitor rules channels out. The choice lasts as long as their tab. It's shown in the
-// address, as in ?without=online-phone, so that a helper can send someone a route that suits them.
+// Where a visitor rules channels out. What's ruled out lasts as long as their tab. It's shown in
+// the address, as in ?without=online-phone, so that a helper can send someone a route that suits
+// them.
 import browser
 import icons { Icon }
 import router
@@ -8,30 +9,32 @@ import ./status_parts { ChannelIcon }
 
 const storage_key = "without"
 
-var choice = first_choice()
-pub live ruled_out = ruled_out_by(@choice)
+// `ruled_out` as an address spells it. It stays as it came, unknown words and all, until a box is
+// pressed.
+var ruled_out_text = text_at_start()
+pub live ruled_out = ruled_out_by(@ruled_out_text)
 
 // The server draws the first screen, and runs no tasks. So this stays false if the page's script is
 // turned off, blocked or too new for the browser, and then only links work.
 var has_started = false
 pub live has_script = @has_started
 
-// A visitor's address sets the choice. Other screens can load afresh too, as at a sign-in.
-fn first_choice() -> Text {
-  if router.segments() is [] | ["tasks", _] { return choice_in_address() }
-  stored_choice() else ""
+// A visitor's address says what's ruled out. Other screens can load afresh too, as at a sign-in.
+fn text_at_start() -> Text {
+  if router.segments() is [] | ["tasks", _] { return text_in_address() }
+  stored_text() else ""
 }
 
 // Back can load an older address afresh, or wake a page that the browser had set aside.
 task catch_up {
-  if stored_choice() is some(stored) and stored != @choice and was_loaded_by_back() {
-    @choice = stored
+  if stored_text() is some(stored) and stored != @ruled_out_text and was_loaded_by_back() {
+    @ruled_out_text = stored
   }
 
-  store_choice()
+  store_text()
   loop {
     await Window.wait_for(["pageshow"])
-    if stored_choice() is some(stored) { @choice = stored }
+    if stored_text() is some(stored) { @ruled_out_text = stored }
   }
 }
 
@@ -41,54 +44,54 @@ fn was_loaded_by_back() -> Bool {
   loading?.as<PerformanceNavigationTiming>()?.type == :back_forward
 }
 
-fn choice_in_address() -> Text { router.query("without") else "" }
+fn text_in_address() -> Text { router.query("without") else "" }
 
-pub fn is_in_address() -> Bool { choice_in_address() == @choice }
+pub fn is_in_address() -> Bool { text_in_address() == @ruled_out_text }
 
-fn stored_choice() -> Text? { Storage.get(:tab, storage_key) }
+fn stored_text() -> Text? { Storage.get(:tab, storage_key) }
 
-fn store_choice() { _ = Storage.set(:tab, storage_key, @choice) }
+fn store_text() { _ = Storage.set(:tab, storage_key, @ruled_out_text) }
 
 pub fn toggle(channel: Channel) {
-  @choice = toggled(@choice, channel)
-  store_choice()
+  @ruled_out_text = toggled(@ruled_out_text, channel)
+  store_text()
 }
 
-pub fn ruled_out_by(without: Str) -> List<Channel> {
-  Channel.all.filter(channel => without.split('-').list().has(channel.name))
+pub fn ruled_out_by(text: Str) -> List<Channel> {
+  Channel.all.filter(channel => text.split('-').list().has(channel.name))
 }
 
-fn toggled(without: Str, channel: Channel) -> Text {
-  before = ruled_out_by(without)
+fn toggled(text: Str, channel: Channel) -> Text {
+  before = ruled_out_by(text)
   Channel.all.filter(it => before.has(it) != (it == channel)).map(it => it.name).join("-")
 }
 
-// Link to a visitor's screen by these, so that the choice also reaches a new tab.
+// Link to a visitor's screen by these, so that what's ruled out also reaches a new tab.
 pub fn home_link() -> Href {
-  if @choice.is_empty() { "/" } else { "/?without={@choice}" }
+  if @ruled_out_text.is_empty() { "/" } else { "/?without={@ruled_out_text}" }
 }
 
 pub fn task_link(id: Str) -> Href {
-  if @choice.is_empty() { "/tasks/{id}" } else { "/tasks/{id}?without={@choice}" }
+  if @ruled_out_text.is_empty() { "/tasks/{id}" } else { "/tasks/{id}?without={@ruled_out_text}" }
 }
 
 // Does what `toggle` does, with no script.
 pub fn toggle_link(channel: Channel) -> Href {
-  router.with_current_query("?without={toggled(@choice, channel)}")
+  router.with_current_query("?without={toggled(@ruled_out_text, channel)}")
 }
 
-table refusal(channel: Channel) -> Str {
+table box_label(channel: Channel) -> Str {
   :online  => "I can't go online"
   :phone   => "I can't use the phone"
   :counter => "I can't get to a counter"
 }
 
-// `without` is the screen's own parameter, which this keeps up to date.
-pub view ChannelPicker(edit without: Text) {
+// `in_address` is the screen's `without` parameter, which this keeps up to date.
+pub view ChannelPicker(edit in_address: Text) {
   task show_in_address {
-    restart on @choice, @without
+    restart on @ruled_out_text, @in_address
 
-    @without = @choice
+    @in_address = @ruled_out_text
   }
 
   // The script first takes over the screen as it was drawn, which keeps a search that's been typed.
@@ -104,7 +107,7 @@ pub view ChannelPicker(edit without: Text) {
       if @has_script {
         <label class="choice via-{channel.name}" class.ticked={is_ticked}>
           <input type="checkbox" checked={is_ticked} on.change={toggle(channel)}/>
-          {refusal(channel)}
+          {box_label(channel)}
           <ChannelIcon channel={channel}/>
         </label>
       } else {
@@ -118,7 +121,7 @@ pub view ChannelPicker(edit without: Text) {
           <span class="box">
             <Icon name={if is_ticked { icons.square_check } else { icons.square }}/>
           </span>
-          {refusal(channel)}
+          {box_label(channel)}
           if is_ticked {
             <span class="sr-only">" (ruled out, select to allow it again)"</span>
           }

@@ -24,7 +24,7 @@ view HomeScreen(edit search: Text = "", edit without: Text = "") at "/" in Layou
         "When a website, phone line or counter is down, there's often another way. Pick a task, and we'll join up the steps that are working."
       </p>
     </hgroup>
-    <ChannelPicker without={edit @without}/>
+    <ChannelPicker in_address={edit @without}/>
   </div>
   if @all_routes.is_empty() {
     <p class="empty">"No tasks have been published yet. Please check back soon."</p>

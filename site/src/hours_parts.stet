@@ -8,7 +8,7 @@ pub view ZoneNote(zone: Str) {
   <p class="muted zone">"Opening hours are in the {zone} time zone."</p>
 }
 
-pub view Week(timetable: Timetable, today: Int) {
+pub view WeeklyHours(timetable: Timetable, today: Int) {
   live closed_dates = hours_text.coming_closed_dates(timetable, today)
 
   <span class="week">
@@ -32,7 +32,7 @@ pub view OptionHours(offer: Offer, hours: Hours) {
         <span class="status">"Open now"</span>
       }
       <strong>{status.timetable.name}</strong>
-      <Week timetable={status.timetable} today={hours.today}/>
+      <WeeklyHours timetable={status.timetable} today={hours.today}/>
     } else if not offer.hours.is_blank() {
       // The note could be taken for one.
       <span>"No timetable, so always open"</span>

@@ -7,7 +7,7 @@ import ../../share/channels { Channel }
 import ../../share/hours { Hours, SiteTime, Slot }
 import ../../share/hours_text
 import ../../share/status { OptionStatus, StepStatus }
-import ./hours_parts { Closed, Week }
+import ./hours_parts { Closed, WeeklyHours }
 import ./status_parts { ChannelIcon, ChannelTag, OptionState }
 
 // `route` and `slots` are empty if there's no route.
@@ -137,7 +137,7 @@ view OpeningHours(option: OptionStatus, hours: Hours) {
   if hours.of(option.offer) is some(status) {
     <details class="opening-hours">
       <summary>"Opening hours"</summary>
-      <Week timetable={status.timetable} today={hours.today}/>
+      <WeeklyHours timetable={status.timetable} today={hours.today}/>
     </details>
   }
 }

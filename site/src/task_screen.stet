@@ -26,7 +26,7 @@ view TaskScreen(id: Text, edit without: Text = "") at "/tasks/{id}" in Layout {
   </hgroup>
   <div class="with-sidebar">
     <aside class="stack">
-      <ChannelPicker without={edit @without}/>
+      <ChannelPicker in_address={edit @without}/>
       <small class="muted">
         if channel_picker.has_script {
           "This page updates as staff report what's working, and as lines and counters open and close."

@@ -5,7 +5,7 @@ import widgets/dialog
 import widgets/toasts
 import ../../share/channels { Channel }
 import ../../src/opening_hours { ListedTimetable, ServiceHours }
-import ./hours_parts { Week, ZoneNote }
+import ./hours_parts { WeeklyHours, ZoneNote }
 import ./layout { Layout }
 import ./timetable_forms { EditTimetableDialog, NewTimetableDialog }
 
@@ -58,7 +58,7 @@ view TimetableCard(listed: ListedTimetable, service: ServiceHours) {
         "Delete"
       </button>
     </div>
-    <Week timetable={listed.timetable} today={service.today}/>
+    <WeeklyHours timetable={listed.timetable} today={service.today}/>
     users = service.options.count(it => it.timetable_id == listed.id)
     <p class="muted">"Used by {users.with_noun("option", "options")}."</p>
     <fieldset>
