@@ -125,4 +125,3 @@ nav .badge.danger { background: var(--destructive-fill); color: var(--destructiv
 .sign-in-again[open] { display: grid; gap: 1rem }
 .sign-in-again > .row { order: -1 }
 .sign-in-again::backdrop { background: var(--background) }
-fieldset[name=code] { display: contents }

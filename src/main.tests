@@ -5,7 +5,7 @@ import ./helpers/sample_town { load_sample }  // so that stet eval has it
 // Starts the server and runs a scene.
 pub fn play(scene: fn()) { scenarios.run(main, settings: test_settings(), scene) }
 
-// Put any settings that the server needs here, as in "LIMIT=5".
+// These add the first editor, and send mail to the scene's own relay.
 pub fn test_settings() -> List<Text> {
   [
     "ADMIN_EMAIL=editor@example.com",

@@ -2,7 +2,6 @@
 // import that file here.
 import calls { CallError }
 import router
-import site
 import widgets/dialog
 import ../../src/sample
 import ./layout { Layout }
@@ -21,9 +20,6 @@ import ./timetables_screen
 
 // The sample is public as soon as it's loaded, so no screen loads it without asking.
 claim before Server.sample.load() { dialog.confirm returned true }
-
-// The page's settings, which an ordinary app leaves as they are.
-const config = site.Config {}
 
 // This takes a screen's place if there's no such address, or if a query that the screen awaits is
 // refused.
