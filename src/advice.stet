@@ -215,6 +215,11 @@ fn openings_of(db: State, task: Task, hours: Hours, clock: SiteClock) -> Opening
 
   // A timetable may be large, so the steps that use one share it.
   by_id = Map.of(hours.timetables, it => (it.id, Frozen.of(Schedule(it.timetable))))
+  prove every id: Text { by_id.has(id) == task.uses(id) }
+  prove every id, schedule in by_id {
+    identical(db.timetables.row((task.service_id, id))?.details, some(schedule.timetable))
+  }
+
   schedules = task.steps.map(step => step_schedules(step, by_id))
   Openings { zone: clock.zone, now: clock.now, schedules }
 }

@@ -110,6 +110,12 @@ pub fn save(
     db.reports.row(key) == latest or db.reports.row(key)?.revision == (latest?.revision else 0) + 1
   }
 
+  // It only reports on those options' tasks.
+  claim every key: OptionKey {
+    (task_id, _, _) = key
+    db.reports.row(key) == (old db).reports.row(key) or options.any(seen => seen.task_id == task_id)
+  }
+
   for checked, seen in options {
     invariant every i in 0..checked {
       can_report(db, tx.user_id, options[i], finding_for(options[i])) and is_latest(db, options[i])
