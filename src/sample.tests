@@ -1,7 +1,7 @@
 import test_tabs { BrowserTab, css, open_blank_tab, open_tab }
 import server/scenarios { start, wait }
-import ./helpers/accounts { invited, signed_in }
-import ./helpers/at_desk { send_dialog }
+import ./helpers/accounts { invited, sign_in_by_form, signed_in }
+import ./helpers/at_desk { report_outage, send_dialog }
 import ./helpers/running { set_clock }
 import ./helpers/sample_town { fine_online, load_sample, sample_task }
 import ./main { play }
@@ -35,6 +35,30 @@ test "the sample isn't loaded if the editor cancels" with scenarios, test_tabs {
 test "staff can't load the sample" with scenarios {
   play(() => {
     expect invited("ann").0.send(Server.sample.load()) fails e and e.kind is :forbidden
+  })
+}
+
+test "the example in README.md goes as it says, whether the phone lines are open or not"
+    with scenarios, test_tabs {
+  play(() => {
+    set_clock(each("01T10:00", "02T03:00", "02T18:00", "06T12:00"))
+    desk = open_tab("/editor")
+    sign_in_by_form(desk, "editor", "a-password")
+    desk.click("Load sample tasks")
+    desk.click("Publish the sample")
+    visitor = open_tab("/")
+    visitor.click("Change your address")
+    expect visitor.texts(css(".verdict > *")) == ["Do it all online", "2 steps, no switches"]
+
+    desk.click("Desk")
+    desk.click("Records")
+    report_outage(desk, ["Change your address: Confirm the change online"])
+    wait(1s)
+    expect visitor.has_text(css(".verdict"), "Do it all by phone")
+
+    desk.click("Undo")
+    wait(1s)
+    expect visitor.is_visible("Do it all online")
   })
 }
 
