@@ -15,7 +15,7 @@ import ./test_task { TestTask }
 //     Collect     x               x
 pub data Town { editor: TestClient, ann: TestClient, ann_id: Text, parking: Text, permit: TestTask }
 
-// The label of that option's tile.
+// The label of one of the permit's tiles at the desk.
 pub const pay_online = "Renew a permit: Pay online"
 
 pub const broken: Finding = :broken(Outage { note: "Out of order." })
